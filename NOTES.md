@@ -1,0 +1,46 @@
+# Notes
+
+## Open questions
+The brief is silent on these. Each says what the app does today.
+
+1. **Is the road blocked before anything is recorded?** Yes. The engineer gives the two markers between which winter closed the road, and all of that is under snow on the first day of work.
+2. **Does a corrected sheet keep its place?** No. It's a new sheet, at the back of the line, or a crew could hold a place with a guess and fill it in later. A returned sheet that's accepted after all, unchanged, does keep its place.
+3. **Does a waiting sheet hold its meters?** No. A later sheet that's accepted first has the credit until the earlier one is accepted. Until then that credit is shown as "could still move".
+4. **Is credit ever final?** No. A late sheet or blockage changes the days after it, and no period can be closed. The app counts meters, and not money.
+5. **What about a slide in the evening, over road cleared that morning?** Blockages come first on a date, so that road would be reported clear. The form tells the engineer to date such a slide the next day, and to record it then.
+
+## Rules that always hold
+
+### Credit
+- A meter earns credit once each time it's blocked. Claiming it again earns nothing until a snowfall or a slide has covered it.
+- Two snowfalls on a meter that nobody cleared in between are one clearing's worth.
+- On one date, blockages come before clearing.
+- If two sheets claim a meter on one date, the one that was handed in first gets it, whichever is accepted first.
+- Only accepted sheets earn credit or clear the road, and a blockage that's struck out counts for nothing.
+- No meter is reported clear unless an accepted sheet covers it and no blockage is dated later.
+
+### Records
+- A sheet's crew, date, markers and place in line never change, and no sheet is deleted.
+- Every step that a sheet takes is recorded with who took it, and that record never changes.
+- A blockage is never edited or deleted. A wrong one is struck out, with a reason.
+- Nothing is dated after today at the pass or before the first day of work, or lies off the road.
+
+### People
+| Who | Sees | Does |
+|-|-|-|
+| A visitor, or a member who has no crew yet | Nothing about the pass | Joins, and waits to be put in a crew |
+| A crew member | The pass, the blockages, the credit, and every sheet's crew, date, markers and status. Only their own crew's notes and remarks | Hands in, withdraws and corrects their own crew's sheets |
+| An engineer | All of that, with every crew's notes and remarks, and people's addresses | Describes the pass, forms crews, invites and disables members, accepts and returns sheets, records and strikes out blockages |
+| An admin | What an engineer sees | What an engineer does, and gives out roles |
+
+- Nobody hands in a sheet for another crew, or in another's name.
+- Nobody accepts or returns a sheet that they handed in, even once they've been made an engineer.
+
+## Other rules
+- Markers are kilometers, to the meter, and can be given in either order. A stretch from km 2 to km 3 is 1,000 m, and shares no meter with one from km 3.
+- A sheet is one stretch on one day. A crew that worked in two places hands in two.
+- A crew can't hand in the same date and markers twice while the first sheet is waiting or accepted.
+- Returning a sheet takes a reason. An engineer can return one that was accepted by mistake, which takes back its credit.
+- A crew can withdraw a sheet that's waiting or returned. A withdrawn or corrected sheet can't be accepted.
+- A person is in one crew at a time, and engineers are in none. Sheets stay with the crew when someone moves.
+- A server has one pass. Its ends and first day can be changed as long as every record still fits. The next winter is recorded as a snowfall.
