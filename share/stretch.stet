@@ -1,0 +1,35 @@
+// Positions on the road. People read and type kilometers, and the app counts whole meters.
+
+// The number on a distance marker, in kilometers.
+pub type Marker = Decimal(3) where 0 <= it <= 9_999, "Enter a marker from km 0 to km 9,999."
+
+// A marker, in meters.
+pub type Meter = Int where 0 <= it <= 9_999_000
+
+// The meters from `from` up to but not including `to`, so stretches that meet share none.
+pub data Stretch { from: Meter, to: Meter } where from < to
+
+// Crews work from both ends, so the markers may come in either order. It's none if they're equal.
+pub fn Stretch.between(a: Marker, b: Marker) -> Stretch? {
+  if a == b { return none }
+  Stretch { from: min(a.units, b.units), to: max(a.units, b.units) }
+}
+
+pub fn Stretch.length(self) -> Int { @to - @from }
+
+pub fn Stretch.contains(self, other: Stretch) -> Bool { @from <= other.from and other.to <= @to }
+
+pub fn Stretch.label(self) -> Text { "km {kilometers(@from)} to {kilometers(@to)}" }
+
+// Writes meters as kilometers, exactly, with no zeros at the end.
+pub fn kilometers(meters: Int) -> Text {
+  (whole, rest) = (meters / 1_000, meters % 1_000)
+  if rest == 0 { return "{whole}" }
+  if rest % 100 == 0 { return "{whole}.{rest / 100}" }
+  if rest % 10 == 0 { return "{whole}.{(rest / 10).zero_pad(2)}" }
+  "{whole}.{rest.zero_pad(3)}"
+}
+
+expect [0, 12_000, 12_500, 12_050, 12_005].map(kilometers) == ["0", "12", "12.5", "12.05", "12.005"]
+expect Stretch.between(3.25, 2) == Stretch { from: 2_000, to: 3_250 }
+expect Stretch.between(2, 2) is none

@@ -1,0 +1,43 @@
+// An engineer describes the pass.
+import calls { Edit }
+import server/backend { Now, Staff }
+import ../share/geography { Pass }
+import ./state { State }
+
+const max_landmarks = 20
+
+export query description(_: Staff, db: State) -> Pass? { copy db.pass }
+
+// allow(mass-assignment): an engineer sets every field of the pass.
+export mutation describe(_: Staff, edit db: State, now: Now, change: Edit<Pass?>) -> Pass? {
+  pass = change.over(db.pass) else fail calls.invalid("Describe the pass first.")
+  check_landmarks(pass)
+  if pass.first_day > pass.date_at(now) {
+    fail calls.invalid("The first day can't be after today.", field: "first_day")
+  }
+
+  db.pass = pass
+  pass
+}
+
+fn check_landmarks(pass: Pass) {
+  if pass.landmarks.size > max_landmarks {
+    fail calls.invalid("The drawing has room for {max_landmarks} landmarks.")
+  }
+
+  for i, landmark in pass.landmarks {
+    place = landmark.place
+    field: Text = "landmarks[{i}].place.marker"
+    if not (pass.start.marker < place.marker < pass.end.marker) {
+      fail calls.invalid("{place.name} has to be between the two ends.", field: field)
+    }
+
+    if pass.landmarks[..i].any(other => other.place.marker == place.marker) {
+      fail calls.invalid("Another landmark is at that marker.", field: field)
+    }
+
+    if pass.landmarks[..i].any(other => other.id == landmark.id) {
+      fail calls.invalid("A landmark is listed twice.")
+    }
+  }
+}
