@@ -17,6 +17,10 @@ pub fn Stretch.between(a: Marker, b: Marker) -> Stretch? {
 
 pub fn Stretch.length(self) -> Int { @to - @from }
 
+pub fn Stretch.has(self, meter: Int) -> Bool { @from <= meter < @to }
+
+pub fn Stretch.overlaps(self, other: Stretch) -> Bool { @from < other.to and other.from < @to }
+
 pub fn Stretch.contains(self, other: Stretch) -> Bool { @from <= other.from and other.to <= @to }
 
 pub fn Stretch.label(self) -> Text { "km {kilometers(@from)} to {kilometers(@to)}" }
