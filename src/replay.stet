@@ -2,7 +2,8 @@
 // Nothing that this works out is saved, so a late sheet or blockage just takes its place in line.
 import time
 import ../share/stretch { Stretch }
-import ./strip { Cover, Strip }
+import ./credit_rules { earns, is_clear, is_on }
+import ./strip { Cover, Strip, counts_meters }
 
 pub type Kind = blockage | sheet
 
@@ -22,38 +23,117 @@ fn Event.leaves(self, cover: Cover) -> Cover {
   }
 }
 
+spec fn is_in_order(events: [Event]) -> Bool {
+  every later in 0..events.size {
+    every earlier in 0..later { events[earlier].turn() <= events[later].turn() }
+  }
+}
+
 pub type Timeline { pub readonly events: List<Event> }
+  claim is_in_order(@events)
 
 pub fn Timeline.new(events: [Event]) -> Timeline {
+  claim is_permutation(result.events, events)
+
   Timeline { events: events.sorted_by(event => event.turn()) }
 }
 
 // What a sheet's crew found on its stretch. The sheet earns whatever was blocked. It needn't be on
 // the timeline, so this also tells what a waiting sheet would earn.
 pub fn Timeline.found_by(self, sheet: Event) -> Strip {
-  replay(sheet.stretch, @events.filter(event => event.turn() < sheet.turn()))
+  require sheet.kind is :sheet
+  claim result.from == sheet.stretch.from and result.to == sheet.stretch.to
+  claim every run in result.runs {
+    every meter in run.stretch.from..run.stretch.to {
+      run.cover.is_blocked() == earns(@events, sheet, meter)
+    }
+  }
+
+  claim result.blocked_meters()
+    == range_list(sheet.stretch.from, sheet.stretch.to).count(meter => earns(@events, sheet, meter))
+
+  earlier = @events.filter(event => event.turn() < sheet.turn())
+  found = replay(sheet.stretch, earlier)
+  prove every meter: Int { ends_blocked(earlier, meter) == earns(@events, sheet, meter) }
+  proof counts_meters(found, meter => earns(@events, sheet, meter))
+  found
 }
 
 // What lay on a stretch as a day ended.
 pub fn Timeline.survey(self, stretch: Stretch, date: time.Date) -> Strip {
+  claim result.from == stretch.from and result.to == stretch.to
+  claim every run in result.runs {
+    every meter in run.stretch.from..run.stretch.to {
+      run.cover.is_blocked() != is_clear(@events, date, meter)
+    }
+  }
+
+  // From each end, every meter that's reported clear is clear, and the next one isn't.
+  spec up_to = stretch.from + result.clear_from_start()
+  spec down_to = stretch.to - result.clear_from_end()
+  claim every meter in stretch.from..up_to { is_clear(@events, date, meter) }
+  claim every meter in down_to..stretch.to { is_clear(@events, date, meter) }
+  claim up_to == stretch.to or not is_clear(@events, date, up_to)
+  claim down_to == stretch.from or not is_clear(@events, date, down_to - 1)
+
   replay(stretch, @events.filter(event => event.date <= date))
 }
 
+// Whether every sheet that claims the meter is followed by a blockage on it.
+spec fn ends_blocked(events: [Event], meter: Int) -> Bool {
+  every sheet in events {
+    if sheet.kind is :sheet and is_on(sheet, meter) {
+      any later in events {
+        later.kind is :blockage and is_on(later, meter) and sheet.date < later.date
+      }
+    }
+  }
+}
+
+spec fn shows(strip: Strip, events: [Event]) -> Bool {
+  every run in strip.runs {
+    every meter in run.stretch.from..run.stretch.to {
+      run.cover.is_blocked() == ends_blocked(events, meter)
+    }
+  }
+}
+
 fn replay(stretch: Stretch, events: [Event]) -> Strip {
+  proved require is_in_order(events)
+  claim result.from == stretch.from and result.to == stretch.to and shows(result, events)
+
   var strip = Strip.starting_at(stretch.from)
   strip.extend(stretch.to, :winter)
-  for event in events {
+  for done, event in events {
+    invariant strip.from == stretch.from and strip.to == stretch.to and shows(strip, events[..done])
+
     if event.stretch.overlaps(stretch) { strip = after(strip, event) }
   }
 
   strip
 }
 
+spec fn follows(next: Strip, strip: Strip, event: Event) -> Bool {
+  every run in next.runs {
+    every meter in run.stretch.from..run.stretch.to {
+      any was in strip.runs {
+        was.stretch.has(meter)
+          and run.cover == if is_on(event, meter) { event.leaves(was.cover) } else { was.cover }
+      }
+    }
+  }
+}
+
 fn after(strip: Strip, event: Event) -> Strip {
+  claim result.from == strip.from and result.to == strip.to and follows(result, strip, event)
+
   var next = Strip.starting_at(strip.from)
 
   // Each run has a part before the event's stretch, one in it and one beyond. Any may be empty.
-  for run in strip.runs {
+  for done, run in strip.runs {
+    invariant next.from == strip.from and follows(next, strip, event)
+    invariant next.to == if done == 0 { strip.from } else { strip.runs[done - 1].stretch.to }
+
     next.extend(min(run.stretch.to, event.stretch.from), run.cover)
     next.extend(min(run.stretch.to, event.stretch.to), event.leaves(run.cover))
     next.extend(run.stretch.to, run.cover)

@@ -43,7 +43,11 @@ pub State is saved_state.Stored {
     // A new table won't compile until it's listed here, so that it isn't left without a rule.
     State { pass: _, names: _ } = after
 
-    rules.for_people(before, after, edit tx)
-    rules.for_pass(before, after, edit tx)
+    named = rules.only_engineers_name_others(before, after, tx)
+    tx.guard_rule("only an engineer names someone else", named)
+
+    described = rules.only_engineers_describe(before, after, tx)
+    kept_described = tx.keeps_rule("only an engineer describes the pass", described)
+    proved require kept_described
   }
 }

@@ -18,6 +18,13 @@ pub type Strip { pub readonly from: Meter, pub readonly to: Meter, pub readonly 
     @runs[0].stretch.from == @from and @runs[@runs.size - 1].stretch.to == @to
   }
   claim every i in 1..@runs.size { @runs[i - 1].stretch.to == @runs[i].stretch.from }
+  claim every run in @runs { @from <= run.stretch.from and run.stretch.to <= @to }
+  claim every meter in @from..@to {
+    any run in @runs { run.stretch.has(meter) }
+  }
+  claim every later in 0..@runs.size {
+    every earlier in 0..later { @runs[earlier].stretch.to <= @runs[later].stretch.from }
+  }
 
 pub fn Strip.starting_at(meter: Meter) -> Strip { Strip { from: meter, to: meter, runs: [] } }
 
@@ -33,9 +40,11 @@ pub fn Strip.extend(edit self, to: Meter, cover: Cover) {
   @to = to
 }
 
-pub fn Strip.blocked_meters(self) -> Int {
-  @runs.sum(run => if run.cover.is_blocked() { run.stretch.length() } else { 0 })
+fn Run.blocked_meters(self) -> Int {
+  if @cover.is_blocked() { @stretch.length() } else { 0 }
 }
+
+pub fn Strip.blocked_meters(self) -> Int { @runs.sum(run => run.blocked_meters()) }
 
 // How far someone could drive in from the low end.
 pub fn Strip.clear_from_start(self) -> Int {
@@ -53,4 +62,33 @@ pub fn Strip.clear_from_end(self) -> Int {
   }
 
   @to - @from
+}
+
+// If each run is blocked exactly where `is_blocked` says, the lengths add up to a count of meters.
+pub proof fn counts_meters(strip: Strip, is_blocked: fn(Int) -> Bool) {
+  require every run in strip.runs {
+    every meter in run.stretch.from..run.stretch.to { run.cover.is_blocked() == is_blocked(meter) }
+  }
+
+  claim strip.blocked_meters() == range_list(strip.from, strip.to).count(is_blocked)
+
+  if not strip.runs.is_empty() {
+    counts_meters_through(strip, is_blocked, strip.runs.size - 1)
+  }
+}
+
+proof fn counts_meters_through(strip: Strip, is_blocked: fn(Int) -> Bool, last: Int) {
+  require 0 <= last < strip.runs.size
+  require every run in strip.runs {
+    every meter in run.stretch.from..run.stretch.to { run.cover.is_blocked() == is_blocked(meter) }
+  }
+
+  claim strip.runs[..last + 1].sum(run => run.blocked_meters())
+    == range_list(strip.from, strip.runs[last].stretch.to).count(is_blocked)
+
+  (from, to) = (strip.runs[last].stretch.from, strip.runs[last].stretch.to)
+  if last > 0 { counts_meters_through(strip, is_blocked, last - 1) }
+  range_list_join(strip.from, from, to)
+  count_join(range_list(strip.from, from), range_list(from, to), is_blocked)
+  prove range_list(from, to).count(is_blocked) == strip.runs[last].blocked_meters()
 }
