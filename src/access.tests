@@ -2,14 +2,16 @@ import server/access_test { Customer }
 import server/scenarios { anonymous }
 import server/two_worlds
 import ./account { joined, signed_in }
+import ./crews { new_crew, post }
 import ./main { play }
 import ./people { invited }
+import ./setup { describe_pass }
 
 // This fails if a user can see or change what's another's, or use what's only for staff. It finds
 // each export by itself. What everyone on the job is meant to see is listed as shared.
 test "each route keeps users apart" with scenarios {
   set_time_limit(5m)
-  access_test.run(play, set_up_users, [
+  access_test.run(play_on_pass, set_up_users, [
     :shared("/_calls/account/join"),
     :shared("/_calls/reset/*"),
     :shared("/_calls/pass/*"),
@@ -32,10 +34,21 @@ test "only staff can tell what a member's email address is" with scenarios {
   })
 }
 
+fn play_on_pass(scene: fn()) {
+  play(() => {
+    describe_pass(signed_in("admin"))
+    scene()
+  })
+}
+
 // List what a lower role may use after `except`, so that a route that's added later is refused too.
 const only_for_admins = """
   /_calls/people/* except /_calls/people/list /_calls/people/invite /_calls/people/withdraw
   /_calls/people/set_disabled
+  """
+
+const only_on_the_job = """
+  /* except /_calls/account/* /_calls/reset/* /_calls/session /_calls/sign_out
   """
 
 // This is called for each of two users, on one server. If the test can't make an export work, it
@@ -45,11 +58,16 @@ fn set_up_users(name: Str) -> Customer {
   expect signed_out.post("/_calls/sign_out", "").status() == 204
   ((clerk, _), (leaver, leaver_id)) =
     (invited("clerk-{name}", :engineer), invited("left-{name}", :engineer))
+  post(admin, name, new_crew(admin, "Crew {name}"))
   Customer {
     people: [user],
     staff: [copy admin, copy clerk],  // They may see every user's data.
-    staff_only: ["/_calls/people/*", "/_calls/setup/*"],
-    refused: [(signed_out, "/_calls/account/me"), (clerk, only_for_admins)],
+    staff_only: ["/_calls/people/*", "/_calls/setup/*", "/_calls/crews/*"],
+    refused: [
+      (signed_out, "/_calls/account/me"),
+      (joined("new-{name}"), only_on_the_job),
+      (clerk, only_for_admins),
+    ],
     leavers: [(leaver, admin.new_call(Server.people.set_disabled(leaver_id, true)))],
   }
 }

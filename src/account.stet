@@ -3,6 +3,7 @@ import calls
 import server/backend { Password, Session, User }
 import ../share/joining { anyone_may_join }
 import ./account_mail
+import ./crews { Crew }
 import ./roles { Role }
 import ./state { database, State }
 
@@ -10,11 +11,12 @@ pub type UserName = state.UserName
 
 pub fn name_of(db: State, user_id: Str) -> Text { db.names.get(user_id) else "" }
 
-pub data Me { name: Text, is_engineer: Bool, is_admin: Bool }
+pub data Me { name: Text, crew: Crew?, is_engineer: Bool, is_admin: Bool }
 
 export query me(user: User, db: State) -> Me {
   Me {
     name: name_of(db, user.id),
+    crew: db.postings.get(user.id).map(number => crews.crew(db, number)),
     is_engineer: user.role >= Role.engineer.rank(),
     is_admin: user.role >= Role.admin.rank(),
   }

@@ -4,4 +4,4 @@ import ../share/geography { Pass }
 import ./access
 import ./state { State }
 
-export query description(user: User, db: State) -> Pass { access.pass(db, access.viewer(user)) }
+export query description(user: User, db: State) -> Pass { access.pass(db, access.viewer(db, user)) }

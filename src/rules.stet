@@ -13,3 +13,8 @@ pub fn only_engineers_name_others(before: State, after: State, tx: Tx) -> Bool {
 pub fn only_engineers_describe(before: State, after: State, tx: Tx) -> Bool {
   is_engineer(tx) or after.pass == before.pass
 }
+
+pub fn only_engineers_form_crews(before: State, after: State, tx: Tx) -> Bool {
+  after.crews.all_changes(before.crews, (_, _, name) => is_engineer(tx) and name is not none)
+    and after.postings.all_changes(before.postings, (_, _, _) => is_engineer(tx))
+}

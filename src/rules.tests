@@ -2,9 +2,18 @@
 // a rule were weakened or removed.
 import server/saved_state
 import ./fixtures { test_pass }
-import ../share/geography { Pass }
+import ../share/geography { Name, Pass }
 
-fn sample() -> State { State { pass: test_pass() } }
+// Ann is in crew 1, and Bo is in crew 2.
+fn sample() -> State {
+  var db = State { pass: test_pass() }
+  for (number, name, member) in [(1, "Yak", "ann"), (2, "Ibex", "bo")] {
+    db.crews.put(number, Name.of(name) else never)
+    db.postings.put(member, number)
+  }
+
+  db
+}
 
 // Returns the name of the rule that stops this edit, if one does. Eng is the only engineer.
 fn broken_by(user_id: Str, make_edit: fn(edit State)) -> Text? {
@@ -26,4 +35,12 @@ test "only an engineer describes the pass" {
   renamed = Pass { ..test_pass(), name: "Other La" }
   expect broken_by("eng", db => db.pass = renamed) is none
   expect broken_by("ann", db => db.pass = renamed) == "only an engineer describes the pass"
+}
+
+test "only an engineer forms crews, and none is deleted" {
+  rule = "only an engineer forms crews, and none is deleted"
+  expect broken_by("eng", db => db.postings.put("ann", 2)) is none
+  expect broken_by("ann", db => db.postings.put("ann", 2)) == rule
+  expect broken_by("ann", db => db.crews.put(1, "Best")) == rule
+  expect broken_by("eng", db => db.crews.remove(2)) == rule
 }

@@ -1,11 +1,15 @@
 import test_tabs { css }
-import server/scenarios
+import server/scenarios { TestClient }
 import ../share/geography { Landmark, Place }
 import ./account { joined, signed_in }
 import ./fixtures { february, test_pass }
 import ./main { play }
 
 with scenarios
+
+pub fn describe_pass(engineer: TestClient) {
+  _ = engineer.send(Server.setup.describe(Edit.of(none, some(test_pass()))))
+}
 
 test "an engineer describes the pass, and is told of a landmark that's off the road"
     with test_tabs {

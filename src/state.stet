@@ -3,7 +3,7 @@
 import server/members
 import server/saved_state
 import server/store
-import ../share/geography { Pass }
+import ../share/geography { Name, Pass }
 import ./roles { Role }
 import ./rules
 
@@ -15,6 +15,8 @@ pub type State {
   pub pass: Pass? = none,  // It's none until an engineer has described it.
   // By user id. Show these to others, and not email addresses.
   pub names: store.Table<Text, UserName> = store.Table(),
+  pub crews: store.Table<Int, Name> = store.Table(),     // numbered from 1
+  pub postings: store.Table<Text, Int> = store.Table(),  // each member's crew, by user id
 }
 
 pub State is store.Tables
@@ -41,7 +43,7 @@ pub State is saved_state.Stored {
   // nothing is saved.
   fn rules(before: State, after: State, edit tx: saved_state.Tx) {
     // A new table won't compile until it's listed here, so that it isn't left without a rule.
-    State { pass: _, names: _ } = after
+    State { pass: _, names: _, crews: _, postings: _ } = after
 
     named = rules.only_engineers_name_others(before, after, tx)
     tx.guard_rule("only an engineer names someone else", named)
@@ -49,5 +51,9 @@ pub State is saved_state.Stored {
     described = rules.only_engineers_describe(before, after, tx)
     kept_described = tx.keeps_rule("only an engineer describes the pass", described)
     proved require kept_described
+
+    formed = rules.only_engineers_form_crews(before, after, tx)
+    kept_formed = tx.keeps_rule("only an engineer forms crews, and none is deleted", formed)
+    proved require kept_formed
   }
 }

@@ -4,6 +4,7 @@ import icons { Icon }
 import router
 import widgets/toasts
 import ../../src/account
+import ./parts { CrewBadge }
 import ./sign_in { SignInAgain }
 
 // Goes around every screen, including the sign-in form.
@@ -47,6 +48,7 @@ pub view Shell(children: view()) in Layout {
           <Avatar name={@me.name}/>
           <span class="wide-only">{@me.name}</span>
         </a>
+        if @me.crew is some(crew) { <CrewBadge crew={crew} class="wide-only"/> }
         <button class="ghost small" on.click={Server.sign_out("/")}>"Sign out"</button>
       </div>
     </header>

@@ -1,76 +1,131 @@
-// The staff's list of accounts. For anyone else the query is refused, and they get the error page.
+// The engineers' list of crews and accounts. For anyone else the query is refused, and they get the
+// error page.
+import icons { Icon }
+import extra/data_table
+import widgets/dialog
+import widgets/menus
 import ../../src/account
+import ../../src/crews { Crew }
 import ../../src/people { Person }
 import ../../src/roles { Role }
+import ./crew_list { CrewList }
 import ./layout { Field, Shell }
+import ./parts { CrewBadge }
 
 view PeopleScreen() at "/people" in Shell {
   live everyone = await Server.people.list()
+  live crews = await Server.crews.list()
   live me = await Server.account.me()
+  live columns = [
+    data_table.column("name", "Name"),
+    data_table.column("email", "Email"),
+    data_table.column("role", "Works as"),
+    data_table.actions_column("Change"),
+  ]
+  live table = data_table.table(@everyone, person => person.id, @columns, default_sort: "name")
+  var is_inviting = false
 
   <title>"People"</title>
-  <h1>"People"</h1>
-  <ul class="list">
-    for person in @everyone { <PersonRow person={person} is_admin={@me.is_admin}/> }
-  </ul>
-  <h2>"Invite someone"</h2>
-  <form
-    class="card"
-    on.submit={
-      await Server.people.invite(form)
-      form.reset()
-    }
-  >
-    <Field label="Their name" name="name" required autocomplete="off"/>
-    <Field label="Their email" name="email" type="email" required autocomplete="off"/>
-    <label>
-      "Their role"
-      <select name="role">
-        for role in Role.all.filter(it => @me.is_admin or it is :member) key role {
-          <option value={role}>{role.name}</option>
+  <header>
+    <h1>"People"</h1>
+    <button class="primary" on.click={@is_inviting = true}>"Invite someone"</button>
+  </header>
+  <div class="columns">
+    <section class="wide">
+      <h2>"Accounts"</h2>
+      <data_table.Table table={@table} label="Accounts">
+        view cell(person, field) {
+          match field {
+            "role" => <Standing person={person}/>
+            "actions" if person.may_change => <PersonMenu
+              person={person}
+              crews={@crews}
+              is_admin={@me.is_admin}
+            />
+            "actions" => ""
+            else => "{@table.cell_text(person, field)}"
+          }
         }
-      </select>
-    </label>
-    if @me.is_admin {
-      <p class="muted">"An admin can demote or disable any other admin, including you."</p>
-    }
-    <button class="primary">"Invite"</button>
-  </form>
+      </data_table.Table>
+      if @table.page_count > 1 { <data_table.Footer table={@table}/> }
+    </section>
+    <section>
+      <h2>"Crews"</h2>
+      <CrewList crews={@crews} everyone={@everyone}/>
+    </section>
+  </div>
+  if @is_inviting {
+    <InviteDialog is_admin={@me.is_admin} on.close={@is_inviting = false}/>
+  }
 }
 
-view PersonRow(person: Person, is_admin: Bool) {
-  <li tabindex="-1">
-    <div>
-      "{person.name} ({person.email})"
-      <small>
-        {person.role.name}
-        if person.is_invited { ", invited" }
-      </small>
-    </div>
-    if person.may_change {
-      for role in Role.all.filter(it => is_admin and it != person.role) key role {
-        <button
-          aria-label="Make {person.email} {role.name}"
-          on.click={await Server.people.set_role(person.id, role)}
-        >
-          "Make {role.name}"
-        </button>
-      }
-      verb = if person.is_disabled { "Enable" } else { "Disable" }
-      <button
-        aria-label="{verb} {person.email}"
-        on.click={await Server.people.set_disabled(person.id, not person.is_disabled)}
-      >
-        {verb}
-      </button>
-      if person.is_invited {
-        <button
-          aria-label="Delete {person.email}"
-          on.click={await Server.people.withdraw(person.id)}
-        >
-          "Delete"
-        </button>
-      }
+view Standing(person: Person) {
+  if person.crew is some(crew) {
+    <CrewBadge crew={crew}/>
+  } else {
+    match person.role {
+      :member => <span class="status warning">"Needs a crew"</span>
+      :engineer => "Engineer"
+      :admin => "Engineer and admin"
     }
-  </li>
+  }
+  if person.is_invited { <span class="muted">" (invited)"</span> }
+  if person.is_disabled { <span class="muted">" (disabled)"</span> }
+}
+
+view PersonMenu(person: Person, crews: List<Crew>, is_admin: Bool) {
+  <menus.Menu class="ghost icon" aria-label="Change {person.email}">
+    view label() { <Icon name={icons.ellipsis}/> }
+    for crew in crews if person.role is :member {
+      is_theirs = person.crew == crew
+      <menus.MenuItem
+        on.click={await Server.crews.assign(person.id, if is_theirs { none } else { crew.number })}
+      >
+        if is_theirs { "Take out of {crew.name}" } else { "Put in {crew.name}" }
+      </menus.MenuItem>
+    }
+    for role in Role.all.filter(it => is_admin and it != person.role) key role {
+      <menus.MenuItem on.click={await Server.people.set_role(person.id, role)}>
+        "Make {role.name}"
+      </menus.MenuItem>
+    }
+    <menus.MenuItem on.click={await Server.people.set_disabled(person.id, not person.is_disabled)}>
+      if person.is_disabled { "Enable" } else { "Disable" }
+    </menus.MenuItem>
+    if person.is_invited {
+      <menus.MenuItem on.click={await Server.people.withdraw(person.id)}>
+        "Withdraw the invitation"
+      </menus.MenuItem>
+    }
+  </menus.Menu>
+}
+
+view InviteDialog(is_admin: Bool, on.close) {
+  <dialog.Dialog aria-label="Invitation" on.close={on.close()}>
+    <h2>"Invite someone"</h2>
+    <form
+      on.submit={
+        await Server.people.invite(form)
+        on.close()
+      }
+    >
+      <Field label="Their name" name="name" required autocomplete="off"/>
+      <Field label="Their email" name="email" type="email" required autocomplete="off"/>
+      <label>
+        "Their role"
+        <select name="role">
+          for role in Role.all.filter(it => is_admin or it is :member) key role {
+            <option value={role}>{role.name}</option>
+          }
+        </select>
+      </label>
+      if is_admin {
+        <p class="muted">"An admin can demote or disable any other admin, including you."</p>
+      }
+      <footer>
+        <button type="button" on.click={on.close()}>"Cancel"</button>
+        <button class="primary">"Invite"</button>
+      </footer>
+    </form>
+  </dialog.Dialog>
 }

@@ -1,0 +1,64 @@
+import test_tabs { css }
+import server/scenarios { TestClient, becomes_true }
+import ./account { joined, signed_in }
+import ./main { play }
+import ./people { id_of }
+import ./setup { describe_pass }
+
+with scenarios
+
+pub fn new_crew(engineer: TestClient, name: Str) -> Int {
+  engineer.send(Server.crews.add(Name.of(name) else panic("that's too long")))
+}
+
+pub fn post(engineer: TestClient, name: Str, crew: Int?) {
+  engineer.send(Server.crews.assign(id_of(engineer, name), crew))
+}
+
+test "a newcomer sees the pass only while they're in a crew" with test_tabs {
+  play(() => {
+    engineer = signed_in("admin")
+    describe_pass(engineer)
+    (ann, office) = (joined("ann").open_tab("/"), engineer.open_tab("/people"))
+    expect ann.has_text(css("body"), "You aren't in a crew yet.")
+
+    office.type("New crew", "Yak")
+    office.click("Add crew")
+    office.click("Change ann@example.com")
+    office.click("Put in Yak")
+    expect office.texts(css(".crews small")) == ["ann"]
+    expect becomes_true(5s, () => ann.is_visible("Test La"))
+
+    office.click("Change ann@example.com")
+    office.click("Take out of Yak")
+    expect becomes_true(5s, () => not ann.is_visible("Test La"))
+  })
+}
+
+test "a crew can be renamed, but not as another is" with test_tabs {
+  play(() => {
+    engineer = signed_in("admin")
+    for name in ["Yak", "Ibex"] { _ = new_crew(engineer, name) }
+    tab = engineer.open_tab("/people")
+    tab.click("Rename Ibex")
+    tab.type("Name of the crew", " yak")
+    tab.click("Save")
+    expect tab.has_text(css(".crews"), "Another crew has that name.")
+    tab.type("Name of the crew", "Tahr")
+    tab.click("Save")
+    expect tab.texts(css(".crews .badge")) == ["Yak", "Tahr"]
+  })
+}
+
+test "an engineer is in no crew, and a member can't choose their own" {
+  play(() => {
+    (admin, ann) = (signed_in("admin"), joined("ann"))
+    (yak, ann_id) = (new_crew(admin, "Yak"), id_of(admin, "ann"))
+    expect ann.send(Server.crews.assign(ann_id, yak)) fails e and e.kind is :forbidden
+    expect post(admin, "ann", 7) fails e and e.message == "There's no such crew."
+    post(admin, "ann", yak)
+    admin.send(Server.people.set_role(ann_id, :engineer))
+    expect ann.send(Server.account.me()).crew is none
+    expect post(admin, "ann", yak) fails e and e.message.starts_with("An engineer can't be")
+  })
+}
