@@ -45,3 +45,7 @@ pub fn Pass.places(self) -> List<Place> {
   places.sort_by(place => place.marker)
   places
 }
+
+pub fn Pass.fits(self, date: time.Date, stretch: Stretch) -> Bool {
+  @first_day <= date and @road().contains(stretch)
+}

@@ -1,24 +1,52 @@
 // Who may see and do what. An export that's only for engineers takes `Staff`, and the rest ask
 // here.
 import calls
-import server/backend { User }
+import server/backend { Tx, User }
+import server/private_rows { Private }
 import ../share/geography { Pass }
 import ./roles { Role }
-import ./state { State }
+import ./state { Sheet, State, Step }
 
 // Someone who works on the pass. Only this module can make one. `crew` is none for an engineer.
 pub check Viewer { pub readonly id: Text, pub readonly crew: Int? }
 
-pub fn viewer(db: State, user: User) -> Viewer {
-  claim succeeds == (user.role >= Role.engineer.rank() or db.postings.has(user.id))
-  claim if succeeds and user.role < Role.engineer.rank() { result.crew == db.postings.get(user.id) }
+pub fn viewer(db: State, user: User) -> Viewer { admit(db, user.id, user.role) }
 
-  if user.role >= Role.engineer.rank() { return Viewer { id: user.id, crew: none } }
-  crew = db.postings.get(user.id)
+// The same for a mutation, whose proof only knows the caller by its Tx.
+pub fn actor(db: State, tx: Tx) -> Viewer { admit(db, tx.user_id, tx.role) }
+
+fn admit(db: State, id: Str, rank: Int) -> Viewer {
+  claim succeeds == (rank >= Role.engineer.rank() or db.postings.has(id))
+  claim if succeeds and rank < Role.engineer.rank() { result.crew == db.postings.get(id) }
+
+  if rank >= Role.engineer.rank() { return Viewer { id, crew: none } }
+  crew = db.postings.get(id)
     else fail calls.forbidden("You aren't in a crew yet. Ask the engineer to put you in one.")
-  Viewer { id: user.id, crew }
+  Viewer { id, crew }
 }
 
 pub fn pass(db: State, _viewer: Viewer) -> Pass {
   copy db.pass else fail calls.not_found("The engineer hasn't described the pass yet.")
+}
+
+pub fn sheet(db: State, _viewer: Viewer, number: Int) -> Sheet {
+  db.sheets.get(number) else fail calls.not_found("There's no sheet {number}.")
+}
+
+// The crew that the viewer may hand in sheets for.
+pub fn own_crew(viewer: Viewer) -> Int {
+  viewer.crew else fail calls.forbidden("Only a crew can hand in a sheet.")
+}
+
+// A private row's owner is a text.
+pub fn owner_name(crew: Int) -> Text { "crew {crew}" }
+
+// Only the sheet's crew and the engineers may read its notes and remarks.
+pub fn step(viewer: Viewer, stored: Private<Step>) -> read Step? {
+  from stored
+
+  claim if result is not none and viewer.crew is some(crew) { stored.owner == owner_name(crew) }
+
+  owner = if viewer.crew is some(crew) { owner_name(crew) } else { copy stored.owner }
+  stored.read(private_rows.read_as(owner))
 }

@@ -3,9 +3,13 @@ import server/scenarios { anonymous }
 import server/two_worlds
 import ./account { joined, signed_in }
 import ./crews { new_crew, post }
+import ./entry { Entry }
+import ./job { entry_on, start_job }
 import ./main { play }
 import ./people { invited }
 import ./setup { describe_pass }
+import ./sheets
+import ./register
 
 // This fails if a user can see or change what's another's, or use what's only for staff. It finds
 // each export by itself. What everyone on the job is meant to see is listed as shared.
@@ -15,6 +19,9 @@ test "each route keeps users apart" with scenarios {
     :shared("/_calls/account/join"),
     :shared("/_calls/reset/*"),
     :shared("/_calls/pass/*"),
+    :shared("/_calls/register/*"),
+    // This test sends each request twice, and a double is refused. sheets.tests has its callers.
+    :untested("/_calls/sheets/hand_in"),
   ])
 }
 
@@ -59,6 +66,7 @@ fn set_up_users(name: Str) -> Customer {
   ((clerk, _), (leaver, leaver_id)) =
     (invited("clerk-{name}", :engineer), invited("left-{name}", :engineer))
   post(admin, name, new_crew(admin, "Crew {name}"))
+  _ = user.send(Server.sheets.hand_in(Entry { ..entry_on(1, 10, 11), note: "From {name}" }))
   Customer {
     people: [user],
     staff: [copy admin, copy clerk],  // They may see every user's data.
@@ -70,4 +78,24 @@ fn set_up_users(name: Str) -> Customer {
     ],
     leavers: [(leaver, admin.new_call(Server.people.set_disabled(leaver_id, true)))],
   }
+}
+
+test "a crew's note tells another crew nothing" with scenarios {
+  set_time_limit(5m)
+  two_worlds.run(play, worlds => {
+    job = start_job()
+    _ = worlds.secretly_either(
+      owner: job.ann,
+      outsiders: [job.bo, joined("cy"), anonymous()],
+      () => job.ann.post_call(Server.sheets.hand_in(Entry {
+        ..entry_on(1, 10, 11),
+        note: "dozer broke",
+      })),
+      () => job.ann.post_call(Server.sheets.hand_in(Entry {
+        ..entry_on(1, 10, 11),
+        note: "all is well",
+      })),
+    )
+    expect job.bo.send(Server.register.one(1)).history.is_empty()
+  })
 }

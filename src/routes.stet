@@ -6,8 +6,10 @@ import ./account_mail
 import ./crews
 import ./pass
 import ./people
+import ./register
 import ./reset
 import ./setup
+import ./sheets
 import ./state { database }
 
 // To keep one user from filling the server, add `calls_per_tenant` (`stet doc OVERLOAD`).
@@ -23,8 +25,10 @@ pub fn add(edit router: backend.Router) {
   crews.add_routes(edit router)
   pass.add_routes(edit router)
   people.add_routes(edit router)
+  register.add_routes(edit router)
   reset.add_routes(edit router)
   setup.add_routes(edit router)
+  sheets.add_routes(edit router)
   backend.add_sign_out(edit router, database)
   router.background(() => account_mail.send_codes(database))
   router.background(() => account_mail.send_links(database))

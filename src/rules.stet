@@ -1,8 +1,10 @@
 // How the saved data may change. `State.rules` puts these to every change, and `stet prove` shows
 // that no mutation breaks one. So a mutation has to refuse first, in words of its own.
+import time
 import server/saved_state { Tx }
+import ../share/stretch { Stretch }
 import ./roles { Role }
-import ./state { State }
+import ./state { Sheet, State }
 
 fn is_engineer(tx: Tx) -> Bool { tx.role >= Role.engineer.rank() }
 
@@ -17,4 +19,43 @@ pub fn only_engineers_describe(before: State, after: State, tx: Tx) -> Bool {
 pub fn only_engineers_form_crews(before: State, after: State, tx: Tx) -> Bool {
   after.crews.all_changes(before.crews, (_, _, name) => is_engineer(tx) and name is not none)
     and after.postings.all_changes(before.postings, (_, _, _) => is_engineer(tx))
+}
+
+pub fn sheets_are_own(before: State, after: State, tx: Tx) -> Bool {
+  after.sheets.all_changes(before.sheets, (number, old_sheet, new_sheet) => {
+    (none, some(sheet)) = (old_sheet, new_sheet) else return true
+    number == before.sheets.size() + 1
+      and sheet.author_id == tx.user_id
+      and before.postings.get(tx.user_id) == sheet.crew
+      and sheet.status is :waiting
+  })
+}
+
+pub fn sheets_are_fixed(before: State, after: State) -> Bool {
+  after.sheets.all_changes(before.sheets, (_, old_sheet, new_sheet) => {
+    was = old_sheet else return true
+    new_sheet is some(sheet) and sheet == Sheet { ..was, status: sheet.status }
+  })
+}
+
+pub fn steps_are_recorded(before: State, after: State) -> Bool {
+  after.steps.all_old_rows(before.steps, _ => false)
+    and after.sheets.all_changes(before.sheets, (number, _, _) => {
+      after.steps.count_under(number) > before.steps.count_under(number)
+    })
+}
+
+pub fn new_records_fit(before: State, after: State, tx: Tx) -> Bool {
+  after.sheets.all_new_values(before.sheets, it => (it.date, it.stretch), it => fits(after, tx, it))
+}
+
+fn fits(db: State, tx: Tx, record: (time.Date, Stretch)) -> Bool {
+  (date, stretch) = record
+  db.pass is some(pass) and pass.fits(date, stretch) and date <= pass.date_at(tx.now)
+}
+
+pub fn pass_still_fits(before: State, after: State) -> Bool {
+  if after.pass == before.pass { return true }
+  pass = after.pass else return false
+  after.sheets.all().values().all(it => pass.fits(it.date, it.stretch))
 }

@@ -1,10 +1,24 @@
 // These tests break each rule on purpose. The mutations never do, so nothing else would notice if
 // a rule were weakened or removed.
+import server/private_rows { Private }
 import server/saved_state
-import ./fixtures { test_pass }
+import ./state { Step }
+import ./fixtures { february, test_pass }
 import ../share/geography { Name, Pass }
 
-// Ann is in crew 1, and Bo is in crew 2.
+fn sheet_by(author_id: Str, crew: Int) -> Sheet {
+  stretch = Stretch { from: 10_000, to: 11_000 }
+  Sheet { crew, date: february(2), stretch, author_id, handed_in_at: Moment.epoch() }
+}
+
+// Saves a sheet and a step for it, with none of the mutations' checks.
+fn hand_in(edit db: State, number: Int, sheet: Sheet) {
+  step = Step { status: sheet.status, by_id: sheet.author_id, at: Moment.epoch(), remark: "" }
+  db.steps.put((number, db.steps.count_under(number)), Private("crew", step))
+  db.sheets.put(number, sheet)
+}
+
+// Ann is in crew 1 and has handed in sheet 1. Bo is in crew 2. Today is February 11.
 fn sample() -> State {
   var db = State { pass: test_pass() }
   for (number, name, member) in [(1, "Yak", "ann"), (2, "Ibex", "bo")] {
@@ -12,6 +26,7 @@ fn sample() -> State {
     db.postings.put(member, number)
   }
 
+  hand_in(edit db, 1, sheet_by("ann", 1))
   db
 }
 
@@ -43,4 +58,44 @@ test "only an engineer forms crews, and none is deleted" {
   expect broken_by("ann", db => db.postings.put("ann", 2)) == rule
   expect broken_by("ann", db => db.crews.put(1, "Best")) == rule
   expect broken_by("eng", db => db.crews.remove(2)) == rule
+}
+
+test "a sheet is handed in by its crew, at the back of the line" {
+  rule = "a sheet is handed in by its crew, at the back of the line"
+  bos = sheet_by("bo", 2)
+  expect broken_by("bo", db => hand_in(edit db, 2, bos)) is none
+  expect broken_by("bo", db => hand_in(edit db, 0, bos)) == rule
+  expect broken_by("bo", db => hand_in(edit db, 2, each(sheet_by("bo", 1), sheet_by("cy", 2))))
+    == rule
+  expect broken_by("bo", db => hand_in(edit db, 2, Sheet { ..bos, status: :accepted })) == rule
+}
+
+test "a sheet is never edited or deleted" {
+  rule = "a sheet is never edited or deleted"
+  backdated = Sheet { ..sheet_by("ann", 1), date: february(1) }
+  expect broken_by(each("ann", "eng"), db => hand_in(edit db, 1, backdated)) == rule
+  expect broken_by(each("ann", "eng"), db => db.sheets.remove(1)) == rule
+}
+
+test "a sheet's every step is recorded for good" {
+  rule = "a sheet's every step is recorded for good"
+  expect broken_by("bo", db => db.sheets.put(2, sheet_by("bo", 2))) == rule
+  expect broken_by("eng", db => db.steps.remove((1, 0))) == rule
+}
+
+test "a new record is on the road, and within the season" {
+  rule = "a new record is on the road, and within the season"
+  bos = sheet_by("bo", 2)
+  wrong = each(
+    Sheet { ..bos, date: february(12) },
+    Sheet { ..bos, date: february(1).plus_days(-1) else never },
+    Sheet { ..bos, stretch: Stretch { from: 29_000, to: 30_001 } },
+  )
+  expect broken_by("bo", db => hand_in(edit db, 2, wrong)) == rule
+}
+
+test "the pass still fits every record" {
+  later = Pass { ..test_pass(), first_day: february(3) }
+  expect broken_by("eng", db => db.pass = each(some(later), none))
+    == "the pass still fits every record"
 }

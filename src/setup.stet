@@ -16,6 +16,7 @@ export mutation describe(_: Staff, edit db: State, now: Now, change: Edit<Pass?>
     fail calls.invalid("The first day can't be after today.", field: "first_day")
   }
 
+  check_records_fit(db, pass)
   db.pass = pass
   pass
 }
@@ -38,6 +39,17 @@ fn check_landmarks(pass: Pass) {
 
     if pass.landmarks[..i].any(other => other.id == landmark.id) {
       fail calls.invalid("A landmark is listed twice.")
+    }
+  }
+}
+
+fn check_records_fit(db: State, pass: Pass) {
+  for row in db.sheets.all() {
+    sheet = row.value()
+    if not pass.fits(sheet.date, sheet.stretch) {
+      fail calls.invalid(
+        "That would leave out sheet {row.key()}, for {sheet.stretch.label()} on {sheet.date}."
+      )
     }
   }
 }

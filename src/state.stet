@@ -1,9 +1,14 @@
 // What the server saves. rules.stet says how it may change. Rows are held in memory, and each
 // change is synced to a log on disk before the reply is sent.
+import time
 import server/members
+import server/private_rows { Private }
 import server/saved_state
 import server/store
 import ../share/geography { Name, Pass }
+import ../share/status { Status }
+import ../share/stretch { Stretch }
+import ./entry { Note }
 import ./roles { Role }
 import ./rules
 
@@ -11,12 +16,29 @@ import ./rules
 pub type UserName = Text
   where not it.is_blank() and it.char_count() <= 100, "Enter a name of up to 100 characters."
 
+// A crew's claim to have cleared a stretch. Only its status ever changes.
+pub data Sheet {
+  crew: Int,
+  date: time.Date,
+  stretch: Stretch,
+  author_id: Text,
+  handed_in_at: Moment,
+  status: Status = :waiting,
+}
+
+// One line of a sheet's history. The first has the crew's note.
+pub data Step { status: Status, by_id: Text, at: Moment, remark: Note }
+
+// Credit isn't saved. It's replayed from these records whenever it's shown.
 pub type State {
   pub pass: Pass? = none,  // It's none until an engineer has described it.
   // By user id. Show these to others, and not email addresses.
   pub names: store.Table<Text, UserName> = store.Table(),
   pub crews: store.Table<Int, Name> = store.Table(),     // numbered from 1
   pub postings: store.Table<Text, Int> = store.Table(),  // each member's crew, by user id
+  pub sheets: store.Table<Int, Sheet> = store.Table(),   // numbered from 1, as they're handed in
+  // By the sheet's number, and then in order. Each is private to the sheet's crew.
+  pub steps: store.Table<(Int, Int), Private<Step>> = store.Table(),
 }
 
 pub State is store.Tables
@@ -43,7 +65,7 @@ pub State is saved_state.Stored {
   // nothing is saved.
   fn rules(before: State, after: State, edit tx: saved_state.Tx) {
     // A new table won't compile until it's listed here, so that it isn't left without a rule.
-    State { pass: _, names: _, crews: _, postings: _ } = after
+    State { pass: _, names: _, crews: _, postings: _, sheets: _, steps: _ } = after
 
     named = rules.only_engineers_name_others(before, after, tx)
     tx.guard_rule("only an engineer names someone else", named)
@@ -55,5 +77,23 @@ pub State is saved_state.Stored {
     formed = rules.only_engineers_form_crews(before, after, tx)
     kept_formed = tx.keeps_rule("only an engineer forms crews, and none is deleted", formed)
     proved require kept_formed
+
+    own = rules.sheets_are_own(before, after, tx)
+    kept_own = tx.keeps_rule("a sheet is handed in by its crew, at the back of the line", own)
+    proved require kept_own
+
+    fixed = rules.sheets_are_fixed(before, after)
+    kept_fixed = tx.keeps_rule("a sheet is never edited or deleted", fixed)
+    proved require kept_fixed
+
+    recorded = rules.steps_are_recorded(before, after)
+    kept_recorded = tx.keeps_rule("a sheet's every step is recorded for good", recorded)
+    proved require kept_recorded
+
+    fitting = rules.new_records_fit(before, after, tx)
+    kept_fitting = tx.keeps_rule("a new record is on the road, and within the season", fitting)
+    proved require kept_fitting
+
+    tx.guard_rule("the pass still fits every record", rules.pass_still_fits(before, after))
   }
 }

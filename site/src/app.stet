@@ -3,10 +3,13 @@ import calls { CallError }
 import site
 import ./layout { Layout }
 import ./account_screen
+import ./hand_in_screen
 import ./pass_screen
 import ./people_screen
+import ./register_screen
 import ./reset_screens
 import ./setup_screen
+import ./sheet_screen
 import ./sign_in { SignInForm }
 
 const config = site.Config {}

@@ -26,7 +26,6 @@ pub view Lobby(children: view()) in Layout { <main class="flow narrow">children(
 // Goes around the screens that need an account.
 pub view Shell(children: view()) in Layout {
   live me = await Server.account.me()
-  live section = Text(router.segments().first() else "")
 
   task live { await Server.follow_changes() }
 
@@ -34,13 +33,10 @@ pub view Shell(children: view()) in Layout {
     <header>
       <a class="brand" href="/"><Icon name={icons.mountain_snow}/>"Clearing the Pass"</a>
       <nav>
-        <a href="/" aria-current={if @section == "" { "page" }}>
-          <Icon name={icons.mountain}/>"Pass"
-        </a>
+        <NavLink section="" icon={icons.mountain}>"Pass"</NavLink>
+        <NavLink section="sheets" icon={icons.clipboard_list}>"Sheets"</NavLink>
         if @me.is_engineer {
-          <a href="/people" aria-current={if @section == "people" { "page" }}>
-            <Icon name={icons.users}/>"People"
-          </a>
+          <NavLink section="people" icon={icons.users}>"People"</NavLink>
         }
       </nav>
       <div class="row">
@@ -54,6 +50,13 @@ pub view Shell(children: view()) in Layout {
     </header>
     <main class="flow">children()</main>
   </div>
+}
+
+view NavLink(section: Str, icon: icons.Drawing, children: view()) {
+  <a href="/{section}" aria-current={if (router.segments().first() else "") == section { "page" }}>
+    <Icon name={icon}/>
+    children()
+  </a>
 }
 
 // An input and its label. If what's typed is refused, Stet puts the reason after the label, inside

@@ -1,0 +1,52 @@
+// One sheet, and its history.
+import locale
+import ../../src/register { SheetPage }
+import ./layout { Shell }
+import ./parts { CrewBadge, StatusMark }
+
+view SheetScreen(number: Int) at "/sheets/{number}" in Shell {
+  live page = await Server.register.one(number)
+  live sheet = @page.sheet
+
+  <title>"Sheet {number}"</title>
+  <header>
+    <hgroup>
+      <h1>"Sheet {number}"</h1>
+      <p class="row">
+        <CrewBadge crew={@sheet.crew}/>
+        <span>"{locale.date(@sheet.date, :full)}, {@sheet.stretch.label()}"</span>
+        <StatusMark status={@sheet.status}/>
+      </p>
+    </hgroup>
+  </header>
+  <section>
+    <h2>"History"</h2>
+    <History page={@page}/>
+  </section>
+}
+
+view History(page: SheetPage) {
+  <ol class="list history">
+    if page.history.is_empty() {
+      <li>
+        <div>
+          "Handed in by {page.author}"
+          <small>{locale.date_time(page.handed_in_at)}</small>
+        </div>
+      </li>
+    }
+    for i, line in page.history key i {
+      <li>
+        <div>
+          if line.status is :waiting {
+            "Handed in by {line.by}"
+          } else {
+            "{line.status.label} by {line.by}"
+          }
+          <small>{locale.date_time(line.at)}</small>
+          if not line.remark.is_blank() { <blockquote>{line.remark}</blockquote> }
+        </div>
+      </li>
+    }
+  </ol>
+}

@@ -1,0 +1,38 @@
+// The date and markers that someone types for a sheet or a blockage.
+import calls
+import time
+import ../share/geography { Pass }
+import ../share/stretch { Marker, Stretch, kilometers }
+
+pub type Note = Text where it.char_count() <= 500, "Keep it to 500 characters."
+
+pub data Entry { date: time.Date, from: Marker, to: Marker, note: Note = "" }
+
+// Returns the entry's stretch, or refuses it with a message at the field that's wrong.
+pub fn Entry.checked(self, pass: Pass, now: Moment) -> Stretch {
+  claim succeeds
+    == (pass.first_day <= @date <= pass.date_at(now)
+      and @from != @to
+      and pass.start.marker <= min(@from, @to)
+      and max(@from, @to) <= pass.end.marker)
+  claim if succeeds {
+    result.from == min(@from, @to).units and result.to == max(@from, @to).units
+  }
+
+  if @date > pass.date_at(now) {
+    fail calls.invalid("That day hasn't begun at the pass.", field: "date")
+  }
+
+  if @date < pass.first_day {
+    fail calls.invalid("Work on the pass began on {pass.first_day}.", field: "date")
+  }
+
+  check_on_road(pass, @from, "from")
+  check_on_road(pass, @to, "to")
+  Stretch.between(@from, @to) else fail calls.invalid("The two markers are the same.", field: "to")
+}
+
+fn check_on_road(pass: Pass, marker: Marker, field: Str) {
+  if pass.start.marker <= marker <= pass.end.marker { return }
+  fail calls.invalid("The road runs from {pass.road().label()}.", field: field)
+}

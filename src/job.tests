@@ -1,0 +1,28 @@
+// The people and the steps that most scenes share.
+import server/scenarios { TestClient }
+import ../share/stretch { Marker }
+import ./account { joined, signed_in }
+import ./crews { new_crew, post }
+import ./entry { Entry }
+import ./fixtures { february }
+import ./setup { describe_pass }
+import ./sheets
+
+// Ann is in the crew Yak, and Bo is in Ibex.
+pub data Job { engineer: TestClient, ann: TestClient, bo: TestClient }
+
+pub fn start_job() -> Job {
+  job = Job { engineer: signed_in("admin"), ann: joined("ann"), bo: joined("bo") }
+  describe_pass(job.engineer)
+  post(job.engineer, "ann", new_crew(job.engineer, "Yak"))
+  post(job.engineer, "bo", new_crew(job.engineer, "Ibex"))
+  job
+}
+
+pub fn entry_on(day: Int, from: Marker, to: Marker) -> Entry {
+  Entry { date: february(day), from, to }
+}
+
+pub fn hand_in(member: TestClient, day: Int, from: Marker, to: Marker) -> Int {
+  member.send(Server.sheets.hand_in(entry_on(day, from, to)))
+}

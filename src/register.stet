@@ -1,0 +1,52 @@
+// The register of sheets, which everyone on the job can read.
+import fields
+import time
+import server/backend { User }
+import ../share/status { Status }
+import ../share/stretch { Stretch }
+import ./access
+import ./account
+import ./crews { Crew }
+import ./state { Sheet, State }
+
+pub data Listed { key number: Int, crew: Crew, date: time.Date, stretch: Stretch, status: Status }
+
+pub Listed is fields.Fields
+
+pub data HistoryLine { status: Status, by: Text, at: Moment, remark: Text }
+
+// `history` is empty for someone in another crew.
+pub data SheetPage { sheet: Listed, author: Text, handed_in_at: Moment, history: List<HistoryLine> }
+
+pub fn listed(db: State, number: Int, sheet: Sheet) -> Listed {
+  Sheet { date, stretch, status, .. } = sheet
+  Listed { number, crew: crews.crew(db, sheet.crew), date, stretch, status }
+}
+
+export query list(user: User, db: State) -> List<Listed> {
+  _ = access.pass(db, access.viewer(db, user))
+  db.sheets.all().map(row => listed(db, row.key(), row.value()))
+}
+
+export query one(user: User, db: State, number: Int) -> SheetPage {
+  viewer = access.viewer(db, user)
+  sheet = access.sheet(db, viewer, number)
+  SheetPage {
+    sheet: listed(db, number, sheet),
+    author: account.name_of(db, sheet.author_id),
+    handed_in_at: sheet.handed_in_at,
+    history: history(db, viewer, number),
+  }
+}
+
+pub fn history(db: State, viewer: access.Viewer, number: Int) -> List<HistoryLine> {
+  db.steps.all().under(number).values().filter_map(stored => {
+    step = try access.step(viewer, stored)
+    HistoryLine {
+      status: step.status,
+      by: account.name_of(db, step.by_id),
+      at: step.at,
+      remark: step.remark,
+    }
+  })
+}

@@ -1,0 +1,101 @@
+import calls { Edit }
+import tasks
+import test_tabs { css }
+import server/scenarios { anonymous, kill, start, wait }
+import ./account { joined }
+import ./fixtures { february, test_pass }
+import ./job { entry_on, hand_in, start_job }
+import ./main { play }
+import ./register
+import ./setup
+
+with scenarios
+
+test "a crew hands in a sheet from the far end, after a slip with a marker" with test_tabs {
+  play(() => {
+    tab = start_job().ann.open_tab("/sheets")
+    tab.click("Hand in a sheet")
+    expect tab.value("Date cleared") == "2027-03-01"
+    tab.type("From marker (km)", "30.5")
+    tab.type("To marker (km)", "28.75")
+    tab.type("Note (optional)", "Deep drifts")
+    tab.click("Hand in")
+    expect tab.is_visible("The road runs from km 10 to 30.")
+    tab.type("From marker (km)", "30")
+    tab.click("Hand in")
+    expect tab.address() == "/sheets/1" and tab.is_visible("Deep drifts")
+    expect tab.has_text(css("hgroup"), "km 28.75 to 30")
+  })
+}
+
+test "a sheet needs a day of the season, two markers and a crew" {
+  play(() => {
+    job = start_job()
+    early = Entry { ..entry_on(1, 10, 11), date: february(1).plus_days(-1) else never }
+    expect job.ann.send(Server.sheets.hand_in(early)) fails e
+      and e.message == "Work on the pass began on 2027-02-01."
+    expect hand_in(job.ann, 1, 12, 12) fails e and e.message == "The two markers are the same."
+    expect hand_in(job.engineer, 1, 10, 11) fails e and e.kind is :forbidden
+    expect hand_in(joined("cy"), 1, 10, 11) fails e and e.kind is :forbidden
+    expect hand_in(anonymous(), 1, 10, 11) fails e and e.kind is :signed_out
+  })
+}
+
+test "a day begins at midnight at the pass, and not in UTC" {
+  play(() => {
+    ann = start_job().ann
+    tomorrows = Server.sheets.hand_in(Entry {
+      ..entry_on(1, 10, 11),
+      date: february(28).plus_days(2) else never,
+    })
+
+    wait(9h + 25m)
+    expect ann.send(tomorrows) fails e and e.message == "That day hasn't begun at the pass."
+    wait(10m)
+    expect ann.send(tomorrows) == 1
+  })
+}
+
+test "when crews hand in at once, each gets its own place, and a crew's double is refused" {
+  play(() => {
+    job = start_job()
+    senders = [job.ann, job.bo, job.ann, job.bo]
+    simulate(only: [], () => {
+      replies =
+        tasks.map_index(4, i => senders[i].post_call(Server.sheets.hand_in(entry_on(1, 10, 11))))
+      expect replies.count(reply => reply.contains("has already handed that in")) == 2
+      expect job.ann.send(Server.register.list()).map(it => it.number) == [1, 2]
+    })
+  })
+}
+
+test "a sheet is saved once over a bad connection, and outlasts a restart" with test_tabs {
+  play(() => {
+    ann = start_job().ann
+    tab = ann.open_tab("/hand-in")
+    tab.type("From marker (km)", "10")
+    tab.type("To marker (km)", "11")
+    tab.set_network(
+      each(:lost_request(1), :lost_reply(1), :repeat(5s)),
+      only: "/_calls/sheets/hand_in",
+    )
+    tab.click("Hand in")
+    wait(45s)
+    expect tab.address() == "/sheets/1"
+    kill()
+    start([])
+    expect ann.send(Server.register.list()).size == 1
+  })
+}
+
+test "the pass can't be changed so as to leave a sheet out" {
+  play(() => {
+    job = start_job()
+    _ = hand_in(job.ann, 2, 10, 11)
+    var shorter = test_pass()
+    shorter.start.marker = 10.5
+    expect job.engineer.send(
+      Server.setup.describe(Edit.of(some(test_pass()), some(shorter)))
+    ) fails e and e.message == "That would leave out sheet 1, for km 10 to 11 on 2027-02-02."
+  })
+}
