@@ -6,6 +6,8 @@ pub type Marker = Decimal(3) where 0 <= it <= 9_999, "Enter a marker from km 0 t
 // A marker, in meters.
 pub type Meter = Int where 0 <= it <= 9_999_000
 
+pub fn marker_at(meter: Meter) -> Marker { Marker.units(meter) }
+
 // The meters from `from` up to but not including `to`, so stretches that meet share none.
 pub data Stretch { from: Meter, to: Meter } where from < to
 

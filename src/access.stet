@@ -4,6 +4,7 @@ import calls
 import server/backend { Tx, User }
 import server/private_rows { Private }
 import ../share/geography { Pass }
+import ../share/status { Status }
 import ./roles { Role }
 import ./state { Sheet, State, Step }
 
@@ -36,6 +37,37 @@ pub fn sheet(db: State, _viewer: Viewer, number: Int) -> Sheet {
 // The crew that the viewer may hand in sheets for.
 pub fn own_crew(viewer: Viewer) -> Int {
   viewer.crew else fail calls.forbidden("Only a crew can hand in a sheet.")
+}
+
+// Returns why the viewer can't give the sheet this status, or none if they can. The screens ask
+// too, so they offer only what the server would allow.
+pub fn refusal(viewer: Viewer, saved: Sheet, next: Status) -> Str? {
+  if next is :accepted | :returned {
+    if viewer.crew is not none { return "Only an engineer can accept or return a sheet." }
+    if saved.author_id == viewer.id {
+      return "You handed this sheet in, so another engineer has to decide on it."
+    }
+  } else if viewer.crew != saved.crew {
+    return "Only the sheet's own crew can withdraw or correct it."
+  }
+
+  refusal_by_status(saved.status, next)
+}
+
+table refusal_by_status(current: Status, next: Status) -> Str? {
+  :withdrawn | _         => "The crew has withdrawn this sheet."
+  :replaced  | _         => "The crew has replaced this sheet with a corrected one."
+  :accepted  | :returned => none
+  :accepted  | _         => "This sheet has already been accepted."
+  :returned  | :returned => "This sheet has already been returned."
+  _          | :waiting  => "A sheet can't go back to waiting."
+  _          | _         => none
+}
+
+pub fn sheet_to_change(db: State, viewer: Viewer, number: Int, next: Status) -> Sheet {
+  saved = sheet(db, viewer, number)
+  if refusal(viewer, saved, next) is some(reason) { fail calls.forbidden(reason) }
+  saved
 }
 
 // A private row's owner is a text.

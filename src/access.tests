@@ -4,7 +4,7 @@ import server/two_worlds
 import ./account { joined, signed_in }
 import ./crews { new_crew, post }
 import ./entry { Entry }
-import ./job { entry_on, start_job }
+import ./job { entry_on, seen, start_job }
 import ./main { play }
 import ./people { invited }
 import ./setup { describe_pass }
@@ -65,15 +65,18 @@ fn set_up_users(name: Str) -> Customer {
   expect signed_out.post("/_calls/sign_out", "").status() == 204
   ((clerk, _), (leaver, leaver_id)) =
     (invited("clerk-{name}", :engineer), invited("left-{name}", :engineer))
+  newcomer = joined("new-{name}")
   post(admin, name, new_crew(admin, "Crew {name}"))
-  _ = user.send(Server.sheets.hand_in(Entry { ..entry_on(1, 10, 11), note: "From {name}" }))
+  first = user.send(Server.sheets.hand_in(Entry { ..entry_on(1, 10, 11), note: "From {name}" }))
+  second = user.send(Server.sheets.correct(seen(user, first), entry_on(1, 10, 12)))
+  user.send(Server.sheets.withdraw(seen(user, second)))
   Customer {
     people: [user],
     staff: [copy admin, copy clerk],  // They may see every user's data.
-    staff_only: ["/_calls/people/*", "/_calls/setup/*", "/_calls/crews/*"],
+    staff_only: ["/_calls/people/*", "/_calls/setup/*", "/_calls/crews/*", "/_calls/review/*"],
     refused: [
       (signed_out, "/_calls/account/me"),
-      (joined("new-{name}"), only_on_the_job),
+      (newcomer, only_on_the_job),
       (clerk, only_for_admins),
     ],
     leavers: [(leaver, admin.new_call(Server.people.set_disabled(leaver_id, true)))],
@@ -97,5 +100,7 @@ test "a crew's note tells another crew nothing" with scenarios {
       })),
     )
     expect job.bo.send(Server.register.one(1)).history.is_empty()
+    _ = job.bo.post_call(Server.sheets.correct(seen(job.bo, 1), entry_on(1, 10, 12)))
+    _ = job.bo.post_call(Server.sheets.withdraw(seen(job.bo, 1)))
   })
 }

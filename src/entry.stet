@@ -6,6 +6,9 @@ import ../share/stretch { Marker, Stretch, kilometers }
 
 pub type Note = Text where it.char_count() <= 500, "Keep it to 500 characters."
 
+pub type Reason = Text
+  where not it.is_blank() and it.char_count() <= 500, "Give a reason, in up to 500 characters."
+
 pub data Entry { date: time.Date, from: Marker, to: Marker, note: Note = "" }
 
 // Returns the entry's stretch, or refuses it with a message at the field that's wrong.

@@ -1,10 +1,13 @@
 // The people and the steps that most scenes share.
+import calls { Seen }
 import server/scenarios { TestClient }
 import ../share/stretch { Marker }
 import ./account { joined, signed_in }
 import ./crews { new_crew, post }
 import ./entry { Entry }
 import ./fixtures { february }
+import ./register { Listed }
+import ./review
 import ./setup { describe_pass }
 import ./sheets
 
@@ -25,4 +28,17 @@ pub fn entry_on(day: Int, from: Marker, to: Marker) -> Entry {
 
 pub fn hand_in(member: TestClient, day: Int, from: Marker, to: Marker) -> Int {
   member.send(Server.sheets.hand_in(entry_on(day, from, to)))
+}
+
+// The sheet as it would be on their screen now.
+pub fn seen(person: TestClient, number: Int) -> Seen<Listed> {
+  Seen.of(person.send(Server.register.one(number)).sheet)
+}
+
+pub fn accept(engineer: TestClient, number: Int) {
+  engineer.send(Server.review.accept(seen(engineer, number)))
+}
+
+pub fn send_back(engineer: TestClient, number: Int) {
+  engineer.send(Server.review.send_back(seen(engineer, number), "Check the markers."))
 }

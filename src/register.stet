@@ -15,8 +15,15 @@ pub Listed is fields.Fields
 
 pub data HistoryLine { status: Status, by: Text, at: Moment, remark: Text }
 
-// `history` is empty for someone in another crew.
-pub data SheetPage { sheet: Listed, author: Text, handed_in_at: Moment, history: List<HistoryLine> }
+pub data SheetPage {
+  sheet: Listed,
+  author: Text,
+  handed_in_at: Moment,
+  replaces: Int?,
+  replaced_by: Int?,
+  history: List<HistoryLine>,  // It's empty for someone in another crew.
+  may_become: List<Status>,    // What this viewer may do with it.
+}
 
 pub fn listed(db: State, number: Int, sheet: Sheet) -> Listed {
   Sheet { date, stretch, status, .. } = sheet
@@ -35,11 +42,22 @@ export query one(user: User, db: State, number: Int) -> SheetPage {
     sheet: listed(db, number, sheet),
     author: account.name_of(db, sheet.author_id),
     handed_in_at: sheet.handed_in_at,
+    replaces: sheet.replaces,
+    replaced_by: replacement_of(db, number),
     history: history(db, viewer, number),
+    may_become: Status.all.filter(next => access.refusal(viewer, sheet, next) is none),
   }
 }
 
-pub fn history(db: State, viewer: access.Viewer, number: Int) -> List<HistoryLine> {
+fn replacement_of(db: State, number: Int) -> Int? {
+  for row in db.sheets.all().after(number) {
+    if row.value().replaces == number { return row.key() }
+  }
+
+  none
+}
+
+fn history(db: State, viewer: access.Viewer, number: Int) -> List<HistoryLine> {
   db.steps.all().under(number).values().filter_map(stored => {
     step = try access.step(viewer, stored)
     HistoryLine {

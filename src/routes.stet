@@ -8,6 +8,7 @@ import ./pass
 import ./people
 import ./register
 import ./reset
+import ./review
 import ./setup
 import ./sheets
 import ./state { database }
@@ -27,6 +28,7 @@ pub fn add(edit router: backend.Router) {
   people.add_routes(edit router)
   register.add_routes(edit router)
   reset.add_routes(edit router)
+  review.add_routes(edit router)
   setup.add_routes(edit router)
   sheets.add_routes(edit router)
   backend.add_sign_out(edit router, database)

@@ -38,6 +38,18 @@ pub fn sheets_are_fixed(before: State, after: State) -> Bool {
   })
 }
 
+pub fn statuses_are_decided(before: State, after: State, tx: Tx) -> Bool {
+  after.sheets.all_changes(before.sheets, (_, old_sheet, new_sheet) => {
+    (some(was), some(sheet)) = (old_sheet, new_sheet) else return true
+    match (was.status, sheet.status) {
+      (:waiting | :returned, :accepted) | (:waiting | :accepted, :returned) =>
+        is_engineer(tx) and was.author_id != tx.user_id
+      (:waiting | :returned, :withdrawn | :replaced) => before.postings.get(tx.user_id) == was.crew
+      else => was.status == sheet.status
+    }
+  })
+}
+
 pub fn steps_are_recorded(before: State, after: State) -> Bool {
   after.steps.all_old_rows(before.steps, _ => false)
     and after.sheets.all_changes(before.sheets, (number, _, _) => {

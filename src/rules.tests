@@ -99,3 +99,14 @@ test "the pass still fits every record" {
   expect broken_by("eng", db => db.pass = each(some(later), none))
     == "the pass still fits every record"
 }
+
+test "a status is changed only by someone who may" {
+  rule = "a status is changed only by someone who may"
+  decided = Sheet { ..sheet_by("ann", 1), status: each(:accepted, :returned) }
+  expect broken_by("eng", db => hand_in(edit db, 1, decided)) is none
+  expect broken_by(each("ann", "bo"), db => hand_in(edit db, 1, decided)) == rule
+
+  given_up = Sheet { ..sheet_by("ann", 1), status: each(:withdrawn, :replaced) }
+  expect broken_by("ann", db => hand_in(edit db, 1, given_up)) is none
+  expect broken_by(each("eng", "bo"), db => hand_in(edit db, 1, given_up)) == rule
+}

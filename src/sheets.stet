@@ -1,24 +1,63 @@
 // What a crew does with its sheets.
-import calls
+import calls { Seen }
 import time
 import server/backend { Tx }
 import server/private_rows { Private }
 import ../share/stretch { Stretch }
-import ./access
+import ../share/status { Status }
+import ./access { Viewer }
 import ./entry { Entry, Note }
+import ./register { Listed }
 import ./state { Sheet, State, Step }
 
 // Returns the sheet's number, which is its place in line.
 export mutation hand_in(edit db: State, edit tx: Tx, entry: Entry) -> Int {
+  add(edit db, tx, access.actor(db, tx), entry)
+}
+
+// The correction is a new sheet, at the back of the line. If it kept the old one's place, a crew
+// could hold a place with a guess.
+export mutation correct(edit db: State, edit tx: Tx, seen: Seen<Listed>, entry: Entry) -> Int {
   viewer = access.actor(db, tx)
+  change_status(edit db, tx, viewer, seen, :replaced, "")
+  add(edit db, tx, viewer, entry, replaces: seen.value.number)
+}
+
+export mutation withdraw(edit db: State, edit tx: Tx, seen: Seen<Listed>) {
+  change_status(edit db, tx, access.actor(db, tx), seen, :withdrawn, "")
+}
+
+pub fn change_status(
+  edit db: State,
+  tx: Tx,
+  viewer: Viewer,
+  seen: Seen<Listed>,
+  next: Status,
+  remark: Note,
+) {
+  number = seen.value.number
+  saved = access.sheet_to_change(db, viewer, number, next)
+  seen.check_unchanged(register.listed(db, number, saved))
+  save(edit db, tx, number, Sheet { ..saved, status: next }, remark)
+}
+
+fn add(edit db: State, tx: Tx, viewer: Viewer, entry: Entry, replaces: Int? = none) -> Int {
   crew = access.own_crew(viewer)
   stretch = entry.checked(access.pass(db, viewer), tx.now)
   check_not_duplicate(db, crew, entry.date, stretch)
 
   number = db.sheets.size() + 1
-  sheet = Sheet { crew, date: entry.date, stretch, author_id: tx.user_id, handed_in_at: tx.now }
-  record_step(edit db, tx, number, sheet, entry.note)
-  db.sheets.insert(number, sheet)
+  if db.sheets.has(number) { panic("sheets are numbered with no gaps") }
+  sheet = Sheet {
+    crew,
+    date: entry.date,
+    stretch,
+    author_id: tx.user_id,
+    handed_in_at: tx.now,
+    replaces,
+  }
+
+  save(edit db, tx, number, sheet, entry.note)
   number
 }
 
@@ -33,10 +72,12 @@ fn check_not_duplicate(db: State, crew: Int, date: time.Date, stretch: Stretch) 
   }
 }
 
-fn record_step(edit db: State, tx: Tx, number: Int, sheet: Sheet, remark: Note) {
+// Saves the sheet, and a line of its history.
+fn save(edit db: State, tx: Tx, number: Int, sheet: Sheet, remark: Note) {
   step = Step { status: sheet.status, by_id: tx.user_id, at: tx.now, remark }
   db.steps.insert(
     (number, db.steps.count_under(number)),
     Private(access.owner_name(sheet.crew), step),
   )
+  db.sheets.put(number, sheet)
 }

@@ -23,6 +23,7 @@ pub data Sheet {
   stretch: Stretch,
   author_id: Text,
   handed_in_at: Moment,
+  replaces: Int? = none,  // The sheet that this one corrects.
   status: Status = :waiting,
 }
 
@@ -85,6 +86,10 @@ pub State is saved_state.Stored {
     fixed = rules.sheets_are_fixed(before, after)
     kept_fixed = tx.keeps_rule("a sheet is never edited or deleted", fixed)
     proved require kept_fixed
+
+    decided = rules.statuses_are_decided(before, after, tx)
+    kept_decided = tx.keeps_rule("a status is changed only by someone who may", decided)
+    proved require kept_decided
 
     recorded = rules.steps_are_recorded(before, after)
     kept_recorded = tx.keeps_rule("a sheet's every step is recorded for good", recorded)

@@ -1,11 +1,16 @@
-// Where a crew hands in the day's sheet.
+// Where a crew hands in the day's sheet, or a correction of an earlier one.
+import calls
 import editing { Draft }
 import router
+import ../../share/stretch { marker_at }
 import ../../src/entry { Entry }
 import ../../src/pass
+import ../../src/register
 import ../../src/sheets
 import ./entry_fields { EntryFields }
 import ./layout { Shell }
+
+const note_hint = "Only your crew and the engineers can read this."
 
 view HandInScreen() at "/hand-in" in Shell {
   live today = await Server.pass.today()
@@ -27,11 +32,44 @@ view HandInScreen() at "/hand-in" in Shell {
       router.push("/sheets/{number}")
     }
   >
-    <EntryFields
-      entry={edit @draft}
-      date_label="Date cleared"
-      note_hint="Only your crew and the engineers can read this."
-    />
+    <EntryFields entry={edit @draft} date_label="Date cleared" note_hint={note_hint}/>
     <footer><button class="primary">"Hand in"</button></footer>
+  </form>
+}
+
+view CorrectionScreen(number: Int) at "/sheets/{number}/correct" in Shell {
+  live page = await Server.register.one(number)
+  live sheet = @page.sheet
+  live decision = calls.deciding_on(@sheet)
+  var draft = Draft.of(Entry {
+    date: @sheet.date,
+    from: marker_at(@sheet.stretch.from),
+    to: marker_at(@sheet.stretch.to),
+  })
+
+  <title>"Correct sheet {number}"</title>
+  <header>
+    <hgroup>
+      <h1>"Correct sheet {number}"</h1>
+      <p>"The correction replaces it. It's a new sheet, and goes to the back of the line."</p>
+    </hgroup>
+  </header>
+  if @page.history.last() is some(line) and line.status is :returned {
+    <p class="alert warning long-form">"{line.by} returned it: {line.remark}"</p>
+  }
+  <form
+    class="card long-form"
+    edits={edit @draft}
+    key={number}
+    on.submit={
+      correction = await Server.sheets.correct(@decision.seen, form)
+      router.push("/sheets/{correction}")
+    }
+  >
+    <EntryFields entry={edit @draft} date_label="Date cleared" note_hint={note_hint}/>
+    <footer>
+      <button type="button" on.click={router.push("/sheets/{number}")}>"Cancel"</button>
+      <button class="primary">"Hand in the correction"</button>
+    </footer>
   </form>
 }

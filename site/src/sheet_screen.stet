@@ -3,6 +3,7 @@ import locale
 import ../../src/register { SheetPage }
 import ./layout { Shell }
 import ./parts { CrewBadge, StatusMark }
+import ./sheet_buttons { SheetButtons }
 
 view SheetScreen(number: Int) at "/sheets/{number}" in Shell {
   live page = await Server.register.one(number)
@@ -18,7 +19,16 @@ view SheetScreen(number: Int) at "/sheets/{number}" in Shell {
         <StatusMark status={@sheet.status}/>
       </p>
     </hgroup>
+    <SheetButtons page={@page}/>
   </header>
+  if @page.replaces is some(earlier) {
+    <p class="muted">"This corrects " <a href="/sheets/{earlier}">"sheet {earlier}"</a> "."</p>
+  }
+  if @page.replaced_by is some(later) {
+    <p class="alert">
+      <span>"The crew replaced this with " <a href="/sheets/{later}">"sheet {later}"</a> "."</span>
+    </p>
+  }
   <section>
     <h2>"History"</h2>
     <History page={@page}/>

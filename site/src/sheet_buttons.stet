@@ -1,0 +1,63 @@
+// The buttons for whatever this person may do with a sheet.
+import calls
+import widgets/dialog
+import widgets/toasts
+import ../../src/register { SheetPage }
+import ../../src/review
+import ../../src/sheets
+import ./reason_dialog { ReasonDialog }
+
+pub view SheetButtons(page: SheetPage) {
+  live number = page.sheet.number
+  live decision = calls.deciding_on(page.sheet)
+  var is_returning = false
+
+  fn withdraw() {
+    detail = "It loses its place in line, and can't be accepted."
+    if await dialog.confirm(
+      "Withdraw sheet {@number}?",
+      detail: detail,
+      accept: "Withdraw it",
+      is_destructive: true,
+    ) {
+      await Server.sheets.withdraw(@decision.seen)
+    }
+  }
+
+  fn accept() {
+    notice = "Sheet {@number} is accepted."
+    await Server.review.accept(@decision.seen)
+    toasts.show(notice, kind: :success)
+  }
+
+  <div class="row">
+    if page.may_become.has(:withdrawn) { <button on.click={await withdraw()}>"Withdraw"</button> }
+    if page.may_become.has(:replaced) {
+      <a
+        class="button"
+        class.primary={page.sheet.status is :returned}
+        href="/sheets/{@number}/correct"
+      >
+        "Correct"
+      </a>
+    }
+    if page.may_become.has(:returned) {
+      <button aria-label="Return sheet {@number}" on.click={@is_returning = true}>"Return"</button>
+    }
+    if page.may_become.has(:accepted) {
+      <button class="primary" aria-label="Accept sheet {@number}" on.click={await accept()}>
+        if page.sheet.status is :returned { "Accept after all" } else { "Accept" }
+      </button>
+    }
+  </div>
+  if @is_returning {
+    <ReasonDialog
+      title="Return sheet {@number}"
+      verb="Return to the crew"
+      on.give={await Server.review.send_back(@decision.seen, value)}
+      on.close={@is_returning = false}
+    >
+      <p class="muted">"{page.sheet.crew.name} will see your reason, and can correct the sheet."</p>
+    </ReasonDialog>
+  }
+}

@@ -1,0 +1,139 @@
+import tasks
+import test_tabs { css }
+import server/scenarios { TestClient, becomes_true, wait }
+import ../share/status { Status }
+import ./job { accept, entry_on, hand_in, seen, send_back, start_job }
+import ./main { play }
+import ./people { id_of }
+
+with scenarios
+
+test "a sheet is returned with a reason, corrected and accepted" with test_tabs {
+  play(() => {
+    job = start_job()
+    _ = hand_in(job.ann, 1, 10, 14.25)
+    (office, camp) = (job.engineer.open_tab("/sheets/1"), job.ann.open_tab("/sheets/1"))
+    office.click("Return sheet 1")
+    office.type("Reason", " ")
+    office.click("Return to the crew")
+    expect office.is_visible("Give a reason, in up to 500 characters.")
+    office.type("Reason", "You stopped at km 12.")
+    office.click("Return to the crew")
+    expect becomes_true(5s, () => camp.is_visible("You stopped at km 12."))
+
+    wait(1s)
+    camp.click("Correct")
+    expect camp.value("To marker (km)").starts_with("14.25")
+    camp.type("To marker (km)", "12")
+    camp.click("Hand in the correction")
+    expect camp.address() == "/sheets/2" and camp.has_text(css("main"), "This corrects sheet 1.")
+
+    office.click("sheet 2")
+    office.click("Accept sheet 2")
+    expect office.texts(css("hgroup .status")) == ["Accepted"]
+    statuses = job.bo.send(Server.register.list()).map(it => it.status)
+    expect statuses == [Status.replaced, :accepted]
+    expect not job.bo.open_tab("/sheets/1").has_text(css("main"), "You stopped")
+  })
+}
+
+test "a crew withdraws a sheet, and can then hand it in afresh" with test_tabs {
+  play(() => {
+    job = start_job()
+    _ = hand_in(job.ann, 1, 10, 11)
+    tab = job.ann.open_tab("/sheets/1")
+    tab.click("Withdraw")
+    tab.click("Withdraw it")
+    expect tab.texts(css("hgroup .status")) == ["Withdrawn"]
+    expect accept(job.engineer, 1) fails e and e.message == "The crew has withdrawn this sheet."
+    expect hand_in(job.ann, 1, 10, 11) == 2
+  })
+}
+
+test "a correction that's refused leaves the old sheet as it was" {
+  play(() => {
+    job = start_job()
+    _ = hand_in(job.ann, 1, 10, 11)
+    expect job.ann.send(Server.sheets.correct(seen(job.ann, 1), entry_on(1, 10, 99))) fails _
+    expect seen(job.ann, 1).value.status is :waiting
+  })
+}
+
+fn try_to_make(person: TestClient, next: Status) {
+  match next {
+    :accepted => accept(person, 1)
+    :returned => send_back(person, 1)
+    :withdrawn => person.send(Server.sheets.withdraw(seen(person, 1)))
+    else => _ = person.send(Server.sheets.correct(seen(person, 1), entry_on(1, 10, 12)))
+  }
+}
+
+test "the page offers each person just what the server allows" {
+  play(() => {
+    job = start_job()
+    _ = hand_in(job.ann, 1, 10, 11)
+    status = each(Status.waiting, :accepted, :returned, :withdrawn)
+    if status is :accepted { accept(job.engineer, 1) }
+    if status is :returned { send_back(job.engineer, 1) }
+    if status is :withdrawn { job.ann.send(Server.sheets.withdraw(seen(job.ann, 1))) }
+
+    who = each(0..3)
+    person = copy [job.engineer, job.ann, job.bo][who]
+    expected: List<Status> = match (who, status) {
+      (0, :waiting) => [:accepted, :returned]
+      (0, :accepted) => [:returned]
+      (0, :returned) => [:accepted]
+      (1, :waiting | :returned) => [:withdrawn, :replaced]
+      else => []
+    }
+
+    expect person.send(Server.register.one(1)).may_become == expected
+
+    for next in Status.all.filter(it => it is not :waiting and not expected.has(it)) {
+      expect try_to_make(person, next) fails e and e.kind is :forbidden
+    }
+  })
+}
+
+test "someone who has been promoted can't decide on their own sheet" {
+  play(() => {
+    job = start_job()
+    _ = (hand_in(job.ann, 1, 10, 11), hand_in(job.bo, 1, 11, 12))
+    job.engineer.send(Server.people.set_role(id_of(job.engineer, "ann"), :engineer))
+    expect accept(job.ann, 1) fails e and e.message.starts_with("You handed this sheet in")
+    accept(job.ann, 2)
+  })
+}
+
+test "an engineer who is behind can't accept a sheet that has just been returned" {
+  play(() => {
+    job = start_job()
+    _ = hand_in(job.ann, 1, 10, 11)
+    accepting = Server.review.accept(seen(job.engineer, 1))
+    send_back(job.engineer, 1)
+    expect job.engineer.send(accepting) fails e and e.code == "changed_elsewhere"
+  })
+}
+
+test "if a crew withdraws a sheet as it's accepted, just one of those happens" {
+  play(() => {
+    job = start_job()
+    _ = hand_in(job.ann, 1, 10, 11)
+    accepting = Server.review.accept(seen(job.engineer, 1))
+    withdrawing = Server.sheets.withdraw(seen(job.ann, 1))
+    simulate(only: [], () => {
+      worked = tasks.map_index(2, i => {
+        reply = if i == 0 {
+          job.engineer.post_call(accepting)
+        } else {
+          job.ann.post_call(withdrawing)
+        }
+
+        reply.status() == 200
+      })
+
+      expect worked[0] != worked[1]
+      expect seen(job.bo, 1).value.status == if worked[0] { Status.accepted } else { :withdrawn }
+    })
+  })
+}
