@@ -7,7 +7,7 @@ The brief is silent on these. Each says what the app does today.
 2. **Does a corrected sheet keep its place?** No. It's a new sheet, at the back of the line, or a crew could hold a place with a guess and fill it in later. A returned sheet that's accepted after all, unchanged, does keep its place.
 3. **Does a waiting sheet hold its meters?** No. A later sheet that's accepted first has the credit until the earlier one is accepted. Until then that credit is shown as "could still move".
 4. **Is credit ever final?** No. A late sheet or blockage changes the days after it, and no period can be closed. The app counts meters, and not money.
-5. **What about a slide in the evening, over road cleared that morning?** Blockages come first on a date, so that road would be reported clear. The form tells the engineer to date such a slide the next day, and to record it then.
+5. **What about a slide in the evening, over road cleared that morning?** Blockages come first on a date, so that road would be reported clear. So the form tells the engineer to date such a slide the next day. A blockage can be dated tomorrow, and the pass shows it at once.
 
 ## Rules that always hold
 
@@ -23,7 +23,7 @@ The brief is silent on these. Each says what the app does today.
 - A sheet's crew, date, markers and place in line never change, and no sheet is deleted.
 - Every step that a sheet takes is recorded with who took it, and that record never changes.
 - A blockage is never edited or deleted. A wrong one is struck out, with a reason.
-- Nothing is dated after today at the pass or before the first day of work, or lies off the road.
+- No sheet is dated after today at the pass, and no blockage after tomorrow. Neither is dated before the first day of work, or lies off the road.
 
 ### People
 | Who | Sees | Does |

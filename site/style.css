@@ -19,3 +19,4 @@ fieldset[name=code] { display: contents }
 .fields > :is(div, label) { flex: 1 1 7rem; min-width: 0 }
 .fields > :first-child { flex: 2 1 12rem }
 .fields > button { align-self: end }
+dialog.roomy { width: min(38rem, 100% - 2rem); max-width: none }

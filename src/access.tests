@@ -4,7 +4,7 @@ import server/two_worlds
 import ./account { joined, signed_in }
 import ./crews { new_crew, post }
 import ./entry { Entry }
-import ./job { entry_on, seen, start_job }
+import ./job { block, entry_on, seen, start_job }
 import ./main { play }
 import ./people { invited }
 import ./setup { describe_pass }
@@ -18,6 +18,7 @@ test "each route keeps users apart" with scenarios {
   access_test.run(play_on_pass, set_up_users, [
     :shared("/_calls/account/join"),
     :shared("/_calls/reset/*"),
+    :shared("/_calls/blockages/list"),
     :shared("/_calls/pass/*"),
     :shared("/_calls/register/*"),
     // This test sends each request twice, and a double is refused. sheets.tests has its callers.
@@ -67,13 +68,17 @@ fn set_up_users(name: Str) -> Customer {
     (invited("clerk-{name}", :engineer), invited("left-{name}", :engineer))
   newcomer = joined("new-{name}")
   post(admin, name, new_crew(admin, "Crew {name}"))
+  _ = block(admin, 1, 10, 11)
   first = user.send(Server.sheets.hand_in(Entry { ..entry_on(1, 10, 11), note: "From {name}" }))
   second = user.send(Server.sheets.correct(seen(user, first), entry_on(1, 10, 12)))
   user.send(Server.sheets.withdraw(seen(user, second)))
   Customer {
     people: [user],
     staff: [copy admin, copy clerk],  // They may see every user's data.
-    staff_only: ["/_calls/people/*", "/_calls/setup/*", "/_calls/crews/*", "/_calls/review/*"],
+    staff_only: [
+      "/_calls/people/*", "/_calls/setup/*", "/_calls/crews/*", "/_calls/review/*",
+      "/_calls/blockages/record", "/_calls/blockages/strike_out",
+    ],
     refused: [
       (signed_out, "/_calls/account/me"),
       (newcomer, only_on_the_job),

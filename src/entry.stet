@@ -12,9 +12,9 @@ pub type Reason = Text
 pub data Entry { date: time.Date, from: Marker, to: Marker, note: Note = "" }
 
 // Returns the entry's stretch, or refuses it with a message at the field that's wrong.
-pub fn Entry.checked(self, pass: Pass, now: Moment) -> Stretch {
+pub fn Entry.checked(self, pass: Pass, last_day: time.Date) -> Stretch {
   claim succeeds
-    == (pass.first_day <= @date <= pass.date_at(now)
+    == (pass.first_day <= @date <= last_day
       and @from != @to
       and pass.start.marker <= min(@from, @to)
       and max(@from, @to) <= pass.end.marker)
@@ -22,8 +22,8 @@ pub fn Entry.checked(self, pass: Pass, now: Moment) -> Stretch {
     result.from == min(@from, @to).units and result.to == max(@from, @to).units
   }
 
-  if @date > pass.date_at(now) {
-    fail calls.invalid("That day hasn't begun at the pass.", field: "date")
+  if @date > last_day {
+    fail calls.invalid("The date can't be after {last_day}.", field: "date")
   }
 
   if @date < pass.first_day {

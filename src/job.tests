@@ -3,6 +3,7 @@ import calls { Seen }
 import server/scenarios { TestClient }
 import ../share/stretch { Marker }
 import ./account { joined, signed_in }
+import ./blockages
 import ./crews { new_crew, post }
 import ./entry { Entry }
 import ./fixtures { february }
@@ -41,4 +42,13 @@ pub fn accept(engineer: TestClient, number: Int) {
 
 pub fn send_back(engineer: TestClient, number: Int) {
   engineer.send(Server.review.send_back(seen(engineer, number), "Check the markers."))
+}
+
+pub fn block(engineer: TestClient, day: Int, from: Marker, to: Marker) -> Int {
+  engineer.send(Server.blockages.record(:snowfall, entry_on(day, from, to)))
+}
+
+pub fn strike_out(engineer: TestClient, number: Int) {
+  blockage = copy engineer.send(Server.blockages.list())[number - 1]
+  engineer.send(Server.blockages.strike_out(Seen.of(blockage), "A mistake"))
 }

@@ -4,7 +4,7 @@ import time
 import server/saved_state { Tx }
 import ../share/stretch { Stretch }
 import ./roles { Role }
-import ./state { Sheet, State }
+import ./state { Blockage, Sheet, State }
 
 fn is_engineer(tx: Tx) -> Bool { tx.role >= Role.engineer.rank() }
 
@@ -57,17 +57,39 @@ pub fn steps_are_recorded(before: State, after: State) -> Bool {
     })
 }
 
-pub fn new_records_fit(before: State, after: State, tx: Tx) -> Bool {
-  after.sheets.all_new_values(before.sheets, it => (it.date, it.stretch), it => fits(after, tx, it))
+pub fn blockages_are_lasting(before: State, after: State, tx: Tx) -> Bool {
+  after.blockages.all_changes(before.blockages, (_, old_blockage, new_blockage) => {
+    is_engineer(tx) and match (old_blockage, new_blockage) {
+      (none, some(added)) => added.author_id == tx.user_id
+      (some(was), some(now)) => now.struck?.by_id == tx.user_id
+        and was == Blockage { ..now, struck: none }
+      else => false
+    }
+  })
 }
 
-fn fits(db: State, tx: Tx, record: (time.Date, Stretch)) -> Bool {
+// A sheet can be dated as late as today, and a blockage as late as tomorrow.
+pub fn new_records_fit(before: State, after: State, tx: Tx) -> Bool {
+  after.sheets.all_new_values(
+    before.sheets,
+    it => (it.date, it.stretch),
+    it => fits(after, it, tx.now),
+  )
+    and after.blockages.all_new_values(
+      before.blockages,
+      it => (it.date, it.stretch),
+      it => fits(after, it, tx.now + 24h),
+    )
+}
+
+fn fits(db: State, record: (time.Date, Stretch), latest: Moment) -> Bool {
   (date, stretch) = record
-  db.pass is some(pass) and pass.fits(date, stretch) and date <= pass.date_at(tx.now)
+  db.pass is some(pass) and pass.fits(date, stretch) and date <= pass.date_at(latest)
 }
 
 pub fn pass_still_fits(before: State, after: State) -> Bool {
   if after.pass == before.pass { return true }
   pass = after.pass else return false
   after.sheets.all().values().all(it => pass.fits(it.date, it.stretch))
+    and after.blockages.all().values().all(it => pass.fits(it.date, it.stretch))
 }

@@ -2,13 +2,18 @@
 // a rule were weakened or removed.
 import server/private_rows { Private }
 import server/saved_state
-import ./state { Step }
+import ./state { Step, Striking }
 import ./fixtures { february, test_pass }
 import ../share/geography { Name, Pass }
 
 fn sheet_by(author_id: Str, crew: Int) -> Sheet {
   stretch = Stretch { from: 10_000, to: 11_000 }
   Sheet { crew, date: february(2), stretch, author_id, handed_in_at: Moment.epoch() }
+}
+
+fn slide_by(author_id: Str) -> Blockage {
+  Sheet { date, stretch, handed_in_at, .. } = sheet_by(author_id, 1)
+  Blockage { cause: :slide, date, stretch, note: "", author_id, recorded_at: handed_in_at }
 }
 
 // Saves a sheet and a step for it, with none of the mutations' checks.
@@ -27,6 +32,7 @@ fn sample() -> State {
   }
 
   hand_in(edit db, 1, sheet_by("ann", 1))
+  db.blockages.put(1, slide_by("eng"))
   db
 }
 
@@ -92,6 +98,8 @@ test "a new record is on the road, and within the season" {
     Sheet { ..bos, stretch: Stretch { from: 29_000, to: 30_001 } },
   )
   expect broken_by("bo", db => hand_in(edit db, 2, wrong)) == rule
+  too_late = Blockage { ..slide_by("eng"), date: february(13) }
+  expect broken_by("eng", db => db.blockages.put(2, too_late)) == rule
 }
 
 test "the pass still fits every record" {
@@ -109,4 +117,15 @@ test "a status is changed only by someone who may" {
   given_up = Sheet { ..sheet_by("ann", 1), status: each(:withdrawn, :replaced) }
   expect broken_by("ann", db => hand_in(edit db, 1, given_up)) is none
   expect broken_by(each("eng", "bo"), db => hand_in(edit db, 1, given_up)) == rule
+}
+
+test "a blockage is only recorded or struck out, by an engineer" {
+  rule = "a blockage is only recorded or struck out, by an engineer"
+  striking = Striking { by_id: "eng", at: Moment.epoch(), reason: "Wrong" }
+  struck = Blockage { ..slide_by("eng"), struck: striking }
+  expect broken_by("eng", db => db.blockages.put(1, struck)) is none
+  expect broken_by("ann", db => db.blockages.put(2, slide_by("ann"))) == rule
+  expect broken_by("eng", db => db.blockages.put(1, Blockage { ..struck, date: february(3) }))
+    == rule
+  expect broken_by("eng", db => db.blockages.remove(1)) == rule
 }

@@ -1,7 +1,9 @@
 // An engineer describes the pass.
 import calls { Edit }
+import time
 import server/backend { Now, Staff }
 import ../share/geography { Pass }
+import ../share/stretch { Stretch }
 import ./state { State }
 
 const max_landmarks = 20
@@ -46,10 +48,16 @@ fn check_landmarks(pass: Pass) {
 fn check_records_fit(db: State, pass: Pass) {
   for row in db.sheets.all() {
     sheet = row.value()
-    if not pass.fits(sheet.date, sheet.stretch) {
-      fail calls.invalid(
-        "That would leave out sheet {row.key()}, for {sheet.stretch.label()} on {sheet.date}."
-      )
-    }
+    check_fits(pass, "sheet {row.key()}", sheet.date, sheet.stretch)
   }
+
+  for row in db.blockages.all() {
+    blockage = row.value()
+    check_fits(pass, "{blockage.cause.name} {row.key()}", blockage.date, blockage.stretch)
+  }
+}
+
+fn check_fits(pass: Pass, record: Str, date: time.Date, stretch: Stretch) {
+  if pass.fits(date, stretch) { return }
+  fail calls.invalid("That would leave out {record}, for {stretch.label()} on {date}.")
 }

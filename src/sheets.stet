@@ -43,7 +43,8 @@ pub fn change_status(
 
 fn add(edit db: State, tx: Tx, viewer: Viewer, entry: Entry, replaces: Int? = none) -> Int {
   crew = access.own_crew(viewer)
-  stretch = entry.checked(access.pass(db, viewer), tx.now)
+  pass = access.pass(db, viewer)
+  stretch = entry.checked(pass, pass.date_at(tx.now))
   check_not_duplicate(db, crew, entry.date, stretch)
 
   number = db.sheets.size() + 1

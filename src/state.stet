@@ -5,10 +5,11 @@ import server/members
 import server/private_rows { Private }
 import server/saved_state
 import server/store
+import ../share/cause { Cause }
 import ../share/geography { Name, Pass }
 import ../share/status { Status }
 import ../share/stretch { Stretch }
-import ./entry { Note }
+import ./entry { Note, Reason }
 import ./roles { Role }
 import ./rules
 
@@ -30,6 +31,18 @@ pub data Sheet {
 // One line of a sheet's history. The first has the crew's note.
 pub data Step { status: Status, by_id: Text, at: Moment, remark: Note }
 
+pub data Striking { by_id: Text, at: Moment, reason: Reason }
+
+pub data Blockage {
+  cause: Cause,
+  date: time.Date,
+  stretch: Stretch,
+  note: Note,
+  author_id: Text,
+  recorded_at: Moment,
+  struck: Striking? = none,
+}
+
 // Credit isn't saved. It's replayed from these records whenever it's shown.
 pub type State {
   pub pass: Pass? = none,  // It's none until an engineer has described it.
@@ -40,6 +53,7 @@ pub type State {
   pub sheets: store.Table<Int, Sheet> = store.Table(),   // numbered from 1, as they're handed in
   // By the sheet's number, and then in order. Each is private to the sheet's crew.
   pub steps: store.Table<(Int, Int), Private<Step>> = store.Table(),
+  pub blockages: store.Table<Int, Blockage> = store.Table(),  // numbered from 1
 }
 
 pub State is store.Tables
@@ -66,7 +80,7 @@ pub State is saved_state.Stored {
   // nothing is saved.
   fn rules(before: State, after: State, edit tx: saved_state.Tx) {
     // A new table won't compile until it's listed here, so that it isn't left without a rule.
-    State { pass: _, names: _, crews: _, postings: _, sheets: _, steps: _ } = after
+    State { pass: _, names: _, crews: _, postings: _, sheets: _, steps: _, blockages: _ } = after
 
     named = rules.only_engineers_name_others(before, after, tx)
     tx.guard_rule("only an engineer names someone else", named)
@@ -94,6 +108,11 @@ pub State is saved_state.Stored {
     recorded = rules.steps_are_recorded(before, after)
     kept_recorded = tx.keeps_rule("a sheet's every step is recorded for good", recorded)
     proved require kept_recorded
+
+    lasting = rules.blockages_are_lasting(before, after, tx)
+    kept_lasting =
+      tx.keeps_rule("a blockage is only recorded or struck out, by an engineer", lasting)
+    proved require kept_lasting
 
     fitting = rules.new_records_fit(before, after, tx)
     kept_fitting = tx.keeps_rule("a new record is on the road, and within the season", fitting)

@@ -3,6 +3,7 @@ import calls { CallError }
 import site
 import ./layout { Layout }
 import ./account_screen
+import ./blockages_screen
 import ./hand_in_screen
 import ./pass_screen
 import ./people_screen

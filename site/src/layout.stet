@@ -37,6 +37,7 @@ pub view Shell(children: view()) in Layout {
       <nav>
         <NavLink section="" icon={icons.mountain}>"Pass"</NavLink>
         <NavLink section="sheets" icon={icons.clipboard_list}>"Sheets"</NavLink>
+        <NavLink section="blockages" icon={icons.cloud_snow}>"Blockages"</NavLink>
         if @me.is_engineer {
           <NavLink section="people" icon={icons.users}>"People"</NavLink>
         }

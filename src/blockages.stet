@@ -1,0 +1,76 @@
+// Snowfalls and slides. Engineers record them, and everyone on the job can read them.
+import calls { Seen }
+import fields
+import time
+import server/backend { Staff, Tx, User }
+import ../share/cause { Cause }
+import ../share/stretch { Stretch }
+import ./access
+import ./account
+import ./entry { Entry, Reason }
+import ./state { Blockage, State, Striking }
+
+pub data Struck { by: Text, reason: Text }
+
+pub data Listed {
+  key number: Int,
+  cause: Cause,
+  date: time.Date,
+  stretch: Stretch,
+  note: Text,
+  author: Text,
+  struck: Struck?,
+}
+
+pub Listed is fields.Fields
+
+fn listed(db: State, number: Int, blockage: Blockage) -> Listed {
+  Blockage { cause, date, stretch, note, author_id, struck, .. } = blockage
+  Listed {
+    number,
+    cause,
+    date,
+    stretch,
+    note,
+    author: account.name_of(db, author_id),
+    struck: struck.map(it => Struck { by: account.name_of(db, it.by_id), reason: it.reason }),
+  }
+}
+
+export query list(user: User, db: State) -> List<Listed> {
+  _ = access.pass(db, access.viewer(db, user))
+  db.blockages.all().map(row => listed(db, row.key(), row.value()))
+}
+
+// A blockage comes before the clearing on its date. So one that falls after the crews have finished
+// belongs to tomorrow, and can be recorded at once.
+export mutation record(_: Staff, edit db: State, edit tx: Tx, cause: Cause, entry: Entry) -> Int {
+  pass = access.pass(db, access.actor(db, tx))
+  stretch = entry.checked(pass, pass.date_at(tx.now + 24h))
+  number = db.blockages.size() + 1
+  db.blockages.insert(number, Blockage {
+    cause,
+    date: entry.date,
+    stretch,
+    note: entry.note,
+    author_id: tx.user_id,
+    recorded_at: tx.now,
+  })
+
+  number
+}
+
+export mutation strike_out(
+  _: Staff,
+  edit db: State,
+  edit tx: Tx,
+  seen: Seen<Listed>,
+  reason: Reason,
+) {
+  number = seen.value.number
+  saved = db.blockages.get(number) else fail calls.not_found("There's no blockage {number}.")
+  if saved.struck is not none { fail calls.invalid("That has already been struck out.") }
+  seen.check_unchanged(listed(db, number, saved))
+  struck = Striking { by_id: tx.user_id, at: tx.now, reason }
+  db.blockages.put(number, Blockage { ..saved, struck })
+}

@@ -1,0 +1,69 @@
+import test_tabs { css }
+import server/scenarios
+import ../share/geography { Pass }
+import ./fixtures { february, test_pass }
+import ./job { block, entry_on, start_job, strike_out }
+import ./main { play }
+import ./setup
+
+with scenarios
+
+test "an engineer records a slide, and strikes it out with a reason" with test_tabs {
+  play(() => {
+    job = start_job()
+    tab = job.engineer.open_tab("/blockages")
+    expect tab.has_text(css("main"), "Nothing has fallen since work began.")
+    tab.click("Record a blockage")
+    tab.type("What fell", "slide")
+    tab.type("Date it fell", "2027-02-03")
+    tab.type("From marker (km)", "12.4")
+    tab.type("To marker (km)", "12")
+    tab.type("Note (optional)", "Rock and ice")
+    tab.click("Record")
+    expect tab.texts(css("tbody td"))[..5]
+      == ["Slide 1", "Feb 3, 2027", "km 12 to 12.4", "Rock and ice", "Admin"]
+
+    camp = job.ann.open_tab("/blockages")
+    expect camp.is_visible("Slide 1") and camp.count(css("main button", text: "Strike out")) == 0
+    expect not camp.is_visible("Record a blockage")
+
+    tab.click("Strike out slide 1")
+    tab.type("Reason", "Wrong road")
+    tab.click("Strike it out")
+    expect tab.is_visible("Struck out by Admin: Wrong road") and tab.count(css("del")) == 3
+  })
+}
+
+test "a crew can't record or strike out a blockage, and none is struck out twice" {
+  play(() => {
+    job = start_job()
+    expect block(job.ann, 1, 10, 11) fails e and e.kind is :forbidden
+    number = block(job.engineer, 1, 10, 11)
+    expect strike_out(job.ann, number) fails e and e.kind is :forbidden
+    strike_out(job.engineer, number)
+    expect strike_out(job.engineer, number) fails e
+      and e.message == "That has already been struck out."
+  })
+}
+
+test "a blockage can be dated tomorrow, but no later" {
+  play(() => {
+    engineer = start_job().engineer
+    tomorrow = Entry { ..entry_on(1, 10, 11), date: february(28).plus_days(2) else never }
+    expect engineer.send(Server.blockages.record(:slide, tomorrow)) == 1
+    later = Entry { ..tomorrow, date: february(28).plus_days(3) else never }
+    expect engineer.send(Server.blockages.record(:slide, later)) fails e
+      and e.message == "The date can't be after 2027-03-02."
+  })
+}
+
+test "the pass can't be changed so as to leave a blockage out" {
+  play(() => {
+    engineer = start_job().engineer
+    _ = block(engineer, 2, 10, 11)
+    later = Pass { ..test_pass(), first_day: february(3) }
+    expect engineer.send(
+      Server.setup.describe(calls.Edit.of(some(test_pass()), some(later)))
+    ) fails e and e.message == "That would leave out snowfall 1, for km 10 to 11 on 2027-02-02."
+  })
+}
