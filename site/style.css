@@ -20,3 +20,26 @@ fieldset[name=code] { display: contents }
 .fields > :first-child { flex: 2 1 12rem }
 .fields > button { align-self: end }
 dialog.roomy { width: min(38rem, 100% - 2rem); max-width: none }
+
+/* What lies on the road has the same color in every drawing. */
+:root {
+  --winter: light-dark(#9fd0f2, #cfe8fb);
+  --buried: light-dark(#ec6a1c, #fb8b3c);
+  --clear: light-dark(#39434f, #5c6877);
+}
+.winter { --paint: var(--winter) }
+.buried { --paint: var(--buried) }
+.clear { --paint: var(--clear) }
+.swatch { display: inline-block; flex: none; width: 0.8rem; height: 0.8rem; border-radius: 3px; background: var(--paint) }
+.swatch, .band { print-color-adjust: exact }
+
+.road-bar { position: relative; height: 1.5rem; border-radius: 4px; overflow: hidden; background: var(--clear) }
+.band { position: absolute; inset-block: 0; background: var(--paint) }
+/* A slide of a few meters still closes the road, so it's never too thin to see. */
+.band:is(.winter, .buried) { z-index: 1; min-width: 2px }
+.bar-ends { display: flex; justify-content: space-between; margin-top: 0.25rem; font-size: 0.8rem; color: var(--muted-foreground) }
+
+.earns strong { font-size: 1.4rem; font-variant-numeric: tabular-nums }
+.pieces li { flex-wrap: nowrap }
+.pieces li > :last-child { white-space: nowrap }
+blockquote { margin-block: 0.5rem 0; white-space: pre-line; overflow-wrap: anywhere }

@@ -52,3 +52,10 @@ pub fn strike_out(engineer: TestClient, number: Int) {
   blockage = copy engineer.send(Server.blockages.list())[number - 1]
   engineer.send(Server.blockages.strike_out(Seen.of(blockage), "A mistake"))
 }
+
+// Hands in a sheet, and has it accepted.
+pub fn cleared(job: Job, member: TestClient, day: Int, from: Marker, to: Marker) -> Int {
+  number = hand_in(member, day, from, to)
+  accept(job.engineer, number)
+  number
+}

@@ -7,16 +7,23 @@ import ../share/stretch { Stretch }
 import ./access
 import ./account
 import ./crews { Crew }
+import ./ledger
+import ./outcome { Outcome }
+import ./replay { Timeline }
 import ./state { Sheet, State }
 
 pub data Listed { key number: Int, crew: Crew, date: time.Date, stretch: Stretch, status: Status }
 
-pub Listed is fields.Fields
+// Both figures are none unless the sheet is accepted.
+pub data Line { sheet: Listed, earned: Int?, repeated: Int? }
+
+pub Line is fields.Fields
 
 pub data HistoryLine { status: Status, by: Text, at: Moment, remark: Text }
 
 pub data SheetPage {
   sheet: Listed,
+  outcome: Outcome,
   author: Text,
   handed_in_at: Moment,
   replaces: Int?,
@@ -30,9 +37,17 @@ pub fn listed(db: State, number: Int, sheet: Sheet) -> Listed {
   Listed { number, crew: crews.crew(db, sheet.crew), date, stretch, status }
 }
 
-export query list(user: User, db: State) -> List<Listed> {
+export query list(user: User, db: State) -> List<Line> {
   _ = access.pass(db, access.viewer(db, user))
-  db.sheets.all().map(row => listed(db, row.key(), row.value()))
+  timeline = ledger.timeline(db)
+  db.sheets.all().map(row => line(db, timeline, row.key(), row.value()))
+}
+
+fn line(db: State, timeline: Timeline, number: Int, saved: Sheet) -> Line {
+  sheet = listed(db, number, saved)
+  if saved.status is not :accepted { return Line { sheet, earned: none, repeated: none } }
+  earned = timeline.earned_by(ledger.sheet_event(number, saved))
+  Line { sheet, earned, repeated: saved.stretch.length() - earned }
 }
 
 export query one(user: User, db: State, number: Int) -> SheetPage {
@@ -40,6 +55,12 @@ export query one(user: User, db: State, number: Int) -> SheetPage {
   sheet = access.sheet(db, viewer, number)
   SheetPage {
     sheet: listed(db, number, sheet),
+    outcome: outcome.of(
+      db,
+      ledger.timeline(db),
+      ledger.waiting(db),
+      ledger.sheet_event(number, sheet),
+    ),
     author: account.name_of(db, sheet.author_id),
     handed_in_at: sheet.handed_in_at,
     replaces: sheet.replaces,

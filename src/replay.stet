@@ -13,6 +13,8 @@ pub data Event { kind: Kind, number: Int, date: time.Date, stretch: Stretch }
 // On one date, blockages come first, and then the sheets as they were handed in.
 fn Event.turn(self) -> (time.Date, Bool, Int) { (@date, @kind is :sheet, @number) }
 
+pub fn Event.is_before(self, other: Event) -> Bool { @turn() < other.turn() }
+
 // A sheet only changes blocked road, and a blockage only changes clear road. So a meter remembers
 // the sheet that earned it, or the blockage that closed it.
 fn Event.leaves(self, cover: Cover) -> Cover {
@@ -38,6 +40,8 @@ pub fn Timeline.new(events: [Event]) -> Timeline {
   Timeline { events: events.sorted_by(event => event.turn()) }
 }
 
+pub fn Timeline.plus(self, more: [Event]) -> Timeline { Timeline(@events + more) }
+
 // What a sheet's crew found on its stretch. The sheet earns whatever was blocked. It needn't be on
 // the timeline, so this also tells what a waiting sheet would earn.
 pub fn Timeline.found_by(self, sheet: Event) -> Strip {
@@ -52,12 +56,14 @@ pub fn Timeline.found_by(self, sheet: Event) -> Strip {
   claim result.blocked_meters()
     == range_list(sheet.stretch.from, sheet.stretch.to).count(meter => earns(@events, sheet, meter))
 
-  earlier = @events.filter(event => event.turn() < sheet.turn())
+  earlier = @events.filter(event => event.is_before(sheet))
   found = replay(sheet.stretch, earlier)
   prove every meter: Int { ends_blocked(earlier, meter) == earns(@events, sheet, meter) }
   proof counts_meters(found, meter => earns(@events, sheet, meter))
   found
 }
+
+pub fn Timeline.earned_by(self, sheet: Event) -> Int { @found_by(sheet).blocked_meters() }
 
 // What lay on a stretch as a day ended.
 pub fn Timeline.survey(self, stretch: Stretch, date: time.Date) -> Strip {

@@ -14,7 +14,7 @@ fn blockage(number: Int, day: Int, from: Int, to: Int) -> Event {
 // What each sheet earns, in the order that they're listed.
 fn earnings(events: [Event]) -> List<Int> {
   timeline = Timeline(events)
-  events.filter(it => it.kind is :sheet).map(it => timeline.found_by(it).blocked_meters())
+  events.filter(it => it.kind is :sheet).map(it => timeline.earned_by(it))
 }
 
 test "a repeated claim earns only what's new, and stretches that meet share nothing" {

@@ -31,7 +31,7 @@ test "a sheet is returned with a reason, corrected and accepted" with test_tabs 
     office.click("sheet 2")
     office.click("Accept sheet 2")
     expect office.texts(css("hgroup .status")) == ["Accepted"]
-    statuses = job.bo.send(Server.register.list()).map(it => it.status)
+    statuses = job.bo.send(Server.register.list()).map(it => it.sheet.status)
     expect statuses == [Status.replaced, :accepted]
     expect not job.bo.open_tab("/sheets/1").has_text(css("main"), "You stopped")
   })

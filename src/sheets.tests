@@ -64,7 +64,7 @@ test "when crews hand in at once, each gets its own place, and a crew's double i
       replies =
         tasks.map_index(4, i => senders[i].post_call(Server.sheets.hand_in(entry_on(1, 10, 11))))
       expect replies.count(reply => reply.contains("has already handed that in")) == 2
-      expect job.ann.send(Server.register.list()).map(it => it.number) == [1, 2]
+      expect job.ann.send(Server.register.list()).map(it => it.sheet.number) == [1, 2]
     })
   })
 }

@@ -1,4 +1,5 @@
 // Small pieces that several screens draw.
+import locale
 import ../../share/status { Status }
 import ../../src/crews { Crew }
 
@@ -8,3 +9,6 @@ pub view CrewBadge(crew: Crew, ...span) {
 }
 
 pub view StatusMark(status: Status) { <span class="status {status.tone}">{status.label}</span> }
+
+// A length. Credit is always shown in whole meters, so that nothing is lost to rounding.
+pub fn meters(count: Int) -> Text { "{locale.number(count)} m" }

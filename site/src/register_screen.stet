@@ -5,7 +5,7 @@ import ../../share/status { Status }
 import ../../src/account
 import ../../src/register
 import ./layout { Shell }
-import ./parts { CrewBadge, StatusMark }
+import ./parts { CrewBadge, StatusMark, meters }
 
 view RegisterScreen(
   edit search: Text = "",
@@ -18,11 +18,13 @@ view RegisterScreen(
   live me = await Server.account.me()
   live statuses = Status.all.map(it => FilterOption { value: it.name, label: it.label })
   live columns = [
-    data_table.column("number", "Sheet", cell_class: "words"),
-    data_table.column("date", "Date"),
-    data_table.column("crew.name", "Crew", filter: true),
-    data_table.column("stretch.from", "Stretch", cell_class: "words"),
-    data_table.column("status", "Status", options: @statuses),
+    data_table.column("sheet.number", "Sheet", cell_class: "words"),
+    data_table.column("sheet.date", "Date"),
+    data_table.column("sheet.crew.name", "Crew", filter: true),
+    data_table.column("sheet.stretch.from", "Stretch", cell_class: "words"),
+    data_table.column("sheet.status", "Status", options: @statuses),
+    data_table.column("earned", "Earned", cell_class: "earned"),
+    data_table.column("repeated", "Repeated", cell_class: "repeated"),
   ]
   live query = Query {
     search: @search,
@@ -34,10 +36,10 @@ view RegisterScreen(
 
   live table = data_table.table(
     @sheets,
-    sheet => "{sheet.number}",
+    line => "{line.sheet.number}",
     @columns,
     @query,
-    default_sort: "-number",
+    default_sort: "-sheet.number",
     on.query: (@search, @filter, @sort, @page, @page_size) = value.parts(),
   )
 
@@ -52,12 +54,17 @@ view RegisterScreen(
     }
   </header>
   <DataTable table={@table} label="Sheets" empty="No sheets have been handed in yet.">
-    view cell(sheet, field) {
+    view cell(line, field) {
+      sheet = line.sheet
       match field {
-        "number" => <a class="row-link" href="/sheets/{sheet.number}">"Sheet {sheet.number}"</a>
-        "date" => "{locale.date(sheet.date)}"
-        "crew.name" => <CrewBadge crew={sheet.crew}/>
-        "stretch.from" => "{sheet.stretch.label()}"
+        "sheet.number" => <a class="row-link" href="/sheets/{sheet.number}">
+          "Sheet {sheet.number}"
+        </a>
+        "sheet.date" => "{locale.date(sheet.date)}"
+        "sheet.crew.name" => <CrewBadge crew={sheet.crew}/>
+        "sheet.stretch.from" => "{sheet.stretch.label()}"
+        "earned" => if line.earned is some(earned) { "{meters(earned)}" }
+        "repeated" => if line.repeated is some(repeated) and repeated > 0 { "{meters(repeated)}" }
         else => <StatusMark status={sheet.status}/>
       }
     }

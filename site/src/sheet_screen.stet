@@ -1,7 +1,8 @@
-// One sheet, and its history.
+// One sheet: what it earns and why, and its history.
 import locale
 import ../../src/register { SheetPage }
 import ./layout { Shell }
+import ./outcome_view { OutcomeView }
 import ./parts { CrewBadge, StatusMark }
 import ./sheet_buttons { SheetButtons }
 
@@ -29,10 +30,24 @@ view SheetScreen(number: Int) at "/sheets/{number}" in Shell {
       <span>"The crew replaced this with " <a href="/sheets/{later}">"sheet {later}"</a> "."</span>
     </p>
   }
-  <section>
-    <h2>"History"</h2>
-    <History page={@page}/>
-  </section>
+  <div class="columns">
+    <section class="wide">
+      <h2>"What the crew found"</h2>
+      if @sheet.status is :withdrawn | :replaced {
+        <p class="muted">"This sheet no longer counts, and earns nothing."</p>
+      } else {
+        <OutcomeView
+          stretch={@sheet.stretch}
+          outcome={@page.outcome}
+          is_accepted={@sheet.status is :accepted}
+        />
+      }
+    </section>
+    <section>
+      <h2>"History"</h2>
+      <History page={@page}/>
+    </section>
+  </div>
 }
 
 view History(page: SheetPage) {

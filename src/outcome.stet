@@ -1,0 +1,81 @@
+// What a sheet earns and why, in terms that a screen can show.
+import time
+import ../share/cause { Cause }
+import ../share/stretch { Stretch }
+import ./crews { Crew }
+import ./replay { Event, Timeline }
+import ./state { State }
+import ./strip { Cover, Strip }
+
+pub data Clearing { sheet: Int, crew: Crew, date: time.Date }
+pub data Burial { blockage: Int, cause: Cause, date: time.Date }
+
+// A Cover, with the record that it names looked up.
+pub type Finding = winter | cleared(Clearing) | buried(Burial)
+
+pub data Piece { stretch: Stretch, finding: Finding }
+
+// Meters of credit that are at stake between this sheet and another.
+pub data Stake { sheet: Int, crew: Crew, meters: Int }
+
+// What accepting a sheet does, or did. `takes` lists the accepted sheets behind it in line that
+// would earn more without it.
+pub data Effect { earns: Int, takes: List<Stake> }
+
+// `rivals` are the waiting sheets ahead of it in line, each with what it would take if accepted.
+pub data Outcome { pieces: List<Piece>, effect: Effect, rivals: List<Stake> }
+
+pub fn of(db: State, timeline: Timeline, waiting: [Event], sheet: Event) -> Outcome {
+  Outcome {
+    pieces: pieces(db, timeline.found_by(sheet)),
+    effect: effect(db, timeline, sheet),
+    rivals: rivals(db, timeline, waiting, sheet),
+  }
+}
+
+pub fn effect(db: State, timeline: Timeline, sheet: Event) -> Effect {
+  without = Timeline(timeline.events.filter(event => event != sheet))
+  with_it = without.plus([sheet])
+  takes = without.events.filter(other => competes(sheet, other)).filter_map(other => {
+    stake(db, other, without.earned_by(other) - with_it.earned_by(other))
+  })
+
+  Effect { earns: timeline.earned_by(sheet), takes }
+}
+
+fn rivals(db: State, timeline: Timeline, waiting: [Event], sheet: Event) -> List<Stake> {
+  earned = timeline.earned_by(sheet)
+  waiting.filter(other => competes(other, sheet)).filter_map(other => {
+    stake(db, other, earned - timeline.plus([other]).earned_by(sheet))
+  })
+}
+
+// Only a sheet that's ahead, on some of the same road, can change what another earns.
+fn competes(ahead: Event, behind: Event) -> Bool {
+  behind.kind is :sheet and ahead.is_before(behind) and ahead.stretch.overlaps(behind.stretch)
+}
+
+fn stake(db: State, other: Event, meters: Int) -> Stake? {
+  if meters == 0 { return none }
+  Stake { sheet: other.number, crew: clearing(db, other.number).crew, meters }
+}
+
+pub fn pieces(db: State, strip: Strip) -> List<Piece> {
+  strip.runs.map(run => Piece { stretch: run.stretch, finding: finding(db, run.cover) })
+}
+
+fn finding(db: State, cover: Cover) -> Finding {
+  match cover {
+    :winter => :winter
+    :cleared(number) => :cleared(clearing(db, number))
+    :buried(number) => {
+      blockage = db.blockages.get(number) else panic("blockages are never deleted")
+      :buried(Burial { blockage: number, cause: blockage.cause, date: blockage.date })
+    }
+  }
+}
+
+fn clearing(db: State, number: Int) -> Clearing {
+  sheet = db.sheets.get(number) else panic("sheets are never deleted")
+  Clearing { sheet: number, crew: crews.crew(db, sheet.crew), date: sheet.date }
+}
