@@ -26,6 +26,11 @@ dialog.roomy { width: min(38rem, 100% - 2rem); max-width: none }
   --winter: light-dark(#9fd0f2, #cfe8fb);
   --buried: light-dark(#ec6a1c, #fb8b3c);
   --clear: light-dark(#39434f, #5c6877);
+  --sky: light-dark(#b9d7f1, #101d30);
+  --horizon: light-dark(#e6f0f9, #1e3049);
+  --far-range: light-dark(#f3f8fd, #2b405e);
+  --ground: light-dark(#b3a898, #3d3934);
+  --snowfield: light-dark(#fbfdff, #7f97ad);
 }
 .winter { --paint: var(--winter) }
 .buried { --paint: var(--buried) }
@@ -40,6 +45,23 @@ dialog.roomy { width: min(38rem, 100% - 2rem); max-width: none }
 .bar-ends { display: flex; justify-content: space-between; margin-top: 0.25rem; font-size: 0.8rem; color: var(--muted-foreground) }
 
 .earns strong { font-size: 1.4rem; font-variant-numeric: tabular-nums }
-.pieces li { flex-wrap: nowrap }
+.pieces li { flex-wrap: nowrap; align-items: baseline }
+.pieces .swatch { translate: 0 1px }
 .pieces li > :last-child { white-space: nowrap }
 blockquote { margin-block: 0.5rem 0; white-space: pre-line; overflow-wrap: anywhere }
+
+.legend { display: flex; flex-wrap: wrap; gap: 0.25rem 1rem; align-items: center; font-size: 0.85rem; color: var(--muted-foreground) }
+.legend > span { display: inline-flex; gap: 0.4rem; align-items: center }
+.day-slider { display: flex; max-width: none; gap: 1rem; align-items: center; white-space: nowrap }
+.day-slider input { flex: 1; min-width: 0 }
+.day-slider output { width: 3.5rem; text-align: end }
+
+/* Each end's figure sits over its own end of the drawing. */
+.reach { grid-template-columns: repeat(3, 1fr) }
+.reach > :nth-child(2) { text-align: center }
+.reach > :last-child { text-align: end }
+@media (width < 44rem) {
+  .reach { grid-template-columns: 1fr 1fr }
+  .reach > :nth-child(2) { order: 1; grid-column: 1 / -1; display: flex; gap: 0.5rem; align-items: baseline }
+  .reach > :nth-child(2) > dd { font-size: 1rem }
+}

@@ -21,7 +21,7 @@ view BlockagesScreen() at "/blockages" in Shell {
   live columns = [
     data_table.column("cause", "What fell"),
     data_table.column("date", "Date"),
-    data_table.column("stretch.from", "Stretch", cell_class: "words"),
+    data_table.column("markers", "Stretch", has_data: false),
     data_table.column("note", "Note", sortable: false, cell_class: "wrap"),
     data_table.column("author", "Recorded by"),
     data_table.actions_column("Strike out", width: 110),

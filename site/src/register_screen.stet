@@ -18,10 +18,10 @@ view RegisterScreen(
   live me = await Server.account.me()
   live statuses = Status.all.map(it => FilterOption { value: it.name, label: it.label })
   live columns = [
-    data_table.column("sheet.number", "Sheet", cell_class: "words"),
+    data_table.column("sheet.number", "Sheet", width: 90),
     data_table.column("sheet.date", "Date"),
     data_table.column("sheet.crew.name", "Crew", filter: true),
-    data_table.column("sheet.stretch.from", "Stretch", cell_class: "words"),
+    data_table.column("stretch", "Stretch", has_data: false),
     data_table.column("sheet.status", "Status", options: @statuses),
     data_table.column("earned", "Earned", cell_class: "earned"),
     data_table.column("repeated", "Repeated", cell_class: "repeated"),
@@ -62,7 +62,7 @@ view RegisterScreen(
         </a>
         "sheet.date" => "{locale.date(sheet.date)}"
         "sheet.crew.name" => <CrewBadge crew={sheet.crew}/>
-        "sheet.stretch.from" => "{sheet.stretch.label()}"
+        "stretch" => "{sheet.stretch.label()}"
         "earned" => if line.earned is some(earned) { "{meters(earned)}" }
         "repeated" => if line.repeated is some(repeated) and repeated > 0 { "{meters(repeated)}" }
         else => <StatusMark status={sheet.status}/>

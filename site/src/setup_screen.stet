@@ -39,10 +39,8 @@ view SetupScreen() at "/setup" in Shell {
     <h2>"Where winter closed the road"</h2>
     <div class="fields"><PlaceFields title="Near end" place={edit @draft.start}/></div>
     <div class="fields"><PlaceFields title="Far end" place={edit @draft.end}/></div>
-    <hgroup>
-      <h2>"Landmarks"</h2>
-      <p>"The summit, camps and bridges give the drawing its shape."</p>
-    </hgroup>
+    <h2>"Landmarks"</h2>
+    <p class="muted">"The summit, camps and bridges give the drawing its shape."</p>
     for i, _ in @draft.landmarks {
       <div class="fields">
         <PlaceFields title="Landmark {i + 1}" place={edit @draft.landmarks[i].place}/>

@@ -1,0 +1,68 @@
+import test_tabs { BrowserTab, css }
+import server/scenarios { becomes_true }
+import ./account { signed_in }
+import ./blockages
+import ./entry { Entry }
+import ./fixtures { february }
+import ./job { block, cleared, entry_on, hand_in, send_back, start_job }
+import ./main { play }
+
+with scenarios, test_tabs
+
+fn reach(tab: BrowserTab) -> Text { tab.texts(css(".reach dd")).join(" | ") }
+
+// Where each blocked piece is drawn, from its first x to its last, out of 100.
+fn drawn(tab: BrowserTab, look: Str) -> Text {
+  points = (tab.attribute(css("polyline.{look}"), "points") else "").words().list()
+  "{points[0].cut(',').0} to {points[points.size - 1].cut(',').0}"
+}
+
+test "a new server asks its engineer to describe the pass" {
+  play(() => {
+    tab = signed_in("admin").open_tab("/")
+    tab.click("Describe the pass")
+    expect tab.address() == "/setup"
+  })
+}
+
+test "the road is clear from each end up to the first blockage, by accepted sheets alone" {
+  play(() => {
+    job = start_job()
+    tab = job.ann.open_tab("/")
+    expect reach(tab) == "0 km | as far as km 10 | 20 km | of 20 km | 0 km | as far as km 30"
+
+    _ = (cleared(job, job.ann, 1, 10, 16), cleared(job, job.bo, 2, 30, 27.25))
+    _ = (block(job.engineer, 3, 14, 15), hand_in(job.ann, 4, 14, 18))
+    send_back(job.engineer, hand_in(job.bo, 4, 20, 28))
+    tab.reload()
+    expect reach(tab)
+      == "4 km | as far as km 14 | 12.25 km | of 20 km | 2.75 km | as far as km 27.25"
+    expect tab.texts(css(".blocked div > span")) == ["km 14 to 15", "km 16 to 27.25"]
+    expect tab.texts(css(".blocked small"))
+      == ["Buried again by snowfall 1 on Feb 3", "Winter snow"]
+    expect tab.texts(css(".blocked .number")) == ["1,000 m", "11,250 m"]
+    expect (drawn(tab, "buried"), drawn(tab, "winter")) == ("20 to 25", "30 to 86.25")
+    expect tab.texts(css(".front")) == ["km 14 →", "← km 27.25"]
+
+    tab.type("Look back", "1")
+    expect tab.address() == "/?on=2027-02-02"
+    expect reach(tab).starts_with("6 km | as far as km 16 | 11.25 km")
+    tab.type("Look back", "28")
+    expect tab.address() == "/" and reach(tab).starts_with("4 km")
+  })
+}
+
+test "an open pass is closed on everyone's screen by an evening slide of one meter" {
+  play(() => {
+    job = start_job()
+    _ = (cleared(job, job.ann, 1, 10, 22), cleared(job, job.bo, 1, 22, 30))
+    tab = job.bo.open_tab("/")
+    expect reach(tab)
+      == "20 km | all the way | 0 km | Reported clear from end to end | 20 km | all the way"
+
+    slide = Entry { ..entry_on(1, 22, 22.001), date: february(28).plus_days(2) else never }
+    _ = job.engineer.send(Server.blockages.record(:slide, slide))
+    expect becomes_true(5s, () => reach(tab).starts_with("12 km | as far as km 22 | 0.001 km"))
+    expect reach(tab).ends_with("7.999 km | as far as km 22.001")
+  })
+}
