@@ -26,6 +26,7 @@ dialog.roomy { width: min(38rem, 100% - 2rem); max-width: none }
   --winter: light-dark(#9fd0f2, #cfe8fb);
   --buried: light-dark(#ec6a1c, #fb8b3c);
   --clear: light-dark(#39434f, #5c6877);
+  --earned: light-dark(#22b573, #3ddc91);
   --sky: light-dark(#b9d7f1, #101d30);
   --horizon: light-dark(#e6f0f9, #1e3049);
   --far-range: light-dark(#f3f8fd, #2b405e);
@@ -35,6 +36,7 @@ dialog.roomy { width: min(38rem, 100% - 2rem); max-width: none }
 .winter { --paint: var(--winter) }
 .buried { --paint: var(--buried) }
 .clear { --paint: var(--clear) }
+.earned { --paint: var(--earned) }
 .swatch { display: inline-block; flex: none; width: 0.8rem; height: 0.8rem; border-radius: 3px; background: var(--paint) }
 .swatch, .band { print-color-adjust: exact }
 

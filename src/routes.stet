@@ -5,6 +5,7 @@ import ./account
 import ./account_mail
 import ./blockages
 import ./crews
+import ./diary
 import ./pass
 import ./people
 import ./register
@@ -26,6 +27,7 @@ pub fn add(edit router: backend.Router) {
   account.add_routes(edit router)
   blockages.add_routes(edit router)
   crews.add_routes(edit router)
+  diary.add_routes(edit router)
   pass.add_routes(edit router)
   people.add_routes(edit router)
   register.add_routes(edit router)

@@ -5,6 +5,7 @@ import time
 import ../../share/stretch { kilometers }
 import ../../src/account
 import ../../src/pass { Standing }
+import ./diary_chart { DiaryChart }
 import ./layout { Shell }
 import ./outcome_view { FindingText }
 import ./parts { meters }
@@ -36,10 +37,16 @@ view PassScreen(edit on: time.Date? = none) at "/" in Shell {
     <Reach standing={standing}/>
     <Profile standing={standing}/>
     <DaySlider first_day={pass.first_day} today={@today} on_day={edit @on}/>
-    <section>
-      <h2>"Still blocked"</h2>
-      <BlockedList standing={standing}/>
-    </section>
+    <div class="columns">
+      <section class="wide">
+        <h2>"Day by day"</h2>
+        <DiaryChart road={pass.road()} today={@today} on_day={edit @on}/>
+      </section>
+      <section>
+        <h2>"Still blocked"</h2>
+        <BlockedList standing={standing}/>
+      </section>
+    </div>
   } else {
     <div class="empty">
       <Icon name={icons.mountain_snow}/>

@@ -1,0 +1,2 @@
+// How many days the day-by-day chart shows at once.
+pub const days_shown = 21
