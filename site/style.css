@@ -67,3 +67,12 @@ blockquote { margin-block: 0.5rem 0; white-space: pre-line; overflow-wrap: anywh
   .reach > :nth-child(2) { order: 1; grid-column: 1 / -1; display: flex; gap: 0.5rem; align-items: baseline }
   .reach > :nth-child(2) > dd { font-size: 1rem }
 }
+
+.alert { max-width: none }
+nav a { position: relative }
+nav .count { padding-inline: 0.4em; border-radius: 1em; background: var(--primary); color: var(--primary-foreground); font-size: 0.75rem; line-height: 1.5 }
+@media (width < 44rem) { nav .count { position: absolute; top: 0.1rem; left: 55% } }
+
+.queue { max-width: 52rem }
+.queue header { display: flex; flex-wrap: wrap; gap: 0.75rem; justify-content: space-between; align-items: start }
+.queue h2 a { color: inherit; text-decoration: none }

@@ -1,5 +1,5 @@
 // The people and the steps that most scenes share.
-import calls { Seen }
+import calls { ExportCall, Seen }
 import server/scenarios { TestClient }
 import ../share/stretch { Marker }
 import ./account { joined, signed_in }
@@ -36,9 +36,13 @@ pub fn seen(person: TestClient, number: Int) -> Seen<Listed> {
   Seen.of(person.send(Server.register.one(number)).sheet)
 }
 
-pub fn accept(engineer: TestClient, number: Int) {
-  engineer.send(Server.review.accept(seen(engineer, number)))
+// The call that Accept would send from their screen now.
+pub fn accepting(engineer: TestClient, number: Int) -> ExportCall<()> {
+  page = engineer.send(Server.register.one(number))
+  Server.review.accept(Seen.of(page.sheet), Seen.of(page.outcome.effect))
 }
+
+pub fn accept(engineer: TestClient, number: Int) { engineer.send(accepting(engineer, number)) }
 
 pub fn send_back(engineer: TestClient, number: Int) {
   engineer.send(Server.review.send_back(seen(engineer, number), "Check the markers."))

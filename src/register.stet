@@ -4,12 +4,12 @@ import time
 import server/backend { User }
 import ../share/status { Status }
 import ../share/stretch { Stretch }
-import ./access
+import ./access { Viewer }
 import ./account
 import ./crews { Crew }
 import ./ledger
 import ./outcome { Outcome }
-import ./replay { Timeline }
+import ./replay { Event, Timeline }
 import ./state { Sheet, State }
 
 pub data Listed { key number: Int, crew: Crew, date: time.Date, stretch: Stretch, status: Status }
@@ -50,17 +50,36 @@ fn line(db: State, timeline: Timeline, number: Int, saved: Sheet) -> Line {
   Line { sheet, earned, repeated: saved.stretch.length() - earned }
 }
 
+// The sheets that this person should act on: the waiting ones for an engineer, and for a crew,
+// those that were returned to it.
+export query to_do(user: User, db: State) -> List<Int> {
+  crew = access.viewer(db, user).crew
+  db.sheets.all().to_list().filter_map(((number, sheet)) => {
+    is_theirs = if crew is none {
+      sheet.status is :waiting
+    } else {
+      sheet.crew == crew and sheet.status is :returned
+    }
+
+    if is_theirs { number } else { none }
+  })
+}
+
 export query one(user: User, db: State, number: Int) -> SheetPage {
-  viewer = access.viewer(db, user)
+  page(db, access.viewer(db, user), ledger.timeline(db), ledger.waiting(db), number)
+}
+
+pub fn page(
+  db: State,
+  viewer: Viewer,
+  timeline: Timeline,
+  waiting: [Event],
+  number: Int,
+) -> SheetPage {
   sheet = access.sheet(db, viewer, number)
   SheetPage {
     sheet: listed(db, number, sheet),
-    outcome: outcome.of(
-      db,
-      ledger.timeline(db),
-      ledger.waiting(db),
-      ledger.sheet_event(number, sheet),
-    ),
+    outcome: outcome.of(db, timeline, waiting, ledger.sheet_event(number, sheet)),
     author: account.name_of(db, sheet.author_id),
     handed_in_at: sheet.handed_in_at,
     replaces: sheet.replaces,
@@ -78,7 +97,7 @@ fn replacement_of(db: State, number: Int) -> Int? {
   none
 }
 
-fn history(db: State, viewer: access.Viewer, number: Int) -> List<HistoryLine> {
+fn history(db: State, viewer: Viewer, number: Int) -> List<HistoryLine> {
   db.steps.all().under(number).values().filter_map(stored => {
     step = try access.step(viewer, stored)
     HistoryLine {

@@ -2,7 +2,7 @@ import tasks
 import test_tabs { css }
 import server/scenarios { TestClient, becomes_true, wait }
 import ../share/status { Status }
-import ./job { accept, entry_on, hand_in, seen, send_back, start_job }
+import ./job { accept, accepting, block, cleared, entry_on, hand_in, seen, send_back, start_job }
 import ./main { play }
 import ./people { id_of }
 
@@ -109,9 +109,9 @@ test "an engineer who is behind can't accept a sheet that has just been returned
   play(() => {
     job = start_job()
     _ = hand_in(job.ann, 1, 10, 11)
-    accepting = Server.review.accept(seen(job.engineer, 1))
+    acceptance = accepting(job.engineer, 1)
     send_back(job.engineer, 1)
-    expect job.engineer.send(accepting) fails e and e.code == "changed_elsewhere"
+    expect job.engineer.send(acceptance) fails e and e.code == "changed_elsewhere"
   })
 }
 
@@ -119,12 +119,12 @@ test "if a crew withdraws a sheet as it's accepted, just one of those happens" {
   play(() => {
     job = start_job()
     _ = hand_in(job.ann, 1, 10, 11)
-    accepting = Server.review.accept(seen(job.engineer, 1))
+    acceptance = accepting(job.engineer, 1)
     withdrawing = Server.sheets.withdraw(seen(job.ann, 1))
     simulate(only: [], () => {
       worked = tasks.map_index(2, i => {
         reply = if i == 0 {
-          job.engineer.post_call(accepting)
+          job.engineer.post_call(acceptance)
         } else {
           job.ann.post_call(withdrawing)
         }
@@ -135,5 +135,47 @@ test "if a crew withdraws a sheet as it's accepted, just one of those happens" {
       expect worked[0] != worked[1]
       expect seen(job.bo, 1).value.status == if worked[0] { Status.accepted } else { :withdrawn }
     })
+  })
+}
+
+test "an engineer works down the queue, which is in replay order" with test_tabs {
+  play(() => {
+    job = start_job()
+    _ = (hand_in(job.ann, 6, 11, 14), hand_in(job.bo, 5, 10, 12), hand_in(job.bo, 6, 13, 15))
+    tab = job.engineer.open_tab("/")
+    expect tab.texts(css("nav .count")) == ["3"]
+    tab.click("Review them")
+    expect tab.texts(css("article h2")) == ["Sheet 2", "Sheet 1", "Sheet 3"]
+    expect tab.texts(css(".earns strong")) == ["2,000 m", "3,000 m", "2,000 m"]
+
+    tab.click("Accept sheet 2")
+    expect tab.texts(css(".earns strong")) == ["2,000 m", "2,000 m"]
+    wait(1s)
+    tab.click("Accept sheet 1")
+    expect tab.texts(css(".earns strong")) == ["1,000 m"]
+    wait(1s)
+    tab.click("Accept sheet 3")
+    expect tab.is_visible("No sheets are waiting") and tab.count(css("nav .count")) == 0
+    expect job.ann.send(Server.review.queue()) fails e and e.kind is :forbidden
+  })
+}
+
+test "a sheet isn't accepted if a late snowfall has changed what it earns" {
+  play(() => {
+    job = start_job()
+    _ = cleared(job, job.ann, 1, 10, 20)
+    acceptance = accepting(job.engineer, hand_in(job.bo, 5, 10, 20))
+    _ = block(job.engineer, 3, 10, 18)
+    expect job.engineer.send(acceptance) fails e and e.message.starts_with("What this sheet earns")
+  })
+}
+
+test "only its own crew is told that a sheet has come back" with test_tabs {
+  play(() => {
+    job = start_job()
+    send_back(job.engineer, hand_in(job.ann, 1, 10, 11))
+    _ = hand_in(job.ann, 2, 11, 12)
+    expect job.ann.open_tab("/").texts(css(".to-do")) == ["Sheet 1 was returned to your crew."]
+    expect job.bo.open_tab("/").count(css(".to-do")) == 0
   })
 }

@@ -9,6 +9,7 @@ import ./pass_screen
 import ./people_screen
 import ./register_screen
 import ./reset_screens
+import ./review_screen
 import ./setup_screen
 import ./sheet_screen
 import ./sign_in { SignInForm }

@@ -5,6 +5,7 @@ import router
 import widgets/dialog
 import widgets/toasts
 import ../../src/account
+import ../../src/register
 import ./parts { CrewBadge }
 import ./sign_in { SignInAgain }
 
@@ -28,6 +29,7 @@ pub view Lobby(children: view()) in Layout { <main class="flow narrow">children(
 // Goes around the screens that need an account.
 pub view Shell(children: view()) in Layout {
   live me = await Server.account.me()
+  live to_do = Server.register.to_do()
 
   task live { await Server.follow_changes() }
 
@@ -36,6 +38,14 @@ pub view Shell(children: view()) in Layout {
       <a class="brand" href="/"><Icon name={icons.mountain_snow}/>"Clearing the Pass"</a>
       <nav>
         <NavLink section="" icon={icons.mountain}>"Pass"</NavLink>
+        if @me.is_engineer {
+          <NavLink section="review" icon={icons.stamp}>
+            "Review"
+            if @to_do is some(waiting) and not waiting.is_empty() {
+              <span class="count">"{waiting.size}"</span>
+            }
+          </NavLink>
+        }
         <NavLink section="sheets" icon={icons.clipboard_list}>"Sheets"</NavLink>
         <NavLink section="blockages" icon={icons.cloud_snow}>"Blockages"</NavLink>
         if @me.is_engineer {

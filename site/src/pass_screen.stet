@@ -5,6 +5,7 @@ import time
 import ../../share/stretch { kilometers }
 import ../../src/account
 import ../../src/pass { Standing }
+import ../../src/register
 import ./diary_chart { DiaryChart }
 import ./layout { Shell }
 import ./outcome_view { FindingText }
@@ -16,6 +17,7 @@ view PassScreen(edit on: time.Date? = none) at "/" in Shell {
   live found = await Server.pass.standing(@on)
   live today = await Server.pass.today()
   live me = await Server.account.me()
+  live to_do = await Server.register.to_do()
 
   if @found is some(standing) {
     pass = standing.pass
@@ -34,6 +36,7 @@ view PassScreen(edit on: time.Date? = none) at "/" in Shell {
         <a class="button primary" href="/hand-in">"Hand in a sheet"</a>
       }
     </header>
+    <ToDo sheets={@to_do} is_engineer={@me.is_engineer}/>
     <Reach standing={standing}/>
     <Profile standing={standing}/>
     <DaySlider first_day={pass.first_day} today={@today} on_day={edit @on}/>
@@ -56,6 +59,25 @@ view PassScreen(edit on: time.Date? = none) at "/" in Shell {
         <a class="button primary" href="/setup">"Describe the pass"</a>
       }
     </div>
+  }
+}
+
+view ToDo(sheets: List<Int>, is_engineer: Bool) {
+  if not is_engineer {
+    for number in sheets {
+      <p class="alert warning to-do">
+        <span><a href="/sheets/{number}">"Sheet {number}"</a>" was returned to your crew."</span>
+      </p>
+    }
+  } else if not sheets.is_empty() {
+    <p class="alert to-do">
+      <span>
+        "{sheets.size.with_noun("sheet is", "sheets are")} waiting, and not yet counted here. "
+        <a href="/review">
+          if sheets.size == 1 { "Review it" } else { "Review them" }
+        </a>
+      </span>
+    </p>
   }
 }
 

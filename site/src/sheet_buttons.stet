@@ -24,9 +24,11 @@ pub view SheetButtons(page: SheetPage) {
     }
   }
 
+  // The effect is meant to change as the sheets above it are accepted, so only the server checks
+  // it.
   fn accept() {
     notice = "Sheet {@number} is accepted."
-    await Server.review.accept(@decision.seen)
+    await Server.review.accept(@decision.seen, calls.Seen.of(page.outcome.effect))
     toasts.show(notice, kind: :success)
   }
 
