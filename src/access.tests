@@ -21,6 +21,7 @@ test "each route keeps users apart" with scenarios {
     :shared("/_calls/blockages/list"),
     :shared("/_calls/diary/*"),
     :shared("/_calls/pass/*"),
+    :shared("/_calls/preview/sheet"),
     :shared("/_calls/register/*"),
     // This test sends each request twice, and a double is refused. sheets.tests has its callers.
     :untested("/_calls/sheets/hand_in"),
@@ -78,7 +79,7 @@ fn set_up_users(name: Str) -> Customer {
     staff: [copy admin, copy clerk],  // They may see every user's data.
     staff_only: [
       "/_calls/people/*", "/_calls/setup/*", "/_calls/crews/*", "/_calls/review/*",
-      "/_calls/blockages/record", "/_calls/blockages/strike_out",
+      "/_calls/preview/blockage", "/_calls/blockages/record", "/_calls/blockages/strike_out",
     ],
     refused: [
       (signed_out, "/_calls/account/me"),

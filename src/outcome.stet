@@ -15,7 +15,7 @@ pub type Finding = winter | cleared(Clearing) | buried(Burial)
 
 pub data Piece { stretch: Stretch, finding: Finding }
 
-// Meters of credit that are at stake between this sheet and another.
+// Meters of credit that are at stake on a sheet.
 pub data Stake { sheet: Int, crew: Crew, meters: Int }
 
 // What accepting a sheet does, or did. `takes` lists the accepted sheets behind it in line that
@@ -34,24 +34,28 @@ pub fn of(db: State, timeline: Timeline, waiting: [Event], sheet: Event) -> Outc
 }
 
 pub fn effect(db: State, timeline: Timeline, sheet: Event) -> Effect {
-  without = Timeline(timeline.events.filter(event => event != sheet))
-  with_it = without.plus([sheet])
-  takes = without.events.filter(other => competes(sheet, other)).filter_map(other => {
-    stake(db, other, without.earned_by(other) - with_it.earned_by(other))
-  })
+  Effect { earns: timeline.earned_by(sheet), takes: stakes(db, timeline, sheet) }
+}
 
-  Effect { earns: timeline.earned_by(sheet), takes }
+// The accepted sheets whose credit depends on an event, which may or may not be on the timeline. A
+// sheet can only take from them, and a blockage can only add.
+pub fn stakes(db: State, timeline: Timeline, event: Event) -> List<Stake> {
+  without = Timeline(timeline.events.filter(other => other != event))
+  with_it = without.plus([event])
+  without.events.filter(other => affects(event, other)).filter_map(other => {
+    stake(db, other, (without.earned_by(other) - with_it.earned_by(other)).abs())
+  })
 }
 
 fn rivals(db: State, timeline: Timeline, waiting: [Event], sheet: Event) -> List<Stake> {
   earned = timeline.earned_by(sheet)
-  waiting.filter(other => competes(other, sheet)).filter_map(other => {
+  waiting.filter(other => affects(other, sheet)).filter_map(other => {
     stake(db, other, earned - timeline.plus([other]).earned_by(sheet))
   })
 }
 
-// Only a sheet that's ahead, on some of the same road, can change what another earns.
-fn competes(ahead: Event, behind: Event) -> Bool {
+// Only what's ahead of a sheet, on some of the same road, can change what it earns.
+fn affects(ahead: Event, behind: Event) -> Bool {
   behind.kind is :sheet and ahead.is_before(behind) and ahead.stretch.overlaps(behind.stretch)
 }
 

@@ -8,6 +8,7 @@ import ./crews
 import ./diary
 import ./pass
 import ./people
+import ./preview
 import ./register
 import ./reset
 import ./review
@@ -30,6 +31,7 @@ pub fn add(edit router: backend.Router) {
   diary.add_routes(edit router)
   pass.add_routes(edit router)
   people.add_routes(edit router)
+  preview.add_routes(edit router)
   register.add_routes(edit router)
   reset.add_routes(edit router)
   review.add_routes(edit router)

@@ -6,12 +6,14 @@ import time
 import extra/data_table
 import widgets/dialog
 import ../../share/cause { Cause }
+import ../../share/stretch { Stretch }
 import ../../src/account
 import ../../src/blockages { Listed }
 import ../../src/entry { Entry }
 import ../../src/pass
 import ./entry_fields { EntryFields }
 import ./layout { Shell }
+import ./previews { BlockageStakes }
 import ./reason_dialog { ReasonDialog }
 
 view BlockagesScreen() at "/blockages" in Shell {
@@ -91,9 +93,8 @@ view StrikeButton(blockage: Listed) {
       on.give={await Server.blockages.strike_out(@decision.seen, value)}
       on.close={@is_asking = false}
     >
-      <p class="muted">
-        "It stays on this list, but no longer blocks {blockage.stretch.label()}. Any credit that a crew earned for clearing it is taken back."
-      </p>
+      <p class="muted">"It stays on this list, but no longer blocks {blockage.stretch.label()}."</p>
+      <BlockageStakes date={blockage.date} stretch={blockage.stretch} number={blockage.number}/>
     </ReasonDialog>
   }
 }
@@ -125,6 +126,9 @@ view RecordDialog(today: time.Date, on.close) {
       <p class="muted">
         "A blockage counts before any clearing on its date. If it fell after the crews had finished, date it the next day."
       </p>
+      if @draft.value() is some(typed) and Stretch.between(typed.from, typed.to) is some(stretch) {
+        <BlockageStakes date={typed.date} stretch={stretch}/>
+      }
       <footer>
         <button type="button" on.click={on.close()}>"Cancel"</button>
         <button class="primary">"Record"</button>

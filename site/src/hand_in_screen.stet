@@ -2,18 +2,21 @@
 import calls
 import editing { Draft }
 import router
-import ../../share/stretch { marker_at }
+import ../../share/stretch { kilometers, marker_at }
 import ../../src/entry { Entry }
-import ../../src/pass
+import ../../src/pass { Standing }
 import ../../src/register
 import ../../src/sheets
 import ./entry_fields { EntryFields }
 import ./layout { Shell }
+import ./previews { SheetPreview }
+import ./road_bar { RoadBar }
 
 const note_hint = "Only your crew and the engineers can read this."
 
 view HandInScreen() at "/hand-in" in Shell {
   live today = await Server.pass.today()
+  live standing = await Server.pass.standing(none)
   var draft = Draft<Entry>.blank().preset((edit new) => new.date.set(@today))
 
   <title>"Hand in a sheet"</title>
@@ -32,9 +35,25 @@ view HandInScreen() at "/hand-in" in Shell {
       router.push("/sheets/{number}")
     }
   >
+    if @standing is some(road) { <RoadHint standing={road}/> }
     <EntryFields entry={edit @draft} date_label="Date cleared" note_hint={note_hint}/>
+    <SheetPreview entry={@draft.value()}/>
     <footer><button class="primary">"Hand in"</button></footer>
   </form>
+}
+
+view RoadHint(standing: Standing) {
+  road = standing.pass.road()
+  (from, to) = (road.from + standing.clear_from_start, road.to - standing.clear_from_end)
+
+  <p class="muted">
+    if standing.blocked == 0 {
+      "The road runs from {road.label()}, and is all reported clear."
+    } else {
+      "The road runs from {road.label()}, and is closed from km {kilometers(from)} to {kilometers(to)}."
+    }
+  </p>
+  <RoadBar whole={road} pieces={standing.pieces}/>
 }
 
 view CorrectionScreen(number: Int) at "/sheets/{number}/correct" in Shell {
@@ -67,6 +86,7 @@ view CorrectionScreen(number: Int) at "/sheets/{number}/correct" in Shell {
     }
   >
     <EntryFields entry={edit @draft} date_label="Date cleared" note_hint={note_hint}/>
+    <SheetPreview entry={@draft.value()} replaces={number}/>
     <footer>
       <button type="button" on.click={router.push("/sheets/{number}")}>"Cancel"</button>
       <button class="primary">"Hand in the correction"</button>

@@ -13,13 +13,12 @@ pub fn percent_at(whole: Stretch, meter: Int) -> F64 {
   F64(meter - whole.from) * 100.0 / F64(whole.length())
 }
 
-pub view RoadBar(whole: Stretch, pieces: List<Piece>, children: view()) {
+pub view RoadBar(whole: Stretch, pieces: List<Piece>) {
   <div aria-hidden="true">
     <div class="road-bar">
       for piece in pieces key piece.stretch.from {
         <Band whole={whole} stretch={piece.stretch} look={look_of(piece.finding)}/>
       }
-      children()
     </div>
     <div class="bar-ends">
       <span>"km {kilometers(whole.from)}"</span>

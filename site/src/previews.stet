@@ -1,0 +1,36 @@
+// Shows what a sheet or a blockage would change, while it's being typed.
+import calls
+import time
+import ../../share/stretch { Stretch }
+import ../../src/entry { Entry }
+import ../../src/preview
+import ./outcome_view { OutcomeView }
+import ./parts { meters }
+
+pub view SheetPreview(entry: Entry?, replaces: Int? = none) {
+  if entry is some(typed) and Stretch.between(typed.from, typed.to) is some(stretch) {
+    <SheetOutcome date={typed.date} stretch={stretch} replaces={replaces}/>
+  }
+}
+
+view SheetOutcome(date: time.Date, stretch: Stretch, replaces: Int?) {
+  live found = Server.preview.sheet(date, stretch, replaces)
+  live shown = calls.keep_previous(@found)
+
+  if @shown.value is some(some(preview)) {
+    <OutcomeView stretch={preview.stretch} outcome={preview.outcome}/>
+  }
+}
+
+// With a number, this is what striking that blockage out would take back.
+pub view BlockageStakes(date: time.Date, stretch: Stretch, number: Int? = none) {
+  live found = Server.preview.blockage(date, stretch, number)
+  live shown = calls.keep_previous(@found)
+
+  for stake in @shown.value else [] key stake.sheet {
+    verb = if number is none { "gains" } else { "loses" }
+    <p class="alert warning">
+      "{stake.crew.name} {verb} {meters(stake.meters)} of credit, on sheet {stake.sheet}."
+    </p>
+  }
+}

@@ -1,0 +1,44 @@
+import test_tabs { css }
+import server/scenarios
+import ./job { block, cleared, hand_in, start_job }
+import ./main { play }
+
+with scenarios, test_tabs
+
+test "a crew sees what a sheet would earn as they type it" {
+  play(() => {
+    job = start_job()
+    _ = (cleared(job, job.bo, 1, 10, 12), hand_in(job.bo, 2, 12, 12.25))
+    tab = job.ann.open_tab("/hand-in")
+    expect tab.is_visible("The road runs from km 10 to 30, and is closed from km 12 to 30.")
+    tab.type("From marker (km)", "11.5")
+    tab.type("To marker (km)", "13")
+    expect tab.texts(css(".earns")) == ["Would earn 1,000 m of the 1,500 m claimed"]
+    expect tab.has_text(css(".alert"), "If it's accepted, this earns 250 m less.")
+    tab.type("To marker (km)", "130")
+    expect tab.count(css(".earns")) == 0
+
+    correction = job.bo.open_tab("/sheets/2/correct")
+    expect correction.texts(css(".earns strong")) == ["250 m"]
+      and correction.count(css(".alert")) == 0
+  })
+}
+
+test "an engineer sees whose credit a late blockage would change" {
+  play(() => {
+    job = start_job()
+    _ = (cleared(job, job.ann, 1, 10, 14), cleared(job, job.bo, 5, 11, 13))
+    _ = block(job.engineer, 2, 10, 11.25)
+    tab = job.engineer.open_tab("/blockages")
+    tab.click("Strike out snowfall 1")
+    expect tab.texts(css(".alert")) == ["Ibex loses 250 m of credit, on sheet 2."]
+    tab.click("Cancel")
+
+    tab.click("Record a blockage")
+    tab.type("From marker (km)", "11")
+    tab.type("To marker (km)", "12")
+    expect tab.count(css(".alert")) == 0
+    tab.type("Date it fell", "2027-02-05")
+    expect tab.texts(css(".alert")) == ["Ibex gains 750 m of credit, on sheet 2."]
+  })
+}
