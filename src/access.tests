@@ -19,6 +19,7 @@ test "each route keeps users apart" with scenarios {
     :shared("/_calls/account/join"),
     :shared("/_calls/reset/*"),
     :shared("/_calls/blockages/list"),
+    :shared("/_calls/credit/*"),
     :shared("/_calls/diary/*"),
     :shared("/_calls/pass/*"),
     :shared("/_calls/preview/sheet"),

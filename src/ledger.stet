@@ -2,12 +2,17 @@
 import ./replay { Event, Timeline }
 import ./state { Blockage, Sheet, State }
 
-pub fn sheet_event(number: Int, sheet: Sheet) -> Event {
-  Event { kind: :sheet, number, date: sheet.date, stretch: sheet.stretch }
+pub fn sheet_event(number: Int, saved: Sheet) -> Event {
+  Event { kind: :sheet, number, date: saved.date, stretch: saved.stretch }
 }
 
 fn blockage_event(number: Int, blockage: Blockage) -> Event {
   Event { kind: :blockage, number, date: blockage.date, stretch: blockage.stretch }
+}
+
+// The sheet that an event or a Cover names.
+pub fn sheet(db: State, number: Int) -> Sheet {
+  db.sheets.get(number) else panic("sheets are never deleted")
 }
 
 // What counts: the accepted sheets, and the blockages that haven't been struck out.

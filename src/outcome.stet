@@ -3,6 +3,7 @@ import time
 import ../share/cause { Cause }
 import ../share/stretch { Stretch }
 import ./crews { Crew }
+import ./ledger
 import ./replay { Event, Timeline }
 import ./state { State }
 import ./strip { Cover, Strip }
@@ -80,6 +81,6 @@ fn finding(db: State, cover: Cover) -> Finding {
 }
 
 fn clearing(db: State, number: Int) -> Clearing {
-  sheet = db.sheets.get(number) else panic("sheets are never deleted")
+  sheet = ledger.sheet(db, number)
   Clearing { sheet: number, crew: crews.crew(db, sheet.crew), date: sheet.date }
 }

@@ -4,6 +4,7 @@ import server/http
 import ./account
 import ./account_mail
 import ./blockages
+import ./credit
 import ./crews
 import ./diary
 import ./pass
@@ -27,6 +28,7 @@ pub fn config() -> http.Config {
 pub fn add(edit router: backend.Router) {
   account.add_routes(edit router)
   blockages.add_routes(edit router)
+  credit.add_routes(edit router)
   crews.add_routes(edit router)
   diary.add_routes(edit router)
   pass.add_routes(edit router)

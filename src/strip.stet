@@ -46,6 +46,10 @@ fn Run.blocked_meters(self) -> Int {
 
 pub fn Strip.blocked_meters(self) -> Int { @runs.sum(run => run.blocked_meters()) }
 
+pub fn Strip.buried_meters(self) -> Int {
+  @runs.sum(run => if run.cover is :buried(_) { run.stretch.length() } else { 0 })
+}
+
 // How far someone could drive in from the low end.
 pub fn Strip.clear_from_start(self) -> Int {
   for run in @runs {

@@ -4,6 +4,7 @@ import site
 import ./layout { Layout }
 import ./account_screen
 import ./blockages_screen
+import ./credit_screen
 import ./hand_in_screen
 import ./pass_screen
 import ./people_screen

@@ -1,0 +1,3 @@
+.period { align-items: end }
+.shares { display: flex; width: 18vw; max-width: 16rem; height: 0.9rem }
+.shares > span { background: var(--paint); print-color-adjust: exact }
