@@ -38,11 +38,33 @@ pub spec fn is_clear(events: [Event], date: time.Date, meter: Int) -> Bool {
   }
 }
 
-// No meter is credited twice for one blockage.
-pub proof fn never_credited_twice(events: [Event], first: Event, second: Event, meter: Int) {
-  require events.has(first) and first.kind is :sheet and is_on(first, meter)
-  require is_ahead(first, second) and earns(events, second, meter)
+// Two sheets are never both credited for a meter unless it was blocked between their dates. So on
+// one date, at most one of them is.
+pub proof fn never_credited_twice(events: [Event], one: Event, other: Event, meter: Int) {
+  require one.number != other.number and one.date <= other.date
+  require every sheet in [one, other] {
+    events.has(sheet)
+      and sheet.kind is :sheet
+      and is_on(sheet, meter)
+      and earns(events, sheet, meter)
+  }
+
+  claim one.date != other.date
   claim any event in events {
-    event.kind is :blockage and is_on(event, meter) and first.date < event.date <= second.date
+    event.kind is :blockage and is_on(event, meter) and one.date < event.date <= other.date
+  }
+}
+
+// Nobody is told that a meter is clear when it has been blocked since anyone last claimed it.
+pub proof fn never_clear_while_buried(
+  events: [Event],
+  blockage: Event,
+  date: time.Date,
+  meter: Int,
+) {
+  require events.has(blockage) and blockage.kind is :blockage and is_on(blockage, meter)
+  require blockage.date <= date and is_clear(events, date, meter)
+  claim any sheet in events {
+    sheet.kind is :sheet and is_on(sheet, meter) and blockage.date <= sheet.date <= date
   }
 }

@@ -1,4 +1,5 @@
 // Turns the saved sheets and blockages into a timeline to replay.
+import ../share/status { Status }
 import ./replay { Event, Timeline }
 import ./state { Blockage, Sheet, State }
 
@@ -6,8 +7,8 @@ pub fn sheet_event(number: Int, saved: Sheet) -> Event {
   Event { kind: :sheet, number, date: saved.date, stretch: saved.stretch }
 }
 
-fn blockage_event(number: Int, blockage: Blockage) -> Event {
-  Event { kind: :blockage, number, date: blockage.date, stretch: blockage.stretch }
+fn blockage_event(number: Int, saved: Blockage) -> Event {
+  Event { kind: :blockage, number, date: saved.date, stretch: saved.stretch }
 }
 
 // The sheet that an event or a Cover names.
@@ -17,16 +18,45 @@ pub fn sheet(db: State, number: Int) -> Sheet {
 
 // What counts: the accepted sheets, and the blockages that haven't been struck out.
 pub fn timeline(db: State) -> Timeline {
-  sheets = db.sheets.all().to_list().filter(row => row.1.status is :accepted)
-  blockages = db.blockages.all().to_list().filter(row => row.1.struck is none)
-  Timeline(
-    sheets.map(row => sheet_event(row.0, row.1))
-      + blockages.map(row => blockage_event(row.0, row.1))
-  )
+  claim every event: Event {
+    result.events.has(event) == (is_sheet(db, event, :accepted) or is_blockage(db, event))
+  }
+
+  Timeline(sheets(db, :accepted) + blockages(db))
 }
 
 // The sheets that haven't been decided on, in the order that they'd be replayed.
-pub fn waiting(db: State) -> List<Event> {
-  sheets = db.sheets.all().to_list().filter(row => row.1.status is :waiting)
-  copy Timeline(sheets.map(row => sheet_event(row.0, row.1))).events
+pub fn waiting(db: State) -> List<Event> { copy Timeline(sheets(db, :waiting)).events }
+
+spec fn is_sheet(db: State, event: Event, status: Status) -> Bool {
+  event.kind is :sheet
+    and db.sheets.row(event.number) is some(saved)
+    and (saved.status, saved.date, saved.stretch) == (status, event.date, event.stretch)
+}
+
+spec fn is_blockage(db: State, event: Event) -> Bool {
+  event.kind is :blockage
+    and db.blockages.row(event.number) is some(saved)
+    and saved.struck is none
+    and (saved.date, saved.stretch) == (event.date, event.stretch)
+}
+
+fn sheets(db: State, status: Status) -> List<Event> {
+  claim every event in result { is_sheet(db, event, status) }
+  claim every event: Event {
+    if is_sheet(db, event, status) { result.has(event) }
+  }
+
+  rows = db.sheets.all().to_list()
+  rows.filter(row => row.1.status == status).map(row => sheet_event(row.0, row.1))
+}
+
+fn blockages(db: State) -> List<Event> {
+  claim every event in result { is_blockage(db, event) }
+  claim every event: Event {
+    if is_blockage(db, event) { result.has(event) }
+  }
+
+  rows = db.blockages.all().to_list()
+  rows.filter(row => row.1.struck is none).map(row => blockage_event(row.0, row.1))
 }

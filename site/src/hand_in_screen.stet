@@ -60,6 +60,8 @@ view CorrectionScreen(number: Int) at "/sheets/{number}/correct" in Shell {
   live page = await Server.register.one(number)
   live sheet = @page.sheet
   live decision = calls.deciding_on(@sheet)
+
+  // allow(unchecked-edit): a sheet's date and markers never change, and the correction is a new one.
   var draft = Draft.of(Entry {
     date: @sheet.date,
     from: marker_at(@sheet.stretch.from),

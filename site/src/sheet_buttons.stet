@@ -24,10 +24,10 @@ pub view SheetButtons(page: SheetPage) {
     }
   }
 
-  // The effect is meant to change as the sheets above it are accepted, so only the server checks
-  // it.
   fn accept() {
     notice = "Sheet {@number} is accepted."
+
+    // allow(unchecked-edit): the effect changes as those above are accepted. The server checks it.
     await Server.review.accept(@decision.seen, calls.Seen.of(page.outcome.effect))
     toasts.show(notice, kind: :success)
   }
