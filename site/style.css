@@ -11,6 +11,10 @@
 fieldset[name=code] { display: contents }
 
 .account-link { --gap: 0.5rem; color: inherit; text-decoration: none }
+/* An engineer's six links only fit on a tablet without the names at either end. */
+@media (40rem < width < 68rem) {
+  .brand > span, .shell > header .wide-only, .shell > header nav svg { display: none }
+}
 .short-form { max-width: 30rem }
 .long-form { max-width: 50rem }
 
@@ -19,6 +23,7 @@ fieldset[name=code] { display: contents }
 .fields > :is(div, label) { flex: 1 1 7rem; min-width: 0 }
 .fields > :first-child { flex: 2 1 12rem }
 .fields > button { align-self: end }
+@media (width < 44rem) { .fields > :first-child { flex-basis: 100% } }
 dialog.roomy { width: min(38rem, 100% - 2rem); max-width: none }
 
 /* What lies on the road has the same color in every drawing. */
@@ -50,7 +55,10 @@ dialog.roomy { width: min(38rem, 100% - 2rem); max-width: none }
 .pieces li { flex-wrap: nowrap; align-items: baseline }
 .pieces .swatch { translate: 0 1px }
 .pieces li > :last-child { white-space: nowrap }
-blockquote { margin-block: 0.5rem 0; white-space: pre-line; overflow-wrap: anywhere }
+.pieces small, .history small, .crews small { white-space: normal }
+td:first-child > .badge { margin-inline-start: 0 }
+.history blockquote { margin-top: 0.5rem }
+blockquote { margin: 0; padding-inline-start: 0.75rem; border-inline-start: 3px solid var(--border); color: inherit; white-space: pre-line; overflow-wrap: anywhere }
 
 .legend { display: flex; flex-wrap: wrap; gap: 0.25rem 1rem; align-items: center; font-size: 0.85rem; color: var(--muted-foreground) }
 .legend > span { display: inline-flex; gap: 0.4rem; align-items: center }
@@ -68,11 +76,13 @@ blockquote { margin-block: 0.5rem 0; white-space: pre-line; overflow-wrap: anywh
   .reach > :nth-child(2) > dd { font-size: 1rem }
 }
 
-.alert { max-width: none }
+.alert { max-width: none; overflow-wrap: anywhere }
+.alert.long-form { max-width: 50rem }
+.empty h1 { font-size: 1.25rem }
 nav a { position: relative }
 nav .count { padding-inline: 0.4em; border-radius: 1em; background: var(--primary); color: var(--primary-foreground); font-size: 0.75rem; line-height: 1.5 }
 @media (width < 44rem) { nav .count { position: absolute; top: 0.1rem; left: 55% } }
 
 .queue { max-width: 52rem }
-.queue header { display: flex; flex-wrap: wrap; gap: 0.75rem; justify-content: space-between; align-items: start }
+.queue header { display: flex; margin: 0; flex-wrap: wrap; gap: 0.75rem; justify-content: space-between; align-items: start }
 .queue h2 a { color: inherit; text-decoration: none }

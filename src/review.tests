@@ -19,7 +19,7 @@ test "a sheet is returned with a reason, corrected and accepted" with test_tabs 
     expect office.is_visible("Give a reason, in up to 500 characters.")
     office.type("Reason", "You stopped at km 12.")
     office.click("Return to the crew")
-    expect becomes_true(5s, () => camp.is_visible("You stopped at km 12."))
+    expect becomes_true(5s, () => camp.is_visible("Admin returned it: You stopped at km 12."))
 
     wait(1s)
     camp.click("Correct")
@@ -175,7 +175,8 @@ test "only its own crew is told that a sheet has come back" with test_tabs {
     job = start_job()
     send_back(job.engineer, hand_in(job.ann, 1, 10, 11))
     _ = hand_in(job.ann, 2, 11, 12)
-    expect job.ann.open_tab("/").texts(css(".to-do")) == ["Sheet 1 was returned to your crew."]
+    expect job.ann.open_tab("/").texts(css(".to-do"))
+      == ["Sheet 1 was returned to your crew, to correct or withdraw."]
     expect job.bo.open_tab("/").count(css(".to-do")) == 0
   })
 }

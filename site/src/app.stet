@@ -1,5 +1,7 @@
 // The page. Each screen is a view with an address, in one of the files that's imported here.
 import calls { CallError }
+import icons { Icon }
+import router
 import site
 import ./layout { Layout }
 import ./account_screen
@@ -13,7 +15,7 @@ import ./reset_screens
 import ./review_screen
 import ./setup_screen
 import ./sheet_screen
-import ./sign_in { SignInForm }
+import ./welcome { Welcome }
 
 const config = site.Config {}
 
@@ -22,11 +24,12 @@ const config = site.Config {}
 view ErrorPage(error: CallError) at else in Layout {
   // If a session has just ended, the layout is already offering a sign-in.
   if error.kind is :signed_out and not Server.session_ended {
-    <main class="flow narrow"><SignInForm/></main>
+    <Welcome/>
   } else {
     <div class="empty">
+      <Icon name={icons.traffic_cone}/>
       <h1>{error.message}</h1>
-      <a href="/">"Go to the pass"</a>
+      if not router.segments().is_empty() { <a href="/">"Go to the pass"</a> }
     </div>
   }
 }

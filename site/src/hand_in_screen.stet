@@ -11,6 +11,7 @@ import ./entry_fields { EntryFields }
 import ./layout { Shell }
 import ./previews { SheetPreview }
 import ./road_bar { RoadBar }
+import ./sheet_screen { ReturnNotice }
 
 const note_hint = "Only your crew and the engineers can read this."
 
@@ -75,9 +76,7 @@ view CorrectionScreen(number: Int) at "/sheets/{number}/correct" in Shell {
       <p>"The correction replaces it. It's a new sheet, and goes to the back of the line."</p>
     </hgroup>
   </header>
-  if @page.history.last() is some(line) and line.status is :returned {
-    <p class="alert warning long-form">"{line.by} returned it: {line.remark}"</p>
-  }
+  <ReturnNotice page={@page} class="long-form"/>
   <form
     class="card long-form"
     edits={edit @draft}

@@ -29,21 +29,20 @@ pub view Lobby(children: view()) in Layout { <main class="flow narrow">children(
 // Goes around the screens that need an account.
 pub view Shell(children: view()) in Layout {
   live me = await Server.account.me()
-  live to_do = Server.register.to_do()
 
   task live { await Server.follow_changes() }
 
   <div class="shell">
     <header>
-      <a class="brand" href="/"><Icon name={icons.mountain_snow}/>"Clearing the Pass"</a>
+      <a class="brand" href="/" aria-label="Clearing the Pass">
+        <Icon name={icons.mountain_snow}/><span>"Clearing the Pass"</span>
+      </a>
       <nav>
         <NavLink section="" icon={icons.mountain}>"Pass"</NavLink>
         if @me.is_engineer {
           <NavLink section="review" icon={icons.stamp}>
             "Review"
-            if @to_do is some(waiting) and not waiting.is_empty() {
-              <span class="count">"{waiting.size}"</span>
-            }
+            <WaitingCount/>
           </NavLink>
         }
         <NavLink section="sheets" icon={icons.clipboard_list}>"Sheets"</NavLink>
@@ -64,6 +63,14 @@ pub view Shell(children: view()) in Layout {
     </header>
     <main class="flow">children()</main>
   </div>
+}
+
+view WaitingCount() {
+  live found = Server.register.to_do()
+
+  if @found is some(waiting) and not waiting.is_empty() {
+    <span class="count">"{waiting.size}"</span>
+  }
 }
 
 view NavLink(section: Str, icon: icons.Drawing, children: view()) {

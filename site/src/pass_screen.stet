@@ -31,7 +31,7 @@ view PassScreen(edit on: time.Date? = none) at "/" in Shell {
         </p>
       </hgroup>
       if @me.is_engineer {
-        <a class="button ghost" href="/setup">"Edit the pass"</a>
+        <a class="button" href="/setup">"Edit the pass"</a>
       } else {
         <a class="button primary" href="/hand-in">"Hand in a sheet"</a>
       }
@@ -66,7 +66,10 @@ view ToDo(sheets: List<Int>, is_engineer: Bool) {
   if not is_engineer {
     for number in sheets {
       <p class="alert warning to-do">
-        <span><a href="/sheets/{number}">"Sheet {number}"</a>" was returned to your crew."</span>
+        <span>
+          <a href="/sheets/{number}">"Sheet {number}"</a>
+          " was returned to your crew, to correct or withdraw."
+        </span>
       </p>
     }
   } else if not sheets.is_empty() {

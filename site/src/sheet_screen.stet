@@ -22,6 +22,7 @@ view SheetScreen(number: Int) at "/sheets/{number}" in Shell {
     </hgroup>
     <SheetButtons page={@page}/>
   </header>
+  <ReturnNotice page={@page}/>
   if @page.replaces is some(earlier) {
     <p class="muted">"This corrects " <a href="/sheets/{earlier}">"sheet {earlier}"</a> "."</p>
   }
@@ -48,6 +49,12 @@ view SheetScreen(number: Int) at "/sheets/{number}" in Shell {
       <History page={@page}/>
     </section>
   </div>
+}
+
+pub view ReturnNotice(page: SheetPage, ...p) {
+  if page.history.last() is some(line) and line.status is :returned {
+    <p class="alert warning" ...>"{line.by} returned it: {line.remark}"</p>
+  }
 }
 
 view History(page: SheetPage) {
