@@ -4,12 +4,12 @@ import server/two_worlds
 import ./account { joined, signed_in }
 import ./crews { new_crew, post }
 import ./entry { Entry }
-import ./job { block, entry_on, seen, start_job }
+import ./job { Job, block, entry_on, seen, start_job }
 import ./main { play }
 import ./people { invited }
+import ./register
 import ./setup { describe_pass }
 import ./sheets
-import ./register
 
 // This fails if a user can see or change what's another's, or use what's only for staff. It finds
 // each export by itself. What everyone on the job is meant to see is listed as shared.
@@ -30,17 +30,16 @@ test "each route keeps users apart" with scenarios {
 }
 
 // The test above lets a `:shared` route send anything. This one plays a scene twice, changing only
-// a secret, and fails if any route then sends an outsider something different. Copy it for each
-// thing that your app hides, such as a private title or a bid.
-test "only staff can tell what a member's email address is" with scenarios {
+// a secret, and fails if any route then sends an outsider something different.
+test "only an engineer can tell what a member's email address is" with scenarios {
   set_time_limit(5m)
   two_worlds.run(play, worlds => {
-    (admin, (bo, _)) = (signed_in("admin"), invited("bo"))
+    Job { engineer: admin, bo, .. } = start_job()
     _ = worlds.secretly_either(
       owner: admin,
       outsiders: [bo, anonymous()],
-      () => admin.post_call(Server.people.invite("Ann", "ann@example.com", :member)),
-      () => admin.post_call(Server.people.invite("Ann", "amy@example.com", :member)),
+      () => admin.post_call(Server.people.invite("Cy", "cy@example.com", :member)),
+      () => admin.post_call(Server.people.invite("Cy", "di@example.com", :member)),
     )
   })
 }

@@ -6,6 +6,7 @@ import ./entry { Entry }
 import ./fixtures { february }
 import ./job { block, cleared, entry_on, hand_in, send_back, start_job }
 import ./main { play }
+import ./season { play_season }
 
 with scenarios, test_tabs
 
@@ -64,5 +65,24 @@ test "an open pass is closed on everyone's screen by an evening slide of one met
     _ = job.engineer.send(Server.blockages.record(:slide, slide))
     expect becomes_true(5s, () => reach(tab).starts_with("12 km | as far as km 22 | 0.001 km"))
     expect reach(tab).ends_with("7.999 km | as far as km 22.001")
+  })
+}
+
+test "a month's work adds up as it does by hand, and the drawing has the pass's shape" {
+  set_time_limit(2m)
+  play(() => {
+    tab = play_season().bo.open_tab("/")
+    expect reach(tab)
+      == "17.4 km | as far as km 37.4 | 17.65 km | of 50 km | 11.5 km | as far as km 58.5"
+
+    // The summit is 31 km along 50 km of road, and the near end is its lowest point.
+    line = tab.attribute(css("polyline.road"), "points") else ""
+    expect line.starts_with("0,84 ") and line.contains(" 62,30 ")
+    expect tab.count(css(".landmark")) == 5
+
+    // Winter snow is cleared to km 41.95 and from km 58.5. Of what was buried again, 4,150 m of the
+    // snowfall, the first slide's 1,200 m and 400 m of the second have been cleared.
+    tab.visit("/credit")
+    expect tab.texts(css(".stats dd"))[..3] == ["39,200 m", "33,450 m", "5,750 m"]
   })
 }

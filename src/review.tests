@@ -33,6 +33,8 @@ test "a sheet is returned with a reason, corrected and accepted" with test_tabs 
     expect office.texts(css("hgroup .status")) == ["Accepted"]
     statuses = job.bo.send(Server.register.list()).map(it => it.sheet.status)
     expect statuses == [Status.replaced, :accepted]
+    expect office.texts(css(".history li > div")).map(line => Text(line.cut_text("Mar").0.trim()))
+      == ["Handed in by ann", "Accepted by Admin"]
     expect not job.bo.open_tab("/sheets/1").has_text(css("main"), "You stopped")
   })
 }

@@ -2,9 +2,9 @@
 // a rule were weakened or removed.
 import server/private_rows { Private }
 import server/saved_state
-import ./state { Step, Striking }
-import ./fixtures { february, test_pass }
 import ../share/geography { Name, Pass }
+import ./fixtures { february, test_pass }
+import ./state { Step, Striking }
 
 fn sheet_by(author_id: Str, crew: Int) -> Sheet {
   stretch = Stretch { from: 10_000, to: 11_000 }
@@ -38,8 +38,10 @@ fn sample() -> State {
 
 // Returns the name of the rule that stops this edit, if one does. Eng is the only engineer.
 fn broken_by(user_id: Str, make_edit: fn(edit State)) -> Text? {
-  before = sample()
-  role = if user_id == "eng" { Role.engineer } else { Role.member }
+  broken_in(sample(), user_id, if user_id == "eng" { :engineer } else { :member }, make_edit)
+}
+
+fn broken_in(before: State, user_id: Str, role: Role, make_edit: fn(edit State)) -> Text? {
   now = test_pass().first_day.start_of_day() + 240h
   var after = copy before, tx = saved_state.fake_tx(user_id, now, role.rank())
   make_edit(edit after)
@@ -113,10 +115,15 @@ test "a status is changed only by someone who may" {
   decided = Sheet { ..sheet_by("ann", 1), status: each(:accepted, :returned) }
   expect broken_by("eng", db => hand_in(edit db, 1, decided)) is none
   expect broken_by(each("ann", "bo"), db => hand_in(edit db, 1, decided)) == rule
+  expect broken_in(sample(), "ann", :engineer, db => hand_in(edit db, 1, decided)) == rule
 
   given_up = Sheet { ..sheet_by("ann", 1), status: each(:withdrawn, :replaced) }
   expect broken_by("ann", db => hand_in(edit db, 1, given_up)) is none
   expect broken_by(each("eng", "bo"), db => hand_in(edit db, 1, given_up)) == rule
+
+  var closed = sample()
+  hand_in(edit closed, 1, given_up)
+  expect broken_in(closed, "eng", :engineer, db => hand_in(edit db, 1, decided)) == rule
 }
 
 test "a blockage is only recorded or struck out, by an engineer" {

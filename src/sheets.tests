@@ -99,3 +99,15 @@ test "the pass can't be changed so as to leave a sheet out" {
     ) fails e and e.message == "That would leave out sheet 1, for km 10 to 11 on 2027-02-02."
   })
 }
+
+test "a sheet is saved once, with its history, even if the server crashes or its disk fails" {
+  set_time_limit(2m)
+  play(() => {
+    ann = start_job().ann
+    same_call = ann.with_header("idempotency-key", "first-sheet")
+    _ = simulate(() => same_call.post_call(Server.sheets.hand_in(entry_on(1, 10, 11))))
+    expect hand_in(same_call, 1, 10, 11) == 1
+    expect ann.send(Server.register.list()).size == 1
+    expect ann.send(Server.register.one(1)).history.size == 1
+  })
+}
