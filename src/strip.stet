@@ -81,6 +81,7 @@ pub proof fn counts_meters(strip: Strip, is_blocked: fn(Int) -> Bool) {
   }
 }
 
+// The same of the runs up to `last`, by induction.
 proof fn counts_meters_through(strip: Strip, is_blocked: fn(Int) -> Bool, last: Int) {
   require 0 <= last < strip.runs.size
   require every run in strip.runs {
