@@ -13,7 +13,7 @@ The admin is an engineer who also gives out roles, and any admin can demote or d
 ## What's proved
 `stet prove` shows these for every input.
 
-- **The replay credits a sheet with exactly the meters that it should:** those that have been blocked since every accepted sheet that's ahead of it on them. Blockages come first on a date, and then sheets as they were handed in. The order of accepting plays no part.
+- **The replay credits a sheet with exactly the meters that it should:** those that no accepted sheet ahead of it claims, and those that have been blocked again since the last that does. Blockages come first on a date, and then sheets as they were handed in. The order of accepting plays no part.
 - **Two sheets are never both credited for a meter** unless it was blocked between their dates.
 - **The distance that the replay finds clear from each end is exact.** Each meter of it has an accepted sheet and no later blockage, and the next meter doesn't.
 - **What's replayed is just the accepted sheets and the blockages that haven't been struck out.**

@@ -77,12 +77,18 @@ pub fn Timeline.survey(self, stretch: Stretch, date: time.Date) -> Strip {
   // From each end, every meter that's reported clear is clear, and the next one isn't.
   spec up_to = stretch.from + result.clear_from_start()
   spec down_to = stretch.to - result.clear_from_end()
+  claim stretch.from <= up_to <= stretch.to and stretch.from <= down_to <= stretch.to
   claim every meter in stretch.from..up_to { is_clear(@events, date, meter) }
   claim every meter in down_to..stretch.to { is_clear(@events, date, meter) }
   claim up_to == stretch.to or not is_clear(@events, date, up_to)
   claim down_to == stretch.from or not is_clear(@events, date, down_to - 1)
 
-  replay(stretch, @events.filter(event => event.date <= date))
+  so_far = @events.filter(event => event.date <= date)
+  prove every meter: Int {
+    ends_blocked(so_far, meter) != is_clear(@events, date, meter)
+  }
+
+  replay(stretch, so_far)
 }
 
 // Whether every sheet that claims the meter is followed by a blockage on it.
@@ -119,6 +125,7 @@ fn replay(stretch: Stretch, events: [Event]) -> Strip {
   strip
 }
 
+// Whether each meter of `next` is as the event leaves that meter of `strip`.
 spec fn follows(next: Strip, strip: Strip, event: Event) -> Bool {
   every run in next.runs {
     every meter in run.stretch.from..run.stretch.to {

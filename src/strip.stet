@@ -94,6 +94,4 @@ proof fn counts_meters_through(strip: Strip, is_blocked: fn(Int) -> Bool, last: 
   (from, to) = (strip.runs[last].stretch.from, strip.runs[last].stretch.to)
   if last > 0 { counts_meters_through(strip, is_blocked, last - 1) }
   range_list_join(strip.from, from, to)
-  count_join(range_list(strip.from, from), range_list(from, to), is_blocked)
-  prove range_list(from, to).count(is_blocked) == strip.runs[last].blocked_meters()
 }
