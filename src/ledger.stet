@@ -22,11 +22,19 @@ pub fn timeline(db: State) -> Timeline {
     result.events.has(event) == (is_sheet(db, event, :accepted) or is_blockage(db, event))
   }
 
+  // Each is there once, or a sheet would be credited twice.
+  claim result.events.all_distinct(event => (event.kind, event.number))
+
   Timeline(sheets(db, :accepted) + blockages(db))
 }
 
 // The sheets that haven't been decided on, in the order that they'd be replayed.
-pub fn waiting(db: State) -> List<Event> { copy Timeline(sheets(db, :waiting)).events }
+pub fn waiting(db: State) -> List<Event> {
+  claim every event: Event { result.has(event) == is_sheet(db, event, :waiting) }
+  claim result.all_distinct(event => event.number)
+
+  copy Timeline(sheets(db, :waiting)).events
+}
 
 spec fn is_sheet(db: State, event: Event, status: Status) -> Bool {
   event.kind is :sheet
@@ -47,6 +55,8 @@ fn sheets(db: State, status: Status) -> List<Event> {
     if is_sheet(db, event, status) { result.has(event) }
   }
 
+  claim result.all_distinct(event => event.number)
+
   rows = db.sheets.all().to_list()
   rows.filter(row => row.1.status == status).map(row => sheet_event(row.0, row.1))
 }
@@ -56,6 +66,8 @@ fn blockages(db: State) -> List<Event> {
   claim every event: Event {
     if is_blockage(db, event) { result.has(event) }
   }
+
+  claim result.all_distinct(event => event.number)
 
   rows = db.blockages.all().to_list()
   rows.filter(row => row.1.struck is none).map(row => blockage_event(row.0, row.1))
