@@ -62,3 +62,15 @@ test "an engineer is in no crew, and a member can't choose their own" {
     expect post(admin, "ann", yak) fails e and e.message.starts_with("An engineer can't be")
   })
 }
+
+test "someone in a crew who is invited again, as an engineer, leaves the crew" {
+  play(() => {
+    admin = signed_in("admin")
+    admin.send(Server.people.invite("cy", "cy@example.com", :member))
+    post(admin, "cy", new_crew(admin, "Yak"))
+    role = each(Role.member, :engineer, :admin)
+    admin.send(Server.people.invite("cy", "cy@example.com", role))
+    cy = admin.send(Server.people.list()).first_where(it => it.name == "cy") else never
+    expect cy.role == role and (cy.crew is none) == (role is not :member)
+  })
+}

@@ -71,7 +71,7 @@ Invitation is backend.Change {
   fn save(self, staff: Staff, edit db: State, edit tx: Tx) {
     if @role is not :member { roles.check_at_least(staff.role, :admin) }
     member = password_reset.invite(edit tx, @email, members.as_staff(staff), database)
-    members.set_role(edit tx, member.id, @role.rank(), members.as_staff(staff), database)
+    give_role(staff, edit db, edit tx, member.id, @role)
     db.names.put(member.id, @name)
   }
 }
@@ -85,8 +85,16 @@ export mutation withdraw(staff: Staff, edit db: State, edit tx: Tx, id: Text) {
 
 export mutation set_role(staff: Staff, edit db: State, edit tx: Tx, id: Text, role: Role) {
   roles.check_at_least(staff.role, :admin)
+  give_role(staff, edit db, edit tx, id, role)
+}
+
+// An engineer belongs to no crew. Someone may be in one before they've accepted their invitation,
+// so this matters when they're invited again too.
+pub fn give_role(staff: Staff, edit db: State, edit tx: Tx, id: Str, role: Role) {
+  claim if succeeds and role.rank() >= Role.engineer.rank() { db.postings.row(id) is none }
+
   members.set_role(edit tx, id, role.rank(), members.as_staff(staff), database)
-  if role is not :member { db.postings.remove(id) }  // An engineer belongs to no crew.
+  if role is not :member { db.postings.remove(id) }
 }
 
 // For someone who has left. They're signed out and can't sign in, and their rows stay.

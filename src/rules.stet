@@ -8,6 +8,10 @@ import ./state { Blockage, Sheet, State }
 
 fn is_engineer(tx: Tx) -> Bool { tx.role >= Role.engineer.rank() }
 
+fn is_in_crew(db: State, tx: Tx, crew: Int) -> Bool {
+  not is_engineer(tx) and db.postings.get(tx.user_id) == crew
+}
+
 pub fn only_engineers_name_others(before: State, after: State, tx: Tx) -> Bool {
   is_engineer(tx) or after.names.all_changes(before.names, (id, _, _) => id == tx.user_id)
 }
@@ -21,12 +25,24 @@ pub fn only_engineers_form_crews(before: State, after: State, tx: Tx) -> Bool {
     and after.postings.all_changes(before.postings, (_, _, _) => is_engineer(tx))
 }
 
+// An engineer is in no crew. That takes two rules, since it can be broken by giving someone a role
+// or by giving them a crew.
+pub fn promoted_leave_crews(after: State, tx: Tx) -> Bool {
+  tx.members.new_roles().all(it => it.role < Role.engineer.rank() or not after.postings.has(it.id))
+}
+
+pub fn only_members_are_posted(before: State, after: State, tx: Tx) -> Bool {
+  after.postings.all_changes(before.postings, (id, _, crew) => {
+    crew is none or (tx.members.get(id) is some(person) and person.role < Role.engineer.rank())
+  })
+}
+
 pub fn sheets_are_own(before: State, after: State, tx: Tx) -> Bool {
   after.sheets.all_changes(before.sheets, (number, old_sheet, new_sheet) => {
     (none, some(sheet)) = (old_sheet, new_sheet) else return true
     number == before.sheets.size() + 1
       and sheet.author_id == tx.user_id
-      and before.postings.get(tx.user_id) == sheet.crew
+      and is_in_crew(before, tx, sheet.crew)
       and sheet.status is :waiting
   })
 }
@@ -44,7 +60,7 @@ pub fn statuses_are_decided(before: State, after: State, tx: Tx) -> Bool {
     match (was.status, sheet.status) {
       (:waiting | :returned, :accepted) | (:waiting | :accepted, :returned) =>
         is_engineer(tx) and was.author_id != tx.user_id
-      (:waiting | :returned, :withdrawn | :replaced) => before.postings.get(tx.user_id) == was.crew
+      (:waiting | :returned, :withdrawn | :replaced) => is_in_crew(before, tx, was.crew)
       else => was.status == sheet.status
     }
   })

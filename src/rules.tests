@@ -1,10 +1,11 @@
 // These tests break each rule on purpose. The mutations never do, so nothing else would notice if
 // a rule were weakened or removed.
+import server/members
 import server/private_rows { Private }
 import server/saved_state
 import ../share/geography { Name, Pass }
 import ./fixtures { february, test_pass }
-import ./state { Step, Striking }
+import ./state { database, Step, Striking }
 
 fn sheet_by(author_id: Str, crew: Int) -> Sheet {
   stretch = Stretch { from: 10_000, to: 11_000 }
@@ -42,11 +43,29 @@ fn broken_by(user_id: Str, make_edit: fn(edit State)) -> Text? {
 }
 
 fn broken_in(before: State, user_id: Str, role: Role, make_edit: fn(edit State)) -> Text? {
-  now = test_pass().first_day.start_of_day() + 240h
-  var after = copy before, tx = saved_state.fake_tx(user_id, now, role.rank())
+  var after = copy before
   make_edit(edit after)
+  broken_between(before, after, saved_state.fake_tx(user_id, now(), role.rank()))
+}
+
+fn now() -> Moment { test_pass().first_day.start_of_day() + 240h }
+
+fn broken_between(before: State, after: State, take tx: Tx) -> Text? {
   saved_state.run_rules(before, after, edit tx)
   tx.broken_rule.map(error => "{error.text()}")
+}
+
+// The same for a change by Eng that gives Cy a role, and moves them between crews or none.
+fn broken_by_placing(role: Role, from: Int?, to: Int?) -> Text? {
+  var tx = saved_state.fake_tx("eng", now(), Role.engineer.rank())
+  cy = copy members.add_account(edit tx, "cy", members.no_password(), database).id
+  members.set_role(edit tx, cy, role.rank(), members.allowed_by_app(), database)
+  var before = sample()
+  if from is some(crew) { before.postings.put(cy, crew) }
+  var after = copy before
+  if to is none { after.postings.remove(cy) }
+  if to is some(crew) and to != from { after.postings.put(cy, crew) }
+  broken_between(before, after, tx)
 }
 
 test "only an engineer names someone else" {
@@ -62,10 +81,18 @@ test "only an engineer describes the pass" {
 
 test "only an engineer forms crews, and none is deleted" {
   rule = "only an engineer forms crews, and none is deleted"
-  expect broken_by("eng", db => db.postings.put("ann", 2)) is none
+  expect broken_by_placing(:member, 1, 2) is none
   expect broken_by("ann", db => db.postings.put("ann", 2)) == rule
   expect broken_by("ann", db => db.crews.put(1, "Best")) == rule
   expect broken_by("eng", db => db.crews.remove(2)) == rule
+}
+
+test "an engineer is in no crew" {
+  role = each(Role.engineer, :admin)
+  expect broken_by_placing(role, 1, none) is none
+  expect broken_by_placing(role, 1, 1) == "someone who is made an engineer leaves their crew"
+  expect broken_by_placing(role, none, 1) == "only a member is put in a crew"
+  expect broken_by("eng", db => db.postings.put("nobody", 1)) == "only a member is put in a crew"
 }
 
 test "a sheet is handed in by its crew, at the back of the line" {
@@ -76,6 +103,7 @@ test "a sheet is handed in by its crew, at the back of the line" {
   expect broken_by("bo", db => hand_in(edit db, 2, each(sheet_by("bo", 1), sheet_by("cy", 2))))
     == rule
   expect broken_by("bo", db => hand_in(edit db, 2, Sheet { ..bos, status: :accepted })) == rule
+  expect broken_in(sample(), "bo", :engineer, db => hand_in(edit db, 2, bos)) == rule
 }
 
 test "a sheet is never edited or deleted" {
@@ -120,6 +148,7 @@ test "a status is changed only by someone who may" {
   given_up = Sheet { ..sheet_by("ann", 1), status: each(:withdrawn, :replaced) }
   expect broken_by("ann", db => hand_in(edit db, 1, given_up)) is none
   expect broken_by(each("eng", "bo"), db => hand_in(edit db, 1, given_up)) == rule
+  expect broken_in(sample(), "ann", :engineer, db => hand_in(edit db, 1, given_up)) == rule
 
   var closed = sample()
   hand_in(edit closed, 1, given_up)

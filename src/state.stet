@@ -92,6 +92,15 @@ pub State is saved_state.Stored {
     kept_formed = tx.keeps_rule("only an engineer forms crews, and none is deleted", formed)
     proved require kept_formed
 
+    posted = rules.only_members_are_posted(before, after, tx)
+    kept_posted = tx.keeps_rule("only a member is put in a crew", posted)
+    proved require kept_posted
+
+    // A proof doesn't know that a change begins with no new roles, so main.stet has a claim
+    // instead.
+    left = rules.promoted_leave_crews(after, tx)
+    tx.guard_rule("someone who is made an engineer leaves their crew", left)
+
     own = rules.sheets_are_own(before, after, tx)
     kept_own = tx.keeps_rule("a sheet is handed in by its crew, at the back of the line", own)
     proved require kept_own
