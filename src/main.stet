@@ -18,8 +18,8 @@ import ./people
 import ./routes
 import ./state { database }
 
-// Only access.step can look inside a sheet's history.
-claim never uses private_rows.read_as except [access.step]
+// Only access.step can look inside a sheet's history, apart from the rules, which show nothing.
+claim never uses private_rows.read_as except [access.step, state.State.rules]
 
 // A role is only given by the function that takes an engineer out of their crew.
 claim never uses members.set_role except [people.give_role]

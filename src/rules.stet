@@ -1,10 +1,11 @@
 // How the saved data may change. `State.rules` puts these to every change, and `stet prove` shows
 // that no mutation breaks one. So a mutation has to refuse first, in words of its own.
 import time
+import server/private_rows { Private }
 import server/saved_state { Tx }
 import ../share/stretch { Stretch }
 import ./roles { Role }
-import ./state { Blockage, Sheet, State }
+import ./state { Blockage, Sheet, State, Step }
 
 fn is_engineer(tx: Tx) -> Bool { tx.role >= Role.engineer.rank() }
 
@@ -71,6 +72,25 @@ pub fn steps_are_recorded(before: State, after: State) -> Bool {
     and after.sheets.all_changes(before.sheets, (number, _, _) => {
       after.steps.count_under(number) > before.steps.count_under(number)
     })
+}
+
+// With the rule above, each change to a sheet adds exactly one step, and nothing else adds any.
+// `open` looks inside a step, whichever crew's it is.
+pub fn steps_are_true(
+  before: State,
+  after: State,
+  tx: Tx,
+  open: fn(Private<Step>) -> Step?,
+) -> Bool {
+  after.steps.all_changes(before.steps, ((number, place), _, new_step) => {
+    stored = new_step else return true
+    (some(sheet), some(step)) = (after.sheets.get(number), open(stored)) else return false
+    place == before.steps.count_under(number)
+      and before.sheets.get(number)?.status != sheet.status
+      and stored.owner == "crew {sheet.crew}"
+      and (step.status, step.by_id, step.at) == (sheet.status, tx.user_id, tx.now)
+      and (step.status is not :returned or not step.remark.is_blank())
+  })
 }
 
 pub fn blockages_are_lasting(before: State, after: State, tx: Tx) -> Bool {

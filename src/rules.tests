@@ -9,7 +9,7 @@ import ./state { database, Step, Striking }
 
 fn sheet_by(author_id: Str, crew: Int) -> Sheet {
   stretch = Stretch { from: 10_000, to: 11_000 }
-  Sheet { crew, date: february(2), stretch, author_id, handed_in_at: Moment.epoch() }
+  Sheet { crew, date: february(2), stretch, author_id, handed_in_at: now() }
 }
 
 fn slide_by(author_id: Str) -> Blockage {
@@ -17,10 +17,10 @@ fn slide_by(author_id: Str) -> Blockage {
   Blockage { cause: :slide, date, stretch, note: "", author_id, recorded_at: handed_in_at }
 }
 
-// Saves a sheet and a step for it, with none of the mutations' checks.
-fn hand_in(edit db: State, number: Int, sheet: Sheet) {
-  step = Step { status: sheet.status, by_id: sheet.author_id, at: Moment.epoch(), remark: "" }
-  db.steps.put((number, db.steps.count_under(number)), Private("crew", step))
+// Saves a sheet and a true step for it, with none of the mutations' checks.
+fn hand_in(edit db: State, number: Int, sheet: Sheet, by: Str? = none) {
+  step = Step { status: sheet.status, by_id: by else sheet.author_id, at: now(), remark: "Why" }
+  db.steps.put((number, db.steps.count_under(number)), Private("crew {sheet.crew}", step))
   db.sheets.put(number, sheet)
 }
 
@@ -119,6 +119,36 @@ test "a sheet's every step is recorded for good" {
   expect broken_by("eng", db => db.steps.remove((1, 0))) == rule
 }
 
+// Eng returns sheet 1, and saves this step.
+fn broken_by_step(place: Int, owner: Str, step: Step) -> Text? {
+  broken_by("eng", db => {
+    db.sheets.put(1, Sheet { ..sheet_by("ann", 1), status: :returned })
+    db.steps.put((1, place), Private(owner, step))
+  })
+}
+
+test "a step says who did what and when, for its own crew" {
+  rule = "a step says who did what and when, for its own crew"
+  step = Step { status: :returned, by_id: "eng", at: now(), remark: "Too long" }
+  expect broken_by_step(1, "crew 1", step) is none
+  expect broken_by_step(1, "crew 2", step) == rule
+  expect broken_by_step(each(-1, 2), "crew 1", step) == rule
+  untrue = each(
+    Step { ..step, by_id: "ann" },
+    Step { ..step, status: :accepted },
+    Step { ..step, at: now() - 1h },
+    Step { ..step, remark: " " },
+  )
+  expect broken_by_step(1, "crew 1", untrue) == rule
+}
+
+test "a step isn't recorded unless a sheet took it" {
+  rule = "a step says who did what and when, for its own crew"
+  expect broken_by("ann", db => hand_in(edit db, 1, sheet_by("ann", 1))) == rule
+  step = Private("crew 1", Step { status: :waiting, by_id: "ann", at: now(), remark: "" })
+  expect broken_by("ann", db => db.steps.put((2, 0), step)) == rule
+}
+
 test "a new record is on the road, and within the season" {
   rule = "a new record is on the road, and within the season"
   bos = sheet_by("bo", 2)
@@ -141,7 +171,7 @@ test "the pass still fits every record" {
 test "a status is changed only by someone who may" {
   rule = "a status is changed only by someone who may"
   decided = Sheet { ..sheet_by("ann", 1), status: each(:accepted, :returned) }
-  expect broken_by("eng", db => hand_in(edit db, 1, decided)) is none
+  expect broken_by("eng", db => hand_in(edit db, 1, decided, by: "eng")) is none
   expect broken_by(each("ann", "bo"), db => hand_in(edit db, 1, decided)) == rule
   expect broken_in(sample(), "ann", :engineer, db => hand_in(edit db, 1, decided)) == rule
 
@@ -157,7 +187,7 @@ test "a status is changed only by someone who may" {
 
 test "a blockage is only recorded or struck out, by an engineer" {
   rule = "a blockage is only recorded or struck out, by an engineer"
-  striking = Striking { by_id: "eng", at: Moment.epoch(), reason: "Wrong" }
+  striking = Striking { by_id: "eng", at: now(), reason: "Wrong" }
   struck = Blockage { ..slide_by("eng"), struck: striking }
   expect broken_by("eng", db => db.blockages.put(1, struck)) is none
   expect broken_by("ann", db => db.blockages.put(2, slide_by("ann"))) == rule

@@ -117,6 +117,13 @@ pub State is saved_state.Stored {
     kept_recorded = tx.keeps_rule("a sheet's every step is recorded for good", recorded)
     proved require kept_recorded
 
+    truthful = rules.steps_are_true(before, after, tx, stored => {
+      copy stored.read(private_rows.read_as(stored.owner))
+    })
+
+    kept_truthful = tx.keeps_rule("a step says who did what and when, for its own crew", truthful)
+    proved require kept_truthful
+
     lasting = rules.blockages_are_lasting(before, after, tx)
     kept_lasting =
       tx.keeps_rule("a blockage is only recorded or struck out, by an engineer", lasting)
