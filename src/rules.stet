@@ -42,7 +42,7 @@ pub fn sheets_are_own(before: State, after: State, tx: Tx) -> Bool {
   after.sheets.all_changes(before.sheets, (number, old_sheet, new_sheet) => {
     (none, some(sheet)) = (old_sheet, new_sheet) else return true
     number == before.sheets.size() + 1
-      and sheet.author_id == tx.user_id
+      and (sheet.author_id, sheet.handed_in_at) == (tx.user_id, tx.now)
       and is_in_crew(before, tx, sheet.crew)
       and sheet.status is :waiting
   })
@@ -63,6 +63,23 @@ pub fn statuses_are_decided(before: State, after: State, tx: Tx) -> Bool {
         is_engineer(tx) and was.author_id != tx.user_id
       (:waiting | :returned, :withdrawn | :replaced) => is_in_crew(before, tx, was.crew)
       else => was.status == sheet.status
+    }
+  })
+}
+
+// The correction and the sheet that it replaces change together, so a sheet has at most one.
+pub fn corrections_are_paired(before: State, after: State) -> Bool {
+  next = before.sheets.size() + 1
+  after.sheets.all_changes(before.sheets, (number, old_sheet, new_sheet) => {
+    match (old_sheet, new_sheet) {
+      (none, some(added)) if added.replaces is some(earlier) => before.sheets.get(earlier)
+          is some(was)
+        and was.crew == added.crew
+        and was.status is not :replaced
+        and after.sheets.get(earlier)?.status == :replaced
+      (some(was), some(sheet)) if was.status is not :replaced and sheet.status is :replaced =>
+        not before.sheets.has(next) and after.sheets.get(next)?.replaces == number
+      else => true
     }
   })
 }
@@ -94,10 +111,13 @@ pub fn steps_are_true(
 }
 
 pub fn blockages_are_lasting(before: State, after: State, tx: Tx) -> Bool {
-  after.blockages.all_changes(before.blockages, (_, old_blockage, new_blockage) => {
+  after.blockages.all_changes(before.blockages, (number, old_blockage, new_blockage) => {
     is_engineer(tx) and match (old_blockage, new_blockage) {
-      (none, some(added)) => added.author_id == tx.user_id
-      (some(was), some(now)) => now.struck?.by_id == tx.user_id
+      (none, some(added)) => number == before.blockages.size() + 1
+        and (added.author_id, added.recorded_at) == (tx.user_id, tx.now)
+        and added.struck is none
+      (some(was), some(now)) => now.struck is some(striking)
+        and (striking.by_id, striking.at) == (tx.user_id, tx.now)
         and was == Blockage { ..now, struck: none }
       else => false
     }

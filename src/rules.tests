@@ -12,6 +12,10 @@ fn sheet_by(author_id: Str, crew: Int) -> Sheet {
   Sheet { crew, date: february(2), stretch, author_id, handed_in_at: now() }
 }
 
+fn correction_by(author_id: Str, crew: Int) -> Sheet {
+  Sheet { ..sheet_by(author_id, crew), replaces: 1 }
+}
+
 fn slide_by(author_id: Str) -> Blockage {
   Sheet { date, stretch, handed_in_at, .. } = sheet_by(author_id, 1)
   Blockage { cause: :slide, date, stretch, note: "", author_id, recorded_at: handed_in_at }
@@ -103,6 +107,8 @@ test "a sheet is handed in by its crew, at the back of the line" {
   expect broken_by("bo", db => hand_in(edit db, 2, each(sheet_by("bo", 1), sheet_by("cy", 2))))
     == rule
   expect broken_by("bo", db => hand_in(edit db, 2, Sheet { ..bos, status: :accepted })) == rule
+  expect broken_by("bo", db => hand_in(edit db, 2, Sheet { ..bos, handed_in_at: now() - 1h }))
+    == rule
   expect broken_in(sample(), "bo", :engineer, db => hand_in(edit db, 2, bos)) == rule
 }
 
@@ -176,13 +182,35 @@ test "a status is changed only by someone who may" {
   expect broken_in(sample(), "ann", :engineer, db => hand_in(edit db, 1, decided)) == rule
 
   given_up = Sheet { ..sheet_by("ann", 1), status: each(:withdrawn, :replaced) }
-  expect broken_by("ann", db => hand_in(edit db, 1, given_up)) is none
+  expect broken_by("ann", db => {
+    hand_in(edit db, 1, given_up)
+    if given_up.status is :replaced { hand_in(edit db, 2, correction_by("ann", 1)) }
+  }) is none
+
   expect broken_by(each("eng", "bo"), db => hand_in(edit db, 1, given_up)) == rule
   expect broken_in(sample(), "ann", :engineer, db => hand_in(edit db, 1, given_up)) == rule
 
   var closed = sample()
   hand_in(edit closed, 1, given_up)
   expect broken_in(closed, "eng", :engineer, db => hand_in(edit db, 1, decided)) == rule
+}
+
+test "a sheet is replaced just when its crew corrects it" {
+  rule = "a sheet is replaced just when its crew corrects it"
+  replaced = Sheet { ..sheet_by("ann", 1), status: :replaced }
+  expect broken_by("ann", db => hand_in(edit db, 1, replaced)) == rule
+  expect broken_by("ann", db => hand_in(edit db, 2, correction_by("ann", 1))) == rule
+  expect broken_by("bo", db => hand_in(edit db, 2, correction_by("bo", 2))) == rule
+  expect broken_by("ann", db => {
+    hand_in(edit db, 1, replaced)
+    hand_in(edit db, 2, Sheet { ..sheet_by("ann", 1), replaces: each(none, some(2), some(7)) })
+  }) == rule
+
+  var corrected = sample()
+  hand_in(edit corrected, 1, replaced)
+  hand_in(edit corrected, 2, correction_by("ann", 1))
+  expect broken_in(corrected, "ann", :member, db => hand_in(edit db, 3, correction_by("ann", 1)))
+    == rule
 }
 
 test "a blockage is only recorded or struck out, by an engineer" {
@@ -194,4 +222,15 @@ test "a blockage is only recorded or struck out, by an engineer" {
   expect broken_by("eng", db => db.blockages.put(1, Blockage { ..struck, date: february(3) }))
     == rule
   expect broken_by("eng", db => db.blockages.remove(1)) == rule
+
+  expect broken_by("eng", db => db.blockages.put(2, slide_by("eng"))) is none
+  expect broken_by("eng", db => db.blockages.put(3, slide_by("eng"))) == rule
+  untrue = each(struck, slide_by("ann"), Blockage { ..slide_by("eng"), recorded_at: now() - 1h })
+  expect broken_by("eng", db => db.blockages.put(2, untrue)) == rule
+  wrong = each(Striking { ..striking, by_id: "ann" }, Striking { ..striking, at: now() - 1h })
+  expect broken_by("eng", db => db.blockages.put(1, Blockage { ..struck, struck: wrong })) == rule
+
+  var ended = sample()
+  ended.blockages.put(1, struck)
+  expect broken_in(ended, "eng", :engineer, db => db.blockages.put(1, slide_by("eng"))) == rule
 }

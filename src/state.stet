@@ -113,6 +113,10 @@ pub State is saved_state.Stored {
     kept_decided = tx.keeps_rule("a status is changed only by someone who may", decided)
     proved require kept_decided
 
+    paired = rules.corrections_are_paired(before, after)
+    kept_paired = tx.keeps_rule("a sheet is replaced just when its crew corrects it", paired)
+    proved require kept_paired
+
     recorded = rules.steps_are_recorded(before, after)
     kept_recorded = tx.keeps_rule("a sheet's every step is recorded for good", recorded)
     proved require kept_recorded
