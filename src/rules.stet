@@ -138,14 +138,18 @@ pub fn new_records_fit(before: State, after: State, tx: Tx) -> Bool {
     )
 }
 
+// This doesn't call `Pass.fits`, or a slip there would change the rule along with the code.
 fn fits(db: State, record: (time.Date, Stretch), latest: Moment) -> Bool {
   (date, stretch) = record
-  db.pass is some(pass) and pass.fits(date, stretch) and date <= pass.date_at(latest)
+  pass = db.pass else return false
+  pass.first_day <= date <= pass.date_at(latest)
+    and pass.start.marker.units <= stretch.from
+    and stretch.to <= pass.end.marker.units
 }
 
-pub fn pass_still_fits(before: State, after: State) -> Bool {
+pub fn pass_still_fits(before: State, after: State, tx: Tx) -> Bool {
   if after.pass == before.pass { return true }
-  pass = after.pass else return false
-  after.sheets.all().values().all(it => pass.fits(it.date, it.stretch))
-    and after.blockages.all().values().all(it => pass.fits(it.date, it.stretch))
+  after.pass is not none
+    and after.sheets.all().values().all(it => fits(after, (it.date, it.stretch), tx.now))
+    and after.blockages.all().values().all(it => fits(after, (it.date, it.stretch), tx.now + 24h))
 }

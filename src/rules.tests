@@ -169,9 +169,15 @@ test "a new record is on the road, and within the season" {
 }
 
 test "the pass still fits every record" {
+  rule = "the pass still fits every record"
   later = Pass { ..test_pass(), first_day: february(3) }
-  expect broken_by("eng", db => db.pass = each(some(later), none))
-    == "the pass still fits every record"
+  expect broken_by("eng", db => db.pass = each(some(later), none)) == rule
+
+  // A record also has to be dated no later than the new zone allows.
+  var before = sample()
+  before.sheets.put(1, Sheet { ..sheet_by("ann", 1), date: february(12) })
+  moved = Pass { ..test_pass(), zone: :pakistan }
+  expect broken_in(before, "eng", :engineer, db => db.pass = moved) == rule
 }
 
 test "a status is changed only by someone who may" {

@@ -18,7 +18,7 @@ export mutation describe(_: Staff, edit db: State, now: Now, change: Edit<Pass?>
     fail calls.invalid("The first day can't be after today.", field: "first_day")
   }
 
-  check_records_fit(db, pass)
+  check_records_fit(db, pass, now)
   db.pass = pass
   pass
 }
@@ -45,19 +45,31 @@ fn check_landmarks(pass: Pass) {
   }
 }
 
-fn check_records_fit(db: State, pass: Pass) {
-  for row in db.sheets.all() {
-    sheet = row.value()
-    check_fits(pass, "sheet {row.key()}", sheet.date, sheet.stretch)
+// Just after midnight, a new time zone could put today's sheets in the future.
+fn check_records_fit(db: State, pass: Pass, now: Moment) {
+  claim if succeeds {
+    every (_, it) in db.sheets.entries() {
+      pass.fits(it.date, it.stretch) and it.date <= pass.date_at(now)
+    }
   }
 
-  for row in db.blockages.all() {
-    blockage = row.value()
-    check_fits(pass, "{blockage.cause.name} {row.key()}", blockage.date, blockage.stretch)
+  claim if succeeds {
+    every (_, it) in db.blockages.entries() {
+      pass.fits(it.date, it.stretch) and it.date <= pass.date_at(now + 24h)
+    }
+  }
+
+  (today, tomorrow) = (pass.date_at(now), pass.date_at(now + 24h))
+  for (number, sheet) in db.sheets.all().to_list() {
+    check_fits(pass, "sheet {number}", sheet.date, sheet.stretch, today)
+  }
+
+  for (number, blockage) in db.blockages.all().to_list() {
+    check_fits(pass, "{blockage.cause.name} {number}", blockage.date, blockage.stretch, tomorrow)
   }
 }
 
-fn check_fits(pass: Pass, record: Str, date: time.Date, stretch: Stretch) {
-  if pass.fits(date, stretch) { return }
+fn check_fits(pass: Pass, record: Str, date: time.Date, stretch: Stretch, last_day: time.Date) {
+  if pass.fits(date, stretch) and date <= last_day { return }
   fail calls.invalid("That would leave out {record}, for {stretch.label()} on {date}.")
 }

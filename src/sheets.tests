@@ -2,12 +2,14 @@ import calls { Edit }
 import tasks
 import test_tabs { css }
 import server/scenarios { anonymous, kill, start, wait }
+import ../share/geography { Pass }
 import ./account { joined }
 import ./fixtures { february, test_pass }
 import ./job { entry_on, hand_in, start_job }
 import ./main { play }
 import ./register
 import ./setup
+import ./blockages
 
 with scenarios
 
@@ -109,5 +111,29 @@ test "a sheet is saved once, with its history, even if the server crashes or its
     expect hand_in(same_call, 1, 10, 11) == 1
     expect ann.send(Server.register.list()).size == 1
     expect ann.send(Server.register.one(1)).history.size == 1
+  })
+}
+
+test "the time zone can't be changed so as to put a record in the future" {
+  play(() => {
+    job = start_job()
+    wait(9h + 35m)  // It's just after midnight in India, and not yet in Pakistan.
+    today = february(28).plus_days(2) else never
+    is_sheet = each(true, false)
+    if is_sheet {
+      _ = job.ann.send(Server.sheets.hand_in(Entry { ..entry_on(1, 10, 11), date: today }))
+    } else {
+      tomorrows = Entry { ..entry_on(1, 10, 11), date: today.plus_days(1) else never }
+      _ = job.engineer.send(Server.blockages.record(:slide, tomorrows))
+    }
+
+    moving = Server.setup.describe(
+      Edit.of(some(test_pass()), some(Pass { ..test_pass(), zone: :pakistan }))
+    )
+    record = if is_sheet { "sheet 1" } else { "slide 1" }
+    expect job.engineer.send(moving) fails e
+      and e.message.starts_with("That would leave out {record}, for km 10 to 11")
+    wait(30m)
+    expect job.engineer.send(moving)?.zone == :pakistan
   })
 }

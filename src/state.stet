@@ -82,7 +82,8 @@ pub State is saved_state.Stored {
     State { pass: _, names: _, crews: _, postings: _, sheets: _, steps: _, blockages: _ } = after
 
     named = rules.only_engineers_name_others(before, after, tx)
-    tx.guard_rule("only an engineer names someone else", named)
+    kept_named = tx.keeps_rule("only an engineer names someone else", named)
+    proved require kept_named
 
     described = rules.only_engineers_describe(before, after, tx)
     kept_described = tx.keeps_rule("only an engineer describes the pass", described)
@@ -137,6 +138,8 @@ pub State is saved_state.Stored {
     kept_fitting = tx.keeps_rule("a new record is on the road, and within the season", fitting)
     proved require kept_fitting
 
-    tx.guard_rule("the pass still fits every record", rules.pass_still_fits(before, after))
+    still_fitting = rules.pass_still_fits(before, after, tx)
+    kept_still_fitting = tx.keeps_rule("the pass still fits every record", still_fitting)
+    proved require kept_still_fitting
   }
 }
