@@ -8,6 +8,7 @@ import ../share/stretch { Stretch }
 import ./access
 import ./account
 import ./entry { Entry, Reason }
+import ./record_rules { is_as_typed, is_engineer, is_valid }
 import ./state { Blockage, State, Striking }
 
 pub data Struck { by: Text, reason: Text }
@@ -45,6 +46,15 @@ export query list(user: User, db: State) -> List<Listed> {
 // A blockage comes before the clearing on its date. So one that falls after the crews have finished
 // belongs to tomorrow, and can be recorded at once.
 export mutation record(_: Staff, edit db: State, edit tx: Tx, cause: Cause, entry: Entry) -> Int {
+  claim if is_engineer(tx) { succeeds == is_valid(old db, entry, tx.now + 24h) }
+  claim if succeeds {
+    db.blockages.differs_only_at(old db.blockages, result)
+      and (old db.blockages).row(result) is none
+      and db.blockages.row(result) is some(saved)
+      and is_as_typed(saved.date, saved.stretch, entry)
+      and (saved.cause, saved.note) == (cause, entry.note)
+  }
+
   pass = access.pass(db, access.actor(db, tx))
   stretch = entry.checked(pass, pass.date_at(tx.now + 24h))
   number = db.blockages.size() + 1
@@ -67,6 +77,16 @@ export mutation strike_out(
   seen: Seen<Listed>,
   reason: Reason,
 ) {
+  spec shown = seen.value
+  claim succeeds
+    == ((old db.blockages).row(shown.number) is some(was)
+      and was.struck is none
+      and shown == listed(old db, shown.number, was))
+  claim if succeeds {
+    db.blockages.differs_only_at(old db.blockages, shown.number)
+      and db.blockages.row(shown.number)?.struck?.reason == reason
+  }
+
   number = seen.value.number
   saved = db.blockages.get(number) else fail calls.not_found("There's no blockage {number}.")
   if saved.struck is not none { fail calls.invalid("That has already been struck out.") }

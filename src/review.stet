@@ -5,7 +5,9 @@ import ./access
 import ./entry { Reason }
 import ./ledger
 import ./outcome { Effect }
+import ./record_rules { may_decide, was_moved }
 import ./register { Listed, SheetPage }
+import ./replay { Event }
 import ./sheets
 import ./state { State }
 
@@ -29,6 +31,19 @@ export mutation accept(
   seen: Seen<Listed>,
   effect: Seen<Effect>,
 ) {
+  spec shown = seen.value
+  spec event = Event {
+    kind: :sheet,
+    number: shown.number,
+    date: shown.date,
+    stretch: shown.stretch,
+  }
+
+  claim succeeds
+    == (may_decide(old db, tx, shown, :accepted)
+      and effect.value == outcome.effect(old db, ledger.timeline(old db), event))
+  claim if succeeds { was_moved(old db, db, tx, shown.number, :accepted, "") }
+
   viewer = access.actor(db, tx)
   number = seen.value.number
   sheet = ledger.sheet_event(number, access.sheet_to_change(db, viewer, number, :accepted))
@@ -47,5 +62,10 @@ export mutation send_back(
   seen: Seen<Listed>,
   reason: Reason,
 ) {
+  claim succeeds == may_decide(old db, tx, seen.value, :returned)
+  claim if succeeds {
+    was_moved(old db, db, tx, seen.value.number, :returned, reason)
+  }
+
   sheets.change_status(edit db, tx, access.actor(db, tx), seen, :returned, reason)
 }

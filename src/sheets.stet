@@ -7,23 +7,48 @@ import ../share/stretch { Stretch }
 import ../share/status { Status }
 import ./access { Viewer }
 import ./entry { Entry, Note }
+import ./record_rules {
+  has_new_step, may_give_up, may_hand_in, next_step, was_handed_in, was_moved,
+}
 import ./register { Listed }
 import ./state { Sheet, State, Step }
 
 // Returns the sheet's number, which is its place in line.
 export mutation hand_in(edit db: State, edit tx: Tx, entry: Entry) -> Int {
+  claim succeeds == may_hand_in(old db, tx, entry, none)
+  claim if succeeds {
+    was_handed_in(old db, db, tx, result, entry, none)
+      and db.sheets.differs_only_at(old db.sheets, result)
+  }
+
   add(edit db, tx, access.actor(db, tx), entry)
 }
 
 // The correction is a new sheet, at the back of the line. If it kept the old one's place, a crew
 // could hold a place with a guess.
 export mutation correct(edit db: State, edit tx: Tx, seen: Seen<Listed>, entry: Entry) -> Int {
+  spec earlier = seen.value.number
+  claim succeeds
+    == (may_give_up(old db, tx, seen.value) and may_hand_in(old db, tx, entry, earlier))
+  claim if succeeds {
+    was_handed_in(old db, db, tx, result, entry, earlier)
+      and has_new_step(old db, db, tx, earlier, :replaced, "")
+      and every key: (Int, Int) {
+        identical(db.steps.row(key), (old db.steps).row(key))
+          or key == next_step(old db, earlier)
+          or key == next_step(old db, result)
+      }
+  }
+
   viewer = access.actor(db, tx)
   change_status(edit db, tx, viewer, seen, :replaced, "")
   add(edit db, tx, viewer, entry, replaces: seen.value.number)
 }
 
 export mutation withdraw(edit db: State, edit tx: Tx, seen: Seen<Listed>) {
+  claim succeeds == may_give_up(old db, tx, seen.value)
+  claim if succeeds { was_moved(old db, db, tx, seen.value.number, :withdrawn, "") }
+
   change_status(edit db, tx, access.actor(db, tx), seen, :withdrawn, "")
 }
 

@@ -1,0 +1,117 @@
+// When a sheet or a blockage has to be taken, and what's then saved. None of this runs: the
+// mutations are proved to agree with it. rules.stet can't say these, since it never sees a request.
+import time
+import server/backend { Tx }
+import server/private_rows
+import ../share/status { Status }
+import ../share/stretch { Stretch }
+import ./entry { Entry, Note }
+import ./register { Listed }
+import ./roles { Role }
+import ./state { Sheet, State, Step }
+
+// Whether these are the date and the markers that were typed, in either order.
+pub spec fn is_as_typed(date: time.Date, stretch: Stretch, entry: Entry) -> Bool {
+  (from, to) = (entry.from.units, entry.to.units)
+  date == entry.date
+    and ((stretch.from, stretch.to) == (from, to) or (stretch.from, stretch.to) == (to, from))
+}
+
+// Whether the entry is a stretch of the road, from the first day of work to the day of `latest`.
+pub spec fn is_valid(db: State, entry: Entry, latest: Moment) -> Bool {
+  db.pass is some(pass)
+    and pass.first_day <= entry.date <= pass.date_at(latest)
+    and pass.start.marker <= entry.from <= pass.end.marker
+    and pass.start.marker <= entry.to <= pass.end.marker
+    and entry.from != entry.to
+}
+
+pub spec fn is_engineer(tx: Tx) -> Bool { tx.role >= Role.engineer.rank() }
+
+pub spec fn crew_of(db: State, tx: Tx) -> Int? {
+  if is_engineer(tx) { none } else { db.postings.row(tx.user_id) }
+}
+
+// A correction may repeat the sheet that it `replaces`, but no other that's waiting or accepted.
+pub spec fn may_hand_in(db: State, tx: Tx, entry: Entry, replaces: Int?) -> Bool {
+  crew = crew_of(db, tx) else return false
+  is_valid(db, entry, tx.now) and every number: Int {
+    if db.sheets.row(number) is some(other) and replaces != number and other.crew == crew {
+      other.status is not :waiting | :accepted or not is_as_typed(other.date, other.stretch, entry)
+    }
+  }
+}
+
+// Whether the sheet is still as the caller's screen showed it.
+spec fn is_current(db: State, shown: Listed) -> Bool {
+  db.sheets.row(shown.number) is some(sheet)
+    and (sheet.crew, sheet.status) == (shown.crew.number, shown.status)
+    and (sheet.date, sheet.stretch) == (shown.date, shown.stretch)
+    and db.crews.row(sheet.crew) == shown.crew.name
+}
+
+// Whether the caller may withdraw the sheet, or replace it.
+pub spec fn may_give_up(db: State, tx: Tx, shown: Listed) -> Bool {
+  is_current(db, shown)
+    and shown.status is :waiting | :returned
+    and crew_of(db, tx) == shown.crew.number
+}
+
+// Whether the caller may accept or return the sheet, whichever `next` is.
+pub spec fn may_decide(db: State, tx: Tx, shown: Listed, next: Status) -> Bool {
+  is_current(db, shown)
+    and shown.status is :waiting | :accepted | :returned
+    and shown.status != next
+    and is_engineer(tx)
+    and db.sheets.row(shown.number)?.author_id != tx.user_id
+}
+
+// Whether this sheet, and no other, has taken a step.
+pub spec fn was_moved(
+  before: State,
+  after: State,
+  tx: Tx,
+  number: Int,
+  status: Status,
+  remark: Note,
+) -> Bool {
+  has_new_step(before, after, tx, number, status, remark)
+    and after.sheets.differs_only_at(before.sheets, number)
+    and after.steps.differs_only_at(before.steps, next_step(before, number))
+}
+
+pub spec fn was_handed_in(
+  before: State,
+  after: State,
+  tx: Tx,
+  number: Int,
+  entry: Entry,
+  replaces: Int?,
+) -> Bool {
+  sheet = after.sheets.row(number) else return false
+  before.sheets.row(number) is none
+    and is_as_typed(sheet.date, sheet.stretch, entry)
+    and sheet.replaces == replaces
+    and has_new_step(before, after, tx, number, :waiting, entry.note)
+}
+
+// Whether the sheet now has this status, and its history has a new line with this remark.
+pub spec fn has_new_step(
+  before: State,
+  after: State,
+  tx: Tx,
+  number: Int,
+  status: Status,
+  remark: Note,
+) -> Bool {
+  sheet = after.sheets.row(number) else return false
+  step = Step { status, by_id: tx.user_id, at: tx.now, remark }
+  sheet.status == status
+    and after.steps.row(next_step(before, number)) is some(stored)
+    and stored.owner == "crew {sheet.crew}"
+    and stored.read(private_rows.read_as(stored.owner)) == step
+}
+
+pub spec fn next_step(db: State, number: Int) -> (Int, Int) {
+  (number, db.steps.count_in(:under(number)))
+}
