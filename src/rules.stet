@@ -142,9 +142,7 @@ pub fn new_records_fit(before: State, after: State, tx: Tx) -> Bool {
 fn fits(db: State, record: (time.Date, Stretch), latest: Moment) -> Bool {
   (date, stretch) = record
   pass = db.pass else return false
-  pass.first_day <= date <= pass.date_at(latest)
-    and pass.start.marker.units <= stretch.from
-    and stretch.to <= pass.end.marker.units
+  pass.first_day <= date <= pass.date_at(latest) and is_on_road(db, stretch)
 }
 
 pub fn pass_still_fits(before: State, after: State, tx: Tx) -> Bool {
@@ -152,4 +150,19 @@ pub fn pass_still_fits(before: State, after: State, tx: Tx) -> Bool {
   after.pass is not none
     and after.sheets.all().values().all(it => fits(after, (it.date, it.stretch), tx.now))
     and after.blockages.all().values().all(it => fits(after, (it.date, it.stretch), tx.now + 24h))
+}
+
+pub fn rows_are_valid(db: State) -> Bool {
+  claim if result { db.is_valid() }
+
+  db.postings.all().to_list().all(((_, crew)) => db.crews.has(crew))
+    and db.sheets.all()
+      .to_list()
+      .all(((_, it)) => db.crews.has(it.crew) and is_on_road(db, it.stretch))
+}
+
+fn is_on_road(db: State, stretch: Stretch) -> Bool {
+  db.pass is some(pass)
+    and pass.start.marker.units <= stretch.from
+    and stretch.to <= pass.end.marker.units
 }

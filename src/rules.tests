@@ -240,3 +240,19 @@ test "a blockage is only recorded or struck out, by an engineer" {
   ended.blockages.put(1, struck)
   expect broken_in(ended, "eng", :engineer, db => db.blockages.put(1, slide_by("eng"))) == rule
 }
+
+test "a release doesn't start on a sheet that's off the road, or on a crew that's missing" {
+  var db = sample()
+  expect rows_are_valid(db)
+  match each(0..4) {
+    0 => db.pass = none
+    1 => db.sheets.put(1, Sheet {
+      ..sheet_by("ann", 1),
+      stretch: Stretch { from: 9_999, to: 11_000 },
+    })
+    2 => db.sheets.put(1, sheet_by("ann", 3))
+    else => db.postings.put("bo", 3)
+  }
+
+  expect not rows_are_valid(db)
+}

@@ -142,4 +142,34 @@ pub State is saved_state.Stored {
     kept_still_fitting = tx.keeps_rule("the pass still fits every record", still_fitting)
     proved require kept_still_fitting
   }
+
+  // Every change is proved to keep the rows valid. A new release tests those that it starts with,
+  // and `before` is empty then.
+  fn invariants(before: State, after: State, edit checks: saved_state.Checks) {
+    is_sound = before.crews.size() > 0 or rules.rows_are_valid(after)
+    checks.guard_rule("every sheet is on the road, and every crew that's named exists", is_sound)
+    proved require if before.is_valid() and is_sound and checks.have_passed() { after.is_valid() }
+  }
 }
+
+// What's true of the rows after every change, and so what the claims about credit may rest on.
+pub spec fn State.is_valid(self) -> Bool { @has_valid_postings() and @has_valid_sheets() }
+
+spec fn State.has_valid_postings(self) -> Bool {
+  every id: Text {
+    if @postings.row(id) is some(crew) { @crews.row(crew) is not none }
+  }
+}
+
+spec fn State.has_valid_sheets(self) -> Bool {
+  every number: Int {
+    if @sheets.row(number) is some(sheet) {
+      @crews.row(sheet.crew) is not none
+        and @pass is some(pass)
+        and pass.start.marker.units <= sheet.stretch.from
+        and sheet.stretch.to <= pass.end.marker.units
+    }
+  }
+}
+
+pub proof fn new_state_is_valid() { claim State {}.is_valid() }
