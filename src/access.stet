@@ -11,6 +11,10 @@ import ./state { Sheet, State, Step }
 // Someone who works on the pass. Only this module can make one. `crew` is none for an engineer.
 pub check Viewer { pub readonly id: Text, pub readonly crew: Int? }
 
+pub spec fn is_on_job(db: State, user: User) -> Bool {
+  user.role >= Role.engineer.rank() or db.postings.row(user.id) is not none
+}
+
 pub fn viewer(db: State, user: User) -> Viewer { admit(db, user.id, user.role) }
 
 // The same for a mutation, whose proof only knows the caller by its Tx.

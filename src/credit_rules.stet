@@ -38,6 +38,15 @@ pub spec fn is_clear(events: [Event], date: time.Date, meter: Int) -> Bool {
   }
 }
 
+// A meter is clear as the road stands if a sheet has claimed it, and no blockage is dated later.
+pub spec fn is_clear_now(events: [Event], meter: Int) -> Bool {
+  any sheet in events {
+    sheet.kind is :sheet and is_on(sheet, meter) and every other in events {
+      if other.kind is :blockage and is_on(other, meter) { other.date <= sheet.date }
+    }
+  }
+}
+
 // Two sheets are never both credited for a meter unless it was blocked between their dates. So on
 // one date, at most one of them is.
 pub proof fn never_credited_twice(events: [Event], one: Event, other: Event, meter: Int) {

@@ -66,6 +66,16 @@ fn stake(db: State, other: Event, meters: Int) -> Stake? {
 }
 
 pub fn pieces(db: State, strip: Strip) -> List<Piece> {
+  claim result.size == strip.runs.size
+  claim every i, run in strip.runs {
+    result[i].stretch == run.stretch
+      and (result[i].finding is :cleared(_)) == (run.cover is :cleared(_))
+  }
+
+  claim every meter in strip.from..strip.to {
+    any piece in result { piece.stretch.has(meter) }
+  }
+
   strip.runs.map(run => Piece { stretch: run.stretch, finding: finding(db, run.cover) })
 }
 

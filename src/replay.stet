@@ -74,6 +74,9 @@ pub fn Timeline.survey(self, stretch: Stretch, date: time.Date) -> Strip {
     }
   }
 
+  claim result.blocked_meters()
+    == range_list(stretch.from, stretch.to).count(meter => not is_clear(@events, date, meter))
+
   // From each end, every meter that's reported clear is clear, and the next one isn't.
   spec up_to = stretch.from + result.clear_from_start()
   spec down_to = stretch.to - result.clear_from_end()
@@ -88,7 +91,9 @@ pub fn Timeline.survey(self, stretch: Stretch, date: time.Date) -> Strip {
     ends_blocked(so_far, meter) != is_clear(@events, date, meter)
   }
 
-  replay(stretch, so_far)
+  found = replay(stretch, so_far)
+  proof counts_meters(found, meter => not is_clear(@events, date, meter))
+  found
 }
 
 // Whether every sheet that claims the meter is followed by a blockage on it.
