@@ -28,6 +28,13 @@ pub spec fn earns(events: [Event], sheet: Event, meter: Int) -> Bool {
   }
 }
 
+// A meter is still under the winter's snow for a sheet if no sheet ahead of it claims that meter.
+pub spec fn is_first(events: [Event], sheet: Event, meter: Int) -> Bool {
+  every other in events {
+    not (other.kind is :sheet and is_on(other, meter) and is_ahead(other, sheet))
+  }
+}
+
 // A meter is clear as a day ends if a sheet has claimed it, and it hasn't been buried since.
 pub spec fn is_clear(events: [Event], date: time.Date, meter: Int) -> Bool {
   any sheet in events {

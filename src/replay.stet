@@ -2,8 +2,8 @@
 // Nothing that this works out is saved, so a late sheet or blockage just takes its place in line.
 import time
 import ../share/stretch { Stretch }
-import ./credit_rules { earns, is_clear, is_on }
-import ./strip { Cover, Strip, counts_meters }
+import ./credit_rules { earns, is_clear, is_first, is_on }
+import ./strip { Cover, Strip, counts_buried, counts_meters }
 
 pub type Kind = blockage | sheet
 
@@ -55,11 +55,22 @@ pub fn Timeline.found_by(self, sheet: Event) -> Strip {
 
   claim result.blocked_meters()
     == range_list(sheet.stretch.from, sheet.stretch.to).count(meter => earns(@events, sheet, meter))
+  claim result.buried_meters() == range_list(sheet.stretch.from, sheet.stretch.to).count(meter => {
+    earns(@events, sheet, meter) and not is_first(@events, sheet, meter)
+  })
 
   earlier = @events.filter(event => event.is_before(sheet))
   found = replay(sheet.stretch, earlier)
   prove every meter: Int { ends_blocked(earlier, meter) == earns(@events, sheet, meter) }
+  prove every meter: Int {
+    is_unclaimed(earlier, meter) == is_first(@events, sheet, meter)
+  }
+
   proof counts_meters(found, meter => earns(@events, sheet, meter))
+  proof counts_buried(
+    found,
+    meter => earns(@events, sheet, meter) and not is_first(@events, sheet, meter),
+  )
   found
 }
 
@@ -107,10 +118,15 @@ spec fn ends_blocked(events: [Event], meter: Int) -> Bool {
   }
 }
 
+spec fn is_unclaimed(events: [Event], meter: Int) -> Bool {
+  every event in events { not (event.kind is :sheet and is_on(event, meter)) }
+}
+
 spec fn shows(strip: Strip, events: [Event]) -> Bool {
   every run in strip.runs {
     every meter in run.stretch.from..run.stretch.to {
       run.cover.is_blocked() == ends_blocked(events, meter)
+        and (run.cover is :winter) == is_unclaimed(events, meter)
     }
   }
 }

@@ -46,9 +46,11 @@ fn Run.blocked_meters(self) -> Int {
 
 pub fn Strip.blocked_meters(self) -> Int { @runs.sum(run => run.blocked_meters()) }
 
-pub fn Strip.buried_meters(self) -> Int {
-  @runs.sum(run => if run.cover is :buried(_) { run.stretch.length() } else { 0 })
+fn Run.buried_meters(self) -> Int {
+  if @cover is :buried(_) { @stretch.length() } else { 0 }
 }
+
+pub fn Strip.buried_meters(self) -> Int { @runs.sum(run => run.buried_meters()) }
 
 // How far someone could drive in from the low end.
 pub fn Strip.clear_from_start(self) -> Int {
@@ -77,21 +79,36 @@ pub proof fn counts_meters(strip: Strip, is_blocked: fn(Int) -> Bool) {
   claim strip.blocked_meters() == range_list(strip.from, strip.to).count(is_blocked)
 
   if not strip.runs.is_empty() {
-    counts_meters_through(strip, is_blocked, strip.runs.size - 1)
+    counts_through(strip, run => run.blocked_meters(), is_blocked, strip.runs.size - 1)
+  }
+}
+
+// The same of the runs that were buried again.
+pub proof fn counts_buried(strip: Strip, is_buried: fn(Int) -> Bool) {
+  require every run in strip.runs {
+    every meter in run.stretch.from..run.stretch.to {
+      (run.cover is :buried(_)) == is_buried(meter)
+    }
+  }
+
+  claim strip.buried_meters() == range_list(strip.from, strip.to).count(is_buried)
+
+  if not strip.runs.is_empty() {
+    counts_through(strip, run => run.buried_meters(), is_buried, strip.runs.size - 1)
   }
 }
 
 // The same of the runs up to `last`, by induction.
-proof fn counts_meters_through(strip: Strip, is_blocked: fn(Int) -> Bool, last: Int) {
+proof fn counts_through(strip: Strip, meters: fn(Run) -> Int, counts: fn(Int) -> Bool, last: Int) {
   require 0 <= last < strip.runs.size
   require every run in strip.runs {
-    every meter in run.stretch.from..run.stretch.to { run.cover.is_blocked() == is_blocked(meter) }
+    meters(run) == range_list(run.stretch.from, run.stretch.to).count(counts)
   }
 
-  claim strip.runs[..last + 1].sum(run => run.blocked_meters())
-    == range_list(strip.from, strip.runs[last].stretch.to).count(is_blocked)
+  claim strip.runs[..last + 1].sum(meters)
+    == range_list(strip.from, strip.runs[last].stretch.to).count(counts)
 
   (from, to) = (strip.runs[last].stretch.from, strip.runs[last].stretch.to)
-  if last > 0 { counts_meters_through(strip, is_blocked, last - 1) }
+  if last > 0 { counts_through(strip, meters, counts, last - 1) }
   range_list_join(strip.from, from, to)
 }
