@@ -9,8 +9,11 @@ import ../share/stretch { kilometers }
 import ./access
 import ./crews { Crew }
 import ./ledger
-import ./replay { Event }
+import ./replay { Event, Timeline }
 import ./state { State }
+import ./tally_rules {
+  Column, adds_up, columns_follow, due, figure, is_due, is_in_period, sheets_of,
+}
 
 // In meters. `credited` is `winter` plus `buried`, and with `repeated` makes up what was claimed.
 // `could_move` is the part of it that would be lost if every waiting sheet were accepted.
@@ -31,19 +34,41 @@ pub data Totals { crews: List<CrewCredit>, all: Tally }
 data SheetCredit { sheet: Event, crew: Int, tally: Tally }
 
 export query totals(user: User, db: State, from: time.Date?, through: time.Date?) -> Totals {
+  spec events = ledger.timeline(db).events
+  spec waiting = ledger.waiting(db)
+  spec chosen = events.filter(event => is_in_period(event, from, through))
+  claim succeeds == (access.is_on_job(db, user) and db.pass is not none)
+  claim if succeeds { adds_up(result.all, events, waiting, chosen) }
+
+  // Each crew has one line, for just its own sheets.
+  claim if succeeds {
+    result.crews.map(line => (line.crew.number, line.crew.name)) == db.crews.entries()
+  }
+
+  claim if succeeds {
+    every line in result.crews { is_due(line, db, events, waiting, chosen) }
+  }
+
   _ = access.pass(db, access.viewer(db, user))
   sheets = sheet_credits(db, from, through)
-  by_crew = crews.all(db).map(crew => {
-    own = sheets.filter(it => it.crew == crew.number)
-    CrewCredit { crew, sheets: own.size, tally: add_up(own) }
-  })
+  by_crew = crews.all(db).map(crew => crew_credit(crew, sheets))
+  prove every line in by_crew { is_due(line, db, events, waiting, chosen) } by {
+    own_lines_add_up(line, db, events, waiting, sheets)
+  }
 
   Totals { crews: by_crew, all: add_up(sheets) }
 }
 
 // The same credit as CSV, with a row for each accepted sheet.
 export query statement(user: User, db: State, from: time.Date?, through: time.Date?) -> Text {
+  claim succeeds == (access.is_on_job(db, user) and db.pass is not none)
+  claim if succeeds { result == as_csv(db, sheet_credits(db, from, through)) }
+
   _ = access.pass(db, access.viewer(db, user))
+  as_csv(db, sheet_credits(db, from, through))
+}
+
+fn as_csv(db: State, lines: [SheetCredit]) -> Text {
   var table = csv.Writer.for_people(',', [:general, :general, :words])
   table.write_row([
     "Sheet",
@@ -57,7 +82,7 @@ export query statement(user: User, db: State, from: time.Date?, through: time.Da
     "Repeated (m)",
     "Could still move (m)",
   ])
-  for line in sheet_credits(db, from, through) {
+  for line in lines {
     SheetCredit { sheet, crew, tally } = line
     for cell in [
       "{sheet.number}",
@@ -79,34 +104,102 @@ export query statement(user: User, db: State, from: time.Date?, through: time.Da
   "\u{feff}{table.take_text()}"  // Excel needs this mark to read names in other scripts.
 }
 
+// Each accepted sheet in the period, once, with its crew and its figures.
 fn sheet_credits(db: State, from: time.Date?, through: time.Date?) -> List<SheetCredit> {
-  timeline = ledger.timeline(db)
-  with_waiting = timeline.plus(ledger.waiting(db))
+  spec events = ledger.timeline(db).events
+  spec undecided = ledger.waiting(db)
+  claim result.map(line => line.sheet) == events.filter(event => is_in_period(event, from, through))
+  claim every line in result { db.sheets.row(line.sheet.number)?.crew == line.crew }
+  claim every line in result {
+    every column: Column {
+      figure(line.tally, column) == due(column, events, undecided, line.sheet)
+    }
+  }
+
+  (timeline, waiting) = (ledger.timeline(db), ledger.waiting(db))
+  with_waiting = timeline.plus(waiting)
   in_period = timeline.events.filter(event => {
     event.kind is :sheet and (from else event.date) <= event.date <= (through else event.date)
   })
 
-  in_period.map(sheet => {
-    found = timeline.found_by(sheet)
-    (credited, buried) = (found.blocked_meters(), found.buried_meters())
-    tally = Tally {
-      credited,
-      winter: credited - buried,
-      buried,
-      repeated: sheet.stretch.length() - credited,
-      could_move: credited - with_waiting.earned_by(sheet),
-    }
-
-    SheetCredit { sheet, crew: ledger.sheet(db, sheet.number).crew, tally }
+  in_period.map(sheet => SheetCredit {
+    sheet,
+    crew: ledger.sheet(db, sheet.number).crew,
+    tally: tally_of(sheet, timeline, with_waiting, waiting),
   })
 }
 
+fn tally_of(sheet: Event, timeline: Timeline, with_waiting: Timeline, waiting: [Event]) -> Tally {
+  require sheet.kind is :sheet
+  proved require every other in waiting { other.kind is :sheet }
+  proved require is_permutation(with_waiting.events, timeline.events + waiting)
+  claim every column: Column {
+    figure(result, column) == due(column, timeline.events, waiting, sheet)
+  }
+
+  proof columns_follow(timeline.events, waiting, with_waiting.events, sheet)
+  found = timeline.found_by(sheet)
+  (credited, buried) = (found.blocked_meters(), found.buried_meters())
+  Tally {
+    credited,
+    winter: credited - buried,
+    buried,
+    repeated: sheet.stretch.length() - credited,
+    could_move: credited - with_waiting.earned_by(sheet),
+  }
+}
+
+fn crew_credit(crew: Crew, sheets: [SheetCredit]) -> CrewCredit {
+  claim result.crew == crew and is_share(result, sheets)
+
+  own = sheets.filter(it => it.crew == crew.number)
+  CrewCredit { crew, sheets: own.size, tally: add_up(own) }
+}
+
 fn add_up(sheets: [SheetCredit]) -> Tally {
+  claim every column: Column {
+    figure(result, column) == sheets.sum(it => figure(it.tally, column))
+  }
+
   Tally {
     credited: sheets.sum(it => it.tally.credited),
     winter: sheets.sum(it => it.tally.winter),
     buried: sheets.sum(it => it.tally.buried),
     repeated: sheets.sum(it => it.tally.repeated),
     could_move: sheets.sum(it => it.tally.could_move),
+  }
+}
+
+// ## For the proof of `totals`
+
+spec fn is_share(line: CrewCredit, sheets: [SheetCredit]) -> Bool {
+  own = sheets.filter(it => it.crew == line.crew.number)
+  line.sheets == own.size and every column: Column {
+    figure(line.tally, column) == own.sum(it => figure(it.tally, column))
+  }
+}
+
+proof fn own_lines_add_up(
+  line: CrewCredit,
+  db: State,
+  events: [Event],
+  waiting: [Event],
+  sheets: [SheetCredit],
+) {
+  require is_share(line, sheets)
+  require every it in sheets { db.sheets.row(it.sheet.number)?.crew == it.crew }
+  require every it in sheets {
+    every column: Column {
+      figure(it.tally, column) == due(column, events, waiting, it.sheet)
+    }
+  }
+
+  claim is_due(line, db, events, waiting, sheets.map(it => it.sheet))
+
+  own = sheets.filter(it => it.crew == line.crew.number)
+  prove own.map(it => it.sheet) == sheets_of(db, line.crew.number, sheets.map(it => it.sheet))
+  prove every column: Column {
+    own.sum(it => figure(it.tally, column))
+      == own.map(it => it.sheet).sum(sheet => due(column, events, waiting, sheet))
   }
 }
