@@ -1,5 +1,5 @@
-// Proves that the totals add up, and that nobody is paid for road that was never blocked. Nothing
-// calls this. Each public claim is about the replies of `credit.totals` itself.
+// Proves that the totals add up. Nothing calls this. Each public claim is about the replies of
+// `credit.totals` itself.
 import time
 import server/backend { User }
 import ./credit { CrewCredit }

@@ -108,7 +108,7 @@ pub fn Timeline.survey(self, stretch: Stretch, date: time.Date) -> Strip {
 }
 
 // Whether every sheet that claims the meter is followed by a blockage on it.
-spec fn ends_blocked(events: [Event], meter: Int) -> Bool {
+pub spec fn ends_blocked(events: [Event], meter: Int) -> Bool {
   every sheet in events {
     if sheet.kind is :sheet and is_on(sheet, meter) {
       any later in events {
@@ -118,7 +118,7 @@ spec fn ends_blocked(events: [Event], meter: Int) -> Bool {
   }
 }
 
-spec fn is_unclaimed(events: [Event], meter: Int) -> Bool {
+pub spec fn is_unclaimed(events: [Event], meter: Int) -> Bool {
   every event in events { not (event.kind is :sheet and is_on(event, meter)) }
 }
 
