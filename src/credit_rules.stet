@@ -28,6 +28,10 @@ pub spec fn earns(events: [Event], sheet: Event, meter: Int) -> Bool {
   }
 }
 
+pub spec fn meters_earned(events: [Event], sheet: Event) -> Int {
+  range_list(sheet.stretch.from, sheet.stretch.to).count(meter => earns(events, sheet, meter))
+}
+
 // A meter is still under the winter's snow for a sheet if no sheet ahead of it claims that meter.
 pub spec fn is_first(events: [Event], sheet: Event, meter: Int) -> Bool {
   every other in events {

@@ -2,6 +2,7 @@
 import time
 import ../share/cause { Cause }
 import ../share/stretch { Stretch }
+import ./credit_rules { meters_earned }
 import ./crews { Crew }
 import ./ledger
 import ./replay { Event, Timeline }
@@ -35,6 +36,8 @@ pub fn of(db: State, timeline: Timeline, waiting: [Event], sheet: Event) -> Outc
 }
 
 pub fn effect(db: State, timeline: Timeline, sheet: Event) -> Effect {
+  claim result.earns == meters_earned(timeline.events, sheet)
+
   Effect { earns: timeline.earned_by(sheet), takes: stakes(db, timeline, sheet) }
 }
 

@@ -42,8 +42,8 @@ pub spec fn may_hand_in(db: State, tx: Tx, entry: Entry, replaces: Int?) -> Bool
   }
 }
 
-// Whether the sheet is still as the caller's screen showed it.
-spec fn is_current(db: State, shown: Listed) -> Bool {
+// Whether the sheet is saved just as a screen shows it.
+pub spec fn is_current(db: State, shown: Listed) -> Bool {
   db.sheets.row(shown.number) is some(sheet)
     and (sheet.crew, sheet.status) == (shown.crew.number, shown.status)
     and (sheet.date, sheet.stretch) == (shown.date, shown.stretch)

@@ -6,9 +6,11 @@ import ../share/status { Status }
 import ../share/stretch { Stretch }
 import ./access { Viewer }
 import ./account
+import ./credit_rules { meters_earned }
 import ./crews { Crew }
 import ./ledger
 import ./outcome { Outcome }
+import ./record_rules { is_current }
 import ./replay { Event, Timeline }
 import ./state { Sheet, State }
 
@@ -38,9 +40,30 @@ pub fn listed(db: State, number: Int, sheet: Sheet) -> Listed {
 }
 
 export query list(user: User, db: State) -> List<Line> {
+  spec events = ledger.timeline(db).events
+  claim succeeds == (access.is_on_job(db, user) and db.pass is not none)
+  claim if succeeds {
+    result.map(it => it.sheet.number) == db.sheets.entries().map(row => row.0)
+  }
+
+  claim if succeeds {
+    every it in result { is_current(db, it.sheet) and has_true_figures(it, events) }
+  }
+
   _ = access.pass(db, access.viewer(db, user))
   timeline = ledger.timeline(db)
-  db.sheets.all().map(row => line(db, timeline, row.key(), row.value()))
+  db.sheets.all().to_list().map(((number, saved)) => line(db, timeline, number, saved))
+}
+
+spec fn event_of(sheet: Listed) -> Event {
+  Event { kind: :sheet, number: sheet.number, date: sheet.date, stretch: sheet.stretch }
+}
+
+spec fn has_true_figures(shown: Line, events: [Event]) -> Bool {
+  if shown.sheet.status is not :accepted { return shown.earned is none and shown.repeated is none }
+  (some(earned), some(repeated)) = (shown.earned, shown.repeated) else return false
+  earned == meters_earned(events, event_of(shown.sheet))
+    and earned + repeated == shown.sheet.stretch.to - shown.sheet.stretch.from
 }
 
 fn line(db: State, timeline: Timeline, number: Int, saved: Sheet) -> Line {
@@ -66,6 +89,15 @@ export query to_do(user: User, db: State) -> List<Int> {
 }
 
 export query one(user: User, db: State, number: Int) -> SheetPage {
+  claim succeeds == (access.is_on_job(db, user) and db.sheets.row(number) is not none)
+  claim if succeeds {
+    result.sheet.number == number and is_current(db, result.sheet)
+  }
+
+  claim if succeeds {
+    result.outcome.effect.earns == meters_earned(ledger.timeline(db).events, event_of(result.sheet))
+  }
+
   page(db, access.viewer(db, user), ledger.timeline(db), ledger.waiting(db), number)
 }
 
