@@ -77,6 +77,10 @@ pub fn sheet_to_change(db: State, viewer: Viewer, number: Int, next: Status) -> 
 // A private row's owner is a text.
 pub fn owner_name(crew: Int) -> Text { "crew {crew}" }
 
+pub proof fn owners_differ(one: Int, other: Int) {
+  claim (owner_name(one) == owner_name(other)) == (one == other)
+}
+
 // Only the sheet's crew and the engineers may read its notes and remarks.
 pub fn step(viewer: Viewer, stored: Private<Step>) -> read Step? {
   from stored

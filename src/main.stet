@@ -17,11 +17,15 @@ import ./access
 import ./credit_limit
 import ./credit_sums
 import ./people
+import ./register
 import ./routes
 import ./state { database }
 
 // Only access.step can look inside a sheet's history, apart from the rules, which show nothing.
 claim never uses private_rows.read_as except [access.step, state.State.rules]
+
+// And only register.history calls that, whose claim says that another crew gets nothing from it.
+claim never uses access.step except [register.history]
 
 // A role is only given by the function that takes an engineer out of their crew.
 claim never uses members.set_role except [people.give_role]

@@ -12,6 +12,7 @@ import ./ledger
 import ./outcome { Outcome }
 import ./record_rules { is_current }
 import ./replay { Event, Timeline }
+import ./roles { Role }
 import ./state { Sheet, State }
 
 pub data Listed { key number: Int, crew: Crew, date: time.Date, stretch: Stretch, status: Status }
@@ -98,6 +99,10 @@ export query one(user: User, db: State, number: Int) -> SheetPage {
     result.outcome.effect.earns == meters_earned(ledger.timeline(db).events, event_of(result.sheet))
   }
 
+  claim if succeeds and db.is_valid() and user.role < Role.engineer.rank() {
+    db.postings.row(user.id) == result.sheet.crew.number or result.history.is_empty()
+  }
+
   page(db, access.viewer(db, user), ledger.timeline(db), ledger.waiting(db), number)
 }
 
@@ -129,7 +134,11 @@ fn replacement_of(db: State, number: Int) -> Int? {
   none
 }
 
-fn history(db: State, viewer: Viewer, number: Int) -> List<HistoryLine> {
+pub fn history(db: State, viewer: Viewer, number: Int) -> List<HistoryLine> {
+  claim if db.is_valid() and viewer.crew is some(crew) and db.sheets.row(number)?.crew != crew {
+    result.is_empty()
+  }
+
   db.steps.all().under(number).values().filter_map(stored => {
     step = try access.step(viewer, stored)
     HistoryLine {

@@ -159,6 +159,9 @@ pub fn rows_are_valid(db: State) -> Bool {
     and db.sheets.all()
       .to_list()
       .all(((_, it)) => db.crews.has(it.crew) and is_on_road(db, it.stretch))
+    and db.steps.all().to_list().all(((key, stored)) => {
+      db.sheets.get(key.0) is some(sheet) and stored.owner == "crew {sheet.crew}"
+    })
 }
 
 fn is_on_road(db: State, stretch: Stretch) -> Bool {

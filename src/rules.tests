@@ -241,16 +241,17 @@ test "a blockage is only recorded or struck out, by an engineer" {
   expect broken_in(ended, "eng", :engineer, db => db.blockages.put(1, slide_by("eng"))) == rule
 }
 
-test "a release doesn't start on a sheet that's off the road, or on a crew that's missing" {
+test "a release doesn't start on a sheet off the road, a missing crew or another crew's step" {
   var db = sample()
   expect rows_are_valid(db)
-  match each(0..4) {
+  match each(0..5) {
     0 => db.pass = none
     1 => db.sheets.put(1, Sheet {
       ..sheet_by("ann", 1),
       stretch: Stretch { from: 9_999, to: 11_000 },
     })
     2 => db.sheets.put(1, sheet_by("ann", 3))
+    3 => db.sheets.put(1, sheet_by("ann", 2))  // Its step is still crew 1's.
     else => db.postings.put("bo", 3)
   }
 

@@ -147,13 +147,15 @@ pub State is saved_state.Stored {
   // and `before` is empty then.
   fn invariants(before: State, after: State, edit checks: saved_state.Checks) {
     is_sound = before.crews.size() > 0 or rules.rows_are_valid(after)
-    checks.guard_rule("every sheet is on the road, and every crew that's named exists", is_sound)
+    checks.guard_rule("sheets are on the road, their crews exist, and own their steps", is_sound)
     proved require if before.is_valid() and is_sound and checks.have_passed() { after.is_valid() }
   }
 }
 
-// What's true of the rows after every change, and so what the claims about credit may rest on.
-pub spec fn State.is_valid(self) -> Bool { @has_valid_postings() and @has_valid_sheets() }
+// What's true of the rows after every change, and so what the claims about queries may rest on.
+pub spec fn State.is_valid(self) -> Bool {
+  @has_valid_postings() and @has_valid_sheets() and @has_valid_steps()
+}
 
 spec fn State.has_valid_postings(self) -> Bool {
   every id: Text {
@@ -168,6 +170,14 @@ spec fn State.has_valid_sheets(self) -> Bool {
         and @pass is some(pass)
         and pass.start.marker.units <= sheet.stretch.from
         and sheet.stretch.to <= pass.end.marker.units
+    }
+  }
+}
+
+spec fn State.has_valid_steps(self) -> Bool {
+  every key: (Int, Int) {
+    if @steps.row(key) is some(stored) {
+      @sheets.row(key.0) is some(sheet) and stored.owner == "crew {sheet.crew}"
     }
   }
 }
