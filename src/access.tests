@@ -1,15 +1,20 @@
+import calls { Seen }
 import server/access_test { Customer }
-import server/scenarios { anonymous }
+import server/scenarios { TestClient, anonymous }
 import server/two_worlds
 import ./account { joined, signed_in }
 import ./crews { new_crew, post }
 import ./entry { Entry }
-import ./job { Job, block, entry_on, seen, start_job }
+import ./job { Job, accepting, block, entry_on, hand_in, seen, start_job }
 import ./main { play }
 import ./people { invited }
 import ./register
 import ./setup { describe_pass }
 import ./sheets
+import ./preview
+import ./review
+import ./blockages
+import ./reset
 
 // This fails if a user can see or change what's another's, or use what's only for staff. It finds
 // each export by itself. What everyone on the job is meant to see is listed as shared.
@@ -24,8 +29,6 @@ test "each route keeps users apart" with scenarios {
     :shared("/_calls/pass/*"),
     :shared("/_calls/preview/sheet"),
     :shared("/_calls/register/*"),
-    // This test sends each request twice, and a double is refused. sheets.tests has its callers.
-    :untested("/_calls/sheets/hand_in"),
   ])
 }
 
@@ -34,13 +37,16 @@ test "each route keeps users apart" with scenarios {
 test "only an engineer can tell what a member's email address is" with scenarios {
   set_time_limit(5m)
   two_worlds.run(play, worlds => {
-    Job { engineer: admin, bo, .. } = start_job()
+    job = start_job()
+    Job { engineer: admin, bo, .. } = job
+    _ = hand_in(job.ann, 1, 10, 11)
     _ = worlds.secretly_either(
       owner: admin,
       outsiders: [bo, anonymous()],
       () => admin.post_call(Server.people.invite("Cy", "cy@example.com", :member)),
       () => admin.post_call(Server.people.invite("Cy", "di@example.com", :member)),
     )
+    pry(bo, job)
   })
 }
 
@@ -90,13 +96,37 @@ fn set_up_users(name: Str) -> Customer {
   }
 }
 
+// The test makes up most calls by itself, but not those whose inputs have to agree. So the outsider
+// sends those, about sheet 1.
+fn pry(outsider: TestClient, job: Job) {
+  (sheet, entry) = (seen(job.bo, 1), entry_on(1, 10, 11))
+  stretch = sheet.value.stretch
+  _ = outsider.post_call(Server.preview.sheet(entry.date, stretch, 1))
+  _ = outsider.post_call(Server.preview.blockage(entry.date, stretch, none))
+  _ = outsider.post_call(Server.sheets.correct(sheet, entry_on(1, 10, 12)))
+  _ = outsider.post_call(Server.sheets.withdraw(sheet))
+  _ = outsider.post_call(Server.review.send_back(sheet, "No"))
+  _ = outsider.post_call(accepting(job.bo, 1))
+  _ = outsider.post_call(Server.blockages.record(:slide, entry))
+  _ = outsider.post_call(Server.reset.set_password("a-guess", "another-password"))
+  _ = outsider.post_call(Server.account.change_password("a-guess", "another-password"))
+  for blockage in job.bo.send(Server.blockages.list()) {
+    _ = outsider.post_call(Server.blockages.strike_out(Seen.of(blockage), "No"))
+  }
+
+  // Bo's own sheet is for the same road and day.
+  _ = outsider.post_call(Server.sheets.hand_in(entry))
+  _ = outsider.post_call(Server.sheets.correct(seen(job.bo, 2), entry_on(1, 10, 12)))
+  _ = outsider.post_call(Server.sheets.withdraw(seen(job.bo, 3)))
+}
+
 test "a crew's note tells another crew nothing" with scenarios {
   set_time_limit(5m)
   two_worlds.run(play, worlds => {
-    job = start_job()
+    (job, cy) = (start_job(), joined("cy"))
     _ = worlds.secretly_either(
       owner: job.ann,
-      outsiders: [job.bo, joined("cy"), anonymous()],
+      outsiders: [job.bo, cy, anonymous()],
       () => job.ann.post_call(Server.sheets.hand_in(Entry {
         ..entry_on(1, 10, 11),
         note: "dozer broke",
@@ -107,7 +137,33 @@ test "a crew's note tells another crew nothing" with scenarios {
       })),
     )
     expect job.bo.send(Server.register.one(1)).history.is_empty()
-    _ = job.bo.post_call(Server.sheets.correct(seen(job.bo, 1), entry_on(1, 10, 12)))
-    _ = job.bo.post_call(Server.sheets.withdraw(seen(job.bo, 1)))
+    for outsider in [job.bo, cy] { pry(outsider, job) }
+  })
+}
+
+test "an engineer's reason for returning a sheet tells another crew nothing" with scenarios {
+  set_time_limit(5m)
+  two_worlds.run(play, worlds => {
+    (job, cy) = (start_job(), joined("cy"))
+    _ = block(job.engineer, 1, 10, 11)
+    sheet = seen(job.ann, hand_in(job.ann, 1, 10, 11))
+    _ = worlds.secretly_either(
+      owner: job.engineer,
+      outsiders: [job.bo, cy, anonymous()],
+      () => job.engineer.post_call(Server.review.send_back(sheet, "you were seen in the tea shop")),
+      () => job.engineer.post_call(Server.review.send_back(sheet, "wrong day")),
+    )
+    for outsider in [job.bo, cy] { pry(outsider, job) }
+  })
+}
+
+test "someone who moves to another crew leaves its notes behind, and can read the new one's"
+    with scenarios {
+  play(() => {
+    job = start_job()
+    _ = (hand_in(job.ann, 1, 10, 11), hand_in(job.bo, 1, 11, 12))
+    post(job.engineer, "ann", 2)
+    expect [1, 2].map(number => job.ann.send(Server.register.one(number)).history.size) == [0, 1]
+    expect job.ann.send(Server.sheets.withdraw(seen(job.ann, 1))) fails e and e.kind is :forbidden
   })
 }
