@@ -1,0 +1,326 @@
+// A plain model of a season, which every figure that the server reports is compared with. It walks
+// the road a cell at a time, and calls none of the server's code.
+import server/scenarios { TestClient }
+import ../share/status { Status }
+import ../share/stretch { Stretch, marker_at }
+import ./credit { Tally }
+import ./diary
+import ./entry { Entry }
+import ./fixtures { february }
+import ./job { Job, accept, entry_on, seen, send_back, start_job, strike_out }
+import ./main { play }
+import ./outcome { Piece, Stake }
+import ./pass
+import ./preview
+import ./register
+import ./strip { Cover }
+import ./blockages
+import ./sheets
+import ./review
+
+with scenarios
+
+// The cells lie between these markers. Their lengths all differ, and one is a single meter.
+const marks = [10_000, 10_750, 12_340, 12_341, 19_900, 30_000]
+const written = ["10", "10.75", "12.34", "12.341", "19.9", "30"]
+const cells = 5
+const days = 4
+
+type Cell = Int where 0 <= it < cells
+type Day = Int where 1 <= it <= days
+
+// A blockage has no crew, and counts while its status is accepted. `last` is its last cell.
+data Row { number: Int, crew: Int?, day: Day, first: Cell, last: Cell, status: Status }
+
+fn Row.stretch(self) -> Stretch { Stretch { from: marks[@first], to: marks[@last + 1] } }
+
+fn length(cell: Int) -> Int { marks[cell + 1] - marks[cell] }
+
+fn sheets_in(rows: [Row], status: Status) -> List<Row> {
+  rows
+    .filter(it => it.crew is not none and it.status == status)
+    .sorted_by(it => (it.day, it.number))
+}
+
+// What lies on each cell on a day, before the sheets from this number on.
+fn ground(rows: [Row], day: Int, number: Int = 1_000) -> List<Cover> {
+  var covers = List.filled(cells, Cover.winter)
+  counted = rows.filter(it => it.status is :accepted and it.day <= day)
+  for row in counted.sorted_by(it => (it.day, it.crew is not none, it.number)) {
+    if row.crew is not none and row.day == day and row.number >= number { break }
+    for cell in row.first..=row.last {
+      is_clear = covers[cell] is :cleared(_)
+      if row.crew is none and is_clear { covers[cell] = :buried(row.number) }
+      if row.crew is not none and not is_clear { covers[cell] = :cleared(row.number) }
+    }
+  }
+
+  covers
+}
+
+fn tally(rows: [Row], sheet: Row) -> Tally {
+  all_in =
+    rows.map(it => Row { ..it, status: if it.status is :waiting { :accepted } else { it.status } })
+  (found, then) = (ground(rows, sheet.day, sheet.number), ground(all_in, sheet.day, sheet.number))
+  var sums = Tally {}
+  for cell in sheet.first..=sheet.last {
+    match found[cell] {
+      :winter => sums.winter += length(cell)
+      :buried(_) => sums.buried += length(cell)
+      :cleared(_) => sums.repeated += length(cell)
+    }
+
+    if found[cell] is :cleared(_) { continue }
+    sums.credited += length(cell)
+    if then[cell] is :cleared(_) { sums.could_move += length(cell) }
+  }
+
+  sums
+}
+
+fn columns(it: Tally) -> List<Int> {
+  [it.credited, it.winter, it.buried, it.repeated, it.could_move]
+}
+
+fn added_up(rows: [Row], sheets: [Row]) -> List<Int> {
+  List.filled_by(5, column => sheets.sum(sheet => columns(tally(rows, sheet))[column]))
+}
+
+// What a sheet loses if `row` counts, compared with if it doesn't.
+fn loss(rows: [Row], row: Row, sheet: Row) -> Int {
+  without = rows.filter(it => it != row)
+  tally(without, sheet).credited
+    - tally(without + [Row { ..row, status: :accepted }], sheet).credited
+}
+
+// Each accepted sheet whose credit depends on `row`, with its crew and the meters at stake.
+fn stakes(rows: [Row], row: Row) -> List<(Int, Int?, Int)> {
+  sheets_in(rows, :accepted)
+    .map(sheet => (sheet.number, sheet.crew, loss(rows, row, sheet).abs()))
+    .filter(it => it.2 != 0)
+}
+
+// ## Entering a drawn season
+
+type Author = ann | bo | engineer
+
+// Several of these end as accepted, so that most seasons have overlapping credit.
+type Fate =
+  | accepted
+  | accepted_after_return
+  | corrected(day: Day, cell: Cell)
+  | waiting
+  | returned
+  | taken_back
+  | withdrawn
+
+data Drawn { author: Author, day: Day, one_end: Cell, other_end: Cell, fate: Fate }
+
+fn entry_of(row: Row) -> Entry {
+  (low, high) = (marker_at(row.stretch().from), marker_at(row.stretch().to))
+  if row.crew == 2 { entry_on(row.day, high, low) } else { entry_on(row.day, low, high) }
+}
+
+fn is_double(rows: [Row], row: Row) -> Bool {
+  rows.any(it => {
+    it.status is :waiting | :accepted and Row { ..it, number: row.number, status: :waiting } == row
+  })
+}
+
+// Hands everything in, and then decides on it from the last to the first.
+fn enter(job: Job, drawn: [Drawn]) -> List<Row> {
+  var rows = List<Row>(), fates = List<Fate>()
+  for it in drawn {
+    crew = if it.author is :engineer { none } else { some(Int(it.author) + 1) }
+    row = Row {
+      number: rows.count(other => (other.crew is none) == (crew is none)) + 1,
+      crew,
+      day: it.day,
+      first: min(it.one_end, it.other_end),
+      last: max(it.one_end, it.other_end),
+      status: if crew is none { :accepted } else { :waiting },
+    }
+
+    if crew is none {
+      expect job.engineer.send(Server.blockages.record(:slide, entry_of(row))) == row.number
+    } else if is_double(rows, row) {
+      expect member(job, row).send(Server.sheets.hand_in(entry_of(row))) fails e
+        and e.kind is :invalid
+      continue
+    } else {
+      expect member(job, row).send(Server.sheets.hand_in(entry_of(row))) == row.number
+    }
+
+    rows.push(row)
+    fates.push(it.fate)
+  }
+
+  for at, fate in reverse fates { settle(job, edit rows, at, fate) }
+  rows
+}
+
+fn member(job: Job, row: Row) -> TestClient {
+  if row.crew == 1 { job.ann } else { job.bo }
+}
+
+fn settle(job: Job, edit rows: List<Row>, at: Int, fate: Fate) {
+  row = copy rows[at]
+  if row.crew is none {
+    if fate is not :taken_back | :withdrawn { return }
+    strike_out(job.engineer, row.number)
+    rows[at].status = :withdrawn
+    return
+  }
+
+  steps: List<Status> = match fate {
+    :accepted => [:accepted]
+    :accepted_after_return => [:returned, :accepted]
+    :waiting => []
+    :returned => [:returned]
+    :taken_back => [:accepted, :returned]
+    :withdrawn => [:withdrawn]
+    :corrected(day, cell) => return correct(job, edit rows, at, day, cell)
+  }
+
+  for status in steps {
+    match status {
+      :accepted => accept(job.engineer, row.number)
+      :returned => send_back(job.engineer, row.number)
+      else => member(job, row).send(Server.sheets.withdraw(seen(job.ann, row.number)))
+    }
+
+    rows[at].status = status
+  }
+}
+
+// The correction has a new date and far end. It's accepted, unless it's refused as a double.
+fn correct(job: Job, edit rows: List<Row>, at: Int, day: Day, cell: Cell) {
+  was = copy rows[at]
+  number = rows.count(it => it.crew is not none) + 1
+  row = Row { ..was, number, day, first: min(was.first, cell), last: max(was.first, cell) }
+  call = Server.sheets.correct(seen(job.ann, was.number), entry_of(row))
+  if is_double(rows.filter(it => it != was), row) {
+    expect member(job, row).send(call) fails e and e.kind is :invalid
+    return
+  }
+
+  expect member(job, row).send(call) == number
+  accept(job.engineer, number)
+  rows[at].status = :replaced
+  rows.push(Row { ..row, status: :accepted })
+}
+
+// ## Comparing
+
+fn check_credit(reader: TestClient, rows: [Row], from: Day?, through: Day?) {
+  chosen = sheets_in(rows, :accepted).filter(it => (from else 1) <= it.day <= (through else days))
+  (first, last) = (from.map(day => february(day)), through.map(day => february(day)))
+  totals = reader.send(Server.credit.totals(first, last))
+  expect columns(totals.all) == added_up(rows, chosen)
+  expect totals.crews.map(it => it.crew.name) == ["Yak", "Ibex"]
+  for line in totals.crews {
+    own = chosen.filter(it => it.crew == line.crew.number)
+    expect (line.sheets, columns(line.tally)) == (own.size, added_up(rows, own))
+  }
+
+  lines = reader.send(Server.credit.statement(first, last)).replace("\"", "").lines()
+  expect lines[0].ends_with(
+    "Sheet,Date,Crew,From (km),To (km),Credited (m),Winter snow (m),Buried again (m),Repeated (m),Could still move (m)"
+  )
+  expect lines[1..].map(line => Text(line)) == chosen.map(it => {
+    name = if it.crew == 1 { "Yak" } else { "Ibex" }
+    figures = columns(tally(rows, it)).map(meters => "{meters}").join(",")
+    "{it.number},2027-02-0{it.day},{name},{written[it.first]},{written[it.last + 1]},{figures}"
+  })
+}
+
+fn cells_in(stretch: Stretch) -> List<Int> {
+  List.filled_by(cells, cell => cell).filter(cell => stretch.from <= marks[cell] < stretch.to)
+}
+
+// What the pieces say is on each of their cells, with the record that they give as the reason.
+fn covers(pieces: [Piece]) -> List<Cover> {
+  pieces.flat_map(piece => cells_in(piece.stretch).map(_ => match piece.finding {
+    :winter => Cover.winter
+    :cleared(by) => Cover.cleared(by.sheet)
+    :buried(by) => Cover.buried(by.blockage)
+  }))
+}
+
+fn check_road(reader: TestClient, rows: [Row], on: Day?) {
+  expected = ground(rows, on else days)
+  blocked = List.filled_by(cells, cell => cell).filter(cell => expected[cell] is not :cleared(_))
+  shown = reader.send(Server.pass.standing(on.map(day => february(day)))) else panic("no pass")
+  expect covers(shown.pieces) == expected and shown.blocked == blocked.sum(length)
+  expect shown.clear_from_start == marks[blocked.first() else cells] - marks[0]
+  expect shown.clear_from_end == marks[cells] - marks[(blocked.last() else -1) + 1]
+}
+
+fn check_chart(reader: TestClient, rows: [Row]) {
+  chart = reader.send(Server.diary.days(february(days)))
+  expect chart.map(it => it.date.day) == [4, 3, 2, 1]
+  for shown in chart {
+    day = shown.date.day
+    all = List.filled_by(cells, cell => cell)
+    (dawn, dusk) = (ground(rows, day, 0), ground(rows, day))
+    expect shown.winter.flat_map(cells_in) == all.filter(cell => dusk[cell] is :winter)
+    expect shown.buried.flat_map(cells_in) == all.filter(cell => dusk[cell] is :buried(_))
+    expect shown.earned.flat_map(cells_in) == all.filter(cell => dawn[cell] != dusk[cell])
+  }
+}
+
+fn listed(shown: [Stake]) -> List<(Int, Int?, Int)> {
+  shown.map(it => (it.sheet, some(it.crew.number), it.meters))
+}
+
+fn check_outcome(shown: outcome.Outcome, rows: [Row], sheet: Row) {
+  expect covers(shown.pieces) == ground(rows, sheet.day, sheet.number)[sheet.first..sheet.last + 1]
+  expect shown.effect.earns == tally(rows, sheet).credited
+  expect listed(shown.effect.takes) == stakes(rows, sheet)
+  rivals = sheets_in(rows, :waiting).map(it => (it.number, it.crew, loss(rows, it, sheet)))
+  expect listed(shown.rivals) == rivals.filter(it => it.2 != 0)
+}
+
+fn check_sheets(job: Job, rows: [Row]) {
+  sheets = rows.filter(it => it.crew is not none)
+  expect job.bo.send(Server.register.list()).map(it => (it.sheet.status, it.earned, it.repeated))
+    == sheets.map(it => {
+      figures = if it.status is :accepted { some(tally(rows, it)) } else { none }
+      (it.status, figures?.credited, figures?.repeated)
+    })
+
+  for sheet in sheets {
+    check_outcome(job.bo.send(Server.register.one(sheet.number)).outcome, rows, sheet)
+  }
+
+  expect job.engineer.send(Server.review.queue()).map(it => it.sheet.number)
+    == sheets_in(rows, :waiting).map(it => it.number)
+}
+
+// Previews a new sheet and a new blockage on the whole road, and striking out each blockage.
+fn check_previews(job: Job, rows: [Row], day: Day) {
+  sheet = Row { number: 999, crew: 1, day, first: 0, last: cells - 1, status: :waiting }
+  shown = job.ann.send(Server.preview.sheet(february(day), sheet.stretch(), none))
+  check_outcome((shown else panic("that's on the road")).outcome, rows, sheet)
+  for row in rows.filter(it => it.crew is none) + [Row { ..sheet, crew: none }] {
+    number = if row.number == sheet.number { none } else { some(row.number) }
+    call = Server.preview.blockage(february(row.day), row.stretch(), number)
+    expect listed(job.engineer.send(call)) == stakes(rows, row)
+  }
+}
+
+test "every figure agrees with the model" (drawn: [Drawn; 16], one_day: Day, other_day: Day) {
+  set_time_limit(5m)
+  play(() => {
+    job = start_job()
+    rows = enter(job, drawn)
+    for from in [none, some(one_day)] {
+      for through in [none, some(other_day)] { check_credit(job.ann, rows, from, through) }
+      check_road(job.ann, rows, from)
+    }
+
+    check_chart(job.ann, rows)
+    check_sheets(job, rows)
+    check_previews(job, rows, other_day)
+  })
+}
