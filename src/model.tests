@@ -1,5 +1,6 @@
 // A plain model of a season, which every figure that the server reports is compared with. It walks
 // the road a cell at a time, and calls none of the server's code.
+import random
 import server/scenarios { TestClient }
 import ../share/status { Status }
 import ../share/stretch { Stretch, marker_at }
@@ -104,7 +105,7 @@ fn stakes(rows: [Row], row: Row) -> List<(Int, Int?, Int)> {
 
 type Author = ann | bo | engineer
 
-// Several of these end as accepted, so that most seasons have overlapping credit.
+// What becomes of a sheet. A blockage that's taken back or withdrawn is struck out.
 type Fate =
   | accepted
   | accepted_after_return
@@ -309,8 +310,7 @@ fn check_previews(job: Job, rows: [Row], day: Day) {
   }
 }
 
-test "every figure agrees with the model" (drawn: [Drawn; 16], one_day: Day, other_day: Day) {
-  set_time_limit(5m)
+fn check_season(drawn: [Drawn], one_day: Day, other_day: Day) {
   play(() => {
     job = start_job()
     rows = enter(job, drawn)
@@ -323,4 +323,33 @@ test "every figure agrees with the model" (drawn: [Drawn; 16], one_day: Day, oth
     check_sheets(job, rows)
     check_previews(job, rows, other_day)
   })
+}
+
+test "every figure agrees with the model" (drawn: [Drawn; 16], one_day: Day, other_day: Day) {
+  set_time_limit(5m)
+  check_season(drawn, one_day, other_day)
+}
+
+// Generated values lean toward the first case, so they seldom have waiting sheets ahead of accepted
+// ones. These are drawn evenly.
+test "every figure agrees with the model when many sheets are waiting" {
+  set_time_limit(5m)
+  var rng = random.new(each(1..=12))
+  var drawn = List<Drawn>()
+  for _ in 0..20 {
+    (day, cell) = (1 + rng.below(days), rng.below(cells))
+    fates: List<Fate> = [
+      :accepted, :accepted_after_return, :corrected(day, cell), :waiting, :waiting, :waiting,
+      :returned, :taken_back, :withdrawn,
+    ]
+    drawn.push(Drawn {
+      author: Author.all[rng.below(3)],
+      day: 1 + rng.below(days),
+      one_end: rng.below(cells),
+      other_end: rng.below(cells),
+      fate: fates[rng.below(fates.size)],
+    })
+  }
+
+  check_season(drawn, 2, 3)
 }

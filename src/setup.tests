@@ -1,6 +1,6 @@
 import test_tabs { css }
 import server/scenarios { TestClient }
-import ../share/geography { Landmark, Place }
+import ../share/geography { Landmark, Place, Zone }
 import ./account { joined, signed_in }
 import ./fixtures { february, test_pass }
 import ./main { play }
@@ -62,4 +62,17 @@ test "the first day can't be in the future, and two landmarks can't share a mark
     expect engineer.send(Server.setup.describe(Edit.of(none, some(crowded)))) fails e
       and e.message == "Another landmark is at that marker."
   })
+}
+
+// The rules and the code both ask `date_at` what day it is, so no proof would notice a slip there.
+test "in each zone, the day changes at its own midnight" {
+  (zone, midnight) = each(
+    (Zone.india, "2027-02-01T18:30:00Z"),
+    (Zone.nepal, "2027-02-01T18:15:00Z"),
+    (Zone.bhutan, "2027-02-01T18:00:00Z"),
+    (Zone.pakistan, "2027-02-01T19:00:00Z"),
+    (Zone.china, "2027-02-01T16:00:00Z"),
+  )
+  (pass, at) = (Pass { ..test_pass(), zone }, time.parse(midnight) else never)
+  expect (pass.date_at(at - 1ms), pass.date_at(at)) == (february(1), february(2))
 }
