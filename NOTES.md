@@ -22,6 +22,7 @@ The brief is silent on these. Each says what the app does today.
 ### Records
 - A sheet's crew, date, markers and place in line never change, and no sheet is deleted.
 - Every step that a sheet takes is recorded with who took it, and that record never changes.
+- A sheet is replaced only by a correction from its own crew, and by just one.
 - A blockage is never edited or deleted. A wrong one is struck out, with a reason.
 - No sheet is dated after today at the pass, and no blockage after tomorrow. Neither is dated before the first day of work, or lies off the road.
 
@@ -42,8 +43,8 @@ The brief is silent on these. Each says what the app does today.
 - A crew can't hand in the same date and markers twice while the first sheet is waiting or accepted.
 - Returning a sheet takes a reason. An engineer can return one that was accepted by mistake, which takes back its credit.
 - A crew can withdraw a sheet that's waiting or returned. A withdrawn or corrected sheet can't be accepted.
-- A person is in one crew at a time, and engineers are in none. Sheets stay with the crew when someone moves.
+- A person is in one crew at a time, and engineers are in none. Someone who is made an engineer, or invited again as one, leaves their crew. Sheets stay with the crew when someone moves.
 - Accepting a sheet is refused if what it would earn or take has changed since the engineer's screen showed it.
 - A period on the Credit screen chooses sheets by their dates. Road that was cleared before it is still a repeat within it.
 - Dates are the pass's, by the time zone that the engineer chose. A pass has up to 20 landmarks.
-- A server has one pass. Its ends and first day can be changed as long as every record still fits. The next winter is recorded as a snowfall.
+- A server has one pass. Its ends, first day and time zone can be changed as long as every record still fits. So just after midnight, a zone that's still on the day before may have to wait. The next winter is recorded as a snowfall.

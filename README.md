@@ -13,23 +13,46 @@ The admin is an engineer who also gives out roles, and any admin can demote or d
 ## What's proved
 `stet prove` shows these for every input.
 
-- **The replay credits a sheet with exactly the meters that it should:** those that no accepted sheet ahead of it claims, and those that have been blocked again since the last that does. Blockages come first on a date, and then sheets as they were handed in. The order of accepting plays no part.
+### Credit and the road
+- **A sheet is credited with exactly the meters that it should be:** those that no accepted sheet ahead of it claims, and those that have been blocked again since the last that does. Blockages come first on a date, and then sheets as they were handed in. The order of accepting plays no part. That's the figure in the register and on the sheet's own page.
 - **Two sheets are never both credited for a meter** unless it was blocked between their dates.
-- **The distance that the replay finds clear from each end is exact.** Each meter of it has an accepted sheet and no later blockage, and the next meter doesn't.
-- **What's replayed is just the accepted sheets and the blockages that haven't been struck out.**
-- **No call to the server can** hand in a sheet for another crew or out of turn, edit or delete a sheet or its history, or change a status without adding to that history. Only an engineer can accept or return a sheet, and never one that they handed in. Only an engineer can describe the pass, form crews, or record or strike out a blockage. No new record is off the road or outside the dates allowed.
+- **What's replayed is the accepted sheets and the blockages that haven't been struck out,** each just once.
+- **Every figure in the totals is exact,** for each crew and any period: credited, winter snow, buried again, repeated, could still move, and the number of sheets. So are the figures that the download is written from, for each accepted sheet in the period.
+- **The crews add up to the total, and a period cut in two adds up to the whole.**
+- **The crews are never credited with more road than was blocked.** Their credit is winter snow plus road buried again. The first is at most the road's length, and the second at most the blockages' lengths together.
+- **The distance that's reported clear from each end is exact,** on any day. Each meter of it has an accepted sheet and no later blockage, and the next meter doesn't. So is the length that's still blocked, and which pieces of road are clear. "As it stands" counts every record, whatever its date.
 
-That changing the pass leaves no record out is checked on every change.
+### Records
+- **A sheet or a blockage is taken just when it's valid, and is saved with the date, markers and note that were typed.** Correcting, withdrawing, accepting, returning and striking out are likewise refused only when NOTES.md says, or when the record has changed since it was shown. Each changes the record that was named.
+- **No call to the server can** hand in a sheet for another crew or out of turn, or edit or delete a sheet, its history or a blockage. No new record is off the road or outside the dates allowed, and changing the pass leaves none that is.
+- **Each change to a sheet adds one line to its history,** with its new status, the time and who made the change. A return has a reason.
+- **A sheet is replaced just when its own crew hands in a correction that names it.** A blockage is never struck out already when it's recorded.
+
+### People
+- **Only an engineer can** accept or return a sheet, and never one that they handed in. Only an engineer can describe the pass, form crews, name someone else, or record or strike out a blockage.
+- **An engineer can't be put in a crew,** or hand in, correct or withdraw a sheet. The only function that gives a role takes a new engineer out of their crew.
+- **A crew is sent none of another crew's notes or remarks.** Only one function opens them for a reply, and it gives another crew nothing.
+
+### Where the proofs stop
+- They're about what the server replies and saves, and not about what the page draws.
+- They say nothing of a call that panics, and they take Stet's word for its store and for who is signed in. An export for engineers relies on Stet to turn others away before it runs.
+- Those about dates share `Pass.date_at` with the code, so which day it is at the pass is only tested.
+- Accepting is proved to be refused if a sheet's effect has changed, but working out what it takes from other sheets is only tested.
+- The sums, the limit on credit and the privacy of notes rest on the rows being valid: each sheet is on the road, its crew exists, and its history belongs to that crew. Every change is proved to keep that so, and a new release tests it on the rows that it starts with.
+
+## What's checked as it runs
+That nobody is left in a crew by a change that makes them an engineer is also checked on every change, which is refused if they are.
 
 ## What's only tested
-- Everything between the replay and the screen: adding up each crew's credit, its split into winter snow and road buried again, which sheet or blockage is named as the reason, the previews, the download and the drawings. The totals are also compared with a plain model, on generated seasons.
-- That a sheet is saved with the date and markers that were typed, and just once through a lost reply, a race or a crash.
-- Who can see what. A sheet's notes are private rows, which only one function can open.
+- Which sheet or blockage is named as the reason, what one sheet would take from another, the previews, the queue, the day-by-day chart, and writing out the download. src/model.tests compares these, and the proved figures, with a plain model on generated seasons.
+- The screens and the drawings.
+- That a sheet is saved just once through a lost reply, a race or a crash.
+- The rest of who can see what, and the accounts. Every export is tried as a visitor, a newcomer, a member and an engineer. Three tests play a scene twice, changing only a crew's note, an engineer's reason or someone's address, and compare all that outsiders are sent.
 
 Each screen replays the records afresh. With 3,000 sheets and 300 blockages, which is about five seasons, the slowest query took 0.15 s here (test/long_season.py). That time grows with the square of the number of sheets.
 
 ## Reading the code
-- src/credit_rules.stet says the brief's rules of one meter, and src/replay.stet is proved to follow them.
+- src/credit_rules.stet says the brief's rules of one meter, and src/replay.stet is proved to follow them. src/tally_rules.stet does the same for the totals, and src/record_rules.stet for what each call saves. src/credit_sums.stet and src/credit_limit.stet are only proofs.
 - src/state.stet has what's saved, src/rules.stet how it may change, and src/access.stet who may do what. Most other files in src/ export what the screens in site/src/ call, and share/ has what both sides need.
 - `stet test --scripts` runs the tests. src/season.tests has a realistic month, for screenshots. After changing a saved type, run `stet accept`.
 
