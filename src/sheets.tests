@@ -90,6 +90,20 @@ test "a sheet is saved once over a bad connection, and outlasts a restart" with 
   })
 }
 
+test "a sheet that's typed in the evening and sent next morning keeps its date" with test_tabs {
+  play(() => {
+    ann = start_job().ann
+    tab = ann.open_tab("/hand-in")
+    tab.type("From marker (km)", "10")
+    tab.type("To marker (km)", "11")
+    wait(18h)
+    tab.reload()
+    if tab.is_visible("Continue here") { tab.click("Continue here") }
+    tab.click("Hand in")
+    expect ann.send(Server.register.list()).map(it => "{it.sheet.date}") == ["2027-03-01"]
+  })
+}
+
 test "the pass can't be changed so as to leave a sheet out" {
   play(() => {
     job = start_job()
