@@ -1,0 +1,68 @@
+// The forms in which a date and markers are typed.
+import test_tabs { BrowserTab }
+import server/scenarios { TestClient, wait }
+import ./job { hand_in, start_job }
+import ./main { play }
+
+with scenarios, test_tabs
+
+table Form   | address: Str        | date_label: Str {
+  hand_in    | "/hand-in"          | "Date cleared"
+  correction | "/sheets/1/correct" | "Date cleared"
+  blockage   | "/blockages"        | "Date it fell"
+}
+
+type Absence = none_at_all | reload | link_and_back | closed_tab
+
+fn Form.open_in(self, tab: BrowserTab) {
+  if self is :blockage and not tab.is_visible("Date it fell") { tab.click("Record a blockage") }
+  if tab.is_visible("Continue here") { tab.click("Continue here") }
+}
+
+fn Form.fields_in(self, tab: BrowserTab) -> List<Text> {
+  labels = [@date_label, "From marker (km)", "To marker (km)", "Note (optional)"]
+  cause: List<Text> = if self is :blockage { [tab.value("What fell")] } else { [] }
+  labels.map(label => tab.value(label)) + cause
+}
+
+fn come_back(person: TestClient, take tab: BrowserTab, form: Form, absence: Absence) -> BrowserTab {
+  match absence {
+    :none_at_all | :reload => {}
+    :link_and_back => tab.visit("/credit")
+    :closed_tab => tab.close()
+  }
+
+  wait(each(5m, 18h))
+  match absence {
+    :none_at_all => {}
+    :reload => tab.reload()
+    :link_and_back => tab.back()
+    :closed_tab => return person.open_tab(form.address)
+  }
+
+  tab
+}
+
+// Markers under another date are a different claim, which nobody made.
+test "what was typed comes back whole, with its date, or not at all" {
+  set_time_limit(5m)
+  play(() => {
+    job = start_job()
+    _ = hand_in(job.ann, 1, 10, 11)
+    form = each(Form.hand_in, :correction, :blockage)
+    person = if form is :blockage { copy job.engineer } else { copy job.ann }
+    tab = person.open_tab(form.address)
+    form.open_in(tab)
+    if form is :blockage { tab.type("What fell", "slide") }
+    if each(false, true) { tab.type(form.date_label, "2027-02-20") }
+    tab.type("From marker (km)", "12.5")
+    tab.type("To marker (km)", "14")
+    tab.type("Note (optional)", "Deep drifts")
+    typed = form.fields_in(tab)
+
+    absence = each(Absence.none_at_all, :reload, :link_and_back, :closed_tab)
+    later = come_back(person, tab, form, absence)
+    form.open_in(later)
+    if later.value("From marker (km)") == "12.5" { expect form.fields_in(later) == typed }
+  })
+}
