@@ -17,6 +17,8 @@ fieldset[name=code] { display: contents }
 }
 .short-form { max-width: 30rem }
 .long-form { max-width: 50rem }
+/* The buttons that offer an unsent sheet. */
+.long-form :not(footer) > button + button { margin-inline-start: 0.5rem }
 
 /* Fields side by side, which wrap on a phone. */
 .fields { display: flex; flex-wrap: wrap; gap: 0.75rem; align-items: start }

@@ -32,7 +32,7 @@ fn come_back(person: TestClient, take tab: BrowserTab, form: Form, absence: Abse
     :closed_tab => tab.close()
   }
 
-  wait(each(5m, 18h))
+  wait(each(1m, 10m))
   match absence {
     :none_at_all => {}
     :reload => tab.reload()
@@ -43,12 +43,28 @@ fn come_back(person: TestClient, take tab: BrowserTab, form: Form, absence: Abse
   tab
 }
 
+test "an unsent sheet isn't shown to the next person on the device" {
+  play(() => {
+    tab = start_job().ann.open_tab("/hand-in")
+    tab.type("Note (optional)", "Deep drifts")
+    wait(5s)
+    tab.click("Sign out")
+    tab.type("Email", "bo@example.com")
+    tab.type("Password", "a-password")
+    tab.click("Sign in")
+    tab.click("Hand in a sheet")
+    expect tab.is_visible("Ibex") and not tab.screen().contains("Deep drifts")
+    expect not tab.is_visible("Continue here")
+  })
+}
+
 // Markers under another date are a different claim, which nobody made.
 test "what was typed comes back whole, with its date, or not at all" {
   set_time_limit(5m)
   play(() => {
     job = start_job()
     _ = hand_in(job.ann, 1, 10, 11)
+    wait(9h + 25m)  // It's five to midnight at the pass.
     form = each(Form.hand_in, :correction, :blockage)
     person = if form is :blockage { copy job.engineer } else { copy job.ann }
     tab = person.open_tab(form.address)

@@ -98,9 +98,11 @@ test "a sheet that's typed in the evening and sent next morning keeps its date" 
     tab.type("To marker (km)", "11")
     wait(18h)
     tab.reload()
-    if tab.is_visible("Continue here") { tab.click("Continue here") }
+    tab.click("Continue here")
     tab.click("Hand in")
     expect ann.send(Server.register.list()).map(it => "{it.sheet.date}") == ["2027-03-01"]
+    tab.visit("/hand-in")
+    expect (tab.value("Date cleared"), tab.value("From marker (km)")) == ("2027-03-02", "")
   })
 }
 

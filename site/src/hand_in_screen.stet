@@ -1,5 +1,6 @@
 // Where a crew hands in the day's sheet, or a correction of an earlier one.
 import calls
+import drafts
 import editing { Draft }
 import router
 import ../../share/stretch { kilometers, marker_at }
@@ -36,6 +37,8 @@ view HandInScreen() at "/hand-in" in Shell {
       router.push("/sheets/{number}")
     }
   >
+    // Without this, yesterday's markers would come back after a reload under today's date.
+    <drafts.Autosave name="sheet"/>
     if @standing is some(road) { <RoadHint standing={road}/> }
     <EntryFields entry={edit @draft} date_label="Date cleared" note_hint={note_hint}/>
     <SheetPreview entry={@draft.value()}/>
