@@ -117,6 +117,17 @@ test "an engineer who is behind can't accept a sheet that has just been returned
   })
 }
 
+test "an engineer who is behind can't undo a second return, which they haven't read" {
+  play(() => {
+    job = start_job()
+    send_back(job.engineer, hand_in(job.ann, 1, 10, 11))
+    acceptance = accepting(job.engineer, 1)
+    accept(job.engineer, 1)
+    send_back(job.engineer, 1)
+    expect job.engineer.send(acceptance) fails e and e.code == "changed_elsewhere"
+  })
+}
+
 test "if a crew withdraws a sheet as it's accepted, just one of those happens" {
   play(() => {
     job = start_job()
