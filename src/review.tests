@@ -128,6 +128,33 @@ test "an engineer who is behind can't undo a second return, which they haven't r
   })
 }
 
+// Accepts sheet 1 if it's returned, and otherwise returns it.
+fn overturn(engineer: TestClient) {
+  if seen(engineer, 1).value.status is :returned {
+    accept(engineer, 1)
+  } else {
+    send_back(engineer, 1)
+  }
+}
+
+test "no decision is taken on a sheet that has taken any step since it was shown" {
+  set_time_limit(2m)
+  play(() => {
+    job = start_job()
+    _ = hand_in(job.ann, 1, 10, 11)
+    for _ in 0..each(0..=2) { overturn(job.engineer) }
+    (sheet, acceptance) = (seen(job.ann, 1), accepting(job.engineer, 1))
+    for _ in 0..each(1..=4) { overturn(job.engineer) }
+
+    before = job.engineer.send(Server.register.one(1))
+    _ = job.engineer.post_call(acceptance)
+    _ = job.engineer.post_call(Server.review.send_back(sheet, "Late"))
+    _ = job.ann.post_call(Server.sheets.withdraw(sheet))
+    _ = job.ann.post_call(Server.sheets.correct(sheet, entry_on(1, 10, 12)))
+    expect job.engineer.send(Server.register.one(1)).history == before.history
+  })
+}
+
 test "if a crew withdraws a sheet as it's accepted, just one of those happens" {
   play(() => {
     job = start_job()
