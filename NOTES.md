@@ -45,6 +45,7 @@ The brief is silent on these. Each says what the app does today.
 - Returning a sheet takes a reason. An engineer can return one that was accepted by mistake, which takes back its credit.
 - A crew can withdraw a sheet that's waiting or returned. A withdrawn or corrected sheet can't be accepted.
 - A person is in one crew at a time, and engineers are in none. Someone who is made an engineer, or invited again as one, leaves their crew. Sheets stay with the crew when someone moves.
+- Accepting, returning, withdrawing or correcting a sheet is refused if it has taken any step since it was shown, even if its status is the same again. So every crew is sent how many steps a sheet has taken.
 - Accepting a sheet is refused if what it would earn or take has changed since the engineer's screen showed it.
 - A period on the Credit screen chooses sheets by their dates. Road that was cleared before it is still a repeat within it.
 - Dates are the pass's, by the time zone that the engineer chose. A pass has up to 20 landmarks.

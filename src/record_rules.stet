@@ -42,12 +42,13 @@ pub spec fn may_hand_in(db: State, tx: Tx, entry: Entry, replaces: Int?) -> Bool
   }
 }
 
-// Whether the sheet is saved just as a screen shows it.
+// Whether the sheet is saved just as a screen shows it, and has taken no step since.
 pub spec fn is_current(db: State, shown: Listed) -> Bool {
   db.sheets.row(shown.number) is some(sheet)
     and (sheet.crew, sheet.status) == (shown.crew.number, shown.status)
     and (sheet.date, sheet.stretch) == (shown.date, shown.stretch)
     and db.crews.row(sheet.crew) == shown.crew.name
+    and db.steps.count_in(:under(shown.number)) == shown.steps
 }
 
 // Whether the caller may withdraw the sheet, or replace it.

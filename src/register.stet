@@ -15,7 +15,14 @@ import ./replay { Event, Timeline }
 import ./roles { Role }
 import ./state { Sheet, State }
 
-pub data Listed { key number: Int, crew: Crew, date: time.Date, stretch: Stretch, status: Status }
+pub data Listed {
+  key number: Int,
+  crew: Crew,
+  date: time.Date,
+  stretch: Stretch,
+  status: Status,
+  steps: Int,  // A status can change and change back, so a decision goes by this too.
+}
 
 // Both figures are none unless the sheet is accepted.
 pub data Line { sheet: Listed, earned: Int?, repeated: Int? }
@@ -37,7 +44,8 @@ pub data SheetPage {
 
 pub fn listed(db: State, number: Int, sheet: Sheet) -> Listed {
   Sheet { date, stretch, status, .. } = sheet
-  Listed { number, crew: crews.crew(db, sheet.crew), date, stretch, status }
+  steps = db.steps.count_under(number)
+  Listed { number, crew: crews.crew(db, sheet.crew), date, stretch, status, steps }
 }
 
 export query list(user: User, db: State) -> List<Line> {
