@@ -4,7 +4,7 @@ import server/scenarios { TestClient, becomes_true, wait }
 import ../share/status { Status }
 import ./job { accept, accepting, block, cleared, entry_on, hand_in, seen, send_back, start_job }
 import ./main { play }
-import ./people { id_of }
+import ./people { id_of, invited }
 
 with scenarios
 
@@ -207,6 +207,24 @@ test "a sheet isn't accepted if a late snowfall has changed what it earns" {
     acceptance = accepting(job.engineer, hand_in(job.bo, 5, 10, 20))
     _ = block(job.engineer, 3, 10, 18)
     expect job.engineer.send(acceptance) fails e and e.message.starts_with("What this sheet earns")
+  })
+}
+
+test "Accept stops once if a colleague's snowfall has changed the figure on the screen"
+    with test_tabs {
+  play(() => {
+    (job, (colleague, _)) = (start_job(), invited("cy", :engineer))
+    _ = (cleared(job, job.ann, 1, 10, 20), hand_in(job.bo, 5, 10, 20))
+    tab = job.engineer.open_tab("/review")
+    expect tab.texts(css(".earns strong")) == ["0 m"]
+    _ = block(colleague, 3, 10, 18)
+    expect becomes_true(5s, () => tab.texts(css(".earns strong")) == ["8,000 m"])
+    wait(1s)
+    tab.click("Accept sheet 2")
+    expect seen(job.bo, 2).value.status is :waiting
+    wait(1s)
+    tab.click("Accept sheet 2")
+    expect seen(job.bo, 2).value.status is :accepted
   })
 }
 
