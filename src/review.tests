@@ -2,7 +2,9 @@ import tasks
 import test_tabs { css }
 import server/scenarios { TestClient, becomes_true, wait }
 import ../share/status { Status }
-import ./job { accept, accepting, block, cleared, entry_on, hand_in, seen, send_back, start_job }
+import ./job {
+  accept, accepting, block, cleared, entry_on, hand_in, seen, send_back, start_job, strike_out,
+}
 import ./main { play }
 import ./people { id_of, invited }
 
@@ -225,6 +227,33 @@ test "Accept stops once if a colleague's snowfall has changed the figure on the 
     wait(1s)
     tab.click("Accept sheet 2")
     expect seen(job.bo, 2).value.status is :accepted
+  })
+}
+
+type Upset = blocks | strikes_out | accepts_ahead | returns_ahead | accepts_behind | elsewhere
+
+test "Accept stops just when someone else has changed what the sheet earns or takes"
+    with test_tabs {
+  set_time_limit(2m)
+  play(() => {
+    (job, (colleague, _)) = (start_job(), invited("cy", :engineer))
+    number = hand_in(job.bo, 5, 10, 20)
+    (ahead, snowfall) = (cleared(job, job.ann, 1, 10, 14), block(colleague, 2, 10, 11))
+    (rival, behind) = (hand_in(job.ann, 4, 15, 16), hand_in(job.ann, 6, 19, 21))
+    tab = job.engineer.open_tab(each("/review", "/sheets/1"))
+    upset = Upset.all[each(0..Upset.all.size)]
+    match upset {
+      :blocks => _ = block(colleague, 3, 11, 12)
+      :strikes_out => strike_out(colleague, snowfall)
+      :accepts_ahead => accept(colleague, rival)
+      :returns_ahead => send_back(colleague, ahead)
+      :accepts_behind => accept(colleague, behind)
+      :elsewhere => _ = block(colleague, 3, 25, 26)
+    }
+
+    wait(5s)
+    tab.click("Accept sheet {number}")
+    expect (seen(job.bo, number).value.status is :accepted) == (upset is :elsewhere)
   })
 }
 
