@@ -46,7 +46,7 @@ The brief is silent on these. Each says what the app does today.
 - A crew can withdraw a sheet that's waiting or returned. A withdrawn or corrected sheet can't be accepted.
 - A person is in one crew at a time, and engineers are in none. Someone who is made an engineer, or invited again as one, leaves their crew. Sheets stay with the crew when someone moves.
 - Accepting, returning, withdrawing or correcting a sheet is refused if it has taken any step since it was shown, even if its status is the same again. So every crew is sent how many steps a sheet has taken.
-- Accepting a sheet is refused if what it would earn or take has changed since the engineer's screen showed it.
+- Accepting a sheet is refused if what it would earn or take has changed since the engineer's screen showed it. If the screen has been redrawn for someone else's change, the first press is stopped, and the next goes through.
 - A period on the Credit screen chooses sheets by their dates. Road that was cleared before it is still a repeat within it.
 - Dates are the pass's, by the time zone that the engineer chose. A pass has up to 20 landmarks.
 - A server has one pass. Its ends, first day and time zone can be changed as long as every record still fits. So just after midnight, a zone that's still on the day before may have to wait. The next winter is recorded as a snowfall.

@@ -202,6 +202,19 @@ test "an engineer works down the queue, which is in replay order" with test_tabs
   })
 }
 
+test "an engineer's own decisions don't stop their next, in any order" with test_tabs {
+  play(() => {
+    job = start_job()
+    _ = (hand_in(job.ann, 1, 10, 12), hand_in(job.ann, 2, 10, 13), hand_in(job.bo, 3, 10, 14))
+    tab = job.engineer.open_tab("/review")
+    for number in each([1, 2, 3], [3, 2, 1], [2, 1, 3]) {
+      tab.click("Accept sheet {number}")
+      wait(5s)
+      expect seen(job.ann, number).value.status is :accepted
+    }
+  })
+}
+
 test "a sheet isn't accepted if a late snowfall has changed what it earns" {
   play(() => {
     job = start_job()

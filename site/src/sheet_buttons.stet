@@ -10,6 +10,7 @@ import ./reason_dialog { ReasonDialog }
 pub view SheetButtons(page: SheetPage) {
   live number = page.sheet.number
   live decision = calls.deciding_on(page.sheet)
+  live effect = calls.deciding_on(page.outcome.effect)
   var is_returning = false
 
   fn withdraw() {
@@ -26,9 +27,7 @@ pub view SheetButtons(page: SheetPage) {
 
   fn accept() {
     notice = "Sheet {@number} is accepted."
-
-    // allow(unchecked-edit): the effect changes as those above are accepted. The server checks it.
-    await Server.review.accept(@decision.seen, calls.Seen.of(page.outcome.effect))
+    await Server.review.accept(@decision.seen, @effect.seen)
     toasts.show(notice, kind: :success)
   }
 
