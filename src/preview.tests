@@ -1,5 +1,5 @@
 import test_tabs { css }
-import server/scenarios
+import server/scenarios { wait }
 import ./job { block, cleared, hand_in, start_job }
 import ./main { play }
 
@@ -40,5 +40,17 @@ test "an engineer sees whose credit a late blockage would change" {
     expect tab.count(css(".alert")) == 0
     tab.type("Date it fell", "2027-02-05")
     expect tab.texts(css(".alert")) == ["Ibex gains 750 m of credit, on sheet 2."]
+  })
+}
+
+test "with no signal, the figure for the old markers isn't shown for the new ones" {
+  play(() => {
+    tab = start_job().ann.open_tab("/hand-in")
+    tab.type("From marker (km)", "11.5")
+    tab.type("To marker (km)", "13")
+    tab.set_network(:offline)
+    tab.type("To marker (km)", "23")
+    wait(2m)
+    expect tab.texts(css(".earns")) == []
   })
 }
