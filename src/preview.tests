@@ -1,5 +1,6 @@
+import test_server { NetworkMode }
 import test_tabs { css }
-import server/scenarios { wait }
+import server/scenarios { becomes_true, wait }
 import ./job { block, cleared, hand_in, start_job }
 import ./main { play }
 
@@ -52,5 +53,54 @@ test "with no signal, the figure for the old markers isn't shown for the new one
     tab.type("To marker (km)", "23")
     wait(2m)
     expect tab.texts(css(".earns")) == []
+  })
+}
+
+type Previewed = sheet | correction | blockage | striking
+
+test "on a bad connection, each preview says that it's waiting, and then catches up" {
+  set_time_limit(2m)
+  play(() => {
+    job = start_job()
+    _ = (cleared(job, job.ann, 1, 10, 14), cleared(job, job.bo, 5, 11, 13))
+    _ = (block(job.engineer, 2, 10, 11.25), hand_in(job.ann, 6, 20, 21))
+    previewed = Previewed.all[each(0..Previewed.all.size)]
+    tab = match previewed {
+      :sheet => job.ann.open_tab("/hand-in")
+      :correction => job.ann.open_tab("/sheets/3/correct")
+      else => job.engineer.open_tab("/blockages")
+    }
+
+    if previewed is :blockage {
+      tab.click("Record a blockage")
+      tab.type("Date it fell", "2027-02-04")
+    }
+
+    if previewed is not :striking {
+      tab.type("From marker (km)", "12")
+      tab.type("To marker (km)", "12.5")
+    }
+
+    mode = each(NetworkMode.lost_request(1_000), :lost_reply(3), :late_reply(20s))
+    tab.set_network(mode, only: "/_calls/preview/")
+    if previewed is :striking {
+      tab.click("Strike out snowfall 1")
+    } else {
+      tab.type("To marker (km)", "15")
+    }
+
+    wait(2s)
+    figures = css("form :is(.earns, .alert)")
+    expect tab.texts(figures) == [] and tab.is_visible("Working out the credit…")
+
+    tab.set_network(:ok)
+    expected = match previewed {
+      :blockage => "Ibex gains 1,000 m of credit, on sheet 2."
+      :striking => "Ibex loses 250 m of credit, on sheet 2."
+      else => "Would earn 1,000 m of the 3,000 m claimed"
+    }
+
+    expect becomes_true(1m, () => tab.texts(figures) == [expected])
+    expect not tab.is_visible("Working out the credit…")
   })
 }
