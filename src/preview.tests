@@ -18,6 +18,8 @@ test "a crew sees what a sheet would earn as they type it" {
     expect tab.has_text(css(".alert"), "If it's accepted, this earns 250 m less.")
     tab.type("To marker (km)", "130")
     expect tab.count(css(".earns")) == 0
+    wait(2s)
+    expect not tab.is_visible("Working out the credit…")
 
     correction = job.bo.open_tab("/sheets/2/correct")
     expect correction.texts(css(".earns strong")) == ["250 m"]
@@ -78,18 +80,19 @@ test "on a bad connection, each preview says that it's waiting, and then catches
 
     if previewed is not :striking {
       tab.type("From marker (km)", "12")
-      tab.type("To marker (km)", "12.5")
+      tab.type("To marker (km)", "15.5")
     }
 
-    mode = each(NetworkMode.lost_request(1_000), :lost_reply(3), :late_reply(20s))
+    wait(5s)
+    mode = each(NetworkMode.lost_request(1_000), :lost_reply(1_000), :late_reply(20s))
     tab.set_network(mode, only: "/_calls/preview/")
     if previewed is :striking {
       tab.click("Strike out snowfall 1")
     } else {
-      tab.type("To marker (km)", "15")
+      tab.press("backspace")  // One key sends one request.
     }
 
-    wait(2s)
+    wait(700ms)  // Soon after this, the page gets round one late reply by asking again.
     figures = css("form :is(.earns, .alert)")
     expect tab.texts(figures) == [] and tab.is_visible("Working out the credit…")
 

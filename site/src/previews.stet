@@ -17,9 +17,11 @@ view SheetOutcome(date: time.Date, stretch: Stretch, replaces: Int?) {
   live found = Server.preview.sheet(date, stretch, replaces)
   live shown = calls.keep_previous(@found)
 
-  if @shown.value is some(some(preview)) {
-    <OutcomeView stretch={preview.stretch} outcome={preview.outcome}/>
-  }
+  <UntilLate is_pending={@found is none}>
+    if @shown.value is some(some(preview)) {
+      <OutcomeView stretch={preview.stretch} outcome={preview.outcome}/>
+    }
+  </UntilLate>
 }
 
 // With a number, this is what striking that blockage out would take back.
@@ -27,10 +29,30 @@ pub view BlockageStakes(date: time.Date, stretch: Stretch, number: Int? = none) 
   live found = Server.preview.blockage(date, stretch, number)
   live shown = calls.keep_previous(@found)
 
-  for stake in @shown.value else [] key stake.sheet {
-    verb = if number is none { "gains" } else { "loses" }
-    <p class="alert warning">
-      "{stake.crew.name} {verb} {meters(stake.meters)} of credit, on sheet {stake.sheet}."
-    </p>
+  <UntilLate is_pending={@found is none}>
+    for stake in @shown.value else [] key stake.sheet {
+      verb = if number is none { "gains" } else { "loses" }
+      <p class="alert warning">
+        "{stake.crew.name} {verb} {meters(stake.meters)} of credit, on sheet {stake.sheet}."
+      </p>
+    }
+  </UntilLate>
+}
+
+// The last figures stay for a moment while new ones come, so that the form doesn't jump at each
+// key. Any longer, and they'd be taken for those of what's typed now.
+view UntilLate(is_pending: Bool, children: view()) {
+  var is_late = false
+
+  task time_the_wait {
+    restart on is_pending
+
+    @is_late = false
+    if is_pending {
+      await sleep(500ms)
+      @is_late = true
+    }
   }
+
+  if @is_late { <p class="muted" role="status">"Working out the credit…"</p> } else { children() }
 }
