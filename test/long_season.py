@@ -9,6 +9,7 @@ SHEETS, BLOCKAGES, WAITING, DAYS = 3000, 300, 40, 750
 ROAD = 80_000  # meters
 STEP = 10  # Markers are multiples of this, which keeps the count quick.
 SLOWEST = 5.0  # seconds, which leaves room for a busy machine
+BACKLOG_SLOWDOWN = 8  # With sheets waiting, a query may take this many times as long as the totals did.
 FIRST_DAY = datetime.date.today() - datetime.timedelta(days=DAYS + 2)
 PORT = int(os.environ["PORT"])
 
@@ -111,6 +112,27 @@ def check(engineer, ann):
     assert shown == count_credit(blockages, sheets[WAITING:]), shown
 
 
+def fastest(client, export, **arguments):
+    """Returns the best of three times, which leaves out most of what else the machine is doing."""
+    times = []
+    for _ in range(3):
+        began = time.monotonic()
+        client.call(export, **arguments)
+        times.append(time.monotonic() - began)
+    return min(times)
+
+
+def check_backlog(engineer, ann):
+    limit = BACKLOG_SLOWDOWN * fastest(engineer, "credit/totals")
+    for shortfall in range(300):
+        ann.call("sheets/hand_in", entry=entry(0, 0, ROAD - shortfall))
+    whole_road = {"date": str(datetime.date.today()), "stretch": {"from": 0, "to": ROAD}}
+    for export, arguments in [("review/queue", {}), ("preview/sheet", whole_road)]:
+        took = fastest(engineer, export, **arguments)
+        print(f"{export} took {took * 1000:.0f} ms, of {limit * 1000:.0f} allowed")
+        assert took < limit
+
+
 with tempfile.TemporaryDirectory() as folder, open(f"{folder}/log", "w") as log:
     settings = {
         "DATA": f"{folder}/data",
@@ -120,7 +142,9 @@ with tempfile.TemporaryDirectory() as folder, open(f"{folder}/log", "w") as log:
     }
     server = subprocess.Popen([os.environ["PROGRAM"]], env=os.environ | settings, stdout=log, stderr=log)
     try:
-        check(*set_up(log.name))
+        people = set_up(log.name)
+        check(*people)
+        check_backlog(*people)
     finally:
         server.terminate()
         server.wait()
