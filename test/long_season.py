@@ -1,7 +1,8 @@
 #!/usr/bin/env python3
 """Runs several years' worth of sheets through the built server.
 
-It checks the credit against a count made here, and that no screen's query has become slow.
+It checks the credit against a count made here, and that no screen's query has become slow,
+whatever sheets a crew leaves waiting.
 """
 import datetime, http.client, json, os, random, re, subprocess, sys, tempfile, time, uuid
 
@@ -9,6 +10,7 @@ SHEETS, BLOCKAGES, WAITING, DAYS = 3000, 300, 40, 750
 ROAD = 80_000  # meters
 STEP = 10  # Markers are multiples of this, which keeps the count quick.
 SLOWEST = 5.0  # seconds, which leaves room for a busy machine
+BACKLOG = 960  # waiting sheets, on top of those
 BACKLOG_SLOWDOWN = 8  # With sheets waiting, a query may take this many times as long as the totals did.
 FIRST_DAY = datetime.date.today() - datetime.timedelta(days=DAYS + 2)
 PORT = int(os.environ["PORT"])
@@ -112,25 +114,48 @@ def check(engineer, ann):
     assert shown == count_credit(blockages, sheets[WAITING:]), shown
 
 
-def fastest(client, export, **arguments):
-    """Returns the best of three times, which leaves out most of what else the machine is doing."""
-    times = []
-    for _ in range(3):
-        began = time.monotonic()
-        client.call(export, **arguments)
-        times.append(time.monotonic() - began)
-    return min(times)
+def timed(client, export, **arguments):
+    began = time.monotonic()
+    client.call(export, **arguments)
+    return time.monotonic() - began
 
 
-def check_backlog(engineer, ann):
-    limit = BACKLOG_SLOWDOWN * fastest(engineer, "credit/totals")
-    for shortfall in range(300):
-        ann.call("sheets/hand_in", entry=entry(0, 0, ROAD - shortfall))
-    whole_road = {"date": str(datetime.date.today()), "stretch": {"from": 0, "to": ROAD}}
-    for export, arguments in [("review/queue", {}), ("preview/sheet", whole_road)]:
-        took = fastest(engineer, export, **arguments)
-        print(f"{export} took {took * 1000:.0f} ms, of {limit * 1000:.0f} allowed")
-        assert took < limit
+def draw_backlogs():
+    """Yields backlogs of each length of sheet, dated on the first day or throughout the seasons."""
+    for length in [1, 3_000, ROAD - 2 * BACKLOG]:
+        for days in [1, DAYS]:
+            starts = random.sample(range(0, ROAD - length, 2), BACKLOG)
+            yield [entry(random.randrange(days), start, start + length) for start in starts]
+
+
+def check_backlog(engineer, ann, backlog, limit):
+    """Hands in the sheets, times the costliest call of each query, and withdraws them."""
+    numbers = [ann.call("sheets/hand_in", entry=it) for it in backlog]
+    today, road = str(datetime.date.today()), {"from": 0, "to": ROAD}
+    for export, arguments in [
+        ("pass/standing", {}),
+        ("diary/days", {"through": today}),
+        ("register/list", {}),
+        ("register/one", {"number": numbers[0]}),
+        ("review/queue", {}),
+        ("credit/totals", {}),
+        ("credit/statement", {}),
+        ("preview/sheet", {"date": today, "stretch": road}),
+        ("preview/sheet", {"date": str(FIRST_DAY), "stretch": road}),
+        ("preview/blockage", {"date": str(FIRST_DAY), "stretch": road}),
+    ]:
+        # The best of three leaves out most of what else the machine is doing.
+        is_quick = any(timed(engineer, export, **arguments) < limit for _ in range(3))
+        assert is_quick, f"{export} took over {limit:.2f} s, with sheets such as {backlog[0]}"
+
+    for line in ann.call("register/list")[numbers[0] - 1:]:
+        ann.call("sheets/withdraw", seen=line["sheet"])
+
+
+def check_backlogs(engineer, ann):
+    limit = BACKLOG_SLOWDOWN * min(timed(engineer, "credit/totals") for _ in range(3))
+    for backlog in draw_backlogs():
+        check_backlog(engineer, ann, backlog, limit)
 
 
 with tempfile.TemporaryDirectory() as folder, open(f"{folder}/log", "w") as log:
@@ -144,7 +169,7 @@ with tempfile.TemporaryDirectory() as folder, open(f"{folder}/log", "w") as log:
     try:
         people = set_up(log.name)
         check(*people)
-        check_backlog(*people)
+        check_backlogs(*people)
     finally:
         server.terminate()
         server.wait()
