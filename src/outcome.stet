@@ -42,30 +42,61 @@ pub fn effect(db: State, timeline: Timeline, sheet: Event) -> Effect {
 }
 
 // The accepted sheets whose credit depends on an event, which may or may not be on the timeline. A
-// sheet can only take from them, and a blockage can only add.
+// sheet can only take from them, and a blockage can only add. A meter that the event changes only
+// matters to the next record on it, which leaves it the same either way.
 pub fn stakes(db: State, timeline: Timeline, event: Event) -> List<Stake> {
-  without = Timeline(timeline.events.filter(other => other != event))
-  with_it = without.plus([event])
-  without.events.filter(other => affects(event, other)).filter_map(other => {
-    stake(db, other, (without.earned_by(other) - with_it.earned_by(other)).abs())
-  })
+  var at_stake = timeline.changed_by(event), found = List<Stake>()
+  for later in timeline.events {
+    if not affects(event, later) { continue }
+    if later.kind is :sheet and stake(db, later, at_stake) is some(it) { found.push(it) }
+    at_stake = outside(at_stake, later.stretch)
+  }
+
+  found
 }
 
+// A waiting sheet would take a meter that this one earns, unless a blockage comes between them.
 fn rivals(db: State, timeline: Timeline, waiting: [Event], sheet: Event) -> List<Stake> {
-  earned = timeline.earned_by(sheet)
-  waiting.filter(other => affects(other, sheet)).filter_map(other => {
-    stake(db, other, earned - timeline.plus([other]).earned_by(sheet))
-  })
+  blockages = timeline.events.filter(event => event.kind is :blockage)
+  ahead = Timeline((blockages + waiting).filter(other => affects(other, sheet)))
+  var at_stake = timeline.changed_by(sheet), found = List<Stake>()
+  for earlier in reverse ahead.events {
+    match earlier.kind {
+      :blockage => at_stake = outside(at_stake, earlier.stretch)
+      :sheet => if stake(db, earlier, at_stake) is some(it) { found.push(it) }
+    }
+  }
+
+  found.reversed()
 }
 
-// Only what's ahead of a sheet, on some of the same road, can change what it earns.
+// Only what's ahead of a record, on some of the same road, can change what it finds.
 fn affects(ahead: Event, behind: Event) -> Bool {
-  behind.kind is :sheet and ahead.is_before(behind) and ahead.stretch.overlaps(behind.stretch)
+  ahead.is_before(behind) and ahead.stretch.overlaps(behind.stretch)
 }
 
-fn stake(db: State, other: Event, meters: Int) -> Stake? {
+// How much of the road that's at stake a sheet claims, if it claims any.
+fn stake(db: State, sheet: Event, at_stake: [Stretch]) -> Stake? {
+  Stretch { from, to } = sheet.stretch
+  meters = at_stake.sum(part => max(0, min(part.to, to) - max(part.from, from)))
   if meters == 0 { return none }
-  Stake { sheet: other.number, crew: clearing(db, other.number).crew, meters }
+  Stake { sheet: sheet.number, crew: clearing(db, sheet.number).crew, meters }
+}
+
+// What's left of the parts once `cut` is taken out of them.
+fn outside(parts: [Stretch], cut: Stretch) -> List<Stretch> {
+  var left = List<Stretch>()
+  for part in parts {
+    if part.from < cut.from {
+      left.push(Stretch { from: part.from, to: min(part.to, cut.from) })
+    }
+
+    if cut.to < part.to {
+      left.push(Stretch { from: max(part.from, cut.to), to: part.to })
+    }
+  }
+
+  left
 }
 
 pub fn pieces(db: State, strip: Strip) -> List<Piece> {

@@ -1,8 +1,11 @@
+import random
 import test_tabs { BrowserTab, css }
 import server/scenarios
+import ./fixtures { february }
 import ./job { accept, block, cleared, hand_in, send_back, start_job, strike_out }
 import ./main { play }
 import ./register
+import ./state { Sheet }
 
 with scenarios, test_tabs
 
@@ -71,4 +74,50 @@ test "a sheet takes nothing from one that a snowfall separates it from" {
     outcome = job.ann.send(Server.register.one(hand_in(job.ann, 5, 10, 12))).outcome
     expect outcome.effect == Effect { earns: 2_000, takes: [] }
   })
+}
+
+// ## What's at stake, by replaying the season with a record and without it
+
+// The meters by which `event` changes the sheet's credit.
+fn difference(events: [Event], event: Event, sheet: Event) -> Int {
+  without = Timeline(events.filter(other => other != event))
+  (without.earned_by(sheet) - without.plus([event]).earned_by(sheet)).abs()
+}
+
+fn figures(found: [Stake]) -> List<(Int, Int)> { found.map(it => (it.sheet, it.meters)) }
+
+// The road is short and the days are few, so that most records overlap, touch or tie.
+test "each stake is the difference that the proved replay finds" (seed: u32) {
+  var rng = random.new(seed), db = State {}, counted = List<Event>(), undecided = List<Event>()
+  db.crews.put(1, "Yak")
+  for number in 1..=rng.below(40) {
+    (from, date) = (rng.below(30), february(1 + rng.below(6)))
+    stretch = Stretch { from, to: from + 1 + rng.below(30 - from) }
+    event = Event {
+      kind: if rng.below(3) == 0 { :blockage } else { :sheet },
+      number,
+      date,
+      stretch,
+    }
+
+    if rng.below(3) == 0 { undecided.push(event) } else { counted.push(event) }
+    db.sheets.put(number, Sheet {
+      crew: 1,
+      date,
+      stretch,
+      author_id: "",
+      handed_in_at: Clock.now(),
+    })
+  }
+
+  timeline = Timeline(counted)
+  accepted = timeline.events.filter(it => it.kind is :sheet)
+  waiting = Timeline(undecided).events.filter(it => it.kind is :sheet)
+  for event in counted + undecided {
+    taken = accepted.map(sheet => (sheet.number, difference(counted, event, sheet)))
+    expect figures(stakes(db, timeline, event)) == taken.filter(it => it.1 != 0)
+    if event.kind is :blockage { continue }
+    lost = waiting.map(rival => (rival.number, difference(counted, rival, event)))
+    expect figures(rivals(db, timeline, waiting, event)) == lost.filter(it => it.1 != 0)
+  }
 }

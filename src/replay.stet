@@ -76,6 +76,12 @@ pub fn Timeline.found_by(self, sheet: Event) -> Strip {
 
 pub fn Timeline.earned_by(self, sheet: Event) -> Int { @found_by(sheet).blocked_meters() }
 
+// The road that a sheet clears, or that a blockage closes, and that wasn't so already.
+pub fn Timeline.changed_by(self, event: Event) -> List<Stretch> {
+  found = replay(event.stretch, @events.filter(other => other.is_before(event)))
+  found.runs.filter(run => event.leaves(run.cover) != run.cover).map(run => run.stretch)
+}
+
 // What lay on a stretch as a day ended.
 pub fn Timeline.survey(self, stretch: Stretch, date: time.Date) -> Strip {
   claim result.from == stretch.from and result.to == stretch.to
