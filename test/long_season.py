@@ -152,10 +152,23 @@ def check_backlog(engineer, ann, backlog, limit):
         ann.call("sheets/withdraw", seen=line["sheet"])
 
 
+def check_flood(engineer, ann, limit):
+    """Hands in every other meter of the road as a sheet of its own, until that's refused."""
+    for start in range(0, 20_000, 2):
+        try:
+            ann.call("sheets/hand_in", entry=entry(0, start, start + 1))
+        except AssertionError as refusal:
+            assert "sheets waiting" in str(refusal), refusal
+            break
+    times = [timed(engineer, "credit/totals") for _ in range(3)]
+    assert min(times) < limit, f"the totals took {min(times):.2f} s, and may take {limit:.2f} s"
+
+
 def check_backlogs(engineer, ann):
     limit = BACKLOG_SLOWDOWN * min(timed(engineer, "credit/totals") for _ in range(3))
     for backlog in draw_backlogs():
         check_backlog(engineer, ann, backlog, limit)
+    check_flood(engineer, ann, limit)
 
 
 with tempfile.TemporaryDirectory() as folder, open(f"{folder}/log", "w") as log:
