@@ -48,6 +48,17 @@ pub fn sheets_are_own(before: State, after: State, tx: Tx) -> Bool {
   })
 }
 
+// The Credit screen replays the waiting sheets too, so no crew may pile them up without end. A
+// correction takes the place of a sheet that's waiting, or that an engineer has returned.
+pub fn backlogs_are_limited(before: State, after: State) -> Bool {
+  after.sheets.all_changes(before.sheets, (_, old_sheet, new_sheet) => {
+    (none, some(added)) = (old_sheet, new_sheet) else return true
+    rows = before.sheets.all().to_list()
+    added.replaces is not none
+      or rows.count(row => row.1.crew == added.crew and row.1.status is :waiting) < 1_000
+  })
+}
+
 pub fn sheets_are_fixed(before: State, after: State) -> Bool {
   after.sheets.all_changes(before.sheets, (_, old_sheet, new_sheet) => {
     was = old_sheet else return true

@@ -112,6 +112,17 @@ test "a sheet is handed in by its crew, at the back of the line" {
   expect broken_in(sample(), "bo", :engineer, db => hand_in(edit db, 2, bos)) == rule
 }
 
+test "a crew with 1,000 sheets waiting hands in no more" {
+  var full = sample()
+  for number in 2..1_000 { hand_in(edit full, number, sheet_by("ann", 1)) }
+  anns = sheet_by("ann", 1)
+  expect broken_in(full, "ann", :member, db => hand_in(edit db, 1_000, anns)) is none
+  hand_in(edit full, 1_000, anns)
+  expect broken_in(full, "ann", :member, db => hand_in(edit db, 1_001, anns))
+    == "a crew with 1,000 sheets waiting hands in no more"
+  expect broken_in(full, "bo", :member, db => hand_in(edit db, 1_001, sheet_by("bo", 2))) is none
+}
+
 test "a sheet is never edited or deleted" {
   rule = "a sheet is never edited or deleted"
   backdated = Sheet { ..sheet_by("ann", 1), date: february(1) }

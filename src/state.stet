@@ -106,6 +106,10 @@ pub State is saved_state.Stored {
     kept_own = tx.keeps_rule("a sheet is handed in by its crew, at the back of the line", own)
     proved require kept_own
 
+    limited = rules.backlogs_are_limited(before, after)
+    kept_limited = tx.keeps_rule("a crew with 1,000 sheets waiting hands in no more", limited)
+    proved require kept_limited
+
     fixed = rules.sheets_are_fixed(before, after)
     kept_fixed = tx.keeps_rule("a sheet is never edited or deleted", fixed)
     proved require kept_fixed
