@@ -40,6 +40,7 @@ The brief is silent on these. Each says what the app does today.
 ## Other rules
 - Markers are kilometers, to the meter, and can be given in either order. A stretch from km 2 to km 3 is 1,000 m, and shares no meter with one from km 3.
 - A sheet is one stretch on one day. A crew that worked in two places hands in two.
+- A crew that has 1,000 sheets waiting can't hand in another until one is decided on or withdrawn. It can still correct one.
 - A sheet that's typed and not sent stays on the device with its date, for that account alone, even after signing out. On a later day it's offered, and the form starts blank.
 - A crew can't hand in the same date and markers twice while the first sheet is waiting or accepted.
 - Returning a sheet takes a reason. An engineer can return one that was accepted by mistake, which takes back its credit.

@@ -13,6 +13,8 @@ import ./record_rules {
 import ./register { Listed }
 import ./state { Sheet, State, Step }
 
+const max_waiting = 1_000  // for each crew
+
 // Returns the sheet's number, which is its place in line.
 export mutation hand_in(edit db: State, edit tx: Tx, entry: Entry) -> Int {
   claim succeeds == may_hand_in(old db, tx, entry, none)
@@ -71,6 +73,7 @@ fn add(edit db: State, tx: Tx, viewer: Viewer, entry: Entry, replaces: Int? = no
   pass = access.pass(db, viewer)
   stretch = entry.checked(pass, pass.date_at(tx.now))
   check_not_duplicate(db, crew, entry.date, stretch)
+  if replaces is none { check_backlog(db, crew) }
 
   number = db.sheets.size() + 1
   if db.sheets.has(number) { panic("sheets are numbered with no gaps") }
@@ -96,6 +99,14 @@ fn check_not_duplicate(db: State, crew: Int, date: time.Date, stretch: Stretch) 
       fail calls.invalid("Your crew has already handed that in, as sheet {row.key()}.")
     }
   }
+}
+
+fn check_backlog(db: State, crew: Int) {
+  rows = db.sheets.all().to_list()
+  if rows.count(row => row.1.crew == crew and row.1.status is :waiting) < max_waiting { return }
+  fail calls.invalid(
+    "Your crew has {max_waiting.with_commas()} sheets waiting. Ask the engineer to decide on some first."
+  )
 }
 
 // Saves the sheet, and a line of its history.

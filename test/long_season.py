@@ -11,7 +11,7 @@ ROAD = 80_000  # meters
 STEP = 10  # Markers are multiples of this, which keeps the count quick.
 SLOWEST = 5.0  # seconds, which leaves room for a busy machine
 BACKLOG = 960  # waiting sheets, on top of those
-BACKLOG_SLOWDOWN = 8  # With sheets waiting, a query may take this many times as long as the totals did.
+BACKLOG_SLOWDOWN = 8  # times as long as the totals took without them
 FIRST_DAY = datetime.date.today() - datetime.timedelta(days=DAYS + 2)
 PORT = int(os.environ["PORT"])
 
@@ -120,6 +120,11 @@ def timed(client, export, **arguments):
     return time.monotonic() - began
 
 
+def time_limit(engineer):
+    """Goes by how long the totals take just now, so that a slow or busy machine is allowed longer."""
+    return BACKLOG_SLOWDOWN * min(timed(engineer, "credit/totals") for _ in range(3))
+
+
 def draw_backlogs():
     """Yields backlogs of each length of sheet, dated on the first day or throughout the seasons."""
     for length in [1, 3_000, ROAD - 2 * BACKLOG]:
@@ -128,8 +133,9 @@ def draw_backlogs():
             yield [entry(random.randrange(days), start, start + length) for start in starts]
 
 
-def check_backlog(engineer, ann, backlog, limit):
+def check_backlog(engineer, ann, backlog):
     """Hands in the sheets, times the costliest call of each query, and withdraws them."""
+    limit = time_limit(engineer)
     numbers = [ann.call("sheets/hand_in", entry=it) for it in backlog]
     today, road = str(datetime.date.today()), {"from": 0, "to": ROAD}
     for export, arguments in [
@@ -152,23 +158,24 @@ def check_backlog(engineer, ann, backlog, limit):
         ann.call("sheets/withdraw", seen=line["sheet"])
 
 
-def check_flood(engineer, ann, limit):
+def check_flood(engineer, ann):
     """Hands in every other meter of the road as a sheet of its own, until that's refused."""
+    limit = time_limit(engineer)
     for start in range(0, 20_000, 2):
         try:
             ann.call("sheets/hand_in", entry=entry(0, start, start + 1))
         except AssertionError as refusal:
-            assert "sheets waiting" in str(refusal), refusal
+            assert "Your crew has 1,000 sheets waiting." in str(refusal), refusal
             break
     times = [timed(engineer, "credit/totals") for _ in range(3)]
     assert min(times) < limit, f"the totals took {min(times):.2f} s, and may take {limit:.2f} s"
 
-
-def check_backlogs(engineer, ann):
-    limit = BACKLOG_SLOWDOWN * min(timed(engineer, "credit/totals") for _ in range(3))
-    for backlog in draw_backlogs():
-        check_backlog(engineer, ann, backlog, limit)
-    check_flood(engineer, ann, limit)
+    # A full crew can still correct a sheet, and has room again once one is decided on.
+    waiting = [it["sheet"] for it in ann.call("register/list") if it["sheet"]["status"] == "waiting"]
+    assert len(waiting) == 1_000
+    ann.call("sheets/correct", seen=waiting[0], entry=entry(1, 0, 5))
+    engineer.call("review/send_back", seen=waiting[1], reason="Too short")
+    ann.call("sheets/hand_in", entry=entry(1, 5, 9))
 
 
 with tempfile.TemporaryDirectory() as folder, open(f"{folder}/log", "w") as log:
@@ -182,7 +189,9 @@ with tempfile.TemporaryDirectory() as folder, open(f"{folder}/log", "w") as log:
     try:
         people = set_up(log.name)
         check(*people)
-        check_backlogs(*people)
+        for backlog in draw_backlogs():
+            check_backlog(*people, backlog)
+        check_flood(*people)
     finally:
         server.terminate()
         server.wait()
