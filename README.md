@@ -23,33 +23,35 @@ The admin is an engineer who also gives out roles, and any admin can demote or d
 - **The distance that's reported clear from each end is exact,** on any day. Each meter of it has an accepted sheet and no later blockage, and the next meter doesn't. So is the length that's still blocked, and which pieces of road are clear. "As it stands" counts every record, whatever its date.
 
 ### Records
-- **A sheet or a blockage is taken just when it's valid, and is saved with the date, markers and note that were typed.** Correcting, withdrawing, accepting, returning and striking out are likewise refused only when NOTES.md says, or when the record has changed since it was shown. Each changes the record that was named.
+- **A sheet or a blockage is taken just when it's valid, and is saved with the date, markers and note that were typed.** Correcting, withdrawing, accepting, returning and striking out are likewise refused only when NOTES.md says, or when the record has changed since it was shown, and always then. Each changes the record that was named.
+- **A crew that has 1,000 sheets waiting can hand in no more,** apart from corrections. That's the only time that a valid sheet is refused, unless it's a double.
 - **No call to the server can** hand in a sheet for another crew or out of turn, or edit or delete a sheet, its history or a blockage. No new record is off the road or outside the dates allowed, and changing the pass leaves none that is.
 - **Each change to a sheet adds one line to its history,** with its new status, the time and who made the change. A return has a reason.
 - **A sheet is replaced just when its own crew hands in a correction that names it.** A blockage is never struck out already when it's recorded.
 
 ### People
 - **Only an engineer can** accept or return a sheet, and never one that they handed in. Only an engineer can describe the pass, form crews, name someone else, or record or strike out a blockage.
-- **An engineer can't be put in a crew,** or hand in, correct or withdraw a sheet. The only function that gives a role takes a new engineer out of their crew.
-- **A crew is sent none of another crew's notes or remarks.** Only one function opens them for a reply, and it gives another crew nothing.
+- **An engineer can't be put in a crew,** or hand in, correct or withdraw a sheet. The only function that changes someone's role takes a new engineer out of their crew.
+- **A crew is sent nothing from another crew's saved history,** which holds its notes and remarks. Only one function opens that for a reply, and it gives another crew nothing.
 
 ### Where the proofs stop
 - They're about what the server replies and saves, and not about what the page draws.
 - They say nothing of a call that panics, and they take Stet's word for its store and for who is signed in. An export for engineers relies on Stet to turn others away before it runs.
 - Those about dates share `Pass.date_at` with the code, so which day it is at the pass is only tested.
 - Accepting is proved to be refused if a sheet's effect has changed, but working out what it takes from other sheets is only tested.
+- A note could still be copied elsewhere before it's saved, or quoted by a rule, since the rules may open any history. That neither happens is only tested.
 - The sums, the limit on credit and the privacy of notes rest on the rows being valid: each sheet is on the road, its crew exists, and its history belongs to that crew. Every change is proved to keep that so, and a new release tests it on the rows that it starts with.
 
 ## What's checked as it runs
 That nobody is left in a crew by a change that makes them an engineer is also checked on every change, which is refused if they are.
 
 ## What's only tested
-- Which sheet or blockage is named as the reason, what one sheet would take from another, the previews, the queue, the day-by-day chart, and writing out the download. src/model.tests compares these, and the proved figures, with a plain model on generated seasons.
-- The screens and the drawings.
+- Which sheet or blockage is named as the reason, what one sheet would take from another, the previews, the queue, the day-by-day chart, and writing out the download. src/model.tests compares these, and the proved figures, with a plain model on generated seasons. src/outcome.tests compares what's taken with two runs of the proved replay.
+- The screens and the drawings. That includes keeping an unsent sheet's date, stopping Accept when its figure has just been redrawn, and hiding a preview that's out of date.
 - That a sheet is saved just once through a lost reply, a race or a crash.
 - The rest of who can see what, and the accounts. Every export is tried as a visitor, a newcomer, a member and an engineer. Three tests play a scene twice, changing only a crew's note, an engineer's reason or someone's address, and compare all that outsiders are sent.
 
-Each screen replays the records afresh. With 3,000 sheets and 300 blockages, which is about five seasons, the slowest query took 0.15 s here (test/long_season.py). That time grows with the square of the number of sheets.
+Each screen replays the records afresh. With 3,000 sheets and 300 blockages, which is about five seasons, the slowest query took about 0.1 s here, and about 0.2 s with a crew's full backlog waiting too (test/long_season.py). That time grows with the square of the number of sheets, and faster if many cover the same road.
 
 ## Reading the code
 - src/credit_rules.stet says the brief's rules of one meter, and src/replay.stet is proved to follow them. src/tally_rules.stet does the same for the totals, and src/record_rules.stet for what each call saves. src/credit_sums.stet and src/credit_limit.stet are only proofs.
