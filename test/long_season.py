@@ -10,7 +10,7 @@ SHEETS, BLOCKAGES, WAITING, DAYS = 3000, 300, 40, 750
 ROAD = 80_000  # meters
 STEP = 10  # Markers are multiples of this, which keeps the count quick.
 SLOWEST = 5.0  # seconds, which leaves room for a busy machine
-BACKLOG = 960  # waiting sheets, on top of those
+BACKLOG = 480  # waiting sheets, on top of those
 BACKLOG_SLOWDOWN = 8  # times as long as the totals took without them
 FIRST_DAY = datetime.date.today() - datetime.timedelta(days=DAYS + 2)
 PORT = int(os.environ["PORT"])
