@@ -33,15 +33,19 @@ pub spec fn crew_of(db: State, tx: Tx) -> Int? {
 }
 
 // A correction may repeat the sheet that it `replaces`, but no other that's waiting or accepted.
-// It's taken however many of the crew's sheets are waiting.
 pub spec fn may_hand_in(db: State, tx: Tx, entry: Entry, replaces: Int?) -> Bool {
   crew = crew_of(db, tx) else return false
-  waiting = db.sheets.entries().count(row => row.1.crew == crew and row.1.status is :waiting)
-  (replaces is not none or waiting < 1_000) and is_valid(db, entry, tx.now) and every number: Int {
+  is_valid(db, entry, tx.now) and every number: Int {
     if db.sheets.row(number) is some(other) and replaces != number and other.crew == crew {
       other.status is not :waiting | :accepted or not is_as_typed(other.date, other.stretch, entry)
     }
   }
+}
+
+// Whether the caller's crew may have another sheet waiting. A correction needs no room.
+pub spec fn has_room(db: State, tx: Tx) -> Bool {
+  crew = crew_of(db, tx) else return false
+  db.sheets.entries().count(row => row.1.crew == crew and row.1.status is :waiting) < 1_000
 }
 
 // Whether the sheet is saved just as a screen shows it, and has taken no step since.

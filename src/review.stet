@@ -5,7 +5,7 @@ import ./access
 import ./entry { Reason }
 import ./ledger
 import ./outcome { Effect }
-import ./record_rules { may_decide, was_moved }
+import ./record_rules { has_new_step, may_decide, was_moved }
 import ./register { Listed, SheetPage }
 import ./replay { Event }
 import ./sheets
@@ -52,6 +52,7 @@ export mutation accept(
     message: "What this sheet earns has just changed. Look it over, and accept it again.",
   )
   sheets.change_status(edit db, tx, viewer, seen, :accepted, "")
+  prove has_new_step(old db, db, tx, number, :accepted, "")
 }
 
 // This also takes back a sheet that was accepted by mistake.

@@ -8,7 +8,7 @@ import ../share/status { Status }
 import ./access { Viewer }
 import ./entry { Entry, Note }
 import ./record_rules {
-  has_new_step, may_give_up, may_hand_in, next_step, was_handed_in, was_moved,
+  has_new_step, has_room, may_give_up, may_hand_in, next_step, was_handed_in, was_moved,
 }
 import ./register { Listed }
 import ./state { Sheet, State, Step }
@@ -17,13 +17,15 @@ const max_waiting = 1_000  // for each crew
 
 // Returns the sheet's number, which is its place in line.
 export mutation hand_in(edit db: State, edit tx: Tx, entry: Entry) -> Int {
-  claim succeeds == may_hand_in(old db, tx, entry, none)
+  claim succeeds == (may_hand_in(old db, tx, entry, none) and has_room(old db, tx))
   claim if succeeds {
     was_handed_in(old db, db, tx, result, entry, none)
       and db.sheets.differs_only_at(old db.sheets, result)
   }
 
-  add(edit db, tx, access.actor(db, tx), entry)
+  viewer = access.actor(db, tx)
+  check_backlog(db, access.own_crew(viewer))
+  add(edit db, tx, viewer, entry)
 }
 
 // The correction is a new sheet, at the back of the line. If it kept the old one's place, a crew
@@ -73,7 +75,6 @@ fn add(edit db: State, tx: Tx, viewer: Viewer, entry: Entry, replaces: Int? = no
   pass = access.pass(db, viewer)
   stretch = entry.checked(pass, pass.date_at(tx.now))
   check_not_duplicate(db, crew, entry.date, stretch)
-  if replaces is none { check_backlog(db, crew) }
 
   number = db.sheets.size() + 1
   if db.sheets.has(number) { panic("sheets are numbered with no gaps") }
@@ -92,6 +93,12 @@ fn add(edit db: State, tx: Tx, viewer: Viewer, entry: Entry, replaces: Int? = no
 
 // Two people in a crew may each think that it's their turn to do the paperwork.
 fn check_not_duplicate(db: State, crew: Int, date: time.Date, stretch: Stretch) {
+  claim fails == any number: Int {
+    db.sheets.row(number) is some(other)
+      and (other.crew, other.date, other.stretch) == (crew, date, stretch)
+      and other.status is :waiting | :accepted
+  }
+
   for row in db.sheets.all() {
     other = row.value()
     is_same = other.crew == crew and other.date == date and other.stretch == stretch
