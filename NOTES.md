@@ -3,15 +3,9 @@
 ## Open questions
 The brief is silent on these. Each says what the app does today.
 
-1. **Is the road blocked before anything is recorded?** Yes. The engineer gives the two markers between which winter closed the road, and all of that is under snow on the first day of work.
-2. **Does a corrected sheet keep its place?** No. It's a new sheet, at the back of the line, or a crew could hold a place with a guess and fill it in later. A returned sheet that's accepted after all, unchanged, does keep its place. So does a guess that's handed in at dawn and turns out true, and only the engineer can tell.
-3. **Does a waiting sheet hold its meters?** No. A later sheet that's accepted first has the credit until the earlier one is accepted. Until then that credit is shown as "could still move". That figure leaves out returned sheets, though one that's accepted after all takes its meters too.
-4. **Is credit ever final?** No. A late sheet or blockage changes the days after it, and no period can be closed. The app counts meters, and not money.
-5. **What about a slide in the evening, over road cleared that morning?** Blockages come first on a date, so that road would be reported clear. So the form tells the engineer to date such a slide the next day. A blockage can be dated tomorrow, and the pass shows it at once. But the form starts with today's date, and gives no warning if the road would still be reported clear. It could give one.
-6. **Should a mistake stop the pass from being shortened?** It does. The ends and the first day can't be moved past any record, even a struck-out blockage or a withdrawn sheet. So once there's a record beyond the real end, an end that was mistyped stays for good. Going by only the records that can still count would mend that, but leave the others off the road.
-7. **May an engineer decide for a crew that they were in?** Yes, on all but the sheets that they handed in themselves. They can also return a rival's sheet, or record a blockage, that raises their own old sheet's credit. And any engineer can invite a second address of their own into a crew. Each step has a name on it, but none needs a second person.
-8. **How many sheets may a crew hand in?** It can have 1,000 waiting, a limit that keeps the Credit screen quick. There's none on those that it withdraws or corrects, which stay in the register for good, so a member could fill that until they're disabled. A limit for each day would slow them.
-9. **What if two engineers change one person at once?** The last press wins. A late "Take out of Yak" takes someone out of the crew that they've just been moved to. It could be refused, as a late decision on a sheet is.
+- **What about a slide in the evening, over road cleared that morning?** Blockages come first on a date, so that road would be reported clear. So the form tells the engineer to date such a slide the next day. A blockage can be dated tomorrow, and the pass shows it at once. But the form starts with today's date, and gives no warning if the road would still be reported clear. It could give one.
+- **Should a mistake stop the pass from being shortened?** It does. The ends and the first day can't be moved past any record, even a struck-out blockage or a withdrawn sheet. So once there's a record beyond the real end, an end that was mistyped stays for good. Going by only the records that can still count would mend that, but leave the others off the road.
+- **What if two engineers change one person at once?** The last press wins. A late "Take out of Yak" takes someone out of the crew that they've just been moved to. It could be refused, as a late decision on a sheet is.
 
 ## Rules that always hold
 
@@ -42,9 +36,14 @@ The brief is silent on these. Each says what the app does today.
 - Nobody accepts or returns a sheet that they handed in, even once they've been made an engineer.
 
 ## Other rules
+- The engineer gives the two markers between which winter closed the road, and all of that is under snow on the first day of work.
+- A corrected sheet is a new one, at the back of the line, or a crew could hold a place with a guess and fill it in later. A returned sheet that's accepted after all, unchanged, keeps its place. So does a guess that's handed in at dawn and turns out true.
+- A waiting sheet doesn't hold its meters. A later sheet that's accepted first has the credit until the earlier one is accepted, and that credit is shown as "could still move". That figure leaves out returned sheets, though one that's accepted after all takes its meters too.
+- Credit is never final. A late sheet or blockage changes the days after it, and no period can be closed. The app counts meters, and not money.
+- An engineer may decide for a crew that they were in, on all but the sheets that they handed in themselves. They may return a rival's sheet, or record a blockage, that raises their own old sheet's credit, and may invite a second address of their own into a crew. Each step has a name on it, but none needs a second person.
 - Markers are kilometers, to the meter, and can be given in either order. A stretch from km 2 to km 3 is 1,000 m, and shares no meter with one from km 3.
 - A sheet is one stretch on one day. A crew that worked in two places hands in two.
-- A crew that has 1,000 sheets waiting can't hand in another until one is decided on or withdrawn. It can still correct one.
+- A crew that has 1,000 sheets waiting can't hand in another until one is decided on or withdrawn. It can still correct one. There's no limit on the sheets that it withdraws or corrects, which stay in the register for good.
 - A sheet that's typed and not sent stays on the device with its date, for that account alone, even after signing out. On a later day it's offered, and the form starts blank.
 - A crew can't hand in the same date and markers twice while the first sheet is waiting or accepted.
 - Returning a sheet takes a reason. An engineer can return one that was accepted by mistake, which takes back its credit.
