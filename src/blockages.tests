@@ -1,10 +1,13 @@
-import test_tabs { css }
+import test_tabs { BrowserTab, css }
 import server/scenarios
 import ../share/geography { Pass }
 import ./fixtures { february, test_pass }
-import ./job { block, entry_on, start_job, strike_out }
+import ./job { Job, accept, block, entry_on, march_entry, start_job, start_march_job, strike_out }
 import ./main { play }
+import ./pass
 import ./setup
+import ./sheets
+import ./credit
 
 with scenarios
 
@@ -65,5 +68,35 @@ test "the pass can't be changed so as to leave a blockage out" {
     expect engineer.send(
       Server.setup.describe(calls.Edit.of(some(test_pass()), some(later)))
     ) fails e and e.message == "That would leave out snowfall 1, for km 10 to 11 on 2027-02-02."
+  })
+}
+
+// Yak has cleared km 0 to 5 today, and the engineer types a slide on it, under the form's own date.
+fn type_todays_slide(job: Job) -> BrowserTab {
+  accept(job.engineer, job.ann.send(Server.sheets.hand_in(march_entry(10, 0, 5))))
+  tab = job.engineer.open_tab("/blockages")
+  tab.click("Record a blockage")
+  tab.type("What fell", "slide")
+  tab.type("From marker (km)", "2")
+  tab.type("To marker (km)", "2.3")
+  expect tab.value("Date it fell") == "2027-03-10"
+  tab
+}
+
+test "a slide that fell after the day's work closes the road that was cleared" with test_tabs {
+  play(() => {
+    job = start_march_job()
+    tab = type_todays_slide(job)
+    tab.click("Record")
+    expect job.engineer.send(Server.blockages.list()).is_empty()
+
+    tab.click("After that day's work")
+    expect tab.is_visible("It will be saved under Mar 11, 2027.")
+    expect not tab.screen().contains("reported clear")
+    tab.click("Record")
+    expect tab.texts(css("tbody td"))[..3] == ["Slide 1", "Mar 11, 2027", "km 2 to 2.3"]
+    expect job.bo.send(Server.pass.standing(none))?.clear_from_start == 2_000
+    expect job.bo.send(Server.credit.totals(none, none)).crews.map(it => it.tally.credited)
+      == [5_000, 0]
   })
 }

@@ -1,12 +1,13 @@
 // The people and the steps that most scenes share.
 import calls { ExportCall, Seen }
-import server/scenarios { TestClient }
+import server/scenarios { TestClient, wait }
+import ../share/geography { Pass }
 import ../share/stretch { Marker }
 import ./account { joined, signed_in }
 import ./blockages
 import ./crews { new_crew, post }
 import ./entry { Entry }
-import ./fixtures { february }
+import ./fixtures { february, march, march_pass, test_pass }
 import ./register { Listed }
 import ./review
 import ./setup { describe_pass }
@@ -15,12 +16,22 @@ import ./sheets
 // Ann is in the crew Yak, and Bo is in Ibex.
 pub data Job { engineer: TestClient, ann: TestClient, bo: TestClient }
 
-pub fn start_job() -> Job {
+pub fn start_job(pass: Pass = test_pass()) -> Job {
   job = Job { engineer: signed_in("admin"), ann: joined("ann"), bo: joined("bo") }
-  describe_pass(job.engineer)
+  describe_pass(job.engineer, pass: pass)
   post(job.engineer, "ann", new_crew(job.engineer, "Yak"))
   post(job.engineer, "bo", new_crew(job.engineer, "Ibex"))
   job
+}
+
+// It's March 10 once this returns.
+pub fn start_march_job(far_end: Marker = 20) -> Job {
+  wait(24h * 9)
+  start_job(pass: march_pass(far_end))
+}
+
+pub fn march_entry(day: Int, from: Marker, to: Marker) -> Entry {
+  Entry { date: march(day), from, to }
 }
 
 pub fn entry_on(day: Int, from: Marker, to: Marker) -> Entry {

@@ -7,8 +7,8 @@ import ./main { play }
 
 with scenarios
 
-pub fn describe_pass(engineer: TestClient) {
-  _ = engineer.send(Server.setup.describe(Edit.of(none, some(test_pass()))))
+pub fn describe_pass(engineer: TestClient, pass: Pass = test_pass()) {
+  _ = engineer.send(Server.setup.describe(Edit.of(none, some(copy pass))))
 }
 
 test "an engineer describes the pass, and is told of a landmark that's off the road"
