@@ -1,8 +1,12 @@
+import random
 import test_server { NetworkMode }
 import test_tabs { css }
 import server/scenarios { becomes_true, wait }
-import ./job { block, cleared, hand_in, start_job }
+import ../share/stretch { Marker }
+import ./job { block, cleared, entry_on, hand_in, start_job, strike_out }
 import ./main { play }
+import ./pass
+import ./sheets
 
 with scenarios, test_tabs
 
@@ -105,5 +109,59 @@ test "on a bad connection, each preview says that it's waiting, and then catches
 
     expect becomes_true(1m, () => tab.texts(figures) == [expected])
     expect not tab.is_visible("Working out the credit…")
+  })
+}
+
+// Some of the road from km 10 to 10.9, so that every length is written with no comma.
+fn draw_markers(edit rng: random.Rng) -> (Marker, Marker) {
+  (one, other) = (rng.below(9), rng.below(9))
+  (Marker.units(10_000 + min(one, other) * 100), Marker.units(10_100 + max(one, other) * 100))
+}
+
+test "no blocked road is reported clear unless the form said so, or it was cleared since" {
+  set_time_limit(5m)
+  var rng = random.new(each(1..=12))
+  is_after = each(false, true)
+  play(() => {
+    job = start_job()
+    var accepted = List<(Int, Marker, Marker)>()
+    for _ in 0..8 {
+      (day, (from, to)) = (1 + rng.below(4), draw_markers(edit rng))
+      if accepted.has((day, from, to)) { continue }
+      match rng.below(6) {
+        0 => _ = block(job.engineer, day, from, to)
+        1 => strike_out(job.engineer, block(job.engineer, day, from, to))
+        2 => _ = job.bo.post_call(Server.sheets.hand_in(entry_on(day, from, to)))
+        else => {
+          _ = cleared(job, job.ann, day, from, to)
+          accepted.push((day, from, to))
+        }
+      }
+    }
+
+    (day, (from, to)) = (1 + rng.below(4), draw_markers(edit rng))
+    tab = job.engineer.open_tab("/blockages")
+    tab.click("Record a blockage")
+    tab.type("Date it fell", "2027-02-0{day}")
+    tab.type("From marker (km)", "{from}")
+    tab.type("To marker (km)", "{to}")
+    answer = if is_after { "After that day's work" } else { "Before that day's work" }
+    if tab.is_visible(answer) { tab.click(answer) }
+    warned = tab.texts(css(".still-clear strong"))
+    tab.click("Record")
+    expect not tab.is_visible("Date it fell")
+
+    road = job.bo.send(Server.pass.standing(none)) else panic("no pass")
+    var clear = 0
+    for meter in from.units..to.units {
+      if not road.pieces.any(it => it.stretch.has(meter) and it.finding is :cleared(_)) { continue }
+      clear += 1
+      expect accepted.any(((cleared_on, low, high)) => {
+        low.units <= meter < high.units
+          and (cleared_on > day or (cleared_on == day and not is_after))
+      })
+    }
+
+    expect warned.join("") == if clear == 0 { "" } else { "{clear} m" }
   })
 }
