@@ -3,7 +3,6 @@
 ## Open questions
 The brief is silent on these. Each says what the app does today.
 
-- **What about a slide in the evening, over road cleared that morning?** Blockages come first on a date, so that road would be reported clear. So the form tells the engineer to date such a slide the next day. A blockage can be dated tomorrow, and the pass shows it at once. But the form starts with today's date, and gives no warning if the road would still be reported clear. It could give one.
 - **Should a mistake stop the pass from being shortened?** It does. The ends and the first day can't be moved past any record, even a struck-out blockage or a withdrawn sheet. So once there's a record beyond the real end, an end that was mistyped stays for good. Going by only the records that can still count would mend that, but leave the others off the road.
 - **What if two engineers change one person at once?** The last press wins. A late "Take out of Yak" takes someone out of the crew that they've just been moved to. It could be refused, as a late decision on a sheet is.
 
@@ -45,6 +44,7 @@ The brief is silent on these. Each says what the app does today.
 - A sheet is one stretch on one day. A crew that worked in two places hands in two.
 - A crew that has 1,000 sheets waiting can't hand in another until one is decided on or withdrawn. It can still correct one. There's no limit on the sheets that it withdraws or corrects, which stay in the register for good.
 - A sheet that's typed and not sent stays on the device with its date, for that account alone, even after signing out. On a later day it's offered, and the form starts blank.
+- A blockage isn't recorded until the engineer says whether it fell before that day's work or after it, and the form starts with neither. "After" saves it under the next day's date, which the form shows. The limits on dates and the previews go by that date, and the pass shows a blockage that's dated tomorrow at once.
 - A crew can't hand in the same date and markers twice while the first sheet is waiting or accepted.
 - Returning a sheet takes a reason. An engineer can return one that was accepted by mistake, which takes back its credit.
 - A crew can withdraw a sheet that's waiting or returned. A withdrawn or corrected sheet can't be accepted.

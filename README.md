@@ -2,6 +2,8 @@
 
 Snow crews opening a Himalayan pass hand in the markers between which they cleared the road each day. An engineer accepts or returns those sheets, and records snowfalls and slides. The app replays it all in order, so it can tell a repeated claim from road that really was buried again. It credits each crew, draws the pass as it stands or stood on any day, and says how far the road is reported clear from either end.
 
+Blockages come before clearing on a date, so one that fell after the day's work is saved under the next day. The app can't know when something fell. It asks, and takes the engineer's word for before or after.
+
 ## Starting it
 
     ADMIN_EMAIL=you@example.com ADMIN_PASSWORD=a-long-password stet run --watch
@@ -23,7 +25,7 @@ The admin is an engineer who also gives out roles, and any admin can demote or d
 - **The distance that's reported clear from each end is exact,** on any day. Each meter of it has an accepted sheet and no later blockage, and the next meter doesn't. So is the length that's still blocked, and which pieces of road are clear. "As it stands" counts every record, whatever its date.
 
 ### Records
-- **A sheet or a blockage is taken just when it's valid, and is saved with the date, markers and note that were typed.** Correcting, withdrawing, accepting, returning and striking out are likewise refused only when NOTES.md says, or when the record has changed since it was shown, and always then. Each changes the record that was named.
+- **A sheet or a blockage is taken just when it's valid, and is saved with the date, markers and note that were typed.** A blockage that fell after the day's work is judged and saved by the next day's date. Correcting, withdrawing, accepting, returning and striking out are likewise refused only when NOTES.md says, or when the record has changed since it was shown, and always then. Each changes the record that was named.
 - **A crew that has 1,000 sheets waiting can hand in no more,** apart from corrections. That's the only time that a valid sheet is refused, unless it's a double.
 - **No call to the server can** hand in a sheet for another crew or out of turn, or edit or delete a sheet, its history or a blockage. No new record is off the road or outside the dates allowed, and changing the pass leaves none that is.
 - **Each change to a sheet adds one line to its history,** with its new status, the time and who made the change. A return has a reason.

@@ -107,7 +107,7 @@ fn pry(outsider: TestClient, job: Job) {
   _ = outsider.post_call(Server.sheets.withdraw(sheet))
   _ = outsider.post_call(Server.review.send_back(sheet, "No"))
   _ = outsider.post_call(accepting(job.bo, 1))
-  _ = outsider.post_call(Server.blockages.record(:slide, entry))
+  _ = outsider.post_call(Server.blockages.record(:slide, :before, entry))
   _ = outsider.post_call(Server.reset.set_password("a-guess", "another-password"))
   _ = outsider.post_call(Server.account.change_password("a-guess", "another-password"))
   for blockage in job.bo.send(Server.blockages.list()) {

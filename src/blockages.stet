@@ -5,10 +5,11 @@ import time
 import server/backend { Staff, Tx, User }
 import ../share/cause { Cause }
 import ../share/stretch { Stretch }
+import ../share/timing { Timing }
 import ./access
 import ./account
 import ./entry { Entry, Reason }
-import ./record_rules { is_as_typed, is_engineer, is_valid }
+import ./record_rules { as_dated, is_as_typed, is_engineer, is_valid }
 import ./state { Blockage, State, Striking }
 
 pub data Struck { by: Text, reason: Text }
@@ -43,24 +44,39 @@ export query list(user: User, db: State) -> List<Listed> {
   db.blockages.all().map(row => listed(db, row.key(), row.value()))
 }
 
-// A blockage comes before the clearing on its date. So one that falls after the crews have finished
-// belongs to tomorrow, and can be recorded at once.
-export mutation record(_: Staff, edit db: State, edit tx: Tx, cause: Cause, entry: Entry) -> Int {
-  claim if is_engineer(tx) { succeeds == is_valid(old db, entry, tx.now + 24h) }
+// The limits go by the date that's saved. That can be tomorrow, so that an evening slide can be
+// recorded at once.
+export mutation record(
+  _: Staff,
+  edit db: State,
+  edit tx: Tx,
+  cause: Cause,
+  timing: Timing,
+  entry: Entry,
+) -> Int {
+  spec due = as_dated(entry, timing)
+  claim if is_engineer(tx) {
+    succeeds == (due is some(dated) and is_valid(old db, dated, tx.now + 24h))
+  }
+
   claim if succeeds {
     db.blockages.differs_only_at(old db.blockages, result)
       and (old db.blockages).row(result) is none
       and db.blockages.row(result) is some(saved)
-      and is_as_typed(saved.date, saved.stretch, entry)
+      and due is some(dated)
+      and is_as_typed(saved.date, saved.stretch, dated)
       and (saved.cause, saved.note) == (cause, entry.note)
   }
 
   pass = access.pass(db, access.actor(db, tx))
-  stretch = entry.checked(pass, pass.date_at(tx.now + 24h))
+  tomorrow = pass.date_at(tx.now + 24h)
+  date = timing.date_to_save(entry.date) else fail too_late(tomorrow)
+  if timing is :after and date > tomorrow { fail too_late(tomorrow) }
+  stretch = Entry { ..entry, date }.checked(pass, tomorrow)
   number = db.blockages.size() + 1
   db.blockages.insert(number, Blockage {
     cause,
-    date: entry.date,
+    date,
     stretch,
     note: entry.note,
     author_id: tx.user_id,
@@ -68,6 +84,13 @@ export mutation record(_: Staff, edit db: State, edit tx: Tx, cause: Cause, entr
   })
 
   number
+}
+
+fn too_late(last_day: time.Date) -> calls.CallError {
+  calls.invalid(
+    "It would be saved under the next day, which can't be after {last_day}.",
+    field: "date",
+  )
 }
 
 export mutation strike_out(

@@ -1,7 +1,7 @@
 import test_tabs { BrowserTab, css }
 import server/scenarios
 import ../share/geography { Pass }
-import ./fixtures { february, test_pass }
+import ./fixtures { february, march, test_pass }
 import ./job { Job, accept, block, entry_on, march_entry, start_job, start_march_job, strike_out }
 import ./main { play }
 import ./pass
@@ -22,6 +22,7 @@ test "an engineer records a slide, and strikes it out with a reason" with test_t
     tab.type("From marker (km)", "12.4")
     tab.type("To marker (km)", "12")
     tab.type("Note (optional)", "Rock and ice")
+    tab.click("Before that day's work")
     tab.click("Record")
     expect tab.texts(css("tbody td"))[..5]
       == ["Slide 1", "Feb 3, 2027", "km 12 to 12.4", "Rock and ice", "Admin"]
@@ -53,10 +54,33 @@ test "a blockage can be dated tomorrow, but no later" {
   play(() => {
     engineer = start_job().engineer
     tomorrow = Entry { ..entry_on(1, 10, 11), date: february(28).plus_days(2) else never }
-    expect engineer.send(Server.blockages.record(:slide, tomorrow)) == 1
+    expect engineer.send(Server.blockages.record(:slide, :before, tomorrow)) == 1
     later = Entry { ..tomorrow, date: february(28).plus_days(3) else never }
-    expect engineer.send(Server.blockages.record(:slide, later)) fails e
+    expect engineer.send(Server.blockages.record(:slide, :before, later)) fails e
       and e.message == "The date can't be after 2027-03-02."
+  })
+}
+
+test "the limits on dates go by the date that's saved" {
+  play(() => {
+    engineer = start_march_job().engineer
+    (tomorrows, early) = (march_entry(11, 2, 3), entry_on(28, 2, 3))
+    last = Entry { ..early, date: time.Date.of(9999, 12, 31) else never }
+    for entry in [tomorrows, last] {
+      expect engineer.send(Server.blockages.record(:slide, :after, entry)) fails e
+        and e.message == "It would be saved under the next day, which can't be after 2027-03-11."
+    }
+
+    for call in [
+      Server.blockages.record(:slide, :before, early),
+      Server.blockages.record(:slide, :after, entry_on(27, 2, 3)),
+    ] {
+      expect engineer.send(call) fails e and e.message == "Work on the pass began on 2027-03-01."
+    }
+
+    _ = engineer.send(Server.blockages.record(:slide, :before, tomorrows))
+    _ = engineer.send(Server.blockages.record(:slide, :after, early))
+    expect engineer.send(Server.blockages.list()).map(it => it.date) == [march(11), march(1)]
   })
 }
 
@@ -98,5 +122,10 @@ test "a slide that fell after the day's work closes the road that was cleared" w
     expect job.bo.send(Server.pass.standing(none))?.clear_from_start == 2_000
     expect job.bo.send(Server.credit.totals(none, none)).crews.map(it => it.tally.credited)
       == [5_000, 0]
+
+    // The answer isn't carried over to the next blockage.
+    tab.click("Record a blockage")
+    expect not tab.is_checked("Before that day's work")
+      and not tab.is_checked("After that day's work")
   })
 }

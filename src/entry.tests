@@ -21,8 +21,9 @@ fn Form.open_in(self, tab: BrowserTab) {
 
 fn Form.fields_in(self, tab: BrowserTab) -> List<Text> {
   labels = [@date_label, "From marker (km)", "To marker (km)", "Note (optional)"]
-  cause: List<Text> = if self is :blockage { [tab.value("What fell")] } else { [] }
-  labels.map(label => tab.value(label)) + cause
+  typed = labels.map(label => tab.value(label))
+  if self is not :blockage { return typed }
+  typed + [tab.value("What fell"), "{tab.is_checked("After that day's work")}"]
 }
 
 fn come_back(person: TestClient, take tab: BrowserTab, form: Form, absence: Absence) -> BrowserTab {
@@ -69,7 +70,11 @@ test "what was typed comes back whole, with its date, or not at all" {
     person = if form is :blockage { copy job.engineer } else { copy job.ann }
     tab = person.open_tab(form.address)
     form.open_in(tab)
-    if form is :blockage { tab.type("What fell", "slide") }
+    if form is :blockage {
+      tab.type("What fell", "slide")
+      tab.click("After that day's work")
+    }
+
     if each(false, true) { tab.type(form.date_label, "2027-02-20") }
     tab.type("From marker (km)", "12.5")
     tab.type("To marker (km)", "14")

@@ -60,7 +60,7 @@ pub fn send_back(engineer: TestClient, number: Int) {
 }
 
 pub fn block(engineer: TestClient, day: Int, from: Marker, to: Marker) -> Int {
-  engineer.send(Server.blockages.record(:snowfall, entry_on(day, from, to)))
+  engineer.send(Server.blockages.record(:snowfall, :before, entry_on(day, from, to)))
 }
 
 pub fn strike_out(engineer: TestClient, number: Int) {

@@ -143,7 +143,7 @@ fn enter(job: Job, drawn: [Drawn]) -> List<Row> {
     }
 
     if crew is none {
-      expect job.engineer.send(Server.blockages.record(:slide, entry_of(row))) == row.number
+      expect record(job, row) == row.number
     } else if is_double(rows, row) {
       expect member(job, row).send(Server.sheets.hand_in(entry_of(row))) fails e
         and e.kind is :invalid
@@ -158,6 +158,17 @@ fn enter(job: Job, drawn: [Drawn]) -> List<Row> {
 
   for at, fate in reverse fates { settle(job, edit rows, at, fate) }
   rows
+}
+
+// Every other blockage is entered as having fallen after the work of the day before.
+fn record(job: Job, row: Row) -> Int {
+  entry = entry_of(row)
+  if row.number % 2 == 1 {
+    return job.engineer.send(Server.blockages.record(:slide, :before, entry))
+  }
+
+  evening = Entry { ..entry, date: entry.date.plus_days(-1) else never }
+  job.engineer.send(Server.blockages.record(:slide, :after, evening))
 }
 
 fn member(job: Job, row: Row) -> TestClient {

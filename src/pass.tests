@@ -62,7 +62,7 @@ test "an open pass is closed on everyone's screen by an evening slide of one met
       == "20 km | all the way | 0 km | Reported clear from end to end | 20 km | all the way"
 
     slide = Entry { ..entry_on(1, 22, 22.001), date: february(28).plus_days(2) else never }
-    _ = job.engineer.send(Server.blockages.record(:slide, slide))
+    _ = job.engineer.send(Server.blockages.record(:slide, :before, slide))
     expect becomes_true(5s, () => reach(tab).starts_with("12 km | as far as km 22 | 0.001 km"))
     expect reach(tab).ends_with("7.999 km | as far as km 22.001")
   })

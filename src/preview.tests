@@ -44,8 +44,15 @@ test "an engineer sees whose credit a late blockage would change" {
     tab.click("Record a blockage")
     tab.type("From marker (km)", "11")
     tab.type("To marker (km)", "12")
+    tab.click("Before that day's work")
     expect tab.count(css(".alert")) == 0
     tab.type("Date it fell", "2027-02-05")
+    expect tab.texts(css(".alert")) == ["Ibex gains 750 m of credit, on sheet 2."]
+
+    // It goes by the date that will be saved.
+    tab.click("After that day's work")
+    expect tab.count(css(".alert")) == 0
+    tab.type("Date it fell", "2027-02-01")
     expect tab.texts(css(".alert")) == ["Ibex gains 750 m of credit, on sheet 2."]
   })
 }
@@ -80,6 +87,7 @@ test "on a bad connection, each preview says that it's waiting, and then catches
     if previewed is :blockage {
       tab.click("Record a blockage")
       tab.type("Date it fell", "2027-02-04")
+      tab.click("Before that day's work")
     }
 
     if previewed is not :striking {
@@ -145,8 +153,7 @@ test "no blocked road is reported clear unless the form said so, or it was clear
     tab.type("Date it fell", "2027-02-0{day}")
     tab.type("From marker (km)", "{from}")
     tab.type("To marker (km)", "{to}")
-    answer = if is_after { "After that day's work" } else { "Before that day's work" }
-    if tab.is_visible(answer) { tab.click(answer) }
+    tab.click(if is_after { "After that day's work" } else { "Before that day's work" })
     warned = tab.texts(css(".still-clear strong"))
     tab.click("Record")
     expect not tab.is_visible("Date it fell")

@@ -5,6 +5,7 @@ import server/backend { Tx }
 import server/private_rows
 import ../share/status { Status }
 import ../share/stretch { Stretch }
+import ../share/timing { Timing }
 import ./entry { Entry, Note }
 import ./register { Listed }
 import ./roles { Role }
@@ -24,6 +25,12 @@ pub spec fn is_valid(db: State, entry: Entry, latest: Moment) -> Bool {
     and pass.start.marker <= entry.from <= pass.end.marker
     and pass.start.marker <= entry.to <= pass.end.marker
     and entry.from != entry.to
+}
+
+// A blockage that fell after a day's work counts as if it had been typed for the next day.
+pub spec fn as_dated(entry: Entry, timing: Timing) -> Entry? {
+  date = try entry.date.plus_days(if timing is :before { 0 } else { 1 })
+  Entry { ..entry, date }
 }
 
 pub spec fn is_engineer(tx: Tx) -> Bool { tx.role >= Role.engineer.rank() }

@@ -42,7 +42,10 @@ fn member_of(engineer: TestClient, name: Str, crew: Str) -> TestClient {
 }
 
 fn fall(job: Job, cause: Cause, day: Int, from: Marker, to: Marker, note: Note) {
-  _ = job.engineer.send(Server.blockages.record(cause, Entry { ..entry_on(day, from, to), note }))
+  _ = job.engineer.send(Server.blockages.record(cause, :before, Entry {
+    ..entry_on(day, from, to),
+    note,
+  }))
 }
 
 pub fn play_season() -> Job {

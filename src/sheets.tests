@@ -140,7 +140,7 @@ test "the time zone can't be changed so as to put a record in the future" {
       _ = job.ann.send(Server.sheets.hand_in(Entry { ..entry_on(1, 10, 11), date: today }))
     } else {
       tomorrows = Entry { ..entry_on(1, 10, 11), date: today.plus_days(1) else never }
-      _ = job.engineer.send(Server.blockages.record(:slide, tomorrows))
+      _ = job.engineer.send(Server.blockages.record(:slide, :before, tomorrows))
     }
 
     moving = Server.setup.describe(

@@ -94,7 +94,7 @@ def check(engineer, ann):
     blockages = [draw(20_000) for _ in range(BLOCKAGES)]
     sheets = list(dict.fromkeys(draw(3_000) for _ in range(SHEETS)))
     for blockage in blockages:
-        engineer.call("blockages/record", cause="snowfall", entry=entry(*blockage))
+        engineer.call("blockages/record", cause="snowfall", timing="before", entry=entry(*blockage))
     for place, sheet in enumerate(sheets):
         number = ann.call("sheets/hand_in", entry=entry(*sheet))
         if place >= WAITING:

@@ -7,6 +7,7 @@ import extra/data_table
 import widgets/dialog
 import ../../share/cause { Cause }
 import ../../share/stretch { Stretch }
+import ../../share/timing { Timing }
 import ../../src/account
 import ../../src/blockages { Listed }
 import ../../src/entry { Entry }
@@ -101,6 +102,12 @@ view StrikeButton(blockage: Listed) {
 
 view RecordDialog(today: time.Date, on.close) {
   var draft = Draft<Entry>.blank().preset((edit new) => new.date.set(today))
+  var timing: Timing? = none
+  live date = if @draft.date.value() is some(fell_on) {
+    @timing?.date_to_save(fell_on)
+  } else {
+    none
+  }
 
   <dialog.AlertDialog aria-label="New blockage" class="roomy" on.close={on.close()}>
     <h2>"Record a blockage"</h2>
@@ -123,11 +130,28 @@ view RecordDialog(today: time.Date, on.close) {
         date_label="Date it fell"
         note_hint="Every crew can read this."
       />
-      <p class="muted">
-        "A blockage counts before any clearing on its date. If it fell after the crews had finished, date it the next day."
-      </p>
-      if @draft.value() is some(typed) and Stretch.between(typed.from, typed.to) is some(stretch) {
-        <BlockageStakes date={typed.date} stretch={stretch}/>
+      <fieldset name="timing">
+        <legend>"When did it fall?"</legend>
+        for choice in Timing.all {
+          <label>
+            <input
+              type="radio"
+              name="timing"
+              value={choice.name}
+              checked={@timing == choice}
+              on.change={@timing = choice}
+              required
+            />
+            {choice.label}
+          </label>
+        }
+      </fieldset>
+      if @date is some(date) {
+        <p role="status">"It will be saved under {locale.date(date)}."</p>
+        if @draft.value() is some(typed)
+            and Stretch.between(typed.from, typed.to) is some(stretch) {
+          <BlockageStakes date={date} stretch={stretch}/>
+        }
       }
       <footer>
         <button type="button" on.click={on.close()}>"Cancel"</button>
