@@ -15,6 +15,7 @@ The brief is silent on these. Each says what the app does today.
 - If two sheets claim a meter on one date, the one that was handed in first gets it, whichever is accepted first.
 - Only accepted sheets earn credit or clear the road, and a blockage that's struck out counts for nothing.
 - No meter is reported clear unless an accepted sheet covers it and no blockage is dated later.
+- The meters that the form says would stay clear are just those of its stretch that are reported clear once the blockage is recorded, if nothing else has changed.
 
 ### Records
 - A sheet's crew, date, markers and place in line never change, and no sheet is deleted.
@@ -45,6 +46,7 @@ The brief is silent on these. Each says what the app does today.
 - A crew that has 1,000 sheets waiting can't hand in another until one is decided on or withdrawn. It can still correct one. There's no limit on the sheets that it withdraws or corrects, which stay in the register for good.
 - A sheet that's typed and not sent stays on the device with its date, for that account alone, even after signing out. On a later day it's offered, and the form starts blank.
 - A blockage isn't recorded until the engineer says whether it fell before that day's work or after it, and the form starts with neither. "After" saves it under the next day's date, which the form shows. The limits on dates and the previews go by that date, and the pass shows a blockage that's dated tomorrow at once.
+- If some of a new blockage's stretch would still be reported clear, the form says how many meters, and the engineer may record it anyway. It names every accepted sheet that claims one of those meters with no blockage dated later, even one that earned nothing for it. It shows no answer until it has the one for the markers and date that are typed.
 - A crew can't hand in the same date and markers twice while the first sheet is waiting or accepted.
 - Returning a sheet takes a reason. An engineer can return one that was accepted by mistake, which takes back its credit.
 - A crew can withdraw a sheet that's waiting or returned. A withdrawn or corrected sheet can't be accepted.

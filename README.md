@@ -23,6 +23,7 @@ The admin is an engineer who also gives out roles, and any admin can demote or d
 - **The crews add up to the total, and a period cut in two adds up to the whole.**
 - **The crews are never credited with more road than was blocked.** Their credit is winter snow plus road buried again. The first is at most the road's length, and the second at most the blockages' lengths together.
 - **The distance that's reported clear from each end is exact,** on any day. Each meter of it has an accepted sheet and no later blockage, and the next meter doesn't. So is the length that's still blocked, and which pieces of road are clear. "As it stands" counts every record, whatever its date.
+- **The meters that the form says would stay clear** are just those of the blockage's stretch that are reported clear once it's recorded, if nothing else has changed. Which sheets it names, and that the form asks about the date and markers that it then sends, are only tested.
 
 ### Records
 - **A sheet or a blockage is taken just when it's valid, and is saved with the date, markers and note that were typed.** A blockage that fell after the day's work is judged and saved by the next day's date. Correcting, withdrawing, accepting, returning and striking out are likewise refused only when NOTES.md says, or when the record has changed since it was shown, and always then. Each changes the record that was named.
@@ -48,7 +49,7 @@ The admin is an engineer who also gives out roles, and any admin can demote or d
 That nobody is left in a crew by a change that makes them an engineer is also checked on every change, which is refused if they are.
 
 ## What's only tested
-- Which sheet or blockage is named as the reason, what one sheet would take from another, the previews, the queue, the day-by-day chart, and writing out the download. src/model.tests compares these, and the proved figures, with a plain model on generated seasons. src/outcome.tests compares what's taken with two runs of the proved replay.
+- Which sheet or blockage is named as the reason, what one sheet would take from another, the previews of credit, the queue, the day-by-day chart, and writing out the download. src/model.tests compares these, and the proved figures, with a plain model on generated seasons. src/outcome.tests compares what's taken with two runs of the proved replay.
 - The screens and the drawings. That includes keeping an unsent sheet's date, stopping Accept when its figure has just been redrawn, and hiding a preview that's out of date.
 - That a sheet is saved just once through a lost reply, a race or a crash.
 - The rest of who can see what, and the accounts. Every export is tried as a visitor, a newcomer, a member and an engineer. Three tests play a scene twice, changing only a crew's note, an engineer's reason or someone's address, and compare all that outsiders are sent.

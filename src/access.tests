@@ -85,7 +85,8 @@ fn set_up_users(name: Str) -> Customer {
     staff: [copy admin, copy clerk],  // They may see every user's data.
     staff_only: [
       "/_calls/people/*", "/_calls/setup/*", "/_calls/crews/*", "/_calls/review/*",
-      "/_calls/preview/blockage", "/_calls/blockages/record", "/_calls/blockages/strike_out",
+      "/_calls/preview/blockage", "/_calls/preview/still_clear", "/_calls/blockages/record",
+      "/_calls/blockages/strike_out",
     ],
     refused: [
       (signed_out, "/_calls/account/me"),
@@ -103,6 +104,7 @@ fn pry(outsider: TestClient, job: Job) {
   stretch = sheet.value.stretch
   _ = outsider.post_call(Server.preview.sheet(entry.date, stretch, 1))
   _ = outsider.post_call(Server.preview.blockage(entry.date, stretch, none))
+  _ = outsider.post_call(Server.preview.still_clear(entry.date, stretch))
   _ = outsider.post_call(Server.sheets.correct(sheet, entry_on(1, 10, 12)))
   _ = outsider.post_call(Server.sheets.withdraw(sheet))
   _ = outsider.post_call(Server.review.send_back(sheet, "No"))

@@ -9,7 +9,7 @@ import ../share/timing { Timing }
 import ./access
 import ./account
 import ./entry { Entry, Reason }
-import ./record_rules { as_dated, is_as_typed, is_engineer, is_valid }
+import ./record_rules { as_dated, is_as_typed, is_engineer, is_valid, was_recorded }
 import ./state { Blockage, State, Striking }
 
 pub data Struck { by: Text, reason: Text }
@@ -63,6 +63,7 @@ export mutation record(
     db.blockages.differs_only_at(old db.blockages, result)
       and (old db.blockages).row(result) is none
       and db.blockages.row(result) is some(saved)
+      and was_recorded(old db, db, saved)
       and due is some(dated)
       and is_as_typed(saved.date, saved.stretch, dated)
       and (saved.cause, saved.note) == (cause, entry.note)

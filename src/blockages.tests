@@ -129,3 +129,35 @@ test "a slide that fell after the day's work closes the road that was cleared" w
       and not tab.is_checked("After that day's work")
   })
 }
+
+test "a slide that fell before the day's work can be recorded in spite of the warning"
+    with test_tabs {
+  play(() => {
+    job = start_march_job()
+    tab = type_todays_slide(job)
+    tab.click("Before that day's work")
+    expect tab.is_visible("It will be saved under Mar 10, 2027.")
+    expect tab.texts(css(".alert")) == ["300 m would still be reported clear, by sheet 1."]
+    tab.click("Record")
+    expect tab.texts(css("tbody td"))[..3] == ["Slide 1", "Mar 10, 2027", "km 2 to 2.3"]
+    expect job.bo.send(Server.pass.standing(none))?.clear_from_start == 5_000
+  })
+}
+
+test "the warning leaves out road that was buried later, and a waiting sheet's" with test_tabs {
+  play(() => {
+    job = start_march_job()
+    accept(job.engineer, job.ann.send(Server.sheets.hand_in(march_entry(8, 0, 5))))
+    _ = job.engineer.send(Server.blockages.record(:snowfall, :before, march_entry(9, 4, 6)))
+    _ = job.bo.send(Server.sheets.hand_in(march_entry(10, 6, 7)))
+    tab = job.engineer.open_tab("/blockages")
+    tab.click("Record a blockage")
+    tab.type("What fell", "slide")
+    tab.type("Date it fell", "2027-03-07")
+    tab.type("From marker (km)", "3")
+    tab.type("To marker (km)", "7")
+    tab.click("After that day's work")
+    expect tab.is_visible("It will be saved under Mar 8, 2027.")
+    expect tab.texts(css(".alert")) == ["1,000 m would still be reported clear, by sheet 1."]
+  })
+}

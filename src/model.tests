@@ -321,6 +321,26 @@ fn check_previews(job: Job, rows: [Row], day: Day) {
   }
 }
 
+// A sheet is named if it would leave some of the stretch clear even as the only sheet.
+fn check_still_clear(engineer: TestClient, rows: [Row], day: Day) {
+  for first in 0..cells {
+    for last in first..cells {
+      slide = Row { number: 999, crew: none, day, first, last, status: :accepted }
+      blockages = rows.filter(it => it.crew is none) + [slide]
+      shown = engineer.send(Server.preview.still_clear(february(day), slide.stretch()))
+      expect shown.meters == clear_meters(rows + [slide], slide.stretch())
+      expect shown.sheets
+        == rows
+          .filter(it => it.crew is not none and clear_meters(blockages + [it], slide.stretch()) > 0)
+          .map(it => it.number)
+    }
+  }
+}
+
+fn clear_meters(rows: [Row], stretch: Stretch) -> Int {
+  cells_in(stretch).filter(cell => ground(rows, days)[cell] is :cleared(_)).sum(length)
+}
+
 fn check_season(drawn: [Drawn], one_day: Day, other_day: Day) {
   play(() => {
     job = start_job()
@@ -333,6 +353,7 @@ fn check_season(drawn: [Drawn], one_day: Day, other_day: Day) {
     check_chart(job.ann, rows)
     check_sheets(job, rows)
     check_previews(job, rows, other_day)
+    check_still_clear(job.engineer, rows, one_day)
   })
 }
 

@@ -2,7 +2,7 @@
 import time
 import ../share/cause { Cause }
 import ../share/stretch { Stretch }
-import ./credit_rules { meters_earned }
+import ./credit_rules { is_clear, is_clear_now, meters_earned }
 import ./crews { Crew }
 import ./ledger
 import ./replay { Event, Timeline }
@@ -26,6 +26,9 @@ pub data Effect { earns: Int, takes: List<Stake> }
 
 // `rivals` are the waiting sheets ahead of it in line, each with what it would take if accepted.
 pub data Outcome { pieces: List<Piece>, effect: Effect, rivals: List<Stake> }
+
+// How much of a blockage's stretch is reported clear in spite of it, and the sheets that say so.
+pub data StillClear { meters: Int, sheets: List<Int> }
 
 pub fn of(db: State, timeline: Timeline, waiting: [Event], sheet: Event) -> Outcome {
   Outcome {
@@ -68,6 +71,40 @@ fn rivals(db: State, timeline: Timeline, waiting: [Event], sheet: Event) -> List
   }
 
   found.reversed()
+}
+
+// The blockage isn't on the timeline yet.
+pub fn still_clear(timeline: Timeline, blockage: Event) -> StillClear {
+  spec events = timeline.events + [blockage]
+  claim result.meters == range_list(blockage.stretch.from, blockage.stretch.to)
+    .count(meter => is_clear_now(events, meter))
+
+  recorded = timeline.plus([blockage])
+  last_day = recorded.events.last()?.date else blockage.date
+  found = recorded.survey(blockage.stretch, last_day)
+  prove every event in recorded.events { event.date <= last_day }
+  prove every meter: Int {
+    is_clear(recorded.events, last_day, meter) == is_clear_now(events, meter)
+  }
+
+  StillClear {
+    meters: blockage.stretch.length() - found.blocked_meters(),
+    sheets: sheets_clearing(recorded, blockage.stretch),
+  }
+}
+
+// The sheets that claim a meter of the stretch which hasn't been blocked since. A repeated claim is
+// among them, since it would keep the meter clear by itself.
+fn sheets_clearing(timeline: Timeline, stretch: Stretch) -> List<Int> {
+  var unblocked: List<Stretch> = [stretch], found = List<Int>()
+  for event in reverse timeline.events {
+    match event.kind {
+      :blockage => unblocked = outside(unblocked, event.stretch)
+      :sheet => if unblocked.any(part => part.overlaps(event.stretch)) { found.push(event.number) }
+    }
+  }
+
+  found.sorted()
 }
 
 // Only what's ahead of a record, on some of the same road, can change what it finds.

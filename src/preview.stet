@@ -3,10 +3,12 @@ import time
 import server/backend { Staff, User }
 import ../share/stretch { Stretch }
 import ./access
+import ./credit_rules { is_clear_now }
 import ./ledger
-import ./outcome { Outcome, Stake }
+import ./outcome { Outcome, Stake, StillClear }
+import ./record_rules { was_recorded }
 import ./replay { Event }
-import ./state { State }
+import ./state { Blockage, State }
 
 pub data SheetPreview { stretch: Stretch, outcome: Outcome }
 
@@ -35,4 +37,42 @@ export query blockage(
 ) -> List<Stake> {
   event = Event { kind: :blockage, number: number else db.blockages.size() + 1, date, stretch }
   outcome.stakes(db, ledger.timeline(db), event)
+}
+
+// What would still be reported clear of a new blockage's stretch, if it were saved under this date.
+export query still_clear(_: Staff, db: State, date: time.Date, stretch: Stretch) -> StillClear {
+  event = Event { kind: :blockage, number: db.blockages.size() + 1, date, stretch }
+  outcome.still_clear(ledger.timeline(db), event)
+}
+
+// `blockages.record` claims that it changes the rows just so, and `pass.standing` that it reports
+// the road by `is_clear_now`.
+pub proof fn still_clear_comes_true(staff: Staff, before: State, after: State, saved: Blockage) {
+  require was_recorded(before, after, saved)
+  claim if still_clear(staff, before, saved.date, saved.stretch) returns shown
+      and ledger.timeline(after) returns recorded {
+    shown.meters == range_list(saved.stretch.from, saved.stretch.to)
+      .count(meter => is_clear_now(recorded.events, meter))
+  }
+
+  if ledger.timeline(before) returns earlier and ledger.timeline(after) returns recorded {
+    number = before.blockages.size() + 1
+    added = Event { kind: :blockage, number, date: saved.date, stretch: saved.stretch }
+    order_is_ignored(
+      earlier.events + [added],
+      recorded.events,
+      saved.stretch.from,
+      saved.stretch.to,
+    )
+  }
+}
+
+proof fn order_is_ignored(one: [Event], other: [Event], from: Int, to: Int) {
+  require every event: Event { one.has(event) == other.has(event) }
+  claim range_list(from, to).count(meter => is_clear_now(one, meter))
+    == range_list(from, to).count(meter => is_clear_now(other, meter))
+
+  prove every event in one { other.has(event) }
+  prove every event in other { one.has(event) }
+  prove every meter: Int { is_clear_now(one, meter) == is_clear_now(other, meter) }
 }

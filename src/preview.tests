@@ -47,13 +47,17 @@ test "an engineer sees whose credit a late blockage would change" {
     tab.click("Before that day's work")
     expect tab.count(css(".alert")) == 0
     tab.type("Date it fell", "2027-02-05")
-    expect tab.texts(css(".alert")) == ["Ibex gains 750 m of credit, on sheet 2."]
+    warnings: List<Text> = [
+      "1,000 m would still be reported clear, by sheet 2.",
+      "Ibex gains 750 m of credit, on sheet 2.",
+    ]
+    expect tab.texts(css(".alert")) == warnings
 
     // It goes by the date that will be saved.
     tab.click("After that day's work")
     expect tab.count(css(".alert")) == 0
     tab.type("Date it fell", "2027-02-01")
-    expect tab.texts(css(".alert")) == ["Ibex gains 750 m of credit, on sheet 2."]
+    expect tab.texts(css(".alert")) == warnings
   })
 }
 
@@ -97,15 +101,16 @@ test "on a bad connection, each preview says that it's waiting, and then catches
 
     wait(5s)
     mode = each(NetworkMode.lost_request(1_000), :lost_reply(1_000), :late_reply(20s))
-    tab.set_network(mode, only: "/_calls/preview/")
+    query = if previewed is :sheet | :correction { "sheet" } else { "blockage" }
+    tab.set_network(mode, only: "/_calls/preview/{query}")
     if previewed is :striking {
       tab.click("Strike out snowfall 1")
     } else {
-      tab.press("backspace")  // One key sends one request.
+      tab.press("backspace")  // One key sends that query once.
     }
 
     wait(700ms)  // Soon after this, the page gets round one late reply by asking again.
-    figures = css("form :is(.earns, .alert)")
+    figures = css("form :is(.earns, .alert):not(.still-clear)")
     expect tab.texts(figures) == [] and tab.is_visible("Working out the credit…")
 
     tab.set_network(:ok)
@@ -117,6 +122,38 @@ test "on a bad connection, each preview says that it's waiting, and then catches
 
     expect becomes_true(1m, () => tab.texts(figures) == [expected])
     expect not tab.is_visible("Working out the credit…")
+  })
+}
+
+type Retyped = marker | date | timing
+
+test "the road that stays clear is never shown for other markers or another date" {
+  set_time_limit(2m)
+  play(() => {
+    job = start_job()
+    _ = (cleared(job, job.ann, 4, 10, 14), cleared(job, job.bo, 5, 11, 13))
+    tab = job.engineer.open_tab("/blockages")
+    tab.click("Record a blockage")
+    tab.type("Date it fell", "2027-02-04")
+    tab.type("From marker (km)", "12")
+    tab.click("Before that day's work")
+    tab.type("To marker (km)", "13.5")
+    warning = css(".still-clear")
+    expect tab.texts(warning) == ["1,500 m would still be reported clear, by sheets 1 and 2."]
+
+    mode = each(NetworkMode.lost_request(1_000), :lost_reply(1_000), :late_reply(20s))
+    tab.set_network(mode, only: "/_calls/preview/still_clear")
+    match each(Retyped.marker, :date, :timing) {
+      :marker => tab.press("backspace")
+      :date => tab.type("Date it fell", "2027-02-05")
+      :timing => tab.click("After that day's work")
+    }
+
+    waiting = "Working out whether any of it would stay clear…"
+    expect tab.count(warning) == 0 and tab.is_visible(waiting)
+    tab.set_network(:ok)
+    expect becomes_true(1m, () => tab.texts(css(".still-clear strong")) == ["1,000 m"])
+    expect not tab.is_visible(waiting)
   })
 }
 

@@ -9,7 +9,7 @@ import ../share/timing { Timing }
 import ./entry { Entry, Note }
 import ./register { Listed }
 import ./roles { Role }
-import ./state { Sheet, State, Step }
+import ./state { Blockage, Sheet, State, Step }
 
 // Whether these are the date and the markers that were typed, in either order.
 pub spec fn is_as_typed(date: time.Date, stretch: Stretch, entry: Entry) -> Bool {
@@ -31,6 +31,16 @@ pub spec fn is_valid(db: State, entry: Entry, latest: Moment) -> Bool {
 pub spec fn as_dated(entry: Entry, timing: Timing) -> Entry? {
   date = try entry.date.plus_days(if timing is :before { 0 } else { 1 })
   Entry { ..entry, date }
+}
+
+// Whether this blockage, which counts, is the only record that has been added or changed.
+pub spec fn was_recorded(before: State, after: State, saved: Blockage) -> Bool {
+  number = before.blockages.size() + 1
+  identical(after.sheets, before.sheets)
+    and after.blockages.differs_only_at(before.blockages, number)
+    and before.blockages.row(number) is none
+    and after.blockages.row(number) == saved
+    and saved.struck is none
 }
 
 pub spec fn is_engineer(tx: Tx) -> Bool { tx.role >= Role.engineer.rank() }

@@ -149,6 +149,7 @@ def check_backlog(engineer, ann, backlog):
         ("preview/sheet", {"date": today, "stretch": road}),
         ("preview/sheet", {"date": str(FIRST_DAY), "stretch": road}),
         ("preview/blockage", {"date": str(FIRST_DAY), "stretch": road}),
+        ("preview/still_clear", {"date": str(FIRST_DAY), "stretch": road}),
     ]:
         # The best of three leaves out most of what else the machine is doing.
         is_quick = any(timed(engineer, export, **arguments) < limit for _ in range(3))

@@ -14,7 +14,7 @@ import ../../src/entry { Entry }
 import ../../src/pass
 import ./entry_fields { EntryFields }
 import ./layout { Shell }
-import ./previews { BlockageStakes }
+import ./previews { BlockageStakes, StillClearWarning }
 import ./reason_dialog { ReasonDialog }
 
 view BlockagesScreen() at "/blockages" in Shell {
@@ -150,6 +150,7 @@ view RecordDialog(today: time.Date, on.close) {
         <p role="status">"It will be saved under {locale.date(date)}."</p>
         if @draft.value() is some(typed)
             and Stretch.between(typed.from, typed.to) is some(stretch) {
+          <StillClearWarning date={date} stretch={stretch}/>
           <BlockageStakes date={date} stretch={stretch}/>
         }
       }

@@ -1,5 +1,6 @@
 // Shows what a sheet or a blockage would change, while it's being typed.
 import calls
+import locale
 import time
 import ../../share/stretch { Stretch }
 import ../../src/entry { Entry }
@@ -37,6 +38,25 @@ pub view BlockageStakes(date: time.Date, stretch: Stretch, number: Int? = none) 
       </p>
     }
   </UntilLate>
+}
+
+// People send vehicles up on this, so an old answer isn't kept even for a moment.
+pub view StillClearWarning(date: time.Date, stretch: Stretch) {
+  live found = Server.preview.still_clear(date, stretch)
+
+  if @found is some(clear) {
+    if clear.meters > 0 {
+      noun = if clear.sheets.size == 1 { "sheet" } else { "sheets" }
+      <p class="alert danger still-clear" role="status">
+        <span>
+          <strong>{meters(clear.meters)}</strong>
+          " would still be reported clear, by {noun} {locale.list(clear.sheets.map(it => "{it}"))}."
+        </span>
+      </p>
+    }
+  } else {
+    <p class="muted" role="status">"Working out whether any of it would stay clear…"</p>
+  }
 }
 
 // The last figures stay for a moment while new ones come, so that the form doesn't jump at each
