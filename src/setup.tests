@@ -1,9 +1,14 @@
 import test_tabs { css }
-import server/scenarios { TestClient }
+import server/scenarios { TestClient, kill, start }
 import ../share/geography { Landmark, Place, Zone }
 import ./account { joined, signed_in }
-import ./fixtures { february, test_pass }
+import ./fixtures { february, march, march_pass, test_pass }
+import ./job { accept, march_entry, seen, send_back, start_march_job, strike_out }
 import ./main { play }
+import ./blockages
+import ./sheets
+import ./pass
+import ./credit
 
 with scenarios
 
@@ -75,4 +80,50 @@ test "in each zone, the day changes at its own midnight" {
   )
   (pass, at) = (Pass { ..test_pass(), zone }, time.parse(midnight) else never)
   expect (pass.date_at(at - 1ms), pass.date_at(at)) == (february(1), february(2))
+}
+
+fn change_pass(engineer: TestClient, pass: Pass) {
+  saved = engineer.send(Server.setup.description())
+  _ = engineer.send(Server.setup.describe(Edit.of(saved, some(copy pass))))
+}
+
+test "a mistyped end can be corrected once the snowfall beyond it is struck out" with test_tabs {
+  play(() => {
+    job = start_march_job(far_end: 200)
+    _ = job.engineer.send(Server.blockages.record(:snowfall, :before, march_entry(2, 0, 200)))
+    accept(job.engineer, job.bo.send(Server.sheets.hand_in(march_entry(5, 18, 20))))
+    expect change_pass(job.engineer, march_pass(20)) fails e
+      and e.message == "That would leave out snowfall 1, for km 0 to 200 on 2027-03-02."
+    strike_out(job.engineer, 1)
+    change_pass(job.engineer, march_pass(20))
+    if each(false, true) {
+      kill()
+      start([])
+    }
+
+    road = job.bo.send(Server.pass.standing(none)) else panic("no pass")
+    expect (road.clear_from_end, road.blocked) == (2_000, 18_000)
+    expect job.bo.send(Server.credit.totals(none, none)).crews.map(it => it.tally.credited)
+      == [0, 2_000]
+    expect job.bo.open_tab("/blockages").texts(css("del"))
+      == ["Snowfall 1", "Mar 2, 2027", "km 0 to 200"]
+  })
+}
+
+test "a returned sheet stops the pass from being corrected, until it's withdrawn" {
+  play(() => {
+    job = start_march_job(far_end: 200)
+    send_back(job.engineer, job.ann.send(Server.sheets.hand_in(march_entry(1, 19, 25))))
+    for pass in [march_pass(20), Pass { ..march_pass(200), first_day: march(3) }] {
+      expect change_pass(job.engineer, pass) fails e
+        and e.message == "That would leave out sheet 1, for km 19 to 25 on 2027-03-01."
+    }
+
+    job.ann.send(Server.sheets.withdraw(seen(job.ann, 1)))
+    change_pass(job.engineer, march_pass(20))
+    change_pass(job.engineer, Pass { ..march_pass(20), first_day: march(3) })
+    expect accept(job.engineer, 1) fails e and e.message == "The crew has withdrawn this sheet."
+    expect job.ann.send(Server.sheets.correct(seen(job.ann, 1), march_entry(3, 19, 20))) fails e
+      and e.message == "The crew has withdrawn this sheet."
+  })
 }
