@@ -1,8 +1,10 @@
-// When a sheet or a blockage has to be taken, and what's then saved. None of this runs: the
-// mutations are proved to agree with it. rules.stet can't say these, since it never sees a request.
+// When a sheet, a blockage or a change to the pass has to be taken, and what's then saved. None of
+// this runs: the mutations are proved to agree with it. rules.stet can't say these, since it never
+// sees a request.
 import time
 import server/backend { Tx }
 import server/private_rows
+import ../share/geography { Pass }
 import ../share/status { Status }
 import ../share/stretch { Stretch }
 import ../share/timing { Timing }
@@ -41,6 +43,25 @@ pub spec fn was_recorded(before: State, after: State, saved: Blockage) -> Bool {
     and before.blockages.row(number) is none
     and after.blockages.row(number) == saved
     and saved.struck is none
+}
+
+// Whether the records allow this pass. Only those that can still count have to be within it, but
+// its time zone may put none in the future.
+pub spec fn records_allow(db: State, pass: Pass, now: Moment) -> Bool {
+  (every (_, it) in db.sheets.entries() {
+    it.date <= pass.date_at(now)
+      and (it.status is :withdrawn | :replaced or is_within(pass, it.date, it.stretch))
+  })
+    and every (_, it) in db.blockages.entries() {
+      it.date <= pass.date_at(now + 24h)
+        and (it.struck is not none or is_within(pass, it.date, it.stretch))
+    }
+}
+
+pub spec fn is_within(pass: Pass, date: time.Date, stretch: Stretch) -> Bool {
+  pass.first_day <= date
+    and pass.start.marker.units <= stretch.from
+    and stretch.to <= pass.end.marker.units
 }
 
 pub spec fn is_engineer(tx: Tx) -> Bool { tx.role >= Role.engineer.rank() }

@@ -4,6 +4,7 @@ import time
 import server/backend { Now, Staff }
 import ../share/geography { Pass }
 import ../share/stretch { Stretch }
+import ./record_rules { records_allow }
 import ./state { State }
 
 const max_landmarks = 20
@@ -12,6 +13,14 @@ export query description(_: Staff, db: State) -> Pass? { copy db.pass }
 
 // allow(mass-assignment): an engineer sets every field of the pass.
 export mutation describe(_: Staff, edit db: State, now: Now, change: Edit<Pass?>) -> Pass? {
+  claim if change.over(old db.pass) returns some(wanted) and check_landmarks(wanted) returns _ {
+    succeeds == (wanted.first_day <= wanted.date_at(now) and records_allow(old db, wanted, now))
+      and (fails or db.pass == wanted)
+  }
+
+  // Credit is replayed from the other fields alone, so no crew's changes.
+  claim identical(db, State { ..old db, pass: db.pass })
+
   pass = change.over(db.pass) else fail calls.invalid("Describe the pass first.")
   check_landmarks(pass)
   if pass.first_day > pass.date_at(now) {
