@@ -3,7 +3,6 @@
 ## Open questions
 The brief is silent on these. Each says what the app does today.
 
-- **Should a mistake stop the pass from being shortened?** It does. The ends and the first day can't be moved past any record, even a struck-out blockage or a withdrawn sheet. So once there's a record beyond the real end, an end that was mistyped stays for good. Going by only the records that can still count would mend that, but leave the others off the road.
 - **What if two engineers change one person at once?** The last press wins. A late "Take out of Yak" takes someone out of the crew that they've just been moved to. It could be refused, as a late decision on a sheet is.
 
 ## Rules that always hold
@@ -22,7 +21,9 @@ The brief is silent on these. Each says what the app does today.
 - Every step that a sheet takes is recorded with who took it, and that record never changes.
 - A sheet is replaced only by a correction from its own crew, and by just one.
 - A blockage is never edited or deleted. A wrong one is struck out, with a reason.
-- No sheet is dated after today at the pass, and no blockage after tomorrow. Neither is dated before the first day of work, or lies off the road.
+- No sheet is dated after today at the pass, and no blockage after tomorrow.
+- Every record that counts, or could come to count, lies on the road and isn't dated before the first day of work. Those are the waiting, returned and accepted sheets, and the blockages that aren't struck out.
+- Correcting the pass changes no record, and no crew's credit.
 
 ### People
 | Who | Sees | Does |
@@ -55,4 +56,4 @@ The brief is silent on these. Each says what the app does today.
 - Accepting a sheet is refused if what it would earn or take has changed since the engineer's screen showed it. If the screen has been redrawn for someone else's change, the first press is stopped, and the next goes through.
 - A period on the Credit screen chooses sheets by their dates. Road that was cleared before it is still a repeat within it.
 - Dates are the pass's, by the time zone that the engineer chose. A pass has up to 20 landmarks.
-- A server has one pass. Its ends, first day and time zone can be changed as long as every record still fits. So just after midnight, a zone that's still on the day before may have to wait. The next winter is recorded as a snowfall.
+- A server has one pass. Its ends and first day can be moved past any record that can no longer count, which stays listed as it was typed. Otherwise the refusal names a record that's in the way. Its time zone can't be changed so as to put any record in the future, even one that can't count. So just after midnight, a zone that's still on the day before may have to wait. The next winter is recorded as a snowfall.

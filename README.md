@@ -28,7 +28,9 @@ The admin is an engineer who also gives out roles, and any admin can demote or d
 ### Records
 - **A sheet or a blockage is taken just when it's valid, and is saved with the date, markers and note that were typed.** A blockage that fell after the day's work is judged and saved by the next day's date. Correcting, withdrawing, accepting, returning and striking out are likewise refused only when NOTES.md says, or when the record has changed since it was shown, and always then. Each changes the record that was named.
 - **A crew that has 1,000 sheets waiting can hand in no more,** apart from corrections. That's the only time that a valid sheet is refused, unless it's a double.
-- **No call to the server can** hand in a sheet for another crew or out of turn, or edit or delete a sheet, its history or a blockage. No new record is off the road or outside the dates allowed, and changing the pass leaves none that is.
+- **No call to the server can** hand in a sheet for another crew or out of turn, or edit or delete a sheet, its history or a blockage. No new record is off the road or outside the dates allowed.
+- **Every record that counts, or could come to count, is on the road and isn't dated before the first day,** after any change.
+- **A change to the pass is refused just when** it would leave out such a record, or put any record or the first day in the future. That's if its landmarks are in order and nobody else has changed it, both of which are only tested. It changes nothing else that's saved, and so no crew's credit.
 - **Each change to a sheet adds one line to its history,** with its new status, the time and who made the change. A return has a reason.
 - **A sheet is replaced just when its own crew hands in a correction that names it.** A blockage is never struck out already when it's recorded.
 
@@ -43,7 +45,7 @@ The admin is an engineer who also gives out roles, and any admin can demote or d
 - Those about dates share `Pass.date_at` with the code, so which day it is at the pass is only tested.
 - Accepting is proved to be refused if a sheet's effect has changed, but working out what it takes from other sheets is only tested.
 - A note could still be copied elsewhere before it's saved, or quoted by a rule, since the rules may open any history. That neither happens is only tested.
-- The sums, the limit on credit and the privacy of notes rest on the rows being valid: each sheet is on the road, its crew exists, and its history belongs to that crew. Every change is proved to keep that so, and a new release tests it on the rows that it starts with.
+- The sums, the limit on credit and the privacy of notes rest on the rows being valid: each sheet that can count is on the road, each sheet's crew exists, and its history belongs to that crew. Every change is proved to keep that so, and a new release tests it on the rows that it starts with.
 
 ## What's checked as it runs
 That nobody is left in a crew by a change that makes them an engineer is also checked on every change, which is refused if they are.

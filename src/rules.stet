@@ -153,30 +153,41 @@ pub fn new_records_fit(before: State, after: State, tx: Tx) -> Bool {
 fn fits(db: State, record: (time.Date, Stretch), latest: Moment) -> Bool {
   (date, stretch) = record
   pass = db.pass else return false
-  pass.first_day <= date <= pass.date_at(latest) and is_on_road(db, stretch)
+  date <= pass.date_at(latest) and is_inside(db, date, stretch)
 }
 
 pub fn pass_still_fits(before: State, after: State, tx: Tx) -> Bool {
   if after.pass == before.pass { return true }
-  after.pass is not none
-    and after.sheets.all().values().all(it => fits(after, (it.date, it.stretch), tx.now))
-    and after.blockages.all().values().all(it => fits(after, (it.date, it.stretch), tx.now + 24h))
+  pass = after.pass else return false
+  counting_records_are_inside(after)
+    and after.sheets.all().values().all(it => it.date <= pass.date_at(tx.now))
+    and after.blockages.all().values().all(it => it.date <= pass.date_at(tx.now + 24h))
 }
 
 pub fn rows_are_valid(db: State) -> Bool {
   claim if result { db.is_valid() }
 
   db.postings.all().to_list().all(((_, crew)) => db.crews.has(crew))
-    and db.sheets.all()
-      .to_list()
-      .all(((_, it)) => db.crews.has(it.crew) and is_on_road(db, it.stretch))
+    and db.sheets.all().to_list().all(((_, it)) => db.crews.has(it.crew))
+    and counting_records_are_inside(db)
     and db.steps.all().to_list().all(((key, stored)) => {
       db.sheets.get(key.0) is some(sheet) and stored.owner == "crew {sheet.crew}"
     })
 }
 
-fn is_on_road(db: State, stretch: Stretch) -> Bool {
+// The others can never count again, by `statuses_are_decided` and `blockages_are_lasting`.
+fn counting_records_are_inside(db: State) -> Bool {
+  db.sheets.all().to_list().all(((_, it)) => {
+    it.status is :withdrawn | :replaced or is_inside(db, it.date, it.stretch)
+  })
+    and db.blockages.all()
+      .to_list()
+      .all(((_, it)) => { it.struck is not none or is_inside(db, it.date, it.stretch) })
+}
+
+fn is_inside(db: State, date: time.Date, stretch: Stretch) -> Bool {
   db.pass is some(pass)
+    and pass.first_day <= date
     and pass.start.marker.units <= stretch.from
     and stretch.to <= pass.end.marker.units
 }

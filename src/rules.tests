@@ -4,6 +4,7 @@ import server/members
 import server/private_rows { Private }
 import server/saved_state
 import ../share/geography { Name, Pass }
+import ../share/status { Status }
 import ./fixtures { february, test_pass }
 import ./state { database, Step, Striking }
 
@@ -38,6 +39,21 @@ fn sample() -> State {
 
   hand_in(edit db, 1, sheet_by("ann", 1))
   db.blockages.put(1, slide_by("eng"))
+  db
+}
+
+fn any_status() -> Status { Status.all[each(0..Status.all.size)] }
+
+fn sample_with(status: Status, is_struck: Bool) -> State {
+  var db = sample()
+  db.sheets.put(1, Sheet { ..sheet_by("ann", 1), status })
+  struck = if is_struck {
+    some(Striking { by_id: "eng", at: now(), reason: "Wrong" })
+  } else {
+    none
+  }
+
+  db.blockages.put(1, Blockage { ..slide_by("eng"), struck })
   db
 }
 
@@ -179,16 +195,34 @@ test "a new record is on the road, and within the season" {
   expect broken_by("eng", db => db.blockages.put(2, too_late)) == rule
 }
 
-test "the pass still fits every record" {
-  rule = "the pass still fits every record"
+test "the pass still fits every record that can count" {
+  rule = "the pass still fits every record that can count"
   later = Pass { ..test_pass(), first_day: february(3) }
   expect broken_by("eng", db => db.pass = each(some(later), none)) == rule
 
-  // A record also has to be dated no later than the new zone allows.
-  var before = sample()
-  before.sheets.put(1, Sheet { ..sheet_by("ann", 1), date: february(12) })
+  var shorter = test_pass()
+  shorter.start.marker = 10.001
+  (status, is_struck) = (any_status(), each(false, true))
+  can_count = status is :waiting | :returned | :accepted or not is_struck
+  expect broken_in(
+    sample_with(status, is_struck),
+    "eng",
+    :engineer,
+    db => db.pass = each(later, shorter),
+  ) == if can_count { some(Text(rule)) } else { none }
+}
+
+test "no record is dated later than a new zone allows, even one that can't count" {
+  var before = sample_with(any_status(), each(false, true))
+  if each(false, true) {
+    _ = before.sheets.update(1, it => { it.date = february(12) })
+  } else {
+    _ = before.blockages.update(1, it => { it.date = february(13) })
+  }
+
   moved = Pass { ..test_pass(), zone: :pakistan }
-  expect broken_in(before, "eng", :engineer, db => db.pass = moved) == rule
+  expect broken_in(before, "eng", :engineer, db => db.pass = moved)
+    == "the pass still fits every record that can count"
 }
 
 test "a status is changed only by someone who may" {
@@ -267,4 +301,12 @@ test "a release doesn't start on a sheet off the road, a missing crew or another
   }
 
   expect not rows_are_valid(db)
+}
+
+test "a release starts on records outside the pass just if none of them can count" {
+  (status, is_struck) = (any_status(), each(false, true))
+  var db = sample_with(status, is_struck), shorter = test_pass()
+  shorter.start.marker = 10.001
+  db.pass = each(shorter, Pass { ..test_pass(), first_day: february(3) })
+  expect rows_are_valid(db) == (status is :withdrawn | :replaced and is_struck)
 }

@@ -54,31 +54,26 @@ fn check_landmarks(pass: Pass) {
   }
 }
 
-// Just after midnight, a new time zone could put today's sheets in the future.
+// A record that can never count again may be left outside the pass. None may be left in the future,
+// as today's sheets could be by a new time zone just after midnight.
 fn check_records_fit(db: State, pass: Pass, now: Moment) {
-  claim if succeeds {
-    every (_, it) in db.sheets.entries() {
-      pass.fits(it.date, it.stretch) and it.date <= pass.date_at(now)
-    }
-  }
-
-  claim if succeeds {
-    every (_, it) in db.blockages.entries() {
-      pass.fits(it.date, it.stretch) and it.date <= pass.date_at(now + 24h)
-    }
-  }
+  claim succeeds == records_allow(db, pass, now)
 
   (today, tomorrow) = (pass.date_at(now), pass.date_at(now + 24h))
-  for (number, sheet) in db.sheets.all().to_list() {
-    check_fits(pass, "sheet {number}", sheet.date, sheet.stretch, today)
+  for (number, it) in db.sheets.all().to_list() {
+    can_count = it.status is :waiting | :returned | :accepted
+    if it.date > today or (can_count and not pass.fits(it.date, it.stretch)) {
+      fail left_out("sheet {number}", it.date, it.stretch)
+    }
   }
 
-  for (number, blockage) in db.blockages.all().to_list() {
-    check_fits(pass, "{blockage.cause.name} {number}", blockage.date, blockage.stretch, tomorrow)
+  for (number, it) in db.blockages.all().to_list() {
+    if it.date > tomorrow or (it.struck is none and not pass.fits(it.date, it.stretch)) {
+      fail left_out("{it.cause.name} {number}", it.date, it.stretch)
+    }
   }
 }
 
-fn check_fits(pass: Pass, record: Str, date: time.Date, stretch: Stretch, last_day: time.Date) {
-  if pass.fits(date, stretch) and date <= last_day { return }
-  fail calls.invalid("That would leave out {record}, for {stretch.label()} on {date}.")
+fn left_out(record: Str, date: time.Date, stretch: Stretch) -> calls.CallError {
+  calls.invalid("That would leave out {record}, for {stretch.label()} on {date}.")
 }

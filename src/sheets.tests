@@ -5,7 +5,7 @@ import server/scenarios { anonymous, kill, start, wait }
 import ../share/geography { Pass }
 import ./account { joined }
 import ./fixtures { february, test_pass }
-import ./job { entry_on, hand_in, start_job }
+import ./job { entry_on, hand_in, seen, start_job, strike_out }
 import ./main { play }
 import ./register
 import ./setup
@@ -136,11 +136,14 @@ test "the time zone can't be changed so as to put a record in the future" {
     wait(9h + 35m)  // It's just after midnight in India, and not yet in Pakistan.
     today = february(28).plus_days(2) else never
     is_sheet = each(true, false)
+    can_count = each(true, false)
     if is_sheet {
       _ = job.ann.send(Server.sheets.hand_in(Entry { ..entry_on(1, 10, 11), date: today }))
+      if not can_count { job.ann.send(Server.sheets.withdraw(seen(job.ann, 1))) }
     } else {
       tomorrows = Entry { ..entry_on(1, 10, 11), date: today.plus_days(1) else never }
       _ = job.engineer.send(Server.blockages.record(:slide, :before, tomorrows))
+      if not can_count { strike_out(job.engineer, 1) }
     }
 
     moving = Server.setup.describe(

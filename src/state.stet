@@ -10,6 +10,7 @@ import ../share/geography { Name, Pass }
 import ../share/status { Status }
 import ../share/stretch { Stretch }
 import ./entry { Note, Reason }
+import ./record_rules { is_within }
 import ./roles { Role }
 import ./rules
 
@@ -143,7 +144,7 @@ pub State is saved_state.Stored {
     proved require kept_fitting
 
     still_fitting = rules.pass_still_fits(before, after, tx)
-    kept_still_fitting = tx.keeps_rule("the pass still fits every record", still_fitting)
+    kept_still_fitting = tx.keeps_rule("the pass still fits every record that can count", still_fitting)
     proved require kept_still_fitting
   }
 
@@ -151,14 +152,14 @@ pub State is saved_state.Stored {
   // and `before` is empty then.
   fn invariants(before: State, after: State, edit checks: saved_state.Checks) {
     is_sound = before.crews.size() > 0 or rules.rows_are_valid(after)
-    checks.guard_rule("sheets are on the road, their crews exist, and own their steps", is_sound)
+    checks.guard_rule("what can count is in the pass, and crews exist and own their steps", is_sound)
     proved require if before.is_valid() and is_sound and checks.have_passed() { after.is_valid() }
   }
 }
 
 // What's true of the rows after every change, and so what the claims about queries may rest on.
 pub spec fn State.is_valid(self) -> Bool {
-  @has_valid_postings() and @has_valid_sheets() and @has_valid_steps()
+  @has_valid_postings() and @has_valid_sheets() and @has_valid_blockages() and @has_valid_steps()
 }
 
 spec fn State.has_valid_postings(self) -> Bool {
@@ -171,9 +172,16 @@ spec fn State.has_valid_sheets(self) -> Bool {
   every number: Int {
     if @sheets.row(number) is some(sheet) {
       @crews.row(sheet.crew) is not none
-        and @pass is some(pass)
-        and pass.start.marker.units <= sheet.stretch.from
-        and sheet.stretch.to <= pass.end.marker.units
+        and (sheet.status is :withdrawn | :replaced
+          or (@pass is some(pass) and is_within(pass, sheet.date, sheet.stretch)))
+    }
+  }
+}
+
+spec fn State.has_valid_blockages(self) -> Bool {
+  every number: Int {
+    if @blockages.row(number) is some(blockage) and blockage.struck is none {
+      @pass is some(pass) and is_within(pass, blockage.date, blockage.stretch)
     }
   }
 }
