@@ -56,4 +56,5 @@ The brief is silent on these. Each says what the app does today.
 - Accepting a sheet is refused if what it would earn or take has changed since the engineer's screen showed it. If the screen has been redrawn for someone else's change, the first press is stopped, and the next goes through.
 - A period on the Credit screen chooses sheets by their dates. Road that was cleared before it is still a repeat within it.
 - Dates are the pass's, by the time zone that the engineer chose. A pass has up to 20 landmarks.
+- A sheet that's left wholly or partly off the road, or before the first day, still has its page and its history. The page says that it's outside the pass.
 - A server has one pass. Its ends and first day can be moved past any record that can no longer count, which stays listed as it was typed. Otherwise the refusal names a record that's in the way. Its time zone can't be changed so as to put any record in the future, even one that can't count. So just after midnight, a zone that's still on the day before may have to wait. The next winter is recorded as a snowfall.

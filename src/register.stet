@@ -34,6 +34,7 @@ pub data HistoryLine { status: Status, by: Text, at: Moment, remark: Text }
 pub data SheetPage {
   sheet: Listed,
   outcome: Outcome,
+  is_outside: Bool,  // The pass has since been corrected, so as to leave out some or all of it.
   author: Text,
   handed_in_at: Moment,
   replaces: Int?,
@@ -125,6 +126,7 @@ pub fn page(
   SheetPage {
     sheet: listed(db, number, sheet),
     outcome: outcome.of(db, timeline, waiting, ledger.sheet_event(number, sheet)),
+    is_outside: db.pass is some(pass) and not pass.fits(sheet.date, sheet.stretch),
     author: account.name_of(db, sheet.author_id),
     handed_in_at: sheet.handed_in_at,
     replaces: sheet.replaces,

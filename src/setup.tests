@@ -2,6 +2,7 @@ import test_tabs { css }
 import server/scenarios { TestClient, kill, start }
 import ../share/geography { Landmark, Place, Zone }
 import ./account { joined, signed_in }
+import ./entry { Entry }
 import ./fixtures { february, march, march_pass, test_pass }
 import ./job { accept, march_entry, seen, send_back, start_march_job, strike_out }
 import ./main { play }
@@ -125,5 +126,34 @@ test "a returned sheet stops the pass from being corrected, until it's withdrawn
     expect accept(job.engineer, 1) fails e and e.message == "The crew has withdrawn this sheet."
     expect job.ann.send(Server.sheets.correct(seen(job.ann, 1), march_entry(3, 19, 20))) fails e
       and e.message == "The crew has withdrawn this sheet."
+  })
+}
+
+test "a sheet that's left outside the pass is still listed, and its page says so" with test_tabs {
+  set_time_limit(2m)
+  play(() => {
+    job = start_march_job(far_end: 200)
+    _ = job.ann.send(Server.sheets.hand_in(Entry { ..march_entry(1, 19, 25), note: "Deep drifts" }))
+    send_back(job.engineer, 1)
+    if each(false, true) {
+      job.ann.send(Server.sheets.withdraw(seen(job.ann, 1)))
+    } else {
+      _ = job.ann.send(Server.sheets.correct(seen(job.ann, 1), march_entry(3, 9, 15)))
+    }
+
+    expect not job.ann.open_tab("/sheets/1").screen().contains("outside the pass")
+    later = Pass { ..march_pass(200), first_day: march(3) }
+    change_pass(job.engineer, each(march_pass(20), march_pass(15), later))
+
+    for (person, may_read) in [(job.ann, true), (job.bo, false), (job.engineer, true)] {
+      tab = person.open_tab("/sheets")
+      expect tab.is_visible("km 19 to 25") and tab.is_visible("Mar 1, 2027")
+      tab.click("Sheet 1")
+      expect tab.texts(css("section.wide p"))
+        == ["This sheet is outside the pass as it's now described, and no longer counts."]
+      expect tab.texts(css("blockquote")).join(" ")
+        == if may_read { "Deep drifts Check the markers." } else { "" }
+      expect tab.count(css("main header :is(button, .button)")) == 0
+    }
   })
 }
