@@ -1,8 +1,8 @@
 import test_tabs { css }
-import server/scenarios { TestClient, becomes_true }
+import server/scenarios { TestClient, becomes_true, wait }
 import ./account { joined, signed_in }
 import ./main { play }
-import ./people { id_of }
+import ./people { id_of, invited }
 import ./setup { describe_pass }
 
 with scenarios
@@ -72,5 +72,23 @@ test "someone in a crew who is invited again, as an engineer, leaves the crew" {
     admin.send(Server.people.invite("cy", "cy@example.com", role))
     cy = admin.send(Server.people.list()).first_where(it => it.name == "cy") else never
     expect cy.role == role and (cy.crew is none) == (role is not :member)
+  })
+}
+
+test "a late press doesn't take someone out of the crew that they've just been moved to"
+    with test_tabs {
+  play(() => {
+    (engineer, (colleague, _), tenzin) =
+      (signed_in("admin"), invited("cy", :engineer), joined("Tenzin"))
+    (yak, ibex) = (new_crew(engineer, "Yak"), new_crew(engineer, "Ibex"))
+    post(engineer, "Tenzin", yak)
+    tab = engineer.open_tab("/people")
+    tab.click("Change Tenzin@example.com")
+    tab.set_network(:late_request(2s), only: "/_calls/crews/assign")
+    tab.click("Take out of Yak")
+    post(colleague, "Tenzin", ibex)
+    wait(3s)
+    expect tenzin.send(Server.account.me()).crew?.name == "Ibex"
+    expect tab.screen().contains("Tenzin is now in Ibex.")
   })
 }
