@@ -92,3 +92,38 @@ test "a late press doesn't take someone out of the crew that they've just been m
     expect tab.screen().contains("Tenzin is now in Ibex.")
   })
 }
+
+// A menu that's open may be redrawn just before the press, so this presses by position.
+test "a press on People counts just if the person is still where its menu showed them"
+    with test_tabs {
+  set_time_limit(5m)
+  play(() => {
+    (engineer, (colleague, _), ann) = (signed_in("admin"), invited("cy", :engineer), joined("ann"))
+    _ = (new_crew(engineer, "Yak"), new_crew(engineer, "Ibex"))
+    (shown, moved_to) = (each(none, some(1), some(2)), each(none, some(1), some(2)))
+    post(engineer, "ann", shown)
+    tab = engineer.open_tab("/people")
+    tab.click("Change ann@example.com")
+
+    pressed = each(1, 2)
+    item = css("[role=menuitem]:nth-of-type({pressed})")
+    if each(false, true) {
+      tab.set_network(:late_request(2s), only: "/_calls/crews/assign")
+      tab.click(item)
+      post(colleague, "ann", moved_to)
+    } else {
+      post(colleague, "ann", moved_to)
+      wait(5s)
+      tab.click(item)
+    }
+
+    wait(3s)
+    crew = ann.send(Server.account.me()).crew
+    if moved_to == shown {
+      expect crew?.number == if shown == pressed { none } else { some(pressed) }
+    } else {
+      expect crew?.number == moved_to
+      expect tab.screen().contains("ann is now in {crew?.name else "no crew"}.")
+    }
+  })
+}
