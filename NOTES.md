@@ -1,9 +1,7 @@
 # Notes
 
 ## Open questions
-The brief is silent on these. Each says what the app does today.
-
-- **What if two engineers change one person at once?** The last press wins. A late "Take out of Yak" takes someone out of the crew that they've just been moved to. It could be refused, as a late decision on a sheet is.
+- **Should a late change of role, or a late Disable or Enable, be refused too?** Today the last press wins, and only a move between crews is checked against what the screen showed. So a late "Make engineer" demotes someone whom another admin has just made an admin.
 
 ## Rules that always hold
 
@@ -52,6 +50,7 @@ The brief is silent on these. Each says what the app does today.
 - Returning a sheet takes a reason. An engineer can return one that was accepted by mistake, which takes back its credit.
 - A crew can withdraw a sheet that's waiting or returned. A withdrawn or corrected sheet can't be accepted.
 - A person is in one crew at a time, and engineers are in none. Someone who is made an engineer, or invited again as one, leaves their crew. Sheets stay with the crew when someone moves.
+- Putting someone in a crew, or taking them out, is refused if their crew is no longer the one that the screen showed when their menu was opened. The refusal says where they are now. Renaming a crew stops no press.
 - Accepting, returning, withdrawing or correcting a sheet is refused if it has taken any step since it was shown, even if its status is the same again. So every crew is sent how many steps a sheet has taken.
 - Accepting a sheet is refused if what it would earn or take has changed since the engineer's screen showed it. If the screen has been redrawn for someone else's change, the first press is stopped, and the next goes through.
 - A period on the Credit screen chooses sheets by their dates. Road that was cleared before it is still a repeat within it.

@@ -37,6 +37,7 @@ The admin is an engineer who also gives out roles, and any admin can demote or d
 ### People
 - **Only an engineer can** accept or return a sheet, and never one that they handed in. Only an engineer can describe the pass, form crews, name someone else, or record or strike out a blockage.
 - **An engineer can't be put in a crew,** or hand in, correct or withdraw a sheet. The only function that changes someone's role takes a new engineer out of their crew.
+- **Putting a member in a crew, or taking them out, is refused just when** the crew doesn't exist, or theirs is no longer the one that the page says it showed. It moves nobody else. What the refusal says, and that an open menu keeps what it showed, are only tested.
 - **A crew is sent nothing from another crew's saved history,** which holds its notes and remarks. Only one function opens that for a reply, and it gives another crew nothing.
 
 ### Where the proofs stop

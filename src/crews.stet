@@ -1,8 +1,9 @@
 // An engineer forms the crews, and puts people in them.
-import calls { Edit }
+import calls { Edit, Seen }
 import unicode
 import server/backend { Staff, Tx }
 import ../share/geography { Name }
+import ./account
 import ./roles { Role }
 import ./state { State }
 
@@ -30,9 +31,30 @@ export mutation rename(_: Staff, edit db: State, number: Int, change: Edit<Name>
   name
 }
 
+// Where someone is. The crew goes by its number, so that renaming it stops no press.
+pub data Posting { person_id: Text, crew: Int? }
+
 // With no crew, they can sign in but see nothing of the pass.
-export mutation assign(_: Staff, edit db: State, edit tx: Tx, person_id: Text, number: Int?) {
+export mutation assign(_: Staff, edit db: State, edit tx: Tx, seen: Seen<Posting>, number: Int?) {
+  spec shown = seen.value
+  claim succeeds
+    == ((old db.postings).row(shown.person_id) == shown.crew
+      and (old tx).members.get(shown.person_id) is some(member)
+      and member.role < Role.engineer.rank()
+      and if number is some(chosen) { db.crews.row(chosen) is not none })
+  claim if succeeds {
+    db.postings.differs_only_at(old db.postings, shown.person_id)
+      and db.postings.row(shown.person_id) == number
+  }
+
+  person_id = seen.value.person_id
   person = tx.members.get(person_id) else fail calls.not_found("That account has been removed.")
+  current = db.postings.get(person_id)
+  place = current.map(it => copy crew(db, it).name) else "no crew"
+  seen.check_unchanged(
+    Posting { person_id, crew: current },
+    message: "{account.name_of(db, person_id)} is now in {place}. Nothing was changed.",
+  )
   if person.role >= Role.engineer.rank() {
     fail calls.invalid("An engineer can't be in a crew, since they decide on its sheets.")
   }

@@ -1,3 +1,4 @@
+import tasks
 import test_tabs { css }
 import server/scenarios { TestClient, becomes_true, wait }
 import ./account { joined, signed_in }
@@ -12,7 +13,14 @@ pub fn new_crew(engineer: TestClient, name: Str) -> Int {
 }
 
 pub fn post(engineer: TestClient, name: Str, crew: Int?) {
-  engineer.send(Server.crews.assign(id_of(engineer, name), crew))
+  engineer.send(Server.crews.assign(posting(engineer, name), crew))
+}
+
+// Where the person would be on their screen now.
+fn posting(engineer: TestClient, name: Str) -> Seen<Posting> {
+  person_id = id_of(engineer, name)
+  person = engineer.send(Server.people.list()).first_where(it => it.id == person_id)
+  Seen.of(Posting { person_id, crew: person?.crew?.number })
 }
 
 test "a newcomer sees the pass only while they're in a crew" with test_tabs {
@@ -54,7 +62,8 @@ test "an engineer is in no crew, and a member can't choose their own" {
   play(() => {
     (admin, ann) = (signed_in("admin"), joined("ann"))
     (yak, ann_id) = (new_crew(admin, "Yak"), id_of(admin, "ann"))
-    expect ann.send(Server.crews.assign(ann_id, yak)) fails e and e.kind is :forbidden
+    expect ann.send(Server.crews.assign(posting(admin, "ann"), yak)) fails e
+      and e.kind is :forbidden
     expect post(admin, "ann", 7) fails e and e.message == "There's no such crew."
     post(admin, "ann", yak)
     admin.send(Server.people.set_role(ann_id, :engineer))
@@ -90,6 +99,12 @@ test "a late press doesn't take someone out of the crew that they've just been m
     wait(3s)
     expect tenzin.send(Server.account.me()).crew?.name == "Ibex"
     expect tab.screen().contains("Tenzin is now in Ibex.")
+
+    // The menu is up to date when it's opened again.
+    tab.set_network(:ok)
+    tab.click("Change Tenzin@example.com")
+    tab.click("Take out of Ibex")
+    expect tenzin.send(Server.account.me()).crew is none
   })
 }
 
@@ -125,5 +140,23 @@ test "a press on People counts just if the person is still where its menu showed
       expect crew?.number == moved_to
       expect tab.screen().contains("ann is now in {crew?.name else "no crew"}.")
     }
+  })
+}
+
+test "if two engineers move one person at once, just one of them does" {
+  play(() => {
+    engineers = [signed_in("admin"), invited("cy", :engineer).0]
+    (ann, admin) = (joined("ann"), engineers[0])
+    post(admin, "ann", new_crew(admin, "Yak"))
+    (shown, choices) = (posting(admin, "ann"), [some(new_crew(admin, "Ibex")), none])
+    _ = admin.send(Server.crews.rename(1, Edit.of("Yak", "Tahr")))  // This alone stops neither.
+    simulate(only: [], () => {
+      worked = tasks.map_index(2, i => {
+        engineers[i].post_call(Server.crews.assign(shown, choices[i])).status() == 200
+      })
+
+      expect worked[0] != worked[1]
+      expect ann.send(Server.account.me()).crew?.number == choices[if worked[0] { 0 } else { 1 }]
+    })
   })
 }

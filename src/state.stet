@@ -144,7 +144,8 @@ pub State is saved_state.Stored {
     proved require kept_fitting
 
     still_fitting = rules.pass_still_fits(before, after, tx)
-    kept_still_fitting = tx.keeps_rule("the pass still fits every record that can count", still_fitting)
+    kept_still_fitting =
+      tx.keeps_rule("the pass still fits every record that can count", still_fitting)
     proved require kept_still_fitting
   }
 
@@ -152,7 +153,10 @@ pub State is saved_state.Stored {
   // and `before` is empty then.
   fn invariants(before: State, after: State, edit checks: saved_state.Checks) {
     is_sound = before.crews.size() > 0 or rules.rows_are_valid(after)
-    checks.guard_rule("what can count is in the pass, and crews exist and own their steps", is_sound)
+    checks.guard_rule(
+      "what can count is in the pass, and crews exist and own their steps",
+      is_sound,
+    )
     proved require if before.is_valid() and is_sound and checks.have_passed() { after.is_valid() }
   }
 }

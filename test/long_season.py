@@ -66,7 +66,7 @@ def set_up(log_path):
     code = wait_for(lambda: re.search(r"/reset#([\w.-]+)", open(log_path).read()))[1]
     Client().call("reset/set_password", code=code, password="a-long-password")
     ann = next(person for person in engineer.call("people/list") if person["name"] == "Ann")
-    engineer.call("crews/assign", person_id=ann["id"], number=engineer.call("crews/add", name="Yak"))
+    engineer.call("crews/assign", seen={"person_id": ann["id"], "crew": None}, number=engineer.call("crews/add", name="Yak"))
     return engineer, signed_in("ann@example.com")
 
 

@@ -1,11 +1,12 @@
 // The engineers' list of crews and accounts. For anyone else the query is refused, and they get the
 // error page.
+import calls { Seen }
 import icons { Icon }
 import extra/data_table
 import widgets/dialog
 import widgets/menus
 import ../../src/account
-import ../../src/crews { Crew }
+import ../../src/crews { Crew, Posting }
 import ../../src/people { Person }
 import ../../src/roles { Role }
 import ./crew_list { CrewList }
@@ -76,14 +77,7 @@ view Standing(person: Person) {
 view PersonMenu(person: Person, crews: List<Crew>, is_admin: Bool) {
   <menus.Menu class="ghost icon" aria-label="Change {person.email}">
     view label() { <Icon name={icons.ellipsis}/> }
-    for crew in crews if person.role is :member {
-      is_theirs = person.crew == crew
-      <menus.MenuItem
-        on.click={await Server.crews.assign(person.id, if is_theirs { none } else { crew.number })}
-      >
-        if is_theirs { "Take out of {crew.name}" } else { "Put in {crew.name}" }
-      </menus.MenuItem>
-    }
+    if person.role is :member { <CrewChoices person={person} crews={crews}/> }
     for role in Role.all.filter(it => is_admin and it != person.role) key role {
       <menus.MenuItem on.click={await Server.people.set_role(person.id, role)}>
         "Make {role.name}"
@@ -98,6 +92,23 @@ view PersonMenu(person: Person, crews: List<Crew>, is_admin: Bool) {
       </menus.MenuItem>
     }
   </menus.Menu>
+}
+
+// These stay as they were when the menu opened. If they followed a colleague's move, "Put in Yak"
+// could turn into "Take out of Yak" just as it's pressed.
+view CrewChoices(person: Person, crews: List<Crew>) {
+  var shown = Posting { person_id: person.id, crew: person.crew?.number }
+
+  for crew in crews {
+    is_theirs = @shown.crew == crew.number
+    <menus.MenuItem
+      on.click={
+        await Server.crews.assign(Seen.of(@shown), if is_theirs { none } else { crew.number })
+      }
+    >
+      if is_theirs { "Take out of {crew.name}" } else { "Put in {crew.name}" }
+    </menus.MenuItem>
+  }
 }
 
 view InviteDialog(is_admin: Bool, on.close) {

@@ -35,7 +35,9 @@ view SheetScreen(number: Int) at "/sheets/{number}" in Shell {
     <section class="wide">
       <h2>"What the crew found"</h2>
       if @page.is_outside {
-        <p class="muted">"This sheet is outside the pass as it's now described, and no longer counts."</p>
+        <p class="muted">
+          "This sheet is outside the pass as it's now described, and no longer counts."
+        </p>
       } else if @sheet.status is :withdrawn | :replaced {
         <p class="muted">"This sheet no longer counts, and earns nothing."</p>
       } else {
