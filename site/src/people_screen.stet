@@ -103,6 +103,7 @@ view CrewChoices(person: Person, crews: List<Crew>) {
     is_theirs = @shown.crew == crew.number
     <menus.MenuItem
       on.click={
+        // allow(unchecked-edit): no refresh changes `shown`, so it's what they read.
         await Server.crews.assign(Seen.of(@shown), if is_theirs { none } else { crew.number })
       }
     >
