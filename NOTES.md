@@ -1,7 +1,7 @@
 # Notes
 
 ## Open questions
-- **Should a late change of role, or a late Disable or Enable, be refused too?** Today the last press wins, and only a move between crews is checked against what the screen showed. So a late "Make engineer" demotes someone whom another admin has just made an admin.
+- **If the first day of work is moved earlier after a closing, are the added days closed?** Today they are, since a period covers every day up to its last. So a sheet for one of them is an adjustment, though statement 1 goes on showing the first day that it was closed with.
 
 ## Rules that always hold
 
@@ -23,12 +23,19 @@
 - Every record that counts, or could come to count, lies on the road and isn't dated before the first day of work. Those are the waiting, returned and accepted sheets, and the blockages that aren't struck out.
 - Correcting the pass changes no record, and no crew's credit.
 
+### Statements
+- A closed statement never changes, whatever happens later. It keeps the names that it was closed with, the crews' and the engineer's.
+- Just after any closing, each sheet dated through that day has lines, over all statements, that add up to exactly its credit. So no meter is paid twice, and none is lost.
+- Only an engineer closes a period, and doing so changes no credit and nothing on the road.
+- A period ends before today at the pass, not before the first day of work, and after the last day closed.
+- A statement quotes no note or reason.
+
 ### People
 | Who | Sees | Does |
 |-|-|-|
 | A visitor, or a member who has no crew yet | Nothing about the pass | Joins, and waits to be put in a crew |
-| A crew member | The pass, the blockages, the credit, and every sheet's crew, date, markers and status. Only their own crew's notes and remarks | Hands in, withdraws and corrects their own crew's sheets |
-| An engineer | All of that, with every crew's notes and remarks, and people's addresses | Describes the pass, forms crews, invites and disables members, accepts and returns sheets, records and strikes out blockages |
+| A crew member | The pass, the blockages, the credit, the statements, the adjustments to come, and every sheet's crew, date, markers and status. Only their own crew's notes and remarks | Hands in, withdraws and corrects their own crew's sheets |
+| An engineer | All of that, with every crew's notes and remarks, and people's addresses | Describes the pass, forms crews, invites and disables members, accepts and returns sheets, records and strikes out blockages, closes periods |
 | An admin | What an engineer sees | What an engineer does, and gives out roles |
 
 - Nobody hands in a sheet for another crew, or in another's name.
@@ -38,7 +45,11 @@
 - The engineer gives the two markers between which winter closed the road, and all of that is under snow on the first day of work.
 - A corrected sheet is a new one, at the back of the line, or a crew could hold a place with a guess and fill it in later. A returned sheet that's accepted after all, unchanged, keeps its place. So does a guess that's handed in at dawn and turns out true.
 - A waiting sheet doesn't hold its meters. A later sheet that's accepted first has the credit until the earlier one is accepted, and that credit is shown as "could still move". That figure leaves out returned sheets, though one that's accepted after all takes its meters too.
-- Credit is never final. A late sheet or blockage changes the days after it, and no period can be closed. The app counts meters, and not money.
+- Only a statement is final. A late sheet or blockage is taken even in a closed period, and the pass, the register and Credit show the replay as it stands. The app counts meters, and not money.
+- A statement has a line of work for each accepted sheet in its period, even for 0 m. It has an adjustment for each earlier sheet whose credit differs from its lines so far, and a sheet that isn't accepted has a credit of 0. It lists every crew, even one with no lines, and what's due may be negative. Waiting sheets don't stop a closing, and nor does having no lines.
+- An adjustment names each record that has begun or ceased to count since the last closing, if that's the sheet itself, or shares a meter with it and is replayed before it. So it can name one that moved no credit, and never names one that changed and changed back.
+- Closing is refused if anything on the statement has changed since it was shown, even a why or a crew's name. The number of waiting sheets isn't part of it. If the screen has been redrawn for someone else's change, the first press is stopped, and the next goes through.
+- A preview of a sheet or a blockage names the sheets in closed periods whose credit would move, and says that this will be carried forward. A crew that's typing a sheet sees that too. A closing doesn't stop a press on Accept.
 - An engineer may decide for a crew that they were in, on all but the sheets that they handed in themselves. They may return a rival's sheet, or record a blockage, that raises their own old sheet's credit, and may invite a second address of their own into a crew. Each step has a name on it, but none needs a second person.
 - Markers are kilometers, to the meter, and can be given in either order. A stretch from km 2 to km 3 is 1,000 m, and shares no meter with one from km 3.
 - A sheet is one stretch on one day. A crew that worked in two places hands in two.
@@ -51,6 +62,7 @@
 - A crew can withdraw a sheet that's waiting or returned. A withdrawn or corrected sheet can't be accepted.
 - A person is in one crew at a time, and engineers are in none. Someone who is made an engineer, or invited again as one, leaves their crew. Sheets stay with the crew when someone moves.
 - Putting someone in a crew, or taking them out, is refused if their crew is no longer the one that the screen showed when their menu was opened. The refusal says where they are now. Renaming a crew stops no press.
+- For a change of role, Disable and Enable, the last press wins.
 - Accepting, returning, withdrawing or correcting a sheet is refused if it has taken any step since it was shown, even if its status is the same again. So every crew is sent how many steps a sheet has taken.
 - Accepting a sheet is refused if what it would earn or take has changed since the engineer's screen showed it. If the screen has been redrawn for someone else's change, the first press is stopped, and the next goes through.
 - A period on the Credit screen chooses sheets by their dates. Road that was cleared before it is still a repeat within it.
