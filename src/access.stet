@@ -6,7 +6,7 @@ import server/private_rows { Private }
 import ../share/geography { Pass }
 import ../share/status { Status }
 import ./roles { Role }
-import ./state { Sheet, State, Step }
+import ./state { Closing, Sheet, State, Step }
 
 // Someone who works on the pass. Only this module can make one. `crew` is none for an engineer.
 pub check Viewer { pub readonly id: Text, pub readonly crew: Int? }
@@ -36,6 +36,10 @@ pub fn pass(db: State, _viewer: Viewer) -> Pass {
 
 pub fn sheet(db: State, _viewer: Viewer, number: Int) -> Sheet {
   db.sheets.get(number) else fail calls.not_found("There's no sheet {number}.")
+}
+
+pub fn closing(db: State, _viewer: Viewer, number: Int) -> Closing {
+  db.closings.get(number) else fail calls.not_found("There's no statement {number}.")
 }
 
 // The crew that the viewer may hand in sheets for.

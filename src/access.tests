@@ -29,6 +29,7 @@ test "each route keeps users apart" with scenarios {
     :shared("/_calls/pass/*"),
     :shared("/_calls/preview/sheet"),
     :shared("/_calls/register/*"),
+    :shared("/_calls/statements/*"),
   ])
 }
 
@@ -86,7 +87,7 @@ fn set_up_users(name: Str) -> Customer {
     staff_only: [
       "/_calls/people/*", "/_calls/setup/*", "/_calls/crews/*", "/_calls/review/*",
       "/_calls/preview/blockage", "/_calls/preview/still_clear", "/_calls/blockages/record",
-      "/_calls/blockages/strike_out",
+      "/_calls/blockages/strike_out", "/_calls/closing/*",
     ],
     refused: [
       (signed_out, "/_calls/account/me"),

@@ -4,6 +4,7 @@ import server/http
 import ./account
 import ./account_mail
 import ./blockages
+import ./closing
 import ./credit
 import ./crews
 import ./diary
@@ -16,6 +17,7 @@ import ./review
 import ./setup
 import ./sheets
 import ./state { database }
+import ./statements
 
 // To keep one user from filling the server, add `calls_per_tenant` (`stet doc OVERLOAD`).
 pub fn config() -> http.Config {
@@ -28,6 +30,7 @@ pub fn config() -> http.Config {
 pub fn add(edit router: backend.Router) {
   account.add_routes(edit router)
   blockages.add_routes(edit router)
+  closing.add_routes(edit router)
   credit.add_routes(edit router)
   crews.add_routes(edit router)
   diary.add_routes(edit router)
@@ -39,6 +42,7 @@ pub fn add(edit router: backend.Router) {
   review.add_routes(edit router)
   setup.add_routes(edit router)
   sheets.add_routes(edit router)
+  statements.add_routes(edit router)
   backend.add_sign_out(edit router, database)
   router.background(() => account_mail.send_codes(database))
   router.background(() => account_mail.send_links(database))

@@ -13,6 +13,7 @@ import ./entry { Note, Reason }
 import ./record_rules { is_within }
 import ./roles { Role }
 import ./rules
+import ./statement { Statement }
 
 // A form shows the message that follows each `where`.
 pub type UserName = Text
@@ -44,7 +45,11 @@ pub data Blockage {
   struck: Striking? = none,
 }
 
-// Credit isn't saved. It's replayed from these records whenever it's shown.
+// `by_name` is the engineer's name as it was then.
+pub data Closing { statement: Statement, by_id: Text, by_name: Text, at: Moment }
+
+// Credit isn't saved. It's replayed from the sheets and blockages whenever it's shown, and a
+// statement only records what was due.
 pub type State {
   pub pass: Pass? = none,  // It's none until an engineer has described it.
   // By user id. Show these to others, and not email addresses.
@@ -55,6 +60,7 @@ pub type State {
   // By the sheet's number, and then in order. Each is private to the sheet's crew.
   pub steps: store.Table<(Int, Int), Private<Step>> = store.Table(),
   pub blockages: store.Table<Int, Blockage> = store.Table(),  // numbered from 1
+  pub closings: store.Table<Int, Closing> = store.Table(),  // by the statement's number, from 1
 }
 
 pub State is store.Tables
@@ -80,7 +86,7 @@ pub State is saved_state.Stored {
   // nothing is saved.
   fn rules(before: State, after: State, edit tx: saved_state.Tx) {
     // A new table won't compile until it's listed here, so that it isn't left without a rule.
-    State { pass: _, names: _, crews: _, postings: _, sheets: _, steps: _, blockages: _ } = after
+    State { pass: _, names: _, crews: _, postings: _, sheets: _, steps: _, blockages: _, closings: _ } = after
 
     named = rules.only_engineers_name_others(before, after, tx)
     kept_named = tx.keeps_rule("only an engineer names someone else", named)

@@ -1,0 +1,112 @@
+import tasks
+import server/scenarios
+import ../share/stretch { Stretch }
+import ./crews { Crew }
+import ./fixtures { february, march }
+import ./job { accept, send_back }
+import ./main { play }
+import ./people { invited }
+import ./periods {
+  close_through, closing_through, first_week_closed, handed_in, lines_of, proposal,
+  start_on_march_20, sums_of, three_sheets,
+}
+import ./statements
+import ./credit
+
+with scenarios
+
+test "an engineer closes a period once, through a day of work that's over" {
+  play(() => {
+    job = three_sheets()
+    shown = proposal(job.engineer, 7).shown
+    for (through, reason) in [
+      (february(28), "Work on the pass began on 2027-03-01."),
+      (march(20), "Choose a day before today, which is 2027-03-20 at the pass."),
+    ] {
+      expect job.engineer.send(Server.closing.close(Seen.of(Shown { ..shown, through }))) fails e
+        and e.message == reason
+    }
+
+    expect job.ann.send(Server.closing.close(Seen.of(shown))) fails e and e.kind is :forbidden
+    expect job.engineer.send(Server.closing.close(Seen.of(shown))) == 1
+    page = job.bo.send(Server.statements.one(1))
+    expect (page.heading.from, page.heading.through) == (march(1), march(7))
+    expect lines_of(page.figures) == ["work 5000 on 1", "work 3000 on 2"]
+    line = page.figures.lines[1]
+    expect (line.crew, line.date, line.stretch)
+      == (Crew { number: 2, name: "Ibex" }, march(3), Stretch { from: 4_000, to: 8_000 })
+
+    expect job.engineer.send(Server.closing.close(Seen.of(shown))) fails e
+      and e.message == "Every day through 2027-03-07 is already closed."
+  })
+}
+
+test "a late sheet leaves the closed statement as it was, and is carried forward once" {
+  play(() => {
+    job = first_week_closed()
+    first = job.bo.send(Server.statements.one(1))
+    accept(job.engineer, handed_in(job.ann, 2, 5, 7))
+    expect job.bo.send(Server.statements.one(1)) == first
+    credit = job.bo.send(Server.credit.totals(march(1), march(7)))
+    expect credit.crews.map(it => it.tally.credited) == [7_000, 1_000]
+
+    second = close_through(job.engineer, 14)
+    expect lines_of(second) == ["adjustment -2000 on 2", "work 2000 on 3", "adjustment 2000 on 4"]
+    expect sums_of(second)
+      == ["Yak 2000 + 2000 = 4000", "Ibex 0 + -2000 = -2000", "All 2000 + 0 = 2000"]
+    expect close_through(job.engineer, 15).lines.is_empty()
+    expect job.bo.send(Server.statements.list()).map(it => (it.number, it.from.day, it.through.day))
+      == [(1, 1, 7), (2, 8, 14), (3, 15, 15)]
+  })
+}
+
+test "a waiting sheet is counted, doesn't stop the closing, and is an adjustment later" {
+  play(() => {
+    job = start_on_march_20()
+    _ = handed_in(job.ann, 5, 0, 3)
+    accept(job.engineer, handed_in(job.bo, 5, 2, 4))
+    accept(job.engineer, handed_in(job.bo, 6, 2, 3))
+    expect [4, 5, 7].map(day => proposal(job.engineer, day).waiting) == [0, 1, 1]
+    expect lines_of(close_through(job.engineer, 7)) == ["work 2000 on 2", "work 0 on 3"]
+    expect proposal(job.engineer, 14).waiting == 1
+
+    accept(job.engineer, 1)
+    expect lines_of(close_through(job.engineer, 14))
+      == ["adjustment 3000 on 1", "adjustment -1000 on 2"]
+  })
+}
+
+test "a late press is refused just if the statement is no longer the one shown" {
+  play(() => {
+    job = first_week_closed()
+    press = closing_through(job.engineer, 14)
+    upset = each("returned", "new crew", "accepted later", "handed in")
+    match upset {
+      "returned" => send_back(job.engineer, 3)
+      "new crew" => _ = crews.new_crew(job.engineer, "Tahr")
+      "accepted later" => accept(job.engineer, handed_in(job.bo, 16, 0, 12))
+      else => _ = handed_in(job.bo, 2, 0, 12)
+    }
+
+    if upset is "returned" | "new crew" {
+      expect job.engineer.send(press) fails e and e.code == "changed_elsewhere"
+      expect job.bo.send(Server.statements.list()).size == 1
+    } else {
+      expect job.engineer.send(press) == 2
+    }
+  })
+}
+
+test "if two engineers close at once, there's just one new statement" {
+  play(() => {
+    (job, (colleague, _)) = (first_week_closed(), invited("cy", :engineer))
+    engineers = [copy job.engineer, colleague]
+    presses = [closing_through(engineers[0], 14), closing_through(engineers[1], each(14, 15))]
+    simulate(only: [], () => {
+      worked = tasks.map_index(2, i => engineers[i].post_call(presses[i]).status() == 200)
+      expect worked[0] != worked[1]
+      expect job.bo.send(Server.statements.list()).map(it => it.closed_by)
+        == ["Admin", if worked[0] { "Admin" } else { "cy" }]
+    })
+  })
+}

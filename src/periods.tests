@@ -1,0 +1,63 @@
+// The steps that the scenes about statements share. The pass is km 0 to 20, work began on March 1,
+// and today is March 20.
+import calls { ExportCall, Seen }
+import server/scenarios { TestClient, wait }
+import ../share/stretch { Marker }
+import ./closing { Proposal }
+import ./fixtures { march }
+import ./job { Job, accept, march_entry, start_march_job }
+import ./sheets
+import ./statement { Figures }
+import ./statements
+
+pub fn start_on_march_20() -> Job {
+  wait(24h * 10)
+  start_march_job()
+}
+
+pub fn handed_in(member: TestClient, day: Int, from: Marker, to: Marker) -> Int {
+  member.send(Server.sheets.hand_in(march_entry(day, from, to)))
+}
+
+// Yak has sheets 1 and 3, and Ibex has sheet 2.
+pub fn three_sheets() -> Job {
+  job = start_on_march_20()
+  accept(job.engineer, handed_in(job.ann, 2, 0, 5))
+  accept(job.engineer, handed_in(job.bo, 3, 4, 8))
+  accept(job.engineer, handed_in(job.ann, 9, 8, 10))
+  job
+}
+
+// Statement 1 has 5,000 m on sheet 1, and 3,000 m on sheet 2.
+pub fn first_week_closed() -> Job {
+  job = three_sheets()
+  _ = close_through(job.engineer, 7)
+  job
+}
+
+pub fn proposal(engineer: TestClient, day: Int) -> Proposal {
+  match engineer.send(Server.closing.preview(march(day), march(20))) {
+    :ready(found) => found
+    :refused(reason) => panic("{reason}")
+  }
+}
+
+// The call that Close would send from their screen now.
+pub fn closing_through(engineer: TestClient, day: Int) -> ExportCall<Int> {
+  Server.closing.close(Seen.of(proposal(engineer, day).shown))
+}
+
+pub fn close_through(engineer: TestClient, day: Int) -> Figures {
+  number = engineer.send(closing_through(engineer, day))
+  engineer.send(Server.statements.one(number)).figures
+}
+
+pub fn lines_of(figures: Figures) -> List<Text> {
+  figures.lines.map(line => "{line.kind.name} {line.meters} on {line.sheet}")
+}
+
+// Each crew's sums, and then all of theirs together.
+pub fn sums_of(figures: Figures) -> List<Text> {
+  (figures.crews.map(it => (Text(it.crew.name), it.sums)) + [(Text("All"), figures.all)])
+    .map(((name, sums)) => "{name} {sums.work} + {sums.adjustments} = {sums.due}")
+}
