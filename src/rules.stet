@@ -164,6 +164,37 @@ pub fn pass_still_fits(before: State, after: State, tx: Tx) -> Bool {
     and after.blockages.all().values().all(it => it.date <= pass.date_at(tx.now + 24h))
 }
 
+pub fn statements_are_fixed(before: State, after: State) -> Bool {
+  after.closings.all_old_rows(before.closings, _ => false)
+}
+
+pub fn only_engineers_close(before: State, after: State, tx: Tx) -> Bool {
+  after.closings.all_changes(before.closings, (_, _, new_closing) => {
+    closing = new_closing else return true
+    is_engineer(tx) and (closing.by_id, closing.at) == (tx.user_id, tx.now)
+  })
+}
+
+pub fn periods_close_in_order(before: State, after: State, tx: Tx) -> Bool {
+  after.closings.all_changes(before.closings, (number, _, new_closing) => {
+    closing = new_closing else return true
+    through = closing.statement.through
+    number == before.closings.size() + 1
+      and closing.statement.number == number
+      and before.pass is some(pass)
+      and pass.first_day <= through < pass.date_at(tx.now)
+      and before.closings.all().values().all(earlier => earlier.statement.through < through)
+  })
+}
+
+// Credit and the road are replayed from the pass, the sheets and the blockages alone.
+pub fn closing_leaves_records(before: State, after: State) -> Bool {
+  after.closings.size() == before.closings.size()
+    or (after.pass == before.pass
+      and after.sheets.all_changes(before.sheets, (_, _, _) => false)
+      and after.blockages.all_changes(before.blockages, (_, _, _) => false))
+}
+
 pub fn rows_are_valid(db: State) -> Bool {
   claim if result { db.is_valid() }
 

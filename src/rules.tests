@@ -6,7 +6,8 @@ import server/saved_state
 import ../share/geography { Name, Pass }
 import ../share/status { Status }
 import ./fixtures { february, test_pass }
-import ./state { database, Step, Striking }
+import ./state { Closing, database, Step, Striking }
+import ./statement
 
 fn sheet_by(author_id: Str, crew: Int) -> Sheet {
   stretch = Stretch { from: 10_000, to: 11_000 }
@@ -284,6 +285,59 @@ test "a blockage is only recorded or struck out, by an engineer" {
   var ended = sample()
   ended.blockages.put(1, struck)
   expect broken_in(ended, "eng", :engineer, db => db.blockages.put(1, slide_by("eng"))) == rule
+}
+
+// The closing that comes next, with none of the mutation's checks.
+fn next_closing(db: State, through: time.Date, by_id: Str = "eng") -> Closing {
+  Closing { statement: statement.next(db, test_pass(), through), by_id, by_name: "Eng", at: now() }
+}
+
+fn close(edit db: State, through: time.Date, by_id: Str = "eng") {
+  db.closings.put(db.closings.size() + 1, next_closing(db, through, by_id: by_id))
+}
+
+// Statement 1 goes through February 5, and has a line for sheet 1.
+fn closed_sample() -> State {
+  var db = sample_with(:accepted, false)
+  close(edit db, february(5))
+  db
+}
+
+test "a closed statement never changes" {
+  expect broken_in(closed_sample(), "eng", :engineer, db => match each(0..3) {
+    0 => db.closings.remove(1)
+    1 => _ = db.closings.update(1, it => { it.statement.figures.lines[0].meters = 0 })
+    else => _ = db.closings.update(1, it => { it.by_name = "Cy" })
+  }) == "a closed statement never changes"
+}
+
+test "only an engineer closes a period, in their own name" {
+  rule = "only an engineer closes a period, in their own name"
+  expect broken_by("eng", db => close(edit db, february(5))) is none
+  expect broken_by(each("ann", "eng"), db => close(edit db, february(5), by_id: "ann")) == rule
+  backdated = Closing { ..next_closing(sample(), february(5)), at: now() - 1h }
+  expect broken_by("eng", db => db.closings.put(1, backdated)) == rule
+}
+
+test "periods are closed in order, once they're over" {
+  rule = "periods are closed in order, once they're over"
+  expect broken_by("eng", db => close(edit db, february(each(1, 10)))) is none
+  expect broken_by("eng", db => close(edit db, february(1).plus_days(each(-1, 10)) else never))
+    == rule
+  expect broken_by("eng", db => db.closings.put(2, next_closing(sample(), february(5)))) == rule
+  expect broken_in(closed_sample(), "eng", :engineer, db => close(edit db, february(6))) is none
+  expect broken_in(closed_sample(), "eng", :engineer, db => close(edit db, february(5))) == rule
+}
+
+test "closing changes no credit and nothing on the road" {
+  expect broken_by("eng", db => {
+    close(edit db, february(5))
+    match each(0..3) {
+      0 => hand_in(edit db, 1, Sheet { ..sheet_by("ann", 1), status: :accepted }, by: "eng")
+      1 => db.blockages.put(2, slide_by("eng"))
+      else => db.pass = Pass { ..test_pass(), first_day: february(2) }
+    }
+  }) == "closing changes no credit and nothing on the road"
 }
 
 test "a release doesn't start on a sheet off the road, a missing crew or another crew's step" {

@@ -153,6 +153,22 @@ pub State is saved_state.Stored {
     kept_still_fitting =
       tx.keeps_rule("the pass still fits every record that can count", still_fitting)
     proved require kept_still_fitting
+
+    frozen = rules.statements_are_fixed(before, after)
+    kept_frozen = tx.keeps_rule("a closed statement never changes", frozen)
+    proved require kept_frozen
+
+    signed = rules.only_engineers_close(before, after, tx)
+    kept_signed = tx.keeps_rule("only an engineer closes a period, in their own name", signed)
+    proved require kept_signed
+
+    ordered = rules.periods_close_in_order(before, after, tx)
+    kept_ordered = tx.keeps_rule("periods are closed in order, once they're over", ordered)
+    proved require kept_ordered
+
+    untouched = rules.closing_leaves_records(before, after)
+    kept_untouched = tx.keeps_rule("closing changes no credit and nothing on the road", untouched)
+    proved require kept_untouched
   }
 
   // Every change is proved to keep the rows valid. A new release tests those that it starts with,
