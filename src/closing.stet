@@ -8,6 +8,7 @@ import server/backend { Staff, Tx, User }
 import ../share/geography { Pass }
 import ./access
 import ./account
+import ./changes
 import ./ledger
 import ./state { Closing, State }
 import ./statement { Statement }
@@ -41,8 +42,15 @@ export mutation close(_: Staff, edit db: State, edit tx: Tx, seen: Seen<Shown>) 
     message: "The statement has just changed, so nothing was closed. Look it over, and close it again.",
   )
   number = next.number
-  by_name = account.name_of(db, tx.user_id)
-  db.closings.insert(number, Closing { statement: next, by_id: tx.user_id, by_name, at: tx.now })
+  closing = Closing {
+    statement: next,
+    by_id: tx.user_id,
+    by_name: account.name_of(db, tx.user_id),
+    at: tx.now,
+    counted: changes.counted_now(db),
+  }
+
+  db.closings.insert(number, closing)
   number
 }
 

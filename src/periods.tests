@@ -2,7 +2,10 @@
 // and today is March 20.
 import calls { ExportCall, Seen }
 import server/scenarios { TestClient, wait }
+import ../share/cause { Cause }
 import ../share/stretch { Marker }
+import ../share/why { why_adjusted }
+import ./blockages
 import ./closing { Proposal }
 import ./fixtures { march }
 import ./job { Job, accept, march_entry, start_march_job }
@@ -17,6 +20,10 @@ pub fn start_on_march_20() -> Job {
 
 pub fn handed_in(member: TestClient, day: Int, from: Marker, to: Marker) -> Int {
   member.send(Server.sheets.hand_in(march_entry(day, from, to)))
+}
+
+pub fn fell(engineer: TestClient, cause: Cause, day: Int, from: Marker, to: Marker) -> Int {
+  engineer.send(Server.blockages.record(cause, :before, march_entry(day, from, to)))
 }
 
 // Yak has sheets 1 and 3, and Ibex has sheet 2.
@@ -54,6 +61,12 @@ pub fn close_through(engineer: TestClient, day: Int) -> Figures {
 
 pub fn lines_of(figures: Figures) -> List<Text> {
   figures.lines.map(line => "{line.kind.name} {line.meters} on {line.sheet}")
+}
+
+pub fn adjustments_of(figures: Figures) -> List<Text> {
+  figures.lines.filter(it => it.kind is :adjustment).map(it => {
+    "{it.meters} on {it.sheet}: {why_adjusted(figures.changes, it.sheet, it.date, it.stretch)}"
+  })
 }
 
 // Each crew's sums, and then all of theirs together.

@@ -5,6 +5,7 @@ import server/private_rows { Private }
 import server/saved_state
 import ../share/geography { Name, Pass }
 import ../share/status { Status }
+import ./changes
 import ./fixtures { february, test_pass }
 import ./state { Closing, database, Step, Striking }
 import ./statement
@@ -289,7 +290,13 @@ test "a blockage is only recorded or struck out, by an engineer" {
 
 // The closing that comes next, with none of the mutation's checks.
 fn next_closing(db: State, through: time.Date, by_id: Str = "eng") -> Closing {
-  Closing { statement: statement.next(db, test_pass(), through), by_id, by_name: "Eng", at: now() }
+  Closing {
+    statement: statement.next(db, test_pass(), through),
+    by_id,
+    by_name: "Eng",
+    at: now(),
+    counted: changes.counted_now(db),
+  }
 }
 
 fn close(edit db: State, through: time.Date, by_id: Str = "eng") {

@@ -45,8 +45,16 @@ pub data Blockage {
   struck: Striking? = none,
 }
 
-// `by_name` is the engineer's name as it was then.
-pub data Closing { statement: Statement, by_id: Text, by_name: Text, at: Moment }
+// The numbers of the accepted sheets, and of the blockages that aren't struck out.
+pub data Counted { sheets: List<Int>, blockages: List<Int> }
+
+pub data Closing {
+  statement: Statement,
+  by_id: Text,
+  by_name: Text,  // as it was then
+  at: Moment,
+  counted: Counted,  // so that the next statement can say what has changed since
+}
 
 // Credit isn't saved. It's replayed from the sheets and blockages whenever it's shown, and a
 // statement only records what was due.

@@ -4,6 +4,8 @@ import json { Json }
 import time
 import ../share/geography { Pass }
 import ../share/stretch { Stretch }
+import ../share/why { Change }
+import ./changes
 import ./crews { Crew }
 import ./ledger
 import ./replay { Timeline }
@@ -29,7 +31,8 @@ pub data CrewSums { crew: Crew, sums: Sums }
 
 pub CrewSums is fields.Fields
 
-pub data Figures { lines: List<Line>, crews: List<CrewSums>, all: Sums }
+// `changes` has just those that one of the adjustments names.
+pub data Figures { lines: List<Line>, changes: List<Change>, crews: List<CrewSums>, all: Sums }
 
 // It has its own copy of all that it shows, so nothing that happens later can change it.
 pub data Statement { number: Int, from: time.Date, through: time.Date, figures: Figures }
@@ -57,7 +60,14 @@ pub fn figures(db: State, through: time.Date) -> Figures {
     CrewSums { crew, sums: add_up(lines.filter(line => line.crew.number == crew.number)) }
   })
 
-  Figures { lines, crews: by_crew, all: add_up(lines) }
+  Figures { lines, changes: changes_behind(db, lines), crews: by_crew, all: add_up(lines) }
+}
+
+fn changes_behind(db: State, lines: [Line]) -> List<Change> {
+  adjustments = lines.filter(line => line.kind is :adjustment)
+  changes.since_last_closing(db).filter(change => {
+    adjustments.any(line => change.explains(line.sheet, line.date, line.stretch))
+  })
 }
 
 fn lines_through(db: State, through: time.Date) -> List<Line> {

@@ -1,0 +1,26 @@
+// Why a sheet's credit was adjusted. One record can be behind thousands of adjustments, so a
+// statement holds each just once, and a line's are picked out when it's shown.
+import time
+import ./cause { Cause }
+import ./stretch { Stretch }
+
+// A record that counts now and didn't at the last closing, or the reverse. A sheet has no cause.
+pub data Change { cause: Cause?, number: Int, date: time.Date, stretch: Stretch, counts: Bool }
+
+// Whether it's this sheet itself, or shares a meter with it and is replayed before it.
+pub fn Change.explains(self, sheet: Int, date: time.Date, stretch: Stretch) -> Bool {
+  @stretch.overlaps(stretch) and (@date, @cause is none, @number) <= (date, true, sheet)
+}
+
+fn Change.label(self) -> Text {
+  match (@cause, @counts) {
+    (none, true) => "Sheet {@number} accepted"
+    (none, false) => "Sheet {@number} no longer accepted"
+    (some(cause), true) => "{cause.label} {@number} recorded"
+    (some(cause), false) => "{cause.label} {@number} struck out"
+  }
+}
+
+pub fn why_adjusted(changes: [Change], sheet: Int, date: time.Date, stretch: Stretch) -> Text {
+  changes.filter(it => it.explains(sheet, date, stretch)).map(it => it.label()).join("; ")
+}

@@ -1,0 +1,81 @@
+import calls { Edit }
+import server/scenarios
+import ./fixtures { march_pass }
+import ./job { accept, seen, send_back, strike_out }
+import ./main { play }
+import ./periods {
+  adjustments_of, close_through, closing_through, fell, first_week_closed, handed_in, lines_of,
+  sums_of,
+}
+import ./setup
+import ./sheets
+import ./statements
+
+with scenarios
+
+test "a late sheet is named on its own adjustment, and on the one that it takes from" {
+  play(() => {
+    job = first_week_closed()
+    accept(job.engineer, handed_in(job.ann, 2, 5, 7))
+    expect adjustments_of(close_through(job.engineer, 14))
+      == ["-2000 on 2: Sheet 4 accepted", "2000 on 4: Sheet 4 accepted"]
+  })
+}
+
+test "a blockage isn't named if it only touches the sheet, or is replayed after it" {
+  play(() => {
+    job = first_week_closed()
+    slide = fell(job.engineer, :slide, 3, 4, 4.6)
+    _ = (fell(job.engineer, :snowfall, 3, 8, 9), fell(job.engineer, :snowfall, 4, 4, 8))
+    expect adjustments_of(close_through(job.engineer, 14)) == ["600 on 2: Slide 1 recorded"]
+
+    strike_out(job.engineer, slide)
+    third = close_through(job.engineer, 19)
+    expect lines_of(third) == ["adjustment -600 on 2"]
+    expect adjustments_of(third) == ["-600 on 2: Slide 1 struck out"]
+  })
+}
+
+test "a sheet that was paid is taken back, even once it's withdrawn and off the road" {
+  play(() => {
+    job = first_week_closed()
+    first = job.bo.send(Server.statements.one(1))
+    send_back(job.engineer, 1)
+    job.ann.send(Server.sheets.withdraw(seen(job.ann, 1)))
+    var shorter = march_pass(20)
+    shorter.start.marker = 4
+    _ = job.engineer.send(Server.setup.describe(Edit.of(some(march_pass(20)), some(shorter))))
+    expect job.bo.send(Server.statements.one(1)) == first
+
+    second = close_through(job.engineer, 14)
+    expect adjustments_of(second)
+      == ["-5000 on 1: Sheet 1 no longer accepted", "1000 on 2: Sheet 1 no longer accepted"]
+    expect sums_of(second)[..2] == ["Yak 2000 + -5000 = -3000", "Ibex 0 + 1000 = 1000"]
+    expect not job.bo.post_call(Server.statements.one(2)).contains("Check the markers")
+  })
+}
+
+test "records that changed and changed back make no adjustment" {
+  play(() => {
+    job = first_week_closed()
+    send_back(job.engineer, 1)
+    accept(job.engineer, 1)
+    strike_out(job.engineer, fell(job.engineer, :slide, 3, 4, 5))
+    expect lines_of(close_through(job.engineer, 14)) == ["work 2000 on 3"]
+  })
+}
+
+test "a late press is refused if only a why has changed, but not for a record that no why names" {
+  play(() => {
+    job = first_week_closed()
+    _ = fell(job.engineer, :slide, 3, 4, 4.6)
+    press = closing_through(job.engineer, 14)
+    day = each(3, 4)
+    _ = fell(job.engineer, :snowfall, day, 4, 4.6)
+    if day == 3 {
+      expect job.engineer.send(press) fails e and e.code == "changed_elsewhere"
+    } else {
+      expect job.engineer.send(press) == 2
+    }
+  })
+}
