@@ -11,8 +11,8 @@
 fieldset[name=code] { display: contents }
 
 .account-link { --gap: 0.5rem; color: inherit; text-decoration: none }
-/* An engineer's six links only fit on a tablet without the names at either end. */
-@media (40rem < width < 68rem) {
+/* An engineer's seven links only fit on a tablet without the names at either end. */
+@media (40rem < width < 76rem) {
   .brand > span, .shell > header .wide-only, .shell > header nav svg { display: none }
 }
 .short-form { max-width: 30rem }

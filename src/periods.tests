@@ -1,6 +1,7 @@
 // The steps that the scenes about statements share. The pass is km 0 to 20, work began on March 1,
 // and today is March 20.
 import calls { ExportCall, Seen }
+import test_tabs { BrowserTab, css }
 import server/scenarios { TestClient, wait }
 import ../share/cause { Cause }
 import ../share/stretch { Marker }
@@ -71,6 +72,14 @@ pub fn adjustments_of(figures: Figures) -> List<Text> {
 
 // Each crew's sums, and then all of theirs together.
 pub fn sums_of(figures: Figures) -> List<Text> {
-  (figures.crews.map(it => (Text(it.crew.name), it.sums)) + [(Text("All"), figures.all)])
-    .map(((name, sums)) => "{name} {sums.work} + {sums.adjustments} = {sums.due}")
+  (figures.crews.map(it => (Text(it.crew.name), it.sums)) + [(Text("All"), figures.all)]).map(
+    ((name, sums)) => "{name} {sums.work} + {sums.adjustments} = {sums.due}"
+  )
+}
+
+// The rows of the table that's in this part of the screen.
+pub fn rows_in(tab: BrowserTab, part: Str) -> List<Text> {
+  List.filled_by(tab.count(css("{part} tbody tr")), i => {
+    tab.texts(css("{part} tbody tr:nth-child({i + 1}) td")).filter(it => it != "").join(" | ")
+  })
 }

@@ -68,7 +68,7 @@ pub type State {
   // By the sheet's number, and then in order. Each is private to the sheet's crew.
   pub steps: store.Table<(Int, Int), Private<Step>> = store.Table(),
   pub blockages: store.Table<Int, Blockage> = store.Table(),  // numbered from 1
-  pub closings: store.Table<Int, Closing> = store.Table(),  // by the statement's number, from 1
+  pub closings: store.Table<Int, Closing> = store.Table(),    // by the statement's number, from 1
 }
 
 pub State is store.Tables
@@ -94,7 +94,16 @@ pub State is saved_state.Stored {
   // nothing is saved.
   fn rules(before: State, after: State, edit tx: saved_state.Tx) {
     // A new table won't compile until it's listed here, so that it isn't left without a rule.
-    State { pass: _, names: _, crews: _, postings: _, sheets: _, steps: _, blockages: _, closings: _ } = after
+    State {
+      pass: _,
+      names: _,
+      crews: _,
+      postings: _,
+      sheets: _,
+      steps: _,
+      blockages: _,
+      closings: _,
+    } = after
 
     named = rules.only_engineers_name_others(before, after, tx)
     kept_named = tx.keeps_rule("only an engineer names someone else", named)

@@ -21,7 +21,14 @@ pub data StatementPage { heading: Listed, figures: Figures }
 
 fn listed(closing: Closing) -> Listed {
   Statement { number, from, through, figures } = closing.statement
-  Listed { number, from, through, closed_by: closing.by_name, closed_at: closing.at, all: figures.all }
+  Listed {
+    number,
+    from,
+    through,
+    closed_by: closing.by_name,
+    closed_at: closing.at,
+    all: figures.all,
+  }
 }
 
 export query list(user: User, db: State) -> List<Listed> {

@@ -15,6 +15,7 @@ import ./reset_screens
 import ./review_screen
 import ./setup_screen
 import ./sheet_screen
+import ./statement_screens
 import ./welcome { Welcome }
 
 const config = site.Config {}

@@ -49,6 +49,7 @@ pub view Shell(children: view()) in Layout {
         <NavLink section="sheets" icon={icons.clipboard_list}>"Sheets"</NavLink>
         <NavLink section="blockages" icon={icons.cloud_snow}>"Blockages"</NavLink>
         <NavLink section="credit" icon={icons.ruler}>"Credit"</NavLink>
+        <NavLink section="statements" icon={icons.receipt_text}>"Statements"</NavLink>
         if @me.is_engineer {
           <NavLink section="people" icon={icons.users}>"People"</NavLink>
         }

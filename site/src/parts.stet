@@ -11,4 +11,11 @@ pub view CrewBadge(crew: Crew, ...span) {
 pub view StatusMark(status: Status) { <span class="status {status.tone}">{status.label}</span> }
 
 // A length. Credit is always shown in whole meters, so that nothing is lost to rounding.
-pub fn meters(count: Int) -> Text { "{locale.number(count)} m" }
+pub fn meters(count: Int) -> Text {
+  if count < 0 { "−{locale.number(-count)} m" } else { "{locale.number(count)} m" }
+}
+
+// A difference, which says which way it goes.
+pub fn signed_meters(count: Int) -> Text {
+  if count > 0 { "+{meters(count)}" } else { meters(count) }
+}
