@@ -21,6 +21,8 @@ pub data Proposal { statement: Statement, shown: Shown, waiting: Int }
 
 pub type Preview = ready(Proposal) | refused(Text)
 
+export query last_day(_: Staff, db: State) -> time.Date? { statement.last_day_closed(db) }
+
 // The page says what day it is, since a query that takes the time is run again every few seconds.
 // `close` goes by the server's clock.
 export query preview(staff: Staff, db: State, through: time.Date, today: time.Date) -> Preview {

@@ -1,5 +1,6 @@
 import tasks
-import server/scenarios
+import test_tabs { css }
+import server/scenarios { becomes_true, wait }
 import ../share/stretch { Stretch }
 import ./crews { Crew }
 import ./fixtures { february, march }
@@ -108,5 +109,73 @@ test "if two engineers close at once, there's just one new statement" {
       expect job.bo.send(Server.statements.list()).map(it => it.closed_by)
         == ["Admin", if worked[0] { "Admin" } else { "cy" }]
     })
+  })
+}
+
+test "an engineer sees the statement and what's waiting, and is asked before closing"
+    with test_tabs {
+  play(() => {
+    job = three_sheets()
+    _ = (handed_in(job.bo, 7, 12, 13), handed_in(job.bo, 8, 13, 14))
+    tab = job.engineer.open_tab("/statements")
+    tab.click("Close a period")
+    tab.type("Close through", "2027-03-20")
+    expect tab.is_visible("Choose a day before today, which is 2027-03-20 at the pass.")
+    expect not tab.is_visible("Close this period")
+
+    tab.type("Close through", "2027-03-09")
+    expect tab.has_text(css(".alert"), "2 sheets dated through that day are still waiting.")
+    tab.type("Close through", "2027-03-07")
+    expect tab.has_text(css(".alert"), "1 sheet dated through that day is still waiting.")
+    expect tab.texts(css(".stats dd")) == ["8,000 m", "0 m", "8,000 m"]
+    tab.click("Close this period")
+    expect job.bo.send(Server.statements.list()).is_empty()
+    tab.click("Close it")
+    expect tab.address() == "/statements/1"
+    expect tab.texts(css(".work tbody a")) == ["Sheet 1", "Sheet 2"]
+
+    expect not job.ann.open_tab("/statements").is_visible("Close a period")
+    expect not job.ann.open_tab("/statements/close").is_visible("Close through")
+  })
+}
+
+test "Close stops once if a colleague has changed the statement on the screen" with test_tabs {
+  play(() => {
+    (job, (colleague, _)) = (first_week_closed(), invited("cy", :engineer))
+    tab = job.engineer.open_tab("/statements/close?through=2027-03-14")
+    tab.click("Close this period")
+    send_back(colleague, 3)
+    expect becomes_true(5s, () => tab.count(css(".work tbody a")) == 0)
+    wait(2s)
+    tab.click("Close it")
+    expect job.bo.send(Server.statements.list()).size == 1
+
+    wait(1s)
+    tab.click("Close this period")
+    tab.click("Close it")
+    expect job.bo.send(Server.statements.list()).map(it => it.all.due) == [8_000, 0]
+  })
+}
+
+test "if the reply is lost and they press again, there's just one new statement" with test_tabs {
+  play(() => {
+    job = first_week_closed()
+    tab = job.engineer.open_tab("/statements/close?through=2027-03-14")
+    again = closing_through(job.engineer, 14)
+    tab.click("Close this period")
+    tab.set_network(:lost_reply(1), only: "/_calls/closing/close")
+    tab.click("Close it")
+    expect becomes_true(1m, () => tab.address() == "/statements/2")
+    expect job.engineer.send(again) fails e and e.kind is :invalid
+    expect job.bo.send(Server.statements.list()).size == 2
+  })
+}
+
+test "on a bad connection, the statement for another day isn't offered" with test_tabs {
+  play(() => {
+    tab = three_sheets().engineer.open_tab("/statements/close?through=2027-03-14")
+    tab.set_network(:lost_reply(1_000), only: "/_calls/closing/preview")
+    tab.type("Close through", "2027-03-07")
+    expect tab.is_visible("Working out the statement…") and not tab.is_visible("Close this period")
   })
 }

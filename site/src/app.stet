@@ -6,6 +6,7 @@ import site
 import ./layout { Layout }
 import ./account_screen
 import ./blockages_screen
+import ./closing_screen
 import ./credit_screen
 import ./hand_in_screen
 import ./pass_screen

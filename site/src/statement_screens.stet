@@ -1,6 +1,7 @@
 // The list of closed statements, and each one's own page.
 import locale
 import extra/data_table
+import ../../src/account
 import ../../src/statements { Listed }
 import ./figures_view { FiguresView, days_label }
 import ./layout { Shell }
@@ -8,6 +9,7 @@ import ./parts { meters }
 
 view StatementsScreen() at "/statements" in Shell {
   live closed = await Server.statements.list()
+  live me = await Server.account.me()
 
   <title>"Statements"</title>
   <header>
@@ -15,6 +17,9 @@ view StatementsScreen() at "/statements" in Shell {
       <h1>"Statements"</h1>
       <p>"A closed statement never changes. Later changes are carried forward to the next."</p>
     </hgroup>
+    if @me.is_engineer {
+      <a class="button primary" href="/statements/close">"Close a period"</a>
+    }
   </header>
   <StatementTable closed={@closed}/>
 }
