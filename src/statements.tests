@@ -1,8 +1,12 @@
+import calls { Edit }
 import test_tabs { css }
-import server/scenarios
+import server/scenarios { kill, start }
+import ./crews { new_crew }
 import ./job { accept }
 import ./main { play }
-import ./periods { close_through, first_week_closed, handed_in, rows_in, start_on_march_20 }
+import ./periods {
+  close_through, fell, first_week_closed, handed_in, rows_in, start_on_march_20, sums_of,
+}
 
 with scenarios, test_tabs
 
@@ -43,5 +47,40 @@ test "a season starts with no statement" {
     expect tab.is_visible("No period has been closed yet.")
     tab.visit("/statements/1")
     expect tab.is_visible("There's no statement 1.")
+  })
+}
+
+test "the download has a row for each line, with plain negative numbers and no formula" {
+  play(() => {
+    job = first_week_closed()
+    accept(job.engineer, handed_in(job.ann, 2, 5, 7))
+    _ = fell(job.engineer, :slide, 3, 4, 4.6)
+    _ = job.engineer.send(Server.crews.rename(1, Edit.of("Yak", "=Yak")))
+    _ = close_through(job.engineer, 14)
+    tab = job.bo.open_tab("/statements/2")
+    tab.click("Download")
+    expect tab.downloads()[0].text().replace("\"", "").replace("\u{feff}", "").lines() == [
+      "Statement,Kind,Sheet,Date,Crew,From (km),To (km),Due (m),Why",
+      "2,Adjustment,2,2027-03-03,Ibex,4,8,-1400,Sheet 4 accepted; Slide 1 recorded",
+      "2,Work,3,2027-03-09,'=Yak,8,10,2000,",
+      "2,Adjustment,4,2027-03-02,'=Yak,5,7,2000,Sheet 4 accepted",
+    ]
+  })
+}
+
+test "a statement keeps its names and its download, through a renaming and a restart" {
+  play(() => {
+    job = first_week_closed()
+    (page, rows) =
+      (job.bo.send(Server.statements.one(1)), job.bo.send(Server.statements.download(1)))
+    _ = job.engineer.send(Server.crews.rename(1, Edit.of("Yak", "Marhi Dozers")))
+    _ = new_crew(job.engineer, "Tahr")
+    kill()
+    start([])
+    expect job.bo.send(Server.statements.one(1)) == page
+    expect page.figures.crews.map(it => it.crew.name) == ["Yak", "Ibex"]
+    expect job.bo.send(Server.statements.download(1)) == rows
+    expect sums_of(close_through(job.engineer, 14))[..3]
+      == ["Marhi Dozers 2000 + 0 = 2000", "Ibex 0 + 0 = 0", "Tahr 0 + 0 = 0"]
   })
 }

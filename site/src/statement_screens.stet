@@ -1,4 +1,6 @@
 // The list of closed statements, and each one's own page.
+import browser
+import icons { Icon }
 import locale
 import extra/data_table
 import ../../src/account
@@ -57,6 +59,11 @@ view StatementScreen(number: Int) at "/statements/{number}" in Shell {
   live page = await Server.statements.one(number)
   live heading = @page.heading
 
+  fn download() {
+    rows = await Server.statements.download(number)
+    Files.download(File([rows], "statement-{number}.csv"))
+  }
+
   <title>"Statement {number}"</title>
   <header>
     <hgroup>
@@ -66,6 +73,7 @@ view StatementScreen(number: Int) at "/statements/{number}" in Shell {
         "Closed by {@heading.closed_by} on {locale.date_time(@heading.closed_at)}."
       </p>
     </hgroup>
+    <button on.click={await download()}><Icon name={icons.download}/>"Download"</button>
   </header>
   <FiguresView figures={@page.figures}/>
 }
