@@ -54,10 +54,10 @@ dialog.roomy { width: min(38rem, 100% - 2rem); max-width: none }
 .bar-ends { display: flex; justify-content: space-between; margin-top: 0.25rem; font-size: 0.8rem; color: var(--muted-foreground) }
 
 .earns strong { font-size: 1.4rem; font-variant-numeric: tabular-nums }
-.pieces li { flex-wrap: nowrap; align-items: baseline }
+.pieces li, .statement-lines li { flex-wrap: nowrap; align-items: baseline }
 .pieces .swatch { translate: 0 1px }
-.pieces li > :last-child { white-space: nowrap }
-.pieces small, .history small, .crews small { white-space: normal }
+:is(.pieces, .statement-lines) li > :last-child { white-space: nowrap }
+.pieces small, .history small, .crews small, .statement-lines small { white-space: normal }
 td:first-child > .badge { margin-inline-start: 0 }
 .history blockquote { margin-top: 0.5rem }
 blockquote { margin: 0; padding-inline-start: 0.75rem; border-inline-start: 3px solid var(--border); color: inherit; white-space: pre-line; overflow-wrap: anywhere }

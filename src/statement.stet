@@ -63,6 +63,12 @@ pub fn figures(db: State, through: time.Date) -> Figures {
   Figures { lines, changes: changes_behind(db, lines), crews: by_crew, all: add_up(lines) }
 }
 
+// The sheet's adjustment that the next statement would carry, if it has one.
+pub fn adjustment_to_come(db: State, number: Int, sheet: Sheet) -> Line? {
+  line = try Books(db).line(db, number, sheet)
+  if line.kind is :adjustment { line } else { none }
+}
+
 fn changes_behind(db: State, lines: [Line]) -> List<Change> {
   adjustments = lines.filter(line => line.kind is :adjustment)
   changes.since_last_closing(db).filter(change => {

@@ -1,13 +1,14 @@
-// The closed statements, which everyone on the job can read.
+// The closed statements and the adjustments to come, which everyone on the job can read.
 import csv
 import fields
 import time
 import server/backend { User }
 import ../share/stretch { kilometers }
-import ../share/why { why_adjusted }
+import ../share/why { Change, why_adjusted }
 import ./access
+import ./changes
 import ./state { Closing, State }
-import ./statement { Figures, Line, Statement, Sums }
+import ./statement { Figures, Line, LineKind, Statement, Sums }
 
 pub data Listed {
   key number: Int,
@@ -21,6 +22,9 @@ pub data Listed {
 pub Listed is fields.Fields
 
 pub data StatementPage { heading: Listed, figures: Figures }
+
+// `statement` is none for an adjustment that's still to come.
+pub data SheetLine { statement: Int?, kind: LineKind, meters: Int, why: Text }
 
 fn listed(closing: Closing) -> Listed {
   Statement { number, from, through, figures } = closing.statement
@@ -44,6 +48,37 @@ export query one(user: User, db: State, number: Int) -> StatementPage {
   StatementPage { heading: listed(closing), figures: closing.statement.figures }
 }
 
+// The adjustments that the next statement would carry. It's none until a period has been closed.
+export query to_come(user: User, db: State) -> Figures? {
+  _ = access.viewer(db, user)
+  statement.figures(db, try statement.last_day_closed(db))
+}
+
+export query of_sheet(user: User, db: State, number: Int) -> List<SheetLine> {
+  sheet = access.sheet(db, access.viewer(db, user), number)
+  var found = List<SheetLine>()
+  for row in db.closings.all() {
+    figures = row.value().statement.figures
+    if figures.lines.first_where(it => it.sheet == number) is some(line) {
+      found.push(sheet_line(row.key(), line, figures.changes))
+    }
+  }
+
+  if statement.adjustment_to_come(db, number, sheet) is some(line) {
+    found.push(sheet_line(none, line, changes.since_last_closing(db)))
+  }
+
+  found
+}
+
+fn sheet_line(number: Int?, line: Line, changed: [Change]) -> SheetLine {
+  SheetLine { statement: number, kind: line.kind, meters: line.meters, why: why_of(line, changed) }
+}
+
+fn why_of(line: Line, changed: [Change]) -> Text {
+  if line.kind is :work { "" } else { why_adjusted(changed, line.sheet, line.date, line.stretch) }
+}
+
 // The statement as CSV, with a row for each line.
 export query download(user: User, db: State, number: Int) -> Text {
   as_csv(access.closing(db, access.viewer(db, user), number).statement)
@@ -65,7 +100,7 @@ fn as_csv(closed: Statement) -> Text {
       kilometers(stretch.from),
       kilometers(stretch.to),
       "{meters}",
-      if kind is :work { "" } else { why_adjusted(closed.figures.changes, sheet, date, stretch) },
+      why_of(line, closed.figures.changes),
     ])
   }
 

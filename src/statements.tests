@@ -2,7 +2,7 @@ import calls { Edit }
 import test_tabs { css }
 import server/scenarios { kill, start }
 import ./crews { new_crew }
-import ./job { accept }
+import ./job { accept, send_back }
 import ./main { play }
 import ./periods {
   close_through, fell, first_week_closed, handed_in, rows_in, start_on_march_20, sums_of,
@@ -82,5 +82,39 @@ test "a statement keeps its names and its download, through a renaming and a res
     expect job.bo.send(Server.statements.download(1)) == rows
     expect sums_of(close_through(job.engineer, 14))[..3]
       == ["Marhi Dozers 2000 + 0 = 2000", "Ibex 0 + 0 = 0", "Tahr 0 + 0 = 0"]
+  })
+}
+
+test "a crew sees the adjustments to come, until a statement has carried them" {
+  play(() => {
+    job = first_week_closed()
+    accept(job.engineer, handed_in(job.ann, 2, 5, 7))
+    tab = job.bo.open_tab("/statements")
+    expect tab.texts(css(".to-come :is(dt, dd)")) == ["Yak", "+2,000 m", "Ibex", "−2,000 m"]
+    expect rows_in(tab, ".to-come") == [
+      "Sheet 2 | Ibex | Mar 3, 2027 | km 4 to 8 | −2,000 m | Sheet 4 accepted",
+      "Sheet 4 | Yak | Mar 2, 2027 | km 5 to 7 | +2,000 m | Sheet 4 accepted",
+    ]
+
+    _ = close_through(job.engineer, 14)
+    tab.reload()
+    expect tab.is_visible("No adjustment is to come.")
+  })
+}
+
+test "a sheet's page lists its lines, and any adjustment to come" {
+  play(() => {
+    job = first_week_closed()
+    expect not job.bo.open_tab("/sheets/3").is_visible("On statements")
+    accept(job.engineer, handed_in(job.ann, 2, 5, 7))
+    _ = close_through(job.engineer, 14)
+    (tab, lines) = (job.bo.open_tab("/sheets/2"), css(".statement-lines :is(span, small, strong)"))
+    closed = "Work on statement 1|3,000 m|Adjustment on statement 2|Sheet 4 accepted|−2,000 m"
+    expect tab.texts(lines).join("|") == closed
+
+    send_back(job.engineer, 1)
+    tab.reload()
+    expect tab.texts(lines).join("|")
+      == "{closed}|Adjustment to come|Sheet 1 no longer accepted|+1,000 m"
   })
 }

@@ -1,13 +1,15 @@
-// One sheet: what it earns and why, and its history.
+// One sheet: what it earns and why, its lines on statements, and its history.
 import locale
 import ../../src/register { SheetPage }
+import ../../src/statements { SheetLine }
 import ./layout { Shell }
 import ./outcome_view { OutcomeView }
-import ./parts { CrewBadge, StatusMark }
+import ./parts { CrewBadge, StatusMark, meters, signed_meters }
 import ./sheet_buttons { SheetButtons }
 
 view SheetScreen(number: Int) at "/sheets/{number}" in Shell {
   live page = await Server.register.one(number)
+  live lines = await Server.statements.of_sheet(number)
   live sheet = @page.sheet
 
   <title>"Sheet {number}"</title>
@@ -53,6 +55,37 @@ view SheetScreen(number: Int) at "/sheets/{number}" in Shell {
       <History page={@page}/>
     </section>
   </div>
+  if not @lines.is_empty() { <StatementLines lines={@lines}/> }
+}
+
+view StatementLines(lines: List<SheetLine>) {
+  <section>
+    <h2>"On statements"</h2>
+    <ol class="list statement-lines">
+      for i, line in lines key i {
+        <li>
+          <div>
+            <span>
+              if line.statement is some(number) {
+                if line.kind is :work { "Work on " } else { "Adjustment on " }
+                <a href="/statements/{number}">"statement {number}"</a>
+              } else {
+                "Adjustment to come"
+              }
+            </span>
+            if line.kind is :adjustment { <small>{line.why}</small> }
+          </div>
+          <strong class="number">
+            if line.kind is :work {
+              "{meters(line.meters)}"
+            } else {
+              "{signed_meters(line.meters)}"
+            }
+          </strong>
+        </li>
+      }
+    </ol>
+  </section>
 }
 
 pub view ReturnNotice(page: SheetPage, ...p) {

@@ -1,16 +1,18 @@
-// The list of closed statements, and each one's own page.
+// The closed statements with the adjustments to come, and each statement's own page.
 import browser
 import icons { Icon }
 import locale
 import extra/data_table
 import ../../src/account
+import ../../src/statement { Figures }
 import ../../src/statements { Listed }
-import ./figures_view { FiguresView, days_label }
+import ./figures_view { FiguresView, LineTable, days_label }
 import ./layout { Shell }
-import ./parts { meters }
+import ./parts { CrewBadge, meters, signed_meters }
 
 view StatementsScreen() at "/statements" in Shell {
   live closed = await Server.statements.list()
+  live to_come = await Server.statements.to_come()
   live me = await Server.account.me()
 
   <title>"Statements"</title>
@@ -24,6 +26,22 @@ view StatementsScreen() at "/statements" in Shell {
     }
   </header>
   <StatementTable closed={@closed}/>
+  if @to_come is some(figures) { <AdjustmentsToCome figures={figures}/> }
+}
+
+view AdjustmentsToCome(figures: Figures) {
+  <section class="stack to-come">
+    <hgroup>
+      <h2>"Adjustments to come"</h2>
+      <p>"The next statement would carry these, as things stand."</p>
+    </hgroup>
+    <dl class="stats">
+      for it in figures.crews key it.crew.number {
+        <div><dt><CrewBadge crew={it.crew}/></dt><dd>{signed_meters(it.sums.adjustments)}</dd></div>
+      }
+    </dl>
+    <LineTable figures={figures} kind={:adjustment} empty="No adjustment is to come."/>
+  </section>
 }
 
 view StatementTable(closed: List<Listed>) {
