@@ -317,7 +317,7 @@ fn check_previews(job: Job, rows: [Row], day: Day) {
   for row in rows.filter(it => it.crew is none) + [Row { ..sheet, crew: none }] {
     number = if row.number == sheet.number { none } else { some(row.number) }
     call = Server.preview.blockage(february(row.day), row.stretch(), number)
-    expect listed(job.engineer.send(call)) == stakes(rows, row)
+    expect listed(job.engineer.send(call).stakes) == stakes(rows, row)
   }
 }
 

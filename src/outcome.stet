@@ -7,6 +7,7 @@ import ./crews { Crew }
 import ./ledger
 import ./replay { Event, Timeline }
 import ./state { State }
+import ./statement
 import ./strip { Cover, Strip }
 
 pub data Clearing { sheet: Int, crew: Crew, date: time.Date }
@@ -25,17 +26,29 @@ pub data Stake { sheet: Int, crew: Crew, meters: Int }
 pub data Effect { earns: Int, takes: List<Stake> }
 
 // `rivals` are the waiting sheets ahead of it in line, each with what it would take if accepted.
-pub data Outcome { pieces: List<Piece>, effect: Effect, rivals: List<Stake> }
+// `carried` are the sheets in closed periods whose credit the effect moves. It's no part of the
+// effect, or closing a period would stop a press on Accept.
+pub data Outcome { pieces: List<Piece>, effect: Effect, rivals: List<Stake>, carried: List<Int> }
 
 // How much of a blockage's stretch is reported clear in spite of it, and the sheets that say so.
 pub data StillClear { meters: Int, sheets: List<Int> }
 
 pub fn of(db: State, timeline: Timeline, waiting: [Event], sheet: Event) -> Outcome {
+  moved = effect(db, timeline, sheet)
+  var carried = in_closed_periods(db, moved.takes)
+  if moved.earns > 0 and statement.is_closed(db, sheet.date) { carried.push(sheet.number) }
   Outcome {
     pieces: pieces(db, timeline.found_by(sheet)),
-    effect: effect(db, timeline, sheet),
+    effect: moved,
     rivals: rivals(db, timeline, waiting, sheet),
+    carried,
   }
+}
+
+// The sheets among these on which a change of credit is carried forward.
+pub fn in_closed_periods(db: State, moved: [Stake]) -> List<Int> {
+  last = statement.last_day_closed(db) else return []
+  moved.map(it => it.sheet).filter(number => ledger.sheet(db, number).date <= last)
 }
 
 pub fn effect(db: State, timeline: Timeline, sheet: Event) -> Effect {

@@ -12,6 +12,9 @@ import ./state { Blockage, State }
 
 pub data SheetPreview { stretch: Stretch, outcome: Outcome }
 
+// `carried` are the sheets at stake that are in closed periods.
+pub data BlockagePreview { stakes: List<Stake>, carried: List<Int> }
+
 // It's none if the sheet would be off the road. A correction isn't weighed against the sheet that
 // it `replaces`.
 export query sheet(
@@ -34,9 +37,10 @@ export query blockage(
   date: time.Date,
   stretch: Stretch,
   number: Int?,
-) -> List<Stake> {
+) -> BlockagePreview {
   event = Event { kind: :blockage, number: number else db.blockages.size() + 1, date, stretch }
-  outcome.stakes(db, ledger.timeline(db), event)
+  stakes = outcome.stakes(db, ledger.timeline(db), event)
+  BlockagePreview { stakes, carried: outcome.in_closed_periods(db, stakes) }
 }
 
 // What would still be reported clear of a new blockage's stretch, if it were saved under this date.

@@ -3,9 +3,10 @@ import test_server { NetworkMode }
 import test_tabs { css }
 import server/scenarios { becomes_true, wait }
 import ../share/stretch { Marker }
-import ./job { block, cleared, entry_on, hand_in, start_job, strike_out }
+import ./job { accepting, block, cleared, entry_on, hand_in, start_job, strike_out }
 import ./main { play }
 import ./pass
+import ./periods { close_through, first_week_closed, handed_in, three_sheets }
 import ./sheets
 
 with scenarios, test_tabs
@@ -207,5 +208,53 @@ test "no blocked road is reported clear unless the form said so, or it was clear
     }
 
     expect warned.join("") == if clear == 0 { "" } else { "{clear} m" }
+  })
+}
+
+fn carried_on(which: Str) -> List<Text> {
+  ["The period is closed for {which}, so that change of credit will be carried forward."]
+}
+
+test "accepting a sheet says just which credit would move in a closed period" {
+  play(() => {
+    job = first_week_closed()
+
+    // These take from a closed sheet, take from an open one, earn nothing, and aren't late.
+    _ = (handed_in(job.ann, 2, 5, 7), handed_in(job.bo, 7, 8, 9))
+    _ = (handed_in(job.bo, 7, 0, 1), handed_in(job.bo, 8, 9, 11))
+    expect [4, 5, 6, 7].map(it => job.engineer.open_tab("/sheets/{it}").texts(css(".carried")))
+      == [carried_on("sheets 2 and 4"), carried_on("sheet 5"), [], []]
+
+    tab = job.engineer.open_tab("/review")
+    expect tab.texts(css(".carried")) == carried_on("sheets 2 and 4") + carried_on("sheet 5")
+    tab.click("Accept sheet 4")
+    tab.visit("/sheets/4")
+    expect tab.count(css(".carried")) == 0
+  })
+}
+
+test "recording or striking out a blockage says which credit would move in a closed period" {
+  play(() => {
+    tab = first_week_closed().engineer.open_tab("/blockages")
+    tab.click("Record a blockage")
+    tab.type("Date it fell", "2027-03-03")
+    tab.type("From marker (km)", "4")
+    tab.type("To marker (km)", "4.6")
+    tab.click("After that day's work")
+    expect tab.count(css(".carried")) == 0
+    tab.click("Before that day's work")
+    expect tab.texts(css(".carried")) == carried_on("sheet 2")
+    tab.click("Record")
+    tab.click("Strike out snowfall 1")
+    expect tab.texts(css(".carried")) == carried_on("sheet 2")
+  })
+}
+
+test "a closing doesn't stop a press on Accept" {
+  play(() => {
+    job = three_sheets()
+    acceptance = accepting(job.engineer, handed_in(job.ann, 2, 5, 7))
+    _ = close_through(job.engineer, 7)
+    expect job.engineer.post_call(acceptance).status() == 200
   })
 }

@@ -44,6 +44,10 @@ pub fn last_day_closed(db: State) -> time.Date? {
   db.closings.all().map(row => row.value().statement.through).max()
 }
 
+pub fn is_closed(db: State, date: time.Date) -> Bool {
+  last_day_closed(db) is some(last) and date <= last
+}
+
 // The statement that closing through this day would make.
 pub fn next(db: State, pass: Pass, through: time.Date) -> Statement {
   from = match last_day_closed(db) {

@@ -29,6 +29,7 @@ pub view OutcomeView(stretch: Stretch, outcome: Outcome, is_accepted: Bool = fal
         </span>
       </p>
     }
+    if not is_accepted { <CarriedNotice sheets={outcome.carried}/> }
     for rival in outcome.rivals key rival.sheet {
       <p class="alert warning">
         <span>
@@ -38,6 +39,17 @@ pub view OutcomeView(stretch: Stretch, outcome: Outcome, is_accepted: Bool = fal
       </p>
     }
   </div>
+}
+
+pub view CarriedNotice(sheets: List<Int>) {
+  if sheets.is_empty() { return }
+
+  noun = if sheets.size == 1 { "sheet" } else { "sheets" }
+  numbers = locale.list(sheets.sorted().map(it => "{it}"))
+
+  <p class="alert warning carried">
+    "The period is closed for {noun} {numbers}, so that change of credit will be carried forward."
+  </p>
 }
 
 view PieceRow(piece: Piece) {

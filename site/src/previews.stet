@@ -5,7 +5,7 @@ import time
 import ../../share/stretch { Stretch }
 import ../../src/entry { Entry }
 import ../../src/preview
-import ./outcome_view { OutcomeView }
+import ./outcome_view { CarriedNotice, OutcomeView }
 import ./parts { meters }
 
 pub view SheetPreview(entry: Entry?, replaces: Int? = none) {
@@ -31,11 +31,14 @@ pub view BlockageStakes(date: time.Date, stretch: Stretch, number: Int? = none) 
   live shown = calls.keep_previous(@found)
 
   <UntilLate is_pending={@found is none}>
-    for stake in @shown.value else [] key stake.sheet {
-      verb = if number is none { "gains" } else { "loses" }
-      <p class="alert warning">
-        "{stake.crew.name} {verb} {meters(stake.meters)} of credit, on sheet {stake.sheet}."
-      </p>
+    if @shown.value is some(preview) {
+      for stake in preview.stakes key stake.sheet {
+        verb = if number is none { "gains" } else { "loses" }
+        <p class="alert warning">
+          "{stake.crew.name} {verb} {meters(stake.meters)} of credit, on sheet {stake.sheet}."
+        </p>
+      }
+      <CarriedNotice sheets={preview.carried}/>
     }
   </UntilLate>
 }
