@@ -1,9 +1,12 @@
 // A plain model of a season, which every figure that the server reports is compared with. It walks
 // the road a cell at a time, and calls none of the server's code.
+import calls { Seen }
 import random
 import server/scenarios { TestClient }
 import ../share/status { Status }
 import ../share/stretch { Stretch, marker_at }
+import ../share/why { why_adjusted }
+import ./closing
 import ./credit { Tally }
 import ./diary
 import ./entry { Entry }
@@ -14,6 +17,8 @@ import ./outcome { Piece, Stake }
 import ./pass
 import ./preview
 import ./register
+import ./statement { Figures }
+import ./statements
 import ./strip { Cover }
 import ./blockages
 import ./sheets
@@ -209,7 +214,15 @@ fn settle(job: Job, edit rows: List<Row>, at: Int, fate: Fate) {
 fn correct(job: Job, edit rows: List<Row>, at: Int, day: Day, cell: Cell) {
   was = copy rows[at]
   number = rows.count(it => it.crew is not none) + 1
-  row = Row { ..was, number, day, first: min(was.first, cell), last: max(was.first, cell) }
+  row = Row {
+    ..was,
+    number,
+    day,
+    first: min(was.first, cell),
+    last: max(was.first, cell),
+    status: :waiting,
+  }
+
   call = Server.sheets.correct(seen(job.ann, was.number), entry_of(row))
   if is_double(rows.filter(it => it != was), row) {
     expect member(job, row).send(call) fails e and e.kind is :invalid
@@ -384,4 +397,162 @@ test "every figure agrees with the model when many sheets are waiting" {
   }
 
   check_season(drawn, 2, 3)
+}
+
+// ## Statements
+
+data Paid { statement: Int, sheet: Row, is_work: Bool, meters: Int, why: Text }
+
+// `rows` are as they were at the last closing.
+data Closed { count: Int = 0, last_day: Int = 0, lines: List<Paid> = [], rows: List<Row> = [] }
+
+fn credit_of(rows: [Row], sheet: Row) -> Int {
+  if sheet.status is :accepted { tally(rows, sheet).credited } else { 0 }
+}
+
+fn why_of(closed: Closed, rows: [Row], sheet: Row) -> Text {
+  var sheets = List<Text>(), slides = List<Text>()
+  for at, row in rows {
+    counts = row.status is :accepted
+    if counts == (closed.rows.get(at)?.status == :accepted) { continue }
+    is_before = row.day < sheet.day
+      or (row.day == sheet.day and (row.crew is none or row.number < sheet.number))
+    shares_a_meter = max(row.first, sheet.first) <= min(row.last, sheet.last)
+    if row != sheet and not (is_before and shares_a_meter) { continue }
+    if row.crew is none {
+      slides.push("Slide {row.number} {if counts { "recorded" } else { "struck out" }}")
+    } else {
+      sheets.push("Sheet {row.number} {if counts { "accepted" } else { "no longer accepted" }}")
+    }
+  }
+
+  (sheets + slides).join("; ")
+}
+
+fn lines_due(closed: Closed, rows: [Row], through: Int) -> List<Paid> {
+  var lines = List<Paid>()
+  for sheet in rows.filter(it => it.crew is not none) {
+    (statement, credit) = (closed.count + 1, credit_of(rows, sheet))
+    if sheet.status is :accepted and closed.last_day < sheet.day <= through {
+      lines.push(Paid { statement, sheet, is_work: true, meters: credit, why: "" })
+    }
+
+    meters =
+      credit - closed.lines.filter(it => it.sheet.number == sheet.number).sum(it => it.meters)
+    if sheet.day <= closed.last_day and meters != 0 {
+      lines.push(Paid {
+        statement,
+        sheet,
+        is_work: false,
+        meters,
+        why: why_of(closed, rows, sheet),
+      })
+    }
+  }
+
+  lines
+}
+
+fn check_figures(shown: Figures, due: [Paid]) {
+  expect shown.lines.map(it => (it.sheet, it.kind is :work, it.meters))
+    == due.map(it => (it.sheet.number, it.is_work, it.meters))
+  for at, it in shown.lines {
+    if it.kind is :work { continue }
+    expect why_adjusted(shown.changes, it.sheet, it.date, it.stretch) == due[at].why
+    expect due[at].why != ""  // Nobody's pay is changed with no reason given.
+  }
+
+  for (sums, own) in [
+    (shown.crews[0].sums, due.filter(it => it.sheet.crew == 1)),
+    (shown.crews[1].sums, due.filter(it => it.sheet.crew == 2)),
+    (shown.all, due.filter(_ => true)),
+  ] {
+    (work, all) = (own.filter(it => it.is_work).sum(it => it.meters), own.sum(it => it.meters))
+    expect (sums.work, sums.adjustments, sums.due) == (work, all - work, all)
+  }
+}
+
+fn check_statements(reader: TestClient, closed: Closed, rows: [Row]) {
+  for number in 1..=closed.count {
+    due = closed.lines.filter(it => it.statement == number)
+    check_figures(reader.send(Server.statements.one(number)).figures, due)
+    lines = reader.send(Server.statements.download(number)).replace("\"", "").lines()
+    expect lines[1..].map(line => Text(line)) == due.map(it => {
+      (sheet, kind) = (it.sheet, if it.is_work { "Work" } else { "Adjustment" })
+      name = if sheet.crew == 1 { "Yak" } else { "Ibex" }
+      markers = "{written[sheet.first]},{written[sheet.last + 1]}"
+      "{number},{kind},{sheet.number},2027-02-0{sheet.day},{name},{markers},{it.meters},{it.why}"
+    })
+  }
+
+  to_come = lines_due(closed, rows, closed.last_day)
+  shown = reader.send(Server.statements.to_come())
+  expect (shown is none) == (closed.count == 0)
+  if shown is some(figures) { check_figures(figures, to_come) }
+  for sheet in rows.filter(it => it.crew is not none) {
+    expect reader.send(Server.statements.of_sheet(sheet.number))
+        .map(it => (it.statement else closed.count + 1, it.kind is :work, it.meters, it.why))
+      == (closed.lines + to_come)
+        .filter(it => it.sheet.number == sheet.number)
+        .map(it => (it.statement, it.is_work, it.meters, it.why))
+  }
+}
+
+// Adds a record on any day, and then changes the standing of any record, however old.
+fn stir(job: Job, edit rows: List<Row>, edit rng: random.Rng) {
+  (crew, one_end, other_end) =
+    ([none, some(1), some(2)][rng.below(3)], rng.below(cells), rng.below(cells))
+  row = Row {
+    number: rows.count(it => (it.crew is none) == (crew is none)) + 1,
+    crew,
+    day: 1 + rng.below(days),
+    first: min(one_end, other_end),
+    last: max(one_end, other_end),
+    status: if crew is none { :accepted } else { :waiting },
+  }
+
+  if crew is none {
+    _ = record(job, row)
+    rows.push(row)
+  } else if not is_double(rows, row) {
+    _ = member(job, row).send(Server.sheets.hand_in(entry_of(row)))
+    rows.push(row)
+    if rng.below(3) > 0 { settle(job, edit rows, rows.size - 1, :accepted) }
+  }
+
+  at = rng.below(rows.size)
+  fates: List<Fate> = match rows[at].status {
+    :accepted if rows[at].crew is none => [:taken_back, :waiting]
+    :accepted => [:returned, :waiting]
+    :waiting | :returned => [:accepted, :accepted, :withdrawn, :corrected(row.day, one_end)]
+    else => return
+  }
+
+  settle(job, edit rows, at, fates[rng.below(fates.size)])
+}
+
+test "every statement agrees with the model, whatever happens between closings" {
+  set_time_limit(5m)
+  var rng = random.new(each(1..=10))
+  play(() => {
+    job = start_job()
+    var rows = List<Row>(), closed = Closed {}
+    for count in 1..=5 {
+      for _ in 0..6 { stir(job, edit rows, edit rng) }
+      check_statements(job.bo, closed, rows)
+      last_day = closed.last_day + 1 + rng.below(2)
+      :ready(proposal) = job.engineer.send(Server.closing.preview(february(last_day), february(28)))
+        else panic("that day can be closed")
+      due = lines_due(closed, rows, last_day)
+      check_figures(proposal.statement.figures, due)
+      expect proposal.waiting == sheets_in(rows, :waiting).count(it => it.day <= last_day)
+      expect job.engineer.send(Server.closing.close(Seen.of(proposal.shown))) == count
+      closed = Closed { count, last_day, lines: closed.lines + due, rows }
+    }
+
+    check_statements(job.bo, closed, rows)
+    check_credit(job.bo, rows, none, none)
+    check_road(job.bo, rows, none)
+    expect closed.lines.any(it => not it.is_work)
+  })
 }
