@@ -4,89 +4,13 @@
 It checks the credit against a count made here, and that no screen's query has become slow,
 whatever sheets a crew leaves waiting.
 """
-import datetime, http.client, json, os, random, re, subprocess, sys, tempfile, time, uuid
+import datetime, random, time
+from served import DAYS, FIRST_DAY, ROAD, count_credit, draw, entry, new_server
 
-SHEETS, BLOCKAGES, WAITING, DAYS = 3000, 300, 40, 750
-ROAD = 80_000  # meters
-STEP = 10  # Markers are multiples of this, which keeps the count quick.
+SHEETS, BLOCKAGES, WAITING = 3000, 300, 40
 SLOWEST = 5.0  # seconds, which leaves room for a busy machine
 BACKLOG = 480  # waiting sheets, on top of those
 BACKLOG_SLOWDOWN = 8  # times as long as the totals took without them
-FIRST_DAY = datetime.date.today() - datetime.timedelta(days=DAYS + 2)
-PORT = int(os.environ["PORT"])
-
-
-class Client:
-    def __init__(self):
-        self.connection = http.client.HTTPConnection("127.0.0.1", PORT, timeout=60)
-        self.cookie = ""
-
-    def call(self, export, **arguments):
-        headers = {
-            "Content-Type": "application/json",
-            "Cookie": self.cookie,
-            "Origin": f"http://127.0.0.1:{PORT}",
-            "Idempotency-Key": str(uuid.uuid4()),
-        }
-        self.connection.request("POST", f"/_calls/{export}", json.dumps(arguments), headers)
-        reply = self.connection.getresponse()
-        body = reply.read()
-        assert reply.status == 200, (export, reply.status, body)
-        self.cookie = (reply.getheader("Set-Cookie") or self.cookie).split(";")[0]
-        return json.loads(body)
-
-
-def wait_for(find):
-    for _ in range(300):
-        try:
-            if found := find():
-                return found
-        except ConnectionError:
-            pass
-        time.sleep(0.1)
-    sys.exit("The server didn't answer.")
-
-
-def signed_in(email):
-    client = Client()
-    client.call("account/sign_in", email=email, password="a-long-password")
-    return client
-
-
-def set_up(log_path):
-    """Returns an engineer and a crew member, on a pass that has been described."""
-    engineer = wait_for(lambda: signed_in("admin@example.com"))
-    engineer.call("setup/describe", change={"was": None, "now": {
-        "name": "Long La",
-        "first_day": str(FIRST_DAY),
-        "start": {"name": "South", "marker": 0, "altitude": 3000},
-        "end": {"name": "North", "marker": ROAD // 1000, "altitude": 4000},
-    }})
-    engineer.call("people/invite", name="Ann", email="ann@example.com", role="member")
-    code = wait_for(lambda: re.search(r"/reset#([\w.-]+)", open(log_path).read()))[1]
-    Client().call("reset/set_password", code=code, password="a-long-password")
-    ann = next(person for person in engineer.call("people/list") if person["name"] == "Ann")
-    engineer.call("crews/assign", seen={"person_id": ann["id"], "crew": None}, number=engineer.call("crews/add", name="Yak"))
-    return engineer, signed_in("ann@example.com")
-
-
-def draw(longest):
-    start = random.randrange(0, ROAD - STEP, STEP)
-    return random.randrange(DAYS), start, min(ROAD, start + random.randrange(STEP, longest, STEP))
-
-
-def entry(day, start, end):
-    return {"date": str(FIRST_DAY + datetime.timedelta(days=day)), "from": start / 1000, "to": end / 1000}
-
-
-def count_credit(blockages, sheets):
-    blocked, credit = [True] * (ROAD // STEP), 0
-    events = [(it, True) for it in blockages] + [(it, False) for it in sheets]
-    for (_, start, end), is_blockage in sorted(events, key=lambda event: event[0][0]):
-        cells = slice(start // STEP, end // STEP)
-        credit += 0 if is_blockage else sum(blocked[cells]) * STEP
-        blocked[cells] = [is_blockage] * len(blocked[cells])
-    return credit, sum(blocked) * STEP
 
 
 def check(engineer, ann):
@@ -179,20 +103,8 @@ def check_flood(engineer, ann):
     ann.call("sheets/hand_in", entry=entry(1, 5, 9))
 
 
-with tempfile.TemporaryDirectory() as folder, open(f"{folder}/log", "w") as log:
-    settings = {
-        "DATA": f"{folder}/data",
-        "SMTP": "log",
-        "ADMIN_EMAIL": "admin@example.com",
-        "ADMIN_PASSWORD": "a-long-password",
-    }
-    server = subprocess.Popen([os.environ["PROGRAM"]], env=os.environ | settings, stdout=log, stderr=log)
-    try:
-        people = set_up(log.name)
-        check(*people)
-        for backlog in draw_backlogs():
-            check_backlog(*people, backlog)
-        check_flood(*people)
-    finally:
-        server.terminate()
-        server.wait()
+with new_server() as people:
+    check(*people)
+    for backlog in draw_backlogs():
+        check_backlog(*people, backlog)
+    check_flood(*people)

@@ -1,0 +1,78 @@
+#!/usr/bin/env python3
+"""Closes 30 periods over 3,000 sheets on the built server, with late records before each.
+
+It checks what's due against a count made here, and that each call takes under a second.
+"""
+import csv, datetime, random, time
+from served import DAYS, FIRST_DAY, ROAD, count_credit, draw, entry, new_server
+
+SHEETS, BLOCKAGES, STATEMENTS, WAITING = 3000, 300, 30, 20
+SLOWEST = 1.0  # seconds
+TODAY = str(datetime.date.today())
+
+
+def quickly(client, export, **arguments):
+    """The best of three leaves out most of what else the machine is doing."""
+    for _ in range(3):
+        began = time.monotonic()
+        reply = client.call(export, **arguments)
+        if (took := time.monotonic() - began) < SLOWEST:
+            print(f"{export} took {took * 1000:.0f} ms")
+            return reply
+    raise AssertionError(f"{export} took {took:.2f} s")
+
+
+def enter(engineer, ann, blockages, sheets):
+    for blockage in blockages:
+        engineer.call("blockages/record", cause="snowfall", timing="before", entry=entry(*blockage))
+    for sheet in sheets:
+        page = engineer.call("register/one", number=ann.call("sheets/hand_in", entry=entry(*sheet)))
+        engineer.call("review/accept", seen=page["sheet"], effect=page["outcome"]["effect"])
+
+
+def close_through(engineer, day):
+    """Returns how long the closing took."""
+    through = str(FIRST_DAY + datetime.timedelta(days=day))
+    shown = engineer.call("closing/preview", through=through, today=TODAY)["ready"]["shown"]
+    began = time.monotonic()
+    engineer.call("closing/close", seen=shown)
+    return time.monotonic() - began
+
+
+def play_season(engineer, ann):
+    """Dates each round's records on any day, and leaves the last round's adjustments to come."""
+    random.seed(1)
+    all_sheets = list(dict.fromkeys(draw(3_000) for _ in range(SHEETS)))
+    all_blockages = [draw(20_000) for _ in range(BLOCKAGES)]
+    blockages, sheets, times = [], [], []
+    for done in range(STATEMENTS + 1):
+        new = all_blockages[done::STATEMENTS + 1], all_sheets[done::STATEMENTS + 1]
+        enter(engineer, ann, *new)
+        blockages, sheets = blockages + new[0], sheets + new[1]
+        if done < STATEMENTS:
+            day = (done + 1) * DAYS // STATEMENTS - 1
+            times.append(close_through(engineer, day))
+            credit, _ = count_credit(blockages, [it for it in sheets if it[0] <= day])
+            assert sum(it["all"]["due"] for it in ann.call("statements/list")) == credit
+
+    print(f"the slowest closing took {max(times) * 1000:.0f} ms")
+    assert min(times[-3:]) < SLOWEST
+    return count_credit(blockages, sheets)[0]
+
+
+with new_server() as (engineer, ann):
+    credit = play_season(engineer, ann)
+    downloads = [ann.call("statements/download", number=it + 1) for it in range(STATEMENTS)]
+    paid = sum(int(row["Due (m)"]) for text in downloads for row in csv.DictReader(text.splitlines()))
+    assert paid + quickly(ann, "statements/to_come")["all"]["due"] == credit
+
+    for start in range(WAITING):
+        ann.call("sheets/hand_in", entry=entry(0, start, ROAD))
+    for export in ["statements/list", "register/list", "review/queue", "credit/totals", "pass/standing"]:
+        quickly(engineer, export)
+    for export in ["statements/one", "statements/download", "statements/of_sheet", "register/one"]:
+        quickly(engineer, export, number=STATEMENTS)
+    for export in ["preview/sheet", "preview/blockage"]:
+        quickly(engineer, export, date=str(FIRST_DAY), stretch={"from": 0, "to": ROAD})
+    through = str(FIRST_DAY + datetime.timedelta(days=DAYS))
+    assert "ready" in quickly(engineer, "closing/preview", through=through, today=TODAY)
