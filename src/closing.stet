@@ -10,8 +10,12 @@ import ./access
 import ./account
 import ./changes
 import ./ledger
+import ./record_rules { is_engineer }
 import ./state { Closing, State }
 import ./statement { Statement }
+import ./statement_rules {
+  are_due, credit_of, has_true_sums, lines_settle, may_close, on_sheet, paid_on,
+}
 
 // Stands for the statement that was shown, which may be too long to send back.
 pub data Shown { through: time.Date, digest: Text }
@@ -35,6 +39,32 @@ export query preview(staff: Staff, db: State, through: time.Date, today: time.Da
 
 // Returns the statement's number.
 export mutation close(_: Staff, edit db: State, edit tx: Tx, seen: Seen<Shown>) -> Int {
+  spec shown = seen.value
+  spec events = ledger.timeline(old db).events
+  claim if is_engineer(tx) {
+    succeeds
+      == (may_close(old db, shown.through, tx.now)
+        and old db.pass is some(pass)
+        and shown == as_shown(statement.next(old db, pass, shown.through)))
+  }
+
+  claim if succeeds {
+    db.closings.differs_only_at(old db.closings, result)
+      and db.closings.row(result) is some(saved)
+      and as_shown(saved.statement) == shown
+      and are_due(saved.statement.figures.lines, old db, events, shown.through)
+      and has_true_sums(saved.statement.figures, old db)
+  }
+
+  // No meter is paid twice, and none is lost.
+  claim if succeeds and (old db).is_valid() {
+    every (number, sheet) in db.sheets.entries() {
+      if sheet.date <= shown.through { paid_on(db, number) == credit_of(events, number, sheet) }
+    }
+  }
+
+  claim identical(db, State { ..old db, closings: db.closings })
+
   pass = access.pass(db, access.actor(db, tx))
   through = seen.value.through
   if refusal(db, pass, through, pass.date_at(tx.now)) is some(reason) { fail calls.invalid(reason) }
@@ -43,6 +73,14 @@ export mutation close(_: Staff, edit db: State, edit tx: Tx, seen: Seen<Shown>) 
     as_shown(next),
     message: "The statement has just changed, so nothing was closed. Look it over, and close it again.",
   )
+  prove every (key, sheet) in db.sheets.entries() {
+    if db.has_valid_closings() and sheet.date <= through {
+      paid_on(db, key) + on_sheet(next.figures.lines, key) == credit_of(events, key, sheet)
+    }
+  } by {
+    lines_settle(next.figures.lines, db, events, through, key, sheet)
+  }
+
   number = next.number
   closing = Closing {
     statement: next,

@@ -204,6 +204,9 @@ pub fn rows_are_valid(db: State) -> Bool {
     and db.steps.all().to_list().all(((key, stored)) => {
       db.sheets.get(key.0) is some(sheet) and stored.owner == "crew {sheet.crew}"
     })
+    and db.closings.all().to_list().all(((_, it)) => it.statement.figures.lines.all(line => {
+      db.sheets.get(line.sheet) is some(sheet) and sheet.date <= it.statement.through
+    }))
 }
 
 // The others can never count again, by `statuses_are_decided` and `blockages_are_lasting`.

@@ -371,3 +371,17 @@ test "a release starts on records outside the pass just if none of them can coun
   db.pass = each(shorter, Pass { ..test_pass(), first_day: february(3) })
   expect rows_are_valid(db) == (status is :withdrawn | :replaced and is_struck)
 }
+
+test "a release doesn't start on a line for a sheet that's missing, or dated after its statement" {
+  var db = closed_sample()
+  expect rows_are_valid(db)
+  _ = db.closings.update(1, it => {
+    if each(false, true) {
+      it.statement.figures.lines[0].sheet = 2
+    } else {
+      it.statement.through = february(1)
+    }
+  })
+
+  expect not rows_are_valid(db)
+}

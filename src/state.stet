@@ -193,7 +193,7 @@ pub State is saved_state.Stored {
   fn invariants(before: State, after: State, edit checks: saved_state.Checks) {
     is_sound = before.crews.size() > 0 or rules.rows_are_valid(after)
     checks.guard_rule(
-      "what can count is in the pass, and crews exist and own their steps",
+      "what can count is in the pass, crews exist and own their steps, and no sheet is paid early",
       is_sound,
     )
     proved require if before.is_valid() and is_sound and checks.have_passed() { after.is_valid() }
@@ -202,7 +202,11 @@ pub State is saved_state.Stored {
 
 // What's true of the rows after every change, and so what the claims about queries may rest on.
 pub spec fn State.is_valid(self) -> Bool {
-  @has_valid_postings() and @has_valid_sheets() and @has_valid_blockages() and @has_valid_steps()
+  @has_valid_postings()
+    and @has_valid_sheets()
+    and @has_valid_blockages()
+    and @has_valid_steps()
+    and @has_valid_closings()
 }
 
 spec fn State.has_valid_postings(self) -> Bool {
@@ -233,6 +237,17 @@ spec fn State.has_valid_steps(self) -> Bool {
   every key: (Int, Int) {
     if @steps.row(key) is some(stored) {
       @sheets.row(key.0) is some(sheet) and stored.owner == "crew {sheet.crew}"
+    }
+  }
+}
+
+// So a sheet has no line until its day is closed.
+pub spec fn State.has_valid_closings(self) -> Bool {
+  every number: Int {
+    if @closings.row(number) is some(closing) {
+      every line in closing.statement.figures.lines {
+        @sheets.row(line.sheet) is some(sheet) and sheet.date <= closing.statement.through
+      }
     }
   }
 }

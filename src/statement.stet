@@ -10,6 +10,10 @@ import ./crews { Crew }
 import ./ledger
 import ./replay { Timeline }
 import ./state { Sheet, State }
+import ./statement_rules {
+  are_due, has_true_sums, is_line_for, is_sum_of, needed_lines_are_due, on_sheet, paid_on,
+  was_closed,
+}
 
 pub type LineKind = work | adjustment
 
@@ -41,7 +45,11 @@ pub data Statement { number: Int, from: time.Date, through: time.Date, figures: 
 pub Statement is Json
 
 pub fn last_day_closed(db: State) -> time.Date? {
-  db.closings.all().map(row => row.value().statement.through).max()
+  claim every date: time.Date {
+    was_closed(db, date) == (result is some(last) and date <= last)
+  }
+
+  db.closings.all().to_list().map(row => row.1.statement.through).max()
 }
 
 pub fn is_closed(db: State, date: time.Date) -> Bool {
@@ -59,6 +67,9 @@ pub fn next(db: State, pass: Pass, through: time.Date) -> Statement {
 }
 
 pub fn figures(db: State, through: time.Date) -> Figures {
+  claim are_due(result.lines, db, ledger.timeline(db).events, through)
+  claim has_true_sums(result, db)
+
   lines = lines_through(db, through)
   by_crew = crews.all(db).map(crew => {
     CrewSums { crew, sums: add_up(lines.filter(line => line.crew.number == crew.number)) }
@@ -69,8 +80,8 @@ pub fn figures(db: State, through: time.Date) -> Figures {
 
 // The sheet's adjustment that the next statement would carry, if it has one.
 pub fn adjustment_to_come(db: State, number: Int, sheet: Sheet) -> Line? {
-  line = try Books(db).line(db, number, sheet)
-  if line.kind is :adjustment { line } else { none }
+  line = Books(db).line(db, number, sheet)
+  if line.kind is :adjustment and is_listed(db, line) { line } else { none }
 }
 
 fn changes_behind(db: State, lines: [Line]) -> List<Change> {
@@ -81,10 +92,31 @@ fn changes_behind(db: State, lines: [Line]) -> List<Change> {
 }
 
 fn lines_through(db: State, through: time.Date) -> List<Line> {
-  books = Books(db)
-  db.sheets.all().to_list().filter_map(((number, sheet)) => {
-    if sheet.date <= through { books.line(db, number, sheet) } else { none }
-  })
+  claim are_due(result, db, ledger.timeline(db).events, through)
+
+  (books, rows) = (Books(db), db.sheets.all().to_list())
+  spec events = books.timeline.events
+  lines = rows.filter(row => row.1.date <= through).map(row => books.line(db, row.0, row.1))
+  prove lines.all_distinct(line => line.sheet)
+  prove every line in lines {
+    db.sheets.row(line.sheet) is some(sheet)
+      and sheet.date <= through
+      and is_line_for(line, db, events, line.sheet, sheet)
+  }
+
+  prove every (number, sheet) in rows {
+    if sheet.date <= through {
+      any line in lines { line.sheet == number }
+    }
+  }
+
+  proof needed_lines_are_due(lines, db, events, through, line => is_listed(db, line))
+  lines.filter(line => is_listed(db, line))
+}
+
+// Work is listed even if it earned nothing, and an adjustment only if it makes a difference.
+fn is_listed(db: State, line: Line) -> Bool {
+  if line.kind is :work { db.sheets.get(line.sheet)?.status == :accepted } else { line.meters != 0 }
 }
 
 // What each sheet's line is worked out from. `paid` adds up its lines so far, by its number.
@@ -94,32 +126,61 @@ fn Books.new(db: State) -> Books {
   Books { timeline: ledger.timeline(db), last_closed: last_day_closed(db), paid: paid_by_sheet(db) }
 }
 
-fn Books.line(self, db: State, number: Int, sheet: Sheet) -> Line? {
-  Sheet { date, stretch, .. } = sheet
-  is_accepted = sheet.status is :accepted
-  credit = if is_accepted { @timeline.earned_by(ledger.sheet_event(number, sheet)) } else { 0 }
-  crew = crews.crew(db, sheet.crew)
-  work = Line { sheet: number, kind: :work, crew, date, stretch, meters: credit }
-  if @last_closed is some(last) and date <= last {
-    meters = credit - (@paid.get(number) else 0)
-    return if meters != 0 { Line { ..work, kind: :adjustment, meters } } else { none }
+fn Books.line(self, db: State, number: Int, sheet: Sheet) -> Line {
+  proved require was_closed(db, sheet.date) == (@last_closed is some(last) and sheet.date <= last)
+  proved require (@paid.get(number) else 0) == paid_on(db, number)
+  claim is_line_for(result, db, @timeline.events, number, sheet)
+
+  Sheet { date, stretch, status, .. } = sheet
+  credit = if status is :accepted {
+    @timeline.earned_by(ledger.sheet_event(number, sheet))
+  } else {
+    0
   }
 
-  if is_accepted { work } else { none }
+  (kind, meters) = if @last_closed is some(last) and date <= last {
+    (LineKind.adjustment, credit - (@paid.get(number) else 0))
+  } else {
+    (LineKind.work, credit)
+  }
+
+  Line { sheet: number, kind, crew: crews.crew(db, sheet.crew), date, stretch, meters }
 }
 
 fn paid_by_sheet(db: State) -> Map<Int, Int> {
+  claim every number: Int { (result.get(number) else 0) == paid_on(db, number) }
+
+  rows = db.closings.all().to_list()
   var paid = Map<Int, Int>()
-  for row in db.closings.all() {
-    for line in row.value().statement.figures.lines {
-      paid.get_or_insert(line.sheet, 0) += line.meters
+  for done, row in rows {
+    invariant every number: Int {
+      (paid.get(number) else 0)
+        == rows[..done].sum(it => on_sheet(it.1.statement.figures.lines, number))
     }
+
+    add_lines(edit paid, row.1.statement.figures.lines)
   }
 
   paid
 }
 
+fn add_lines(edit paid: Map<Int, Int>, lines: [Line]) {
+  claim every number: Int {
+    (paid.get(number) else 0) == ((old paid).get(number) else 0) + on_sheet(lines, number)
+  }
+
+  for done, line in lines {
+    invariant every number: Int {
+      (paid.get(number) else 0) == ((old paid).get(number) else 0) + on_sheet(lines[..done], number)
+    }
+
+    paid.get_or_insert(line.sheet, 0) += line.meters
+  }
+}
+
 fn add_up(lines: [Line]) -> Sums {
+  claim is_sum_of(result, lines)
+
   work = lines.sum(line => if line.kind is :work { line.meters } else { 0 })
   adjustments = lines.sum(line => if line.kind is :adjustment { line.meters } else { 0 })
   Sums { work, adjustments, due: work + adjustments }
