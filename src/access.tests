@@ -8,6 +8,7 @@ import ./entry { Entry }
 import ./job { Job, accepting, block, entry_on, hand_in, seen, start_job }
 import ./main { play }
 import ./people { invited }
+import ./periods { close_through, first_week_closed }
 import ./register
 import ./setup { describe_pass }
 import ./sheets
@@ -157,6 +158,21 @@ test "an engineer's reason for returning a sheet tells another crew nothing" wit
       () => job.engineer.post_call(Server.review.send_back(sheet, "wrong day")),
     )
     for outsider in [job.bo, cy] { pry(outsider, job) }
+  })
+}
+
+test "nor does the adjustment for a returned sheet tell another crew the reason" with scenarios {
+  set_time_limit(5m)
+  two_worlds.run(play, worlds => {
+    job = first_week_closed()
+    sheet = seen(job.ann, 1)
+    _ = worlds.secretly_either(
+      owner: job.engineer,
+      outsiders: [job.bo],
+      () => job.engineer.post_call(Server.review.send_back(sheet, "you were seen in the tea shop")),
+      () => job.engineer.post_call(Server.review.send_back(sheet, "wrong day")),
+    )
+    expect close_through(job.engineer, 14).all.adjustments == -4_000
   })
 }
 
