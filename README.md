@@ -4,6 +4,8 @@ Snow crews opening a Himalayan pass hand in the markers between which they clear
 
 Blockages come before clearing on a date, so one that fell after the day's work is saved under the next day. The app can't know when something fell. It asks, and takes the engineer's word for before or after.
 
+Crews are paid from statements. An engineer closes a period, which fixes its statement for good. Late records are still taken, and any credit that they move in a closed period is carried to the next statement, as an adjustment that says why.
+
 ## Starting it
 
     ADMIN_EMAIL=you@example.com ADMIN_PASSWORD=a-long-password stet run --watch
@@ -34,6 +36,13 @@ The admin is an engineer who also gives out roles, and any admin can demote or d
 - **Each change to a sheet adds one line to its history,** with its new status, the time and who made the change. A return has a reason.
 - **A sheet is replaced just when its own crew hands in a correction that names it.** A blockage is never struck out already when it's recorded.
 
+### Statements
+- **No call to the server can change or delete a saved statement.** That its page and its download show just what was saved is only tested.
+- **Just after a closing, each sheet dated through that day has lines, over all statements, that add up to exactly its credit.** So no meter is paid twice, and none is lost.
+- **A statement is saved with just the lines that it should have:** work for each accepted sheet in the period, and an adjustment for each earlier sheet whose credit differs from its lines so far. Each has its sheet's crew, date and markers. Every crew is listed, and the sums are exact for each and for all.
+- **Only an engineer closes a period, and that changes nothing else that's saved,** and so no credit and nothing on the road.
+- **A closing is refused just when** its day isn't over, is before the first day or is already closed, or the statement's digest is no longer the one that the page sent. That a different statement has a different digest rests on SHA-256, and is only tested.
+
 ### People
 - **Only an engineer can** accept or return a sheet, and never one that they handed in. Only an engineer can describe the pass, form crews, name someone else, or record or strike out a blockage.
 - **An engineer can't be put in a crew,** or hand in, correct or withdraw a sheet. The only function that changes someone's role takes a new engineer out of their crew.
@@ -46,21 +55,22 @@ The admin is an engineer who also gives out roles, and any admin can demote or d
 - Those about dates share `Pass.date_at` with the code, so which day it is at the pass is only tested.
 - Accepting is proved to be refused if a sheet's effect has changed, but working out what it takes from other sheets is only tested.
 - A note could still be copied elsewhere before it's saved, or quoted by a rule, since the rules may open any history. That neither happens is only tested.
-- The sums, the limit on credit and the privacy of notes rest on the rows being valid: each sheet that can count is on the road, each sheet's crew exists, and its history belongs to that crew. Every change is proved to keep that so, and a new release tests it on the rows that it starts with.
+- The sums, the limit on credit, that a sheet's lines add up, and the privacy of notes rest on the rows being valid: each sheet that can count is on the road, each sheet's crew exists, its history belongs to that crew, and it has no line on a statement that ends before its date. Every change is proved to keep that so, and a new release tests it on the rows that it starts with.
 
 ## What's checked as it runs
 That nobody is left in a crew by a change that makes them an engineer is also checked on every change, which is refused if they are.
 
 ## What's only tested
 - Which sheet or blockage is named as the reason, what one sheet would take from another, the previews of credit, the queue, the day-by-day chart, and writing out the download. src/model.tests compares these, and the proved figures, with a plain model on generated seasons. src/outcome.tests compares what's taken with two runs of the proved replay.
-- The screens and the drawings. That includes keeping an unsent sheet's date, stopping Accept when its figure has just been redrawn, and hiding a preview that's out of date.
-- That a sheet is saved just once through a lost reply, a race or a crash.
-- The rest of who can see what, and the accounts. Every export is tried as a visitor, a newcomer, a member and an engineer. Three tests play a scene twice, changing only a crew's note, an engineer's reason or someone's address, and compare all that outsiders are sent.
+- Each adjustment's why, a statement's first day, the count of waiting sheets, the adjustments to come, and the lines on a sheet's page. All but the first day are compared with the model too. Which sheets a preview says are in a closed period is tested by example.
+- The screens and the drawings. That includes keeping an unsent sheet's date, stopping Accept or Close when its figure has just been redrawn, and hiding a preview that's out of date.
+- That a sheet is saved just once through a lost reply, a race or a crash, and a statement through a lost reply or a race.
+- The rest of who can see what, and the accounts. Every export is tried as a visitor, a newcomer, a member and an engineer. Four tests play a scene twice, changing only a crew's note, an engineer's reason or someone's address, and compare all that outsiders are sent.
 
-Each screen replays the records afresh. With 3,000 sheets and 300 blockages, which is about five seasons, the slowest query took about 0.1 s here, and about 0.2 s with a crew's full backlog waiting too (test/long_season.py). That time grows with the square of the number of sheets, and faster if many cover the same road.
+Each screen replays the records afresh. With 3,000 sheets and 300 blockages, which is about five seasons, the slowest query took about 0.1 s here, and about 0.2 s with a crew's full backlog waiting too (test/long_season.py). That time grows with the square of the number of sheets, and faster if many cover the same road. With 30 statements as well, a closing and each of its queries took under 0.1 s (test/many_statements.py). In the worst case tried, 3,000 sheets that each cover all of the earlier ones and a little more, Credit took 28 s and a closing was refused for taking over 10 s.
 
 ## Reading the code
-- src/credit_rules.stet says the brief's rules of one meter, and src/replay.stet is proved to follow them. src/tally_rules.stet does the same for the totals, and src/record_rules.stet for what each call saves. src/credit_sums.stet and src/credit_limit.stet are only proofs.
+- src/credit_rules.stet says the brief's rules of one meter, and src/replay.stet is proved to follow them. src/tally_rules.stet does the same for the totals, src/statement_rules.stet for statements, and src/record_rules.stet for what each call saves. src/credit_sums.stet and src/credit_limit.stet are only proofs.
 - src/state.stet has what's saved, src/rules.stet how it may change, and src/access.stet who may do what. Most other files in src/ export what the screens in site/src/ call, and share/ has what both sides need.
 - `stet test --scripts` runs the tests. src/season.tests has a realistic month, for screenshots. After changing a saved type, run `stet accept`.
 
