@@ -1,7 +1,7 @@
 # Notes
 
 ## Open questions
-- **If the first day of work is moved earlier after a closing, are the added days closed?** Today they are, since a period covers every day up to its last. So a sheet for one of them is an adjustment, though statement 1 goes on showing the first day that it was closed with.
+None.
 
 ## Rules that always hold
 
@@ -11,11 +11,14 @@
 - On one date, blockages come before clearing.
 - If two sheets claim a meter on one date, the one that was handed in first gets it, whichever is accepted first.
 - Only accepted sheets earn credit or clear the road, and a blockage that's struck out counts for nothing.
+- A sheet that's accepted in part earns no credit and clears no road outside that part. The rest isn't a repeat either.
+- Within the part, it earns just the meters that it would if it were accepted whole.
 - No meter is reported clear unless an accepted sheet covers it and no blockage is dated later.
 - The meters that the form says would stay clear are just those of its stretch that are reported clear once the blockage is recorded, if nothing else has changed.
 
 ### Records
 - A sheet's crew, date, markers and place in line never change, and no sheet is deleted.
+- A part is one stretch of at least 1 m, within its sheet's markers, and never all of them. Only an accepted sheet has one, and it changes only by returning the sheet and accepting it again.
 - Every step that a sheet takes is recorded with who took it, and that record never changes.
 - A sheet is replaced only by a correction from its own crew, and by just one.
 - A blockage is never edited or deleted. A wrong one is struck out, with a reason.
@@ -28,14 +31,15 @@
 - Just after any closing, each sheet dated through that day has lines, over all statements, that add up to exactly its credit. So no meter is paid twice, and none is lost.
 - Only an engineer closes a period, and doing so changes no credit and nothing on the road.
 - A period ends before today at the pass, not before the first day of work, and after the last day closed.
+- A period covers every day up to its last. So days that are added by moving the first day earlier count as closed, and a sheet for one of them is an adjustment. Statement 1 goes on showing the first day that it was closed with.
 - A statement quotes no note or reason.
 
 ### People
 | Who | Sees | Does |
 |-|-|-|
 | A visitor, or a member who has no crew yet | Nothing about the pass | Joins, and waits to be put in a crew |
-| A crew member | The pass, the blockages, the credit, the statements, the adjustments to come, and every sheet's crew, date, markers and status. Only their own crew's notes and remarks | Hands in, withdraws and corrects their own crew's sheets |
-| An engineer | All of that, with every crew's notes and remarks, and people's addresses | Describes the pass, forms crews, invites and disables members, accepts and returns sheets, records and strikes out blockages, closes periods |
+| A crew member | The pass, the blockages, the credit, the statements, the adjustments to come, and every sheet's crew, date, markers, status and accepted part. Only their own crew's notes and remarks | Hands in, withdraws and corrects their own crew's sheets |
+| An engineer | All of that, with every crew's notes and remarks, and people's addresses | Describes the pass, forms crews, invites and disables members, accepts sheets whole or in part, returns them, records and strikes out blockages, closes periods |
 | An admin | What an engineer sees | What an engineer does, and gives out roles |
 
 - Nobody hands in a sheet for another crew, or in another's name.
@@ -47,7 +51,7 @@
 - A waiting sheet doesn't hold its meters. A later sheet that's accepted first has the credit until the earlier one is accepted, and that credit is shown as "could still move". That figure leaves out returned sheets, though one that's accepted after all takes its meters too.
 - Only a statement is final. A late sheet or blockage is taken even in a closed period, and the pass, the register and Credit show the replay as it stands. The app counts meters, and not money.
 - A statement has a line of work for each accepted sheet in its period, even for 0 m. It has an adjustment for each earlier sheet whose credit differs from its lines so far, and a sheet that isn't accepted has a credit of 0. It lists every crew, even one with no lines, and what's due may be negative. Waiting sheets don't stop a closing, and nor does having no lines.
-- An adjustment names each record that has begun or ceased to count since the last closing, if that's the sheet itself, or shares a meter with it and is replayed before it. So it can name one that moved no credit, and never names one that changed and changed back.
+- An adjustment names each record that has begun or ceased to count since the last closing, if that's the sheet itself, or shares a meter with it and is replayed before it. So it can name one that moved no credit, and never names one that changed and changed back. A sheet that's accepted in part goes by that part. One that now counts for another stretch than it did at that closing is named once, with both, if either shares a meter.
 - Closing is refused if anything on the statement has changed since it was shown, even a why or a crew's name. The number of waiting sheets isn't part of it. If the screen has been redrawn for someone else's change, the first press is stopped, and the next goes through.
 - A preview of a sheet or a blockage names the sheets in closed periods whose credit would move, and says that this will be carried forward. A crew that's typing a sheet sees that too. A closing doesn't stop a press on Accept.
 - An engineer may decide for a crew that they were in, on all but the sheets that they handed in themselves. They may return a rival's sheet, or record a blockage, that raises their own old sheet's credit, and may invite a second address of their own into a crew. Each step has a name on it, but none needs a second person.
@@ -59,12 +63,15 @@
 - If some of a new blockage's stretch would still be reported clear, the form says how many meters, and the engineer may record it anyway. It names every accepted sheet that claims one of those meters with no blockage dated later, even one that earned nothing for it. It shows no answer until it has the one for the markers and date that are typed.
 - A crew can't hand in the same date and markers twice while the first sheet is waiting or accepted.
 - Returning a sheet takes a reason. An engineer can return one that was accepted by mistake, which takes back its credit.
+- Wherever an engineer can accept a sheet, they can accept part of it, with a reason that only its crew and the engineers can read. It keeps its place in line, and counts for credit and the road as if it had been handed in for just that part. The register's filter lists it under Accepted.
+- Statements and downloads give the part's markers for a sheet that's accepted in part. Once it's returned it has no part, so an adjustment that takes back its credit gives the markers that were handed in.
+- The check for a double, and what the pass has to fit, go by the markers that were handed in, even for a sheet that's accepted in part. So its crew can hand in what was left out, as a new sheet.
 - A crew can withdraw a sheet that's waiting or returned. A withdrawn or corrected sheet can't be accepted.
 - A person is in one crew at a time, and engineers are in none. Someone who is made an engineer, or invited again as one, leaves their crew. Sheets stay with the crew when someone moves.
 - Putting someone in a crew, or taking them out, is refused if their crew is no longer the one that the screen showed when their menu was opened. The refusal says where they are now. Renaming a crew stops no press.
 - For a change of role, Disable and Enable, the last press wins.
 - Accepting, returning, withdrawing or correcting a sheet is refused if it has taken any step since it was shown, even if its status is the same again. So every crew is sent how many steps a sheet has taken.
-- Accepting a sheet is refused if what it would earn or take has changed since the engineer's screen showed it. If the screen has been redrawn for someone else's change, the first press is stopped, and the next goes through.
+- Accepting a sheet, whole or in part, is refused if what it would earn or take has changed since the engineer's screen showed it. A part can't be accepted until the form has the answer for the markers that are typed. If the screen has been redrawn for someone else's change, the first press is stopped, and the next goes through.
 - A period on the Credit screen chooses sheets by their dates. Road that was cleared before it is still a repeat within it.
 - Dates are the pass's, by the time zone that the engineer chose. A pass has up to 20 landmarks.
 - A sheet that's left wholly or partly off the road, or before the first day, still has its page and its history. The page says that it's outside the pass.
