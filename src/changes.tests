@@ -1,7 +1,8 @@
 import calls { Edit }
 import server/scenarios
-import ./fixtures { march_pass }
-import ./job { accept, seen, send_back, strike_out }
+import ../share/geography { Pass }
+import ./fixtures { february, march, march_pass }
+import ./job { accept, hand_in, seen, send_back, strike_out }
 import ./main { play }
 import ./periods {
   adjustments_of, close_through, closing_through, fell, first_week_closed, handed_in, lines_of,
@@ -77,5 +78,16 @@ test "a late press is refused if only a why has changed, but not for a record th
     } else {
       expect job.engineer.send(press) == 2
     }
+  })
+}
+
+test "days that are added by moving the first day earlier count as closed" {
+  play(() => {
+    job = first_week_closed()
+    earlier = Pass { ..march_pass(20), first_day: february(20) }
+    _ = job.engineer.send(Server.setup.describe(Edit.of(some(march_pass(20)), some(earlier))))
+    accept(job.engineer, hand_in(job.bo, 25, 15, 16))
+    expect lines_of(close_through(job.engineer, 14)) == ["work 2000 on 3", "adjustment 1000 on 4"]
+    expect job.bo.send(Server.statements.one(1)).heading.from == march(1)
   })
 }
