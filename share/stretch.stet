@@ -25,6 +25,8 @@ pub fn Stretch.overlaps(self, other: Stretch) -> Bool { @from < other.to and oth
 
 pub fn Stretch.contains(self, other: Stretch) -> Bool { @from <= other.from and other.to <= @to }
 
+pub fn Stretch.has_part(self, part: Stretch) -> Bool { @contains(part) and part != self }
+
 pub fn Stretch.label(self) -> Text { "km {kilometers(@from)} to {kilometers(@to)}" }
 
 // Writes meters as kilometers, exactly, with no zeros at the end.

@@ -5,7 +5,7 @@ import server/two_worlds
 import ./account { joined, signed_in }
 import ./crews { new_crew, post }
 import ./entry { Entry }
-import ./job { Job, accepting, block, entry_on, hand_in, seen, start_job }
+import ./job { Job, accepting, accepting_part, block, entry_on, hand_in, seen, start_job }
 import ./main { play }
 import ./people { invited }
 import ./periods { close_through, first_week_closed }
@@ -87,8 +87,8 @@ fn set_up_users(name: Str) -> Customer {
     staff: [copy admin, copy clerk],  // They may see every user's data.
     staff_only: [
       "/_calls/people/*", "/_calls/setup/*", "/_calls/crews/*", "/_calls/review/*",
-      "/_calls/preview/blockage", "/_calls/preview/still_clear", "/_calls/blockages/record",
-      "/_calls/blockages/strike_out", "/_calls/closing/*",
+      "/_calls/preview/part", "/_calls/preview/blockage", "/_calls/preview/still_clear",
+      "/_calls/blockages/record", "/_calls/blockages/strike_out", "/_calls/closing/*",
     ],
     refused: [
       (signed_out, "/_calls/account/me"),
@@ -111,6 +111,8 @@ fn pry(outsider: TestClient, job: Job) {
   _ = outsider.post_call(Server.sheets.withdraw(sheet))
   _ = outsider.post_call(Server.review.send_back(sheet, "No"))
   _ = outsider.post_call(accepting(job.bo, 1))
+  _ = outsider.post_call(Server.preview.part(1, 10, 10.5))
+  _ = outsider.post_call(accepting_part(job.engineer, 1, 10, 10.5))
   _ = outsider.post_call(Server.blockages.record(:slide, :before, entry))
   _ = outsider.post_call(Server.reset.set_password("a-guess", "another-password"))
   _ = outsider.post_call(Server.account.change_password("a-guess", "another-password"))
@@ -158,6 +160,24 @@ test "an engineer's reason for returning a sheet tells another crew nothing" wit
       () => job.engineer.post_call(Server.review.send_back(sheet, "wrong day")),
     )
     for outsider in [job.bo, cy] { pry(outsider, job) }
+  })
+}
+
+test "an engineer's reason for accepting a part tells another crew nothing" with scenarios {
+  set_time_limit(5m)
+  two_worlds.run(play, worlds => {
+    job = start_job()
+    _ = hand_in(job.ann, 1, 10, 11)
+    one = accepting_part(job.engineer, 1, 10, 10.5, reason: "you were seen in the tea shop")
+    other = accepting_part(job.engineer, 1, 10, 10.5, reason: "wrong marker")
+    _ = worlds.secretly_either(
+      owner: job.engineer,
+      outsiders: [job.bo],
+      () => job.engineer.post_call(one),
+      () => job.engineer.post_call(other),
+    )
+    expect seen(job.bo, 1).value.part is not none
+    pry(job.bo, job)
   })
 }
 

@@ -1,4 +1,4 @@
-// The date and markers that someone types for a sheet or a blockage.
+// What someone types for a sheet, a blockage, or the part of a sheet that they accept.
 import calls
 import time
 import ../share/geography { Pass }
@@ -10,6 +10,8 @@ pub type Reason = Text
   where not it.is_blank() and it.char_count() <= 500, "Give a reason, in up to 500 characters."
 
 pub data Entry { date: time.Date, from: Marker, to: Marker, note: Note = "" }
+
+pub data Part { from: Marker, to: Marker, reason: Reason }
 
 // Returns the entry's stretch, or refuses it with a message at the field that's wrong.
 pub fn Entry.checked(self, pass: Pass, last_day: time.Date) -> Stretch {
@@ -38,4 +40,12 @@ pub fn Entry.checked(self, pass: Pass, last_day: time.Date) -> Stretch {
 fn check_on_road(pass: Pass, marker: Marker, field: Str) {
   if pass.start.marker <= marker <= pass.end.marker { return }
   fail calls.invalid("The road runs from {pass.road().label()}.", field: field)
+}
+
+// Returns the part of a sheet that's between two markers, or refuses it.
+pub fn checked_part(whole: Stretch, from: Marker, to: Marker) -> Stretch {
+  part = Stretch.between(from, to) else fail calls.invalid("The two markers are the same.")
+  if part == whole { fail calls.invalid("That's the whole sheet, so use Accept.") }
+  if not whole.contains(part) { fail calls.invalid("The part has to be within {whole.label()}.") }
+  part
 }

@@ -6,8 +6,9 @@ import ../share/stretch { Marker }
 import ./account { joined, signed_in }
 import ./blockages
 import ./crews { new_crew, post }
-import ./entry { Entry }
+import ./entry { Entry, Part, Reason }
 import ./fixtures { february, march, march_pass, test_pass }
+import ./preview
 import ./register { Listed }
 import ./review
 import ./setup { describe_pass }
@@ -54,6 +55,22 @@ pub fn accepting(engineer: TestClient, number: Int) -> ExportCall<()> {
 }
 
 pub fn accept(engineer: TestClient, number: Int) { engineer.send(accepting(engineer, number)) }
+
+// The call that the form for a part would send now, with these markers typed.
+pub fn accepting_part(
+  engineer: TestClient,
+  number: Int,
+  from: Marker,
+  to: Marker,
+  reason: Reason = "You stopped short.",
+) -> ExportCall<()> {
+  :ready(shown) = engineer.send(Server.preview.part(number, from, to)) else panic("that's no part")
+  Server.review.accept_part(seen(engineer, number), Seen.of(shown.outcome.effect), Part { from, to, reason })
+}
+
+pub fn accept_part(engineer: TestClient, number: Int, from: Marker, to: Marker) {
+  engineer.send(accepting_part(engineer, number, from, to))
+}
 
 pub fn send_back(engineer: TestClient, number: Int) {
   engineer.send(Server.review.send_back(seen(engineer, number), "Check the markers."))

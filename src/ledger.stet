@@ -4,7 +4,7 @@ import ./replay { Event, Timeline }
 import ./state { Blockage, Sheet, State }
 
 pub fn sheet_event(number: Int, saved: Sheet) -> Event {
-  Event { kind: :sheet, number, date: saved.date, stretch: saved.stretch }
+  Event { kind: :sheet, number, date: saved.date, stretch: saved.counted() }
 }
 
 fn blockage_event(number: Int, saved: Blockage) -> Event {
@@ -16,7 +16,7 @@ pub fn sheet(db: State, number: Int) -> Sheet {
   db.sheets.get(number) else panic("sheets are never deleted")
 }
 
-// What counts: the accepted sheets, and the blockages that haven't been struck out.
+// What counts: the accepted sheets or their parts, and the blockages that haven't been struck out.
 pub fn timeline(db: State) -> Timeline {
   claim every event: Event {
     result.events.has(event) == (is_sheet(db, event, :accepted) or is_blockage(db, event))
@@ -39,7 +39,8 @@ pub fn waiting(db: State) -> List<Event> {
 spec fn is_sheet(db: State, event: Event, status: Status) -> Bool {
   event.kind is :sheet
     and db.sheets.row(event.number) is some(saved)
-    and (saved.status, saved.date, saved.stretch) == (status, event.date, event.stretch)
+    and (saved.status, saved.date) == (status, event.date)
+    and event.stretch == (saved.part else saved.stretch)
 }
 
 spec fn is_blockage(db: State, event: Event) -> Bool {

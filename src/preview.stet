@@ -1,9 +1,10 @@
 // What a record would change, so that a slip with a marker is noticed before it's saved.
 import time
 import server/backend { Staff, User }
-import ../share/stretch { Stretch }
+import ../share/stretch { Marker, Stretch }
 import ./access
 import ./credit_rules { is_clear_now }
+import ./entry { checked_part }
 import ./ledger
 import ./outcome { Outcome, Stake, StillClear }
 import ./record_rules { was_recorded }
@@ -11,6 +12,8 @@ import ./replay { Event }
 import ./state { Blockage, State }
 
 pub data SheetPreview { stretch: Stretch, outcome: Outcome }
+
+pub type PartPreview = ready(SheetPreview) | refused(Text)
 
 // `carried` are the sheets at stake that are in closed periods.
 pub data BlockagePreview { stakes: List<Stake>, carried: List<Int> }
@@ -28,6 +31,14 @@ export query sheet(
   event = Event { kind: :sheet, number: db.sheets.size() + 1, date, stretch }
   waiting = ledger.waiting(db).filter(other => other.number != replaces)
   SheetPreview { stretch, outcome: outcome.of(db, ledger.timeline(db), waiting, event) }
+}
+
+// What a sheet would earn and take, if it were accepted for just the part between these markers.
+export query part(staff: Staff, db: State, number: Int, from: Marker, to: Marker) -> PartPreview {
+  saved = access.sheet(db, access.viewer(db, User.of_staff(staff)), number)
+  stretch = checked_part(saved.stretch, from, to) catch e { return :refused(e.message) }
+  event = Event { kind: :sheet, number, date: saved.date, stretch }
+  :ready(SheetPreview { stretch, outcome: outcome.of(db, ledger.timeline(db), ledger.waiting(db), event) })
 }
 
 // The accepted sheets that earn more because of a blockage, which is a new one if it has no number.

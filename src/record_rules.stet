@@ -90,7 +90,7 @@ pub spec fn has_room(db: State, tx: Tx) -> Bool {
 pub spec fn is_current(db: State, shown: Listed) -> Bool {
   db.sheets.row(shown.number) is some(sheet)
     and (sheet.crew, sheet.status) == (shown.crew.number, shown.status)
-    and (sheet.date, sheet.stretch) == (shown.date, shown.stretch)
+    and (sheet.date, sheet.stretch, sheet.part) == (shown.date, shown.stretch, shown.part)
     and db.crews.row(sheet.crew) == shown.crew.name
     and db.steps.count_in(:under(shown.number)) == shown.steps
 }
@@ -119,8 +119,9 @@ pub spec fn was_moved(
   number: Int,
   status: Status,
   remark: Note,
+  part: Stretch?,
 ) -> Bool {
-  has_new_step(before, after, tx, number, status, remark)
+  has_new_step(before, after, tx, number, status, remark, part)
     and after.sheets.differs_only_at(before.sheets, number)
     and after.steps.differs_only_at(before.steps, next_step(before, number))
 }
@@ -137,10 +138,10 @@ pub spec fn was_handed_in(
   before.sheets.row(number) is none
     and is_as_typed(sheet.date, sheet.stretch, entry)
     and sheet.replaces == replaces
-    and has_new_step(before, after, tx, number, :waiting, entry.note)
+    and has_new_step(before, after, tx, number, :waiting, entry.note, none)
 }
 
-// Whether the sheet now has this status, and its history has a new line with this remark.
+// Whether the sheet now has this status and part, and its history has a new line with this remark.
 pub spec fn has_new_step(
   before: State,
   after: State,
@@ -148,10 +149,11 @@ pub spec fn has_new_step(
   number: Int,
   status: Status,
   remark: Note,
+  part: Stretch?,
 ) -> Bool {
   sheet = after.sheets.row(number) else return false
-  step = Step { status, by_id: tx.user_id, at: tx.now, remark }
-  sheet.status == status
+  step = Step { status, by_id: tx.user_id, at: tx.now, remark, part }
+  (sheet.status, sheet.part) == (status, part)
     and after.steps.row(next_step(before, number)) is some(stored)
     and stored.owner == "crew {sheet.crew}"
     and stored.read(private_rows.read_as(stored.owner)) == step

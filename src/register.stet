@@ -21,6 +21,7 @@ pub data Listed {
   date: time.Date,
   stretch: Stretch,
   status: Status,
+  part: Stretch?,  // It's none unless the sheet is accepted in part.
   steps: Int,  // A status can change and change back, so a decision goes by this too.
 }
 
@@ -29,7 +30,7 @@ pub data Line { sheet: Listed, earned: Int?, repeated: Int? }
 
 pub Line is fields.Fields
 
-pub data HistoryLine { status: Status, by: Text, at: Moment, remark: Text }
+pub data HistoryLine { status: Status, part: Stretch?, by: Text, at: Moment, remark: Text }
 
 pub data SheetPage {
   sheet: Listed,
@@ -44,9 +45,9 @@ pub data SheetPage {
 }
 
 pub fn listed(db: State, number: Int, sheet: Sheet) -> Listed {
-  Sheet { date, stretch, status, .. } = sheet
+  Sheet { date, stretch, status, part, .. } = sheet
   steps = db.steps.count_under(number)
-  Listed { number, crew: crews.crew(db, sheet.crew), date, stretch, status, steps }
+  Listed { number, crew: crews.crew(db, sheet.crew), date, stretch, status, part, steps }
 }
 
 export query list(user: User, db: State) -> List<Line> {
@@ -66,21 +67,21 @@ export query list(user: User, db: State) -> List<Line> {
 }
 
 spec fn event_of(sheet: Listed) -> Event {
-  Event { kind: :sheet, number: sheet.number, date: sheet.date, stretch: sheet.stretch }
+  Event { kind: :sheet, number: sheet.number, date: sheet.date, stretch: sheet.part else sheet.stretch }
 }
 
 spec fn has_true_figures(shown: Line, events: [Event]) -> Bool {
   if shown.sheet.status is not :accepted { return shown.earned is none and shown.repeated is none }
   (some(earned), some(repeated)) = (shown.earned, shown.repeated) else return false
-  earned == meters_earned(events, event_of(shown.sheet))
-    and earned + repeated == shown.sheet.stretch.to - shown.sheet.stretch.from
+  event = event_of(shown.sheet)
+  earned == meters_earned(events, event) and earned + repeated == event.stretch.to - event.stretch.from
 }
 
 fn line(db: State, timeline: Timeline, number: Int, saved: Sheet) -> Line {
   sheet = listed(db, number, saved)
   if saved.status is not :accepted { return Line { sheet, earned: none, repeated: none } }
   earned = timeline.earned_by(ledger.sheet_event(number, saved))
-  Line { sheet, earned, repeated: saved.stretch.length() - earned }
+  Line { sheet, earned, repeated: saved.counted().length() - earned }
 }
 
 // The sheets that this person should act on: the waiting ones for an engineer, and for a crew,
@@ -153,6 +154,7 @@ pub fn history(db: State, viewer: Viewer, number: Int) -> List<HistoryLine> {
     step = try access.step(viewer, stored)
     HistoryLine {
       status: step.status,
+      part: step.part,
       by: account.name_of(db, step.by_id),
       at: step.at,
       remark: step.remark,

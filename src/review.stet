@@ -2,7 +2,7 @@
 import calls { Seen }
 import server/backend { Staff, Tx, User }
 import ./access
-import ./entry { Reason }
+import ./entry { Part, Reason, checked_part }
 import ./ledger
 import ./outcome { Effect }
 import ./record_rules { has_new_step, may_decide, was_moved }
@@ -42,7 +42,7 @@ export mutation accept(
   claim succeeds
     == (may_decide(old db, tx, shown, :accepted)
       and effect.value == outcome.effect(old db, ledger.timeline(old db), event))
-  claim if succeeds { was_moved(old db, db, tx, shown.number, :accepted, "") }
+  claim if succeeds { was_moved(old db, db, tx, shown.number, :accepted, "", none) }
 
   viewer = access.actor(db, tx)
   number = seen.value.number
@@ -52,7 +52,28 @@ export mutation accept(
     message: "What this sheet earns has just changed. Look it over, and accept it again.",
   )
   sheets.change_status(edit db, tx, viewer, seen, :accepted, "")
-  prove has_new_step(old db, db, tx, number, :accepted, "")
+  prove has_new_step(old db, db, tx, number, :accepted, "", none)
+}
+
+// The sheet keeps its place in line, and counts as if it had been handed in for just that part.
+export mutation accept_part(
+  _: Staff,
+  edit db: State,
+  edit tx: Tx,
+  seen: Seen<Listed>,
+  effect: Seen<Effect>,
+  typed: Part,
+) {
+  viewer = access.actor(db, tx)
+  number = seen.value.number
+  saved = access.sheet_to_change(db, viewer, number, :accepted)
+  part = checked_part(saved.stretch, typed.from, typed.to)
+  event = Event { kind: :sheet, number, date: saved.date, stretch: part }
+  effect.check_unchanged(
+    outcome.effect(db, ledger.timeline(db), event),
+    message: "What this part earns has just changed. Look it over, and accept it again.",
+  )
+  sheets.change_status(edit db, tx, viewer, seen, :accepted, typed.reason, part: part)
 }
 
 // This also takes back a sheet that was accepted by mistake.
@@ -65,7 +86,7 @@ export mutation send_back(
 ) {
   claim succeeds == may_decide(old db, tx, seen.value, :returned)
   claim if succeeds {
-    was_moved(old db, db, tx, seen.value.number, :returned, reason)
+    was_moved(old db, db, tx, seen.value.number, :returned, reason, none)
   }
 
   sheets.change_status(edit db, tx, access.actor(db, tx), seen, :returned, reason)

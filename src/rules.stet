@@ -62,9 +62,11 @@ pub fn backlogs_are_limited(before: State, after: State) -> Bool {
 pub fn sheets_are_fixed(before: State, after: State) -> Bool {
   after.sheets.all_changes(before.sheets, (_, old_sheet, new_sheet) => {
     was = old_sheet else return true
-    new_sheet is some(sheet) and sheet == Sheet { ..was, status: sheet.status }
+    new_sheet is some(sheet) and as_handed_in(sheet) == as_handed_in(was)
   })
 }
+
+fn as_handed_in(sheet: Sheet) -> Sheet { Sheet { ..sheet, status: :waiting, part: none } }
 
 pub fn statuses_are_decided(before: State, after: State, tx: Tx) -> Bool {
   after.sheets.all_changes(before.sheets, (_, old_sheet, new_sheet) => {
@@ -103,6 +105,7 @@ pub fn steps_are_recorded(before: State, after: State) -> Bool {
 }
 
 // With the rule above, each change to a sheet adds exactly one step, and nothing else adds any.
+// A step changes the status, so a part can't be changed while its sheet stays accepted.
 // `open` looks inside a step, whichever crew's it is.
 pub fn steps_are_true(
   before: State,
@@ -117,7 +120,8 @@ pub fn steps_are_true(
       and before.sheets.get(number)?.status != sheet.status
       and stored.owner == "crew {sheet.crew}"
       and (step.status, step.by_id, step.at) == (sheet.status, tx.user_id, tx.now)
-      and (step.status is not :returned or not step.remark.is_blank())
+      and step.part == sheet.part
+      and ((step.status is not :returned and step.part is none) or not step.remark.is_blank())
   })
 }
 

@@ -26,7 +26,14 @@ fn slide_by(author_id: Str) -> Blockage {
 
 // Saves a sheet and a true step for it, with none of the mutations' checks.
 fn hand_in(edit db: State, number: Int, sheet: Sheet, by: Str? = none) {
-  step = Step { status: sheet.status, by_id: by else sheet.author_id, at: now(), remark: "Why" }
+  step = Step {
+    status: sheet.status,
+    by_id: by else sheet.author_id,
+    at: now(),
+    remark: "Why",
+    part: sheet.part,
+  }
+
   db.steps.put((number, db.steps.count_under(number)), Private("crew {sheet.crew}", step))
   db.sheets.put(number, sheet)
 }
@@ -175,6 +182,27 @@ test "a step says who did what and when, for its own crew" {
     Step { ..step, remark: " " },
   )
   expect broken_by_step(1, "crew 1", untrue) == rule
+}
+
+test "a part is recorded with a reason, and doesn't change while its sheet is accepted" {
+  rule = "a step says who did what and when, for its own crew"
+  (part, other) = (Stretch { from: 10_000, to: 10_500 }, Stretch { from: 10_000, to: 10_600 })
+  in_part = Sheet { ..sheet_by("ann", 1), status: :accepted, part }
+  var accepted = sample()
+  hand_in(edit accepted, 1, in_part, by: "eng")
+  expect broken_by("eng", db => db = copy accepted) is none
+
+  step = Step { status: :accepted, by_id: "eng", at: now(), remark: "Why", part }
+  untrue =
+    each(Step { ..step, remark: " " }, Step { ..step, part: none }, Step { ..step, part: other })
+  expect broken_by("eng", db => {
+    db.sheets.put(1, in_part)
+    db.steps.put((1, 1), Private("crew 1", untrue))
+  }) == rule
+
+  changed = Sheet { ..in_part, part: each(none, some(other)) }
+  expect broken_in(accepted, "eng", :engineer, db => hand_in(edit db, 1, changed, by: "eng"))
+    == rule
 }
 
 test "a step isn't recorded unless a sheet took it" {

@@ -36,7 +36,7 @@ export mutation correct(edit db: State, edit tx: Tx, seen: Seen<Listed>, entry: 
     == (may_give_up(old db, tx, seen.value) and may_hand_in(old db, tx, entry, earlier))
   claim if succeeds {
     was_handed_in(old db, db, tx, result, entry, earlier)
-      and has_new_step(old db, db, tx, earlier, :replaced, "")
+      and has_new_step(old db, db, tx, earlier, :replaced, "", none)
       and every key: (Int, Int) {
         identical(db.steps.row(key), (old db.steps).row(key))
           or key == next_step(old db, earlier)
@@ -51,7 +51,7 @@ export mutation correct(edit db: State, edit tx: Tx, seen: Seen<Listed>, entry: 
 
 export mutation withdraw(edit db: State, edit tx: Tx, seen: Seen<Listed>) {
   claim succeeds == may_give_up(old db, tx, seen.value)
-  claim if succeeds { was_moved(old db, db, tx, seen.value.number, :withdrawn, "") }
+  claim if succeeds { was_moved(old db, db, tx, seen.value.number, :withdrawn, "", none) }
 
   change_status(edit db, tx, access.actor(db, tx), seen, :withdrawn, "")
 }
@@ -63,11 +63,12 @@ pub fn change_status(
   seen: Seen<Listed>,
   next: Status,
   remark: Note,
+  part: Stretch? = none,
 ) {
   number = seen.value.number
   saved = access.sheet_to_change(db, viewer, number, next)
   seen.check_unchanged(register.listed(db, number, saved))
-  save(edit db, tx, number, Sheet { ..saved, status: next }, remark)
+  save(edit db, tx, number, Sheet { ..saved, status: next, part }, remark)
 }
 
 fn add(edit db: State, tx: Tx, viewer: Viewer, entry: Entry, replaces: Int? = none) -> Int {
@@ -118,7 +119,7 @@ fn check_backlog(db: State, crew: Int) {
 
 // Saves the sheet, and a line of its history.
 fn save(edit db: State, tx: Tx, number: Int, sheet: Sheet, remark: Note) {
-  step = Step { status: sheet.status, by_id: tx.user_id, at: tx.now, remark }
+  step = Step { status: sheet.status, by_id: tx.user_id, at: tx.now, remark, part: sheet.part }
   db.steps.insert(
     (number, db.steps.count_under(number)),
     Private(access.owner_name(sheet.crew), step),

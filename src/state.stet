@@ -19,7 +19,7 @@ import ./statement { Statement }
 pub type UserName = Text
   where not it.is_blank() and it.char_count() <= 100, "Enter a name of up to 100 characters."
 
-// A crew's claim to have cleared a stretch. Only its status ever changes.
+// A crew's claim to have cleared a stretch. Only its status and its part ever change.
 pub data Sheet {
   crew: Int,
   date: time.Date,
@@ -28,10 +28,14 @@ pub data Sheet {
   handed_in_at: Moment,
   replaces: Int? = none,  // The sheet that this one corrects.
   status: Status = :waiting,
-}
+  part: Stretch? = none,  // What was accepted, if that wasn't all of it.
+} where part is none or (status is :accepted and part is some(it) and stretch.has_part(it))
+
+// The stretch that it counts for, or would if it were accepted now.
+pub fn Sheet.counted(self) -> Stretch { @part else @stretch }
 
 // One line of a sheet's history. The first has the crew's note.
-pub data Step { status: Status, by_id: Text, at: Moment, remark: Note }
+pub data Step { status: Status, by_id: Text, at: Moment, remark: Note, part: Stretch? = none }
 
 pub data Striking { by_id: Text, at: Moment, reason: Reason }
 

@@ -131,7 +131,7 @@ fn Books.line(self, db: State, number: Int, sheet: Sheet) -> Line {
   proved require (@paid.get(number) else 0) == paid_on(db, number)
   claim is_line_for(result, db, @timeline.events, number, sheet)
 
-  Sheet { date, stretch, status, .. } = sheet
+  Sheet { date, status, .. } = sheet
   credit = if status is :accepted {
     @timeline.earned_by(ledger.sheet_event(number, sheet))
   } else {
@@ -144,7 +144,7 @@ fn Books.line(self, db: State, number: Int, sheet: Sheet) -> Line {
     (LineKind.work, credit)
   }
 
-  Line { sheet: number, kind, crew: crews.crew(db, sheet.crew), date, stretch, meters }
+  Line { sheet: number, kind, crew: crews.crew(db, sheet.crew), date, stretch: sheet.counted(), meters }
 }
 
 fn paid_by_sheet(db: State) -> Map<Int, Int> {

@@ -18,7 +18,8 @@ pub spec fn may_close(db: State, through: time.Date, now: Moment) -> Bool {
 
 pub spec fn credit_of(events: [Event], number: Int, sheet: Sheet) -> Int {
   if sheet.status is not :accepted { return 0 }
-  meters_earned(events, Event { kind: :sheet, number, date: sheet.date, stretch: sheet.stretch })
+  stretch = sheet.part else sheet.stretch
+  meters_earned(events, Event { kind: :sheet, number, date: sheet.date, stretch })
 }
 
 pub spec fn on_sheet(lines: [Line], number: Int) -> Int {
@@ -41,7 +42,7 @@ pub spec fn needs_line(db: State, events: [Event], number: Int, sheet: Sheet) ->
 pub spec fn is_line_for(line: Line, db: State, events: [Event], number: Int, sheet: Sheet) -> Bool {
   is_late = was_closed(db, sheet.date)
   (line.sheet, line.crew.number, line.date, line.stretch)
-      == (number, sheet.crew, sheet.date, sheet.stretch)
+      == (number, sheet.crew, sheet.date, sheet.part else sheet.stretch)
     and db.crews.row(sheet.crew) == line.crew.name
     and (line.kind is :adjustment) == is_late
     and line.meters

@@ -1,0 +1,181 @@
+// Accepting part of a sheet. The pass is km 0 to 20, work began on March 1, and today is March 20.
+import calls { Seen }
+import json
+import tasks
+import server/scenarios { TestClient, kill, start }
+import ../share/stretch { Marker, Stretch }
+import ./credit { Tally }
+import ./entry { Part }
+import ./job { Job, accept, accept_part, accepting, accepting_part, seen, send_back }
+import ./main { play }
+import ./outcome { Effect }
+import ./pass
+import ./people { id_of, invited }
+import ./periods { close_through, fell, handed_in, lines_of, start_on_march_20 }
+import ./preview
+import ./register
+import ./review
+import ./sheets
+import ./statements
+
+with scenarios
+
+// Yak's sheet 1 is waiting, and is 100 m too long. Ibex's sheet 2 is behind it, and is accepted.
+fn yak_overshot() -> Job {
+  job = start_on_march_20()
+  _ = handed_in(job.ann, 5, 11, 14.1)
+  accept(job.engineer, handed_in(job.bo, 5, 12, 15))
+  job
+}
+
+// Yak's, and then Ibex's.
+fn credits(job: Job) -> List<Int> {
+  job.bo.send(Server.credit.totals(none, none)).crews.map(it => it.tally.credited)
+}
+
+// What's clear from the start, and what's still blocked.
+fn road(job: Job) -> (Int, Int) {
+  shown = job.bo.send(Server.pass.standing(none)) else panic("no pass")
+  (shown.clear_from_start, shown.blocked)
+}
+
+fn rows_of(download: Str) -> List<Text> {
+  download.replace("\"", "").lines()[1..].map(line => Text(line))
+}
+
+test "what's left out of a sheet isn't clear, credited or repeated" {
+  play(() => {
+    job = start_on_march_20()
+    accept_part(job.engineer, handed_in(job.ann, 2, 0, 5), 0, 4.2)
+    expect road(job) == (4_200, 15_800)
+    expect job.bo.send(Server.credit.totals(none, none)).all
+      == Tally { credited: 4_200, winter: 4_200 }
+    expect rows_of(job.bo.send(Server.credit.statement(none, none)))
+      == ["1,2027-03-02,Yak,0,4.2,4200,4200,0,0,0"]
+
+    accept(job.engineer, handed_in(job.bo, 3, 4, 6))
+    expect job.bo.send(Server.register.list()).map(it => (it.earned, it.repeated))
+      == [(some(4_200), some(0)), (some(1_800), some(200))]
+  })
+}
+
+test "a part is at least 1 m of the sheet and not all of it, and takes an engineer and a reason" {
+  play(() => {
+    job = start_on_march_20()
+    sheet = seen(job.ann, handed_in(job.ann, 2, 2, 5))
+    refused: List<(Marker, Marker, Int, Text)> = [
+      (1.999, 4, 2_001, "The part has to be within km 2 to 5."),
+      (3, 5.001, 2_001, "The part has to be within km 2 to 5."),
+      (3, 3, 0, "The two markers are the same."),
+      (2, 5, 3_000, "That's the whole sheet, so use Accept."),
+      (5, 2, 3_000, "That's the whole sheet, so use Accept."),
+    ]
+    for (from, to, earns, why) in refused {
+      expect job.engineer.send(Server.preview.part(1, from, to)) == :refused(why)
+      effect = Seen.of(Effect { earns, takes: [] })
+      call = Server.review.accept_part(sheet, effect, Part { from, to, reason: "Why" })
+      expect job.engineer.send(call) fails e and e.message == why
+    }
+
+    call = accepting_part(job.engineer, 1, 3, 4)
+    expect job.ann.send(call) fails e and e.kind is :forbidden
+    var blank = job.engineer.new_call(call)
+    blank.body = blank.body.replace("You stopped short.", " ")
+    expect blank.send().contains("Give a reason")
+    expect seen(job.ann, 1).value == sheet.value
+
+    accept_part(job.engineer, 1, 4.999, 5)
+    expect credits(job) == [1, 0]
+  })
+}
+
+test "a part tells road that was buried again from winter snow, and from a repeat" {
+  play(() => {
+    job = start_on_march_20()
+    accept(job.engineer, handed_in(job.ann, 2, 0, 5))
+    _ = fell(job.engineer, :slide, 4, 1, 3)
+    accept_part(job.engineer, handed_in(job.bo, 4, 0, 6), 2, 5.5)
+    expect job.bo.send(Server.credit.totals(none, none)).crews[1].tally
+      == Tally { credited: 1_500, buried: 1_000, winter: 500, repeated: 2_000 }
+    expect road(job).0 == 1_000
+  })
+}
+
+test "a part is changed by returning the sheet, and both are in its history after a restart" {
+  play(() => {
+    job = yak_overshot()
+    accept_part(job.engineer, 1, 14, 11)
+    expect accept_part(job.engineer, 1, 11, 13) fails e and e.kind is :forbidden
+    expect accept(job.engineer, 1) fails e and e.kind is :forbidden
+    send_back(job.engineer, 1)
+    expect credits(job) == [0, 3_000] and seen(job.bo, 1).value.part is none
+    accept_part(job.engineer, 1, 11, 13)
+    if each(false, true) {
+      kill()
+      start([])
+    }
+
+    expect credits(job) == [2_000, 2_000]
+    expect job.ann.send(Server.register.one(1)).history.filter_map(it => it.part?.label())
+      == ["km 11 to 14", "km 11 to 13"]
+
+    send_back(job.engineer, 1)
+    accept(job.engineer, 1)
+    expect credits(job) == [3_100, 900] and seen(job.bo, 1).value.part is none
+  })
+}
+
+test "a statement and its download give the part's markers" {
+  play(() => {
+    job = yak_overshot()
+    accept_part(job.engineer, 1, 14, 11)
+    figures = close_through(job.engineer, 7)
+    expect lines_of(figures) == ["work 3000 on 1", "work 1000 on 2"]
+    expect figures.lines[0].stretch == Stretch { from: 11_000, to: 14_000 }
+    expect rows_of(job.bo.send(Server.statements.download(1)))
+      == ["1,Work,1,2027-03-05,Yak,11,14,3000,", "1,Work,2,2027-03-05,Ibex,12,15,1000,"]
+  })
+}
+
+test "a part isn't accepted once a colleague has changed what it takes, or returned the sheet" {
+  play(() => {
+    (job, (colleague, _)) = (yak_overshot(), invited("cy", :engineer))
+    press = accepting_part(job.engineer, 1, 14, 11)
+    returned = each(2, 1)
+    send_back(colleague, returned)
+    expect job.engineer.send(press) fails e and e.code == "changed_elsewhere"
+    expect seen(job.ann, 1).value.status == if returned == 2 { :waiting } else { :returned }
+  })
+}
+
+test "if two engineers accept a sheet at once, just one's choice is saved" {
+  play(() => {
+    (job, (colleague, _)) = (yak_overshot(), invited("cy", :engineer))
+    engineers = [job.engineer, colleague]
+    is_whole = each(false, true)
+    theirs = if is_whole { accepting(colleague, 1) } else { accepting_part(colleague, 1, 11, 13) }
+    presses = [accepting_part(job.engineer, 1, 11, 14), theirs]
+    simulate(only: [], () => {
+      worked = tasks.map_index(2, i => engineers[i].post_call(presses[i]).status() == 200)
+      expect worked[0] != worked[1]
+      expect credits(job)[0] == if worked[0] { 3_000 } else if is_whole { 3_100 } else { 2_000 }
+    })
+  })
+}
+
+test "someone who has been promoted can't accept part of their own sheet" {
+  play(() => {
+    job = yak_overshot()
+    job.engineer.send(Server.people.set_role(id_of(job.engineer, "ann"), :engineer))
+    expect accept_part(job.ann, 1, 11, 14) fails e and e.message.starts_with("You handed this")
+  })
+}
+
+test "a crew can hand in what was left out, but not the same sheet again" {
+  play(() => {
+    job = yak_overshot()
+    accept_part(job.engineer, 1, 11, 14)
+    expect handed_in(job.ann, 5, 11, 14.1) fails e and e.message.ends_with("as sheet 1.")
+    expect handed_in(job.ann, 5, 14, 14.1) == 3
+  })
+}
