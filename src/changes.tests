@@ -2,7 +2,7 @@ import calls { Edit }
 import server/scenarios
 import ../share/geography { Pass }
 import ./fixtures { february, march, march_pass }
-import ./job { accept, hand_in, seen, send_back, strike_out }
+import ./job { accept, accept_part, hand_in, seen, send_back, strike_out }
 import ./main { play }
 import ./periods {
   adjustments_of, close_through, closing_through, fell, first_week_closed, handed_in, lines_of,
@@ -78,6 +78,45 @@ test "a late press is refused if only a why has changed, but not for a record th
     } else {
       expect job.engineer.send(press) == 2
     }
+  })
+}
+
+test "a sheet whose part has changed is named with both stretches, on each line that either meets" {
+  play(() => {
+    job = first_week_closed()
+    send_back(job.engineer, 1)
+    accept_part(job.engineer, 1, 0, 3)
+    why = "Sheet 1 accepted for km 0 to 3 instead of km 0 to 5"
+    expect adjustments_of(close_through(job.engineer, 14))
+      == ["-2000 on 1: {why}", "1000 on 2: {why}"]
+
+    send_back(job.engineer, 1)
+    accept_part(job.engineer, 1, 4.5, 5)
+    again = "Sheet 1 accepted for km 4.5 to 5 instead of km 0 to 3"
+    third = close_through(job.engineer, 15)
+    expect adjustments_of(third) == ["-2500 on 1: {again}", "-500 on 2: {again}"]
+    expect third.lines[0].stretch.label() == "km 4.5 to 5"
+  })
+}
+
+test "a part that's accepted late or taken back isn't named for the meters that were left out" {
+  play(() => {
+    job = first_week_closed()
+    accept_part(job.engineer, handed_in(job.bo, 1, 3, 6), 3, 4)
+    slide = fell(job.engineer, :slide, 3, 4, 4.6)
+    expect adjustments_of(close_through(job.engineer, 14)) == [
+      "-1000 on 1: Sheet 4 accepted",
+      "600 on 2: Slide 1 recorded",
+      "1000 on 4: Sheet 4 accepted",
+    ]
+
+    send_back(job.engineer, 4)
+    strike_out(job.engineer, slide)
+    expect adjustments_of(close_through(job.engineer, 15)) == [
+      "1000 on 1: Sheet 4 no longer accepted",
+      "-600 on 2: Slide 1 struck out",
+      "-1000 on 4: Sheet 4 no longer accepted",
+    ]
   })
 }
 
