@@ -2,6 +2,7 @@
 import calls { Seen }
 import json
 import tasks
+import test_tabs { css }
 import server/scenarios { TestClient, kill, start }
 import ../share/stretch { Marker, Stretch }
 import ./credit { Tally }
@@ -11,7 +12,7 @@ import ./main { play }
 import ./outcome { Effect }
 import ./pass
 import ./people { id_of, invited }
-import ./periods { close_through, fell, handed_in, lines_of, start_on_march_20 }
+import ./periods { close_through, fell, handed_in, lines_of, rows_in, start_on_march_20 }
 import ./preview
 import ./register
 import ./review
@@ -177,5 +178,37 @@ test "a crew can hand in what was left out, but not the same sheet again" {
     accept_part(job.engineer, 1, 11, 14)
     expect handed_in(job.ann, 5, 11, 14.1) fails e and e.message.ends_with("as sheet 1.")
     expect handed_in(job.ann, 5, 14, 14.1) == 3
+  })
+}
+
+// ## The screens
+
+test "every crew sees the part and what was left out, and only its own reads why" with test_tabs {
+  play(() => {
+    job = yak_overshot()
+    accept_part(job.engineer, 1, 14, 11)
+    (anns, bos) = (job.ann.open_tab("/sheets/1"), job.bo.open_tab("/sheets/1"))
+    for tab in [anns, bos] {
+      expect tab.texts(css("hgroup .status")) == ["Accepted in part"]
+      expect tab.is_visible("Accepted in part, for km 11 to 14, with 100 m left out.")
+      expect tab.texts(css(".earns")) == ["Earns 3,000 m of the 3,000 m in this part"]
+      expect tab.texts(css(".bar-ends span")) == ["km 11", "km 14"]
+    }
+
+    expect anns.has_text(css(".history"), "Accepted in part by Admin, for km 11 to 14")
+    expect anns.texts(css(".history blockquote")) == ["You stopped short."]
+    expect not bos.has_text(css("main"), "You stopped")
+
+    bos.visit("/sheets?filter=sheet.status:accepted")
+    expect rows_in(bos, "main") == [
+      "Sheet 2 | Mar 5, 2027 | Ibex | km 12 to 15 | Accepted | 1,000 m | 2,000 m",
+      "Sheet 1 | Mar 5, 2027 | Yak | km 11 to 14.1 | Accepted in part km 11 to 14 | 3,000 m",
+    ]
+
+    send_back(job.engineer, 1)
+    anns.reload()
+    expect anns.texts(css(".earns")) == ["Would earn 3,100 m of the 3,100 m claimed"]
+    expect not anns.has_text(css("main"), "left out")
+    expect anns.has_text(css(".history"), "Accepted in part by Admin, for km 11 to 14")
   })
 }

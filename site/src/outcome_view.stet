@@ -5,12 +5,13 @@ import ../../src/outcome { Finding, Outcome, Piece }
 import ./parts { meters }
 import ./road_bar { RoadBar, look_of }
 
-pub view OutcomeView(stretch: Stretch, outcome: Outcome, is_accepted: Bool = false) {
+pub view OutcomeView(stretch: Stretch, outcome: Outcome, is_accepted: Bool = false, is_part: Bool = false) {
   <div class="stack outcome">
     <p class="earns">
       if is_accepted { "Earns " } else { "Would earn " }
       <strong>{meters(outcome.effect.earns)}</strong>
-      " of the {meters(stretch.length())} claimed"
+      " of the {meters(stretch.length())} "
+      if is_part { "in this part" } else { "claimed" }
     </p>
     <RoadBar whole={stretch} pieces={outcome.pieces}/>
     <ul class="list pieces">

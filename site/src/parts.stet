@@ -1,14 +1,18 @@
 // Small pieces that several screens draw.
 import locale
-import ../../share/status { Status }
 import ../../src/crews { Crew }
+import ../../src/register { Listed }
 
 // A crew has the same color wherever it's named.
 pub view CrewBadge(crew: Crew, ...span) {
   <span class="badge hue-{(crew.number - 1) % 6 + 1}" ...>{crew.name}</span>
 }
 
-pub view StatusMark(status: Status) { <span class="status {status.tone}">{status.label}</span> }
+pub view StatusMark(sheet: Listed) {
+  <span class="status {sheet.status.tone}">
+    if sheet.part is none { "{sheet.status.label}" } else { "Accepted in part" }
+  </span>
+}
 
 // A length. Credit is always shown in whole meters, so that nothing is lost to rounding.
 pub fn meters(count: Int) -> Text {

@@ -65,7 +65,10 @@ view RegisterScreen(
         "stretch" => "{sheet.stretch.label()}"
         "earned" => if line.earned is some(earned) { "{meters(earned)}" }
         "repeated" => if line.repeated is some(repeated) and repeated > 0 { "{meters(repeated)}" }
-        else => <StatusMark status={sheet.status}/>
+        else => <div>
+          <StatusMark sheet={sheet}/>
+          if sheet.part is some(part) { <div class="muted">{part.label()}</div> }
+        </div>
       }
     }
   </DataTable>

@@ -19,12 +19,16 @@ view SheetScreen(number: Int) at "/sheets/{number}" in Shell {
       <p class="row">
         <CrewBadge crew={@sheet.crew}/>
         <span>"{locale.date(@sheet.date, :full)}, {@sheet.stretch.label()}"</span>
-        <StatusMark status={@sheet.status}/>
+        <StatusMark sheet={@sheet}/>
       </p>
     </hgroup>
     <SheetButtons page={@page}/>
   </header>
   <ReturnNotice page={@page}/>
+  if @sheet.part is some(part) {
+    left_out = @sheet.stretch.length() - part.length()
+    <p class="alert part">"Accepted in part, for {part.label()}, with {meters(left_out)} left out."</p>
+  }
   if @page.replaces is some(earlier) {
     <p class="muted">"This corrects " <a href="/sheets/{earlier}">"sheet {earlier}"</a> "."</p>
   }
@@ -44,9 +48,10 @@ view SheetScreen(number: Int) at "/sheets/{number}" in Shell {
         <p class="muted">"This sheet no longer counts, and earns nothing."</p>
       } else {
         <OutcomeView
-          stretch={@sheet.stretch}
+          stretch={@sheet.part else @sheet.stretch}
           outcome={@page.outcome}
           is_accepted={@sheet.status is :accepted}
+          is_part={@sheet.part is not none}
         />
       }
     </section>
@@ -109,6 +114,8 @@ view History(page: SheetPage) {
         <div>
           if line.status is :waiting {
             "Handed in by {line.by}"
+          } else if line.part is some(part) {
+            "Accepted in part by {line.by}, for {part.label()}"
           } else {
             "{line.status.label} by {line.by}"
           }
