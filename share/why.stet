@@ -6,7 +6,14 @@ import ./stretch { Stretch }
 
 // A record that counts now and didn't at the last closing, or the reverse. A sheet has no cause.
 // A sheet may also have counted then for another stretch, which is `was`.
-pub data Change { cause: Cause?, number: Int, date: time.Date, stretch: Stretch, counts: Bool, was: Stretch? = none }
+pub data Change {
+  cause: Cause?,
+  number: Int,
+  date: time.Date,
+  stretch: Stretch,
+  counts: Bool,
+  was: Stretch? = none,
+}
 
 // Whether it's this sheet itself, or shares a meter with it and is replayed before it.
 pub fn Change.explains(self, sheet: Int, date: time.Date, stretch: Stretch) -> Bool {

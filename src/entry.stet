@@ -46,6 +46,9 @@ fn check_on_road(pass: Pass, marker: Marker, field: Str) {
 pub fn checked_part(whole: Stretch, from: Marker, to: Marker) -> Stretch {
   part = Stretch.between(from, to) else fail calls.invalid("The two markers are the same.")
   if part == whole { fail calls.invalid("That's the whole sheet, so use Accept.") }
-  if not whole.contains(part) { fail calls.invalid("The part has to be within {whole.label()}.") }
+  if not whole.contains(part) {
+    fail calls.invalid("The part has to be within {whole.label()}.")
+  }
+
   part
 }

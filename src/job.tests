@@ -65,7 +65,11 @@ pub fn accepting_part(
   reason: Reason = "You stopped short.",
 ) -> ExportCall<()> {
   :ready(shown) = engineer.send(Server.preview.part(number, from, to)) else panic("that's no part")
-  Server.review.accept_part(seen(engineer, number), Seen.of(shown.outcome.effect), Part { from, to, reason })
+  Server.review.accept_part(seen(engineer, number), Seen.of(shown.outcome.effect), Part {
+    from,
+    to,
+    reason,
+  })
 }
 
 pub fn accept_part(engineer: TestClient, number: Int, from: Marker, to: Marker) {

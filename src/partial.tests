@@ -1,9 +1,8 @@
 // Accepting part of a sheet. The pass is km 0 to 20, work began on March 1, and today is March 20.
 import calls { Seen }
-import json
 import tasks
-import test_tabs { css }
-import server/scenarios { TestClient, kill, start }
+import test_tabs { BrowserTab, css }
+import server/scenarios { becomes_true, kill, start, wait }
 import ../share/stretch { Marker, Stretch }
 import ./credit { Tally }
 import ./entry { Part }
@@ -16,7 +15,6 @@ import ./periods { close_through, fell, handed_in, lines_of, rows_in, start_on_m
 import ./preview
 import ./register
 import ./review
-import ./sheets
 import ./statements
 
 with scenarios
@@ -210,5 +208,140 @@ test "every crew sees the part and what was left out, and only its own reads why
     expect anns.texts(css(".earns")) == ["Would earn 3,100 m of the 3,100 m claimed"]
     expect not anns.has_text(css("main"), "left out")
     expect anns.has_text(css(".history"), "Accepted in part by Admin, for km 11 to 14")
+  })
+}
+
+fn type_markers(tab: BrowserTab, from: Str, to: Str) {
+  tab.type("From marker (km)", from)
+  tab.type("To marker (km)", to)
+}
+
+// Opens the form for sheet 1, and fills it in for km 11 to 14.
+fn filled_in(job: Job, address: Str) -> BrowserTab {
+  tab = job.engineer.open_tab(address)
+  tab.click("Accept part of sheet 1")
+  type_markers(tab, "14", "11")
+  tab.type("Reason", "You stopped at km 14.")
+  tab
+}
+
+test "an engineer sees what a part would earn and take, and accepts it in its place in line"
+    with test_tabs {
+  play(() => {
+    job = yak_overshot()
+    if each(false, true) { send_back(job.engineer, 1) }
+    is_queued = seen(job.ann, 1).value.status is :waiting and each(false, true)
+    tab = filled_in(job, if is_queued { "/review" } else { "/sheets/1" })
+    expect tab.texts(css("dialog .earns")) == ["Would earn 3,000 m of the 3,000 m in this part"]
+    expect tab.texts(css("dialog .alert"))
+      == ["It would go ahead of sheet 2, and take 2,000 m of credit that Ibex has now."]
+    if each(false, true) {
+      tab.click("Accept this part")
+    } else {
+      tab.press_in("To marker (km)", "enter")
+    }
+
+    expect tab.is_visible("Sheet 1 is accepted in part.") and not tab.is_visible("Accept this part")
+    expect not tab.is_visible("Accept part of sheet 1") and credits(job) == [3_000, 1_000]
+    expect job.ann.open_tab("/sheets/1").is_visible("You stopped at km 14.")
+  })
+}
+
+test "the form says why a part is refused, and retyping it doesn't stop the press" with test_tabs {
+  play(() => {
+    job = yak_overshot()
+    tab = filled_in(job, "/review")
+    for (to, why) in [
+      ("11", "The two markers are the same."),
+      ("14.1", "That's the whole sheet, so use Accept."),
+      ("14.101", "The part has to be within km 11 to 14.1."),
+      ("13.0001", "Type two markers, to the meter, to see what that part would earn."),
+    ] {
+      type_markers(tab, "11", to)
+      expect tab.is_visible(why) and tab.is_disabled("Accept this part")
+    }
+
+    for to in ["13", "12", "13"] { tab.type("To marker (km)", to) }
+    tab.type("Reason", " ")
+    tab.click("Accept this part")
+    expect tab.is_visible("Give a reason, in up to 500 characters.")
+    tab.type("Reason", "You stopped at km 13.")
+    tab.click("Accept this part")
+    expect credits(job) == [2_000, 2_000]
+  })
+}
+
+test "a press on a part is refused once if a colleague has changed what it takes" with test_tabs {
+  play(() => {
+    (job, (colleague, _)) = (yak_overshot(), invited("cy", :engineer))
+    tab = filled_in(job, each("/review", "/sheets/1"))
+    if each(false, true) {
+      send_back(colleague, 2)
+      expect becomes_true(5s, () => tab.count(css("dialog .outcome .alert")) == 0)
+      wait(1s)
+      tab.click("Accept this part")
+    } else {
+      tab.set_network(:late_request(5s), only: "/_calls/review/accept_part")
+      tab.click("Accept this part")
+      send_back(colleague, 2)
+      tab.set_network(:ok)
+    }
+
+    wait(10s)
+    expect seen(job.ann, 1).value.status is :waiting
+    expect tab.has_text(css("dialog"), "changed") and tab.value("Reason") == "You stopped at km 14."
+    tab.click("Accept this part")
+    expect credits(job) == [3_000, 0]
+  })
+}
+
+test "a colleague's step on the sheet stops a press on a part, and a closing doesn't"
+    with test_tabs {
+  play(() => {
+    (job, (colleague, _)) = (yak_overshot(), invited("cy", :engineer))
+    tab = filled_in(job, "/sheets/1")
+    is_closed = each(false, true)
+    if is_closed { _ = close_through(colleague, 7) } else { send_back(colleague, 1) }
+    wait(5s)
+    expect tab.count(css("dialog .carried")) == Int(is_closed)
+    tab.click("Accept this part")
+    expect (seen(job.ann, 1).value.status is :accepted) == is_closed
+  })
+}
+
+test "on a bad connection, a part can't be accepted on another's figures" with test_tabs {
+  play(() => {
+    job = yak_overshot()
+    tab = filled_in(job, "/review")
+    tab.set_network(:lost_reply(1_000), only: "/_calls/preview/part")
+    type_markers(tab, "11", "13")
+    expect tab.is_disabled("Accept this part")
+    tab.press_in("To marker (km)", "enter")
+    wait(1s)
+    expect tab.is_visible("Working out the credit…") and tab.count(css("dialog .earns")) == 0
+    expect seen(job.ann, 1).value.status is :waiting
+  })
+}
+
+test "a part is accepted just once through a lost reply" with test_tabs {
+  play(() => {
+    job = yak_overshot()
+    tab = filled_in(job, "/sheets/1")
+    tab.set_network(:lost_reply(1), only: "/_calls/review/accept_part")
+    tab.click("Accept this part")
+    expect becomes_true(1m, () => not tab.is_visible("Accept this part"))
+    expect seen(job.ann, 1).value.steps == 2 and credits(job) == [3_000, 1_000]
+  })
+}
+
+test "what's typed for one sheet's part isn't offered for another's" with test_tabs {
+  play(() => {
+    job = yak_overshot()
+    _ = handed_in(job.bo, 6, 10, 15)
+    tab = filled_in(job, "/review")
+    if each(false, true) { tab.click("Cancel") } else { tab.reload() }
+    wait(1s)
+    tab.click("Accept part of sheet 3")
+    expect tab.value("Reason") == "" and tab.value("To marker (km)") == ""
   })
 }

@@ -38,7 +38,10 @@ export query part(staff: Staff, db: State, number: Int, from: Marker, to: Marker
   saved = access.sheet(db, access.viewer(db, User.of_staff(staff)), number)
   stretch = checked_part(saved.stretch, from, to) catch e { return :refused(e.message) }
   event = Event { kind: :sheet, number, date: saved.date, stretch }
-  :ready(SheetPreview { stretch, outcome: outcome.of(db, ledger.timeline(db), ledger.waiting(db), event) })
+  :ready(SheetPreview {
+    stretch,
+    outcome: outcome.of(db, ledger.timeline(db), ledger.waiting(db), event),
+  })
 }
 
 // The accepted sheets that earn more because of a blockage, which is a new one if it has no number.

@@ -22,7 +22,7 @@ pub data Listed {
   stretch: Stretch,
   status: Status,
   part: Stretch?,  // It's none unless the sheet is accepted in part.
-  steps: Int,  // A status can change and change back, so a decision goes by this too.
+  steps: Int,      // A status can change and change back, so a decision goes by this too.
 }
 
 // Both figures are none unless the sheet is accepted.
@@ -67,14 +67,20 @@ export query list(user: User, db: State) -> List<Line> {
 }
 
 spec fn event_of(sheet: Listed) -> Event {
-  Event { kind: :sheet, number: sheet.number, date: sheet.date, stretch: sheet.part else sheet.stretch }
+  Event {
+    kind: :sheet,
+    number: sheet.number,
+    date: sheet.date,
+    stretch: sheet.part else sheet.stretch,
+  }
 }
 
 spec fn has_true_figures(shown: Line, events: [Event]) -> Bool {
   if shown.sheet.status is not :accepted { return shown.earned is none and shown.repeated is none }
   (some(earned), some(repeated)) = (shown.earned, shown.repeated) else return false
   event = event_of(shown.sheet)
-  earned == meters_earned(events, event) and earned + repeated == event.stretch.to - event.stretch.from
+  earned == meters_earned(events, event)
+    and earned + repeated == event.stretch.to - event.stretch.from
 }
 
 fn line(db: State, timeline: Timeline, number: Int, saved: Sheet) -> Line {

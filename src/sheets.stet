@@ -51,7 +51,9 @@ export mutation correct(edit db: State, edit tx: Tx, seen: Seen<Listed>, entry: 
 
 export mutation withdraw(edit db: State, edit tx: Tx, seen: Seen<Listed>) {
   claim succeeds == may_give_up(old db, tx, seen.value)
-  claim if succeeds { was_moved(old db, db, tx, seen.value.number, :withdrawn, "", none) }
+  claim if succeeds {
+    was_moved(old db, db, tx, seen.value.number, :withdrawn, "", none)
+  }
 
   change_status(edit db, tx, access.actor(db, tx), seen, :withdrawn, "")
 }

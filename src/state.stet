@@ -49,7 +49,8 @@ pub data Blockage {
   struck: Striking? = none,
 }
 
-// The numbers of the accepted sheets, and of the blockages that aren't struck out. `parts` has the sheets that are accepted in part.
+// The numbers of the accepted sheets, and of the blockages that aren't struck out. `parts` has the
+// sheets that are accepted in part.
 pub data Counted { sheets: List<Int>, blockages: List<Int>, parts: Map<Int, Stretch> = Map() }
 
 pub data Closing {

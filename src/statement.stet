@@ -144,7 +144,14 @@ fn Books.line(self, db: State, number: Int, sheet: Sheet) -> Line {
     (LineKind.work, credit)
   }
 
-  Line { sheet: number, kind, crew: crews.crew(db, sheet.crew), date, stretch: sheet.counted(), meters }
+  Line {
+    sheet: number,
+    kind,
+    crew: crews.crew(db, sheet.crew),
+    date,
+    stretch: sheet.counted(),
+    meters,
+  }
 }
 
 fn paid_by_sheet(db: State) -> Map<Int, Int> {

@@ -5,7 +5,12 @@ import ../../src/outcome { Finding, Outcome, Piece }
 import ./parts { meters }
 import ./road_bar { RoadBar, look_of }
 
-pub view OutcomeView(stretch: Stretch, outcome: Outcome, is_accepted: Bool = false, is_part: Bool = false) {
+pub view OutcomeView(
+  stretch: Stretch,
+  outcome: Outcome,
+  is_accepted: Bool = false,
+  is_part: Bool = false,
+) {
   <div class="stack outcome">
     <p class="earns">
       if is_accepted { "Earns " } else { "Would earn " }

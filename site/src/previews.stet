@@ -64,7 +64,7 @@ pub view StillClearWarning(date: time.Date, stretch: Stretch) {
 
 // The last figures stay for a moment while new ones come, so that the form doesn't jump at each
 // key. Any longer, and they'd be taken for those of what's typed now.
-view UntilLate(is_pending: Bool, children: view()) {
+pub view UntilLate(is_pending: Bool, children: view()) {
   var is_late = false
 
   task time_the_wait {

@@ -5,6 +5,7 @@ import widgets/toasts
 import ../../src/register { SheetPage }
 import ../../src/review
 import ../../src/sheets
+import ./part_dialog { PartDialog }
 import ./reason_dialog { ReasonDialog }
 
 pub view SheetButtons(page: SheetPage) {
@@ -12,6 +13,7 @@ pub view SheetButtons(page: SheetPage) {
   live decision = calls.deciding_on(page.sheet)
   live effect = calls.deciding_on(page.outcome.effect)
   var is_returning = false
+  var is_accepting_part = false
 
   fn withdraw() {
     detail = "It loses its place in line, and can't be accepted."
@@ -46,11 +48,17 @@ pub view SheetButtons(page: SheetPage) {
       <button aria-label="Return sheet {@number}" on.click={@is_returning = true}>"Return"</button>
     }
     if page.may_become.has(:accepted) {
+      <button aria-label="Accept part of sheet {@number}" on.click={@is_accepting_part = true}>
+        "Accept part"
+      </button>
       <button class="primary" aria-label="Accept sheet {@number}" on.click={await accept()}>
         if page.sheet.status is :returned { "Accept after all" } else { "Accept" }
       </button>
     }
   </div>
+  if @is_accepting_part {
+    <PartDialog seen={@decision.seen} on.close={@is_accepting_part = false}/>
+  }
   if @is_returning {
     <ReasonDialog
       title="Return sheet {@number}"

@@ -27,7 +27,9 @@ view SheetScreen(number: Int) at "/sheets/{number}" in Shell {
   <ReturnNotice page={@page}/>
   if @sheet.part is some(part) {
     left_out = @sheet.stretch.length() - part.length()
-    <p class="alert part">"Accepted in part, for {part.label()}, with {meters(left_out)} left out."</p>
+    <p class="alert part">
+      "Accepted in part, for {part.label()}, with {meters(left_out)} left out."
+    </p>
   }
   if @page.replaces is some(earlier) {
     <p class="muted">"This corrects " <a href="/sheets/{earlier}">"sheet {earlier}"</a> "."</p>
