@@ -11,7 +11,7 @@ import ./credit { Tally }
 import ./diary
 import ./entry { Entry }
 import ./fixtures { february }
-import ./job { Job, accept, entry_on, seen, send_back, start_job, strike_out }
+import ./job { Job, accept, accept_part, entry_on, seen, send_back, start_job, strike_out }
 import ./main { play }
 import ./outcome { Piece, Stake }
 import ./pass
@@ -35,8 +35,22 @@ const days = 4
 type Cell = Int where 0 <= it < cells
 type Day = Int where 1 <= it <= days
 
-// A blockage has no crew, and counts while its status is accepted. `last` is its last cell.
-data Row { number: Int, crew: Int?, day: Day, first: Cell, last: Cell, status: Status }
+// A blockage has no crew, and counts while its status is accepted. `last` is its last cell. A sheet
+// that's accepted in part has just that part's cells, and `whole` has those that were handed in.
+data Row {
+  number: Int,
+  crew: Int?,
+  day: Day,
+  first: Cell,
+  last: Cell,
+  status: Status,
+  whole: (Cell, Cell)? = none,
+}
+
+fn Row.as_handed_in(self) -> Row {
+  (first, last) = @whole else (@first, @last)
+  Row { ..self, first, last, whole: none }
+}
 
 fn Row.stretch(self) -> Stretch { Stretch { from: marks[@first], to: marks[@last + 1] } }
 
@@ -114,6 +128,7 @@ type Author = ann | bo | engineer
 type Fate =
   | accepted
   | accepted_after_return
+  | in_part(one_end: Cell, other_end: Cell)
   | corrected(day: Day, cell: Cell)
   | waiting
   | returned
@@ -129,7 +144,8 @@ fn entry_of(row: Row) -> Entry {
 
 fn is_double(rows: [Row], row: Row) -> Bool {
   rows.any(it => {
-    it.status is :waiting | :accepted and Row { ..it, number: row.number, status: :waiting } == row
+    it.status is :waiting | :accepted
+      and Row { ..it.as_handed_in(), number: row.number, status: :waiting } == row
   })
 }
 
@@ -196,6 +212,7 @@ fn settle(job: Job, edit rows: List<Row>, at: Int, fate: Fate) {
     :returned => [:returned]
     :taken_back => [:accepted, :returned]
     :withdrawn => [:withdrawn]
+    :in_part(one_end, other_end) => return accept_cells(job, edit rows, at, one_end, other_end)
     :corrected(day, cell) => return correct(job, edit rows, at, day, cell)
   }
 
@@ -206,8 +223,25 @@ fn settle(job: Job, edit rows: List<Row>, at: Int, fate: Fate) {
       else => member(job, row).send(Server.sheets.withdraw(seen(job.ann, row.number)))
     }
 
-    rows[at].status = status
+    rows[at] = Row { ..row.as_handed_in(), status }
   }
+}
+
+// Accepts the sheet for the nearest of its own cells to these, after returning it if need be.
+fn accept_cells(job: Job, edit rows: List<Row>, at: Int, one_end: Cell, other_end: Cell) {
+  if rows[at].status is :accepted { settle(job, edit rows, at, :returned) }
+  row = copy rows[at]
+  first = min(one_end, other_end).clamp(row.first, row.last)
+  last = max(one_end, other_end).clamp(row.first, row.last)
+  if (first, last) == (row.first, row.last) { return settle(job, edit rows, at, :accepted) }
+
+  part = Row { ..row, first, last, status: :accepted, whole: (row.first, row.last) }
+  Entry { from, to, .. } = entry_of(part)
+  :ready(shown) =
+    job.engineer.send(Server.preview.part(row.number, from, to)) else panic("that's a part")
+  check_outcome(shown.outcome, rows, part)
+  accept_part(job.engineer, row.number, from, to)
+  rows[at] = part
 }
 
 // The correction has a new date and far end. It's accepted, unless it's refused as a double.
@@ -315,7 +349,10 @@ fn check_sheets(job: Job, rows: [Row]) {
     })
 
   for sheet in sheets {
-    check_outcome(job.bo.send(Server.register.one(sheet.number)).outcome, rows, sheet)
+    page = job.bo.send(Server.register.one(sheet.number))
+    check_outcome(page.outcome, rows, sheet)
+    expect page.sheet.stretch == sheet.as_handed_in().stretch()
+    expect page.sheet.part == sheet.whole.map(_ => sheet.stretch())
   }
 
   expect job.engineer.send(Server.review.queue()).map(it => it.sheet.number)
@@ -385,7 +422,7 @@ test "every figure agrees with the model when many sheets are waiting" {
     (day, cell) = (1 + rng.below(days), rng.below(cells))
     fates: List<Fate> = [
       :accepted, :accepted_after_return, :corrected(day, cell), :waiting, :waiting, :waiting,
-      :returned, :taken_back, :withdrawn,
+      :returned, :taken_back, :withdrawn, :in_part(cell, rng.below(cells)), :in_part(cell, cell),
     ]
     drawn.push(Drawn {
       author: Author.all[rng.below(3)],
@@ -410,17 +447,26 @@ fn credit_of(rows: [Row], sheet: Row) -> Int {
   if sheet.status is :accepted { tally(rows, sheet).credited } else { 0 }
 }
 
+fn markers_of(row: Row) -> Text { "km {written[row.first]} to {written[row.last + 1]}" }
+
 fn why_of(closed: Closed, rows: [Row], sheet: Row) -> Text {
   var sheets = List<Text>(), slides = List<Text>()
   for at, row in rows {
     counts = row.status is :accepted
-    if counts == (closed.rows.get(at)?.status == :accepted) { continue }
+
+    // What it counted for at the last closing, and what it counts for now.
+    counted = [closed.rows.get(at) else Row { ..row, status: :waiting }, row].filter(
+      it => it.status is :accepted
+    )
+    if counted.is_empty() or (counted is [then, now] and then == now) { continue }
     is_before = row.day < sheet.day
       or (row.day == sheet.day and (row.crew is none or row.number < sheet.number))
-    shares_a_meter = max(row.first, sheet.first) <= min(row.last, sheet.last)
+    shares_a_meter = counted.any(it => max(it.first, sheet.first) <= min(it.last, sheet.last))
     if row != sheet and not (is_before and shares_a_meter) { continue }
     if row.crew is none {
       slides.push("Slide {row.number} {if counts { "recorded" } else { "struck out" }}")
+    } else if counted is [then, now] {
+      sheets.push("Sheet {row.number} accepted for {markers_of(now)} instead of {markers_of(then)}")
     } else {
       sheets.push("Sheet {row.number} {if counts { "accepted" } else { "no longer accepted" }}")
     }
@@ -517,14 +563,22 @@ fn stir(job: Job, edit rows: List<Row>, edit rng: random.Rng) {
   } else if not is_double(rows, row) {
     _ = member(job, row).send(Server.sheets.hand_in(entry_of(row)))
     rows.push(row)
-    if rng.below(3) > 0 { settle(job, edit rows, rows.size - 1, :accepted) }
+    fates: List<Fate> = [:waiting, :accepted, :accepted, :in_part(one_end, rng.below(cells))]
+    settle(job, edit rows, rows.size - 1, fates[rng.below(fates.size)])
   }
 
   at = rng.below(rows.size)
+  in_part = Fate.in_part(rng.below(cells), rng.below(cells))
   fates: List<Fate> = match rows[at].status {
     :accepted if rows[at].crew is none => [:taken_back, :waiting]
-    :accepted => [:returned, :waiting]
-    :waiting | :returned => [:accepted, :accepted, :withdrawn, :corrected(row.day, one_end)]
+    :accepted => [:returned, :waiting, in_part, in_part]
+    :waiting | :returned => [
+      :accepted,
+      :accepted,
+      in_part,
+      :withdrawn,
+      :corrected(row.day, one_end),
+    ]
     else => return
   }
 
