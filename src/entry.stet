@@ -44,6 +44,11 @@ fn check_on_road(pass: Pass, marker: Marker, field: Str) {
 
 // Returns the part of a sheet that's between two markers, or refuses it.
 pub fn checked_part(whole: Stretch, from: Marker, to: Marker) -> Stretch {
+  spec low = min(from.units, to.units)
+  spec high = max(from.units, to.units)
+  claim succeeds == (whole.from <= low and high <= whole.to and 0 < high - low < whole.length())
+  claim if succeeds { result.from == low and result.to == high }
+
   part = Stretch.between(from, to) else fail calls.invalid("The two markers are the same.")
   if part == whole { fail calls.invalid("That's the whole sheet, so use Accept.") }
   if not whole.contains(part) {

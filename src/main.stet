@@ -16,6 +16,7 @@ import server/saved_state
 import ./access
 import ./credit_limit
 import ./credit_sums
+import ./part_limits
 import ./people
 import ./register
 import ./routes

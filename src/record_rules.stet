@@ -8,7 +8,7 @@ import ../share/geography { Pass }
 import ../share/status { Status }
 import ../share/stretch { Stretch }
 import ../share/timing { Timing }
-import ./entry { Entry, Note }
+import ./entry { Entry, Note, Part }
 import ./register { Listed }
 import ./roles { Role }
 import ./state { Blockage, Sheet, State, Step }
@@ -109,6 +109,17 @@ pub spec fn may_decide(db: State, tx: Tx, shown: Listed, next: Status) -> Bool {
     and shown.status != next
     and is_engineer(tx)
     and db.sheets.row(shown.number)?.author_id != tx.user_id
+}
+
+// The stretch between the markers that were typed, if that's some of the sheet and not all of it.
+pub spec fn part_typed(shown: Listed, typed: Part) -> Stretch? {
+  (from, to) = (min(typed.from.units, typed.to.units), max(typed.from.units, typed.to.units))
+  whole = shown.stretch
+  if whole.from <= from and to <= whole.to and 1 <= to - from < whole.to - whole.from {
+    Stretch { from, to }
+  } else {
+    none
+  }
 }
 
 // Whether this sheet, and no other, has taken a step.

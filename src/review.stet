@@ -5,7 +5,7 @@ import ./access
 import ./entry { Part, Reason, checked_part }
 import ./ledger
 import ./outcome { Effect }
-import ./record_rules { has_new_step, may_decide, was_moved }
+import ./record_rules { has_new_step, may_decide, part_typed, was_moved }
 import ./register { Listed, SheetPage }
 import ./replay { Event }
 import ./sheets
@@ -64,6 +64,21 @@ export mutation accept_part(
   effect: Seen<Effect>,
   typed: Part,
 ) {
+  spec shown = seen.value
+  claim succeeds
+    == (may_decide(old db, tx, shown, :accepted)
+      and part_typed(shown, typed) is some(stretch)
+      and effect.value == outcome.effect(old db, ledger.timeline(old db), Event {
+        kind: :sheet,
+        number: shown.number,
+        date: shown.date,
+        stretch,
+      }))
+
+  claim if succeeds {
+    was_moved(old db, db, tx, shown.number, :accepted, typed.reason, part_typed(shown, typed))
+  }
+
   viewer = access.actor(db, tx)
   number = seen.value.number
   saved = access.sheet_to_change(db, viewer, number, :accepted)

@@ -67,6 +67,10 @@ pub fn change_status(
   remark: Note,
   part: Stretch? = none,
 ) {
+  claim if succeeds {
+    was_moved(old db, db, tx, seen.value.number, next, remark, part)
+  }
+
   number = seen.value.number
   saved = access.sheet_to_change(db, viewer, number, next)
   seen.check_unchanged(register.listed(db, number, saved))
