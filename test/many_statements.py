@@ -1,5 +1,6 @@
 #!/usr/bin/env python3
 """Closes 30 periods over 3,000 sheets on the built server, with late records before each.
+Every third sheet is accepted in part.
 
 It checks what's due against a count made here, and that each call takes under a second.
 """
@@ -22,10 +23,24 @@ def quickly(client, export, **arguments):
     raise AssertionError(f"{export} took {took:.2f} s")
 
 
+def accept_part(engineer, ann, day, start, end):
+    """Hands in more than this stretch, and accepts just that part. Returns how long that took."""
+    number = ann.call("sheets/hand_in", entry=entry(day, max(0, start - 5_001), min(ROAD, end + 5_001)))
+    markers = {"from": end / 1000, "to": start / 1000}
+    sheet = engineer.call("register/one", number=number)["sheet"]
+    effect = engineer.call("preview/part", number=number, **markers)["ready"]["outcome"]["effect"]
+    began = time.monotonic()
+    engineer.call("review/accept_part", seen=sheet, effect=effect, typed=markers | {"reason": "Too long"})
+    return time.monotonic() - began
+
+
 def enter(engineer, ann, blockages, sheets):
     for blockage in blockages:
         engineer.call("blockages/record", cause="snowfall", timing="before", entry=entry(*blockage))
-    for sheet in sheets:
+    for place, sheet in enumerate(sheets):
+        if place % 3 == 0:
+            accept_part(engineer, ann, *sheet)
+            continue
         page = engineer.call("register/one", number=ann.call("sheets/hand_in", entry=entry(*sheet)))
         engineer.call("review/accept", seen=page["sheet"], effect=page["outcome"]["effect"])
 
@@ -67,7 +82,8 @@ with new_server() as (engineer, ann):
     assert paid + quickly(ann, "statements/to_come")["all"]["due"] == credit
 
     for start in range(WAITING):
-        ann.call("sheets/hand_in", entry=entry(0, start, ROAD))
+        waiting = ann.call("sheets/hand_in", entry=entry(0, start, ROAD))
+    assert "ready" in quickly(engineer, "preview/part", number=waiting, **{"from": 1, "to": ROAD // 1000})
     for export in ["statements/list", "register/list", "review/queue", "credit/totals", "pass/standing"]:
         quickly(engineer, export)
     for export in ["statements/one", "statements/download", "statements/of_sheet", "register/one"]:
@@ -76,3 +92,7 @@ with new_server() as (engineer, ann):
         quickly(engineer, export, date=str(FIRST_DAY), stretch={"from": 0, "to": ROAD})
     through = str(FIRST_DAY + datetime.timedelta(days=DAYS))
     assert "ready" in quickly(engineer, "closing/preview", through=through, today=TODAY)
+
+    took = min(accept_part(engineer, ann, day, 1, ROAD) for day in [1, 2, 3])
+    print(f"review/accept_part took {took * 1000:.0f} ms")
+    assert took < SLOWEST
