@@ -1,6 +1,6 @@
 # Clearing the Pass
 
-Snow crews opening a Himalayan pass hand in the markers between which they cleared the road each day. An engineer accepts or returns those sheets, and records snowfalls and slides. The app replays it all in order, so it can tell a repeated claim from road that really was buried again. It credits each crew, draws the pass as it stands or stood on any day, and says how far the road is reported clear from either end.
+Snow crews opening a Himalayan pass hand in the markers between which they cleared the road each day. An engineer accepts those sheets, whole or in part, or returns them, and records snowfalls and slides. The app replays it all in order, so it can tell a repeated claim from road that really was buried again. It credits each crew, draws the pass as it stands or stood on any day, and says how far the road is reported clear from either end.
 
 Blockages come before clearing on a date, so one that fell after the day's work is saved under the next day. The app can't know when something fell. It asks, and takes the engineer's word for before or after.
 
@@ -20,7 +20,9 @@ The admin is an engineer who also gives out roles, and any admin can demote or d
 ### Credit and the road
 - **A sheet is credited with exactly the meters that it should be:** those that no accepted sheet ahead of it claims, and those that have been blocked again since the last that does. Blockages come first on a date, and then sheets as they were handed in. The order of accepting plays no part. That's the figure in the register and on the sheet's own page.
 - **Two sheets are never both credited for a meter** unless it was blocked between their dates.
-- **What's replayed is the accepted sheets and the blockages that haven't been struck out,** each just once.
+- **What's replayed is the accepted sheets and the blockages that haven't been struck out,** each just once. A sheet that's accepted in part is replayed as just that part, in its own place in line, so the rest isn't a repeat either.
+- **A sheet that's accepted in part earns no credit and clears no road outside that part.** There the road, and every sheet's credit, are as they'd be if it weren't accepted.
+- **Within the part, it earns just the meters that it would if it were accepted whole.**
 - **Every figure in the totals is exact,** for each crew and any period: credited, winter snow, buried again, repeated, could still move, and the number of sheets. So are the figures that the download is written from, for each accepted sheet in the period.
 - **The crews add up to the total, and a period cut in two adds up to the whole.**
 - **The crews are never credited with more road than was blocked.** Their credit is winter snow plus road buried again. The first is at most the road's length, and the second at most the blockages' lengths together.
@@ -29,17 +31,18 @@ The admin is an engineer who also gives out roles, and any admin can demote or d
 
 ### Records
 - **A sheet or a blockage is taken just when it's valid, and is saved with the date, markers and note that were typed.** A blockage that fell after the day's work is judged and saved by the next day's date. Correcting, withdrawing, accepting, returning and striking out are likewise refused only when NOTES.md says, or when the record has changed since it was shown, and always then. Each changes the record that was named.
+- **A part is accepted just when** that engineer could accept the sheet, the markers give at least 1 m of it and not all of it, and what the part would earn and take is what the page says it showed. It's saved with those markers and the reason. That the form shows the figures for the markers that it then sends is only tested.
 - **A crew that has 1,000 sheets waiting can hand in no more,** apart from corrections. That's the only time that a valid sheet is refused, unless it's a double.
 - **No call to the server can** hand in a sheet for another crew or out of turn, or edit or delete a sheet, its history or a blockage. No new record is off the road or outside the dates allowed.
 - **Every record that counts, or could come to count, is on the road and isn't dated before the first day,** after any change.
 - **A change to the pass is refused just when** it would leave out such a record, or put any record or the first day in the future. That's if its landmarks are in order and nobody else has changed it, both of which are only tested. It changes nothing else that's saved, and so no crew's credit.
-- **Each change to a sheet adds one line to its history,** with its new status, the time and who made the change. A return has a reason.
+- **Each change to a sheet adds one line to its history,** with its new status and part, the time and who made the change. A return has a reason, and so does a part. A part can't change while its sheet stays accepted.
 - **A sheet is replaced just when its own crew hands in a correction that names it.** A blockage is never struck out already when it's recorded.
 
 ### Statements
 - **No call to the server can change or delete a saved statement.** That its page and its download show just what was saved is only tested.
 - **Just after a closing, each sheet dated through that day has lines, over all statements, that add up to exactly its credit.** So no meter is paid twice, and none is lost.
-- **A statement is saved with just the lines that it should have:** work for each accepted sheet in the period, and an adjustment for each earlier sheet whose credit differs from its lines so far. Each has its sheet's crew, date and markers. Every crew is listed, and the sums are exact for each and for all.
+- **A statement is saved with just the lines that it should have:** work for each accepted sheet in the period, and an adjustment for each earlier sheet whose credit differs from its lines so far. Each has its sheet's crew, date and markers, which are the part's if it's accepted in part. Every crew is listed, and the sums are exact for each and for all.
 - **Only an engineer closes a period, and that changes nothing else that's saved,** and so no credit and nothing on the road.
 - **A closing is refused just when** its day isn't over, is before the first day or is already closed, or the statement's digest is no longer the one that the page sent. That a different statement has a different digest rests on SHA-256, and is only tested.
 
@@ -53,7 +56,7 @@ The admin is an engineer who also gives out roles, and any admin can demote or d
 - They're about what the server replies and saves, and not about what the page draws.
 - They say nothing of a call that panics, and they take Stet's word for its store and for who is signed in. An export for engineers relies on Stet to turn others away before it runs.
 - Those about dates share `Pass.date_at` with the code, so which day it is at the pass is only tested.
-- Accepting is proved to be refused if a sheet's effect has changed, but working out what it takes from other sheets is only tested.
+- Accepting, whole or in part, is proved to be refused if a sheet's effect has changed, but working out what it takes from other sheets is only tested.
 - A note could still be copied elsewhere before it's saved, or quoted by a rule, since the rules may open any history. That neither happens is only tested.
 - The sums, the limit on credit, that a sheet's lines add up, and the privacy of notes rest on the rows being valid: each sheet that can count is on the road, each sheet's crew exists, its history belongs to that crew, and it has no line on a statement that ends before its date. Every change is proved to keep that so, and a new release tests it on the rows that it starts with.
 
@@ -63,14 +66,14 @@ That nobody is left in a crew by a change that makes them an engineer is also ch
 ## What's only tested
 - Which sheet or blockage is named as the reason, what one sheet would take from another, the previews of credit, the queue, the day-by-day chart, and writing out the download. src/model.tests compares these, and the proved figures, with a plain model on generated seasons. src/outcome.tests compares what's taken with two runs of the proved replay.
 - Each adjustment's why, a statement's first day, the count of waiting sheets, the adjustments to come, and the lines on a sheet's page. All but the first day are compared with the model too. Which sheets a preview says are in a closed period is tested by example.
-- The screens and the drawings. That includes keeping an unsent sheet's date, stopping Accept or Close when its figure has just been redrawn, and hiding a preview that's out of date.
-- That a sheet is saved just once through a lost reply, a race or a crash, and a statement through a lost reply or a race.
-- The rest of who can see what, and the accounts. Every export is tried as a visitor, a newcomer, a member and an engineer. Four tests play a scene twice, changing only a crew's note, an engineer's reason or someone's address, and compare all that outsiders are sent.
+- The screens and the drawings. That includes keeping an unsent sheet's date, stopping Accept, Accept this part or Close when its figure has just been redrawn, and hiding a preview that's out of date.
+- That a sheet is saved just once through a lost reply, a race or a crash, and a statement or a part through a lost reply or a race.
+- The rest of who can see what, and the accounts. Every export is tried as a visitor, a newcomer, a member and an engineer. Five tests play a scene twice, changing only a crew's note, an engineer's reason or someone's address, and compare all that outsiders are sent.
 
-Each screen replays the records afresh. With 3,000 sheets and 300 blockages, which is about five seasons, the slowest query took about 0.1 s here, and about 0.2 s with a crew's full backlog waiting too (test/long_season.py). That time grows with the square of the number of sheets, and faster if many cover the same road. With 30 statements as well, a closing and each of its queries took under 0.1 s (test/many_statements.py). In the worst case tried, 3,000 sheets that each cover all of the earlier ones and a little more, Credit took 28 s and a closing was refused for taking over 10 s.
+Each screen replays the records afresh. With 3,000 sheets and 300 blockages, which is about five seasons, the slowest query took about 0.1 s here, and about 0.2 s with a crew's full backlog waiting too (test/long_season.py). That time grows with the square of the number of sheets, and faster if many cover the same road. With 30 statements as well, and a third of the sheets accepted in part, a closing, accepting a part and each of their queries took under 0.1 s (test/many_statements.py). In the worst case tried, 3,000 sheets that each cover all of the earlier ones and a little more, Credit took 28 s and a closing was refused for taking over 10 s.
 
 ## Reading the code
-- src/credit_rules.stet says the brief's rules of one meter, and src/replay.stet is proved to follow them. src/tally_rules.stet does the same for the totals, src/statement_rules.stet for statements, and src/record_rules.stet for what each call saves. src/credit_sums.stet and src/credit_limit.stet are only proofs.
+- src/credit_rules.stet says the brief's rules of one meter, and src/replay.stet is proved to follow them. src/tally_rules.stet does the same for the totals, src/statement_rules.stet for statements, and src/record_rules.stet for what each call saves. src/credit_sums.stet, src/credit_limit.stet and src/part_limits.stet are only proofs.
 - src/state.stet has what's saved, src/rules.stet how it may change, and src/access.stet who may do what. Most other files in src/ export what the screens in site/src/ call, and share/ has what both sides need.
 - `stet test --scripts` runs the tests. src/season.tests has a realistic month, for screenshots. After changing a saved type, run `stet accept`.
 
