@@ -26,7 +26,7 @@ fieldset[name=code] { display: contents }
 .fields > :first-child { flex: 2 1 12rem }
 .fields > button { align-self: end }
 @media (width < 44rem) { .fields > :first-child { flex-basis: 100% } }
-.fields.markers > div { flex: 1 1 7rem }
+.fields.markers > div { flex: 1 1 8rem }
 dialog.roomy { width: min(38rem, 100% - 2rem); max-width: none }
 
 /* What lies on the road has the same color in every drawing. */
