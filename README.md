@@ -23,38 +23,40 @@ The admin is an engineer who also gives out roles, and any admin can demote or d
 - **What's replayed is the accepted sheets and the blockages that haven't been struck out,** each just once. A sheet that's accepted in part is replayed as just that part, in its own place in line, so the rest isn't a repeat either.
 - **A sheet that's accepted in part earns no credit and clears no road outside that part.** There the road, and every sheet's credit, are as they'd be if it weren't accepted.
 - **Within the part, it earns just the meters that it would if it were accepted whole.**
-- **Every figure in the totals is exact,** for each crew and any period: credited, winter snow, buried again, repeated, could still move, and the number of sheets. So are the figures that the download is written from, for each accepted sheet in the period.
+- **Every figure in the totals is exact,** for each crew and any period: credited, winter snow, buried again, repeated, could still move, and the number of sheets. So are the figures that the download is written from, for each accepted sheet in the period. "Could still move" counts only what waiting sheets would take, and not returned ones.
 - **The crews add up to the total, and a period cut in two adds up to the whole.**
 - **The crews are never credited with more road than was blocked.** Their credit is winter snow plus road buried again. The first is at most the road's length, and the second at most the blockages' lengths together.
 - **The distance that's reported clear from each end is exact,** on any day. Each meter of it has an accepted sheet and no later blockage, and the next meter doesn't. So is the length that's still blocked, and which pieces of road are clear. "As it stands" counts every record, whatever its date.
-- **The meters that the form says would stay clear** are just those of the blockage's stretch that are reported clear once it's recorded, if nothing else has changed. Which sheets it names, and that the form asks about the date and markers that it then sends, are only tested.
+- **The blockage form's count of meters that would stay clear is exact.** That many are reported clear on its stretch once it's recorded, if nothing else has changed. Which sheets it names is only tested.
 
 ### Records
-- **A sheet or a blockage is taken just when it's valid, and is saved with the date, markers and note that were typed.** A blockage that fell after the day's work is judged and saved by the next day's date. Correcting, withdrawing, accepting, returning and striking out are likewise refused only when NOTES.md says, or when the record has changed since it was shown, and always then. Each changes the record that was named.
-- **A part is accepted just when** that engineer could accept the sheet, the markers give at least 1 m of it and not all of it, and what the part would earn and take is what the page says it showed. It's saved with those markers and the reason. That the form shows the figures for the markers that it then sends is only tested.
+- **A sheet or a blockage is taken just when it's valid, and is saved with the date, markers and note that were typed.** A blockage that fell after the day's work is judged and saved by the next day's date.
+- **Correcting, withdrawing, accepting, returning and striking out are refused just when** NOTES.md doesn't allow them, or the record is no longer as it was shown. For a sheet, a new name for its crew counts as a change. Each changes the record that the page names.
+- **A part is accepted just when** that engineer could accept the sheet, the markers give at least 1 m of it and not all of it, and what the part would earn and take is still as it was shown. It's saved with those markers and the reason.
 - **A crew that has 1,000 sheets waiting can hand in no more,** apart from corrections. That's the only time that a valid sheet is refused, unless it's a double.
-- **No call to the server can** hand in a sheet for another crew or out of turn, or edit or delete a sheet, its history or a blockage. No new record is off the road or outside the dates allowed.
+- **No call to the server can** hand in a sheet for another crew or ahead of its place in line, change a sheet's crew, date or markers, edit its history or a blockage, or delete any of them. No new record is off the road or outside the dates allowed.
 - **Every record that counts, or could come to count, is on the road and isn't dated before the first day,** after any change.
 - **A change to the pass is refused just when** it would leave out such a record, or put any record or the first day in the future. That's if its landmarks are in order and nobody else has changed it, both of which are only tested. It changes nothing else that's saved, and so no crew's credit.
-- **Each change to a sheet adds one line to its history,** with its new status and part, the time and who made the change. A return has a reason, and so does a part. A part can't change while its sheet stays accepted.
+- **Each change to a sheet adds one line to its history,** with its new status and part, the time and who made the change. A return has a reason, and so does a part. A part can't change while its sheet stays accepted. That the sheet's page gives all of those lines is only tested.
 - **A sheet is replaced just when its own crew hands in a correction that names it.** A blockage is never struck out already when it's recorded.
 
 ### Statements
 - **No call to the server can change or delete a saved statement.** That its page and its download show just what was saved is only tested.
-- **Just after a closing, each sheet dated through that day has lines, over all statements, that add up to exactly its credit.** So no meter is paid twice, and none is lost.
+- **Just after a closing, each sheet dated through that day has lines, over all statements, that add up to exactly its credit.** So no meter is paid twice, and none is lost, as long as negative adjustments are really taken back.
 - **A statement is saved with just the lines that it should have:** work for each accepted sheet in the period, and an adjustment for each earlier sheet whose credit differs from its lines so far. Each has its sheet's crew, date and markers, which are the part's if it's accepted in part. Every crew is listed, and the sums are exact for each and for all.
 - **Only an engineer closes a period, and that changes nothing else that's saved,** and so no credit and nothing on the road.
-- **A closing is refused just when** its day isn't over, is before the first day or is already closed, or the statement's digest is no longer the one that the page sent. That a different statement has a different digest rests on SHA-256, and is only tested.
+- **A closing is refused just when** its day isn't over, is before the first day or is already closed, or the statement is no longer as it was shown. The two are compared by a SHA-256 fingerprint, and that every change alters the fingerprint is only tested.
 
 ### People
-- **Only an engineer can** accept or return a sheet, and never one that they handed in. Only an engineer can describe the pass, form crews, name someone else, or record or strike out a blockage.
+- **Only an engineer can** accept or return a sheet, and never from the account that handed it in. Nothing stops one person from having two accounts. Only an engineer can describe the pass, form crews, set someone else's name, or record or strike out a blockage.
 - **An engineer can't be put in a crew,** or hand in, correct or withdraw a sheet. The only function that changes someone's role takes a new engineer out of their crew.
-- **Putting a member in a crew, or taking them out, is refused just when** the crew doesn't exist, or theirs is no longer the one that the page says it showed. It moves nobody else. What the refusal says, and that an open menu keeps what it showed, are only tested.
-- **A crew is sent nothing from another crew's saved history,** which holds its notes and remarks. Only one function opens that for a reply, and it gives another crew nothing.
+- **Putting a member in a crew, or taking them out, is refused just when** the crew doesn't exist, or theirs is no longer the one that was shown. It moves nobody else. What the refusal says is only tested.
+- **A crew is never sent the lines of another crew's history,** which hold its notes and the engineers' reasons. It's still told who handed in each sheet and when, and how many steps the sheet has taken.
 
 ### Where the proofs stop
-- They're about what the server replies and saves, and not about what the page draws.
-- They say nothing of a call that panics, and they take Stet's word for its store and for who is signed in. An export for engineers relies on Stet to turn others away before it runs.
+- They're about what the server replies and saves, and not about what the page draws or sends. The server takes the page's word for what was typed and shown, and for which record was meant. That's only tested, and on Review a press can land on a sheet that has just moved into another's place ([REVIEWS.md](REVIEWS.md)).
+- They say nothing of a call that panics or runs out of time, as a closing can with thousands of overlapping sheets.
+- They take Stet's word for its store and for who is signed in. An export for engineers relies on Stet to turn others away before it runs.
 - Those about dates share `Pass.date_at` with the code, so which day it is at the pass is only tested.
 - Accepting, whole or in part, is proved to be refused if a sheet's effect has changed, but working out what it takes from other sheets is only tested.
 - A note could still be copied elsewhere before it's saved, or quoted by a rule, since the rules may open any history. That neither happens is only tested.
