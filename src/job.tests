@@ -5,9 +5,11 @@ import ../share/geography { Pass }
 import ../share/stretch { Marker }
 import ./account { joined, signed_in }
 import ./blockages
+import ./credit
 import ./crews { new_crew, post }
 import ./entry { Entry, Part, Reason }
 import ./fixtures { february, march, march_pass, test_pass }
+import ./pass
 import ./preview
 import ./register { Listed }
 import ./review
@@ -94,4 +96,15 @@ pub fn cleared(job: Job, member: TestClient, day: Int, from: Marker, to: Marker)
   number = hand_in(member, day, from, to)
   accept(job.engineer, number)
   number
+}
+
+// Yak's, and then Ibex's.
+pub fn credits(job: Job) -> List<Int> {
+  job.bo.send(Server.credit.totals(none, none)).crews.map(it => it.tally.credited)
+}
+
+// What's clear from the start, and what's still blocked.
+pub fn road(job: Job) -> (Int, Int) {
+  shown = job.bo.send(Server.pass.standing(none)) else panic("no pass")
+  (shown.clear_from_start, shown.blocked)
 }

@@ -6,7 +6,7 @@ import server/scenarios { becomes_true, kill, start, wait }
 import ../share/stretch { Marker, Stretch }
 import ./credit { Tally }
 import ./entry { Part }
-import ./job { Job, accept, accept_part, accepting, accepting_part, seen, send_back }
+import ./job { Job, accept, accept_part, accepting, accepting_part, credits, road, seen, send_back }
 import ./main { play }
 import ./outcome { Effect }
 import ./pass
@@ -25,17 +25,6 @@ fn yak_overshot() -> Job {
   _ = handed_in(job.ann, 5, 11, 14.1)
   accept(job.engineer, handed_in(job.bo, 5, 12, 15))
   job
-}
-
-// Yak's, and then Ibex's.
-fn credits(job: Job) -> List<Int> {
-  job.bo.send(Server.credit.totals(none, none)).crews.map(it => it.tally.credited)
-}
-
-// What's clear from the start, and what's still blocked.
-fn road(job: Job) -> (Int, Int) {
-  shown = job.bo.send(Server.pass.standing(none)) else panic("no pass")
-  (shown.clear_from_start, shown.blocked)
 }
 
 fn rows_of(download: Str) -> List<Text> {
