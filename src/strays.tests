@@ -2,11 +2,12 @@
 import test_tabs { BrowserTab, css }
 import server/scenarios { TestClient, becomes_true, wait }
 import ../share/status { Status }
-import ./job { Job, accept, accept_part, credits, road, seen, send_back }
+import ./job { Job, accept, accept_part, credits, march_entry, road, seen, send_back }
 import ./main { play }
-import ./people { invited }
-import ./periods { handed_in, start_on_march_20 }
+import ./people { id_of, invited }
+import ./periods { close_through, fell, handed_in, start_on_march_20 }
 import ./register
+import ./sheets
 
 with scenarios, test_tabs
 
@@ -93,5 +94,114 @@ test "a press aimed at Return doesn't accept the sheet that a colleague has just
     wait(1s)
     tab.click("Accept sheet 1")
     expect credits(job) == [20_000, 0]
+  })
+}
+
+type Upset =
+  | new_on_top
+  | new_in_middle
+  | new_at_foot
+  | accepts_first
+  | accepts_part_of_first
+  | returns_second
+  | withdraws_second
+  | corrects_first
+  | accepts_last
+  | accepts_last_when_scrolled
+  | snows_on_first
+  | snows_elsewhere
+  | closes
+
+fn bring_about(upset: Upset, job: Job, colleague: TestClient) {
+  match upset {
+    :new_on_top => _ = handed_in(job.bo, 1, 10, 11)
+    :new_in_middle => _ = handed_in(job.bo, 3, 10, 11)
+    :new_at_foot => _ = handed_in(job.bo, 9, 10, 11)
+    :accepts_first => accept(colleague, 1)
+    :accepts_part_of_first => accept_part(colleague, 1, 0, 0.5)
+    :returns_second => send_back(colleague, 2)
+    :withdraws_second => job.ann.send(Server.sheets.withdraw(seen(job.ann, 2)))
+    :corrects_first =>
+      _ = job.ann.send(Server.sheets.correct(seen(job.ann, 1), march_entry(2, 0, 0.9)))
+    :accepts_last | :accepts_last_when_scrolled => accept(colleague, 4)
+    :snows_on_first => _ = fell(colleague, :snowfall, 2, 0.2, 0.4)  // Its card gets taller.
+    :snows_elsewhere => _ = fell(colleague, :snowfall, 2, 15, 16)
+    :closes => _ = close_through(colleague, 7)
+  }
+}
+
+fn queued(tab: BrowserTab) -> List<Int> {
+  tab.texts(css("article h2")).filter_map(title => title.strip_prefix("Sheet ")?.to_int())
+}
+
+// How far down the window each sheet's Accept is.
+fn places(tab: BrowserTab) -> Map<Int, F64> {
+  Map.of(queued(tab), number => (number, tab.bounding_box("Accept sheet {number}").y))
+}
+
+fn is_accepted_by_press(job: Job, tab: BrowserTab, number: Int) -> Bool {
+  tab.click("Accept sheet {number}")
+  wait(1s)
+  seen(job.bo, number).value.status is :accepted
+}
+
+// This goes by where the buttons are drawn, whatever moved them.
+test "someone else's change stops one press, and only on an Accept that isn't where it was" {
+  set_time_limit(5m)
+  play(() => {
+    (job, colleague) = four_waiting()
+    tab = job.engineer.open_tab("/review")
+    upset = Upset.all[each(0..Upset.all.size)]
+    if upset is :accepts_last_when_scrolled { tab.scroll_by(css("h1"), 0, 5_000) }
+    wait(1s)
+    (before, screen) = (places(tab), tab.screen())
+    bring_about(upset, job, colleague)
+    expect becomes_true(5s, () => tab.screen() != screen) == (upset is not :snows_elsewhere)
+    wait(1s)
+    after = places(tab)
+    moved = after.keys().filter(number => after.get(number) != before.get(number))
+    if upset is :accepts_last_when_scrolled | :snows_on_first { expect not moved.is_empty() }
+
+    pressed = after.keys()[each(0, after.size - 1)]
+    expect is_accepted_by_press(job, tab, pressed) == not moved.has(pressed)
+    expect is_told(tab) == moved.has(pressed)
+    if moved.has(pressed) {
+      for number in after.keys() { expect is_accepted_by_press(job, tab, number) }
+    }
+  })
+}
+
+test "an Accept that a colleague's decision uncovers, by closing a dialog, is stopped too" {
+  play(() => {
+    (job, colleague) = four_waiting()
+    tab = job.engineer.open_tab("/review")
+    tab.resize(390, 2_000)
+    tab.click(each("Return sheet 4", "Accept part of sheet 4"))
+    accept(colleague, 4)
+    until_drawn(tab, "Cancel", is_there: false)
+    wait(1s)
+    expect not is_accepted_by_press(job, tab, 2) and is_accepted_by_press(job, tab, 2)
+  })
+}
+
+test "so is one that's brought onto a sheet's page in any way" {
+  set_time_limit(2m)
+  play(() => {
+    (job, colleague) = four_waiting()
+    way = each("returned", "returned again", "promoted", "handed in")
+    number = if way == "handed in" { 5 } else { 1 }
+    if way == "returned again" { send_back(colleague, 1) }
+    tab = (if way == "promoted" { job.bo } else { job.engineer }).open_tab("/sheets/{number}")
+    if way == "returned again" { accept(colleague, 1) }
+    wait(10s)
+    match way {
+      "promoted" => job.engineer.send(Server.people.set_role(id_of(colleague, "bo"), :engineer))
+      "handed in" => _ = handed_in(job.ann, 1, 0, 20)
+      else => send_back(colleague, 1)
+    }
+
+    until_drawn(tab, "Accept sheet {number}")
+    wait(1s)
+    expect not is_accepted_by_press(job, tab, number) and is_accepted_by_press(job, tab, number)
   })
 }
