@@ -19,6 +19,7 @@ None.
 ### Records
 - A sheet's crew, date, markers and place in line never change, and no sheet is deleted.
 - A part is one stretch of at least 1 m, within its sheet's markers, and never all of them. Only an accepted sheet has one, and it changes only by returning the sheet and accepting it again.
+- A first press never accepts a sheet whose Accept someone else's change has just put under the pointer.
 - Every step that a sheet takes is recorded with who took it, and that record never changes.
 - A sheet is replaced only by a correction from its own crew, and by just one.
 - A blockage is never edited or deleted. A wrong one is struck out, with a reason.
@@ -53,7 +54,7 @@ None.
 - A statement has a line of work for each accepted sheet in its period, even for 0 m. It has an adjustment for each earlier sheet whose credit differs from its lines so far, and a sheet that isn't accepted has a credit of 0. It lists every crew, even one with no lines, and what's due may be negative. Waiting sheets don't stop a closing, and nor does having no lines.
 - An adjustment names each record that has begun or ceased to count since the last closing, if that's the sheet itself, or shares a meter with it and is replayed before it. So it can name one that moved no credit, and never names one that changed and changed back. A sheet that's accepted in part goes by that part. One that now counts for another stretch than it did at that closing is named once, with both, if either shares a meter.
 - Closing is refused if anything on the statement has changed since it was shown, even a why or a crew's name. The number of waiting sheets isn't part of it. If the screen has been redrawn for someone else's change, the first press is stopped, and the next goes through.
-- A preview of a sheet or a blockage names the sheets in closed periods whose credit would move, and says that this will be carried forward. A crew that's typing a sheet sees that too. A closing doesn't stop a press on Accept.
+- A preview of a sheet or a blockage names the sheets in closed periods whose credit would move, and says that this will be carried forward. A crew that's typing a sheet sees that too. A closing doesn't stop a press on Accept, unless that notice moves the button.
 - An engineer may decide for a crew that they were in, on all but the sheets that they handed in themselves. They may return a rival's sheet, or record a blockage, that raises their own old sheet's credit, and may invite a second address of their own into a crew. Each step has a name on it, but none needs a second person.
 - Markers are kilometers, to the meter, and can be given in either order. A stretch from km 2 to km 3 is 1,000 m, and shares no meter with one from km 3.
 - A sheet is one stretch on one day. A crew that worked in two places hands in two.
@@ -72,6 +73,7 @@ None.
 - For a change of role, Disable and Enable, the last press wins.
 - Accepting, returning, withdrawing or correcting a sheet is refused if it has taken any step since it was shown, even if its status is the same again. So every crew is sent how many steps a sheet has taken.
 - Accepting a sheet, whole or in part, is refused if what it would earn or take has changed since the engineer's screen showed it. A part can't be accepted until the form has the answer for the markers that are typed. If the screen has been redrawn for someone else's change, the first press is stopped, and the next goes through.
+- Once someone else's change has brought an Accept onto the screen, moved it, or uncovered it by closing a dialog, the first press on any such Accept saves nothing and says why. That change then stops no other press, even on a sheet whose figures it altered. A double click is one press. An engineer's own decisions never cause this, on any device.
 - A period on the Credit screen chooses sheets by their dates. Road that was cleared before it is still a repeat within it.
 - Dates are the pass's, by the time zone that the engineer chose. A pass has up to 20 landmarks.
 - A sheet that's left wholly or partly off the road, or before the first day, still has its page and its history. The page says that it's outside the pass.

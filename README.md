@@ -4,6 +4,8 @@ Snow crews opening a Himalayan pass hand in the markers between which they clear
 
 Blockages come before clearing on a date, so one that fell after the day's work is saved under the next day. The app can't know when something fell. It asks, and takes the engineer's word for before or after.
 
+When someone else's change brings an Accept onto an engineer's screen or moves it, their first press on it saves nothing, and says why. That lasts 5 seconds from the redraw.
+
 Crews are paid from statements. An engineer closes a period, which fixes its statement for good. Late records are still taken, and any credit that they move in a closed period is carried to the next statement, as an adjustment that says why.
 
 ## Starting it
@@ -54,7 +56,7 @@ The admin is an engineer who also gives out roles, and any admin can demote or d
 - **A crew is never sent the lines of another crew's history,** which hold its notes and the engineers' reasons. It's still told who handed in each sheet and when, and how many steps the sheet has taken.
 
 ### Where the proofs stop
-- They're about what the server replies and saves, and not about what the page draws or sends. The server takes the page's word for what was typed and shown, and for which record was meant. That's only tested, and on Review a press can land on a sheet that has just moved into another's place ([REVIEWS.md](REVIEWS.md)).
+- They're about what the server replies and saves, and not about what the page draws or sends. The server takes the page's word for what was typed and shown, and for which record was meant. That's only tested.
 - They say nothing of a call that panics or runs out of time, as a closing can with thousands of overlapping sheets.
 - They take Stet's word for its store and for who is signed in. An export for engineers relies on Stet to turn others away before it runs.
 - Those about dates share `Pass.date_at` with the code, so which day it is at the pass is only tested.
@@ -68,7 +70,7 @@ That nobody is left in a crew by a change that makes them an engineer is also ch
 ## What's only tested
 - Which sheet or blockage is named as the reason, what one sheet would take from another, the previews of credit, the queue, the day-by-day chart, and writing out the download. src/model.tests compares these, and the proved figures, with a plain model on generated seasons. src/outcome.tests compares what's taken with two runs of the proved replay.
 - Each adjustment's why, a statement's first day, the count of waiting sheets, the adjustments to come, and the lines on a sheet's page. All but the first day are compared with the model too. Which sheets a preview says are in a closed period is tested by example.
-- The screens and the drawings. That includes keeping an unsent sheet's date, stopping Accept, Accept this part or Close when its figure has just been redrawn, and hiding a preview that's out of date.
+- The screens and the drawings. That includes keeping an unsent sheet's date, stopping Accept, Accept this part or Close when its figure has just been redrawn, and hiding a preview that's out of date. src/strays.tests measures in Chromium which Accepts a change has moved, and checks that just those are stopped.
 - That a sheet is saved just once through a lost reply, a race or a crash, and a statement or a part through a lost reply or a race.
 - The rest of who can see what, and the accounts. Every export is tried as a visitor, a newcomer, a member and an engineer. Five tests play a scene twice, changing only a crew's note, an engineer's reason or someone's address, and compare all that outsiders are sent.
 

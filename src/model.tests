@@ -355,7 +355,7 @@ fn check_sheets(job: Job, rows: [Row]) {
     expect page.sheet.part == sheet.whole.map(_ => sheet.stretch())
   }
 
-  expect job.engineer.send(Server.review.queue()).map(it => it.sheet.number)
+  expect job.engineer.send(Server.review.queue()).pages.map(it => it.sheet.number)
     == sheets_in(rows, :waiting).map(it => it.number)
 }
 

@@ -9,7 +9,6 @@ import ./entry { Part }
 import ./job { Job, accept, accept_part, accepting, accepting_part, credits, road, seen, send_back }
 import ./main { play }
 import ./outcome { Effect }
-import ./pass
 import ./people { id_of, invited }
 import ./periods { close_through, fell, handed_in, lines_of, rows_in, start_on_march_20 }
 import ./preview

@@ -30,7 +30,14 @@ pub data Line { sheet: Listed, earned: Int?, repeated: Int? }
 
 pub Line is fields.Fields
 
-pub data HistoryLine { status: Status, part: Stretch?, by: Text, at: Moment, remark: Text }
+pub data HistoryLine {
+  status: Status,
+  part: Stretch?,
+  by: Text,
+  is_own: Bool,  // Whether the viewer took this step.
+  at: Moment,
+  remark: Text,
+}
 
 pub data SheetPage {
   sheet: Listed,
@@ -162,6 +169,7 @@ pub fn history(db: State, viewer: Viewer, number: Int) -> List<HistoryLine> {
       status: step.status,
       part: step.part,
       by: account.name_of(db, step.by_id),
+      is_own: step.by_id == viewer.id,
       at: step.at,
       remark: step.remark,
     }

@@ -1,7 +1,7 @@
 // What an engineer does with the sheets.
 import calls { Seen }
 import server/backend { Staff, Tx, User }
-import ./access
+import ./access { Viewer }
 import ./entry { Part, Reason, checked_part }
 import ./ledger
 import ./outcome { Effect }
@@ -13,14 +13,36 @@ import ./state { State }
 
 const queue_size = 20
 
-// The first waiting sheets, in the order that they're replayed. Accepting them from the top never
-// gives one of them credit that a lower one then takes.
-export query queue(staff: Staff, db: State) -> List<SheetPage> {
+// A sheet, as it stands after this many steps.
+pub data Version { number: Int, steps: Int }
+
+// The screen tells the engineer's own decisions from other people's changes by `order` and `own`.
+pub data Queue {
+  pages: List<SheetPage>,  // for the first sheets of `order`
+  order: List<Version>,    // The sheets to decide on.
+  own: List<Version>,      // The sheets whose last step is a decision of this engineer's.
+}
+
+// The waiting sheets, in the order that they're replayed. Accepting them from the top never gives
+// one of them credit that a lower one then takes.
+export query queue(staff: Staff, db: State) -> Queue {
   viewer = access.viewer(db, User.of_staff(staff))
   (timeline, waiting) = (ledger.timeline(db), ledger.waiting(db))
-  waiting[..min(waiting.size, queue_size)].map(
-    sheet => register.page(db, viewer, timeline, waiting, sheet.number)
-  )
+  Queue {
+    pages: waiting[..min(waiting.size, queue_size)].map(
+      sheet => register.page(db, viewer, timeline, waiting, sheet.number)
+    ),
+    order: waiting.map(it => Version { number: it.number, steps: db.steps.count_under(it.number) }),
+    own: own_decisions(db, viewer),
+  }
+}
+
+fn own_decisions(db: State, viewer: Viewer) -> List<Version> {
+  db.sheets.all().to_list().filter_map(((number, sheet)) => {
+    if sheet.status is not :accepted | :returned { return none }
+    history = register.history(db, viewer, number)
+    if (try history.last()).is_own { Version { number, steps: history.size } } else { none }
+  })
 }
 
 // It's refused if it would now earn or take something other than what the engineer was shown.

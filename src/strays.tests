@@ -2,7 +2,8 @@
 import test_tabs { BrowserTab, css }
 import server/scenarios { TestClient, becomes_true, wait }
 import ../share/status { Status }
-import ./job { Job, accept, accept_part, credits, march_entry, road, seen, send_back }
+import ../share/stretch { Marker }
+import ./job { Job, accept, accept_part, credits, march_entry, road, seen, send_back, strike_out }
 import ./main { play }
 import ./people { id_of, invited }
 import ./periods { close_through, fell, handed_in, start_on_march_20 }
@@ -108,7 +109,7 @@ type Upset =
   | corrects_first
   | accepts_last
   | accepts_last_when_scrolled
-  | snows_on_first
+  | strikes_out
   | snows_elsewhere
   | closes
 
@@ -124,7 +125,7 @@ fn bring_about(upset: Upset, job: Job, colleague: TestClient) {
     :corrects_first =>
       _ = job.ann.send(Server.sheets.correct(seen(job.ann, 1), march_entry(2, 0, 0.9)))
     :accepts_last | :accepts_last_when_scrolled => accept(colleague, 4)
-    :snows_on_first => _ = fell(colleague, :snowfall, 2, 0.2, 0.4)  // Its card gets taller.
+    :strikes_out => strike_out(colleague, 1)
     :snows_elsewhere => _ = fell(colleague, :snowfall, 2, 15, 16)
     :closes => _ = close_through(colleague, 7)
   }
@@ -150,8 +151,14 @@ test "someone else's change stops one press, and only on an Accept that isn't wh
   set_time_limit(5m)
   play(() => {
     (job, colleague) = four_waiting()
-    tab = job.engineer.open_tab("/review")
     upset = Upset.all[each(0..Upset.all.size)]
+    if upset is :strikes_out {
+      // Striking out the slide then makes the first card shorter, and changes no figure.
+      accept(colleague, handed_in(job.bo, 1, 0, 1))
+      _ = (fell(colleague, :slide, 2, 0.2, 0.4), fell(colleague, :snowfall, 2, 0, 1))
+    }
+
+    tab = job.engineer.open_tab("/review")
     if upset is :accepts_last_when_scrolled { tab.scroll_by(css("h1"), 0, 5_000) }
     wait(1s)
     (before, screen) = (places(tab), tab.screen())
@@ -160,7 +167,7 @@ test "someone else's change stops one press, and only on an Accept that isn't wh
     wait(1s)
     after = places(tab)
     moved = after.keys().filter(number => after.get(number) != before.get(number))
-    if upset is :accepts_last_when_scrolled | :snows_on_first { expect not moved.is_empty() }
+    if upset is :accepts_last_when_scrolled | :strikes_out { expect not moved.is_empty() }
 
     pressed = after.keys()[each(0, after.size - 1)]
     expect is_accepted_by_press(job, tab, pressed) == not moved.has(pressed)
@@ -203,5 +210,125 @@ test "so is one that's brought onto a sheet's page in any way" {
     until_drawn(tab, "Accept sheet {number}")
     wait(1s)
     expect not is_accepted_by_press(job, tab, number) and is_accepted_by_press(job, tab, number)
+  })
+}
+
+test "a change that also alters the figures stops just one press in all" {
+  set_time_limit(2m)
+  play(() => {
+    (job, (colleague, _)) = (start_on_march_20(), invited("cy", :engineer))
+    for day in 1..=4 { _ = handed_in(job.ann, day, 0, Marker.units(day * 1_000)) }
+    tab = aiming_at(job, "/review", "Accept sheet 1")
+    accept(colleague, 1)
+    until_drawn(tab, "Accept sheet 1", is_there: false)
+    expect not is_accepted_by_press(job, tab, 2)
+    for number in 2..=4 { expect is_accepted_by_press(job, tab, number) }
+  })
+}
+
+test "another change stops another press, whether it moves the sheet or alters its figures" {
+  play(() => {
+    (job, colleague) = four_waiting()
+    tab = job.engineer.open_tab("/review")
+    accept(colleague, 1)
+    until_drawn(tab, "Accept sheet 1", is_there: false)
+    expect not is_accepted_by_press(job, tab, 2)
+    if each(false, true) {
+      _ = handed_in(job.bo, 1, 10, 11)
+    } else {
+      accept(colleague, handed_in(job.bo, 1, 1, 1.5))
+    }
+
+    wait(3s)
+    expect not is_accepted_by_press(job, tab, 2) and is_accepted_by_press(job, tab, 2)
+  })
+}
+
+test "a press is stopped for 5 seconds, however it's made" {
+  set_time_limit(2m)
+  play(() => {
+    (job, colleague) = four_waiting()
+    tab = job.engineer.open_tab("/review")
+    _ = tab.bounding_box("Accept sheet 1")
+    accept(colleague, 1)
+    until_drawn(tab, "Accept sheet 1", is_there: false)
+    is_late = each(false, true)
+    wait(if is_late { 5.5s } else { 4.5s })
+    match each("key", "tap", "double click") {
+      "key" => tab.press_in("Accept sheet 2", "enter")
+      "tap" => tab.tap("Accept sheet 2")
+      else => tab.double_click("Accept sheet 2")
+    }
+
+    expect (seen(job.bo, 2).value.status is :accepted) == is_late
+    if not is_late {
+      wait(1s)
+      tab.press_in("Accept sheet 2", "enter")
+      expect seen(job.bo, 2).value.status is :accepted
+    }
+  })
+}
+
+test "an engineer's own decisions stop no press, even as they bring more sheets onto the screen" {
+  set_time_limit(2m)
+  play(() => {
+    job = start_on_march_20()
+    for at in 0..22 {
+      _ = handed_in(job.ann, 2, Marker.units(at), Marker.units(at + 1))
+    }
+
+    tab = job.engineer.open_tab("/review")
+    expect tab.is_visible("2 more will appear as you decide on these.")
+    match each("accept", "return", "on another device") {
+      "accept" => tab.click("Accept sheet 1")
+      "return" => return_by_form(tab, 1)
+      else => accept(job.engineer, 1)
+    }
+
+    until_drawn(tab, "Accept sheet 21")
+    wait(1s)
+    for number in [21, 2, 22] { expect is_accepted_by_press(job, tab, number) }
+
+    tab.visit("/sheets/2")
+    return_by_form(tab, 2)
+    wait(1s)
+    expect is_accepted_by_press(job, tab, 2)
+  })
+}
+
+fn return_by_form(tab: BrowserTab, number: Int) {
+  tab.click("Return sheet {number}")
+  tab.type("Reason", "Check the markers.")
+  tab.click("Return to the crew")
+}
+
+test "a change that comes with the answer to an engineer's own press is still someone else's" {
+  set_time_limit(2m)
+  play(() => {
+    (job, colleague) = four_waiting()
+    tab = job.engineer.open_tab("/review")
+    tab.set_network(:late_request(1s), only: "/_calls/review/accept")
+    tab.click("Accept sheet 1")
+    rival = each(1, 2, 4)
+    accept(colleague, rival)
+    until_drawn(tab, "Accept sheet 1", is_there: false)
+    until_drawn(tab, "Accept sheet {rival}", is_there: false)
+    wait(1s)
+    expect is_accepted_by_press(job, tab, queued(tab)[0]) == (rival == 4)
+  })
+}
+
+test "a queue that changes just after Back stops a press, and one that's opened afresh doesn't" {
+  play(() => {
+    (job, colleague) = four_waiting()
+    tab = job.engineer.open_tab("/review")
+    tab.click("Blockages")
+    accept(colleague, 1)
+    wait(10s)
+    is_back = each(false, true)
+    if is_back { tab.back() } else { tab.click(css("nav a[href='/review']")) }
+    expect becomes_true(5s, () => queued(tab) == [2, 3, 4])
+    wait(1s)
+    expect is_accepted_by_press(job, tab, 2) == not is_back
   })
 }

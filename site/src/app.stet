@@ -17,6 +17,7 @@ import ./review_screen
 import ./setup_screen
 import ./sheet_screen
 import ./statement_screens
+import ./strays
 import ./welcome { Welcome }
 
 const config = site.Config {}
@@ -24,6 +25,9 @@ const config = site.Config {}
 // This takes a screen's place if there's no such address, or if a query that the screen awaits is
 // refused.
 view ErrorPage(error: CallError) at else in Layout {
+  // Someone else's change may bring the screen that was refused, with its Accepts.
+  live _ = strays.watch(strays.no_queue)
+
   // If a session has just ended, the layout is already offering a sign-in.
   if error.kind is :signed_out and not Server.session_ended {
     <Welcome/>

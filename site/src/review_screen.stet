@@ -7,10 +7,12 @@ import ./layout { Shell }
 import ./outcome_view { OutcomeView }
 import ./parts { CrewBadge }
 import ./sheet_buttons { SheetButtons }
+import ./strays
 
 view ReviewScreen() at "/review" in Shell {
   live queue = await Server.review.queue()
-  live waiting = await Server.register.to_do()
+  live _ = strays.watch(@queue)
+  live unshown = @queue.order.size - @queue.pages.size
 
   <title>"Review"</title>
   <header>
@@ -22,16 +24,16 @@ view ReviewScreen() at "/review" in Shell {
     </hgroup>
   </header>
   <div class="stack queue" tabindex="-1">
-    for page in @queue key page.sheet.number { <WaitingSheet page={page}/> }
+    for page in @queue.pages key page.sheet.number { <WaitingSheet page={page}/> }
   </div>
-  if @queue.is_empty() {
+  if @queue.pages.is_empty() {
     <div class="empty">
       <Icon name={icons.stamp}/>
       <h2>"No sheets are waiting"</h2>
       <p>"New ones appear here as the crews hand them in."</p>
     </div>
-  } else if @waiting.size > @queue.size {
-    <p class="muted">"{@waiting.size - @queue.size} more will appear as you decide on these."</p>
+  } else if @unshown > 0 {
+    <p class="muted">"{@unshown} more will appear as you decide on these."</p>
   }
 }
 

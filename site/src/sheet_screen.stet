@@ -6,11 +6,13 @@ import ./layout { Shell }
 import ./outcome_view { OutcomeView }
 import ./parts { CrewBadge, StatusMark, meters, signed_meters }
 import ./sheet_buttons { SheetButtons }
+import ./strays
 
 view SheetScreen(number: Int) at "/sheets/{number}" in Shell {
   live page = await Server.register.one(number)
   live lines = await Server.statements.of_sheet(number)
   live sheet = @page.sheet
+  live _ = strays.watch(strays.queue_of_one(@page))
 
   <title>"Sheet {number}"</title>
   <header>
