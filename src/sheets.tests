@@ -1,11 +1,12 @@
 import calls { Edit }
 import tasks
-import test_tabs { css }
+import test_tabs { BrowserTab, css }
 import server/scenarios { anonymous, kill, start, wait }
 import ../share/geography { Pass }
 import ./account { joined }
+import ./crews { post }
 import ./fixtures { february, test_pass }
-import ./job { entry_on, hand_in, seen, start_job, strike_out }
+import ./job { Job, entry_on, hand_in, seen, start_job, strike_out }
 import ./main { play }
 import ./register
 import ./setup
@@ -154,5 +155,68 @@ test "the time zone can't be changed so as to put a record in the future" {
       and e.message.starts_with("That would leave out {record}, for km 10 to 11")
     wait(30m)
     expect job.engineer.send(moving)?.zone == :pakistan
+  })
+}
+
+fn type_sheet(job: Job) -> BrowserTab {
+  tab = job.ann.open_tab("/hand-in")
+  tab.resize(390, 800)
+  tab.type("From marker (km)", "11")
+  tab.type("To marker (km)", "12")
+  tab.type("Note (optional)", "The dozer broke.")
+  tab
+}
+
+fn crews_with_sheets(job: Job) -> List<Text> {
+  job.engineer.send(Server.register.list()).map(it => Text(it.sheet.crew.name))
+}
+
+fn crew_named(tab: BrowserTab) -> List<Text> { tab.texts(css("form .badge")) }
+
+type Moved = with_form_open | with_page_closed | overnight | with_press_on_its_way
+
+test "a sheet that was typed for one crew goes to another only by a second press" with test_tabs {
+  play(() => {
+    job = start_job()
+    var tab = type_sheet(job)
+    moved = Moved.all[each(0..Moved.all.size)]
+    if moved is :with_press_on_its_way {
+      tab.set_network(:late_request(1s), only: "/_calls/sheets/hand_in")
+      tab.click("Hand in")
+      post(job.engineer, "ann", 2)
+    } else {
+      if moved is not :with_form_open { tab.close() }
+      post(job.engineer, "ann", 2)
+      wait(if moved is :overnight { 18h } else { 5s })
+      if moved is not :with_form_open { tab = job.ann.open_tab("/hand-in") }
+      if moved is :overnight { tab.click("Continue here") }
+      tab.click("Hand in")
+    }
+
+    wait(5s)
+    expect crews_with_sheets(job) == []
+    expect tab.has_text(css("form"), "This was typed for Yak, and you're now in Ibex.")
+    expect ["From marker (km)", "To marker (km)", "Note (optional)"].map(it => tab.value(it))
+      == ["11", "12", "The dozer broke."]
+    expect crew_named(tab) == ["Ibex"]
+    tab.click("Hand in")
+    expect crews_with_sheets(job) == ["Ibex"] and tab.address() == "/sheets/1"
+  })
+}
+
+test "the form names its crew, and a new name for that stops nothing" with test_tabs {
+  play(() => {
+    job = start_job()
+    tab = type_sheet(job)
+    expect crew_named(tab) == ["Yak"]
+    _ = job.engineer.send(Server.crews.rename(1, Edit.of("Yak", "Snow Yak")))
+    if each(false, true) {
+      wait(5s)
+      if each(false, true) { tab.reload() }
+      expect crew_named(tab) == ["Snow Yak"]
+    }
+
+    tab.click("Hand in")
+    expect crews_with_sheets(job) == ["Snow Yak"]
   })
 }
