@@ -14,7 +14,11 @@ pub view SheetButtons(page: SheetPage) {
   live decision = calls.deciding_on(page.sheet)
   live effect = calls.deciding_on(page.outcome.effect)
   live is_excused = strays.excused.has(@number)
+
+  // allow(unchecked-edit): the latest change to it has already stopped a press.
   live seen = if @is_excused { Seen.of(page.sheet) } else { @decision.seen }
+
+  // allow(unchecked-edit): likewise.
   live seen_effect = if @is_excused { Seen.of(page.outcome.effect) } else { @effect.seen }
   var is_press_stopped = false
   var is_returning = false
