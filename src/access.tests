@@ -5,7 +5,9 @@ import server/two_worlds
 import ./account { joined, signed_in }
 import ./crews { new_crew, post }
 import ./entry { Entry }
-import ./job { Job, accepting, accepting_part, block, entry_on, hand_in, seen, start_job }
+import ./job {
+  Job, accepting, accepting_part, block, entry_on, hand_in, handing_in, seen, start_job,
+}
 import ./main { play }
 import ./people { invited }
 import ./periods { close_through, first_week_closed }
@@ -79,7 +81,7 @@ fn set_up_users(name: Str) -> Customer {
   newcomer = joined("new-{name}")
   post(admin, name, new_crew(admin, "Crew {name}"))
   _ = block(admin, 1, 10, 11)
-  first = user.send(Server.sheets.hand_in(Entry { ..entry_on(1, 10, 11), note: "From {name}" }))
+  first = user.send(handing_in(user, Entry { ..entry_on(1, 10, 11), note: "From {name}" }))
   second = user.send(Server.sheets.correct(seen(user, first), entry_on(1, 10, 12)))
   user.send(Server.sheets.withdraw(seen(user, second)))
   Customer {
@@ -121,7 +123,7 @@ fn pry(outsider: TestClient, job: Job) {
   }
 
   // Bo's own sheet is for the same road and day.
-  _ = outsider.post_call(Server.sheets.hand_in(entry))
+  _ = outsider.post_call(handing_in(outsider, entry))
   _ = outsider.post_call(Server.sheets.correct(seen(job.bo, 2), entry_on(1, 10, 12)))
   _ = outsider.post_call(Server.sheets.withdraw(seen(job.bo, 3)))
 }
@@ -133,11 +135,11 @@ test "a crew's note tells another crew nothing" with scenarios {
     _ = worlds.secretly_either(
       owner: job.ann,
       outsiders: [job.bo, cy, anonymous()],
-      () => job.ann.post_call(Server.sheets.hand_in(Entry {
+      () => job.ann.post_call(handing_in(job.ann, Entry {
         ..entry_on(1, 10, 11),
         note: "dozer broke",
       })),
-      () => job.ann.post_call(Server.sheets.hand_in(Entry {
+      () => job.ann.post_call(handing_in(job.ann, Entry {
         ..entry_on(1, 10, 11),
         note: "all is well",
       })),

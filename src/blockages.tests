@@ -2,11 +2,12 @@ import test_tabs { BrowserTab, css }
 import server/scenarios
 import ../share/geography { Pass }
 import ./fixtures { february, march, test_pass }
-import ./job { Job, accept, block, entry_on, march_entry, start_job, start_march_job, strike_out }
+import ./job {
+  Job, accept, block, entry_on, handing_in, march_entry, start_job, start_march_job, strike_out,
+}
 import ./main { play }
 import ./pass
 import ./setup
-import ./sheets
 import ./credit
 
 with scenarios
@@ -97,7 +98,7 @@ test "the pass can't be changed so as to leave a blockage out" {
 
 // Yak has cleared km 0 to 5 today, and the engineer types a slide on it, under the form's own date.
 fn type_todays_slide(job: Job) -> BrowserTab {
-  accept(job.engineer, job.ann.send(Server.sheets.hand_in(march_entry(10, 0, 5))))
+  accept(job.engineer, job.ann.send(handing_in(job.ann, march_entry(10, 0, 5))))
   tab = job.engineer.open_tab("/blockages")
   tab.click("Record a blockage")
   tab.type("What fell", "slide")
@@ -147,9 +148,9 @@ test "a slide that fell before the day's work can be recorded in spite of the wa
 test "the warning leaves out road that was buried later, and a waiting sheet's" with test_tabs {
   play(() => {
     job = start_march_job()
-    accept(job.engineer, job.ann.send(Server.sheets.hand_in(march_entry(8, 0, 5))))
+    accept(job.engineer, job.ann.send(handing_in(job.ann, march_entry(8, 0, 5))))
     _ = job.engineer.send(Server.blockages.record(:snowfall, :before, march_entry(9, 4, 6)))
-    _ = job.bo.send(Server.sheets.hand_in(march_entry(10, 6, 7)))
+    _ = job.bo.send(handing_in(job.bo, march_entry(10, 6, 7)))
     tab = job.engineer.open_tab("/blockages")
     tab.click("Record a blockage")
     tab.type("What fell", "slide")

@@ -11,6 +11,12 @@ pub type Reason = Text
 
 pub data Entry { date: time.Date, from: Marker, to: Marker, note: Note = "" }
 
+// A new sheet, with the crew that its form named. The fields aren't nested in an Entry, since a
+// device keeps an unsent sheet by their names.
+pub data SheetEntry { crew: Int?, date: time.Date, from: Marker, to: Marker, note: Note = "" }
+
+pub fn SheetEntry.entry(self) -> Entry { Entry { date: @date, from: @from, to: @to, note: @note } }
+
 pub data Part { from: Marker, to: Marker, reason: Reason }
 
 // Returns the entry's stretch, or refuses it with a message at the field that's wrong.

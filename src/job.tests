@@ -7,7 +7,7 @@ import ./account { joined, signed_in }
 import ./blockages
 import ./credit
 import ./crews { new_crew, post }
-import ./entry { Entry, Part, Reason }
+import ./entry { Entry, Part, Reason, SheetEntry }
 import ./fixtures { february, march, march_pass, test_pass }
 import ./pass
 import ./preview
@@ -41,8 +41,19 @@ pub fn entry_on(day: Int, from: Marker, to: Marker) -> Entry {
   Entry { date: february(day), from, to }
 }
 
+// The call that Hand in would send from a form that names the crew that they're in now, if any.
+pub fn handing_in(person: TestClient, entry: Entry) -> ExportCall<Int> {
+  crew = person.send(Server.account.me()).crew?.number catch _ { none }
+  handing_in_for(crew, entry)
+}
+
+pub fn handing_in_for(crew: Int?, entry: Entry) -> ExportCall<Int> {
+  Entry { date, from, to, note } = entry
+  Server.sheets.hand_in(SheetEntry { crew, date, from, to, note })
+}
+
 pub fn hand_in(member: TestClient, day: Int, from: Marker, to: Marker) -> Int {
-  member.send(Server.sheets.hand_in(entry_on(day, from, to)))
+  member.send(handing_in(member, entry_on(day, from, to)))
 }
 
 // The sheet as it would be on their screen now.

@@ -11,7 +11,9 @@ import ./credit { Tally }
 import ./diary
 import ./entry { Entry }
 import ./fixtures { february }
-import ./job { Job, accept, accept_part, entry_on, seen, send_back, start_job, strike_out }
+import ./job {
+  Job, accept, accept_part, entry_on, handing_in, seen, send_back, start_job, strike_out,
+}
 import ./main { play }
 import ./outcome { Piece, Stake }
 import ./pass
@@ -166,11 +168,11 @@ fn enter(job: Job, drawn: [Drawn]) -> List<Row> {
     if crew is none {
       expect record(job, row) == row.number
     } else if is_double(rows, row) {
-      expect member(job, row).send(Server.sheets.hand_in(entry_of(row))) fails e
+      expect member(job, row).send(handing_in(member(job, row), entry_of(row))) fails e
         and e.kind is :invalid
       continue
     } else {
-      expect member(job, row).send(Server.sheets.hand_in(entry_of(row))) == row.number
+      expect member(job, row).send(handing_in(member(job, row), entry_of(row))) == row.number
     }
 
     rows.push(row)
@@ -561,7 +563,7 @@ fn stir(job: Job, edit rows: List<Row>, edit rng: random.Rng) {
     _ = record(job, row)
     rows.push(row)
   } else if not is_double(rows, row) {
-    _ = member(job, row).send(Server.sheets.hand_in(entry_of(row)))
+    _ = member(job, row).send(handing_in(member(job, row), entry_of(row)))
     rows.push(row)
     fates: List<Fate> = [:waiting, :accepted, :accepted, :in_part(one_end, rng.below(cells))]
     settle(job, edit rows, rows.size - 1, fates[rng.below(fates.size)])

@@ -9,8 +9,7 @@ import ../share/why { why_adjusted }
 import ./blockages
 import ./closing { Proposal }
 import ./fixtures { march }
-import ./job { Job, accept, march_entry, start_march_job }
-import ./sheets
+import ./job { Job, accept, handing_in, march_entry, start_march_job }
 import ./statement { Figures }
 import ./statements
 
@@ -20,7 +19,7 @@ pub fn start_on_march_20() -> Job {
 }
 
 pub fn handed_in(member: TestClient, day: Int, from: Marker, to: Marker) -> Int {
-  member.send(Server.sheets.hand_in(march_entry(day, from, to)))
+  member.send(handing_in(member, march_entry(day, from, to)))
 }
 
 pub fn fell(engineer: TestClient, cause: Cause, day: Int, from: Marker, to: Marker) -> Int {

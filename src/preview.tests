@@ -3,11 +3,10 @@ import test_server { NetworkMode }
 import test_tabs { css }
 import server/scenarios { becomes_true, wait }
 import ../share/stretch { Marker }
-import ./job { accepting, block, cleared, entry_on, hand_in, start_job, strike_out }
+import ./job { accepting, block, cleared, entry_on, hand_in, handing_in, start_job, strike_out }
 import ./main { play }
 import ./pass
 import ./periods { close_through, first_week_closed, handed_in, three_sheets }
-import ./sheets
 
 with scenarios, test_tabs
 
@@ -177,7 +176,7 @@ test "no blocked road is reported clear unless the form said so, or it was clear
       match rng.below(6) {
         0 => _ = block(job.engineer, day, from, to)
         1 => strike_out(job.engineer, block(job.engineer, day, from, to))
-        2 => _ = job.bo.post_call(Server.sheets.hand_in(entry_on(day, from, to)))
+        2 => _ = job.bo.post_call(handing_in(job.bo, entry_on(day, from, to)))
         else => {
           _ = cleared(job, job.ann, day, from, to)
           accepted.push((day, from, to))

@@ -11,9 +11,8 @@ import ./blockages
 import ./crews { new_crew, post }
 import ./entry { Entry, Note }
 import ./fixtures { february }
-import ./job { Job, accept, cleared, entry_on, hand_in, send_back }
+import ./job { Job, accept, cleared, entry_on, hand_in, handing_in, send_back }
 import ./setup
-import ./sheets
 
 fn landmark(name: Name, marker: Marker, altitude: Altitude) -> Landmark {
   Landmark { id: marker.units, place: Place { name, marker, altitude } }
@@ -78,7 +77,7 @@ pub fn play_season() -> Job {
   fall(job, :slide, 26, 37.4, 38.9, "Rock and ice at the second hairpin")
 
   send_back(engineer, hand_in(job.ann, 27, 36, 44))
-  _ = job.ann.send(Server.sheets.hand_in(Entry {
+  _ = job.ann.send(handing_in(job.ann, Entry {
     ..entry_on(27, 37, 38.2),
     note: "Needed the loader.",
   }))

@@ -4,7 +4,7 @@ import ../share/geography { Landmark, Place, Zone }
 import ./account { joined, signed_in }
 import ./entry { Entry }
 import ./fixtures { february, march, march_pass, test_pass }
-import ./job { accept, march_entry, seen, send_back, start_march_job, strike_out }
+import ./job { accept, handing_in, march_entry, seen, send_back, start_march_job, strike_out }
 import ./main { play }
 import ./blockages
 import ./sheets
@@ -92,7 +92,7 @@ test "a mistyped end can be corrected once the snowfall beyond it is struck out"
   play(() => {
     job = start_march_job(far_end: 200)
     _ = job.engineer.send(Server.blockages.record(:snowfall, :before, march_entry(2, 0, 200)))
-    accept(job.engineer, job.bo.send(Server.sheets.hand_in(march_entry(5, 18, 20))))
+    accept(job.engineer, job.bo.send(handing_in(job.bo, march_entry(5, 18, 20))))
     expect change_pass(job.engineer, march_pass(20)) fails e
       and e.message == "That would leave out snowfall 1, for km 0 to 200 on 2027-03-02."
     strike_out(job.engineer, 1)
@@ -114,7 +114,7 @@ test "a mistyped end can be corrected once the snowfall beyond it is struck out"
 test "a returned sheet stops the pass from being corrected, until it's withdrawn" {
   play(() => {
     job = start_march_job(far_end: 200)
-    send_back(job.engineer, job.ann.send(Server.sheets.hand_in(march_entry(1, 19, 25))))
+    send_back(job.engineer, job.ann.send(handing_in(job.ann, march_entry(1, 19, 25))))
     for pass in [march_pass(20), Pass { ..march_pass(200), first_day: march(3) }] {
       expect change_pass(job.engineer, pass) fails e
         and e.message == "That would leave out sheet 1, for km 19 to 25 on 2027-03-01."
@@ -133,7 +133,7 @@ test "a sheet that's left outside the pass is still listed, and its page says so
   set_time_limit(2m)
   play(() => {
     job = start_march_job(far_end: 200)
-    _ = job.ann.send(Server.sheets.hand_in(Entry { ..march_entry(1, 19, 25), note: "Deep drifts" }))
+    _ = job.ann.send(handing_in(job.ann, Entry { ..march_entry(1, 19, 25), note: "Deep drifts" }))
     send_back(job.engineer, 1)
     if each(false, true) {
       job.ann.send(Server.sheets.withdraw(seen(job.ann, 1)))

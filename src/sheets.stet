@@ -6,9 +6,9 @@ import server/private_rows { Private }
 import ../share/stretch { Stretch }
 import ../share/status { Status }
 import ./access { Viewer }
-import ./entry { Entry, Note }
+import ./entry { Entry, Note, SheetEntry }
 import ./record_rules {
-  has_new_step, has_room, may_give_up, may_hand_in, next_step, was_handed_in, was_moved,
+  crew_of, has_new_step, has_room, may_give_up, may_hand_in, next_step, was_handed_in, was_moved,
 }
 import ./register { Listed }
 import ./state { Sheet, State, Step }
@@ -16,16 +16,25 @@ import ./state { Sheet, State, Step }
 const max_waiting = 1_000  // for each crew
 
 // Returns the sheet's number, which is its place in line.
-export mutation hand_in(edit db: State, edit tx: Tx, entry: Entry) -> Int {
-  claim succeeds == (may_hand_in(old db, tx, entry, none) and has_room(old db, tx))
+export mutation hand_in(edit db: State, edit tx: Tx, typed: SheetEntry) -> Int {
+  spec entry = Entry { date: typed.date, from: typed.from, to: typed.to, note: typed.note }
+  claim succeeds
+    == (typed.crew == crew_of(old db, tx)
+      and may_hand_in(old db, tx, entry, none)
+      and has_room(old db, tx))
   claim if succeeds {
     was_handed_in(old db, db, tx, result, entry, none)
       and db.sheets.differs_only_at(old db.sheets, result)
   }
 
+  // Its note belongs to the same crew, by `was_handed_in`.
+  claim if succeeds {
+    db.sheets.row(result) is some(saved) and typed.crew == saved.crew
+  }
+
   viewer = access.actor(db, tx)
   check_backlog(db, access.own_crew(viewer))
-  add(edit db, tx, viewer, entry)
+  add(edit db, tx, viewer, typed.entry())
 }
 
 // The correction is a new sheet, at the back of the line. If it kept the old one's place, a crew
@@ -34,6 +43,7 @@ export mutation correct(edit db: State, edit tx: Tx, seen: Seen<Listed>, entry: 
   spec earlier = seen.value.number
   claim succeeds
     == (may_give_up(old db, tx, seen.value) and may_hand_in(old db, tx, entry, earlier))
+  claim if succeeds { db.sheets.row(result)?.crew == seen.value.crew.number }
   claim if succeeds {
     was_handed_in(old db, db, tx, result, entry, earlier)
       and has_new_step(old db, db, tx, earlier, :replaced, "", none)

@@ -6,7 +6,7 @@ import ../share/geography { Pass }
 import ./account { joined }
 import ./crews { post }
 import ./fixtures { february, test_pass }
-import ./job { Job, entry_on, hand_in, seen, start_job, strike_out }
+import ./job { Job, entry_on, hand_in, handing_in, handing_in_for, seen, start_job, strike_out }
 import ./main { play }
 import ./register
 import ./setup
@@ -35,7 +35,7 @@ test "a sheet needs a day of the season, two markers and a crew" {
   play(() => {
     job = start_job()
     early = Entry { ..entry_on(1, 10, 11), date: february(1).plus_days(-1) else never }
-    expect job.ann.send(Server.sheets.hand_in(early)) fails e
+    expect job.ann.send(handing_in(job.ann, early)) fails e
       and e.message == "Work on the pass began on 2027-02-01."
     expect hand_in(job.ann, 1, 12, 12) fails e and e.message == "The two markers are the same."
     expect hand_in(job.engineer, 1, 10, 11) fails e and e.kind is :forbidden
@@ -47,10 +47,8 @@ test "a sheet needs a day of the season, two markers and a crew" {
 test "a day begins at midnight at the pass, and not in UTC" {
   play(() => {
     ann = start_job().ann
-    tomorrows = Server.sheets.hand_in(Entry {
-      ..entry_on(1, 10, 11),
-      date: february(28).plus_days(2) else never,
-    })
+    tomorrows =
+      handing_in(ann, Entry { ..entry_on(1, 10, 11), date: february(28).plus_days(2) else never })
 
     wait(9h + 25m)
     expect ann.send(tomorrows) fails e and e.message == "The date can't be after 2027-03-01."
@@ -64,8 +62,10 @@ test "when crews hand in at once, each gets its own place, and a crew's double i
     job = start_job()
     senders = [job.ann, job.bo, job.ann, job.bo]
     simulate(only: [], () => {
-      replies =
-        tasks.map_index(4, i => senders[i].post_call(Server.sheets.hand_in(entry_on(1, 10, 11))))
+      replies = tasks.map_index(
+        4,
+        i => senders[i].post_call(handing_in_for(1 + i % 2, entry_on(1, 10, 11))),
+      )
       expect replies.count(reply => reply.contains("has already handed that in")) == 2
       expect job.ann.send(Server.register.list()).map(it => it.sheet.number) == [1, 2]
     })
@@ -124,7 +124,7 @@ test "a sheet is saved once, with its history, even if the server crashes or its
   play(() => {
     ann = start_job().ann
     same_call = ann.with_header("idempotency-key", "first-sheet")
-    _ = simulate(() => same_call.post_call(Server.sheets.hand_in(entry_on(1, 10, 11))))
+    _ = simulate(() => same_call.post_call(handing_in_for(1, entry_on(1, 10, 11))))
     expect hand_in(same_call, 1, 10, 11) == 1
     expect ann.send(Server.register.list()).size == 1
     expect ann.send(Server.register.one(1)).history.size == 1
@@ -139,7 +139,7 @@ test "the time zone can't be changed so as to put a record in the future" {
     is_sheet = each(true, false)
     can_count = each(true, false)
     if is_sheet {
-      _ = job.ann.send(Server.sheets.hand_in(Entry { ..entry_on(1, 10, 11), date: today }))
+      _ = job.ann.send(handing_in(job.ann, Entry { ..entry_on(1, 10, 11), date: today }))
       if not can_count { job.ann.send(Server.sheets.withdraw(seen(job.ann, 1))) }
     } else {
       tomorrows = Entry { ..entry_on(1, 10, 11), date: today.plus_days(1) else never }

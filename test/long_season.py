@@ -5,7 +5,7 @@ It checks the credit against a count made here, and that no screen's query has b
 whatever sheets a crew leaves waiting.
 """
 import datetime, random, time
-from served import DAYS, FIRST_DAY, ROAD, count_credit, draw, entry, new_server
+from served import DAYS, FIRST_DAY, ROAD, count_credit, draw, entry, hand_in, new_server
 
 SHEETS, BLOCKAGES, WAITING = 3000, 300, 40
 SLOWEST = 5.0  # seconds, which leaves room for a busy machine
@@ -20,7 +20,7 @@ def check(engineer, ann):
     for blockage in blockages:
         engineer.call("blockages/record", cause="snowfall", timing="before", entry=entry(*blockage))
     for place, sheet in enumerate(sheets):
-        number = ann.call("sheets/hand_in", entry=entry(*sheet))
+        number = hand_in(ann, entry(*sheet))
         if place >= WAITING:
             page = engineer.call("register/one", number=number)
             engineer.call("review/accept", seen=page["sheet"], effect=page["outcome"]["effect"])
@@ -60,7 +60,7 @@ def draw_backlogs():
 def check_backlog(engineer, ann, backlog):
     """Hands in the sheets, times the costliest call of each query, and withdraws them."""
     limit = time_limit(engineer)
-    numbers = [ann.call("sheets/hand_in", entry=it) for it in backlog]
+    numbers = [hand_in(ann, it) for it in backlog]
     today, road = str(datetime.date.today()), {"from": 0, "to": ROAD}
     for export, arguments in [
         ("pass/standing", {}),
@@ -88,7 +88,7 @@ def check_flood(engineer, ann):
     limit = time_limit(engineer)
     for start in range(0, 20_000, 2):
         try:
-            ann.call("sheets/hand_in", entry=entry(0, start, start + 1))
+            hand_in(ann, entry(0, start, start + 1))
         except AssertionError as refusal:
             assert "Your crew has 1,000 sheets waiting." in str(refusal), refusal
             break
@@ -100,7 +100,7 @@ def check_flood(engineer, ann):
     assert len(waiting) == 1_000
     ann.call("sheets/correct", seen=waiting[0], entry=entry(1, 0, 5))
     engineer.call("review/send_back", seen=waiting[1], reason="Too short")
-    ann.call("sheets/hand_in", entry=entry(1, 5, 9))
+    hand_in(ann, entry(1, 5, 9))
 
 
 with new_server() as people:

@@ -5,7 +5,7 @@ Every third sheet is accepted in part.
 It checks what's due against a count made here, and that each call takes under a second.
 """
 import csv, datetime, random, time
-from served import DAYS, FIRST_DAY, ROAD, count_credit, draw, entry, new_server
+from served import DAYS, FIRST_DAY, ROAD, count_credit, draw, entry, hand_in, new_server
 
 SHEETS, BLOCKAGES, STATEMENTS, WAITING = 3000, 300, 30, 20
 SLOWEST = 1.0  # seconds
@@ -25,7 +25,7 @@ def quickly(client, export, **arguments):
 
 def accept_part(engineer, ann, day, start, end):
     """Hands in more than this stretch, and accepts just that part. Returns how long that took."""
-    number = ann.call("sheets/hand_in", entry=entry(day, max(0, start - 5_001), min(ROAD, end + 5_001)))
+    number = hand_in(ann, entry(day, max(0, start - 5_001), min(ROAD, end + 5_001)))
     markers = {"from": end / 1000, "to": start / 1000}
     sheet = engineer.call("register/one", number=number)["sheet"]
     effect = engineer.call("preview/part", number=number, **markers)["ready"]["outcome"]["effect"]
@@ -41,7 +41,7 @@ def enter(engineer, ann, blockages, sheets):
         if place % 3 == 0:
             accept_part(engineer, ann, *sheet)
             continue
-        page = engineer.call("register/one", number=ann.call("sheets/hand_in", entry=entry(*sheet)))
+        page = engineer.call("register/one", number=hand_in(ann, entry(*sheet)))
         engineer.call("review/accept", seen=page["sheet"], effect=page["outcome"]["effect"])
 
 
@@ -82,7 +82,7 @@ with new_server() as (engineer, ann):
     assert paid + quickly(ann, "statements/to_come")["all"]["due"] == credit
 
     for start in range(WAITING):
-        waiting = ann.call("sheets/hand_in", entry=entry(0, start, ROAD))
+        waiting = hand_in(ann, entry(0, start, ROAD))
     assert "ready" in quickly(engineer, "preview/part", number=waiting, **{"from": 1, "to": ROAD // 1000})
     for export in ["statements/list", "register/list", "review/queue", "credit/totals", "pass/standing"]:
         quickly(engineer, export)

@@ -71,6 +71,10 @@ def entry(day, start, end):
     return {"date": str(FIRST_DAY + datetime.timedelta(days=day)), "from": start / 1000, "to": end / 1000}
 
 
+def hand_in(member, typed):
+    return member.call("sheets/hand_in", typed=typed | {"crew": 1})
+
+
 def count_credit(blockages, sheets):
     blocked, credit = [True] * (ROAD // STEP), 0
     events = [(it, True) for it in blockages] + [(it, False) for it in sheets]

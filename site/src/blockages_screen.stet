@@ -126,7 +126,10 @@ view RecordDialog(today: time.Date, on.close) {
         </select>
       </label>
       <EntryFields
-        entry={edit @draft}
+        date={edit @draft.date}
+        from={edit @draft.from}
+        to={edit @draft.to}
+        note={edit @draft.note}
         date_label="Date it fell"
         note_hint="Every crew can read this."
       />

@@ -4,7 +4,7 @@ import drafts
 import editing { Draft }
 import router
 import ../../share/stretch { kilometers, marker_at }
-import ../../src/entry { Entry }
+import ../../src/entry { Entry, SheetEntry }
 import ../../src/pass { Standing }
 import ../../src/register
 import ../../src/sheets
@@ -19,7 +19,7 @@ const note_hint = "Only your crew and the engineers can read this."
 view HandInScreen() at "/hand-in" in Shell {
   live today = await Server.pass.today()
   live standing = await Server.pass.standing(none)
-  var draft = Draft<Entry>.blank().preset((edit new) => new.date.set(@today))
+  var draft = Draft<SheetEntry>.blank().preset((edit new) => new.date.set(@today))
 
   <title>"Hand in a sheet"</title>
   <header>
@@ -40,8 +40,17 @@ view HandInScreen() at "/hand-in" in Shell {
     // Without this, yesterday's markers would come back after a reload under today's date.
     <drafts.Autosave name="sheet"/>
     if @standing is some(road) { <RoadHint standing={road}/> }
-    <EntryFields entry={edit @draft} date_label="Date cleared" note_hint={note_hint}/>
-    <SheetPreview entry={@draft.value()}/>
+    <EntryFields
+      date={edit @draft.date}
+      from={edit @draft.from}
+      to={edit @draft.to}
+      note={edit @draft.note}
+      date_label="Date cleared"
+      note_hint={note_hint}
+    />
+    <SheetPreview
+      entry={@draft.value().map(it => Entry { date: it.date, from: it.from, to: it.to })}
+    />
     <footer><button class="primary">"Hand in"</button></footer>
   </form>
 }
@@ -89,7 +98,14 @@ view CorrectionScreen(number: Int) at "/sheets/{number}/correct" in Shell {
       router.push("/sheets/{correction}")
     }
   >
-    <EntryFields entry={edit @draft} date_label="Date cleared" note_hint={note_hint}/>
+    <EntryFields
+      date={edit @draft.date}
+      from={edit @draft.from}
+      to={edit @draft.to}
+      note={edit @draft.note}
+      date_label="Date cleared"
+      note_hint={note_hint}
+    />
     <SheetPreview entry={@draft.value()} replaces={number}/>
     <footer>
       <button type="button" on.click={router.push("/sheets/{number}")}>"Cancel"</button>
