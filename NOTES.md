@@ -44,6 +44,7 @@ None.
 | An admin | What an engineer sees | What an engineer does, and gives out roles |
 
 - Nobody hands in a sheet for another crew, or in another's name.
+- No sheet, or its note, goes to another crew than the one that the form named.
 - Nobody accepts or returns a sheet that they handed in, even once they've been made an engineer.
 
 ## Other rules
@@ -60,6 +61,7 @@ None.
 - A sheet is one stretch on one day. A crew that worked in two places hands in two.
 - A crew that has 1,000 sheets waiting can't hand in another until one is decided on or withdrawn. It can still correct one. There's no limit on the sheets that it withdraws or corrects, which stay in the register for good.
 - A sheet that's typed and not sent stays on the device with its date, for that account alone, even after signing out. On a later day it's offered, and the form starts blank.
+- The form names the sheet's crew, which is fixed once a marker or a note is typed, and is kept on the device with them. If the member is in another crew when Hand in arrives, it's refused, naming both. What was typed stays, the form then names the new crew, and the next press hands it in for that. Renaming a crew doesn't stop Hand in. A correction is refused in the same way, and can't go to the new crew.
 - A blockage isn't recorded until the engineer says whether it fell before that day's work or after it, and the form starts with neither. "After" saves it under the next day's date, which the form shows. The limits on dates and the previews go by that date, and the pass shows a blockage that's dated tomorrow at once.
 - If some of a new blockage's stretch would still be reported clear, the form says how many meters, and the engineer may record it anyway. It names every accepted sheet that claims one of those meters with no blockage dated later, even one that earned nothing for it. It shows no answer until it has the one for the markers and date that are typed.
 - A crew can't hand in the same date and markers twice while the first sheet is waiting or accepted.

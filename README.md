@@ -4,6 +4,8 @@ Snow crews opening a Himalayan pass hand in the markers between which they clear
 
 Blockages come before clearing on a date, so one that fell after the day's work is saved under the next day. The app can't know when something fell. It asks, and takes the engineer's word for before or after.
 
+A sheet goes only to the crew that its form names. One that was left unsent on a device before the form named a crew is taken to be for the crew that its author is in when they next open it.
+
 When someone else's change brings an Accept onto an engineer's screen or moves it, their first press on it saves nothing, and says why. That lasts 5 seconds from the redraw.
 
 Crews are paid from statements. An engineer closes a period, which fixes its statement for good. Late records are still taken, and any credit that they move in a closed period is carried to the next statement, as an adjustment that says why.
@@ -33,9 +35,10 @@ The admin is an engineer who also gives out roles, and any admin can demote or d
 
 ### Records
 - **A sheet or a blockage is taken just when it's valid, and is saved with the date, markers and note that were typed.** A blockage that fell after the day's work is judged and saved by the next day's date.
+- **A sheet and its note go to the crew that the page names,** or nowhere. It's refused if that isn't the sender's crew when it arrives. That the page sends the crew that its form shows, and what the refusal says, are only tested.
 - **Correcting, withdrawing, accepting, returning and striking out are refused just when** NOTES.md doesn't allow them, or the record is no longer as it was shown. For a sheet, a new name for its crew counts as a change. Each changes the record that the page names.
 - **A part is accepted just when** that engineer could accept the sheet, the markers give at least 1 m of it and not all of it, and what the part would earn and take is still as it was shown. It's saved with those markers and the reason.
-- **A crew that has 1,000 sheets waiting can hand in no more,** apart from corrections. That's the only time that a valid sheet is refused, unless it's a double.
+- **A crew that has 1,000 sheets waiting can hand in no more,** apart from corrections. That's the only time that a valid sheet is refused, unless it's a double or names another crew.
 - **No call to the server can** hand in a sheet for another crew or ahead of its place in line, change a sheet's crew, date or markers, edit its history or a blockage, or delete any of them. No new record is off the road or outside the dates allowed.
 - **Every record that counts, or could come to count, is on the road and isn't dated before the first day,** after any change.
 - **A change to the pass is refused just when** it would leave out such a record, or put any record or the first day in the future. That's if its landmarks are in order and nobody else has changed it, both of which are only tested. It changes nothing else that's saved, and so no crew's credit.
@@ -70,7 +73,7 @@ That nobody is left in a crew by a change that makes them an engineer is also ch
 ## What's only tested
 - Which sheet or blockage is named as the reason, what one sheet would take from another, the previews of credit, the queue, the day-by-day chart, and writing out the download. src/model.tests compares these, and the proved figures, with a plain model on generated seasons. src/outcome.tests compares what's taken with two runs of the proved replay.
 - Each adjustment's why, a statement's first day, the count of waiting sheets, the adjustments to come, and the lines on a sheet's page. All but the first day are compared with the model too. Which sheets a preview says are in a closed period is tested by example.
-- The screens and the drawings. That includes keeping an unsent sheet's date, stopping Accept, Accept this part or Close when its figure has just been redrawn, and hiding a preview that's out of date. src/strays.tests measures in Chromium which Accepts a change has moved, and checks that just those are stopped.
+- The screens and the drawings. That includes keeping an unsent sheet's date and crew, stopping Accept, Accept this part or Close when its figure has just been redrawn, and hiding a preview that's out of date. src/strays.tests measures in Chromium which Accepts a change has moved, and checks that just those are stopped.
 - That a sheet is saved just once through a lost reply, a race or a crash, and a statement or a part through a lost reply or a race.
 - The rest of who can see what, and the accounts. Every export is tried as a visitor, a newcomer, a member and an engineer. Five tests play a scene twice, changing only a crew's note, an engineer's reason or someone's address, and compare all that outsiders are sent.
 

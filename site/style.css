@@ -20,6 +20,9 @@ fieldset[name=code] { display: contents }
 /* The buttons that offer an unsent sheet. */
 .long-form :not(footer) > button + button { margin-inline-start: 0.5rem }
 
+/* On a phone, the nav would cover the end of a refusal. */
+.long-form .form-error { scroll-margin-block-end: 5rem }
+
 /* Fields side by side, which wrap on a phone. */
 .fields { display: flex; flex-wrap: wrap; gap: 0.75rem; align-items: start }
 .fields > :is(div, label) { flex: 1 1 7rem; min-width: 0 }

@@ -79,7 +79,9 @@ fn set_up_users(name: Str) -> Customer {
   ((clerk, _), (leaver, leaver_id)) =
     (invited("clerk-{name}", :engineer), invited("left-{name}", :engineer))
   newcomer = joined("new-{name}")
-  post(admin, name, new_crew(admin, "Crew {name}"))
+
+  // Everyone on the job may read a crew's name, so it doesn't have the user's in it.
+  post(admin, name, new_crew(admin, "Crew {admin.send(Server.crews.list()).size + 1}"))
   _ = block(admin, 1, 10, 11)
   first = user.send(handing_in(user, Entry { ..entry_on(1, 10, 11), note: "From {name}" }))
   second = user.send(Server.sheets.correct(seen(user, first), entry_on(1, 10, 12)))

@@ -66,7 +66,7 @@ export mutation assign(_: Staff, edit db: State, edit tx: Tx, seen: Seen<Posting
   }
 }
 
-fn no_such_crew() -> calls.CallError { calls.not_found("There's no such crew.") }
+pub fn no_such_crew() -> calls.CallError { calls.not_found("There's no such crew.") }
 
 fn check_name_is_free(db: State, number: Int, name: Str) {
   wanted = unicode.name_key(name)

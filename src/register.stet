@@ -97,6 +97,11 @@ fn line(db: State, timeline: Timeline, number: Int, saved: Sheet) -> Line {
   Line { sheet, earned, repeated: saved.counted().length() - earned }
 }
 
+export query all_crews(user: User, db: State) -> List<Crew> {
+  _ = access.viewer(db, user)
+  crews.all(db)
+}
+
 // The sheets that this person should act on: the waiting ones for an engineer, and for a crew,
 // those that were returned to it.
 export query to_do(user: User, db: State) -> List<Int> {

@@ -6,6 +6,7 @@ import server/private_rows { Private }
 import ../share/stretch { Stretch }
 import ../share/status { Status }
 import ./access { Viewer }
+import ./crews
 import ./entry { Entry, Note, SheetEntry }
 import ./record_rules {
   crew_of, has_new_step, has_room, may_give_up, may_hand_in, next_step, was_handed_in, was_moved,
@@ -33,6 +34,7 @@ export mutation hand_in(edit db: State, edit tx: Tx, typed: SheetEntry) -> Int {
   }
 
   viewer = access.actor(db, tx)
+  check_crew(db, viewer, typed.crew, "Press Hand in again if it's for your new crew.")
   check_backlog(db, access.own_crew(viewer))
   add(edit db, tx, viewer, typed.entry())
 }
@@ -55,6 +57,7 @@ export mutation correct(edit db: State, edit tx: Tx, seen: Seen<Listed>, entry: 
   }
 
   viewer = access.actor(db, tx)
+  check_crew(db, viewer, seen.value.crew.number, "Only a sheet's own crew can correct it.")
   change_status(edit db, tx, viewer, seen, :replaced, "")
   add(edit db, tx, viewer, entry, replaces: seen.value.number)
 }
@@ -106,6 +109,17 @@ fn add(edit db: State, tx: Tx, viewer: Viewer, entry: Entry, replaces: Int? = no
 
   save(edit db, tx, number, sheet, entry.note)
   number
+}
+
+// Someone may be moved while they type. The crew goes by its number, so renaming it stops nothing.
+fn check_crew(db: State, viewer: Viewer, typed_for: Int?, advice: Str) {
+  own = access.own_crew(viewer)
+  if typed_for == own { return }
+  number = typed_for else fail calls.invalid("The sheet names no crew.")
+  named = db.crews.get(number) else fail crews.no_such_crew()
+  fail calls.forbidden(
+    "This was typed for {named}, and you're now in {crews.crew(db, own).name}. Nothing was handed in. {advice}"
+  ).with_code("other_crew")
 }
 
 // Two people in a crew may each think that it's their turn to do the paperwork.

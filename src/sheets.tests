@@ -4,7 +4,7 @@ import test_tabs { BrowserTab, css }
 import server/scenarios { anonymous, kill, start, wait }
 import ../share/geography { Pass }
 import ./account { joined }
-import ./crews { post }
+import ./crews { new_crew, post }
 import ./fixtures { february, test_pass }
 import ./job { Job, entry_on, hand_in, handing_in, handing_in_for, seen, start_job, strike_out }
 import ./main { play }
@@ -218,5 +218,51 @@ test "the form names its crew, and a new name for that stops nothing" with test_
 
     tab.click("Hand in")
     expect crews_with_sheets(job) == ["Snow Yak"]
+  })
+}
+
+test "a blank form follows a move, and a typed one goes on naming the crew that it was typed for"
+    with test_tabs {
+  play(() => {
+    job = start_job()
+    is_typed = each(false, true)
+    tab = if is_typed { type_sheet(job) } else { job.ann.open_tab("/hand-in") }
+    post(job.engineer, "ann", 2)
+    wait(5s)
+    if each(false, true) { tab.reload() }
+    tab.type("From marker (km)", "13")
+    tab.type("To marker (km)", "14")
+    expect crew_named(tab) == [if is_typed { "Yak" } else { "Ibex" }]
+    tab.double_click("Hand in")
+    expect crews_with_sheets(job).size == Int(not is_typed)
+  })
+}
+
+test "a sheet that's refused for a second move is refused again" with test_tabs {
+  play(() => {
+    job = start_job()
+    tab = type_sheet(job)
+    post(job.engineer, "ann", 2)
+    tab.click("Hand in")
+    post(job.engineer, "ann", new_crew(job.engineer, "Tahr"))
+    wait(5s)
+    tab.reload()
+    tab.click("Hand in")
+    expect tab.has_text(css("form"), "This was typed for Ibex, and you're now in Tahr.")
+    expect crews_with_sheets(job) == [] and crew_named(tab) == ["Tahr"]
+  })
+}
+
+test "a correction names its crew too, and is refused after a move" with test_tabs {
+  play(() => {
+    job = start_job()
+    tab = job.ann.open_tab("/sheets/{hand_in(job.ann, 1, 10, 11)}/correct")
+    tab.type("Note (optional)", "The dozer broke.")
+    post(job.engineer, "ann", 2)
+    wait(5s)
+    tab.click("Hand in the correction")
+    expect tab.has_text(css("form"), "This was typed for Yak, and you're now in Ibex.")
+    expect crew_named(tab) == ["Yak"] and tab.value("Note (optional)") == "The dozer broke."
+    expect crews_with_sheets(job) == ["Yak"]
   })
 }

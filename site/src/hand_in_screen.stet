@@ -4,12 +4,15 @@ import drafts
 import editing { Draft }
 import router
 import ../../share/stretch { kilometers, marker_at }
+import ../../src/account
+import ../../src/crews { Crew }
 import ../../src/entry { Entry, SheetEntry }
 import ../../src/pass { Standing }
 import ../../src/register
 import ../../src/sheets
 import ./entry_fields { EntryFields }
 import ./layout { Shell }
+import ./parts { CrewBadge }
 import ./previews { SheetPreview }
 import ./road_bar { RoadBar }
 import ./sheet_screen { ReturnNotice }
@@ -19,7 +22,20 @@ const note_hint = "Only your crew and the engineers can read this."
 view HandInScreen() at "/hand-in" in Shell {
   live today = await Server.pass.today()
   live standing = await Server.pass.standing(none)
+  live me = await Server.account.me()
+  live all_crews = await Server.register.all_crews()
   var draft = Draft<SheetEntry>.blank().preset((edit new) => new.date.set(@today))
+  live typed_for = @draft.crew.value() else none
+  live has_begun = @draft.from.text() != "" or @draft.to.text() != "" or @draft.note.text() != ""
+  live named_crew = @all_crews.first_where(it => it.number == (@typed_for else @me.crew?.number))
+
+  // The crew goes in the draft, so that it's kept on the device with the rest. As a preset, it
+  // would hold a kept sheet back until they pressed "Continue here".
+  task fix_the_crew {
+    run while @has_begun and @typed_for is none and @me.crew is not none
+
+    @draft.crew.set(@me.crew?.number)
+  }
 
   <title>"Hand in a sheet"</title>
   <header>
@@ -33,7 +49,10 @@ view HandInScreen() at "/hand-in" in Shell {
     edits={edit @draft}
     key={1}
     on.submit={
-      number = await Server.sheets.hand_in(form)
+      number = await Server.sheets.hand_in(form) catch error {
+        if error.code == "other_crew" { @draft.crew.set(@me.crew?.number) }
+        fail error
+      }
       router.push("/sheets/{number}")
     }
   >
@@ -51,9 +70,12 @@ view HandInScreen() at "/hand-in" in Shell {
     <SheetPreview
       entry={@draft.value().map(it => Entry { date: it.date, from: it.from, to: it.to })}
     />
+    if @named_crew is some(crew) { <CrewLine crew={crew}/> }
     <footer><button class="primary">"Hand in"</button></footer>
   </form>
 }
+
+view CrewLine(crew: Crew) {<p>"This sheet is for " <CrewBadge crew={crew}/></p>}
 
 view RoadHint(standing: Standing) {
   road = standing.pass.road()
@@ -107,6 +129,7 @@ view CorrectionScreen(number: Int) at "/sheets/{number}/correct" in Shell {
       note_hint={note_hint}
     />
     <SheetPreview entry={@draft.value()} replaces={number}/>
+    <CrewLine crew={@sheet.crew}/>
     <footer>
       <button type="button" on.click={router.push("/sheets/{number}")}>"Cancel"</button>
       <button class="primary">"Hand in the correction"</button>
