@@ -86,6 +86,7 @@ fn set_up_users(name: Str) -> Customer {
   first = user.send(handing_in(user, Entry { ..entry_on(1, 10, 11), note: "From {name}" }))
   second = user.send(Server.sheets.correct(seen(user, first), entry_on(1, 10, 12)))
   user.send(Server.sheets.withdraw(seen(user, second)))
+  admin.send(accepting_part(admin, hand_in(user, 2, 10, 12), 10, 11))
   Customer {
     people: [user],
     staff: [copy admin, copy clerk],  // They may see every user's data.
