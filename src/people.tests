@@ -1,5 +1,6 @@
 import test_tabs { open_tab }
-import server/scenarios { TestClient, anonymous, checkpoint }
+import server/scenarios { TestClient, anonymous, checkpoint, kill, start }
+import ./account
 import ./account { mailed_code, signed_in }
 import ./main { play }
 import ./people
@@ -59,5 +60,48 @@ test "an admin can disable another, even the first, but not themselves" with sce
     ann.send(Server.people.set_disabled(id_of(ann, "admin"), true))
     expect first.send(Server.people.list()) fails e and e.kind is :signed_out
     expect ann.send(Server.people.set_disabled(ann_id, true)) fails e and e.kind is :forbidden
+  })
+}
+
+// Invites someone, and returns the code in their link.
+fn invite_by(sender: TestClient, name: Str, role: Role) -> Text {
+  since = checkpoint()
+  sender.send(Server.people.invite(name, "{name}@example.com", role))
+  mailed_code(name, since)
+}
+
+fn link_works(code: Str) -> Bool {
+  anonymous().post_call(Server.reset.set_password(code, "a-password")).status() == 200
+}
+
+fn names_listed(staff: TestClient) -> List<Text> {
+  staff.send(Server.people.list()).map(it => copy it.name).sorted()
+}
+
+test "an admin who is disabled or demoted can't come back by an invitation of their own"
+    with scenarios {
+  play(() => {
+    (admin, (mal, mal_id)) = (signed_in("admin"), invited("mal", :admin))
+    max = invite_by(mal, "max", :admin)
+    expect link_works(invite_by(mal, "kim", :member))
+    lee = invite_by(admin, "lee", :member)
+    is_disabled = each(true, false)
+    if is_disabled {
+      admin.send(Server.people.set_disabled(mal_id, true))
+    } else {
+      admin.send(Server.people.set_role(mal_id, each(Role.engineer, :member)))
+    }
+
+    expect not link_works(max)
+    expect names_listed(admin) == ["Admin", "kim", "lee", "mal"]
+    expect signed_in("kim").send(Server.account.me()).name == "kim" and link_works(lee)
+
+    admin.send(Server.people.set_disabled(mal_id, false))
+    admin.send(Server.people.set_role(mal_id, :admin))
+    kill()
+    start([])
+    expect not link_works(max)
+    expect link_works(invite_by(admin, "max", :member))
+    expect not signed_in("max").send(Server.account.me()).is_engineer
   })
 }
