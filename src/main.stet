@@ -11,6 +11,7 @@ import server/config
 import server/earlier_pages
 import server/http
 import server/members
+import server/password_reset
 import server/private_rows
 import server/saved_state
 import ./access
@@ -30,6 +31,9 @@ claim never uses access.step except [register.history]
 
 // A role is only given by the function that takes an engineer out of their crew.
 claim never uses members.set_role except [people.give_role]
+
+// And an invitation is only sent by the change that records its sender.
+claim never uses password_reset.invite except [people.Invitation.save]
 
 fn main() {
   system.private_file_modes()  // so that this machine's other users can't read what it saves

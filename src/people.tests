@@ -105,3 +105,64 @@ test "an admin who is disabled or demoted can't come back by an invitation of th
     expect not signed_in("max").send(Server.account.me()).is_engineer
   })
 }
+
+type Guest = max | kim | lee
+
+type AccountStep =
+  | invites(by_mal: Bool, guest: Guest, role: Role)
+  | accepts(Guest)
+  | gives_mal(Role)
+  | disables_mal
+  | enables_mal
+
+data Link { code: Text, is_mals: Bool }
+
+// The model has each unused link that should still work. Mal starts as an admin.
+test "a link works just if it's the latest, and its sender has lost no access since" (
+  steps: [AccountStep; 8],
+) with scenarios {
+  set_time_limit(2m)
+  play(() => {
+    (admin, (_, mal_id)) = (signed_in("admin"), invited("mal", :admin))
+    var mal = signed_in("mal"), mals_role = Role.admin, is_disabled = false
+    var live = Map<Guest, Link>(), sent = List<Text>(), in_use = List<Text>()
+    opening: List<AccountStep> = [:invites(true, :max, :admin), :invites(true, :kim, :member)]
+    for step in opening + steps {
+      match step {
+        :invites(by_mal, guest, role) => {
+          since = checkpoint()
+          call = Server.people.invite(guest.name, "{guest.name}@example.com", role)
+          if (if by_mal { mal } else { admin }).post_call(call).status() != 200 { continue }
+          code = mailed_code(guest.name, since)
+          live[guest] = Link { code, is_mals: by_mal }
+          sent.push(code)
+        }
+        :accepts(guest) => if live.swap_remove(guest) is some(link) {
+          expect link_works(link.code)
+          sent.retain(it => it != link.code)
+          in_use.push(guest.name)
+        }
+        :gives_mal(role) => {
+          admin.send(Server.people.set_role(mal_id, role))
+          if role.rank() < mals_role.rank() { live.retain((_, it) => not it.is_mals) }
+          mals_role = role
+        }
+        :disables_mal => {
+          admin.send(Server.people.set_disabled(mal_id, true))
+          live.retain((_, it) => not it.is_mals)
+          is_disabled = true
+        }
+        :enables_mal => if replace(edit is_disabled, false) {
+          admin.send(Server.people.set_disabled(mal_id, false))
+          mal = signed_in("mal")
+        }
+      }
+    }
+
+    expected = in_use + live.keys().map(it => Text(it.name)) + ["Admin", "mal"]
+    expect names_listed(admin) == expected.sorted()
+    for code in sent {
+      expect link_works(code) == live.any((_, it) => it.code == code)
+    }
+  })
+}

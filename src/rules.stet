@@ -5,7 +5,7 @@ import server/private_rows { Private }
 import server/saved_state { Tx }
 import ../share/stretch { Stretch }
 import ./roles { Role }
-import ./state { Blockage, Sheet, State, Step }
+import ./state { Blockage, Sender, Sheet, State, Step }
 
 fn is_engineer(tx: Tx) -> Bool { tx.role >= Role.engineer.rank() }
 
@@ -35,6 +35,20 @@ pub fn promoted_leave_crews(after: State, tx: Tx) -> Bool {
 pub fn only_members_are_posted(before: State, after: State, tx: Tx) -> Bool {
   after.postings.all_changes(before.postings, (id, _, crew) => {
     crew is none or (tx.members.get(id) is some(person) and person.role < Role.engineer.rank())
+  })
+}
+
+pub fn senders_are_true(before: State, after: State, tx: Tx) -> Bool {
+  after.senders.all_changes(before.senders, (_, _, sender) => {
+    is_engineer(tx) and (sender is none or sender == Sender { id: tx.user_id, rank: tx.role })
+  })
+}
+
+// Disabling someone changes no row here, so this looks at them all.
+pub fn invitations_are_backed(after: State, tx: Tx) -> Bool {
+  after.senders.all().to_list().all(((id, sender)) => {
+    tx.members.get(id)?.invited != true
+      or (tx.members.get(sender.id) is some(it) and not it.disabled and it.role >= sender.rank)
   })
 }
 

@@ -124,6 +124,31 @@ test "an engineer is in no crew" {
   expect broken_by("eng", db => db.postings.put("nobody", 1)) == "only a member is put in a crew"
 }
 
+test "an invitation is recorded under its sender" {
+  rule = "an invitation is recorded under its sender"
+  engs = Sender { id: "eng", rank: Role.engineer.rank() }
+  expect broken_by("eng", db => db.senders.put("cy", engs)) is none
+  expect broken_by("ann", db => db.senders.put("cy", Sender { id: "ann", rank: 0 })) == rule
+  wrong = each(Sender { ..engs, id: "ann" }, Sender { ..engs, rank: 0 })
+  expect broken_by("eng", db => db.senders.put("cy", wrong)) == rule
+}
+
+test "no invitation outlasts its sender's access or role" {
+  var tx = saved_state.fake_tx("eng", now(), Role.admin.rank()), db = sample()
+  allowed = members.allowed_by_app()
+  mal = copy members.add_account(edit tx, "mal", members.no_password(), database).id
+  max = copy members.add_account(edit tx, "max", members.no_password(), database).id
+  db.senders.put(max, Sender { id: mal, rank: Role.engineer.rank() })
+  (role, is_disabled) = (each(Role.member, :engineer, :admin), each(false, true))
+  members.set_role(edit tx, mal, role.rank(), allowed, database)
+  if is_disabled { members.disable(edit tx, mal, allowed, database) }
+  expect broken_between(db, db, tx) == if is_disabled or role is :member {
+    some("no invitation outlasts its sender's access or role")
+  } else {
+    none
+  }
+}
+
 test "a sheet is handed in by its crew, at the back of the line" {
   rule = "a sheet is handed in by its crew, at the back of the line"
   bos = sheet_by("bo", 2)

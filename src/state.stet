@@ -61,6 +61,9 @@ pub data Closing {
   counted: Counted,  // so that the next statement can say what has changed since
 }
 
+// Who last invited someone, and the rank that they had then.
+pub data Sender { id: Text, rank: Int }
+
 // Credit isn't saved. It's replayed from the sheets and blockages whenever it's shown, and a
 // statement only records what was due.
 pub type State {
@@ -74,6 +77,8 @@ pub type State {
   pub steps: store.Table<(Int, Int), Private<Step>> = store.Table(),
   pub blockages: store.Table<Int, Blockage> = store.Table(),  // numbered from 1
   pub closings: store.Table<Int, Closing> = store.Table(),    // by the statement's number, from 1
+  // By the id of the person invited. Invitations from before this table have no row.
+  pub senders: store.Table<Text, Sender> = store.Table(),
 }
 
 pub State is store.Tables
@@ -108,6 +113,7 @@ pub State is saved_state.Stored {
       steps: _,
       blockages: _,
       closings: _,
+      senders: _,
     } = after
 
     named = rules.only_engineers_name_others(before, after, tx)
@@ -130,6 +136,14 @@ pub State is saved_state.Stored {
     // instead.
     left = rules.promoted_leave_crews(after, tx)
     tx.guard_rule("someone who is made an engineer leaves their crew", left)
+
+    signed_for = rules.senders_are_true(before, after, tx)
+    kept_signed_for = tx.keeps_rule("an invitation is recorded under its sender", signed_for)
+    proved require kept_signed_for
+
+    // A proof doesn't know what the accounts were like before the change.
+    backed = rules.invitations_are_backed(after, tx)
+    tx.guard_rule("no invitation outlasts its sender's access or role", backed)
 
     own = rules.sheets_are_own(before, after, tx)
     kept_own = tx.keeps_rule("a sheet is handed in by its crew, at the back of the line", own)
