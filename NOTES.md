@@ -45,6 +45,7 @@ None.
 
 - Nobody hands in a sheet for another crew, or in another's name.
 - No sheet, or its note, goes to another crew than the one that the form named.
+- Nobody gets in by an invitation whose sender has since been disabled or given a lower role.
 - Nobody accepts or returns a sheet that they handed in, even once they've been made an engineer.
 
 ## Other rules
@@ -72,6 +73,7 @@ None.
 - A crew can withdraw a sheet that's waiting or returned. A withdrawn or corrected sheet can't be accepted.
 - A person is in one crew at a time, and engineers are in none. Someone who is made an engineer, or invited again as one, leaves their crew. Sheets stay with the crew when someone moves.
 - Putting someone in a crew, or taking them out, is refused if their crew is no longer the one that the screen showed when their menu was opened. The refusal says where they are now. Renaming a crew stops no press.
+- Disabling someone, or lowering their role, withdraws every unused invitation that they were the last to send, whatever role it's for. Enabling or promoting them brings none back, and those people can be invited again.
 - For a change of role, Disable and Enable, the last press wins.
 - Accepting, returning, withdrawing or correcting a sheet is refused if it has taken any step since it was shown, even if its status is the same again. So every crew is sent how many steps a sheet has taken.
 - Accepting a sheet, whole or in part, is refused if what it would earn or take has changed since the engineer's screen showed it. A part can't be accepted until the form has the answer for the markers that are typed. If the screen has been redrawn for someone else's change, the first press is stopped, and the next goes through.

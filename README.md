@@ -16,7 +16,9 @@ Crews are paid from statements. An engineer closes a period, which fixes its sta
 
 Open http://127.0.0.1:8081, sign in with those, and describe the pass. Under People, add the crews. Their members join by themselves or are invited, and see nothing until an engineer puts them in a crew. `stet run` prints the mail that it would send, and needs Node 22.15 or later. The server also starts with no settings, but then nobody is in charge.
 
-The admin is an engineer who also gives out roles, and any admin can demote or disable another. [NOTES.md](NOTES.md) has the rules, who may do what, and the questions that the brief left open.
+The admin is an engineer who also gives out roles, and any admin can demote or disable another. Disabling someone, or lowering their role, withdraws the unused invitations that they were the last to send. That leaves alone accounts that are already in use, and invitations from before the app recorded their senders, so look over People for those.
+
+[NOTES.md](NOTES.md) has the rules, who may do what, and the questions that the brief left open.
 
 ## What's proved
 `stet prove` shows these for every input.
@@ -69,6 +71,8 @@ The admin is an engineer who also gives out roles, and any admin can demote or d
 
 ## What's checked as it runs
 That nobody is left in a crew by a change that makes them an engineer is also checked on every change, which is refused if they are.
+
+So is that no unused invitation has a recorded sender who is disabled, or has a lower role than when they sent it. That sending one records its sender, and that just the right ones are withdrawn, are only tested, against a plain model in src/people.tests.
 
 ## What's only tested
 - Which sheet or blockage is named as the reason, what one sheet would take from another, the previews of credit, the queue, the day-by-day chart, and writing out the download. src/model.tests compares these, and the proved figures, with a plain model on generated seasons. src/outcome.tests compares what's taken with two runs of the proved replay.

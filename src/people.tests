@@ -1,7 +1,9 @@
+import tasks
 import test_tabs { open_tab }
 import server/scenarios { TestClient, anonymous, checkpoint, kill, start }
 import ./account
 import ./account { mailed_code, signed_in }
+import ./crews { new_crew, post }
 import ./main { play }
 import ./people
 import ./reset
@@ -164,5 +166,39 @@ test "a link works just if it's the latest, and its sender has lost no access si
     for code in sent {
       expect link_works(code) == live.any((_, it) => it.code == code)
     }
+  })
+}
+
+test "raising a sender's role withdraws nothing, and lowering it again does" with scenarios {
+  play(() => {
+    (admin, (mal, mal_id)) = (signed_in("admin"), invited("mal", :engineer))
+    kim = invite_by(mal, "kim", :member)
+    post(admin, "kim", new_crew(admin, "Yak"))
+    admin.send(Server.people.set_role(mal_id, :admin))
+    expect names_listed(admin) == ["Admin", "kim", "mal"]
+    admin.send(Server.people.set_role(mal_id, :engineer))
+    expect names_listed(admin) == ["Admin", "mal"] and not link_works(kim)
+  })
+}
+
+test "an invitation that's sent just as its sender is disabled or demoted doesn't stay"
+    with scenarios {
+  play(() => {
+    (admin, (mal, mal_id)) = (signed_in("admin"), invited("mal", :admin))
+    removal = if each(true, false) {
+      Server.people.set_disabled(mal_id, true)
+    } else {
+      Server.people.set_role(mal_id, :member)
+    }
+
+    inviting = Server.people.invite("max", "max@example.com", :admin)
+    simulate(only: [], () => {
+      statuses = tasks.map_index(2, i => {
+        (if i == 0 { mal.post_call(inviting) } else { admin.post_call(removal) }).status()
+      })
+
+      expect statuses[0] is 200 | 401 | 403 and statuses[1] == 200
+      expect names_listed(admin) == ["Admin", "mal"]
+    })
   })
 }
