@@ -1,0 +1,33 @@
+import test_tabs { BrowserTab, css }
+import server/scenarios { wait }
+import ./job { Job, accept_part }
+import ./main { play }
+import ./periods { handed_in, start_on_march_20 }
+
+with scenarios, test_tabs
+
+fn two_sheets() -> Job {
+  job = start_on_march_20()
+  accept_part(job.engineer, handed_in(job.ann, 2, 0, 20), 0, 4.25)
+  _ = handed_in(job.bo, 5, 11.35, 14.1)
+  job
+}
+
+fn found_by(tab: BrowserTab, words: Str) -> List<Text> {
+  tab.type(css("input[type=search]"), words)
+  wait(1s)
+  tab.texts(css("tbody a"))
+}
+
+test "the search finds a sheet by its name, its markers and its part" {
+  play(() => {
+    tab = two_sheets().ann.open_tab("/sheets")
+    for words in ["km 11.35", "11.35", "14.1", "Ibex"] {
+      expect found_by(tab, words) == ["Sheet 2"]
+    }
+
+    expect found_by(tab, "Sheet 2").has("Sheet 2")
+    expect found_by(tab, "4.25") == ["Sheet 1"]
+    expect found_by(tab, "17.5") == [] and tab.screen().contains("No results")
+  })
+}
