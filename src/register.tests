@@ -1,6 +1,6 @@
 import test_tabs { BrowserTab, css }
 import server/scenarios { wait }
-import ./job { Job, accept_part }
+import ./job { Job, accept, accept_part, send_back }
 import ./main { play }
 import ./periods { handed_in, start_on_march_20 }
 
@@ -29,5 +29,31 @@ test "the search finds a sheet by its name, its markers and its part" {
     expect found_by(tab, "Sheet 2").has("Sheet 2")
     expect found_by(tab, "4.25") == ["Sheet 1"]
     expect found_by(tab, "17.5") == [] and tab.screen().contains("No results")
+  })
+}
+
+test "whatever a cell shows finds its row" {
+  play(() => {
+    job = two_sheets()
+    accept(job.engineer, handed_in(job.bo, 6, 3.005, 9))
+    send_back(job.engineer, handed_in(job.ann, 7, 17, 18))
+    tab = job.ann.open_tab("/sheets")
+    var missed = List<Text>()
+    for place, name in found_by(tab, "") {
+      _ = found_by(tab, "")
+      row = "tbody tr:nth-child({place + 1})"
+      for text in tab.texts(css("{row} td:not(:has(.status)), {row} .status, {row} .muted")) {
+        if not found_by(tab, text).has(name) { missed.push(text) }
+      }
+    }
+
+    expect missed == []
+  })
+}
+
+test "a date or a figure is also found as it's saved" {
+  play(() => {
+    tab = two_sheets().ann.open_tab("/sheets")
+    expect found_by(tab, "2027-03-05") == ["Sheet 2"] and found_by(tab, "4250") == ["Sheet 1"]
   })
 }
