@@ -78,6 +78,7 @@ None.
 - Accepting, returning, withdrawing or correcting a sheet is refused if it has taken any step since it was shown, even if its status is the same again. So every crew is sent how many steps a sheet has taken.
 - Accepting a sheet, whole or in part, is refused if what it would earn or take has changed since the engineer's screen showed it. A part can't be accepted until the form has the answer for the markers that are typed. If the screen has been redrawn for someone else's change, the first press is stopped, and the next goes through.
 - Once someone else's change has brought an Accept onto the screen, moved it, or uncovered it by closing a dialog, the first press on any such Accept saves nothing and says why. That change then stops no other press, even on a sheet whose figures it altered. A double click is one press. An engineer's own decisions never cause this, on any device.
+- The search on Sheets lists each row that has all of the words typed, anywhere in what it shows. So "Sheet 2" can list other sheets too.
 - A period on the Credit screen chooses sheets by their dates. Road that was cleared before it is still a repeat within it.
 - Dates are the pass's, by the time zone that the engineer chose. A pass has up to 20 landmarks.
 - A sheet that's left wholly or partly off the road, or before the first day, still has its page and its history. The page says that it's outside the pass.

@@ -1,5 +1,4 @@
 // The register of sheets, which everyone on the job can read.
-import fields
 import time
 import server/backend { User }
 import ../share/status { Status }
@@ -27,8 +26,6 @@ pub data Listed {
 
 // Both figures are none unless the sheet is accepted.
 pub data Line { sheet: Listed, earned: Int?, repeated: Int? }
-
-pub Line is fields.Fields
 
 pub data HistoryLine {
   status: Status,

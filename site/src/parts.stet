@@ -9,9 +9,11 @@ pub view CrewBadge(crew: Crew, ...span) {
 }
 
 pub view StatusMark(sheet: Listed) {
-  <span class="status {sheet.status.tone}">
-    if sheet.part is none { "{sheet.status.label}" } else { "Accepted in part" }
-  </span>
+  <span class="status {sheet.status.tone}">{status_label(sheet)}</span>
+}
+
+pub fn status_label(sheet: Listed) -> Text {
+  if sheet.part is none { "{sheet.status.label}" } else { "Accepted in part" }
 }
 
 // A length. Credit is always shown in whole meters, so that nothing is lost to rounding.

@@ -1,11 +1,38 @@
 // Every sheet, newest first. The filters are kept in the address, so other screens link to them.
+import fields
 import locale
 import extra/data_table { DataTable, FilterOption, Query }
 import ../../share/status { Status }
 import ../../src/account
-import ../../src/register
+import ../../src/register { Line, Listed }
 import ./layout { Shell }
-import ./parts { CrewBadge, StatusMark, meters }
+import ./parts { CrewBadge, StatusMark, meters, status_label }
+
+// The search only reads a row's fields, so the words that its cells show have to be among them.
+data Row {
+  sheet: Listed,
+  earned: Int?,
+  repeated: Int?,
+  name: Text,
+  markers: Text,
+  standing: Text,
+  part: Text,
+}
+
+Row is fields.Fields
+
+fn row_of(line: Line) -> Row {
+  Line { sheet, earned, repeated } = line
+  Row {
+    sheet,
+    earned,
+    repeated,
+    name: "Sheet {sheet.number}",
+    markers: sheet.stretch.label(),
+    standing: status_label(sheet),
+    part: sheet.part?.label() else "",
+  }
+}
 
 view RegisterScreen(
   edit search: Text = "",
@@ -16,13 +43,14 @@ view RegisterScreen(
 ) at "/sheets" in Shell {
   live sheets = await Server.register.list()
   live me = await Server.account.me()
+  live rows = @sheets.map(row_of)
   live statuses = Status.all.map(it => FilterOption { value: it.name, label: it.label })
   live columns = [
-    data_table.column("sheet.number", "Sheet", width: 90),
+    data_table.column("sheet.number", "Sheet", width: 90, also_shows: ["name"]),
     data_table.column("sheet.date", "Date"),
     data_table.column("sheet.crew.name", "Crew", filter: true),
-    data_table.column("stretch", "Stretch", has_data: false),
-    data_table.column("sheet.status", "Status", options: @statuses),
+    data_table.column("markers", "Stretch", sortable: false),
+    data_table.column("sheet.status", "Status", options: @statuses, also_shows: ["standing", "part"]),
     data_table.column("earned", "Earned", cell_class: "earned"),
     data_table.column("repeated", "Repeated", cell_class: "repeated"),
   ]
@@ -35,7 +63,7 @@ view RegisterScreen(
   }
 
   live table = data_table.table(
-    @sheets,
+    @rows,
     line => "{line.sheet.number}",
     @columns,
     @query,
@@ -57,17 +85,15 @@ view RegisterScreen(
     view cell(line, field) {
       sheet = line.sheet
       match field {
-        "sheet.number" => <a class="row-link" href="/sheets/{sheet.number}">
-          "Sheet {sheet.number}"
-        </a>
+        "sheet.number" => <a class="row-link" href="/sheets/{sheet.number}">{line.name}</a>
         "sheet.date" => "{locale.date(sheet.date)}"
         "sheet.crew.name" => <CrewBadge crew={sheet.crew}/>
-        "stretch" => "{sheet.stretch.label()}"
+        "markers" => "{line.markers}"
         "earned" => if line.earned is some(earned) { "{meters(earned)}" }
         "repeated" => if line.repeated is some(repeated) and repeated > 0 { "{meters(repeated)}" }
         else => <div>
           <StatusMark sheet={sheet}/>
-          if sheet.part is some(part) { <div class="muted">{part.label()}</div> }
+          if line.part != "" { <div class="muted">{line.part}</div> }
         </div>
       }
     }
