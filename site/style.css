@@ -30,6 +30,8 @@ fieldset[name=code] { display: contents }
 .fields > button { align-self: end }
 @media (width < 44rem) { .fields > :first-child { flex-basis: 100% } }
 .fields.markers > div { flex: 1 1 8rem }
+/* A dialog that's opened from a table's cell would be set as that cell is. */
+td dialog { text-align: start; white-space: normal }
 dialog.roomy { width: min(38rem, 100% - 2rem); max-width: none }
 
 /* What lies on the road has the same color in every drawing. */
