@@ -92,6 +92,11 @@ fn remove_invited(staff: Staff, edit db: State, edit tx: Tx, id: Str) {
 // Otherwise someone could get back what they've lost, by having invited a second address.
 fn withdraw_sent_by(staff: Staff, edit db: State, edit tx: Tx, sender_id: Str) {
   for (id, sender) in db.senders.all().to_list() {
+    invariant every other: Text {
+      (db.postings.row(other) is none or db.postings.row(other) == (old db.postings).row(other))
+        and (db.senders.row(other) is none or db.senders.row(other) == (old db.senders).row(other))
+    }
+
     if sender.id == sender_id and tx.members.get(id)?.invited == true {
       remove_invited(staff, edit db, edit tx, id)
     }

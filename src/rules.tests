@@ -142,11 +142,12 @@ test "no invitation outlasts its sender's access or role" {
   (role, is_disabled) = (each(Role.member, :engineer, :admin), each(false, true))
   members.set_role(edit tx, mal, role.rank(), allowed, database)
   if is_disabled { members.disable(edit tx, mal, allowed, database) }
-  expect broken_between(db, db, tx) == if is_disabled or role is :member {
-    some("no invitation outlasts its sender's access or role")
-  } else {
-    none
-  }
+  expect broken_between(db, db, tx)
+    == if is_disabled or role is :member {
+      some("no invitation outlasts its sender's access or role")
+    } else {
+      none
+    }
 }
 
 test "a sheet is handed in by its crew, at the back of the line" {

@@ -75,7 +75,7 @@ view HandInScreen() at "/hand-in" in Shell {
   </form>
 }
 
-view CrewLine(crew: Crew) {<p>"This sheet is for " <CrewBadge crew={crew}/></p>}
+view CrewLine(crew: Crew) { <p>"This sheet is for " <CrewBadge crew={crew}/></p> }
 
 view RoadHint(standing: Standing) {
   road = standing.pass.road()

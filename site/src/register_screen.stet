@@ -50,7 +50,9 @@ view RegisterScreen(
     data_table.column("sheet.date", "Date"),
     data_table.column("sheet.crew.name", "Crew", filter: true),
     data_table.column("markers", "Stretch", sortable: false),
-    data_table.column("sheet.status", "Status", options: @statuses, also_shows: ["standing", "part"]),
+    data_table.column("sheet.status", "Status", options: @statuses, also_shows: [
+      "standing", "part",
+    ]),
     data_table.column("earned", "Earned", cell_class: "earned"),
     data_table.column("repeated", "Repeated", cell_class: "repeated"),
   ]
