@@ -86,7 +86,8 @@ Each screen replays the records afresh. With 3,000 sheets and 300 blockages, whi
 ## Reading the code
 - src/credit_rules.stet says the brief's rules of one meter, and src/replay.stet is proved to follow them. src/tally_rules.stet does the same for the totals, src/statement_rules.stet for statements, and src/record_rules.stet for what each call saves. src/credit_sums.stet, src/credit_limit.stet and src/part_limits.stet are only proofs.
 - src/state.stet has what's saved, src/rules.stet how it may change, and src/access.stet who may do what. Most other files in src/ export what the screens in site/src/ call, and share/ has what both sides need.
-- `stet test --scripts` runs the tests. src/season.tests has a realistic month, for screenshots. After changing a saved type, run `stet accept`.
+- site/src/strays.stet stops a press on an Accept that has just moved.
+- `stet test --scripts` runs the tests, some of which need Chromium. src/season.tests has a realistic month, for screenshots. After changing a saved type, run `stet accept`.
 
 The page uses Stet's look, data table, dialogs, menus, toasts, avatars and icons. It leaves out extra/zoomable, since the whole road should stay in view and the list under the drawing has each blocked stretch to the meter. It leaves out widgets/range_slider for markers, which have to be typed exactly, and widgets/tabs, since each screen has an address. The day-by-day chart is a drawing and not a data table, and Stet has no part for charts.
 

@@ -1,5 +1,7 @@
 # Reviews
 
+Since these were written, their three bugs have been fixed, and so have points 2 and 3 that the second left for the owner. The rest stand.
+
 ## 2027-01-09, at 5162467
 
 I found one bug, on the Review screen, and no wrong figure for credit, the road or a statement.
