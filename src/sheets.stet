@@ -36,7 +36,9 @@ export mutation hand_in(edit db: State, edit tx: Tx, typed: SheetEntry) -> Int {
   viewer = access.actor(db, tx)
   check_crew(db, viewer, typed.crew, "Press Hand in again if it's for your new crew.")
   check_backlog(db, access.own_crew(viewer))
-  add(edit db, tx, viewer, typed.entry())
+  number = add(edit db, tx, viewer, typed.entry())
+  prove has_new_step(old db, db, tx, number, :waiting, typed.note, none)
+  number
 }
 
 // The correction is a new sheet, at the back of the line. If it kept the old one's place, a crew
