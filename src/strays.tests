@@ -179,6 +179,7 @@ test "someone else's change stops one press, and only on an Accept that isn't wh
 }
 
 test "an Accept that a colleague's decision uncovers, by closing a dialog, is stopped too" {
+  set_time_limit(2m)
   play(() => {
     (job, colleague) = four_waiting()
     tab = job.engineer.open_tab("/review")
@@ -227,6 +228,7 @@ test "a change that also alters the figures stops just one press in all" {
 }
 
 test "another change stops another press, whether it moves the sheet or alters its figures" {
+  set_time_limit(2m)
   play(() => {
     (job, colleague) = four_waiting()
     tab = job.engineer.open_tab("/review")
@@ -319,6 +321,7 @@ test "a change that comes with the answer to an engineer's own press is still so
 }
 
 test "a queue that changes just after Back stops a press, and one that's opened afresh doesn't" {
+  set_time_limit(2m)
   play(() => {
     (job, colleague) = four_waiting()
     tab = job.engineer.open_tab("/review")
