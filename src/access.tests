@@ -4,7 +4,7 @@ import server/scenarios { TestClient, anonymous }
 import server/two_worlds
 import ./account { joined, signed_in }
 import ./crews { new_crew, post }
-import ./entry { Entry }
+import ./fixtures { february }
 import ./job {
   Job, accepting, accepting_part, block, entry_on, hand_in, handing_in, seen, start_job,
 }
@@ -43,7 +43,7 @@ test "only an engineer can tell what a member's email address is" with scenarios
   two_worlds.run(play, worlds => {
     job = start_job()
     Job { engineer: admin, bo, .. } = job
-    _ = hand_in(job.ann, 1, 10, 11)
+    _ = hand_in(job.ann, february(1), 10, 11)
     _ = worlds.secretly_either(
       owner: admin,
       outsiders: [bo, anonymous()],
@@ -82,11 +82,11 @@ fn set_up_users(name: Str) -> Customer {
 
   // Everyone on the job may read a crew's name, so it doesn't have the user's in it.
   post(admin, name, new_crew(admin, "Crew {admin.send(Server.crews.list()).size + 1}"))
-  _ = block(admin, 1, 10, 11)
-  first = user.send(handing_in(user, Entry { ..entry_on(1, 10, 11), note: "From {name}" }))
-  second = user.send(Server.sheets.correct(seen(user, first), entry_on(1, 10, 12)))
+  _ = block(admin, february(1), 10, 11)
+  first = hand_in(user, february(1), 10, 11, note: "From {name}")
+  second = user.send(Server.sheets.correct(seen(user, first), entry_on(february(1), 10, 12)))
   user.send(Server.sheets.withdraw(seen(user, second)))
-  admin.send(accepting_part(admin, hand_in(user, 2, 10, 12), 10, 11))
+  admin.send(accepting_part(admin, hand_in(user, february(2), 10, 12), 10, 11))
   Customer {
     people: [user],
     staff: [copy admin, copy clerk],  // They may see every user's data.
@@ -107,12 +107,12 @@ fn set_up_users(name: Str) -> Customer {
 // The test makes up most calls by itself, but not those whose inputs have to agree. So the outsider
 // sends those, about sheet 1.
 fn pry(outsider: TestClient, job: Job) {
-  (sheet, entry) = (seen(job.bo, 1), entry_on(1, 10, 11))
+  (sheet, entry) = (seen(job.bo, 1), entry_on(february(1), 10, 11))
   stretch = sheet.value.stretch
   _ = outsider.post_call(Server.preview.sheet(entry.date, stretch, 1))
   _ = outsider.post_call(Server.preview.blockage(entry.date, stretch, none))
   _ = outsider.post_call(Server.preview.still_clear(entry.date, stretch))
-  _ = outsider.post_call(Server.sheets.correct(sheet, entry_on(1, 10, 12)))
+  _ = outsider.post_call(Server.sheets.correct(sheet, entry_on(february(1), 10, 12)))
   _ = outsider.post_call(Server.sheets.withdraw(sheet))
   _ = outsider.post_call(Server.review.send_back(sheet, "No"))
   _ = outsider.post_call(accepting(job.bo, 1))
@@ -127,7 +127,7 @@ fn pry(outsider: TestClient, job: Job) {
 
   // Bo's own sheet is for the same road and day.
   _ = outsider.post_call(handing_in(outsider, entry))
-  _ = outsider.post_call(Server.sheets.correct(seen(job.bo, 2), entry_on(1, 10, 12)))
+  _ = outsider.post_call(Server.sheets.correct(seen(job.bo, 2), entry_on(february(1), 10, 12)))
   _ = outsider.post_call(Server.sheets.withdraw(seen(job.bo, 3)))
 }
 
@@ -138,14 +138,12 @@ test "a crew's note tells another crew nothing" with scenarios {
     _ = worlds.secretly_either(
       owner: job.ann,
       outsiders: [job.bo, cy, anonymous()],
-      () => job.ann.post_call(handing_in(job.ann, Entry {
-        ..entry_on(1, 10, 11),
-        note: "dozer broke",
-      })),
-      () => job.ann.post_call(handing_in(job.ann, Entry {
-        ..entry_on(1, 10, 11),
-        note: "all is well",
-      })),
+      () => job.ann.post_call(
+        handing_in(job.ann, entry_on(february(1), 10, 11, note: "dozer broke"))
+      ),
+      () => job.ann.post_call(
+        handing_in(job.ann, entry_on(february(1), 10, 11, note: "all is well"))
+      ),
     )
     expect job.bo.send(Server.register.one(1)).history.is_empty()
     for outsider in [job.bo, cy] { pry(outsider, job) }
@@ -156,8 +154,8 @@ test "an engineer's reason for returning a sheet tells another crew nothing" wit
   set_time_limit(5m)
   two_worlds.run(play, worlds => {
     (job, cy) = (start_job(), joined("cy"))
-    _ = block(job.engineer, 1, 10, 11)
-    sheet = seen(job.ann, hand_in(job.ann, 1, 10, 11))
+    _ = block(job.engineer, february(1), 10, 11)
+    sheet = seen(job.ann, hand_in(job.ann, february(1), 10, 11))
     _ = worlds.secretly_either(
       owner: job.engineer,
       outsiders: [job.bo, cy, anonymous()],
@@ -172,7 +170,7 @@ test "an engineer's reason for accepting a part tells another crew nothing" with
   set_time_limit(5m)
   two_worlds.run(play, worlds => {
     job = start_job()
-    _ = hand_in(job.ann, 1, 10, 11)
+    _ = hand_in(job.ann, february(1), 10, 11)
     one = accepting_part(job.engineer, 1, 10, 10.5, reason: "you were seen in the tea shop")
     other = accepting_part(job.engineer, 1, 10, 10.5, reason: "wrong marker")
     _ = worlds.secretly_either(
@@ -205,7 +203,7 @@ test "someone who moves to another crew leaves its notes behind, and can read th
     with scenarios {
   play(() => {
     job = start_job()
-    _ = (hand_in(job.ann, 1, 10, 11), hand_in(job.bo, 1, 11, 12))
+    _ = (hand_in(job.ann, february(1), 10, 11), hand_in(job.bo, february(1), 11, 12))
     post(job.engineer, "ann", 2)
     expect [1, 2].map(number => job.ann.send(Server.register.one(number)).history.size) == [0, 1]
     expect job.ann.send(Server.sheets.withdraw(seen(job.ann, 1))) fails e and e.kind is :forbidden

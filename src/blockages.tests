@@ -2,9 +2,7 @@ import test_tabs { BrowserTab, css }
 import server/scenarios
 import ../share/geography { Pass }
 import ./fixtures { february, march, test_pass }
-import ./job {
-  Job, accept, block, entry_on, handing_in, march_entry, start_job, start_march_job, strike_out,
-}
+import ./job { Job, accept, block, entry_on, hand_in, start_job, start_march_job, strike_out }
 import ./main { play }
 import ./pass
 import ./setup
@@ -42,8 +40,8 @@ test "an engineer records a slide, and strikes it out with a reason" with test_t
 test "a crew can't record or strike out a blockage, and none is struck out twice" {
   play(() => {
     job = start_job()
-    expect block(job.ann, 1, 10, 11) fails e and e.kind is :forbidden
-    number = block(job.engineer, 1, 10, 11)
+    expect block(job.ann, february(1), 10, 11) fails e and e.kind is :forbidden
+    number = block(job.engineer, february(1), 10, 11)
     expect strike_out(job.ann, number) fails e and e.kind is :forbidden
     strike_out(job.engineer, number)
     expect strike_out(job.engineer, number) fails e
@@ -54,9 +52,9 @@ test "a crew can't record or strike out a blockage, and none is struck out twice
 test "a blockage can be dated tomorrow, but no later" {
   play(() => {
     engineer = start_job().engineer
-    tomorrow = Entry { ..entry_on(1, 10, 11), date: february(28).plus_days(2) else never }
+    tomorrow = entry_on(march(2), 10, 11)
     expect engineer.send(Server.blockages.record(:slide, :before, tomorrow)) == 1
-    later = Entry { ..tomorrow, date: february(28).plus_days(3) else never }
+    later = entry_on(march(3), 10, 11)
     expect engineer.send(Server.blockages.record(:slide, :before, later)) fails e
       and e.message == "The date can't be after 2027-03-02."
   })
@@ -64,8 +62,8 @@ test "a blockage can be dated tomorrow, but no later" {
 
 test "the limits on dates go by the date that's saved" {
   play(() => {
-    engineer = start_march_job().engineer
-    (tomorrows, early) = (march_entry(11, 2, 3), entry_on(28, 2, 3))
+    engineer = start_march_job(today: march(10)).engineer
+    (tomorrows, early) = (entry_on(march(11), 2, 3), entry_on(february(28), 2, 3))
     last = Entry { ..early, date: time.Date.of(9999, 12, 31) else never }
     for entry in [tomorrows, last] {
       expect engineer.send(Server.blockages.record(:slide, :after, entry)) fails e
@@ -74,7 +72,7 @@ test "the limits on dates go by the date that's saved" {
 
     for call in [
       Server.blockages.record(:slide, :before, early),
-      Server.blockages.record(:slide, :after, entry_on(27, 2, 3)),
+      Server.blockages.record(:slide, :after, entry_on(february(27), 2, 3)),
     ] {
       expect engineer.send(call) fails e and e.message == "Work on the pass began on 2027-03-01."
     }
@@ -88,7 +86,7 @@ test "the limits on dates go by the date that's saved" {
 test "the pass can't be changed so as to leave a blockage out" {
   play(() => {
     engineer = start_job().engineer
-    _ = block(engineer, 2, 10, 11)
+    _ = block(engineer, february(2), 10, 11)
     later = Pass { ..test_pass(), first_day: february(3) }
     expect engineer.send(
       Server.setup.describe(calls.Edit.of(some(test_pass()), some(later)))
@@ -98,7 +96,7 @@ test "the pass can't be changed so as to leave a blockage out" {
 
 // Yak has cleared km 0 to 5 today, and the engineer types a slide on it, under the form's own date.
 fn type_todays_slide(job: Job) -> BrowserTab {
-  accept(job.engineer, job.ann.send(handing_in(job.ann, march_entry(10, 0, 5))))
+  accept(job.engineer, hand_in(job.ann, march(10), 0, 5))
   tab = job.engineer.open_tab("/blockages")
   tab.click("Record a blockage")
   tab.type("What fell", "slide")
@@ -110,7 +108,7 @@ fn type_todays_slide(job: Job) -> BrowserTab {
 
 test "a slide that fell after the day's work closes the road that was cleared" with test_tabs {
   play(() => {
-    job = start_march_job()
+    job = start_march_job(today: march(10))
     tab = type_todays_slide(job)
     tab.click("Record")
     expect job.engineer.send(Server.blockages.list()).is_empty()
@@ -134,7 +132,7 @@ test "a slide that fell after the day's work closes the road that was cleared" w
 test "a slide that fell before the day's work can be recorded in spite of the warning"
     with test_tabs {
   play(() => {
-    job = start_march_job()
+    job = start_march_job(today: march(10))
     tab = type_todays_slide(job)
     tab.click("Before that day's work")
     expect tab.is_visible("It will be saved under Mar 10, 2027.")
@@ -147,10 +145,10 @@ test "a slide that fell before the day's work can be recorded in spite of the wa
 
 test "the warning leaves out road that was buried later, and a waiting sheet's" with test_tabs {
   play(() => {
-    job = start_march_job()
-    accept(job.engineer, job.ann.send(handing_in(job.ann, march_entry(8, 0, 5))))
-    _ = job.engineer.send(Server.blockages.record(:snowfall, :before, march_entry(9, 4, 6)))
-    _ = job.bo.send(handing_in(job.bo, march_entry(10, 6, 7)))
+    job = start_march_job(today: march(10))
+    accept(job.engineer, hand_in(job.ann, march(8), 0, 5))
+    _ = block(job.engineer, march(9), 4, 6)
+    _ = hand_in(job.bo, march(10), 6, 7)
     tab = job.engineer.open_tab("/blockages")
     tab.click("Record a blockage")
     tab.type("What fell", "slide")

@@ -2,11 +2,10 @@ import calls { Edit }
 import server/scenarios
 import ../share/geography { Pass }
 import ./fixtures { february, march, march_pass }
-import ./job { accept, accept_part, hand_in, seen, send_back, strike_out }
+import ./job { accept, accept_part, block, hand_in, seen, send_back, strike_out }
 import ./main { play }
 import ./periods {
-  adjustments_of, close_through, closing_through, fell, first_week_closed, handed_in, lines_of,
-  sums_of,
+  adjustments_of, close_through, closing_through, first_week_closed, lines_of, sums_of,
 }
 import ./setup
 import ./sheets
@@ -17,7 +16,7 @@ with scenarios
 test "a late sheet is named on its own adjustment, and on the one that it takes from" {
   play(() => {
     job = first_week_closed()
-    accept(job.engineer, handed_in(job.ann, 2, 5, 7))
+    accept(job.engineer, hand_in(job.ann, march(2), 5, 7))
     expect adjustments_of(close_through(job.engineer, 14))
       == ["-2000 on 2: Sheet 4 accepted", "2000 on 4: Sheet 4 accepted"]
   })
@@ -26,8 +25,8 @@ test "a late sheet is named on its own adjustment, and on the one that it takes 
 test "a blockage isn't named if it only touches the sheet, or is replayed after it" {
   play(() => {
     job = first_week_closed()
-    slide = fell(job.engineer, :slide, 3, 4, 4.6)
-    _ = (fell(job.engineer, :snowfall, 3, 8, 9), fell(job.engineer, :snowfall, 4, 4, 8))
+    slide = block(job.engineer, march(3), 4, 4.6, cause: :slide)
+    _ = (block(job.engineer, march(3), 8, 9), block(job.engineer, march(4), 4, 8))
     expect adjustments_of(close_through(job.engineer, 14)) == ["600 on 2: Slide 1 recorded"]
 
     strike_out(job.engineer, slide)
@@ -61,7 +60,7 @@ test "records that changed and changed back make no adjustment" {
     job = first_week_closed()
     send_back(job.engineer, 1)
     accept(job.engineer, 1)
-    strike_out(job.engineer, fell(job.engineer, :slide, 3, 4, 5))
+    strike_out(job.engineer, block(job.engineer, march(3), 4, 5, cause: :slide))
     expect lines_of(close_through(job.engineer, 14)) == ["work 2000 on 3"]
   })
 }
@@ -69,10 +68,10 @@ test "records that changed and changed back make no adjustment" {
 test "a late press is refused if only a why has changed, but not for a record that no why names" {
   play(() => {
     job = first_week_closed()
-    _ = fell(job.engineer, :slide, 3, 4, 4.6)
+    _ = block(job.engineer, march(3), 4, 4.6, cause: :slide)
     press = closing_through(job.engineer, 14)
     day = each(3, 4)
-    _ = fell(job.engineer, :snowfall, day, 4, 4.6)
+    _ = block(job.engineer, march(day), 4, 4.6)
     if day == 3 {
       expect job.engineer.send(press) fails e and e.code == "changed_elsewhere"
     } else {
@@ -102,8 +101,8 @@ test "a sheet whose part has changed is named with both stretches, on each line 
 test "a part that's accepted late or taken back isn't named for the meters that were left out" {
   play(() => {
     job = first_week_closed()
-    accept_part(job.engineer, handed_in(job.bo, 1, 3, 6), 3, 4)
-    slide = fell(job.engineer, :slide, 3, 4, 4.6)
+    accept_part(job.engineer, hand_in(job.bo, march(1), 3, 6), 3, 4)
+    slide = block(job.engineer, march(3), 4, 4.6, cause: :slide)
     expect adjustments_of(close_through(job.engineer, 14)) == [
       "-1000 on 1: Sheet 4 accepted",
       "600 on 2: Slide 1 recorded",
@@ -125,7 +124,7 @@ test "days that are added by moving the first day earlier count as closed" {
     job = first_week_closed()
     earlier = Pass { ..march_pass(20), first_day: february(20) }
     _ = job.engineer.send(Server.setup.describe(Edit.of(some(march_pass(20)), some(earlier))))
-    accept(job.engineer, hand_in(job.bo, 25, 15, 16))
+    accept(job.engineer, hand_in(job.bo, february(25), 15, 16))
     expect lines_of(close_through(job.engineer, 14)) == ["work 2000 on 3", "adjustment 1000 on 4"]
     expect job.bo.send(Server.statements.one(1)).heading.from == march(1)
   })

@@ -4,12 +4,11 @@ import server/scenarios { becomes_true, wait }
 import ../share/stretch { Stretch }
 import ./crews { Crew }
 import ./fixtures { february, march }
-import ./job { accept, send_back }
+import ./job { accept, hand_in, send_back, start_march_job }
 import ./main { play }
 import ./people { invited }
 import ./periods {
-  close_through, closing_through, first_week_closed, handed_in, lines_of, proposal,
-  start_on_march_20, sums_of, three_sheets,
+  close_through, closing_through, first_week_closed, lines_of, proposal, sums_of, three_sheets,
 }
 import ./statements
 import ./credit
@@ -46,7 +45,7 @@ test "a late sheet leaves the closed statement as it was, and is carried forward
   play(() => {
     job = first_week_closed()
     first = job.bo.send(Server.statements.one(1))
-    accept(job.engineer, handed_in(job.ann, 2, 5, 7))
+    accept(job.engineer, hand_in(job.ann, march(2), 5, 7))
     expect job.bo.send(Server.statements.one(1)) == first
     credit = job.bo.send(Server.credit.totals(march(1), march(7)))
     expect credit.crews.map(it => it.tally.credited) == [7_000, 1_000]
@@ -63,10 +62,10 @@ test "a late sheet leaves the closed statement as it was, and is carried forward
 
 test "a waiting sheet is counted, doesn't stop the closing, and is an adjustment later" {
   play(() => {
-    job = start_on_march_20()
-    _ = handed_in(job.ann, 5, 0, 3)
-    accept(job.engineer, handed_in(job.bo, 5, 2, 4))
-    accept(job.engineer, handed_in(job.bo, 6, 2, 3))
+    job = start_march_job()
+    _ = hand_in(job.ann, march(5), 0, 3)
+    accept(job.engineer, hand_in(job.bo, march(5), 2, 4))
+    accept(job.engineer, hand_in(job.bo, march(6), 2, 3))
     expect [4, 5, 7].map(day => proposal(job.engineer, day).waiting) == [0, 1, 1]
     expect lines_of(close_through(job.engineer, 7)) == ["work 2000 on 2", "work 0 on 3"]
     expect proposal(job.engineer, 14).waiting == 1
@@ -85,8 +84,8 @@ test "a late press is refused just if the statement is no longer the one shown" 
     match upset {
       "returned" => send_back(job.engineer, 3)
       "new crew" => _ = crews.new_crew(job.engineer, "Tahr")
-      "accepted later" => accept(job.engineer, handed_in(job.bo, 16, 0, 12))
-      else => _ = handed_in(job.bo, 2, 0, 12)
+      "accepted later" => accept(job.engineer, hand_in(job.bo, march(16), 0, 12))
+      else => _ = hand_in(job.bo, march(2), 0, 12)
     }
 
     if upset is "returned" | "new crew" {
@@ -116,7 +115,7 @@ test "an engineer sees the statement and what's waiting, and is asked before clo
     with test_tabs {
   play(() => {
     job = three_sheets()
-    _ = (handed_in(job.bo, 7, 12, 13), handed_in(job.bo, 8, 13, 14))
+    _ = (hand_in(job.bo, march(7), 12, 13), hand_in(job.bo, march(8), 13, 14))
     tab = job.engineer.open_tab("/statements")
     tab.click("Close a period")
     tab.type("Close through", "2027-03-20")

@@ -1,6 +1,7 @@
 import test_tabs { BrowserTab, css }
 import server/scenarios
 import ../share/stretch { marker_at }
+import ./fixtures { february }
 import ./job { Job, accept, block, cleared, hand_in, send_back, start_job, strike_out }
 import ./main { play }
 import ./pass
@@ -10,10 +11,10 @@ with scenarios
 // Yak earns 3,000 m and then 300 m. Ibex earns 1,000 m of winter snow and 500 m that was buried, of
 // which Yak's waiting sheet would take 200 m.
 fn work(job: Job) {
-  _ = (cleared(job, job.ann, 1, 10, 13), block(job.engineer, 3, 11.7, 12.5))
-  _ = (cleared(job, job.bo, 3, 12, 14), cleared(job, job.ann, 4, 11, 12))
-  _ = hand_in(job.ann, 2, 13, 13.2)
-  send_back(job.engineer, hand_in(job.bo, 1, 20, 30))
+  _ = (cleared(job, job.ann, february(1), 10, 13), block(job.engineer, february(3), 11.7, 12.5))
+  _ = (cleared(job, job.bo, february(3), 12, 14), cleared(job, job.ann, february(4), 11, 12))
+  _ = hand_in(job.ann, february(2), 13, 13.2)
+  send_back(job.engineer, hand_in(job.bo, february(1), 20, 30))
 }
 
 fn row(tab: BrowserTab, position: Int) -> Text {
@@ -68,10 +69,15 @@ fn enter(job: Job, records: [Record]) {
   for record in records {
     (from, to) = (marker_at(record.from * 1_000), marker_at(record.to * 1_000 + 1_000))
     if record.author is :engineer {
-      number = block(job.engineer, record.day, from, to)
+      number = block(job.engineer, february(record.day), from, to)
       if not record.counts { strike_out(job.engineer, number) }
     } else {
-      number = hand_in(if record.author is :ann { job.ann } else { job.bo }, record.day, from, to)
+      number = hand_in(
+        if record.author is :ann { job.ann } else { job.bo },
+        february(record.day),
+        from,
+        to,
+      )
       if record.counts { to_accept.push(number) } else { send_back(job.engineer, number) }
     }
   }

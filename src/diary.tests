@@ -9,9 +9,9 @@ with scenarios
 test "each day shows what was earned and what lay on the road" with test_tabs {
   play(() => {
     job = start_job()
-    _ = (cleared(job, job.ann, 26, 10, 14), cleared(job, job.bo, 26, 13, 15))
-    _ = (block(job.engineer, 27, 11, 13), cleared(job, job.ann, 28, 10, 12))
-    _ = hand_in(job.bo, 28, 20, 30)
+    _ = (cleared(job, job.ann, february(26), 10, 14), cleared(job, job.bo, february(26), 13, 15))
+    _ = (block(job.engineer, february(27), 11, 13), cleared(job, job.ann, february(28), 10, 12))
+    _ = hand_in(job.bo, february(28), 20, 30)
     tab = job.ann.open_tab("/")
     expect tab.texts(css(".diary .date"))[..4] == ["Mar 1", "Feb 28", "Feb 27", "Feb 26"]
     expect tab.texts(css(".diary .number"))[..5] == ["", "1,000 m", "", "5,000 m", ""]

@@ -1,6 +1,7 @@
 // The forms in which a date and markers are typed.
 import test_tabs { BrowserTab }
 import server/scenarios { TestClient, wait }
+import ./fixtures { february }
 import ./job { hand_in, start_job }
 import ./main { play }
 
@@ -64,7 +65,7 @@ test "what was typed comes back whole, with its date, or not at all" {
   set_time_limit(5m)
   play(() => {
     job = start_job()
-    _ = hand_in(job.ann, 1, 10, 11)
+    _ = hand_in(job.ann, february(1), 10, 11)
     wait(9h + 25m)  // It's five to midnight at the pass.
     form = each(Form.hand_in, :correction, :blockage)
     person = if form is :blockage { copy job.engineer } else { copy job.ann }

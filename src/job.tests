@@ -1,14 +1,17 @@
-// The people and the steps that most scenes share.
+// The people and the steps that scenes share. A step takes a date, such as `march(2)`, so it suits
+// either way of starting. The steps for closing a period are in periods.tests.
 import calls { ExportCall, Seen }
+import time
 import server/scenarios { TestClient, wait }
+import ../share/cause { Cause }
 import ../share/geography { Pass }
 import ../share/stretch { Marker }
 import ./account { joined, signed_in }
 import ./blockages
 import ./credit
 import ./crews { new_crew, post }
-import ./entry { Entry, Part, Reason, SheetEntry }
-import ./fixtures { february, march, march_pass, test_pass }
+import ./entry { Entry, Note, Part, Reason, SheetEntry }
+import ./fixtures { march, march_pass, test_pass }
 import ./pass
 import ./preview
 import ./register { Listed }
@@ -19,6 +22,7 @@ import ./sheets
 // Ann is in the crew Yak, and Bo is in Ibex.
 pub data Job { engineer: TestClient, ann: TestClient, bo: TestClient }
 
+// Today is March 1. The usual pass is km 10 to 30, and work on it began on February 1.
 pub fn start_job(pass: Pass = test_pass()) -> Job {
   job = Job { engineer: signed_in("admin"), ann: joined("ann"), bo: joined("bo") }
   describe_pass(job.engineer, pass: pass)
@@ -27,18 +31,14 @@ pub fn start_job(pass: Pass = test_pass()) -> Job {
   job
 }
 
-// It's March 10 once this returns.
-pub fn start_march_job(far_end: Marker = 20) -> Job {
-  wait(24h * 9)
+// The pass starts at km 0, and work on it began on March 1.
+pub fn start_march_job(today: time.Date = march(20), far_end: Marker = 20) -> Job {
+  wait(24h * time.days_between(march(1), today))
   start_job(pass: march_pass(far_end))
 }
 
-pub fn march_entry(day: Int, from: Marker, to: Marker) -> Entry {
-  Entry { date: march(day), from, to }
-}
-
-pub fn entry_on(day: Int, from: Marker, to: Marker) -> Entry {
-  Entry { date: february(day), from, to }
+pub fn entry_on(date: time.Date, from: Marker, to: Marker, note: Note = "") -> Entry {
+  Entry { date, from, to, note }
 }
 
 // The call that Hand in would send from a form that names the crew that they're in now, if any.
@@ -52,8 +52,14 @@ pub fn handing_in_for(crew: Int?, entry: Entry) -> ExportCall<Int> {
   Server.sheets.hand_in(SheetEntry { crew, date, from, to, note })
 }
 
-pub fn hand_in(member: TestClient, day: Int, from: Marker, to: Marker) -> Int {
-  member.send(handing_in(member, entry_on(day, from, to)))
+pub fn hand_in(
+  member: TestClient,
+  date: time.Date,
+  from: Marker,
+  to: Marker,
+  note: Note = "",
+) -> Int {
+  member.send(handing_in(member, Entry { date, from, to, note }))
 }
 
 // The sheet as it would be on their screen now.
@@ -93,8 +99,16 @@ pub fn send_back(engineer: TestClient, number: Int) {
   engineer.send(Server.review.send_back(seen(engineer, number), "Check the markers."))
 }
 
-pub fn block(engineer: TestClient, day: Int, from: Marker, to: Marker) -> Int {
-  engineer.send(Server.blockages.record(:snowfall, :before, entry_on(day, from, to)))
+// Records a blockage that fell before that day's work.
+pub fn block(
+  engineer: TestClient,
+  date: time.Date,
+  from: Marker,
+  to: Marker,
+  cause: Cause = :snowfall,
+  note: Note = "",
+) -> Int {
+  engineer.send(Server.blockages.record(cause, :before, Entry { date, from, to, note }))
 }
 
 pub fn strike_out(engineer: TestClient, number: Int) {
@@ -103,8 +117,8 @@ pub fn strike_out(engineer: TestClient, number: Int) {
 }
 
 // Hands in a sheet, and has it accepted.
-pub fn cleared(job: Job, member: TestClient, day: Int, from: Marker, to: Marker) -> Int {
-  number = hand_in(member, day, from, to)
+pub fn cleared(job: Job, member: TestClient, date: time.Date, from: Marker, to: Marker) -> Int {
+  number = hand_in(member, date, from, to)
   accept(job.engineer, number)
   number
 }

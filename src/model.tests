@@ -141,7 +141,11 @@ data Drawn { author: Author, day: Day, one_end: Cell, other_end: Cell, fate: Fat
 
 fn entry_of(row: Row) -> Entry {
   (low, high) = (marker_at(row.stretch().from), marker_at(row.stretch().to))
-  if row.crew == 2 { entry_on(row.day, high, low) } else { entry_on(row.day, low, high) }
+  if row.crew == 2 {
+    entry_on(february(row.day), high, low)
+  } else {
+    entry_on(february(row.day), low, high)
+  }
 }
 
 fn is_double(rows: [Row], row: Row) -> Bool {

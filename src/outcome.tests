@@ -14,9 +14,9 @@ fn earns(tab: BrowserTab) -> Text { tab.texts(css(".earns")).join("") }
 test "a sheet tells a repeated claim from road that was buried again, and from winter snow" {
   play(() => {
     job = start_job()
-    _ = cleared(job, job.ann, 1, 10, 13)
-    snowfall = block(job.engineer, 3, 12.5, 13.2)
-    tab = job.bo.open_tab("/sheets/{cleared(job, job.bo, 3, 12, 14)}")
+    _ = cleared(job, job.ann, february(1), 10, 13)
+    snowfall = block(job.engineer, february(3), 12.5, 13.2)
+    tab = job.bo.open_tab("/sheets/{cleared(job, job.bo, february(3), 12, 14)}")
     expect earns(tab) == "Earns 1,500 m of the 2,000 m claimed"
     expect tab.texts(css(".pieces li > div > span")) == [
       "Already cleared by Yak on Feb 1, in sheet 1",
@@ -36,7 +36,8 @@ test "a sheet tells a repeated claim from road that was buried again, and from w
 test "on one day the sheet handed in first gets the meter, whichever is accepted first" {
   play(() => {
     job = start_job()
-    (first, second) = (hand_in(job.ann, 5, 10, 12), hand_in(job.bo, 5, 11.5, 14))
+    (first, second) =
+      (hand_in(job.ann, february(5), 10, 12), hand_in(job.bo, february(5), 11.5, 14))
     for number in each([first, second], [second, first]) { accept(job.engineer, number) }
     tab = job.ann.open_tab("/sheets")
     expect tab.texts(css("td.earned")) == ["2,000 m", "2,000 m"]
@@ -47,8 +48,8 @@ test "on one day the sheet handed in first gets the meter, whichever is accepted
 test "both crews are told what's at stake while the sheet that's ahead is waiting" {
   play(() => {
     job = start_job()
-    first = hand_in(job.ann, 5, 10, 12)
-    _ = cleared(job, job.bo, 5, 11.5, 14)
+    first = hand_in(job.ann, february(5), 10, 12)
+    _ = cleared(job, job.bo, february(5), 11.5, 14)
     (anns, bos) = (job.ann.open_tab("/sheets/1"), job.bo.open_tab("/sheets/2"))
     expect earns(anns) == "Would earn 2,000 m of the 2,000 m claimed"
     expect anns.texts(css(".alert"))
@@ -70,8 +71,8 @@ test "both crews are told what's at stake while the sheet that's ahead is waitin
 test "a sheet takes nothing from one that a snowfall separates it from" {
   play(() => {
     job = start_job()
-    _ = (block(job.engineer, 6, 10, 30), cleared(job, job.bo, 6, 10, 12))
-    outcome = job.ann.send(Server.register.one(hand_in(job.ann, 5, 10, 12))).outcome
+    _ = (block(job.engineer, february(6), 10, 30), cleared(job, job.bo, february(6), 10, 12))
+    outcome = job.ann.send(Server.register.one(hand_in(job.ann, february(5), 10, 12))).outcome
     expect outcome.effect == Effect { earns: 2_000, takes: [] }
   })
 }

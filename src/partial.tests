@@ -6,11 +6,15 @@ import server/scenarios { becomes_true, kill, start, wait }
 import ../share/stretch { Marker, Stretch }
 import ./credit { Tally }
 import ./entry { Part }
-import ./job { Job, accept, accept_part, accepting, accepting_part, credits, road, seen, send_back }
+import ./fixtures { march }
+import ./job {
+  Job, accept, accept_part, accepting, accepting_part, block, credits, hand_in, road, seen,
+  send_back, start_march_job,
+}
 import ./main { play }
 import ./outcome { Effect }
 import ./people { id_of, invited }
-import ./periods { close_through, fell, handed_in, lines_of, rows_in, start_on_march_20 }
+import ./periods { close_through, lines_of, rows_in }
 import ./preview
 import ./register
 import ./review
@@ -20,9 +24,9 @@ with scenarios
 
 // Yak's sheet 1 is waiting, and is 100 m too long. Ibex's sheet 2 is behind it, and is accepted.
 fn yak_overshot() -> Job {
-  job = start_on_march_20()
-  _ = handed_in(job.ann, 5, 11, 14.1)
-  accept(job.engineer, handed_in(job.bo, 5, 12, 15))
+  job = start_march_job()
+  _ = hand_in(job.ann, march(5), 11, 14.1)
+  accept(job.engineer, hand_in(job.bo, march(5), 12, 15))
   job
 }
 
@@ -32,15 +36,15 @@ fn rows_of(download: Str) -> List<Text> {
 
 test "what's left out of a sheet isn't clear, credited or repeated" {
   play(() => {
-    job = start_on_march_20()
-    accept_part(job.engineer, handed_in(job.ann, 2, 0, 5), 0, 4.2)
+    job = start_march_job()
+    accept_part(job.engineer, hand_in(job.ann, march(2), 0, 5), 0, 4.2)
     expect road(job) == (4_200, 15_800)
     expect job.bo.send(Server.credit.totals(none, none)).all
       == Tally { credited: 4_200, winter: 4_200 }
     expect rows_of(job.bo.send(Server.credit.statement(none, none)))
       == ["1,2027-03-02,Yak,0,4.2,4200,4200,0,0,0"]
 
-    accept(job.engineer, handed_in(job.bo, 3, 4, 6))
+    accept(job.engineer, hand_in(job.bo, march(3), 4, 6))
     expect job.bo.send(Server.register.list()).map(it => (it.earned, it.repeated))
       == [(some(4_200), some(0)), (some(1_800), some(200))]
   })
@@ -48,8 +52,8 @@ test "what's left out of a sheet isn't clear, credited or repeated" {
 
 test "a part is at least 1 m of the sheet and not all of it, and takes an engineer and a reason" {
   play(() => {
-    job = start_on_march_20()
-    sheet = seen(job.ann, handed_in(job.ann, 2, 2, 5))
+    job = start_march_job()
+    sheet = seen(job.ann, hand_in(job.ann, march(2), 2, 5))
     refused: List<(Marker, Marker, Int, Text)> = [
       (1.999, 4, 2_001, "The part has to be within km 2 to 5."),
       (3, 5.001, 2_001, "The part has to be within km 2 to 5."),
@@ -78,10 +82,10 @@ test "a part is at least 1 m of the sheet and not all of it, and takes an engine
 
 test "a part tells road that was buried again from winter snow, and from a repeat" {
   play(() => {
-    job = start_on_march_20()
-    accept(job.engineer, handed_in(job.ann, 2, 0, 5))
-    _ = fell(job.engineer, :slide, 4, 1, 3)
-    accept_part(job.engineer, handed_in(job.bo, 4, 0, 6), 2, 5.5)
+    job = start_march_job()
+    accept(job.engineer, hand_in(job.ann, march(2), 0, 5))
+    _ = block(job.engineer, march(4), 1, 3, cause: :slide)
+    accept_part(job.engineer, hand_in(job.bo, march(4), 0, 6), 2, 5.5)
     expect job.bo.send(Server.credit.totals(none, none)).crews[1].tally
       == Tally { credited: 1_500, buried: 1_000, winter: 500, repeated: 2_000 }
     expect road(job).0 == 1_000
@@ -162,8 +166,8 @@ test "a crew can hand in what was left out, but not the same sheet again" {
   play(() => {
     job = yak_overshot()
     accept_part(job.engineer, 1, 11, 14)
-    expect handed_in(job.ann, 5, 11, 14.1) fails e and e.message.ends_with("as sheet 1.")
-    expect handed_in(job.ann, 5, 14, 14.1) == 3
+    expect hand_in(job.ann, march(5), 11, 14.1) fails e and e.message.ends_with("as sheet 1.")
+    expect hand_in(job.ann, march(5), 14, 14.1) == 3
   })
 }
 
@@ -325,7 +329,7 @@ test "a part is accepted just once through a lost reply" with test_tabs {
 test "what's typed for one sheet's part isn't offered for another's" with test_tabs {
   play(() => {
     job = yak_overshot()
-    _ = handed_in(job.bo, 6, 10, 15)
+    _ = hand_in(job.bo, march(6), 10, 15)
     tab = filled_in(job, "/review")
     if each(false, true) { tab.click("Cancel") } else { tab.reload() }
     wait(1s)

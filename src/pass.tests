@@ -2,8 +2,7 @@ import test_tabs { BrowserTab, css }
 import server/scenarios { becomes_true }
 import ./account { signed_in }
 import ./blockages
-import ./entry { Entry }
-import ./fixtures { february }
+import ./fixtures { february, march }
 import ./job { block, cleared, entry_on, hand_in, send_back, start_job }
 import ./main { play }
 import ./season { play_season }
@@ -32,9 +31,9 @@ test "the road is clear from each end up to the first blockage, by accepted shee
     tab = job.ann.open_tab("/")
     expect reach(tab) == "0 km | as far as km 10 | 20 km | of 20 km | 0 km | as far as km 30"
 
-    _ = (cleared(job, job.ann, 1, 10, 16), cleared(job, job.bo, 2, 30, 27.25))
-    _ = (block(job.engineer, 3, 14, 15), hand_in(job.ann, 4, 14, 18))
-    send_back(job.engineer, hand_in(job.bo, 4, 20, 28))
+    _ = (cleared(job, job.ann, february(1), 10, 16), cleared(job, job.bo, february(2), 30, 27.25))
+    _ = (block(job.engineer, february(3), 14, 15), hand_in(job.ann, february(4), 14, 18))
+    send_back(job.engineer, hand_in(job.bo, february(4), 20, 28))
     tab.reload()
     expect reach(tab)
       == "4 km | as far as km 14 | 12.25 km | of 20 km | 2.75 km | as far as km 27.25"
@@ -56,12 +55,12 @@ test "the road is clear from each end up to the first blockage, by accepted shee
 test "an open pass is closed on everyone's screen by an evening slide of one meter" {
   play(() => {
     job = start_job()
-    _ = (cleared(job, job.ann, 1, 10, 22), cleared(job, job.bo, 1, 22, 30))
+    _ = (cleared(job, job.ann, february(1), 10, 22), cleared(job, job.bo, february(1), 22, 30))
     tab = job.bo.open_tab("/")
     expect reach(tab)
       == "20 km | all the way | 0 km | Reported clear from end to end | 20 km | all the way"
 
-    slide = Entry { ..entry_on(1, 22, 22.001), date: february(28).plus_days(2) else never }
+    slide = entry_on(march(2), 22, 22.001)
     _ = job.engineer.send(Server.blockages.record(:slide, :before, slide))
     expect becomes_true(5s, () => reach(tab).starts_with("12 km | as far as km 22 | 0.001 km"))
     expect reach(tab).ends_with("7.999 km | as far as km 22.001")

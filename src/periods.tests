@@ -1,37 +1,20 @@
-// The steps that the scenes about statements share. The pass is km 0 to 20, work began on March 1,
-// and today is March 20.
+// The steps for closing a period and reading its statement, on the job of `start_march_job`.
 import calls { ExportCall, Seen }
 import test_tabs { BrowserTab, css }
-import server/scenarios { TestClient, wait }
-import ../share/cause { Cause }
-import ../share/stretch { Marker }
+import server/scenarios { TestClient }
 import ../share/why { why_adjusted }
-import ./blockages
 import ./closing { Proposal }
 import ./fixtures { march }
-import ./job { Job, accept, handing_in, march_entry, start_march_job }
+import ./job { Job, accept, hand_in, start_march_job }
 import ./statement { Figures }
 import ./statements
 
-pub fn start_on_march_20() -> Job {
-  wait(24h * 10)
-  start_march_job()
-}
-
-pub fn handed_in(member: TestClient, day: Int, from: Marker, to: Marker) -> Int {
-  member.send(handing_in(member, march_entry(day, from, to)))
-}
-
-pub fn fell(engineer: TestClient, cause: Cause, day: Int, from: Marker, to: Marker) -> Int {
-  engineer.send(Server.blockages.record(cause, :before, march_entry(day, from, to)))
-}
-
 // Yak has sheets 1 and 3, and Ibex has sheet 2.
 pub fn three_sheets() -> Job {
-  job = start_on_march_20()
-  accept(job.engineer, handed_in(job.ann, 2, 0, 5))
-  accept(job.engineer, handed_in(job.bo, 3, 4, 8))
-  accept(job.engineer, handed_in(job.ann, 9, 8, 10))
+  job = start_march_job()
+  accept(job.engineer, hand_in(job.ann, march(2), 0, 5))
+  accept(job.engineer, hand_in(job.bo, march(3), 4, 8))
+  accept(job.engineer, hand_in(job.ann, march(9), 8, 10))
   job
 }
 

@@ -3,17 +3,18 @@ import test_server { NetworkMode }
 import test_tabs { css }
 import server/scenarios { becomes_true, wait }
 import ../share/stretch { Marker }
+import ./fixtures { february, march }
 import ./job { accepting, block, cleared, entry_on, hand_in, handing_in, start_job, strike_out }
 import ./main { play }
 import ./pass
-import ./periods { close_through, first_week_closed, handed_in, three_sheets }
+import ./periods { close_through, first_week_closed, three_sheets }
 
 with scenarios, test_tabs
 
 test "a crew sees what a sheet would earn as they type it" {
   play(() => {
     job = start_job()
-    _ = (cleared(job, job.bo, 1, 10, 12), hand_in(job.bo, 2, 12, 12.25))
+    _ = (cleared(job, job.bo, february(1), 10, 12), hand_in(job.bo, february(2), 12, 12.25))
     tab = job.ann.open_tab("/hand-in")
     expect tab.is_visible("The road runs from km 10 to 30, and is closed from km 12 to 30.")
     tab.type("From marker (km)", "11.5")
@@ -34,8 +35,8 @@ test "a crew sees what a sheet would earn as they type it" {
 test "an engineer sees whose credit a late blockage would change" {
   play(() => {
     job = start_job()
-    _ = (cleared(job, job.ann, 1, 10, 14), cleared(job, job.bo, 5, 11, 13))
-    _ = block(job.engineer, 2, 10, 11.25)
+    _ = (cleared(job, job.ann, february(1), 10, 14), cleared(job, job.bo, february(5), 11, 13))
+    _ = block(job.engineer, february(2), 10, 11.25)
     tab = job.engineer.open_tab("/blockages")
     tab.click("Strike out snowfall 1")
     expect tab.texts(css(".alert")) == ["Ibex loses 250 m of credit, on sheet 2."]
@@ -79,8 +80,8 @@ test "on a bad connection, each preview says that it's waiting, and then catches
   set_time_limit(2m)
   play(() => {
     job = start_job()
-    _ = (cleared(job, job.ann, 1, 10, 14), cleared(job, job.bo, 5, 11, 13))
-    _ = (block(job.engineer, 2, 10, 11.25), hand_in(job.ann, 6, 20, 21))
+    _ = (cleared(job, job.ann, february(1), 10, 14), cleared(job, job.bo, february(5), 11, 13))
+    _ = (block(job.engineer, february(2), 10, 11.25), hand_in(job.ann, february(6), 20, 21))
     previewed = Previewed.all[each(0..Previewed.all.size)]
     tab = match previewed {
       :sheet => job.ann.open_tab("/hand-in")
@@ -131,7 +132,7 @@ test "the road that stays clear is never shown for other markers or another date
   set_time_limit(2m)
   play(() => {
     job = start_job()
-    _ = (cleared(job, job.ann, 4, 10, 14), cleared(job, job.bo, 5, 11, 13))
+    _ = (cleared(job, job.ann, february(4), 10, 14), cleared(job, job.bo, february(5), 11, 13))
     tab = job.engineer.open_tab("/blockages")
     tab.click("Record a blockage")
     tab.type("Date it fell", "2027-02-04")
@@ -174,11 +175,11 @@ test "no blocked road is reported clear unless the form said so, or it was clear
       (day, (from, to)) = (1 + rng.below(4), draw_markers(edit rng))
       if accepted.has((day, from, to)) { continue }
       match rng.below(6) {
-        0 => _ = block(job.engineer, day, from, to)
-        1 => strike_out(job.engineer, block(job.engineer, day, from, to))
-        2 => _ = job.bo.post_call(handing_in(job.bo, entry_on(day, from, to)))
+        0 => _ = block(job.engineer, february(day), from, to)
+        1 => strike_out(job.engineer, block(job.engineer, february(day), from, to))
+        2 => _ = job.bo.post_call(handing_in(job.bo, entry_on(february(day), from, to)))
         else => {
-          _ = cleared(job, job.ann, day, from, to)
+          _ = cleared(job, job.ann, february(day), from, to)
           accepted.push((day, from, to))
         }
       }
@@ -219,8 +220,8 @@ test "accepting a sheet says just which credit would move in a closed period" {
     job = first_week_closed()
 
     // These take from a closed sheet, take from an open one, earn nothing, and aren't late.
-    _ = (handed_in(job.ann, 2, 5, 7), handed_in(job.bo, 7, 8, 9))
-    _ = (handed_in(job.bo, 7, 0, 1), handed_in(job.bo, 8, 9, 11))
+    _ = (hand_in(job.ann, march(2), 5, 7), hand_in(job.bo, march(7), 8, 9))
+    _ = (hand_in(job.bo, march(7), 0, 1), hand_in(job.bo, march(8), 9, 11))
     expect [4, 5, 6, 7].map(it => job.engineer.open_tab("/sheets/{it}").texts(css(".carried")))
       == [carried_on("sheets 2 and 4"), carried_on("sheet 5"), [], []]
 
@@ -252,7 +253,7 @@ test "recording or striking out a blockage says which credit would move in a clo
 test "a closing doesn't stop a press on Accept" {
   play(() => {
     job = three_sheets()
-    acceptance = accepting(job.engineer, handed_in(job.ann, 2, 5, 7))
+    acceptance = accepting(job.engineer, hand_in(job.ann, march(2), 5, 7))
     _ = close_through(job.engineer, 7)
     expect job.engineer.post_call(acceptance).status() == 200
   })

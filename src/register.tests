@@ -1,15 +1,15 @@
 import test_tabs { BrowserTab, css }
 import server/scenarios { wait }
-import ./job { Job, accept, accept_part, send_back }
+import ./fixtures { march }
+import ./job { Job, accept, accept_part, hand_in, send_back, start_march_job }
 import ./main { play }
-import ./periods { handed_in, start_on_march_20 }
 
 with scenarios, test_tabs
 
 fn two_sheets() -> Job {
-  job = start_on_march_20()
-  accept_part(job.engineer, handed_in(job.ann, 2, 0, 20), 0, 4.25)
-  _ = handed_in(job.bo, 5, 11.35, 14.1)
+  job = start_march_job()
+  accept_part(job.engineer, hand_in(job.ann, march(2), 0, 20), 0, 4.25)
+  _ = hand_in(job.bo, march(5), 11.35, 14.1)
   job
 }
 
@@ -35,8 +35,8 @@ test "the search finds a sheet by its name, its markers and its part" {
 test "whatever a cell shows finds its row" {
   play(() => {
     job = two_sheets()
-    accept(job.engineer, handed_in(job.bo, 6, 3.005, 9))
-    send_back(job.engineer, handed_in(job.ann, 7, 17, 18))
+    accept(job.engineer, hand_in(job.bo, march(6), 3.005, 9))
+    send_back(job.engineer, hand_in(job.ann, march(7), 17, 18))
     tab = job.ann.open_tab("/sheets")
     var missed = List<Text>()
     for place, name in found_by(tab, "") {

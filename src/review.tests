@@ -2,6 +2,7 @@ import tasks
 import test_tabs { css }
 import server/scenarios { TestClient, becomes_true, wait }
 import ../share/status { Status }
+import ./fixtures { february }
 import ./job {
   accept, accepting, block, cleared, entry_on, hand_in, seen, send_back, start_job, strike_out,
 }
@@ -13,7 +14,7 @@ with scenarios
 test "a sheet is returned with a reason, corrected and accepted" with test_tabs {
   play(() => {
     job = start_job()
-    _ = hand_in(job.ann, 1, 10, 14.25)
+    _ = hand_in(job.ann, february(1), 10, 14.25)
     (office, camp) = (job.engineer.open_tab("/sheets/1"), job.ann.open_tab("/sheets/1"))
     office.click("Return sheet 1")
     office.type("Reason", " ")
@@ -44,21 +45,23 @@ test "a sheet is returned with a reason, corrected and accepted" with test_tabs 
 test "a crew withdraws a sheet, and can then hand it in afresh" with test_tabs {
   play(() => {
     job = start_job()
-    _ = hand_in(job.ann, 1, 10, 11)
+    _ = hand_in(job.ann, february(1), 10, 11)
     tab = job.ann.open_tab("/sheets/1")
     tab.click("Withdraw")
     tab.click("Withdraw it")
     expect tab.texts(css("hgroup .status")) == ["Withdrawn"]
     expect accept(job.engineer, 1) fails e and e.message == "The crew has withdrawn this sheet."
-    expect hand_in(job.ann, 1, 10, 11) == 2
+    expect hand_in(job.ann, february(1), 10, 11) == 2
   })
 }
 
 test "a correction that's refused leaves the old sheet as it was" {
   play(() => {
     job = start_job()
-    _ = hand_in(job.ann, 1, 10, 11)
-    expect job.ann.send(Server.sheets.correct(seen(job.ann, 1), entry_on(1, 10, 99))) fails _
+    _ = hand_in(job.ann, february(1), 10, 11)
+    expect job.ann.send(
+      Server.sheets.correct(seen(job.ann, 1), entry_on(february(1), 10, 99))
+    ) fails _
     expect seen(job.ann, 1).value.status is :waiting
   })
 }
@@ -68,14 +71,14 @@ fn try_to_make(person: TestClient, next: Status) {
     :accepted => accept(person, 1)
     :returned => send_back(person, 1)
     :withdrawn => person.send(Server.sheets.withdraw(seen(person, 1)))
-    else => _ = person.send(Server.sheets.correct(seen(person, 1), entry_on(1, 10, 12)))
+    else => _ = person.send(Server.sheets.correct(seen(person, 1), entry_on(february(1), 10, 12)))
   }
 }
 
 test "the page offers each person just what the server allows" {
   play(() => {
     job = start_job()
-    _ = hand_in(job.ann, 1, 10, 11)
+    _ = hand_in(job.ann, february(1), 10, 11)
     status = each(Status.waiting, :accepted, :returned, :withdrawn)
     if status is :accepted { accept(job.engineer, 1) }
     if status is :returned { send_back(job.engineer, 1) }
@@ -102,7 +105,7 @@ test "the page offers each person just what the server allows" {
 test "someone who has been promoted can't decide on their own sheet" {
   play(() => {
     job = start_job()
-    _ = (hand_in(job.ann, 1, 10, 11), hand_in(job.bo, 1, 11, 12))
+    _ = (hand_in(job.ann, february(1), 10, 11), hand_in(job.bo, february(1), 11, 12))
     job.engineer.send(Server.people.set_role(id_of(job.engineer, "ann"), :engineer))
     expect accept(job.ann, 1) fails e and e.message.starts_with("You handed this sheet in")
     accept(job.ann, 2)
@@ -112,7 +115,7 @@ test "someone who has been promoted can't decide on their own sheet" {
 test "an engineer who is behind can't accept a sheet that has just been returned" {
   play(() => {
     job = start_job()
-    _ = hand_in(job.ann, 1, 10, 11)
+    _ = hand_in(job.ann, february(1), 10, 11)
     acceptance = accepting(job.engineer, 1)
     send_back(job.engineer, 1)
     expect job.engineer.send(acceptance) fails e and e.code == "changed_elsewhere"
@@ -122,7 +125,7 @@ test "an engineer who is behind can't accept a sheet that has just been returned
 test "an engineer who is behind can't undo a second return, which they haven't read" {
   play(() => {
     job = start_job()
-    send_back(job.engineer, hand_in(job.ann, 1, 10, 11))
+    send_back(job.engineer, hand_in(job.ann, february(1), 10, 11))
     acceptance = accepting(job.engineer, 1)
     accept(job.engineer, 1)
     send_back(job.engineer, 1)
@@ -143,7 +146,7 @@ test "no decision is taken on a sheet that has taken any step since it was shown
   set_time_limit(2m)
   play(() => {
     job = start_job()
-    _ = hand_in(job.ann, 1, 10, 11)
+    _ = hand_in(job.ann, february(1), 10, 11)
     for _ in 0..each(0..=2) { overturn(job.engineer) }
     (sheet, acceptance) = (seen(job.ann, 1), accepting(job.engineer, 1))
     for _ in 0..each(1..=4) { overturn(job.engineer) }
@@ -152,7 +155,7 @@ test "no decision is taken on a sheet that has taken any step since it was shown
     _ = job.engineer.post_call(acceptance)
     _ = job.engineer.post_call(Server.review.send_back(sheet, "Late"))
     _ = job.ann.post_call(Server.sheets.withdraw(sheet))
-    _ = job.ann.post_call(Server.sheets.correct(sheet, entry_on(1, 10, 12)))
+    _ = job.ann.post_call(Server.sheets.correct(sheet, entry_on(february(1), 10, 12)))
     expect job.engineer.send(Server.register.one(1)).history == before.history
   })
 }
@@ -160,7 +163,7 @@ test "no decision is taken on a sheet that has taken any step since it was shown
 test "if a crew withdraws a sheet as it's accepted, just one of those happens" {
   play(() => {
     job = start_job()
-    _ = hand_in(job.ann, 1, 10, 11)
+    _ = hand_in(job.ann, february(1), 10, 11)
     acceptance = accepting(job.engineer, 1)
     withdrawing = Server.sheets.withdraw(seen(job.ann, 1))
     simulate(only: [], () => {
@@ -183,7 +186,11 @@ test "if a crew withdraws a sheet as it's accepted, just one of those happens" {
 test "an engineer works down the queue, which is in replay order" with test_tabs {
   play(() => {
     job = start_job()
-    _ = (hand_in(job.ann, 6, 11, 14), hand_in(job.bo, 5, 10, 12), hand_in(job.bo, 6, 13, 15))
+    _ = (
+      hand_in(job.ann, february(6), 11, 14),
+      hand_in(job.bo, february(5), 10, 12),
+      hand_in(job.bo, february(6), 13, 15),
+    )
     tab = job.engineer.open_tab("/")
     expect tab.texts(css("nav .count")) == ["3"]
     tab.click("Review them")
@@ -205,7 +212,11 @@ test "an engineer works down the queue, which is in replay order" with test_tabs
 test "an engineer's own decisions don't stop their next, in any order" with test_tabs {
   play(() => {
     job = start_job()
-    _ = (hand_in(job.ann, 1, 10, 12), hand_in(job.ann, 2, 10, 13), hand_in(job.bo, 3, 10, 14))
+    _ = (
+      hand_in(job.ann, february(1), 10, 12),
+      hand_in(job.ann, february(2), 10, 13),
+      hand_in(job.bo, february(3), 10, 14),
+    )
     tab = job.engineer.open_tab("/review")
     for number in each([1, 2, 3], [3, 2, 1], [2, 1, 3]) {
       tab.click("Accept sheet {number}")
@@ -218,9 +229,9 @@ test "an engineer's own decisions don't stop their next, in any order" with test
 test "a sheet isn't accepted if a late snowfall has changed what it earns" {
   play(() => {
     job = start_job()
-    _ = cleared(job, job.ann, 1, 10, 20)
-    acceptance = accepting(job.engineer, hand_in(job.bo, 5, 10, 20))
-    _ = block(job.engineer, 3, 10, 18)
+    _ = cleared(job, job.ann, february(1), 10, 20)
+    acceptance = accepting(job.engineer, hand_in(job.bo, february(5), 10, 20))
+    _ = block(job.engineer, february(3), 10, 18)
     expect job.engineer.send(acceptance) fails e and e.message.starts_with("What this sheet earns")
   })
 }
@@ -229,10 +240,10 @@ test "Accept stops once if a colleague's snowfall has changed the figure on the 
     with test_tabs {
   play(() => {
     (job, (colleague, _)) = (start_job(), invited("cy", :engineer))
-    _ = (cleared(job, job.ann, 1, 10, 20), hand_in(job.bo, 5, 10, 20))
+    _ = (cleared(job, job.ann, february(1), 10, 20), hand_in(job.bo, february(5), 10, 20))
     tab = job.engineer.open_tab("/review")
     expect tab.texts(css(".earns strong")) == ["0 m"]
-    _ = block(colleague, 3, 10, 18)
+    _ = block(colleague, february(3), 10, 18)
     expect becomes_true(5s, () => tab.texts(css(".earns strong")) == ["8,000 m"])
     wait(1s)
     tab.click("Accept sheet 2")
@@ -250,18 +261,19 @@ test "Accept stops just when someone else has changed what the sheet earns or ta
   set_time_limit(2m)
   play(() => {
     (job, (colleague, _)) = (start_job(), invited("cy", :engineer))
-    number = hand_in(job.bo, 5, 10, 20)
-    (ahead, snowfall) = (cleared(job, job.ann, 1, 10, 14), block(colleague, 2, 10, 11))
-    (rival, behind) = (hand_in(job.ann, 4, 15, 16), hand_in(job.ann, 6, 19, 21))
+    number = hand_in(job.bo, february(5), 10, 20)
+    (ahead, snowfall) =
+      (cleared(job, job.ann, february(1), 10, 14), block(colleague, february(2), 10, 11))
+    (rival, behind) = (hand_in(job.ann, february(4), 15, 16), hand_in(job.ann, february(6), 19, 21))
     tab = job.engineer.open_tab(each("/review", "/sheets/1"))
     upset = Upset.all[each(0..Upset.all.size)]
     match upset {
-      :blocks => _ = block(colleague, 3, 11, 12)
+      :blocks => _ = block(colleague, february(3), 11, 12)
       :strikes_out => strike_out(colleague, snowfall)
       :accepts_ahead => accept(colleague, rival)
       :returns_ahead => send_back(colleague, ahead)
       :accepts_behind => accept(colleague, behind)
-      :elsewhere => _ = block(colleague, 3, 25, 26)
+      :elsewhere => _ = block(colleague, february(3), 25, 26)
     }
 
     wait(5s)
@@ -273,8 +285,8 @@ test "Accept stops just when someone else has changed what the sheet earns or ta
 test "only its own crew is told that a sheet has come back" with test_tabs {
   play(() => {
     job = start_job()
-    send_back(job.engineer, hand_in(job.ann, 1, 10, 11))
-    _ = hand_in(job.ann, 2, 11, 12)
+    send_back(job.engineer, hand_in(job.ann, february(1), 10, 11))
+    _ = hand_in(job.ann, february(2), 11, 12)
     expect job.ann.open_tab("/").texts(css(".to-do"))
       == ["Sheet 1 was returned to your crew, to correct or withdraw."]
     expect job.bo.open_tab("/").count(css(".to-do")) == 0

@@ -3,15 +3,12 @@
 //     stet eval src/main.stet <<< 'play_season().engineer.open_tab("/").screenshot("pass")'
 import calls { Edit }
 import server/scenarios { TestClient }
-import ../share/cause { Cause }
 import ../share/geography { Altitude, Landmark, Name, Pass, Place }
 import ../share/stretch { Marker, marker_at }
 import ./account { joined, signed_in }
-import ./blockages
 import ./crews { new_crew, post }
-import ./entry { Entry, Note }
 import ./fixtures { february }
-import ./job { Job, accept, cleared, entry_on, hand_in, handing_in, send_back }
+import ./job { Job, accept, block, cleared, hand_in, send_back }
 import ./setup
 
 fn landmark(name: Name, marker: Marker, altitude: Altitude) -> Landmark {
@@ -40,13 +37,6 @@ fn member_of(engineer: TestClient, name: Str, crew: Str) -> TestClient {
   member
 }
 
-fn fall(job: Job, cause: Cause, day: Int, from: Marker, to: Marker, note: Note) {
-  _ = job.engineer.send(Server.blockages.record(cause, :before, Entry {
-    ..entry_on(day, from, to),
-    note,
-  }))
-}
-
 pub fn play_season() -> Job {
   engineer = signed_in("admin")
   _ = engineer.send(Server.setup.describe(Edit.of(none, some(rohtang()))))
@@ -63,26 +53,36 @@ pub fn play_season() -> Job {
     _ = cleared(
       job,
       job.ann,
-      8 + day,
+      february(8 + day),
       marker_at(20_000 + day * 1_150),
       marker_at(21_250 + day * 1_150),
     )
-    _ = cleared(job, job.bo, 8 + day, marker_at(70_000 - day * 600), marker_at(69_300 - day * 600))
+    _ = cleared(
+      job,
+      job.bo,
+      february(8 + day),
+      marker_at(70_000 - day * 600),
+      marker_at(69_300 - day * 600),
+    )
   }
 
-  fall(job, :snowfall, 15, 24, 31, "Forty centimeters overnight")
-  _ = (cleared(job, reserve, 15, 23.5, 26), cleared(job, reserve, 16, 26, 28.2))
-  fall(job, :slide, 20, 65.2, 66.4, "Avalanche below Gramphu")
-  _ = cleared(job, reserve, 22, 65, 66.5)
-  fall(job, :slide, 26, 37.4, 38.9, "Rock and ice at the second hairpin")
+  _ = block(engineer, february(15), 24, 31, note: "Forty centimeters overnight")
+  _ = (cleared(job, reserve, february(15), 23.5, 26), cleared(job, reserve, february(16), 26, 28.2))
+  _ = block(engineer, february(20), 65.2, 66.4, cause: :slide, note: "Avalanche below Gramphu")
+  _ = cleared(job, reserve, february(22), 65, 66.5)
+  _ = block(
+    engineer,
+    february(26),
+    37.4,
+    38.9,
+    cause: :slide,
+    note: "Rock and ice at the second hairpin",
+  )
 
-  send_back(engineer, hand_in(job.ann, 27, 36, 44))
-  _ = job.ann.send(handing_in(job.ann, Entry {
-    ..entry_on(27, 37, 38.2),
-    note: "Needed the loader.",
-  }))
+  send_back(engineer, hand_in(job.ann, february(27), 36, 44))
+  _ = hand_in(job.ann, february(27), 37, 38.2, note: "Needed the loader.")
 
-  accept(engineer, hand_in(reserve, 27, 37.9, 38.3))
-  _ = hand_in(job.bo, 27, 58.7, 57.9)
+  accept(engineer, hand_in(reserve, february(27), 37.9, 38.3))
+  _ = hand_in(job.bo, february(27), 58.7, 57.9)
   job
 }

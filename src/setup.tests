@@ -2,11 +2,9 @@ import test_tabs { css }
 import server/scenarios { TestClient, kill, start }
 import ../share/geography { Landmark, Place, Zone }
 import ./account { joined, signed_in }
-import ./entry { Entry }
 import ./fixtures { february, march, march_pass, test_pass }
-import ./job { accept, handing_in, march_entry, seen, send_back, start_march_job, strike_out }
+import ./job { accept, block, entry_on, hand_in, seen, send_back, start_march_job, strike_out }
 import ./main { play }
-import ./blockages
 import ./sheets
 import ./pass
 import ./credit
@@ -55,7 +53,7 @@ test "a member can't describe the pass" {
 test "the first day can't be in the future, and two landmarks can't share a marker" {
   play(() => {
     engineer = signed_in("admin")
-    early = Pass { ..test_pass(), first_day: february(28).plus_days(2) else never }
+    early = Pass { ..test_pass(), first_day: march(2) }
     expect engineer.send(Server.setup.describe(Edit.of(none, some(early)))) fails e
       and e.message == "The first day can't be after today."
 
@@ -91,8 +89,8 @@ fn change_pass(engineer: TestClient, pass: Pass) {
 test "a mistyped end can be corrected once the snowfall beyond it is struck out" with test_tabs {
   play(() => {
     job = start_march_job(far_end: 200)
-    _ = job.engineer.send(Server.blockages.record(:snowfall, :before, march_entry(2, 0, 200)))
-    accept(job.engineer, job.bo.send(handing_in(job.bo, march_entry(5, 18, 20))))
+    _ = block(job.engineer, march(2), 0, 200)
+    accept(job.engineer, hand_in(job.bo, march(5), 18, 20))
     expect change_pass(job.engineer, march_pass(20)) fails e
       and e.message == "That would leave out snowfall 1, for km 0 to 200 on 2027-03-02."
     strike_out(job.engineer, 1)
@@ -114,7 +112,7 @@ test "a mistyped end can be corrected once the snowfall beyond it is struck out"
 test "a returned sheet stops the pass from being corrected, until it's withdrawn" {
   play(() => {
     job = start_march_job(far_end: 200)
-    send_back(job.engineer, job.ann.send(handing_in(job.ann, march_entry(1, 19, 25))))
+    send_back(job.engineer, hand_in(job.ann, march(1), 19, 25))
     for pass in [march_pass(20), Pass { ..march_pass(200), first_day: march(3) }] {
       expect change_pass(job.engineer, pass) fails e
         and e.message == "That would leave out sheet 1, for km 19 to 25 on 2027-03-01."
@@ -124,7 +122,7 @@ test "a returned sheet stops the pass from being corrected, until it's withdrawn
     change_pass(job.engineer, march_pass(20))
     change_pass(job.engineer, Pass { ..march_pass(20), first_day: march(3) })
     expect accept(job.engineer, 1) fails e and e.message == "The crew has withdrawn this sheet."
-    expect job.ann.send(Server.sheets.correct(seen(job.ann, 1), march_entry(3, 19, 20))) fails e
+    expect job.ann.send(Server.sheets.correct(seen(job.ann, 1), entry_on(march(3), 19, 20))) fails e
       and e.message == "The crew has withdrawn this sheet."
   })
 }
@@ -133,12 +131,12 @@ test "a sheet that's left outside the pass is still listed, and its page says so
   set_time_limit(2m)
   play(() => {
     job = start_march_job(far_end: 200)
-    _ = job.ann.send(handing_in(job.ann, Entry { ..march_entry(1, 19, 25), note: "Deep drifts" }))
+    _ = hand_in(job.ann, march(1), 19, 25, note: "Deep drifts")
     send_back(job.engineer, 1)
     if each(false, true) {
       job.ann.send(Server.sheets.withdraw(seen(job.ann, 1)))
     } else {
-      _ = job.ann.send(Server.sheets.correct(seen(job.ann, 1), march_entry(3, 9, 15)))
+      _ = job.ann.send(Server.sheets.correct(seen(job.ann, 1), entry_on(march(3), 9, 15)))
     }
 
     expect not job.ann.open_tab("/sheets/1").screen().contains("outside the pass")

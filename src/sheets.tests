@@ -5,7 +5,7 @@ import server/scenarios { anonymous, kill, start, wait }
 import ../share/geography { Pass }
 import ./account { joined }
 import ./crews { new_crew, post }
-import ./fixtures { february, test_pass }
+import ./fixtures { february, march, test_pass }
 import ./job { Job, entry_on, hand_in, handing_in, handing_in_for, seen, start_job, strike_out }
 import ./main { play }
 import ./register
@@ -34,21 +34,21 @@ test "a crew hands in a sheet from the far end, after a slip with a marker" with
 test "a sheet needs a day of the season, two markers and a crew" {
   play(() => {
     job = start_job()
-    early = Entry { ..entry_on(1, 10, 11), date: february(1).plus_days(-1) else never }
+    early = entry_on(february(1).plus_days(-1) else never, 10, 11)
     expect job.ann.send(handing_in(job.ann, early)) fails e
       and e.message == "Work on the pass began on 2027-02-01."
-    expect hand_in(job.ann, 1, 12, 12) fails e and e.message == "The two markers are the same."
-    expect hand_in(job.engineer, 1, 10, 11) fails e and e.kind is :forbidden
-    expect hand_in(joined("cy"), 1, 10, 11) fails e and e.kind is :forbidden
-    expect hand_in(anonymous(), 1, 10, 11) fails e and e.kind is :signed_out
+    expect hand_in(job.ann, february(1), 12, 12) fails e
+      and e.message == "The two markers are the same."
+    expect hand_in(job.engineer, february(1), 10, 11) fails e and e.kind is :forbidden
+    expect hand_in(joined("cy"), february(1), 10, 11) fails e and e.kind is :forbidden
+    expect hand_in(anonymous(), february(1), 10, 11) fails e and e.kind is :signed_out
   })
 }
 
 test "a day begins at midnight at the pass, and not in UTC" {
   play(() => {
     ann = start_job().ann
-    tomorrows =
-      handing_in(ann, Entry { ..entry_on(1, 10, 11), date: february(28).plus_days(2) else never })
+    tomorrows = handing_in(ann, entry_on(march(2), 10, 11))
 
     wait(9h + 25m)
     expect ann.send(tomorrows) fails e and e.message == "The date can't be after 2027-03-01."
@@ -64,7 +64,7 @@ test "when crews hand in at once, each gets its own place, and a crew's double i
     simulate(only: [], () => {
       replies = tasks.map_index(
         4,
-        i => senders[i].post_call(handing_in_for(1 + i % 2, entry_on(1, 10, 11))),
+        i => senders[i].post_call(handing_in_for(1 + i % 2, entry_on(february(1), 10, 11))),
       )
       expect replies.count(reply => reply.contains("has already handed that in")) == 2
       expect job.ann.send(Server.register.list()).map(it => it.sheet.number) == [1, 2]
@@ -110,7 +110,7 @@ test "a sheet that's typed in the evening and sent next morning keeps its date" 
 test "the pass can't be changed so as to leave a sheet out" {
   play(() => {
     job = start_job()
-    _ = hand_in(job.ann, 2, 10, 11)
+    _ = hand_in(job.ann, february(2), 10, 11)
     var shorter = test_pass()
     shorter.start.marker = 10.5
     expect job.engineer.send(
@@ -124,8 +124,8 @@ test "a sheet is saved once, with its history, even if the server crashes or its
   play(() => {
     ann = start_job().ann
     same_call = ann.with_header("idempotency-key", "first-sheet")
-    _ = simulate(() => same_call.post_call(handing_in_for(1, entry_on(1, 10, 11))))
-    expect hand_in(same_call, 1, 10, 11) == 1
+    _ = simulate(() => same_call.post_call(handing_in_for(1, entry_on(february(1), 10, 11))))
+    expect hand_in(same_call, february(1), 10, 11) == 1
     expect ann.send(Server.register.list()).size == 1
     expect ann.send(Server.register.one(1)).history.size == 1
   })
@@ -135,14 +135,14 @@ test "the time zone can't be changed so as to put a record in the future" {
   play(() => {
     job = start_job()
     wait(9h + 35m)  // It's just after midnight in India, and not yet in Pakistan.
-    today = february(28).plus_days(2) else never
+    today = march(2)
     is_sheet = each(true, false)
     can_count = each(true, false)
     if is_sheet {
-      _ = job.ann.send(handing_in(job.ann, Entry { ..entry_on(1, 10, 11), date: today }))
+      _ = hand_in(job.ann, today, 10, 11)
       if not can_count { job.ann.send(Server.sheets.withdraw(seen(job.ann, 1))) }
     } else {
-      tomorrows = Entry { ..entry_on(1, 10, 11), date: today.plus_days(1) else never }
+      tomorrows = entry_on(today.plus_days(1) else never, 10, 11)
       _ = job.engineer.send(Server.blockages.record(:slide, :before, tomorrows))
       if not can_count { strike_out(job.engineer, 1) }
     }
@@ -256,7 +256,7 @@ test "a sheet that's refused for a second move is refused again" with test_tabs 
 test "a correction names its crew too, and is refused after a move" with test_tabs {
   play(() => {
     job = start_job()
-    tab = job.ann.open_tab("/sheets/{hand_in(job.ann, 1, 10, 11)}/correct")
+    tab = job.ann.open_tab("/sheets/{hand_in(job.ann, february(1), 10, 11)}/correct")
     tab.type("Note (optional)", "The dozer broke.")
     post(job.engineer, "ann", 2)
     wait(5s)

@@ -3,10 +3,14 @@ import test_tabs { BrowserTab, css }
 import server/scenarios { TestClient, becomes_true, wait }
 import ../share/status { Status }
 import ../share/stretch { Marker }
-import ./job { Job, accept, accept_part, credits, march_entry, road, seen, send_back, strike_out }
+import ./fixtures { march }
+import ./job {
+  Job, accept, accept_part, block, credits, entry_on, hand_in, road, seen, send_back,
+  start_march_job, strike_out,
+}
 import ./main { play }
 import ./people { id_of, invited }
-import ./periods { close_through, fell, handed_in, start_on_march_20 }
+import ./periods { close_through }
 import ./register
 import ./sheets
 
@@ -35,20 +39,20 @@ fn is_told(tab: BrowserTab) -> Bool { tab.screen().contains("The screen has chan
 
 // They're for a kilometer each, on March 2 to 5.
 fn four_waiting() -> (Job, TestClient) {
-  (job, (colleague, _)) = (start_on_march_20(), invited("cy", :engineer))
-  _ = (handed_in(job.ann, 2, 0, 1), handed_in(job.ann, 3, 1, 2))
-  _ = (handed_in(job.ann, 4, 2, 3), handed_in(job.ann, 5, 3, 4))
+  (job, (colleague, _)) = (start_march_job(), invited("cy", :engineer))
+  _ = (hand_in(job.ann, march(2), 0, 1), hand_in(job.ann, march(3), 1, 2))
+  _ = (hand_in(job.ann, march(4), 2, 3), hand_in(job.ann, march(5), 3, 4))
   (job, colleague)
 }
 
 test "the first press doesn't accept a sheet that has just arrived on top" {
   set_time_limit(2m)
   play(() => {
-    job = start_on_march_20()
-    accept(job.engineer, handed_in(job.ann, 2, 0, 5))
-    _ = handed_in(job.ann, 5, 6, 7)
+    job = start_march_job()
+    accept(job.engineer, hand_in(job.ann, march(2), 0, 5))
+    _ = hand_in(job.ann, march(5), 6, 7)
     tab = aiming_at(job, "/review", "Accept sheet 2")
-    _ = handed_in(job.bo, 1, 0, 20)
+    _ = hand_in(job.bo, march(1), 0, 20)
     until_drawn(tab, "Accept sheet 3")
     wait(100ms)
     tab.click("Accept sheet 3")
@@ -81,10 +85,10 @@ test "nor one that has just moved up, and the rest of the queue then takes one p
 test "a press aimed at Return doesn't accept the sheet that a colleague has just returned" {
   set_time_limit(2m)
   play(() => {
-    (job, (colleague, _)) = (start_on_march_20(), invited("cy", :engineer))
-    _ = handed_in(job.ann, 2, 0, 20)
+    (job, (colleague, _)) = (start_march_job(), invited("cy", :engineer))
+    _ = hand_in(job.ann, march(2), 0, 20)
     if each(true, false) { accept_part(job.engineer, 1, 0, 5) } else { accept(job.engineer, 1) }
-    accept(job.engineer, handed_in(job.bo, 3, 15, 20))
+    accept(job.engineer, hand_in(job.bo, march(3), 15, 20))
     tab = aiming_at(job, "/sheets/1", "Return sheet 1")
     send_back(colleague, 1)
     until_drawn(tab, "Accept sheet 1")
@@ -115,18 +119,18 @@ type Upset =
 
 fn bring_about(upset: Upset, job: Job, colleague: TestClient) {
   match upset {
-    :new_on_top => _ = handed_in(job.bo, 1, 10, 11)
-    :new_in_middle => _ = handed_in(job.bo, 3, 10, 11)
-    :new_at_foot => _ = handed_in(job.bo, 9, 10, 11)
+    :new_on_top => _ = hand_in(job.bo, march(1), 10, 11)
+    :new_in_middle => _ = hand_in(job.bo, march(3), 10, 11)
+    :new_at_foot => _ = hand_in(job.bo, march(9), 10, 11)
     :accepts_first => accept(colleague, 1)
     :accepts_part_of_first => accept_part(colleague, 1, 0, 0.5)
     :returns_second => send_back(colleague, 2)
     :withdraws_second => job.ann.send(Server.sheets.withdraw(seen(job.ann, 2)))
     :corrects_first =>
-      _ = job.ann.send(Server.sheets.correct(seen(job.ann, 1), march_entry(2, 0, 0.9)))
+      _ = job.ann.send(Server.sheets.correct(seen(job.ann, 1), entry_on(march(2), 0, 0.9)))
     :accepts_last | :accepts_last_when_scrolled => accept(colleague, 4)
     :strikes_out => strike_out(colleague, 1)
-    :snows_elsewhere => _ = fell(colleague, :snowfall, 2, 15, 16)
+    :snows_elsewhere => _ = block(colleague, march(2), 15, 16)
     :closes => _ = close_through(colleague, 7)
   }
 }
@@ -154,8 +158,8 @@ test "someone else's change stops one press, and only on an Accept that isn't wh
     upset = Upset.all[each(0..Upset.all.size)]
     if upset is :strikes_out {
       // Striking out the slide then makes the first card shorter, and changes no figure.
-      accept(colleague, handed_in(job.bo, 1, 0, 1))
-      _ = (fell(colleague, :slide, 2, 0.2, 0.4), fell(colleague, :snowfall, 2, 0, 1))
+      accept(colleague, hand_in(job.bo, march(1), 0, 1))
+      _ = (block(colleague, march(2), 0.2, 0.4, cause: :slide), block(colleague, march(2), 0, 1))
     }
 
     tab = job.engineer.open_tab("/review")
@@ -204,7 +208,7 @@ test "so is one that's brought onto a sheet's page in any way" {
     wait(10s)
     match way {
       "promoted" => job.engineer.send(Server.people.set_role(id_of(colleague, "bo"), :engineer))
-      "handed in" => _ = handed_in(job.ann, 1, 0, 20)
+      "handed in" => _ = hand_in(job.ann, march(1), 0, 20)
       else => send_back(colleague, 1)
     }
 
@@ -217,8 +221,11 @@ test "so is one that's brought onto a sheet's page in any way" {
 test "a change that also alters the figures stops just one press in all" {
   set_time_limit(2m)
   play(() => {
-    (job, (colleague, _)) = (start_on_march_20(), invited("cy", :engineer))
-    for day in 1..=4 { _ = handed_in(job.ann, day, 0, Marker.units(day * 1_000)) }
+    (job, (colleague, _)) = (start_march_job(), invited("cy", :engineer))
+    for day in 1..=4 {
+      _ = hand_in(job.ann, march(day), 0, Marker.units(day * 1_000))
+    }
+
     tab = aiming_at(job, "/review", "Accept sheet 1")
     accept(colleague, 1)
     until_drawn(tab, "Accept sheet 1", is_there: false)
@@ -236,9 +243,9 @@ test "another change stops another press, whether it moves the sheet or alters i
     until_drawn(tab, "Accept sheet 1", is_there: false)
     expect not is_accepted_by_press(job, tab, 2)
     if each(false, true) {
-      _ = handed_in(job.bo, 1, 10, 11)
+      _ = hand_in(job.bo, march(1), 10, 11)
     } else {
-      accept(colleague, handed_in(job.bo, 1, 1, 1.5))
+      accept(colleague, hand_in(job.bo, march(1), 1, 1.5))
     }
 
     wait(3s)
@@ -274,9 +281,9 @@ test "a press is stopped for 5 seconds, however it's made" {
 test "an engineer's own decisions stop no press, even as they bring more sheets onto the screen" {
   set_time_limit(2m)
   play(() => {
-    job = start_on_march_20()
+    job = start_march_job()
     for at in 0..22 {
-      _ = handed_in(job.ann, 2, Marker.units(at), Marker.units(at + 1))
+      _ = hand_in(job.ann, march(2), Marker.units(at), Marker.units(at + 1))
     }
 
     tab = job.engineer.open_tab("/review")
