@@ -4,9 +4,10 @@ import server/scenarios { TestClient, anonymous }
 import server/two_worlds
 import ./account { joined, signed_in }
 import ./crews { new_crew, post }
-import ./fixtures { february }
+import ./fixtures { february, test_pass }
 import ./job {
-  Job, accepting, accepting_part, block, entry_on, hand_in, handing_in, seen, start_job,
+  Job, accepting, accepting_part, block, correct, entry_on, hand_in, handing_in, seen, start_job,
+  withdraw,
 }
 import ./main { play }
 import ./people { invited }
@@ -56,7 +57,7 @@ test "only an engineer can tell what a member's email address is" with scenarios
 
 fn play_on_pass(scene: fn()) {
   play(() => {
-    describe_pass(signed_in("admin"))
+    describe_pass(signed_in("admin"), test_pass())
     scene()
   })
 }
@@ -84,8 +85,8 @@ fn set_up_users(name: Str) -> Customer {
   post(admin, name, new_crew(admin, "Crew {admin.send(Server.crews.list()).size + 1}"))
   _ = block(admin, february(1), 10, 11)
   first = hand_in(user, february(1), 10, 11, note: "From {name}")
-  second = user.send(Server.sheets.correct(seen(user, first), entry_on(february(1), 10, 12)))
-  user.send(Server.sheets.withdraw(seen(user, second)))
+  second = correct(user, first, entry_on(february(1), 10, 12))
+  withdraw(user, second)
   admin.send(accepting_part(admin, hand_in(user, february(2), 10, 12), 10, 11))
   Customer {
     people: [user],
@@ -206,6 +207,6 @@ test "someone who moves to another crew leaves its notes behind, and can read th
     _ = (hand_in(job.ann, february(1), 10, 11), hand_in(job.bo, february(1), 11, 12))
     post(job.engineer, "ann", 2)
     expect [1, 2].map(number => job.ann.send(Server.register.one(number)).history.size) == [0, 1]
-    expect job.ann.send(Server.sheets.withdraw(seen(job.ann, 1))) fails e and e.kind is :forbidden
+    expect withdraw(job.ann, 1) fails e and e.kind is :forbidden
   })
 }

@@ -2,11 +2,12 @@ import test_tabs { BrowserTab, css }
 import server/scenarios
 import ../share/geography { Pass }
 import ./fixtures { february, march, test_pass }
-import ./job { Job, accept, block, entry_on, hand_in, start_job, start_march_job, strike_out }
+import ./job {
+  Job, block, cleared, credits, entry_on, hand_in, start_job, start_march_job, strike_out,
+}
 import ./main { play }
 import ./pass
-import ./setup
-import ./credit
+import ./setup { describe_pass }
 
 with scenarios
 
@@ -88,15 +89,14 @@ test "the pass can't be changed so as to leave a blockage out" {
     engineer = start_job().engineer
     _ = block(engineer, february(2), 10, 11)
     later = Pass { ..test_pass(), first_day: february(3) }
-    expect engineer.send(
-      Server.setup.describe(calls.Edit.of(some(test_pass()), some(later)))
-    ) fails e and e.message == "That would leave out snowfall 1, for km 10 to 11 on 2027-02-02."
+    expect describe_pass(engineer, later) fails e
+      and e.message == "That would leave out snowfall 1, for km 10 to 11 on 2027-02-02."
   })
 }
 
 // Yak has cleared km 0 to 5 today, and the engineer types a slide on it, under the form's own date.
 fn type_todays_slide(job: Job) -> BrowserTab {
-  accept(job.engineer, hand_in(job.ann, march(10), 0, 5))
+  _ = cleared(job, job.ann, march(10), 0, 5)
   tab = job.engineer.open_tab("/blockages")
   tab.click("Record a blockage")
   tab.type("What fell", "slide")
@@ -119,8 +119,7 @@ test "a slide that fell after the day's work closes the road that was cleared" w
     tab.click("Record")
     expect tab.texts(css("tbody td"))[..3] == ["Slide 1", "Mar 11, 2027", "km 2 to 2.3"]
     expect job.bo.send(Server.pass.standing(none))?.clear_from_start == 2_000
-    expect job.bo.send(Server.credit.totals(none, none)).crews.map(it => it.tally.credited)
-      == [5_000, 0]
+    expect credits(job) == [5_000, 0]
 
     // The answer isn't carried over to the next blockage.
     tab.click("Record a blockage")
@@ -146,7 +145,7 @@ test "a slide that fell before the day's work can be recorded in spite of the wa
 test "the warning leaves out road that was buried later, and a waiting sheet's" with test_tabs {
   play(() => {
     job = start_march_job(today: march(10))
-    accept(job.engineer, hand_in(job.ann, march(8), 0, 5))
+    _ = cleared(job, job.ann, march(8), 0, 5)
     _ = block(job.engineer, march(9), 4, 6)
     _ = hand_in(job.bo, march(10), 6, 7)
     tab = job.engineer.open_tab("/blockages")

@@ -2,13 +2,12 @@ import calls { Edit }
 import server/scenarios
 import ../share/geography { Pass }
 import ./fixtures { february, march, march_pass }
-import ./job { accept, accept_part, block, hand_in, seen, send_back, strike_out }
+import ./job { accept, accept_part, block, cleared, hand_in, send_back, strike_out, withdraw }
 import ./main { play }
 import ./periods {
   adjustments_of, close_through, closing_through, first_week_closed, lines_of, sums_of,
 }
-import ./setup
-import ./sheets
+import ./setup { describe_pass }
 import ./statements
 
 with scenarios
@@ -16,7 +15,7 @@ with scenarios
 test "a late sheet is named on its own adjustment, and on the one that it takes from" {
   play(() => {
     job = first_week_closed()
-    accept(job.engineer, hand_in(job.ann, march(2), 5, 7))
+    _ = cleared(job, job.ann, march(2), 5, 7)
     expect adjustments_of(close_through(job.engineer, 14))
       == ["-2000 on 2: Sheet 4 accepted", "2000 on 4: Sheet 4 accepted"]
   })
@@ -41,10 +40,10 @@ test "a sheet that was paid is taken back, even once it's withdrawn and off the 
     job = first_week_closed()
     first = job.bo.send(Server.statements.one(1))
     send_back(job.engineer, 1)
-    job.ann.send(Server.sheets.withdraw(seen(job.ann, 1)))
+    withdraw(job.ann, 1)
     var shorter = march_pass(20)
     shorter.start.marker = 4
-    _ = job.engineer.send(Server.setup.describe(Edit.of(some(march_pass(20)), some(shorter))))
+    describe_pass(job.engineer, shorter)
     expect job.bo.send(Server.statements.one(1)) == first
 
     second = close_through(job.engineer, 14)
@@ -123,8 +122,8 @@ test "days that are added by moving the first day earlier count as closed" {
   play(() => {
     job = first_week_closed()
     earlier = Pass { ..march_pass(20), first_day: february(20) }
-    _ = job.engineer.send(Server.setup.describe(Edit.of(some(march_pass(20)), some(earlier))))
-    accept(job.engineer, hand_in(job.bo, february(25), 15, 16))
+    describe_pass(job.engineer, earlier)
+    _ = cleared(job, job.bo, february(25), 15, 16)
     expect lines_of(close_through(job.engineer, 14)) == ["work 2000 on 3", "adjustment 1000 on 4"]
     expect job.bo.send(Server.statements.one(1)).heading.from == march(1)
   })

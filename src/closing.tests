@@ -4,7 +4,7 @@ import server/scenarios { becomes_true, wait }
 import ../share/stretch { Stretch }
 import ./crews { Crew }
 import ./fixtures { february, march }
-import ./job { accept, hand_in, send_back, start_march_job }
+import ./job { accept, cleared, hand_in, send_back, start_march_job }
 import ./main { play }
 import ./people { invited }
 import ./periods {
@@ -45,7 +45,7 @@ test "a late sheet leaves the closed statement as it was, and is carried forward
   play(() => {
     job = first_week_closed()
     first = job.bo.send(Server.statements.one(1))
-    accept(job.engineer, hand_in(job.ann, march(2), 5, 7))
+    _ = cleared(job, job.ann, march(2), 5, 7)
     expect job.bo.send(Server.statements.one(1)) == first
     credit = job.bo.send(Server.credit.totals(march(1), march(7)))
     expect credit.crews.map(it => it.tally.credited) == [7_000, 1_000]
@@ -64,8 +64,8 @@ test "a waiting sheet is counted, doesn't stop the closing, and is an adjustment
   play(() => {
     job = start_march_job()
     _ = hand_in(job.ann, march(5), 0, 3)
-    accept(job.engineer, hand_in(job.bo, march(5), 2, 4))
-    accept(job.engineer, hand_in(job.bo, march(6), 2, 3))
+    _ = cleared(job, job.bo, march(5), 2, 4)
+    _ = cleared(job, job.bo, march(6), 2, 3)
     expect [4, 5, 7].map(day => proposal(job.engineer, day).waiting) == [0, 1, 1]
     expect lines_of(close_through(job.engineer, 7)) == ["work 2000 on 2", "work 0 on 3"]
     expect proposal(job.engineer, 14).waiting == 1
@@ -84,7 +84,7 @@ test "a late press is refused just if the statement is no longer the one shown" 
     match upset {
       "returned" => send_back(job.engineer, 3)
       "new crew" => _ = crews.new_crew(job.engineer, "Tahr")
-      "accepted later" => accept(job.engineer, hand_in(job.bo, march(16), 0, 12))
+      "accepted later" => _ = cleared(job, job.bo, march(16), 0, 12)
       else => _ = hand_in(job.bo, march(2), 0, 12)
     }
 

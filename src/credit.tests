@@ -1,8 +1,10 @@
-import test_tabs { BrowserTab, css }
+import test_tabs { css }
 import server/scenarios
 import ../share/stretch { marker_at }
 import ./fixtures { february }
-import ./job { Job, accept, block, cleared, hand_in, send_back, start_job, strike_out }
+import ./job {
+  Job, accept, block, cleared, hand_in, rows_in, rows_of, send_back, start_job, strike_out,
+}
 import ./main { play }
 import ./pass
 
@@ -17,25 +19,23 @@ fn work(job: Job) {
   send_back(job.engineer, hand_in(job.bo, february(1), 20, 30))
 }
 
-fn row(tab: BrowserTab, position: Int) -> Text {
-  tab.texts(css("tbody tr:nth-child({position}) td")).filter(it => it != "").join(" | ")
-}
-
 test "each crew's credit is added up by kind, for the season and for a period" with test_tabs {
   play(() => {
     job = start_job()
     work(job)
     tab = job.bo.open_tab("/credit")
     expect tab.texts(css(".stats dd")) == ["4,800 m", "4,000 m", "800 m", "1,200 m"]
-    expect row(tab, 1) == "Yak | 3,300 m | 3,000 m | 300 m | 700 m | 0 m | 2"
-    expect row(tab, 2) == "Ibex | 1,500 m | 1,000 m | 500 m | 500 m | 200 m | 1"
+    expect rows_in(tab, "main") == [
+      "Yak | 3,300 m | 3,000 m | 300 m | 700 m | 0 m | 2",
+      "Ibex | 1,500 m | 1,000 m | 500 m | 500 m | 200 m | 1",
+    ]
     expect tab.attribute(css("tr:nth-child(2) .shares .buried"), "style") == "width: 12.5%;"
 
     // What was cleared before the period is still a repeat within it.
     tab.type("Cleared from", "2027-02-03")
     expect tab.texts(css(".stats dd")) == ["1,800 m", "1,000 m", "800 m", "1,200 m"]
     tab.type("Through", "2027-02-03")
-    expect row(tab, 2) == "Yak | 0 m | 0 m | 0 m | 0 m | 0 m | 0"
+    expect rows_in(tab, "main")[1] == "Yak | 0 m | 0 m | 0 m | 0 m | 0 m | 0"
 
     tab.click("waiting for the engineer")
     expect tab.texts(css("tbody a")) == ["Sheet 4"]
@@ -48,7 +48,7 @@ test "the download has a row for each accepted sheet in the period" with test_ta
     work(job)
     tab = job.engineer.open_tab("/credit?from=2027-02-02")
     tab.click("Download by sheet")
-    expect tab.downloads()[0].text().replace("\"", "").lines()[1..] == [
+    expect rows_of(tab.downloads()[0].text()) == [
       "2,2027-02-03,Ibex,12,14,1500,1000,500,500,200",
       "3,2027-02-04,Yak,11,12,300,0,300,700,0",
     ]

@@ -2,6 +2,7 @@ import tasks
 import test_tabs { css }
 import server/scenarios { TestClient, becomes_true, wait }
 import ./account { joined, signed_in }
+import ./fixtures { test_pass }
 import ./main { play }
 import ./people { id_of, invited }
 import ./setup { describe_pass }
@@ -26,7 +27,7 @@ fn posting(engineer: TestClient, name: Str) -> Seen<Posting> {
 test "a newcomer sees the pass only while they're in a crew" with test_tabs {
   play(() => {
     engineer = signed_in("admin")
-    describe_pass(engineer)
+    describe_pass(engineer, test_pass())
     (ann, office) = (joined("ann").open_tab("/"), engineer.open_tab("/people"))
     expect ann.has_text(css("body"), "You aren't in a crew yet.")
 

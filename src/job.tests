@@ -1,6 +1,7 @@
 // The people and the steps that scenes share. A step takes a date, such as `march(2)`, so it suits
 // either way of starting. The steps for closing a period are in periods.tests.
 import calls { ExportCall, Seen }
+import test_tabs { BrowserTab, css }
 import time
 import server/scenarios { TestClient, wait }
 import ../share/cause { Cause }
@@ -25,7 +26,7 @@ pub data Job { engineer: TestClient, ann: TestClient, bo: TestClient }
 // Today is March 1. The usual pass is km 10 to 30, and work on it began on February 1.
 pub fn start_job(pass: Pass = test_pass()) -> Job {
   job = Job { engineer: signed_in("admin"), ann: joined("ann"), bo: joined("bo") }
-  describe_pass(job.engineer, pass: pass)
+  describe_pass(job.engineer, pass)
   post(job.engineer, "ann", new_crew(job.engineer, "Yak"))
   post(job.engineer, "bo", new_crew(job.engineer, "Ibex"))
   job
@@ -99,6 +100,15 @@ pub fn send_back(engineer: TestClient, number: Int) {
   engineer.send(Server.review.send_back(seen(engineer, number), "Check the markers."))
 }
 
+pub fn withdraw(member: TestClient, number: Int) {
+  member.send(Server.sheets.withdraw(seen(member, number)))
+}
+
+// Returns the correction's number.
+pub fn correct(member: TestClient, number: Int, entry: Entry) -> Int {
+  member.send(Server.sheets.correct(seen(member, number), entry))
+}
+
 // Records a blockage that fell before that day's work.
 pub fn block(
   engineer: TestClient,
@@ -132,4 +142,16 @@ pub fn credits(job: Job) -> List<Int> {
 pub fn road(job: Job) -> (Int, Int) {
   shown = job.bo.send(Server.pass.standing(none)) else panic("no pass")
   (shown.clear_from_start, shown.blocked)
+}
+
+// The rows of the table that's in this part of the screen.
+pub fn rows_in(tab: BrowserTab, part: Str) -> List<Text> {
+  List.filled_by(tab.count(css("{part} tbody tr")), i => {
+    tab.texts(css("{part} tbody tr:nth-child({i + 1}) td")).filter(it => it != "").join(" | ")
+  })
+}
+
+// The rows of a download, without its heading or any quotes.
+pub fn rows_of(download: Str) -> List<Text> {
+  download.replace("\"", "").lines()[1..].map(line => Text(line))
 }

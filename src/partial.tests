@@ -8,13 +8,13 @@ import ./credit { Tally }
 import ./entry { Part }
 import ./fixtures { march }
 import ./job {
-  Job, accept, accept_part, accepting, accepting_part, block, credits, hand_in, road, seen,
-  send_back, start_march_job,
+  Job, accept, accept_part, accepting, accepting_part, block, cleared, credits, hand_in, road,
+  rows_in, rows_of, seen, send_back, start_march_job,
 }
 import ./main { play }
 import ./outcome { Effect }
 import ./people { id_of, invited }
-import ./periods { close_through, lines_of, rows_in }
+import ./periods { close_through, lines_of }
 import ./preview
 import ./register
 import ./review
@@ -26,12 +26,8 @@ with scenarios
 fn yak_overshot() -> Job {
   job = start_march_job()
   _ = hand_in(job.ann, march(5), 11, 14.1)
-  accept(job.engineer, hand_in(job.bo, march(5), 12, 15))
+  _ = cleared(job, job.bo, march(5), 12, 15)
   job
-}
-
-fn rows_of(download: Str) -> List<Text> {
-  download.replace("\"", "").lines()[1..].map(line => Text(line))
 }
 
 test "what's left out of a sheet isn't clear, credited or repeated" {
@@ -44,7 +40,7 @@ test "what's left out of a sheet isn't clear, credited or repeated" {
     expect rows_of(job.bo.send(Server.credit.statement(none, none)))
       == ["1,2027-03-02,Yak,0,4.2,4200,4200,0,0,0"]
 
-    accept(job.engineer, hand_in(job.bo, march(3), 4, 6))
+    _ = cleared(job, job.bo, march(3), 4, 6)
     expect job.bo.send(Server.register.list()).map(it => (it.earned, it.repeated))
       == [(some(4_200), some(0)), (some(1_800), some(200))]
   })
@@ -83,7 +79,7 @@ test "a part is at least 1 m of the sheet and not all of it, and takes an engine
 test "a part tells road that was buried again from winter snow, and from a repeat" {
   play(() => {
     job = start_march_job()
-    accept(job.engineer, hand_in(job.ann, march(2), 0, 5))
+    _ = cleared(job, job.ann, march(2), 0, 5)
     _ = block(job.engineer, march(4), 1, 3, cause: :slide)
     accept_part(job.engineer, hand_in(job.bo, march(4), 0, 6), 2, 5.5)
     expect job.bo.send(Server.credit.totals(none, none)).crews[1].tally

@@ -1,20 +1,19 @@
 // The steps for closing a period and reading its statement, on the job of `start_march_job`.
 import calls { ExportCall, Seen }
-import test_tabs { BrowserTab, css }
 import server/scenarios { TestClient }
 import ../share/why { why_adjusted }
 import ./closing { Proposal }
 import ./fixtures { march }
-import ./job { Job, accept, hand_in, start_march_job }
+import ./job { Job, cleared, start_march_job }
 import ./statement { Figures }
 import ./statements
 
 // Yak has sheets 1 and 3, and Ibex has sheet 2.
 pub fn three_sheets() -> Job {
   job = start_march_job()
-  accept(job.engineer, hand_in(job.ann, march(2), 0, 5))
-  accept(job.engineer, hand_in(job.bo, march(3), 4, 8))
-  accept(job.engineer, hand_in(job.ann, march(9), 8, 10))
+  _ = cleared(job, job.ann, march(2), 0, 5)
+  _ = cleared(job, job.bo, march(3), 4, 8)
+  _ = cleared(job, job.ann, march(9), 8, 10)
   job
 }
 
@@ -57,11 +56,4 @@ pub fn sums_of(figures: Figures) -> List<Text> {
   (figures.crews.map(it => (Text(it.crew.name), it.sums)) + [(Text("All"), figures.all)]).map(
     ((name, sums)) => "{name} {sums.work} + {sums.adjustments} = {sums.due}"
   )
-}
-
-// The rows of the table that's in this part of the screen.
-pub fn rows_in(tab: BrowserTab, part: Str) -> List<Text> {
-  List.filled_by(tab.count(css("{part} tbody tr")), i => {
-    tab.texts(css("{part} tbody tr:nth-child({i + 1}) td")).filter(it => it != "").join(" | ")
-  })
 }

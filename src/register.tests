@@ -1,7 +1,7 @@
 import test_tabs { BrowserTab, css }
 import server/scenarios { wait }
 import ./fixtures { march }
-import ./job { Job, accept, accept_part, hand_in, send_back, start_march_job }
+import ./job { Job, accept_part, cleared, hand_in, send_back, start_march_job }
 import ./main { play }
 
 with scenarios, test_tabs
@@ -35,7 +35,7 @@ test "the search finds a sheet by its name, its markers and its part" {
 test "whatever a cell shows finds its row" {
   play(() => {
     job = two_sheets()
-    accept(job.engineer, hand_in(job.bo, march(6), 3.005, 9))
+    _ = cleared(job, job.bo, march(6), 3.005, 9)
     send_back(job.engineer, hand_in(job.ann, march(7), 17, 18))
     tab = job.ann.open_tab("/sheets")
     var missed = List<Text>()

@@ -4,7 +4,8 @@ import server/scenarios { TestClient, becomes_true, wait }
 import ../share/status { Status }
 import ./fixtures { february }
 import ./job {
-  accept, accepting, block, cleared, entry_on, hand_in, seen, send_back, start_job, strike_out,
+  accept, accepting, block, cleared, correct, entry_on, hand_in, seen, send_back, start_job,
+  strike_out, withdraw,
 }
 import ./main { play }
 import ./people { id_of, invited }
@@ -59,9 +60,7 @@ test "a correction that's refused leaves the old sheet as it was" {
   play(() => {
     job = start_job()
     _ = hand_in(job.ann, february(1), 10, 11)
-    expect job.ann.send(
-      Server.sheets.correct(seen(job.ann, 1), entry_on(february(1), 10, 99))
-    ) fails _
+    expect correct(job.ann, 1, entry_on(february(1), 10, 99)) fails _
     expect seen(job.ann, 1).value.status is :waiting
   })
 }
@@ -70,8 +69,8 @@ fn try_to_make(person: TestClient, next: Status) {
   match next {
     :accepted => accept(person, 1)
     :returned => send_back(person, 1)
-    :withdrawn => person.send(Server.sheets.withdraw(seen(person, 1)))
-    else => _ = person.send(Server.sheets.correct(seen(person, 1), entry_on(february(1), 10, 12)))
+    :withdrawn => withdraw(person, 1)
+    else => _ = correct(person, 1, entry_on(february(1), 10, 12))
   }
 }
 
@@ -82,7 +81,7 @@ test "the page offers each person just what the server allows" {
     status = each(Status.waiting, :accepted, :returned, :withdrawn)
     if status is :accepted { accept(job.engineer, 1) }
     if status is :returned { send_back(job.engineer, 1) }
-    if status is :withdrawn { job.ann.send(Server.sheets.withdraw(seen(job.ann, 1))) }
+    if status is :withdrawn { withdraw(job.ann, 1) }
 
     who = each(0..3)
     person = copy [job.engineer, job.ann, job.bo][who]

@@ -25,7 +25,7 @@ fn slide_by(author_id: Str) -> Blockage {
 }
 
 // Saves a sheet and a true step for it, with none of the mutations' checks.
-fn hand_in(edit db: State, number: Int, sheet: Sheet, by: Str? = none) {
+fn put_sheet(edit db: State, number: Int, sheet: Sheet, by: Str? = none) {
   step = Step {
     status: sheet.status,
     by_id: by else sheet.author_id,
@@ -46,7 +46,7 @@ fn sample() -> State {
     db.postings.put(member, number)
   }
 
-  hand_in(edit db, 1, sheet_by("ann", 1))
+  put_sheet(edit db, 1, sheet_by("ann", 1))
   db.blockages.put(1, slide_by("eng"))
   db
 }
@@ -153,31 +153,31 @@ test "no invitation outlasts its sender's access or role" {
 test "a sheet is handed in by its crew, at the back of the line" {
   rule = "a sheet is handed in by its crew, at the back of the line"
   bos = sheet_by("bo", 2)
-  expect broken_by("bo", db => hand_in(edit db, 2, bos)) is none
-  expect broken_by("bo", db => hand_in(edit db, 0, bos)) == rule
-  expect broken_by("bo", db => hand_in(edit db, 2, each(sheet_by("bo", 1), sheet_by("cy", 2))))
+  expect broken_by("bo", db => put_sheet(edit db, 2, bos)) is none
+  expect broken_by("bo", db => put_sheet(edit db, 0, bos)) == rule
+  expect broken_by("bo", db => put_sheet(edit db, 2, each(sheet_by("bo", 1), sheet_by("cy", 2))))
     == rule
-  expect broken_by("bo", db => hand_in(edit db, 2, Sheet { ..bos, status: :accepted })) == rule
-  expect broken_by("bo", db => hand_in(edit db, 2, Sheet { ..bos, handed_in_at: now() - 1h }))
+  expect broken_by("bo", db => put_sheet(edit db, 2, Sheet { ..bos, status: :accepted })) == rule
+  expect broken_by("bo", db => put_sheet(edit db, 2, Sheet { ..bos, handed_in_at: now() - 1h }))
     == rule
-  expect broken_in(sample(), "bo", :engineer, db => hand_in(edit db, 2, bos)) == rule
+  expect broken_in(sample(), "bo", :engineer, db => put_sheet(edit db, 2, bos)) == rule
 }
 
 test "a crew with 1,000 sheets waiting hands in no more" {
   var full = sample()
-  for number in 2..1_000 { hand_in(edit full, number, sheet_by("ann", 1)) }
+  for number in 2..1_000 { put_sheet(edit full, number, sheet_by("ann", 1)) }
   anns = sheet_by("ann", 1)
-  expect broken_in(full, "ann", :member, db => hand_in(edit db, 1_000, anns)) is none
-  hand_in(edit full, 1_000, anns)
-  expect broken_in(full, "ann", :member, db => hand_in(edit db, 1_001, anns))
+  expect broken_in(full, "ann", :member, db => put_sheet(edit db, 1_000, anns)) is none
+  put_sheet(edit full, 1_000, anns)
+  expect broken_in(full, "ann", :member, db => put_sheet(edit db, 1_001, anns))
     == "a crew with 1,000 sheets waiting hands in no more"
-  expect broken_in(full, "bo", :member, db => hand_in(edit db, 1_001, sheet_by("bo", 2))) is none
+  expect broken_in(full, "bo", :member, db => put_sheet(edit db, 1_001, sheet_by("bo", 2))) is none
 }
 
 test "a sheet is never edited or deleted" {
   rule = "a sheet is never edited or deleted"
   backdated = Sheet { ..sheet_by("ann", 1), date: february(1) }
-  expect broken_by(each("ann", "eng"), db => hand_in(edit db, 1, backdated)) == rule
+  expect broken_by(each("ann", "eng"), db => put_sheet(edit db, 1, backdated)) == rule
   expect broken_by(each("ann", "eng"), db => db.sheets.remove(1)) == rule
 }
 
@@ -215,7 +215,7 @@ test "a part is recorded with a reason, and doesn't change while its sheet is ac
   (part, other) = (Stretch { from: 10_000, to: 10_500 }, Stretch { from: 10_000, to: 10_600 })
   in_part = Sheet { ..sheet_by("ann", 1), status: :accepted, part }
   var accepted = sample()
-  hand_in(edit accepted, 1, in_part, by: "eng")
+  put_sheet(edit accepted, 1, in_part, by: "eng")
   expect broken_by("eng", db => db = copy accepted) is none
 
   step = Step { status: :accepted, by_id: "eng", at: now(), remark: "Why", part }
@@ -227,13 +227,13 @@ test "a part is recorded with a reason, and doesn't change while its sheet is ac
   }) == rule
 
   changed = Sheet { ..in_part, part: each(none, some(other)) }
-  expect broken_in(accepted, "eng", :engineer, db => hand_in(edit db, 1, changed, by: "eng"))
+  expect broken_in(accepted, "eng", :engineer, db => put_sheet(edit db, 1, changed, by: "eng"))
     == rule
 }
 
 test "a step isn't recorded unless a sheet took it" {
   rule = "a step says who did what and when, for its own crew"
-  expect broken_by("ann", db => hand_in(edit db, 1, sheet_by("ann", 1))) == rule
+  expect broken_by("ann", db => put_sheet(edit db, 1, sheet_by("ann", 1))) == rule
   step = Private("crew 1", Step { status: :waiting, by_id: "ann", at: now(), remark: "" })
   expect broken_by("ann", db => db.steps.put((2, 0), step)) == rule
 }
@@ -246,7 +246,7 @@ test "a new record is on the road, and within the season" {
     Sheet { ..bos, date: february(1).plus_days(-1) else never },
     Sheet { ..bos, stretch: Stretch { from: 29_000, to: 30_001 } },
   )
-  expect broken_by("bo", db => hand_in(edit db, 2, wrong)) == rule
+  expect broken_by("bo", db => put_sheet(edit db, 2, wrong)) == rule
   too_late = Blockage { ..slide_by("eng"), date: february(13) }
   expect broken_by("eng", db => db.blockages.put(2, too_late)) == rule
 }
@@ -284,39 +284,39 @@ test "no record is dated later than a new zone allows, even one that can't count
 test "a status is changed only by someone who may" {
   rule = "a status is changed only by someone who may"
   decided = Sheet { ..sheet_by("ann", 1), status: each(:accepted, :returned) }
-  expect broken_by("eng", db => hand_in(edit db, 1, decided, by: "eng")) is none
-  expect broken_by(each("ann", "bo"), db => hand_in(edit db, 1, decided)) == rule
-  expect broken_in(sample(), "ann", :engineer, db => hand_in(edit db, 1, decided)) == rule
+  expect broken_by("eng", db => put_sheet(edit db, 1, decided, by: "eng")) is none
+  expect broken_by(each("ann", "bo"), db => put_sheet(edit db, 1, decided)) == rule
+  expect broken_in(sample(), "ann", :engineer, db => put_sheet(edit db, 1, decided)) == rule
 
   given_up = Sheet { ..sheet_by("ann", 1), status: each(:withdrawn, :replaced) }
   expect broken_by("ann", db => {
-    hand_in(edit db, 1, given_up)
-    if given_up.status is :replaced { hand_in(edit db, 2, correction_by("ann", 1)) }
+    put_sheet(edit db, 1, given_up)
+    if given_up.status is :replaced { put_sheet(edit db, 2, correction_by("ann", 1)) }
   }) is none
 
-  expect broken_by(each("eng", "bo"), db => hand_in(edit db, 1, given_up)) == rule
-  expect broken_in(sample(), "ann", :engineer, db => hand_in(edit db, 1, given_up)) == rule
+  expect broken_by(each("eng", "bo"), db => put_sheet(edit db, 1, given_up)) == rule
+  expect broken_in(sample(), "ann", :engineer, db => put_sheet(edit db, 1, given_up)) == rule
 
   var closed = sample()
-  hand_in(edit closed, 1, given_up)
-  expect broken_in(closed, "eng", :engineer, db => hand_in(edit db, 1, decided)) == rule
+  put_sheet(edit closed, 1, given_up)
+  expect broken_in(closed, "eng", :engineer, db => put_sheet(edit db, 1, decided)) == rule
 }
 
 test "a sheet is replaced just when its crew corrects it" {
   rule = "a sheet is replaced just when its crew corrects it"
   replaced = Sheet { ..sheet_by("ann", 1), status: :replaced }
-  expect broken_by("ann", db => hand_in(edit db, 1, replaced)) == rule
-  expect broken_by("ann", db => hand_in(edit db, 2, correction_by("ann", 1))) == rule
-  expect broken_by("bo", db => hand_in(edit db, 2, correction_by("bo", 2))) == rule
+  expect broken_by("ann", db => put_sheet(edit db, 1, replaced)) == rule
+  expect broken_by("ann", db => put_sheet(edit db, 2, correction_by("ann", 1))) == rule
+  expect broken_by("bo", db => put_sheet(edit db, 2, correction_by("bo", 2))) == rule
   expect broken_by("ann", db => {
-    hand_in(edit db, 1, replaced)
-    hand_in(edit db, 2, Sheet { ..sheet_by("ann", 1), replaces: each(none, some(2), some(7)) })
+    put_sheet(edit db, 1, replaced)
+    put_sheet(edit db, 2, Sheet { ..sheet_by("ann", 1), replaces: each(none, some(2), some(7)) })
   }) == rule
 
   var corrected = sample()
-  hand_in(edit corrected, 1, replaced)
-  hand_in(edit corrected, 2, correction_by("ann", 1))
-  expect broken_in(corrected, "ann", :member, db => hand_in(edit db, 3, correction_by("ann", 1)))
+  put_sheet(edit corrected, 1, replaced)
+  put_sheet(edit corrected, 2, correction_by("ann", 1))
+  expect broken_in(corrected, "ann", :member, db => put_sheet(edit db, 3, correction_by("ann", 1)))
     == rule
 }
 
@@ -394,7 +394,7 @@ test "closing changes no credit and nothing on the road" {
   expect broken_by("eng", db => {
     close(edit db, february(5))
     match each(0..3) {
-      0 => hand_in(edit db, 1, Sheet { ..sheet_by("ann", 1), status: :accepted }, by: "eng")
+      0 => put_sheet(edit db, 1, Sheet { ..sheet_by("ann", 1), status: :accepted }, by: "eng")
       1 => db.blockages.put(2, slide_by("eng"))
       else => db.pass = Pass { ..test_pass(), first_day: february(2) }
     }

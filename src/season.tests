@@ -1,7 +1,6 @@
 // A realistic month on the Rohtang road, for tests and for screenshots:
 //
 //     stet eval src/main.stet <<< 'play_season().engineer.open_tab("/").screenshot("pass")'
-import calls { Edit }
 import server/scenarios { TestClient }
 import ../share/geography { Altitude, Landmark, Name, Pass, Place }
 import ../share/stretch { Marker, marker_at }
@@ -9,7 +8,7 @@ import ./account { joined, signed_in }
 import ./crews { new_crew, post }
 import ./fixtures { february }
 import ./job { Job, accept, block, cleared, hand_in, send_back }
-import ./setup
+import ./setup { describe_pass }
 
 fn landmark(name: Name, marker: Marker, altitude: Altitude) -> Landmark {
   Landmark { id: marker.units, place: Place { name, marker, altitude } }
@@ -39,7 +38,7 @@ fn member_of(engineer: TestClient, name: Str, crew: Str) -> TestClient {
 
 pub fn play_season() -> Job {
   engineer = signed_in("admin")
-  _ = engineer.send(Server.setup.describe(Edit.of(none, some(rohtang()))))
+  describe_pass(engineer, rohtang())
   job = Job {
     engineer,
     ann: member_of(engineer, "Tenzin", "Marhi Dozers"),

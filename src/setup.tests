@@ -3,16 +3,19 @@ import server/scenarios { TestClient, kill, start }
 import ../share/geography { Landmark, Place, Zone }
 import ./account { joined, signed_in }
 import ./fixtures { february, march, march_pass, test_pass }
-import ./job { accept, block, entry_on, hand_in, seen, send_back, start_march_job, strike_out }
+import ./job {
+  accept, block, cleared, correct, credits, entry_on, hand_in, send_back, start_march_job,
+  strike_out, withdraw,
+}
 import ./main { play }
-import ./sheets
 import ./pass
-import ./credit
 
 with scenarios
 
-pub fn describe_pass(engineer: TestClient, pass: Pass = test_pass()) {
-  _ = engineer.send(Server.setup.describe(Edit.of(none, some(copy pass))))
+// Describes the pass, or changes its description.
+pub fn describe_pass(engineer: TestClient, pass: Pass) {
+  saved = engineer.send(Server.setup.description())
+  _ = engineer.send(Server.setup.describe(Edit.of(saved, some(copy pass))))
 }
 
 test "an engineer describes the pass, and is told of a landmark that's off the road"
@@ -54,7 +57,7 @@ test "the first day can't be in the future, and two landmarks can't share a mark
   play(() => {
     engineer = signed_in("admin")
     early = Pass { ..test_pass(), first_day: march(2) }
-    expect engineer.send(Server.setup.describe(Edit.of(none, some(early)))) fails e
+    expect describe_pass(engineer, early) fails e
       and e.message == "The first day can't be after today."
 
     var crowded = test_pass()
@@ -63,7 +66,7 @@ test "the first day can't be in the future, and two landmarks can't share a mark
       place: Place { name: "Hut", marker: 22, altitude: 1 },
     })
 
-    expect engineer.send(Server.setup.describe(Edit.of(none, some(crowded)))) fails e
+    expect describe_pass(engineer, crowded) fails e
       and e.message == "Another landmark is at that marker."
   })
 }
@@ -81,20 +84,15 @@ test "in each zone, the day changes at its own midnight" {
   expect (pass.date_at(at - 1ms), pass.date_at(at)) == (february(1), february(2))
 }
 
-fn change_pass(engineer: TestClient, pass: Pass) {
-  saved = engineer.send(Server.setup.description())
-  _ = engineer.send(Server.setup.describe(Edit.of(saved, some(copy pass))))
-}
-
 test "a mistyped end can be corrected once the snowfall beyond it is struck out" with test_tabs {
   play(() => {
     job = start_march_job(far_end: 200)
     _ = block(job.engineer, march(2), 0, 200)
-    accept(job.engineer, hand_in(job.bo, march(5), 18, 20))
-    expect change_pass(job.engineer, march_pass(20)) fails e
+    _ = cleared(job, job.bo, march(5), 18, 20)
+    expect describe_pass(job.engineer, march_pass(20)) fails e
       and e.message == "That would leave out snowfall 1, for km 0 to 200 on 2027-03-02."
     strike_out(job.engineer, 1)
-    change_pass(job.engineer, march_pass(20))
+    describe_pass(job.engineer, march_pass(20))
     if each(false, true) {
       kill()
       start([])
@@ -102,8 +100,7 @@ test "a mistyped end can be corrected once the snowfall beyond it is struck out"
 
     road = job.bo.send(Server.pass.standing(none)) else panic("no pass")
     expect (road.clear_from_end, road.blocked) == (2_000, 18_000)
-    expect job.bo.send(Server.credit.totals(none, none)).crews.map(it => it.tally.credited)
-      == [0, 2_000]
+    expect credits(job) == [0, 2_000]
     expect job.bo.open_tab("/blockages").texts(css("del"))
       == ["Snowfall 1", "Mar 2, 2027", "km 0 to 200"]
   })
@@ -114,15 +111,15 @@ test "a returned sheet stops the pass from being corrected, until it's withdrawn
     job = start_march_job(far_end: 200)
     send_back(job.engineer, hand_in(job.ann, march(1), 19, 25))
     for pass in [march_pass(20), Pass { ..march_pass(200), first_day: march(3) }] {
-      expect change_pass(job.engineer, pass) fails e
+      expect describe_pass(job.engineer, pass) fails e
         and e.message == "That would leave out sheet 1, for km 19 to 25 on 2027-03-01."
     }
 
-    job.ann.send(Server.sheets.withdraw(seen(job.ann, 1)))
-    change_pass(job.engineer, march_pass(20))
-    change_pass(job.engineer, Pass { ..march_pass(20), first_day: march(3) })
+    withdraw(job.ann, 1)
+    describe_pass(job.engineer, march_pass(20))
+    describe_pass(job.engineer, Pass { ..march_pass(20), first_day: march(3) })
     expect accept(job.engineer, 1) fails e and e.message == "The crew has withdrawn this sheet."
-    expect job.ann.send(Server.sheets.correct(seen(job.ann, 1), entry_on(march(3), 19, 20))) fails e
+    expect correct(job.ann, 1, entry_on(march(3), 19, 20)) fails e
       and e.message == "The crew has withdrawn this sheet."
   })
 }
@@ -134,14 +131,14 @@ test "a sheet that's left outside the pass is still listed, and its page says so
     _ = hand_in(job.ann, march(1), 19, 25, note: "Deep drifts")
     send_back(job.engineer, 1)
     if each(false, true) {
-      job.ann.send(Server.sheets.withdraw(seen(job.ann, 1)))
+      withdraw(job.ann, 1)
     } else {
-      _ = job.ann.send(Server.sheets.correct(seen(job.ann, 1), entry_on(march(3), 9, 15)))
+      _ = correct(job.ann, 1, entry_on(march(3), 9, 15))
     }
 
     expect not job.ann.open_tab("/sheets/1").screen().contains("outside the pass")
     later = Pass { ..march_pass(200), first_day: march(3) }
-    change_pass(job.engineer, each(march_pass(20), march_pass(15), later))
+    describe_pass(job.engineer, each(march_pass(20), march_pass(15), later))
 
     for (person, may_read) in [(job.ann, true), (job.bo, false), (job.engineer, true)] {
       tab = person.open_tab("/sheets")

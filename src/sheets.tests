@@ -6,10 +6,10 @@ import ../share/geography { Pass }
 import ./account { joined }
 import ./crews { new_crew, post }
 import ./fixtures { february, march, test_pass }
-import ./job { Job, entry_on, hand_in, handing_in, handing_in_for, seen, start_job, strike_out }
+import ./job { Job, entry_on, hand_in, handing_in, handing_in_for, start_job, strike_out, withdraw }
 import ./main { play }
 import ./register
-import ./setup
+import ./setup { describe_pass }
 import ./blockages
 
 with scenarios
@@ -113,9 +113,8 @@ test "the pass can't be changed so as to leave a sheet out" {
     _ = hand_in(job.ann, february(2), 10, 11)
     var shorter = test_pass()
     shorter.start.marker = 10.5
-    expect job.engineer.send(
-      Server.setup.describe(Edit.of(some(test_pass()), some(shorter)))
-    ) fails e and e.message == "That would leave out sheet 1, for km 10 to 11 on 2027-02-02."
+    expect describe_pass(job.engineer, shorter) fails e
+      and e.message == "That would leave out sheet 1, for km 10 to 11 on 2027-02-02."
   })
 }
 
@@ -140,7 +139,7 @@ test "the time zone can't be changed so as to put a record in the future" {
     can_count = each(true, false)
     if is_sheet {
       _ = hand_in(job.ann, today, 10, 11)
-      if not can_count { job.ann.send(Server.sheets.withdraw(seen(job.ann, 1))) }
+      if not can_count { withdraw(job.ann, 1) }
     } else {
       tomorrows = entry_on(today.plus_days(1) else never, 10, 11)
       _ = job.engineer.send(Server.blockages.record(:slide, :before, tomorrows))

@@ -3,16 +3,16 @@ import test_tabs { css }
 import server/scenarios { kill, start }
 import ./crews { new_crew }
 import ./fixtures { march }
-import ./job { accept, block, hand_in, send_back, start_march_job }
+import ./job { block, cleared, rows_in, send_back, start_march_job }
 import ./main { play }
-import ./periods { close_through, first_week_closed, rows_in, sums_of }
+import ./periods { close_through, first_week_closed, sums_of }
 
 with scenarios, test_tabs
 
 test "a crew lists the statements, and reads one" {
   play(() => {
     job = first_week_closed()
-    accept(job.engineer, hand_in(job.ann, march(2), 5, 7))
+    _ = cleared(job, job.ann, march(2), 5, 7)
     _ = (close_through(job.engineer, 14), close_through(job.engineer, 15))
     tab = job.bo.open_tab("/")
     tab.click("Statements")
@@ -52,7 +52,7 @@ test "a season starts with no statement" {
 test "the download has a row for each line, with plain negative numbers and no formula" {
   play(() => {
     job = first_week_closed()
-    accept(job.engineer, hand_in(job.ann, march(2), 5, 7))
+    _ = cleared(job, job.ann, march(2), 5, 7)
     _ = block(job.engineer, march(3), 4, 4.6, cause: :slide)
     _ = job.engineer.send(Server.crews.rename(1, Edit.of("Yak", "=Yak")))
     _ = close_through(job.engineer, 14)
@@ -87,7 +87,7 @@ test "a statement keeps its names and its download, through a renaming and a res
 test "a crew sees the adjustments to come, until a statement has carried them" {
   play(() => {
     job = first_week_closed()
-    accept(job.engineer, hand_in(job.ann, march(2), 5, 7))
+    _ = cleared(job, job.ann, march(2), 5, 7)
     tab = job.bo.open_tab("/statements")
     expect tab.texts(css(".to-come :is(dt, dd)")) == ["Yak", "+2,000 m", "Ibex", "−2,000 m"]
     expect rows_in(tab, ".to-come") == [
@@ -105,7 +105,7 @@ test "a sheet's page lists its lines, and any adjustment to come" {
   play(() => {
     job = first_week_closed()
     expect not job.bo.open_tab("/sheets/3").is_visible("On statements")
-    accept(job.engineer, hand_in(job.ann, march(2), 5, 7))
+    _ = cleared(job, job.ann, march(2), 5, 7)
     _ = close_through(job.engineer, 14)
     (tab, lines) = (job.bo.open_tab("/sheets/2"), css(".statement-lines :is(span, small, strong)"))
     closed = "Work on statement 1|3,000 m|Adjustment on statement 2|Sheet 4 accepted|−2,000 m"

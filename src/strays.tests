@@ -5,14 +5,13 @@ import ../share/status { Status }
 import ../share/stretch { Marker }
 import ./fixtures { march }
 import ./job {
-  Job, accept, accept_part, block, credits, entry_on, hand_in, road, seen, send_back,
-  start_march_job, strike_out,
+  Job, accept, accept_part, block, cleared, correct, credits, entry_on, hand_in, road, seen,
+  send_back, start_march_job, strike_out, withdraw,
 }
 import ./main { play }
 import ./people { id_of, invited }
 import ./periods { close_through }
 import ./register
-import ./sheets
 
 with scenarios, test_tabs
 
@@ -49,7 +48,7 @@ test "the first press doesn't accept a sheet that has just arrived on top" {
   set_time_limit(2m)
   play(() => {
     job = start_march_job()
-    accept(job.engineer, hand_in(job.ann, march(2), 0, 5))
+    _ = cleared(job, job.ann, march(2), 0, 5)
     _ = hand_in(job.ann, march(5), 6, 7)
     tab = aiming_at(job, "/review", "Accept sheet 2")
     _ = hand_in(job.bo, march(1), 0, 20)
@@ -88,7 +87,7 @@ test "a press aimed at Return doesn't accept the sheet that a colleague has just
     (job, (colleague, _)) = (start_march_job(), invited("cy", :engineer))
     _ = hand_in(job.ann, march(2), 0, 20)
     if each(true, false) { accept_part(job.engineer, 1, 0, 5) } else { accept(job.engineer, 1) }
-    accept(job.engineer, hand_in(job.bo, march(3), 15, 20))
+    _ = cleared(job, job.bo, march(3), 15, 20)
     tab = aiming_at(job, "/sheets/1", "Return sheet 1")
     send_back(colleague, 1)
     until_drawn(tab, "Accept sheet 1")
@@ -125,9 +124,8 @@ fn bring_about(upset: Upset, job: Job, colleague: TestClient) {
     :accepts_first => accept(colleague, 1)
     :accepts_part_of_first => accept_part(colleague, 1, 0, 0.5)
     :returns_second => send_back(colleague, 2)
-    :withdraws_second => job.ann.send(Server.sheets.withdraw(seen(job.ann, 2)))
-    :corrects_first =>
-      _ = job.ann.send(Server.sheets.correct(seen(job.ann, 1), entry_on(march(2), 0, 0.9)))
+    :withdraws_second => withdraw(job.ann, 2)
+    :corrects_first => _ = correct(job.ann, 1, entry_on(march(2), 0, 0.9))
     :accepts_last | :accepts_last_when_scrolled => accept(colleague, 4)
     :strikes_out => strike_out(colleague, 1)
     :snows_elsewhere => _ = block(colleague, march(2), 15, 16)
