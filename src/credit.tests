@@ -1,9 +1,10 @@
 import test_tabs { css }
 import server/scenarios
 import ../share/stretch { marker_at }
-import ./fixtures { february }
+import ./fixtures { february, march }
 import ./job {
-  Job, accept, block, cleared, hand_in, rows_in, rows_of, send_back, start_job, strike_out,
+  Job, accept, block, cleared, hand_in, rows_in, rows_of, send_back, start_job, start_march_job,
+  strike_out,
 }
 import ./main { play }
 import ./pass
@@ -39,6 +40,21 @@ test "each crew's credit is added up by kind, for the season and for a period" w
 
     tab.click("waiting for the engineer")
     expect tab.texts(css("tbody a")) == ["Sheet 4"]
+  })
+}
+
+test "a period that ends before it begins has a warning, and no credit" with test_tabs {
+  play(() => {
+    job = start_march_job()
+    _ = cleared(job, job.ann, march(2), 0, 5)
+    tab = job.ann.open_tab("/credit")
+    tab.type("Cleared from", "2027-03-05")
+    tab.type("Through", "2027-03-01")
+    expect tab.texts(css(".alert")) == ["That period ends before it begins."]
+    expect tab.texts(css(".stats dd")) == ["0 m", "0 m", "0 m", "0 m"]
+    tab.click("Show all dates")
+    expect tab.count(css(".alert")) == 0
+    expect tab.texts(css(".stats dd")) == ["5,000 m", "5,000 m", "0 m", "0 m"]
   })
 }
 

@@ -1,8 +1,10 @@
 import random
 import test_tabs { BrowserTab, css }
 import server/scenarios
-import ./fixtures { february }
-import ./job { accept, block, cleared, hand_in, send_back, start_job, strike_out }
+import ./fixtures { february, march }
+import ./job {
+  accept, block, cleared, credits, hand_in, send_back, start_job, start_march_job, strike_out,
+}
 import ./main { play }
 import ./register
 import ./state { Sheet }
@@ -65,6 +67,23 @@ test "both crews are told what's at stake while the sheet that's ahead is waitin
     send_back(job.engineer, first)
     bos.reload()
     expect earns(bos) == "Earns 2,500 m of the 2,500 m claimed" and bos.count(css(".alert")) == 0
+  })
+}
+
+test "a returned sheet that's accepted after all goes ahead of the one that repeats it" {
+  play(() => {
+    job = start_march_job()
+    send_back(job.engineer, hand_in(job.ann, march(2), 0, 5))
+    again = job.ann.open_tab("/sheets/{cleared(job, job.ann, march(2), 0, 5)}")
+    expect earns(again) == "Earns 5,000 m of the 5,000 m claimed"
+
+    accept(job.engineer, 1)
+    again.reload()
+    expect earns(again) == "Earns 0 m of the 5,000 m claimed" and credits(job) == [5_000, 0]
+    first = job.ann.open_tab("/sheets/1")
+    expect earns(first) == "Earns 5,000 m of the 5,000 m claimed"
+    expect first.texts(css(".alert"))
+      == ["It's ahead of sheet 2, for which Yak would otherwise earn 5,000 m more."]
   })
 }
 

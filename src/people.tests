@@ -1,5 +1,5 @@
 import tasks
-import test_tabs { open_tab }
+import test_tabs { css, open_tab }
 import server/scenarios { TestClient, anonymous, checkpoint, kill, start }
 import ./account
 import ./account { mailed_code, signed_in }
@@ -78,6 +78,21 @@ fn link_works(code: Str) -> Bool {
 
 fn names_listed(staff: TestClient) -> List<Text> {
   staff.send(Server.people.list()).map(it => copy it.name).sorted()
+}
+
+test "a withdrawn invitation's link is refused, and its address can be invited again"
+    with scenarios, test_tabs {
+  play(() => {
+    (engineer, _) = invited("cy", :engineer)
+    first = invite_by(engineer, "kim", :member)
+    tab = engineer.open_tab("/people")
+    tab.click("Change kim@example.com")
+    tab.click("Withdraw the invitation")
+    expect tab.texts(css("tbody td:first-child")) == ["Admin", "cy"]
+    expect not link_works(first)
+    second = invite_by(engineer, "kim", :member)
+    expect not link_works(first) and link_works(second)
+  })
 }
 
 test "an admin who is disabled or demoted can't come back by an invitation of their own"

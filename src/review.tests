@@ -2,10 +2,10 @@ import tasks
 import test_tabs { css }
 import server/scenarios { TestClient, becomes_true, wait }
 import ../share/status { Status }
-import ./fixtures { february }
+import ./fixtures { february, march }
 import ./job {
-  accept, accepting, block, cleared, correct, entry_on, hand_in, seen, send_back, start_job,
-  strike_out, withdraw,
+  accept, accepting, block, cleared, correct, credits, entry_on, hand_in, seen, send_back,
+  start_job, start_march_job, strike_out, withdraw,
 }
 import ./main { play }
 import ./people { id_of, invited }
@@ -53,6 +53,20 @@ test "a crew withdraws a sheet, and can then hand it in afresh" with test_tabs {
     expect tab.texts(css("hgroup .status")) == ["Withdrawn"]
     expect accept(job.engineer, 1) fails e and e.message == "The crew has withdrawn this sheet."
     expect hand_in(job.ann, february(1), 10, 11) == 2
+  })
+}
+
+test "a correction goes to the back of the line, and the sheet that it replaces earns nothing"
+    with test_tabs {
+  play(() => {
+    job = start_march_job()
+    _ = (hand_in(job.ann, march(2), 0, 5), hand_in(job.bo, march(2), 4, 6))
+    expect correct(job.ann, 1, entry_on(march(2), 0, 4.5)) == 3
+    for number in [3, 2] { accept(job.engineer, number) }
+    expect credits(job) == [4_000, 2_000]
+    tab = job.ann.open_tab("/sheets/1")
+    expect tab.texts(css(".alert")) == ["The crew replaced this with sheet 3."]
+    expect tab.is_visible("This sheet no longer counts, and earns nothing.")
   })
 }
 
@@ -108,6 +122,22 @@ test "someone who has been promoted can't decide on their own sheet" {
     job.engineer.send(Server.people.set_role(id_of(job.engineer, "ann"), :engineer))
     expect accept(job.ann, 1) fails e and e.message.starts_with("You handed this sheet in")
     accept(job.ann, 2)
+  })
+}
+
+test "Review offers someone who has been promoted every sheet but their own" with test_tabs {
+  play(() => {
+    job = start_march_job()
+    _ = (hand_in(job.ann, march(2), 0, 5), hand_in(job.bo, march(2), 15, 20))
+    job.engineer.send(Server.people.set_role(id_of(job.engineer, "ann"), :engineer))
+    tab = job.ann.open_tab("/review")
+    expect tab.texts(css("article h2")) == ["Sheet 1", "Sheet 2"]
+    notice = "You handed this in, so another engineer has to decide on it."
+    expect tab.has_text(css("article:first-child"), notice)
+    expect tab.count(css("article:first-child button")) == 0
+    expect tab.texts(css("article:last-child button")) == ["Return", "Accept part", "Accept"]
+    tab.click("Accept sheet 2")
+    expect credits(job) == [0, 5_000]
   })
 }
 

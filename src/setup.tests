@@ -1,6 +1,7 @@
 import test_tabs { css }
 import server/scenarios { TestClient, kill, start }
 import ../share/geography { Landmark, Place, Zone }
+import ../share/stretch { marker_at }
 import ./account { joined, signed_in }
 import ./fixtures { february, march, march_pass, test_pass }
 import ./job {
@@ -68,6 +69,23 @@ test "the first day can't be in the future, and two landmarks can't share a mark
 
     expect describe_pass(engineer, crowded) fails e
       and e.message == "Another landmark is at that marker."
+  })
+}
+
+test "a pass has up to 20 landmarks" {
+  play(() => {
+    engineer = start_march_job().engineer
+    var pass = march_pass(20)
+    for id in 1..=21 {
+      place = Place { name: "Camp", marker: marker_at(id * 500), altitude: 3_000 }
+      pass.landmarks.push(Landmark { id, place })
+    }
+
+    expect describe_pass(engineer, pass) fails e
+      and e.message == "The drawing has room for 20 landmarks."
+    pass.landmarks.truncate(20)
+    describe_pass(engineer, pass)
+    expect engineer.send(Server.setup.description()) == pass
   })
 }
 

@@ -6,7 +6,10 @@ import ../share/geography { Pass }
 import ./account { joined }
 import ./crews { new_crew, post }
 import ./fixtures { february, march, test_pass }
-import ./job { Job, entry_on, hand_in, handing_in, handing_in_for, start_job, strike_out, withdraw }
+import ./job {
+  Job, entry_on, hand_in, handing_in, handing_in_for, start_job, start_march_job, strike_out,
+  withdraw,
+}
 import ./main { play }
 import ./register
 import ./setup { describe_pass }
@@ -42,6 +45,22 @@ test "a sheet needs a day of the season, two markers and a crew" {
     expect hand_in(job.engineer, february(1), 10, 11) fails e and e.kind is :forbidden
     expect hand_in(joined("cy"), february(1), 10, 11) fails e and e.kind is :forbidden
     expect hand_in(anonymous(), february(1), 10, 11) fails e and e.kind is :signed_out
+  })
+}
+
+test "a note has up to 500 characters, in any script" with test_tabs {
+  play(() => {
+    ann = start_march_job().ann
+    (tab, letter) = (ann.open_tab("/hand-in"), each("a", "न"))
+    tab.type("From marker (km)", "6")
+    tab.type("To marker (km)", "7")
+    tab.type("Note (optional)", letter.repeat(501))
+    tab.click("Hand in")
+    expect tab.is_visible("Keep it to 500 characters.")
+    expect ann.send(Server.register.list()).is_empty()
+    tab.type("Note (optional)", letter.repeat(500))
+    tab.click("Hand in")
+    expect ann.send(Server.register.one(1)).history[0].remark == letter.repeat(500)
   })
 }
 

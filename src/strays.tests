@@ -1,8 +1,10 @@
 // Presses on an Accept that someone else's change has just put in place.
+import calls { Edit }
 import test_tabs { BrowserTab, css }
 import server/scenarios { TestClient, becomes_true, wait }
 import ../share/status { Status }
 import ../share/stretch { Marker }
+import ./crews
 import ./fixtures { march }
 import ./job {
   Job, accept, accept_part, block, cleared, correct, credits, entry_on, hand_in, road, seen,
@@ -229,6 +231,46 @@ test "a change that also alters the figures stops just one press in all" {
     until_drawn(tab, "Accept sheet 1", is_there: false)
     expect not is_accepted_by_press(job, tab, 2)
     for number in 2..=4 { expect is_accepted_by_press(job, tab, number) }
+  })
+}
+
+fn accept_part_by_form(tab: BrowserTab, number: Int, from: Str, to: Str) {
+  tab.click("Accept part of sheet {number}")
+  tab.type("From marker (km)", from)
+  tab.type("To marker (km)", to)
+  tab.type("Reason", "You stopped short.")
+  tab.click("Accept this part")
+}
+
+test "once a press on Accept has been stopped, accepting a part takes one press" {
+  set_time_limit(2m)
+  play(() => {
+    (job, (colleague, _)) = (start_march_job(), invited("cy", :engineer))
+    _ = (hand_in(job.ann, march(2), 0, 1), hand_in(job.ann, march(3), 0, 3))
+    tab = job.engineer.open_tab("/review")
+    accept(colleague, 1)
+    until_drawn(tab, "Accept sheet 1", is_there: false)
+    wait(1s)
+    expect not is_accepted_by_press(job, tab, 2) and is_told(tab)
+    accept_part_by_form(tab, 2, "0", "2")
+    line = copy job.bo.send(Server.register.list())[1]
+    expect (line.earned, line.repeated) == (some(1_000), some(1_000))
+  })
+}
+
+test "a change to a sheet stops its Return or Accept part only if it hasn't stopped its Accept" {
+  set_time_limit(2m)
+  play(() => {
+    (job, colleague) = four_waiting()
+    tab = job.engineer.open_tab("/review")
+    _ = colleague.send(Server.crews.rename(1, Edit.of("Yak", "Tahr")))
+    _ = hand_in(job.bo, march(1), 10, 11)
+    until_drawn(tab, "Accept sheet 5")
+    wait(1s)
+    was_stopped = each(true, false)
+    if was_stopped { expect not is_accepted_by_press(job, tab, 1) }
+    if each(true, false) { return_by_form(tab, 1) } else { accept_part_by_form(tab, 1, "0", "0.5") }
+    expect (seen(job.bo, 1).value.status is :waiting) == not was_stopped
   })
 }
 
