@@ -26,7 +26,7 @@ const config = site.Config {}
 // refused.
 view ErrorPage(error: CallError) at else in Layout {
   // Someone else's change may bring the screen that was refused, with its Accepts.
-  live _ = strays.watch(strays.no_queue)
+  live _ = strays.watch(:error_page)
 
   // If a session has just ended, the layout is already offering a sign-in.
   if error.kind is :signed_out and not Server.session_ended {

@@ -11,7 +11,7 @@ import ./strays
 
 view ReviewScreen() at "/review" in Shell {
   live queue = await Server.review.queue()
-  live _ = strays.watch(@queue)
+  live _ = strays.watch(:review(@queue))
   live unshown = @queue.order.size - @queue.pages.size
 
   <title>"Review"</title>

@@ -12,7 +12,7 @@ view SheetScreen(number: Int) at "/sheets/{number}" in Shell {
   live page = await Server.register.one(number)
   live lines = await Server.statements.of_sheet(number)
   live sheet = @page.sheet
-  live _ = strays.watch(strays.queue_of_one(@page))
+  live _ = strays.watch(:sheet(@page))
 
   <title>"Sheet {number}"</title>
   <header>
