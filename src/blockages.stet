@@ -4,11 +4,11 @@ import fields
 import time
 import server/backend { Staff, Tx, User }
 import ../share/cause { Cause }
+import ../share/entry { Entry, Reason }
 import ../share/stretch { Stretch }
 import ../share/timing { Timing }
 import ./access
 import ./account
-import ./entry { Entry, Reason }
 import ./record_rules { as_dated, is_as_typed, is_engineer, is_valid, was_recorded }
 import ./state { Blockage, State, Striking }
 

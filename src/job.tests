@@ -5,13 +5,13 @@ import test_tabs { BrowserTab, css }
 import time
 import server/scenarios { TestClient, wait }
 import ../share/cause { Cause }
+import ../share/entry { Entry, Note, Part, Reason, SheetEntry }
 import ../share/geography { Pass }
 import ../share/stretch { Marker }
 import ./account { joined, signed_in }
 import ./blockages
 import ./credit
 import ./crews { new_crew, post }
-import ./entry { Entry, Note, Part, Reason, SheetEntry }
 import ./fixtures { march, march_pass, test_pass }
 import ./pass
 import ./preview

@@ -3,13 +3,14 @@
 import calls { Seen }
 import random
 import server/scenarios { TestClient }
+import ../share/entry { Entry }
 import ../share/status { Status }
 import ../share/stretch { Stretch, marker_at }
 import ../share/why { why_adjusted }
+import ./blockages
 import ./closing
 import ./credit { Tally }
 import ./diary
-import ./entry { Entry }
 import ./fixtures { february }
 import ./job {
   Job, accept, accept_part, entry_on, handing_in, seen, send_back, start_job, strike_out,
@@ -19,12 +20,11 @@ import ./outcome { Piece, Stake }
 import ./pass
 import ./preview
 import ./register
+import ./review
+import ./sheets
 import ./statement { Figures }
 import ./statements
 import ./strip { Cover }
-import ./blockages
-import ./sheets
-import ./review
 
 with scenarios
 

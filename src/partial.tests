@@ -3,9 +3,9 @@ import calls { Seen }
 import tasks
 import test_tabs { BrowserTab, css }
 import server/scenarios { becomes_true, kill, start, wait }
+import ../share/entry { Part }
 import ../share/stretch { Marker, Stretch }
 import ./credit { Tally }
-import ./entry { Part }
 import ./fixtures { march }
 import ./job {
   Job, accept, accept_part, accepting, accepting_part, block, cleared, credits, hand_in, road,

@@ -1,10 +1,10 @@
 // What a record would change, so that a slip with a marker is noticed before it's saved.
 import time
 import server/backend { Staff, User }
+import ../share/entry { checked_part }
 import ../share/stretch { Marker, Stretch }
 import ./access
 import ./credit_rules { is_clear_now }
-import ./entry { checked_part }
 import ./ledger
 import ./outcome { Outcome, Stake, StillClear }
 import ./record_rules { was_recorded }

@@ -4,11 +4,11 @@
 import time
 import server/backend { Tx }
 import server/private_rows
+import ../share/entry { Entry, Note, Part }
 import ../share/geography { Pass }
 import ../share/status { Status }
 import ../share/stretch { Stretch }
 import ../share/timing { Timing }
-import ./entry { Entry, Note, Part }
 import ./register { Listed }
 import ./roles { Role }
 import ./state { Blockage, Sheet, State, Step }

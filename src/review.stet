@@ -1,8 +1,8 @@
 // What an engineer does with the sheets.
 import calls { Seen }
 import server/backend { Staff, Tx, User }
+import ../share/entry { Part, Reason, checked_part }
 import ./access { Viewer }
-import ./entry { Part, Reason, checked_part }
 import ./ledger
 import ./outcome { Effect }
 import ./record_rules { has_new_step, may_decide, part_typed, was_moved }

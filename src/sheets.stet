@@ -3,11 +3,11 @@ import calls { Seen }
 import time
 import server/backend { Tx }
 import server/private_rows { Private }
-import ../share/stretch { Stretch }
+import ../share/entry { Entry, Note, SheetEntry }
 import ../share/status { Status }
+import ../share/stretch { Stretch }
 import ./access { Viewer }
 import ./crews
-import ./entry { Entry, Note, SheetEntry }
 import ./record_rules {
   crew_of, has_new_step, has_room, may_give_up, may_hand_in, next_step, was_handed_in, was_moved,
 }

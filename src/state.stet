@@ -6,10 +6,10 @@ import server/private_rows { Private }
 import server/saved_state
 import server/store
 import ../share/cause { Cause }
+import ../share/entry { Note, Reason }
 import ../share/geography { Name, Pass }
 import ../share/status { Status }
 import ../share/stretch { Stretch }
-import ./entry { Note, Reason }
 import ./record_rules { is_within }
 import ./roles { Role }
 import ./rules

@@ -6,11 +6,11 @@ import time
 import extra/data_table
 import widgets/dialog
 import ../../share/cause { Cause }
+import ../../share/entry { Entry }
 import ../../share/stretch { Stretch }
 import ../../share/timing { Timing }
 import ../../src/account
 import ../../src/blockages { Listed }
-import ../../src/entry { Entry }
 import ../../src/pass
 import ./entry_fields { EntryFields }
 import ./layout { Shell }

@@ -1,8 +1,8 @@
 // The fields that a sheet and a blockage share.
 import editing { Draft }
 import time
+import ../../share/entry { Note }
 import ../../share/stretch { Marker }
-import ../../src/entry { Note }
 import ./layout { Field }
 
 pub view EntryFields(

@@ -3,10 +3,11 @@ import calls
 import drafts
 import editing { Draft }
 import router
-import ../../share/stretch { kilometers, marker_at }
+import time
+import ../../share/entry { Entry, Note, SheetEntry }
+import ../../share/stretch { Marker, kilometers, marker_at }
 import ../../src/account
 import ../../src/crews { Crew }
-import ../../src/entry { Entry, SheetEntry }
 import ../../src/pass { Standing }
 import ../../src/register
 import ../../src/sheets
@@ -16,8 +17,6 @@ import ./parts { CrewBadge }
 import ./previews { SheetPreview }
 import ./road_bar { RoadBar }
 import ./sheet_screen { ReturnNotice }
-
-const note_hint = "Only your crew and the engineers can read this."
 
 view HandInScreen() at "/hand-in" in Shell {
   live today = await Server.pass.today()
@@ -59,23 +58,17 @@ view HandInScreen() at "/hand-in" in Shell {
     // Without this, yesterday's markers would come back after a reload under today's date.
     <drafts.Autosave name="sheet"/>
     if @standing is some(road) { <RoadHint standing={road}/> }
-    <EntryFields
+    <SheetFields
       date={edit @draft.date}
       from={edit @draft.from}
       to={edit @draft.to}
       note={edit @draft.note}
-      date_label="Date cleared"
-      note_hint={note_hint}
+      entry={@draft.value()?.entry()}
+      crew={@named_crew}
     />
-    <SheetPreview
-      entry={@draft.value().map(it => Entry { date: it.date, from: it.from, to: it.to })}
-    />
-    if @named_crew is some(crew) { <CrewLine crew={crew}/> }
     <footer><button class="primary">"Hand in"</button></footer>
   </form>
 }
-
-view CrewLine(crew: Crew) { <p>"This sheet is for " <CrewBadge crew={crew}/></p> }
 
 view RoadHint(standing: Standing) {
   road = standing.pass.road()
@@ -120,19 +113,41 @@ view CorrectionScreen(number: Int) at "/sheets/{number}/correct" in Shell {
       router.push("/sheets/{correction}")
     }
   >
-    <EntryFields
+    <SheetFields
       date={edit @draft.date}
       from={edit @draft.from}
       to={edit @draft.to}
       note={edit @draft.note}
-      date_label="Date cleared"
-      note_hint={note_hint}
+      entry={@draft.value()}
+      crew={@sheet.crew}
+      replaces={number}
     />
-    <SheetPreview entry={@draft.value()} replaces={number}/>
-    <CrewLine crew={@sheet.crew}/>
     <footer>
       <button type="button" on.click={router.push("/sheets/{number}")}>"Cancel"</button>
       <button class="primary">"Hand in the correction"</button>
     </footer>
   </form>
+}
+
+// What both forms show. Their drafts have different types, so this takes each field's. `entry` is
+// what they hold together, once that's valid.
+view SheetFields(
+  edit date: Draft<time.Date>,
+  edit from: Draft<Marker>,
+  edit to: Draft<Marker>,
+  edit note: Draft<Note>,
+  entry: Entry?,
+  crew: Crew?,
+  replaces: Int? = none,
+) {
+  <EntryFields
+    date={edit @date}
+    from={edit @from}
+    to={edit @to}
+    note={edit @note}
+    date_label="Date cleared"
+    note_hint="Only your crew and the engineers can read this."
+  />
+  <SheetPreview entry={entry} replaces={replaces}/>
+  if crew is some(named) { <p>"This sheet is for " <CrewBadge crew={named}/></p> }
 }

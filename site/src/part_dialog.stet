@@ -3,8 +3,8 @@ import calls { Seen }
 import editing { Draft }
 import widgets/dialog
 import widgets/toasts
+import ../../share/entry { Part }
 import ../../share/stretch { Marker }
-import ../../src/entry { Part }
 import ../../src/outcome { Effect }
 import ../../src/preview
 import ../../src/register { Listed }

@@ -2,8 +2,8 @@
 import calls
 import locale
 import time
+import ../../share/entry { Entry }
 import ../../share/stretch { Stretch }
-import ../../src/entry { Entry }
 import ../../src/preview
 import ./outcome_view { CarriedNotice, OutcomeView }
 import ./parts { meters }

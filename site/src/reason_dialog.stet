@@ -1,6 +1,6 @@
 // Asks an engineer why they're returning a sheet or striking out a blockage.
 import widgets/dialog
-import ../../src/entry { Reason }
+import ../../share/entry { Reason }
 
 pub view ReasonDialog(title: Str, verb: Str, children: view(), on.give: Reason, on.close) {
   fn give(reason: Reason) {

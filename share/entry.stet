@@ -1,8 +1,8 @@
 // What someone types for a sheet, a blockage, or the part of a sheet that they accept.
 import calls
 import time
-import ../share/geography { Pass }
-import ../share/stretch { Marker, Stretch, kilometers }
+import ./geography { Pass }
+import ./stretch { Marker, Stretch, kilometers }
 
 pub type Note = Text where it.char_count() <= 500, "Keep it to 500 characters."
 
