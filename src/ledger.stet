@@ -1,10 +1,16 @@
 // Turns the saved sheets and blockages into a timeline to replay.
 import ../share/status { Status }
+import ../share/stretch { Stretch }
 import ./replay { Event, Timeline }
 import ./state { Blockage, Sheet, State }
 
 pub fn sheet_event(number: Int, saved: Sheet) -> Event {
-  Event { kind: :sheet, number, date: saved.date, stretch: saved.counted() }
+  part_event(number, saved, saved.counted())
+}
+
+// The sheet in its own place in line, as if it had been handed in for just this stretch.
+pub fn part_event(number: Int, saved: Sheet, stretch: Stretch) -> Event {
+  Event { kind: :sheet, number, date: saved.date, stretch }
 }
 
 fn blockage_event(number: Int, saved: Blockage) -> Event {

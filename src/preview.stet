@@ -37,7 +37,7 @@ export query sheet(
 export query part(staff: Staff, db: State, number: Int, from: Marker, to: Marker) -> PartPreview {
   saved = access.sheet(db, access.viewer(db, User.of_staff(staff)), number)
   stretch = checked_part(saved.stretch, from, to) catch e { return :refused(e.message) }
-  event = Event { kind: :sheet, number, date: saved.date, stretch }
+  event = ledger.part_event(number, saved, stretch)
   :ready(SheetPreview {
     stretch,
     outcome: outcome.of(db, ledger.timeline(db), ledger.waiting(db), event),

@@ -5,7 +5,7 @@ import ../share/entry { Part, Reason, checked_part }
 import ./access { Viewer }
 import ./ledger
 import ./outcome { Effect }
-import ./record_rules { has_new_step, may_decide, part_typed, was_moved }
+import ./record_rules { may_decide, part_typed, was_moved }
 import ./register { Listed, SheetPage }
 import ./replay { Event }
 import ./sheets
@@ -66,15 +66,7 @@ export mutation accept(
       and effect.value == outcome.effect(old db, ledger.timeline(old db), event))
   claim if succeeds { was_moved(old db, db, tx, shown.number, :accepted, "", none) }
 
-  viewer = access.actor(db, tx)
-  number = seen.value.number
-  sheet = ledger.sheet_event(number, access.sheet_to_change(db, viewer, number, :accepted))
-  effect.check_unchanged(
-    outcome.effect(db, ledger.timeline(db), sheet),
-    message: "What this sheet earns has just changed. Look it over, and accept it again.",
-  )
-  sheets.change_status(edit db, tx, viewer, seen, :accepted, "")
-  prove has_new_step(old db, db, tx, number, :accepted, "", none)
+  accept_as_shown(edit db, tx, seen, effect, none)
 }
 
 // The sheet keeps its place in line, and counts as if it had been handed in for just that part.
@@ -101,16 +93,21 @@ export mutation accept_part(
     was_moved(old db, db, tx, shown.number, :accepted, typed.reason, part_typed(shown, typed))
   }
 
-  viewer = access.actor(db, tx)
-  number = seen.value.number
+  accept_as_shown(edit db, tx, seen, effect, typed)
+}
+
+// With no part typed, this accepts the whole sheet.
+fn accept_as_shown(edit db: State, tx: Tx, seen: Seen<Listed>, effect: Seen<Effect>, typed: Part?) {
+  (viewer, number) = (access.actor(db, tx), seen.value.number)
   saved = access.sheet_to_change(db, viewer, number, :accepted)
-  part = checked_part(saved.stretch, typed.from, typed.to)
-  event = Event { kind: :sheet, number, date: saved.date, stretch: part }
+  part = if typed is some(it) { some(checked_part(saved.stretch, it.from, it.to)) } else { none }
+  event = ledger.part_event(number, saved, part else saved.stretch)
+  noun = if part is none { "sheet" } else { "part" }
   effect.check_unchanged(
     outcome.effect(db, ledger.timeline(db), event),
-    message: "What this part earns has just changed. Look it over, and accept it again.",
+    message: "What this {noun} earns has just changed. Look it over, and accept it again.",
   )
-  sheets.change_status(edit db, tx, viewer, seen, :accepted, typed.reason, part: part)
+  sheets.change_status(edit db, tx, viewer, seen, :accepted, typed?.reason else "", part: part)
 }
 
 // This also takes back a sheet that was accepted by mistake.

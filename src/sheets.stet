@@ -37,6 +37,8 @@ export mutation hand_in(edit db: State, edit tx: Tx, typed: SheetEntry) -> Int {
   check_crew(db, viewer, typed.crew, "Press Hand in again if it's for your new crew.")
   check_backlog(db, access.own_crew(viewer))
   number = add(edit db, tx, viewer, typed.entry())
+
+  // Without this step, the prover needs a long search to find that the note is in the history.
   prove has_new_step(old db, db, tx, number, :waiting, typed.note, none)
   number
 }
