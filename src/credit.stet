@@ -10,6 +10,7 @@ import ./access
 import ./crews { Crew }
 import ./ledger
 import ./replay { Event, Timeline }
+import ./spreadsheet
 import ./state { State }
 import ./tally_rules {
   Column, adds_up, columns_follow, due, figure, is_due, is_in_period, sheets_of,
@@ -101,7 +102,7 @@ fn as_csv(db: State, lines: [SheetCredit]) -> Text {
     table.end_row()
   }
 
-  "\u{feff}{table.take_text()}"  // Excel needs this mark to read names in other scripts.
+  spreadsheet.file_text(table)
 }
 
 // Each accepted sheet in the period, once, with its crew and its figures.

@@ -7,6 +7,7 @@ import ../share/stretch { kilometers }
 import ../share/why { Change, why_adjusted }
 import ./access
 import ./changes
+import ./spreadsheet
 import ./state { Closing, State }
 import ./statement { Figures, Line, LineKind, Statement, Sums }
 
@@ -104,5 +105,5 @@ fn as_csv(closed: Statement) -> Text {
     ])
   }
 
-  "\u{feff}{table.take_text()}"  // Excel needs this mark to read names in other scripts.
+  spreadsheet.file_text(table)
 }
