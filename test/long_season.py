@@ -4,8 +4,9 @@
 It checks the credit against a count made here, and that no screen's query has become slow,
 whatever sheets a crew leaves waiting.
 """
-import datetime, random, time
-from served import DAYS, FIRST_DAY, ROAD, count_credit, draw, entry, hand_in, new_server
+import random
+from served import DAYS, FIRST_DAY, ROAD, TODAY
+from served import accept, block, count_credit, draw, entry, hand_in, new_server, timed, within
 
 SHEETS, BLOCKAGES, WAITING = 3000, 300, 40
 SLOWEST = 5.0  # seconds, which leaves room for a busy machine
@@ -18,35 +19,24 @@ def check(engineer, ann):
     blockages = [draw(20_000) for _ in range(BLOCKAGES)]
     sheets = list(dict.fromkeys(draw(3_000) for _ in range(SHEETS)))
     for blockage in blockages:
-        engineer.call("blockages/record", cause="snowfall", timing="before", entry=entry(*blockage))
+        block(engineer, entry(*blockage))
     for place, sheet in enumerate(sheets):
         number = hand_in(ann, entry(*sheet))
         if place >= WAITING:
-            page = engineer.call("register/one", number=number)
-            engineer.call("review/accept", seen=page["sheet"], effect=page["outcome"]["effect"])
+            accept(engineer, number)
 
     replies = {}
     for export in ["pass/standing", "diary/days", "register/list", "review/queue", "credit/totals"]:
-        arguments = {"through": str(datetime.date.today())} if export == "diary/days" else {}
-        began = time.monotonic()
-        replies[export] = engineer.call(export, **arguments)
-        took = time.monotonic() - began
-        print(f"{export} took {took * 1000:.0f} ms")
-        assert took < SLOWEST
+        arguments = {"through": TODAY} if export == "diary/days" else {}
+        replies[export] = within(SLOWEST, engineer, export, tries=1, **arguments)
 
     shown = (replies["credit/totals"]["all"]["credited"], replies["pass/standing"]["blocked"])
     assert shown == count_credit(blockages, sheets[WAITING:]), shown
 
 
-def timed(client, export, **arguments):
-    began = time.monotonic()
-    client.call(export, **arguments)
-    return time.monotonic() - began
-
-
 def time_limit(engineer):
     """Goes by how long the totals take just now, so that a slow or busy machine is allowed longer."""
-    return BACKLOG_SLOWDOWN * min(timed(engineer, "credit/totals") for _ in range(3))
+    return BACKLOG_SLOWDOWN * min(timed(engineer, "credit/totals")[1] for _ in range(3))
 
 
 def draw_backlogs():
@@ -61,23 +51,22 @@ def check_backlog(engineer, ann, backlog):
     """Hands in the sheets, times the costliest call of each query, and withdraws them."""
     limit = time_limit(engineer)
     numbers = [hand_in(ann, it) for it in backlog]
-    today, road = str(datetime.date.today()), {"from": 0, "to": ROAD}
+    road = {"from": 0, "to": ROAD}
+    print(f"With sheets such as {backlog[0]}:")
     for export, arguments in [
         ("pass/standing", {}),
-        ("diary/days", {"through": today}),
+        ("diary/days", {"through": TODAY}),
         ("register/list", {}),
         ("register/one", {"number": numbers[0]}),
         ("review/queue", {}),
         ("credit/totals", {}),
         ("credit/statement", {}),
-        ("preview/sheet", {"date": today, "stretch": road}),
+        ("preview/sheet", {"date": TODAY, "stretch": road}),
         ("preview/sheet", {"date": str(FIRST_DAY), "stretch": road}),
         ("preview/blockage", {"date": str(FIRST_DAY), "stretch": road}),
         ("preview/still_clear", {"date": str(FIRST_DAY), "stretch": road}),
     ]:
-        # The best of three leaves out most of what else the machine is doing.
-        is_quick = any(timed(engineer, export, **arguments) < limit for _ in range(3))
-        assert is_quick, f"{export} took over {limit:.2f} s, with sheets such as {backlog[0]}"
+        within(limit, engineer, export, **arguments)
 
     for line in ann.call("register/list")[numbers[0] - 1:]:
         ann.call("sheets/withdraw", seen=line["sheet"])
@@ -92,8 +81,7 @@ def check_flood(engineer, ann):
         except AssertionError as refusal:
             assert "Your crew has 1,000 sheets waiting." in str(refusal), refusal
             break
-    times = [timed(engineer, "credit/totals") for _ in range(3)]
-    assert min(times) < limit, f"the totals took {min(times):.2f} s, and may take {limit:.2f} s"
+    within(limit, engineer, "credit/totals")
 
     # A full crew can still correct a sheet, and has room again once one is decided on.
     waiting = [it["sheet"] for it in ann.call("register/list") if it["sheet"]["status"] == "waiting"]

@@ -4,23 +4,12 @@ Every third sheet is accepted in part.
 
 It checks what's due against a count made here, and that each call takes under a second.
 """
-import csv, datetime, random, time
-from served import DAYS, FIRST_DAY, ROAD, count_credit, draw, entry, hand_in, new_server
+import csv, datetime, random
+from served import DAYS, FIRST_DAY, ROAD, TODAY
+from served import accept, block, count_credit, draw, entry, hand_in, new_server, timed, within
 
 SHEETS, BLOCKAGES, STATEMENTS, WAITING = 3000, 300, 30, 20
 SLOWEST = 1.0  # seconds
-TODAY = str(datetime.date.today())
-
-
-def quickly(client, export, **arguments):
-    """The best of three leaves out most of what else the machine is doing."""
-    for _ in range(3):
-        began = time.monotonic()
-        reply = client.call(export, **arguments)
-        if (took := time.monotonic() - began) < SLOWEST:
-            print(f"{export} took {took * 1000:.0f} ms")
-            return reply
-    raise AssertionError(f"{export} took {took:.2f} s")
 
 
 def accept_part(engineer, ann, day, start, end):
@@ -29,29 +18,25 @@ def accept_part(engineer, ann, day, start, end):
     markers = {"from": end / 1000, "to": start / 1000}
     sheet = engineer.call("register/one", number=number)["sheet"]
     effect = engineer.call("preview/part", number=number, **markers)["ready"]["outcome"]["effect"]
-    began = time.monotonic()
-    engineer.call("review/accept_part", seen=sheet, effect=effect, typed=markers | {"reason": "Too long"})
-    return time.monotonic() - began
+    typed = markers | {"reason": "Too long"}
+    return timed(engineer, "review/accept_part", seen=sheet, effect=effect, typed=typed)[1]
 
 
 def enter(engineer, ann, blockages, sheets):
     for blockage in blockages:
-        engineer.call("blockages/record", cause="snowfall", timing="before", entry=entry(*blockage))
+        block(engineer, entry(*blockage))
     for place, sheet in enumerate(sheets):
         if place % 3 == 0:
             accept_part(engineer, ann, *sheet)
-            continue
-        page = engineer.call("register/one", number=hand_in(ann, entry(*sheet)))
-        engineer.call("review/accept", seen=page["sheet"], effect=page["outcome"]["effect"])
+        else:
+            accept(engineer, hand_in(ann, entry(*sheet)))
 
 
 def close_through(engineer, day):
     """Returns how long the closing took."""
     through = str(FIRST_DAY + datetime.timedelta(days=day))
     shown = engineer.call("closing/preview", through=through, today=TODAY)["ready"]["shown"]
-    began = time.monotonic()
-    engineer.call("closing/close", seen=shown)
-    return time.monotonic() - began
+    return timed(engineer, "closing/close", seen=shown)[1]
 
 
 def play_season(engineer, ann):
@@ -79,19 +64,19 @@ with new_server() as (engineer, ann):
     credit = play_season(engineer, ann)
     downloads = [ann.call("statements/download", number=it + 1) for it in range(STATEMENTS)]
     paid = sum(int(row["Due (m)"]) for text in downloads for row in csv.DictReader(text.splitlines()))
-    assert paid + quickly(ann, "statements/to_come")["all"]["due"] == credit
+    assert paid + within(SLOWEST, ann, "statements/to_come")["all"]["due"] == credit
 
     for start in range(WAITING):
         waiting = hand_in(ann, entry(0, start, ROAD))
-    assert "ready" in quickly(engineer, "preview/part", number=waiting, **{"from": 1, "to": ROAD // 1000})
+    assert "ready" in within(SLOWEST, engineer, "preview/part", number=waiting, **{"from": 1, "to": ROAD // 1000})
     for export in ["statements/list", "register/list", "review/queue", "credit/totals", "pass/standing"]:
-        quickly(engineer, export)
+        within(SLOWEST, engineer, export)
     for export in ["statements/one", "statements/download", "statements/of_sheet", "register/one"]:
-        quickly(engineer, export, number=STATEMENTS)
+        within(SLOWEST, engineer, export, number=STATEMENTS)
     for export in ["preview/sheet", "preview/blockage"]:
-        quickly(engineer, export, date=str(FIRST_DAY), stretch={"from": 0, "to": ROAD})
+        within(SLOWEST, engineer, export, date=str(FIRST_DAY), stretch={"from": 0, "to": ROAD})
     through = str(FIRST_DAY + datetime.timedelta(days=DAYS))
-    assert "ready" in quickly(engineer, "closing/preview", through=through, today=TODAY)
+    assert "ready" in within(SLOWEST, engineer, "closing/preview", through=through, today=TODAY)
 
     took = min(accept_part(engineer, ann, day, 1, ROAD) for day in [1, 2, 3])
     print(f"review/accept_part took {took * 1000:.0f} ms")

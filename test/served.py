@@ -1,10 +1,11 @@
-"""What the scripts share: a built server, its people, and records to fill it with."""
+"""What the scripts share: a built server, its people, records to fill it with, and a way to time it."""
 import contextlib, datetime, http.client, json, os, random, re, subprocess, sys, tempfile, time, uuid
 
 DAYS = 750
 ROAD = 80_000  # meters
 STEP = 10  # Markers are multiples of this, which keeps the count quick.
 FIRST_DAY = datetime.date.today() - datetime.timedelta(days=DAYS + 2)
+TODAY = str(datetime.date.today())
 PORT = int(os.environ["PORT"])
 
 
@@ -26,6 +27,23 @@ class Client:
         assert reply.status == 200, (export, reply.status, body)
         self.cookie = (reply.getheader("Set-Cookie") or self.cookie).split(";")[0]
         return json.loads(body)
+
+
+def timed(client, export, **arguments):
+    """Returns the reply, and how many seconds it took."""
+    began = time.monotonic()
+    reply = client.call(export, **arguments)
+    return reply, time.monotonic() - began
+
+
+def within(limit, client, export, tries=3, **arguments):
+    """Returns the reply, if it comes in time. Trying again leaves out most of what else the machine is doing."""
+    for _ in range(tries):
+        reply, took = timed(client, export, **arguments)
+        if took < limit:
+            print(f"{export} took {took * 1000:.0f} ms")
+            return reply
+    raise AssertionError(f"{export} took {took:.2f} s, and may take {limit:.2f} s")
 
 
 def wait_for(find):
@@ -73,6 +91,15 @@ def entry(day, start, end):
 
 def hand_in(member, typed):
     return member.call("sheets/hand_in", typed=typed | {"crew": 1})
+
+
+def accept(engineer, number):
+    page = engineer.call("register/one", number=number)
+    engineer.call("review/accept", seen=page["sheet"], effect=page["outcome"]["effect"])
+
+
+def block(engineer, typed):
+    engineer.call("blockages/record", cause="snowfall", timing="before", entry=typed)
 
 
 def count_credit(blockages, sheets):
