@@ -9,7 +9,7 @@ import ../share/stretch { Stretch }
 import ../share/timing { Timing }
 import ./access
 import ./account
-import ./record_rules { as_dated, is_as_typed, is_engineer, is_valid, was_recorded }
+import ./record_rules { as_dated, is_as_typed, is_engineer, fits_road_and_season, was_recorded }
 import ./state { Blockage, State, Striking }
 
 pub data Struck { by: Text, reason: Text }
@@ -54,9 +54,9 @@ export mutation record(
   timing: Timing,
   entry: Entry,
 ) -> Int {
-  spec due = as_dated(entry, timing)
+  spec to_save = as_dated(entry, timing)
   claim if is_engineer(tx) {
-    succeeds == (due is some(dated) and is_valid(old db, dated, tx.now + 24h))
+    succeeds == (to_save is some(dated) and fits_road_and_season(old db, dated, tx.now + 24h))
   }
 
   claim if succeeds {
@@ -64,7 +64,7 @@ export mutation record(
       and (old db.blockages).row(result) is none
       and db.blockages.row(result) is some(saved)
       and was_recorded(old db, db, saved)
-      and due is some(dated)
+      and to_save is some(dated)
       and is_as_typed(saved.date, saved.stretch, dated)
       and (saved.cause, saved.note) == (cause, entry.note)
   }

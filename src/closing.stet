@@ -10,9 +10,9 @@ import ./access
 import ./account
 import ./changes
 import ./ledger
+import ./payroll { Statement }
 import ./record_rules { is_engineer }
 import ./state { Closing, State }
-import ./statement { Statement }
 import ./statement_rules {
   are_due, credit_of, has_true_sums, lines_settle, may_close, on_sheet, paid_on,
 }
@@ -25,14 +25,14 @@ pub data Proposal { statement: Statement, shown: Shown, waiting: Int }
 
 pub type Preview = ready(Proposal) | refused(Text)
 
-export query last_day(_: Staff, db: State) -> time.Date? { statement.last_day_closed(db) }
+export query last_day(_: Staff, db: State) -> time.Date? { payroll.last_day_closed(db) }
 
 // The page says what day it is, since a query that takes the time is run again every few seconds.
 // `close` goes by the server's clock.
 export query preview(staff: Staff, db: State, through: time.Date, today: time.Date) -> Preview {
   pass = access.pass(db, access.viewer(db, User.of_staff(staff)))
   if refusal(db, pass, through, today) is some(reason) { return :refused(reason) }
-  next = statement.next(db, pass, through)
+  next = payroll.next_statement(db, pass, through)
   waiting = ledger.waiting(db).count(sheet => sheet.date <= through)
   :ready(Proposal { shown: as_shown(next), statement: next, waiting })
 }
@@ -45,7 +45,7 @@ export mutation close(_: Staff, edit db: State, edit tx: Tx, seen: Seen<Shown>) 
     succeeds
       == (may_close(old db, shown.through, tx.now)
         and old db.pass is some(pass)
-        and shown == as_shown(statement.next(old db, pass, shown.through)))
+        and shown == as_shown(payroll.next_statement(old db, pass, shown.through)))
   }
 
   claim if succeeds {
@@ -68,7 +68,7 @@ export mutation close(_: Staff, edit db: State, edit tx: Tx, seen: Seen<Shown>) 
   pass = access.pass(db, access.actor(db, tx))
   through = seen.value.through
   if refusal(db, pass, through, pass.date_at(tx.now)) is some(reason) { fail calls.invalid(reason) }
-  next = statement.next(db, pass, through)
+  next = payroll.next_statement(db, pass, through)
   seen.check_unchanged(
     as_shown(next),
     message: "The statement has just changed, so nothing was closed. Look it over, and close it again.",
@@ -100,7 +100,7 @@ fn refusal(db: State, pass: Pass, through: time.Date, today: time.Date) -> Text?
   }
 
   if through < pass.first_day { return "Work on the pass began on {pass.first_day}." }
-  if statement.last_day_closed(db) is some(last) and through <= last {
+  if payroll.last_day_closed(db) is some(last) and through <= last {
     return "Every day through {last} is already closed."
   }
 

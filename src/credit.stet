@@ -13,7 +13,7 @@ import ./replay { Event, Timeline }
 import ./spreadsheet
 import ./state { State }
 import ./tally_rules {
-  Column, adds_up, columns_follow, due, figure, is_due, is_in_period, sheets_of,
+  Column, adds_up, columns_follow, meters_in, figure, has_own_figures, is_in_period, sheets_of,
 }
 
 // In meters. `credited` is `winter` plus `buried`, and with `repeated` makes up what was claimed.
@@ -47,20 +47,22 @@ export query totals(user: User, db: State, from: time.Date?, through: time.Date?
   }
 
   claim if succeeds {
-    every line in result.crews { is_due(line, db, events, waiting, chosen) }
+    every line in result.crews { has_own_figures(line, db, events, waiting, chosen) }
   }
 
   _ = access.pass(db, access.viewer(db, user))
   sheets = sheet_credits(db, from, through)
   by_crew = crews.all(db).map(crew => crew_credit(crew, sheets))
-  prove every line in by_crew { is_due(line, db, events, waiting, chosen) } by {
+  prove every line in by_crew { has_own_figures(line, db, events, waiting, chosen) } by {
     own_lines_add_up(line, db, events, waiting, sheets)
   }
 
   Totals { crews: by_crew, all: add_up(sheets) }
 }
 
-// The same credit as CSV, with a row for each accepted sheet.
+// Credit's download, which is CSV with a row for each accepted sheet. It has nothing to do with a
+// closed statement. An export's name is its address, so renaming it would break pages that are
+// open.
 export query statement(user: User, db: State, from: time.Date?, through: time.Date?) -> Text {
   claim succeeds == (access.is_on_job(db, user) and db.pass is not none)
   claim if succeeds { result == as_csv(db, sheet_credits(db, from, through)) }
@@ -113,7 +115,7 @@ fn sheet_credits(db: State, from: time.Date?, through: time.Date?) -> List<Sheet
   claim every line in result { db.sheets.row(line.sheet.number)?.crew == line.crew }
   claim every line in result {
     every column: Column {
-      figure(line.tally, column) == due(column, events, undecided, line.sheet)
+      figure(line.tally, column) == meters_in(column, events, undecided, line.sheet)
     }
   }
 
@@ -135,7 +137,7 @@ fn tally_of(sheet: Event, timeline: Timeline, with_waiting: Timeline, waiting: [
   proved require every other in waiting { other.kind is :sheet }
   proved require is_permutation(with_waiting.events, timeline.events + waiting)
   claim every column: Column {
-    figure(result, column) == due(column, timeline.events, waiting, sheet)
+    figure(result, column) == meters_in(column, timeline.events, waiting, sheet)
   }
 
   proof columns_follow(timeline.events, waiting, with_waiting.events, sheet)
@@ -191,16 +193,16 @@ proof fn own_lines_add_up(
   require every it in sheets { db.sheets.row(it.sheet.number)?.crew == it.crew }
   require every it in sheets {
     every column: Column {
-      figure(it.tally, column) == due(column, events, waiting, it.sheet)
+      figure(it.tally, column) == meters_in(column, events, waiting, it.sheet)
     }
   }
 
-  claim is_due(line, db, events, waiting, sheets.map(it => it.sheet))
+  claim has_own_figures(line, db, events, waiting, sheets.map(it => it.sheet))
 
   own = sheets.filter(it => it.crew == line.crew.number)
   prove own.map(it => it.sheet) == sheets_of(db, line.crew.number, sheets.map(it => it.sheet))
   prove every column: Column {
     own.sum(it => figure(it.tally, column))
-      == own.map(it => it.sheet).sum(sheet => due(column, events, waiting, sheet))
+      == own.map(it => it.sheet).sum(sheet => meters_in(column, events, waiting, sheet))
   }
 }

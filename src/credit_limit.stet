@@ -8,7 +8,7 @@ import ./credit_rules { earns, is_first, is_on }
 import ./ledger
 import ./replay { Event, Timeline, ends_blocked, is_unclaimed }
 import ./state { State }
-import ./tally_rules { Column, belongs, due, figure, is_in_period }
+import ./tally_rules { Column, belongs, meters_in, figure, is_in_period }
 
 pub proof fn credit_is_limited(user: User, db: State, from: time.Date?, through: time.Date?) {
   require db.is_valid()
@@ -23,9 +23,11 @@ pub proof fn credit_is_limited(user: User, db: State, from: time.Date?, through:
     events = timeline.events
     chosen = events.filter(event => is_in_period(event, from, through))
     prove figure(shown.all, :credited)
-      == chosen.sum(sheet => due(:credited, events, waiting, sheet))
-    prove figure(shown.all, :winter) == chosen.sum(sheet => due(:winter, events, waiting, sheet))
-    prove figure(shown.all, :buried) == chosen.sum(sheet => due(:buried, events, waiting, sheet))
+      == chosen.sum(sheet => meters_in(:credited, events, waiting, sheet))
+    prove figure(shown.all, :winter)
+      == chosen.sum(sheet => meters_in(:winter, events, waiting, sheet))
+    prove figure(shown.all, :buried)
+      == chosen.sum(sheet => meters_in(:buried, events, waiting, sheet))
     credit_is_split(events, waiting, chosen)
     prove every event in events {
       if event.kind is :sheet { road.contains(event.stretch) }
@@ -41,12 +43,12 @@ spec fn blocked_by(event: Event) -> Int {
   if event.kind is :blockage { event.stretch.to - event.stretch.from } else { 0 }
 }
 
-spec fn paid_to(column: Column, events: [Event], waiting: [Event], event: Event) -> Int {
-  if event.kind is :sheet { due(column, events, waiting, event) } else { 0 }
+spec fn credited_to(column: Column, events: [Event], waiting: [Event], event: Event) -> Int {
+  if event.kind is :sheet { meters_in(column, events, waiting, event) } else { 0 }
 }
 
 // Whether the event is a sheet that has this meter in the column.
-spec fn is_paid(
+spec fn is_credited(
   column: Column,
   events: [Event],
   waiting: [Event],
@@ -59,13 +61,13 @@ spec fn is_paid(
 spec fn blocks(event: Event, meter: Int) -> Bool { event.kind is :blockage and is_on(event, meter) }
 
 proof fn credit_is_split(events: [Event], waiting: [Event], sheets: [Event]) {
-  claim sheets.sum(sheet => due(:credited, events, waiting, sheet))
-    == sheets.sum(sheet => due(:winter, events, waiting, sheet))
-      + sheets.sum(sheet => due(:buried, events, waiting, sheet))
+  claim sheets.sum(sheet => meters_in(:credited, events, waiting, sheet))
+    == sheets.sum(sheet => meters_in(:winter, events, waiting, sheet))
+      + sheets.sum(sheet => meters_in(:buried, events, waiting, sheet))
 
   prove every sheet in sheets {
-    due(:credited, events, waiting, sheet)
-      == due(:winter, events, waiting, sheet) + due(:buried, events, waiting, sheet)
+    meters_in(:credited, events, waiting, sheet)
+      == meters_in(:winter, events, waiting, sheet) + meters_in(:buried, events, waiting, sheet)
   }
 }
 
@@ -78,8 +80,8 @@ proof fn period_is_less(
 ) {
   claim events
       .filter(event => is_in_period(event, from, through))
-      .sum(sheet => due(column, events, waiting, sheet))
-    <= events.sum(event => paid_to(column, events, waiting, event))
+      .sum(sheet => meters_in(column, events, waiting, sheet))
+    <= events.sum(event => credited_to(column, events, waiting, event))
 }
 
 // This adds up the limit on each meter, along the road.
@@ -91,14 +93,14 @@ proof fn season_is_limited(timeline: Timeline, waiting: [Event], road: Stretch) 
     if event.kind is :sheet { road.contains(event.stretch) }
   }
 
-  claim events.sum(event => paid_to(:winter, events, waiting, event)) <= road.to - road.from
-  claim events.sum(event => paid_to(:buried, events, waiting, event))
+  claim events.sum(event => credited_to(:winter, events, waiting, event)) <= road.to - road.from
+  claim events.sum(event => credited_to(:buried, events, waiting, event))
     <= events.sum(event => blocked_by(event))
 
   meters = range_list(road.from, road.to)
   prove every meter in meters {
-    events.count(event => is_paid(:winter, events, waiting, event, meter)) <= 1
-      and events.count(event => is_paid(:buried, events, waiting, event, meter))
+    events.count(event => is_credited(:winter, events, waiting, event, meter)) <= 1
+      and events.count(event => is_credited(:buried, events, waiting, event, meter))
         <= events.count(event => blocks(event, meter))
   } by {
     meter_is_limited(timeline, waiting, meter, events.size)
@@ -109,13 +111,13 @@ proof fn season_is_limited(timeline: Timeline, waiting: [Event], road: Stretch) 
   blocked_by_meter(events, road)
   sum_bounds(
     meters,
-    meter => events.count(event => is_paid(:winter, events, waiting, event, meter)),
+    meter => events.count(event => is_credited(:winter, events, waiting, event, meter)),
     0,
     1,
   )
   sum_le(
     meters,
-    meter => events.count(event => is_paid(:buried, events, waiting, event, meter)),
+    meter => events.count(event => is_credited(:buried, events, waiting, event, meter)),
     meter => events.count(event => blocks(event, meter)),
   )
 }
@@ -125,14 +127,14 @@ proof fn by_meter(column: Column, events: [Event], waiting: [Event], road: Stret
     if event.kind is :sheet { road.contains(event.stretch) }
   }
 
-  claim events.sum(event => paid_to(column, events, waiting, event))
+  claim events.sum(event => credited_to(column, events, waiting, event))
     == range_list(road.from, road.to)
-      .sum(meter => events.count(event => is_paid(column, events, waiting, event, meter)))
+      .sum(meter => events.count(event => is_credited(column, events, waiting, event, meter)))
 
   meters = range_list(road.from, road.to)
   prove every event in events {
-    paid_to(column, events, waiting, event)
-      == meters.count(meter => is_paid(column, events, waiting, event, meter))
+    credited_to(column, events, waiting, event)
+      == meters.count(meter => is_credited(column, events, waiting, event, meter))
   } by {
     if event.kind is :sheet {
       range_list_join(road.from, event.stretch.from, road.to)
@@ -140,7 +142,7 @@ proof fn by_meter(column: Column, events: [Event], waiting: [Event], road: Stret
     }
   }
 
-  counts_swap(events, meters, (event, meter) => is_paid(column, events, waiting, event, meter))
+  counts_swap(events, meters, (event, meter) => is_credited(column, events, waiting, event, meter))
 }
 
 proof fn blocked_by_meter(events: [Event], road: Stretch) {
@@ -187,10 +189,10 @@ proof fn meter_is_limited(timeline: Timeline, waiting: [Event], meter: Int, done
 
   spec events = timeline.events
   spec so_far = events[..done]
-  claim so_far.count(event => is_paid(:winter, events, waiting, event, meter))
+  claim so_far.count(event => is_credited(:winter, events, waiting, event, meter))
       + Int(is_unclaimed(so_far, meter))
     <= 1
-  claim so_far.count(event => is_paid(:buried, events, waiting, event, meter))
+  claim so_far.count(event => is_credited(:buried, events, waiting, event, meter))
       + Int(ends_blocked(so_far, meter) and not is_unclaimed(so_far, meter))
     <= so_far.count(event => blocks(event, meter))
 

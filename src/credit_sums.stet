@@ -6,7 +6,7 @@ import ./credit { CrewCredit }
 import ./ledger
 import ./replay { Event }
 import ./state { State }
-import ./tally_rules { Column, due, figure, is_due, is_in_period, sheets_of }
+import ./tally_rules { Column, meters_in, figure, has_own_figures, is_in_period, sheets_of }
 
 // No credit is lost between the crews, or given to two of them.
 pub proof fn crews_add_up(
@@ -36,7 +36,7 @@ pub proof fn crews_add_up(
       shown.crews,
       chosen,
       line => figure(line.tally, column),
-      sheet => due(column, events, waiting, sheet),
+      sheet => meters_in(column, events, waiting, sheet),
     )
   }
 }
@@ -131,7 +131,7 @@ pub proof fn periods_add_up(
       event => is_in_period(event, from, last),
       event => is_in_period(event, next, through),
     )
-    permutation_sum(all, before + after, sheet => due(column, events, waiting, sheet))
+    permutation_sum(all, before + after, sheet => meters_in(column, events, waiting, sheet))
     prove every i, line in whole.crews {
       figure(line.tally, column)
         == figure(early.crews[i].tally, column) + figure(late.crews[i].tally, column)
@@ -139,9 +139,16 @@ pub proof fn periods_add_up(
       crew = line.crew.number
       prove crew == db.crews.entries()[i].0
       prove early.crews[i].crew.number == crew and late.crews[i].crew.number == crew
-      prove is_due(early.crews[i], db, events, waiting, before)
-        and is_due(late.crews[i], db, events, waiting, after)
-      own_parts_add_up(db, crew, all, before, after, sheet => due(column, events, waiting, sheet))
+      prove has_own_figures(early.crews[i], db, events, waiting, before)
+        and has_own_figures(late.crews[i], db, events, waiting, after)
+      own_parts_add_up(
+        db,
+        crew,
+        all,
+        before,
+        after,
+        sheet => meters_in(column, events, waiting, sheet),
+      )
     }
   }
 }

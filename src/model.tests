@@ -18,11 +18,11 @@ import ./job {
 import ./main { play }
 import ./outcome { Piece, Stake }
 import ./pass
+import ./payroll { Figures }
 import ./preview
 import ./register
 import ./review
 import ./sheets
-import ./statement { Figures }
 import ./statements
 import ./strip { Cover }
 

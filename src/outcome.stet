@@ -5,9 +5,9 @@ import ../share/stretch { Stretch }
 import ./credit_rules { is_clear, is_clear_now, meters_earned }
 import ./crews { Crew }
 import ./ledger
+import ./payroll
 import ./replay { Event, Timeline }
 import ./state { State }
-import ./statement
 import ./strip { Cover, Strip }
 
 pub data Clearing { sheet: Int, crew: Crew, date: time.Date }
@@ -36,7 +36,7 @@ pub data StillClear { meters: Int, sheets: List<Int> }
 pub fn of(db: State, timeline: Timeline, waiting: [Event], sheet: Event) -> Outcome {
   moved = effect(db, timeline, sheet)
   var carried = in_closed_periods(db, moved.takes)
-  if moved.earns > 0 and statement.is_closed(db, sheet.date) { carried.push(sheet.number) }
+  if moved.earns > 0 and payroll.is_closed(db, sheet.date) { carried.push(sheet.number) }
   Outcome {
     pieces: pieces(db, timeline.found_by(sheet)),
     effect: moved,
@@ -47,7 +47,7 @@ pub fn of(db: State, timeline: Timeline, waiting: [Event], sheet: Event) -> Outc
 
 // The sheets among these on which a change of credit is carried forward.
 pub fn in_closed_periods(db: State, moved: [Stake]) -> List<Int> {
-  last = statement.last_day_closed(db) else return []
+  last = payroll.last_day_closed(db) else return []
   moved.map(it => it.sheet).filter(number => ledger.sheet(db, number).date <= last)
 }
 

@@ -5,7 +5,7 @@ import ../share/why { why_adjusted }
 import ./closing { Proposal }
 import ./fixtures { march }
 import ./job { Job, cleared, start_march_job }
-import ./statement { Figures }
+import ./payroll { Figures }
 import ./statements
 
 // Yak has sheets 1 and 3, and Ibex has sheet 2.

@@ -21,7 +21,7 @@ pub spec fn is_as_typed(date: time.Date, stretch: Stretch, entry: Entry) -> Bool
 }
 
 // Whether the entry is a stretch of the road, from the first day of work to the day of `latest`.
-pub spec fn is_valid(db: State, entry: Entry, latest: Moment) -> Bool {
+pub spec fn fits_road_and_season(db: State, entry: Entry, latest: Moment) -> Bool {
   db.pass is some(pass)
     and pass.first_day <= entry.date <= pass.date_at(latest)
     and pass.start.marker <= entry.from <= pass.end.marker
@@ -73,7 +73,7 @@ pub spec fn crew_of(db: State, tx: Tx) -> Int? {
 // A correction may repeat the sheet that it `replaces`, but no other that's waiting or accepted.
 pub spec fn may_hand_in(db: State, tx: Tx, entry: Entry, replaces: Int?) -> Bool {
   crew = crew_of(db, tx) else return false
-  is_valid(db, entry, tx.now) and every number: Int {
+  fits_road_and_season(db, entry, tx.now) and every number: Int {
     if db.sheets.row(number) is some(other) and replaces != number and other.crew == crew {
       other.status is not :waiting | :accepted or not is_as_typed(other.date, other.stretch, entry)
     }
@@ -123,7 +123,7 @@ pub spec fn part_typed(shown: Listed, typed: Part) -> Stretch? {
 }
 
 // Whether this sheet, and no other, has taken a step.
-pub spec fn was_moved(
+pub spec fn alone_took_step(
   before: State,
   after: State,
   tx: Tx,

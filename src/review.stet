@@ -5,7 +5,7 @@ import ../share/entry { Part, Reason, checked_part }
 import ./access { Viewer }
 import ./ledger
 import ./outcome { Effect }
-import ./record_rules { may_decide, part_typed, was_moved }
+import ./record_rules { may_decide, part_typed, alone_took_step }
 import ./register { Listed, SheetPage }
 import ./replay { Event }
 import ./sheets
@@ -64,7 +64,9 @@ export mutation accept(
   claim succeeds
     == (may_decide(old db, tx, shown, :accepted)
       and effect.value == outcome.effect(old db, ledger.timeline(old db), event))
-  claim if succeeds { was_moved(old db, db, tx, shown.number, :accepted, "", none) }
+  claim if succeeds {
+    alone_took_step(old db, db, tx, shown.number, :accepted, "", none)
+  }
 
   accept_as_shown(edit db, tx, seen, effect, none)
 }
@@ -90,7 +92,7 @@ export mutation accept_part(
       }))
 
   claim if succeeds {
-    was_moved(old db, db, tx, shown.number, :accepted, typed.reason, part_typed(shown, typed))
+    alone_took_step(old db, db, tx, shown.number, :accepted, typed.reason, part_typed(shown, typed))
   }
 
   accept_as_shown(edit db, tx, seen, effect, typed)
@@ -120,7 +122,7 @@ export mutation send_back(
 ) {
   claim succeeds == may_decide(old db, tx, seen.value, :returned)
   claim if succeeds {
-    was_moved(old db, db, tx, seen.value.number, :returned, reason, none)
+    alone_took_step(old db, db, tx, seen.value.number, :returned, reason, none)
   }
 
   sheets.change_status(edit db, tx, access.actor(db, tx), seen, :returned, reason)

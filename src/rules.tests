@@ -7,8 +7,8 @@ import ../share/geography { Name, Pass }
 import ../share/status { Status }
 import ./changes
 import ./fixtures { february, test_pass }
+import ./payroll
 import ./state { Closing, database, Step, Striking }
-import ./statement
 
 fn sheet_by(author_id: Str, crew: Int) -> Sheet {
   stretch = Stretch { from: 10_000, to: 11_000 }
@@ -345,7 +345,7 @@ test "a blockage is only recorded or struck out, by an engineer" {
 // The closing that comes next, with none of the mutation's checks.
 fn next_closing(db: State, through: time.Date, by_id: Str = "eng") -> Closing {
   Closing {
-    statement: statement.next(db, test_pass(), through),
+    statement: payroll.next_statement(db, test_pass(), through),
     by_id,
     by_name: "Eng",
     at: now(),

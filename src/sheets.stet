@@ -9,7 +9,8 @@ import ../share/stretch { Stretch }
 import ./access { Viewer }
 import ./crews
 import ./record_rules {
-  crew_of, has_new_step, has_room, may_give_up, may_hand_in, next_step, was_handed_in, was_moved,
+  crew_of, has_new_step, has_room, may_give_up, may_hand_in, next_step, was_handed_in,
+  alone_took_step,
 }
 import ./register { Listed }
 import ./state { Sheet, State, Step }
@@ -69,7 +70,7 @@ export mutation correct(edit db: State, edit tx: Tx, seen: Seen<Listed>, entry: 
 export mutation withdraw(edit db: State, edit tx: Tx, seen: Seen<Listed>) {
   claim succeeds == may_give_up(old db, tx, seen.value)
   claim if succeeds {
-    was_moved(old db, db, tx, seen.value.number, :withdrawn, "", none)
+    alone_took_step(old db, db, tx, seen.value.number, :withdrawn, "", none)
   }
 
   change_status(edit db, tx, access.actor(db, tx), seen, :withdrawn, "")
@@ -85,7 +86,7 @@ pub fn change_status(
   part: Stretch? = none,
 ) {
   claim if succeeds {
-    was_moved(old db, db, tx, seen.value.number, next, remark, part)
+    alone_took_step(old db, db, tx, seen.value.number, next, remark, part)
   }
 
   number = seen.value.number

@@ -10,10 +10,10 @@ import ../share/entry { Note, Reason }
 import ../share/geography { Name, Pass }
 import ../share/status { Status }
 import ../share/stretch { Stretch }
+import ./payroll { Statement }
 import ./record_rules { is_within }
 import ./roles { Role }
 import ./rules
-import ./statement { Statement }
 
 // A form shows the message that follows each `where`.
 pub type UserName = Text

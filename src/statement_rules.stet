@@ -1,10 +1,10 @@
-// What a statement has to hold. None of this runs: statement.stet and closing.stet are proved to
+// What a statement has to hold. None of this runs: payroll.stet and closing.stet are proved to
 // agree with it. `events` are the records that count.
 import time
 import ./credit_rules { meters_earned }
+import ./payroll { Figures, Line, Sums }
 import ./replay { Event }
 import ./state { Sheet, State }
-import ./statement { Figures, Line, Sums }
 
 pub spec fn was_closed(db: State, date: time.Date) -> Bool {
   any (_, closing) in db.closings.entries() { date <= closing.statement.through }

@@ -7,9 +7,9 @@ import ../share/stretch { kilometers }
 import ../share/why { Change, why_adjusted }
 import ./access
 import ./changes
+import ./payroll { Figures, Line, LineKind, Statement, Sums }
 import ./spreadsheet
 import ./state { Closing, State }
-import ./statement { Figures, Line, LineKind, Statement, Sums }
 
 pub data Listed {
   key number: Int,
@@ -52,7 +52,7 @@ export query one(user: User, db: State, number: Int) -> StatementPage {
 // The adjustments that the next statement would carry. It's none until a period has been closed.
 export query to_come(user: User, db: State) -> Figures? {
   _ = access.viewer(db, user)
-  statement.figures(db, try statement.last_day_closed(db))
+  payroll.figures(db, try payroll.last_day_closed(db))
 }
 
 export query of_sheet(user: User, db: State, number: Int) -> List<SheetLine> {
@@ -65,7 +65,7 @@ export query of_sheet(user: User, db: State, number: Int) -> List<SheetLine> {
     }
   }
 
-  if statement.adjustment_to_come(db, number, sheet) is some(line) {
+  if payroll.adjustment_to_come(db, number, sheet) is some(line) {
     found.push(sheet_line(none, line, changes.since_last_closing(db)))
   }
 

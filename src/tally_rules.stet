@@ -36,7 +36,7 @@ pub spec fn belongs(
   }
 }
 
-pub spec fn due(column: Column, events: [Event], waiting: [Event], sheet: Event) -> Int {
+pub spec fn meters_in(column: Column, events: [Event], waiting: [Event], sheet: Event) -> Int {
   range_list(sheet.stretch.from, sheet.stretch.to)
     .count(meter => belongs(column, events, waiting, sheet, meter))
 }
@@ -48,10 +48,10 @@ pub spec fn is_in_period(event: Event, from: time.Date?, through: time.Date?) ->
     and (if through is some(last) { event.date <= last } else { true })
 }
 
-// Whether each figure is what's due to these sheets together.
+// Whether each figure is the sum of these sheets' meters in its column.
 pub spec fn adds_up(tally: Tally, events: [Event], waiting: [Event], sheets: [Event]) -> Bool {
   every column: Column {
-    figure(tally, column) == sheets.sum(sheet => due(column, events, waiting, sheet))
+    figure(tally, column) == sheets.sum(sheet => meters_in(column, events, waiting, sheet))
   }
 }
 
@@ -59,8 +59,8 @@ pub spec fn sheets_of(db: State, crew: Int, sheets: [Event]) -> [Event] {
   sheets.filter(sheet => db.sheets.row(sheet.number)?.crew == crew)
 }
 
-// Whether a crew's line has just what's due to those of the sheets that are its own.
-pub spec fn is_due(
+// Whether a crew's line adds up just those of the sheets that are its own.
+pub spec fn has_own_figures(
   line: CrewCredit,
   db: State,
   events: [Event],
@@ -86,11 +86,12 @@ pub proof fn columns_follow(
   spec earned = meters.count(meter => earns(events, sheet, meter))
   spec buried =
     meters.count(meter => earns(events, sheet, meter) and not is_first(events, sheet, meter))
-  claim due(:credited, events, waiting, sheet) == earned
-  claim due(:buried, events, waiting, sheet) == buried
-  claim due(:winter, events, waiting, sheet) == earned - buried
-  claim due(:repeated, events, waiting, sheet) == sheet.stretch.to - sheet.stretch.from - earned
-  claim due(:could_move, events, waiting, sheet)
+  claim meters_in(:credited, events, waiting, sheet) == earned
+  claim meters_in(:buried, events, waiting, sheet) == buried
+  claim meters_in(:winter, events, waiting, sheet) == earned - buried
+  claim meters_in(:repeated, events, waiting, sheet)
+    == sheet.stretch.to - sheet.stretch.from - earned
+  claim meters_in(:could_move, events, waiting, sheet)
     == earned - meters.count(meter => earns(with_waiting, sheet, meter))
 
   prove every meter: Int {

@@ -4,8 +4,8 @@ import icons { Icon }
 import time
 import extra/data_table
 import ../../src/credit { CrewCredit, Tally }
+import ./labels { CrewBadge, meters }
 import ./layout { Field, Shell }
-import ./parts { CrewBadge, meters }
 
 view CreditScreen(
   edit from: time.Date? = none,
@@ -14,8 +14,8 @@ view CreditScreen(
   live totals = await Server.credit.totals(@from, @through)
 
   fn download() {
-    statement = await Server.credit.statement(@from, @through)
-    Files.download(File([statement], "credit.csv"))
+    rows = await Server.credit.statement(@from, @through)
+    Files.download(File([rows], "credit.csv"))
   }
 
   <title>"Credit"</title>

@@ -3,7 +3,7 @@ import editing { Draft }
 import locale
 import ../../src/crews { Crew }
 import ../../src/people { Person }
-import ./parts { CrewBadge }
+import ./labels { CrewBadge }
 
 pub view CrewList(crews: List<Crew>, everyone: List<Person>) {
   if crews.is_empty() {

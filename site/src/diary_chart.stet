@@ -5,7 +5,7 @@ import time
 import ../../share/chart { days_shown }
 import ../../share/stretch { Stretch }
 import ../../src/diary { Day }
-import ./parts { meters }
+import ./labels { meters }
 import ./road_bar { Band }
 
 pub view DiaryChart(road: Stretch, today: time.Date, edit on_day: time.Date?) {

@@ -3,8 +3,8 @@ import locale
 import time
 import extra/data_table
 import ../../share/why { why_adjusted }
-import ../../src/statement { CrewSums, Figures, LineKind }
-import ./parts { CrewBadge, meters, signed_meters }
+import ../../src/payroll { CrewSums, Figures, LineKind }
+import ./labels { CrewBadge, meters, signed_meters }
 
 pub fn days_label(from: time.Date, through: time.Date) -> Text {
   if from == through { locale.date(from) } else { "{locale.date(from)} to {locale.date(through)}" }

@@ -12,8 +12,8 @@ import ../../src/pass { Standing }
 import ../../src/register
 import ../../src/sheets
 import ./entry_fields { EntryFields }
+import ./labels { CrewBadge }
 import ./layout { Shell }
-import ./parts { CrewBadge }
 import ./previews { SheetPreview }
 import ./road_bar { RoadBar }
 import ./sheet_screen { ReturnNotice }

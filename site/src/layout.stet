@@ -7,7 +7,7 @@ import widgets/dialog
 import widgets/toasts
 import ../../src/account
 import ../../src/register
-import ./parts { CrewBadge }
+import ./labels { CrewBadge }
 import ./sign_in { SignInAgain }
 
 // Goes around every screen, including the sign-in form.

@@ -2,7 +2,7 @@
 import locale
 import ../../share/stretch { Stretch }
 import ../../src/outcome { Finding, Outcome, Piece }
-import ./parts { meters }
+import ./labels { meters }
 import ./road_bar { RoadBar, look_of }
 
 pub view OutcomeView(

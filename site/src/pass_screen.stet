@@ -7,9 +7,9 @@ import ../../src/account
 import ../../src/pass { Standing }
 import ../../src/register
 import ./diary_chart { DiaryChart }
+import ./labels { meters }
 import ./layout { Shell }
 import ./outcome_view { FindingText }
-import ./parts { meters }
 import ./profile { Profile }
 import ./road_bar { look_of }
 

@@ -10,8 +10,8 @@ import ../../src/crews { Crew, Posting }
 import ../../src/people { Person }
 import ../../src/roles { Role }
 import ./crew_list { CrewList }
+import ./labels { CrewBadge }
 import ./layout { Field, Shell }
-import ./parts { CrewBadge }
 
 view PeopleScreen() at "/people" in Shell {
   live everyone = await Server.people.list()

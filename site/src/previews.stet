@@ -5,8 +5,8 @@ import time
 import ../../share/entry { Entry }
 import ../../share/stretch { Stretch }
 import ../../src/preview
+import ./labels { meters }
 import ./outcome_view { CarriedNotice, OutcomeView }
-import ./parts { meters }
 
 pub view SheetPreview(entry: Entry?, replaces: Int? = none) {
   if entry is some(typed) and Stretch.between(typed.from, typed.to) is some(stretch) {

@@ -2,7 +2,7 @@
 import ../../share/geography { Place }
 import ../../share/stretch { kilometers }
 import ../../src/pass { Standing }
-import ./parts { meters }
+import ./labels { meters }
 import ./road_bar { look_of }
 import ./terrain { Terrain }
 

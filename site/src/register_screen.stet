@@ -5,8 +5,8 @@ import extra/data_table { DataTable, FilterOption, Query }
 import ../../share/status { Status }
 import ../../src/account
 import ../../src/register { Line, Listed }
+import ./labels { CrewBadge, StatusMark, meters, status_label }
 import ./layout { Shell }
-import ./parts { CrewBadge, StatusMark, meters, status_label }
 
 // The search only reads a row's fields, so the words that its cells show have to be among them.
 data Row {

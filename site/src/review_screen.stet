@@ -3,9 +3,9 @@ import icons { Icon }
 import locale
 import ../../src/register { SheetPage }
 import ../../src/review
+import ./labels { CrewBadge }
 import ./layout { Shell }
 import ./outcome_view { OutcomeView }
-import ./parts { CrewBadge }
 import ./sheet_buttons { SheetButtons }
 import ./strays
 

@@ -2,9 +2,9 @@
 import locale
 import ../../src/register { SheetPage }
 import ../../src/statements { SheetLine }
+import ./labels { CrewBadge, StatusMark, meters, signed_meters }
 import ./layout { Shell }
 import ./outcome_view { OutcomeView }
-import ./parts { CrewBadge, StatusMark, meters, signed_meters }
 import ./sheet_buttons { SheetButtons }
 import ./strays
 

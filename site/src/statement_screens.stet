@@ -4,11 +4,11 @@ import icons { Icon }
 import locale
 import extra/data_table
 import ../../src/account
-import ../../src/statement { Figures }
+import ../../src/payroll { Figures }
 import ../../src/statements { Listed }
 import ./figures_view { FiguresView, LineTable, days_label }
+import ./labels { CrewBadge, meters, signed_meters }
 import ./layout { Shell }
-import ./parts { CrewBadge, meters, signed_meters }
 
 view StatementsScreen() at "/statements" in Shell {
   live closed = await Server.statements.list()

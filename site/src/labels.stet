@@ -1,4 +1,4 @@
-// Small pieces that several screens draw.
+// How every screen writes a crew's name, a sheet's status and a length.
 import locale
 import ../../src/crews { Crew }
 import ../../src/register { Listed }

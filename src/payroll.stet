@@ -1,4 +1,5 @@
-// What a statement holds, and how the next one is worked out.
+// What a statement holds, and how the next one is worked out. closing.stet saves it, and
+// statements.stet shows the saved ones.
 import fields
 import json { Json }
 import time
@@ -57,7 +58,7 @@ pub fn is_closed(db: State, date: time.Date) -> Bool {
 }
 
 // The statement that closing through this day would make.
-pub fn next(db: State, pass: Pass, through: time.Date) -> Statement {
+pub fn next_statement(db: State, pass: Pass, through: time.Date) -> Statement {
   from = match last_day_closed(db) {
     some(last) => last.plus_days(1) else panic("a day is only closed once the next has begun")
     none => pass.first_day
