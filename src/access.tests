@@ -185,7 +185,7 @@ test "an engineer's reason for accepting a part tells another crew nothing" with
   })
 }
 
-test "nor does the adjustment for a returned sheet tell another crew the reason" with scenarios {
+test "the adjustment for a returned sheet doesn't tell another crew the reason" with scenarios {
   set_time_limit(5m)
   two_worlds.run(play, worlds => {
     job = first_week_closed()

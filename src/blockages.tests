@@ -61,7 +61,7 @@ test "a blockage can be dated tomorrow, but no later" {
   })
 }
 
-test "the limits on dates go by the date that's saved" {
+test "the limits on a blockage's date go by the date that's saved" {
   play(() => {
     engineer = start_march_job(today: march(10)).engineer
     (tomorrows, early) = (entry_on(march(11), 2, 3), entry_on(february(28), 2, 3))
@@ -128,7 +128,7 @@ test "a slide that fell after the day's work closes the road that was cleared" w
   })
 }
 
-test "a slide that fell before the day's work can be recorded in spite of the warning"
+test "a slide that fell before the day's work can be recorded, though its road stays clear"
     with test_tabs {
   play(() => {
     job = start_march_job(today: march(10))
@@ -142,7 +142,8 @@ test "a slide that fell before the day's work can be recorded in spite of the wa
   })
 }
 
-test "the warning leaves out road that was buried later, and a waiting sheet's" with test_tabs {
+test "the road that would stay clear leaves out what was buried later, and a waiting sheet's"
+    with test_tabs {
   play(() => {
     job = start_march_job(today: march(10))
     _ = cleared(job, job.ann, march(8), 0, 5)

@@ -64,7 +64,7 @@ test "records that changed and changed back make no adjustment" {
   })
 }
 
-test "a late press is refused if only a why has changed, but not for a record that no why names" {
+test "a late Close is refused if only a why has changed, but not for a record that no why names" {
   play(() => {
     job = first_week_closed()
     _ = block(job.engineer, march(3), 4, 4.6, cause: :slide)

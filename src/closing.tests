@@ -76,7 +76,7 @@ test "a waiting sheet is counted, doesn't stop the closing, and is an adjustment
   })
 }
 
-test "a late press is refused just if the statement is no longer the one shown" {
+test "a late Close is refused just if the statement is no longer the one shown" {
   play(() => {
     job = first_week_closed()
     press = closing_through(job.engineer, 14)
@@ -156,7 +156,8 @@ test "Close stops once if a colleague has changed the statement on the screen" w
   })
 }
 
-test "if the reply is lost and they press again, there's just one new statement" with test_tabs {
+test "if Close's reply is lost and it's pressed again, there's just one new statement"
+    with test_tabs {
   play(() => {
     job = first_week_closed()
     tab = job.engineer.open_tab("/statements/close?through=2027-03-14")

@@ -58,7 +58,7 @@ test "a period that ends before it begins has a warning, and no credit" with tes
   })
 }
 
-test "the download has a row for each accepted sheet in the period" with test_tabs {
+test "Credit's download has a row for each accepted sheet in the period" with test_tabs {
   play(() => {
     job = start_job()
     work(job)

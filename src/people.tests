@@ -135,7 +135,7 @@ type AccountStep =
 data Link { code: Text, is_mals: Bool }
 
 // The model has each unused link that should still work. Mal starts as an admin.
-test "a link works just if it's the latest, and its sender has lost no access since" (
+test "an invitation works just if it's the latest, and its sender has lost no access since" (
   steps: [AccountStep; 8],
 ) with scenarios {
   set_time_limit(2m)
@@ -184,7 +184,8 @@ test "a link works just if it's the latest, and its sender has lost no access si
   })
 }
 
-test "raising a sender's role withdraws nothing, and lowering it again does" with scenarios {
+test "raising someone's role withdraws none of their invitations, and lowering it again does"
+    with scenarios {
   play(() => {
     (admin, (mal, mal_id)) = (signed_in("admin"), invited("mal", :engineer))
     kim = invite_by(mal, "kim", :member)

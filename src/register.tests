@@ -32,7 +32,7 @@ test "the search finds a sheet by its name, its markers and its part" {
   })
 }
 
-test "whatever a cell shows finds its row" {
+test "the search finds a row by whatever one of its cells shows" {
   play(() => {
     job = two_sheets()
     _ = cleared(job, job.bo, march(6), 3.005, 9)
@@ -51,7 +51,7 @@ test "whatever a cell shows finds its row" {
   })
 }
 
-test "a date or a figure is also found as it's saved" {
+test "the search finds a date or a figure that's typed as it's saved" {
   play(() => {
     tab = two_sheets().ann.open_tab("/sheets")
     expect found_by(tab, "2027-03-05") == ["Sheet 2"] and found_by(tab, "4250") == ["Sheet 1"]

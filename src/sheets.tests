@@ -222,7 +222,7 @@ test "a sheet that was typed for one crew goes to another only by a second press
   })
 }
 
-test "the form names its crew, and a new name for that stops nothing" with test_tabs {
+test "a sheet's form names its crew, and renaming that crew doesn't stop Hand in" with test_tabs {
   play(() => {
     job = start_job()
     tab = type_sheet(job)
@@ -256,7 +256,7 @@ test "a blank form follows a move, and a typed one goes on naming the crew that 
   })
 }
 
-test "a sheet that's refused for a second move is refused again" with test_tabs {
+test "a sheet is refused a second time if its author changes crew again" with test_tabs {
   play(() => {
     job = start_job()
     tab = type_sheet(job)
@@ -271,7 +271,7 @@ test "a sheet that's refused for a second move is refused again" with test_tabs 
   })
 }
 
-test "a correction names its crew too, and is refused after a move" with test_tabs {
+test "a correction names its crew, and is refused once its author is in another" with test_tabs {
   play(() => {
     job = start_job()
     tab = job.ann.open_tab("/sheets/{hand_in(job.ann, february(1), 10, 11)}/correct")

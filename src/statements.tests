@@ -49,7 +49,7 @@ test "a season starts with no statement" {
   })
 }
 
-test "the download has a row for each line, with plain negative numbers and no formula" {
+test "a statement's download has a row for each line, with plain negatives and no formula" {
   play(() => {
     job = first_week_closed()
     _ = cleared(job, job.ann, march(2), 5, 7)

@@ -65,7 +65,7 @@ test "the first press doesn't accept a sheet that has just arrived on top" {
   })
 }
 
-test "nor one that has just moved up, and the rest of the queue then takes one press each" {
+test "the first press doesn't accept a sheet that has just moved up, and the rest take one each" {
   set_time_limit(2m)
   play(() => {
     (job, colleague) = four_waiting()
@@ -182,7 +182,7 @@ test "someone else's change stops one press, and only on an Accept that isn't wh
   })
 }
 
-test "an Accept that a colleague's decision uncovers, by closing a dialog, is stopped too" {
+test "the first press is stopped on an Accept that a colleague uncovers, by closing a dialog" {
   set_time_limit(2m)
   play(() => {
     (job, colleague) = four_waiting()
@@ -196,7 +196,7 @@ test "an Accept that a colleague's decision uncovers, by closing a dialog, is st
   })
 }
 
-test "so is one that's brought onto a sheet's page in any way" {
+test "the first press is stopped on an Accept that someone else brings onto a sheet's page" {
   set_time_limit(2m)
   play(() => {
     (job, colleague) = four_waiting()
@@ -218,7 +218,7 @@ test "so is one that's brought onto a sheet's page in any way" {
   })
 }
 
-test "a change that also alters the figures stops just one press in all" {
+test "a change that both moves sheets and alters their figures stops just one press in all" {
   set_time_limit(2m)
   play(() => {
     (job, (colleague, _)) = (start_march_job(), invited("cy", :engineer))
@@ -274,7 +274,7 @@ test "a change to a sheet stops its Return or Accept part only if it hasn't stop
   })
 }
 
-test "another change stops another press, whether it moves the sheet or alters its figures" {
+test "a second change stops a second press, whether it moves the sheet or alters its figures" {
   set_time_limit(2m)
   play(() => {
     (job, colleague) = four_waiting()
@@ -293,7 +293,7 @@ test "another change stops another press, whether it moves the sheet or alters i
   })
 }
 
-test "a press is stopped for 5 seconds, however it's made" {
+test "a press on a moved Accept is stopped for 5 seconds, however it's made" {
   set_time_limit(2m)
   play(() => {
     (job, colleague) = four_waiting()
