@@ -2,7 +2,7 @@
 import calls
 import time
 import ./geography { Pass }
-import ./stretch { Marker, Stretch, kilometers }
+import ./stretch { Marker, Stretch }
 
 pub type Note = Text where it.char_count() <= 500, "Keep it to 500 characters."
 

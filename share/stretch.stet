@@ -27,6 +27,24 @@ pub fn Stretch.contains(self, other: Stretch) -> Bool { @from <= other.from and 
 
 pub fn Stretch.has_part(self, part: Stretch) -> Bool { @contains(part) and part != self }
 
+pub fn Stretch.meters_shared(self, other: Stretch) -> Int {
+  max(0, min(@to, other.to) - max(@from, other.from))
+}
+
+// What's left of the stretches once `cut` is taken out of them.
+pub fn outside(stretches: [Stretch], cut: Stretch) -> List<Stretch> {
+  var left = List<Stretch>()
+  for it in stretches {
+    if it.from < cut.from {
+      left.push(Stretch { from: it.from, to: min(it.to, cut.from) })
+    }
+
+    if cut.to < it.to { left.push(Stretch { from: max(it.from, cut.to), to: it.to }) }
+  }
+
+  left
+}
+
 pub fn Stretch.label(self) -> Text { "km {kilometers(@from)} to {kilometers(@to)}" }
 
 // Writes meters as kilometers, exactly, with no zeros at the end.
@@ -41,3 +59,7 @@ pub fn kilometers(meters: Int) -> Text {
 expect [0, 12_000, 12_500, 12_050, 12_005].map(kilometers) == ["0", "12", "12.5", "12.05", "12.005"]
 expect Stretch.between(3.25, 2) == Stretch { from: 2_000, to: 3_250 }
 expect Stretch.between(2, 2) is none
+expect Stretch { from: 2, to: 5 }.meters_shared(Stretch { from: 4, to: 9 }) == 1
+
+expect outside([Stretch { from: 2, to: 9 }], Stretch { from: 4, to: 5 })
+  == [Stretch { from: 2, to: 4 }, Stretch { from: 5, to: 9 }]

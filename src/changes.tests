@@ -1,4 +1,3 @@
-import calls { Edit }
 import server/scenarios
 import ../share/geography { Pass }
 import ./fixtures { february, march, march_pass }

@@ -11,6 +11,7 @@ import ./account
 import ./changes
 import ./ledger
 import ./payroll { Statement }
+import ./periods
 import ./record_rules { is_engineer }
 import ./state { Closing, State }
 import ./statement_rules {
@@ -25,7 +26,7 @@ pub data Proposal { statement: Statement, shown: Shown, waiting: Int }
 
 pub type Preview = ready(Proposal) | refused(Text)
 
-export query last_day(_: Staff, db: State) -> time.Date? { payroll.last_day_closed(db) }
+export query last_day(_: Staff, db: State) -> time.Date? { periods.last_day_closed(db) }
 
 // The page says what day it is, since a query that takes the time is run again every few seconds.
 // `close` goes by the server's clock.
@@ -100,7 +101,7 @@ fn refusal(db: State, pass: Pass, through: time.Date, today: time.Date) -> Text?
   }
 
   if through < pass.first_day { return "Work on the pass began on {pass.first_day}." }
-  if payroll.last_day_closed(db) is some(last) and through <= last {
+  if periods.last_day_closed(db) is some(last) and through <= last {
     return "Every day through {last} is already closed."
   }
 

@@ -1,11 +1,11 @@
 // What a sheet earns and why, in terms that a screen can show.
 import time
 import ../share/cause { Cause }
-import ../share/stretch { Stretch }
-import ./credit_rules { is_clear, is_clear_now, meters_earned }
+import ../share/stretch { Stretch, outside }
+import ./credit_rules { meters_earned }
 import ./crews { Crew }
 import ./ledger
-import ./payroll
+import ./periods
 import ./replay { Event, Timeline }
 import ./state { State }
 import ./strip { Cover, Strip }
@@ -30,25 +30,16 @@ pub data Effect { earns: Int, takes: List<Stake> }
 // effect, or closing a period would stop a press on Accept.
 pub data Outcome { pieces: List<Piece>, effect: Effect, rivals: List<Stake>, carried: List<Int> }
 
-// How much of a blockage's stretch is reported clear in spite of it, and the sheets that say so.
-pub data StillClear { meters: Int, sheets: List<Int> }
-
 pub fn of(db: State, timeline: Timeline, waiting: [Event], sheet: Event) -> Outcome {
   moved = effect(db, timeline, sheet)
-  var carried = in_closed_periods(db, moved.takes)
-  if moved.earns > 0 and payroll.is_closed(db, sheet.date) { carried.push(sheet.number) }
+  var carried = periods.closed_among(db, moved.takes.map(it => it.sheet))
+  if moved.earns > 0 and periods.is_closed(db, sheet.date) { carried.push(sheet.number) }
   Outcome {
     pieces: pieces(db, timeline.found_by(sheet)),
     effect: moved,
     rivals: rivals(db, timeline, waiting, sheet),
     carried,
   }
-}
-
-// The sheets among these on which a change of credit is carried forward.
-pub fn in_closed_periods(db: State, moved: [Stake]) -> List<Int> {
-  last = payroll.last_day_closed(db) else return []
-  moved.map(it => it.sheet).filter(number => ledger.sheet(db, number).date <= last)
 }
 
 pub fn effect(db: State, timeline: Timeline, sheet: Event) -> Effect {
@@ -86,40 +77,6 @@ fn rivals(db: State, timeline: Timeline, waiting: [Event], sheet: Event) -> List
   found.reversed()
 }
 
-// The blockage isn't on the timeline yet.
-pub fn still_clear(timeline: Timeline, blockage: Event) -> StillClear {
-  spec events = timeline.events + [blockage]
-  claim result.meters == range_list(blockage.stretch.from, blockage.stretch.to)
-    .count(meter => is_clear_now(events, meter))
-
-  recorded = timeline.plus([blockage])
-  last_day = recorded.events.last()?.date else blockage.date
-  found = recorded.survey(blockage.stretch, last_day)
-  prove every event in recorded.events { event.date <= last_day }
-  prove every meter: Int {
-    is_clear(recorded.events, last_day, meter) == is_clear_now(events, meter)
-  }
-
-  StillClear {
-    meters: blockage.stretch.length() - found.blocked_meters(),
-    sheets: sheets_clearing(recorded, blockage.stretch),
-  }
-}
-
-// The sheets that claim a meter of the stretch which hasn't been blocked since. A repeated claim is
-// among them, since it would keep the meter clear by itself.
-fn sheets_clearing(timeline: Timeline, stretch: Stretch) -> List<Int> {
-  var unblocked: List<Stretch> = [stretch], found = List<Int>()
-  for event in reverse timeline.events {
-    match event.kind {
-      :blockage => unblocked = outside(unblocked, event.stretch)
-      :sheet => if unblocked.any(part => part.overlaps(event.stretch)) { found.push(event.number) }
-    }
-  }
-
-  found.sorted()
-}
-
 // Only what's ahead of a record, on some of the same road, can change what it finds.
 fn affects(ahead: Event, behind: Event) -> Bool {
   ahead.is_before(behind) and ahead.stretch.overlaps(behind.stretch)
@@ -127,26 +84,9 @@ fn affects(ahead: Event, behind: Event) -> Bool {
 
 // How much of the road that's at stake a sheet claims, if it claims any.
 fn stake(db: State, sheet: Event, at_stake: [Stretch]) -> Stake? {
-  Stretch { from, to } = sheet.stretch
-  meters = at_stake.sum(part => max(0, min(part.to, to) - max(part.from, from)))
+  meters = at_stake.sum(it => it.meters_shared(sheet.stretch))
   if meters == 0 { return none }
   Stake { sheet: sheet.number, crew: clearing(db, sheet.number).crew, meters }
-}
-
-// What's left of the parts once `cut` is taken out of them.
-fn outside(parts: [Stretch], cut: Stretch) -> List<Stretch> {
-  var left = List<Stretch>()
-  for part in parts {
-    if part.from < cut.from {
-      left.push(Stretch { from: part.from, to: min(part.to, cut.from) })
-    }
-
-    if cut.to < part.to {
-      left.push(Stretch { from: max(part.from, cut.to), to: part.to })
-    }
-  }
-
-  left
 }
 
 pub fn pieces(db: State, strip: Strip) -> List<Piece> {

@@ -9,6 +9,7 @@ import ../share/why { Change }
 import ./changes
 import ./crews { Crew }
 import ./ledger
+import ./periods
 import ./replay { Timeline }
 import ./state { Sheet, State }
 import ./statement_rules {
@@ -45,21 +46,9 @@ pub data Statement { number: Int, from: time.Date, through: time.Date, figures: 
 // It's saved as it is, and everyone on the job may see all of it.
 pub Statement is Json
 
-pub fn last_day_closed(db: State) -> time.Date? {
-  claim every date: time.Date {
-    was_closed(db, date) == (result is some(last) and date <= last)
-  }
-
-  db.closings.all().to_list().map(row => row.1.statement.through).max()
-}
-
-pub fn is_closed(db: State, date: time.Date) -> Bool {
-  last_day_closed(db) is some(last) and date <= last
-}
-
 // The statement that closing through this day would make.
 pub fn next_statement(db: State, pass: Pass, through: time.Date) -> Statement {
-  from = match last_day_closed(db) {
+  from = match periods.last_day_closed(db) {
     some(last) => last.plus_days(1) else panic("a day is only closed once the next has begun")
     none => pass.first_day
   }
@@ -124,7 +113,11 @@ fn is_listed(db: State, line: Line) -> Bool {
 data Books { timeline: Timeline, last_closed: time.Date?, paid: Map<Int, Int> }
 
 fn Books.new(db: State) -> Books {
-  Books { timeline: ledger.timeline(db), last_closed: last_day_closed(db), paid: paid_by_sheet(db) }
+  Books {
+    timeline: ledger.timeline(db),
+    last_closed: periods.last_day_closed(db),
+    paid: paid_by_sheet(db),
+  }
 }
 
 fn Books.line(self, db: State, number: Int, sheet: Sheet) -> Line {

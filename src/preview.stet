@@ -4,9 +4,11 @@ import server/backend { Staff, User }
 import ../share/entry { checked_part }
 import ../share/stretch { Marker, Stretch }
 import ./access
+import ./clear_road { StillClear }
 import ./credit_rules { is_clear_now }
 import ./ledger
-import ./outcome { Outcome, Stake, StillClear }
+import ./outcome { Outcome, Stake }
+import ./periods
 import ./record_rules { was_recorded }
 import ./replay { Event }
 import ./state { Blockage, State }
@@ -54,13 +56,13 @@ export query blockage(
 ) -> BlockagePreview {
   event = Event { kind: :blockage, number: number else db.blockages.size() + 1, date, stretch }
   stakes = outcome.stakes(db, ledger.timeline(db), event)
-  BlockagePreview { stakes, carried: outcome.in_closed_periods(db, stakes) }
+  BlockagePreview { stakes, carried: periods.closed_among(db, stakes.map(it => it.sheet)) }
 }
 
 // What would still be reported clear of a new blockage's stretch, if it were saved under this date.
 export query still_clear(_: Staff, db: State, date: time.Date, stretch: Stretch) -> StillClear {
   event = Event { kind: :blockage, number: db.blockages.size() + 1, date, stretch }
-  outcome.still_clear(ledger.timeline(db), event)
+  clear_road.still_clear(ledger.timeline(db), event)
 }
 
 // `blockages.record` claims that it changes the rows just so, and `pass.standing` that it reports

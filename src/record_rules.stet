@@ -11,7 +11,7 @@ import ../share/stretch { Stretch }
 import ../share/timing { Timing }
 import ./register { Listed }
 import ./roles { Role }
-import ./state { Blockage, Sheet, State, Step }
+import ./state { Blockage, State, Step }
 
 // Whether these are the date and the markers that were typed, in either order.
 pub spec fn is_as_typed(date: time.Date, stretch: Stretch, entry: Entry) -> Bool {

@@ -8,6 +8,7 @@ import ../share/why { Change, why_adjusted }
 import ./access
 import ./changes
 import ./payroll { Figures, Line, LineKind, Statement, Sums }
+import ./periods
 import ./spreadsheet
 import ./state { Closing, State }
 
@@ -52,7 +53,7 @@ export query one(user: User, db: State, number: Int) -> StatementPage {
 // The adjustments that the next statement would carry. It's none until a period has been closed.
 export query to_come(user: User, db: State) -> Figures? {
   _ = access.viewer(db, user)
-  payroll.figures(db, try payroll.last_day_closed(db))
+  payroll.figures(db, try periods.last_day_closed(db))
 }
 
 export query of_sheet(user: User, db: State, number: Int) -> List<SheetLine> {
