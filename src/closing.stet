@@ -17,6 +17,7 @@ import ./state { Closing, State }
 import ./statement_rules {
   are_due, credit_of, has_true_sums, lines_settle, may_close, on_sheet, paid_on,
 }
+import ./validity { has_valid_closings, is_valid }
 
 // Stands for the statement that was shown, which may be too long to send back.
 pub data Shown { through: time.Date, digest: Text }
@@ -58,7 +59,7 @@ export mutation close(_: Staff, edit db: State, edit tx: Tx, seen: Seen<Shown>) 
   }
 
   // No meter is paid twice, and none is lost.
-  claim if succeeds and (old db).is_valid() {
+  claim if succeeds and is_valid(old db) {
     every (number, sheet) in db.sheets.entries() {
       if sheet.date <= shown.through { paid_on(db, number) == credit_of(events, number, sheet) }
     }
@@ -75,7 +76,7 @@ export mutation close(_: Staff, edit db: State, edit tx: Tx, seen: Seen<Shown>) 
     message: "The statement has just changed, so nothing was closed. Look it over, and close it again.",
   )
   prove every (key, sheet) in db.sheets.entries() {
-    if db.has_valid_closings() and sheet.date <= through {
+    if has_valid_closings(db) and sheet.date <= through {
       paid_on(db, key) + on_sheet(next.figures.lines, key) == credit_of(events, key, sheet)
     }
   } by {

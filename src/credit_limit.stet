@@ -9,9 +9,10 @@ import ./ledger
 import ./replay { Event, Timeline, ends_blocked, is_unclaimed }
 import ./state { State }
 import ./tally_rules { Column, belongs, meters_in, figure, is_in_period }
+import ./validity { is_valid }
 
 pub proof fn credit_is_limited(user: User, db: State, from: time.Date?, through: time.Date?) {
-  require db.is_valid()
+  require is_valid(db)
   claim if credit.totals(user, db, from, through) returns shown and db.pass is some(pass) {
     shown.all.credited == shown.all.winter + shown.all.buried
       and shown.all.winter <= pass.end.marker.units - pass.start.marker.units

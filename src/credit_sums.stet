@@ -7,6 +7,7 @@ import ./ledger
 import ./replay { Event }
 import ./state { State }
 import ./tally_rules { Column, meters_in, figure, has_own_figures, is_in_period, sheets_of }
+import ./validity { is_valid }
 
 // No credit is lost between the crews, or given to two of them.
 pub proof fn crews_add_up(
@@ -16,7 +17,7 @@ pub proof fn crews_add_up(
   through: time.Date?,
   column: Column,
 ) {
-  require db.is_valid()
+  require is_valid(db)
   claim if credit.totals(user, db, from, through) returns shown {
     shown.crews.sum(line => figure(line.tally, column)) == figure(shown.all, column)
   }

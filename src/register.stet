@@ -13,6 +13,7 @@ import ./record_rules { is_current }
 import ./replay { Event, Timeline }
 import ./roles { Role }
 import ./state { Sheet, State }
+import ./validity { is_valid }
 
 pub data Listed {
   key number: Int,
@@ -124,7 +125,7 @@ export query one(user: User, db: State, number: Int) -> SheetPage {
     result.outcome.effect.earns == meters_earned(ledger.timeline(db).events, event_of(result.sheet))
   }
 
-  claim if succeeds and db.is_valid() and user.role < Role.engineer.rank() {
+  claim if succeeds and is_valid(db) and user.role < Role.engineer.rank() {
     db.postings.row(user.id) == result.sheet.crew.number or result.history.is_empty()
   }
 
@@ -161,7 +162,7 @@ fn replacement_of(db: State, number: Int) -> Int? {
 }
 
 pub fn history(db: State, viewer: Viewer, number: Int) -> List<HistoryLine> {
-  claim if db.is_valid() and viewer.crew is some(crew) and db.sheets.row(number)?.crew != crew {
+  claim if is_valid(db) and viewer.crew is some(crew) and db.sheets.row(number)?.crew != crew {
     result.is_empty()
   }
 

@@ -5,6 +5,7 @@ import ./credit_rules { meters_earned }
 import ./payroll { Figures, Line, Sums }
 import ./replay { Event }
 import ./state { Sheet, State }
+import ./validity { has_valid_closings }
 
 pub spec fn was_closed(db: State, date: time.Date) -> Bool {
   any (_, closing) in db.closings.entries() { date <= closing.statement.through }
@@ -114,7 +115,7 @@ pub proof fn lines_settle(
   number: Int,
   sheet: Sheet,
 ) {
-  require db.has_valid_closings() and are_due(lines, db, events, through)
+  require has_valid_closings(db) and are_due(lines, db, events, through)
   require db.sheets.row(number) == sheet
   claim paid_on(db, number) + on_sheet(lines, number)
     == if sheet.date <= through { credit_of(events, number, sheet) } else { paid_on(db, number) }
