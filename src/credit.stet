@@ -1,6 +1,5 @@
 // Each crew's credit. The whole season is always replayed, and a period only chooses which sheets
 // are added up, so the periods of a season add up to its total.
-import calls
 import csv
 import fields
 import time

@@ -1,13 +1,10 @@
 import test_tabs { css }
 import server/scenarios
-import ../share/stretch { marker_at }
 import ./fixtures { february, march }
 import ./job {
-  Job, accept, block, cleared, hand_in, rows_in, rows_of, send_back, start_job, start_march_job,
-  strike_out,
+  Job, block, cleared, hand_in, rows_in, rows_of, send_back, start_job, start_march_job,
 }
 import ./main { play }
-import ./pass
 
 with scenarios
 
@@ -68,65 +65,5 @@ test "Credit's download has a row for each accepted sheet in the period" with te
       "2,2027-02-03,Ibex,12,14,1500,1000,500,500,200",
       "3,2027-02-04,Yak,11,12,300,0,300,700,0",
     ]
-  })
-}
-
-// ## A plain model of the whole server, on a road of twenty kilometers
-
-type Day = Int where 1 <= it <= 3
-type Kilometer = Int where 10 <= it <= 14
-type Author = ann | bo | engineer
-
-// The engineer's records are blockages. One that doesn't count is returned or struck out.
-data Record { author: Author, day: Day, from: Kilometer, to: Kilometer, counts: Bool }
-
-fn enter(job: Job, records: [Record]) {
-  var to_accept = List<Int>()
-  for record in records {
-    (from, to) = (marker_at(record.from * 1_000), marker_at(record.to * 1_000 + 1_000))
-    if record.author is :engineer {
-      number = block(job.engineer, february(record.day), from, to)
-      if not record.counts { strike_out(job.engineer, number) }
-    } else {
-      number = hand_in(
-        if record.author is :ann { job.ann } else { job.bo },
-        february(record.day),
-        from,
-        to,
-      )
-      if record.counts { to_accept.push(number) } else { send_back(job.engineer, number) }
-    }
-  }
-
-  for number in reverse to_accept { accept(job.engineer, number) }
-}
-
-test "credit and blocked road agree with the model" (drawn: [Record; 10]) {
-  set_time_limit(2m)
-  var records = List<Record>()
-  for it in drawn {
-    record = Record { ..it, from: min(it.from, it.to), to: max(it.from, it.to) }
-
-    // The server refuses a crew's double.
-    if not records.has(Record { ..record, counts: true }) { records.push(record) }
-  }
-
-  var is_blocked = List.filled(30, true), credit = [0, 0]
-  for record in records
-      .filter(it => it.counts)
-      .sorted_by(it => (it.day, it.author is not :engineer)) {
-    for at in record.from..=record.to {
-      if record.author is not :engineer and is_blocked[at] { credit[Int(record.author)] += 1_000 }
-      is_blocked[at] = record.author is :engineer
-    }
-  }
-
-  play(() => {
-    job = start_job()
-    enter(job, records)
-    expect job.ann.send(Server.credit.totals(none, none)).crews.map(it => it.tally.credited)
-      == credit
-    expect job.ann.send(Server.pass.standing(none))?.blocked
-      == is_blocked[10..].count(it => it) * 1_000
   })
 }

@@ -7,7 +7,7 @@ import ./diary
 import ./fixtures { february }
 import ./job { Job, rows_of }
 import ./main { play }
-import ./model { Blockage, Cell, Day, Season, Sheet, Span, cells, days, length, marks, whole_road }
+import ./model { Cell, Day, Season, Sheet, Span, cells, days, length, marks, whole_road }
 import ./model_runs { Author, Fate, Record, Run, start_run }
 import ./outcome { Outcome, Piece, Stake }
 import ./pass
