@@ -25,6 +25,17 @@ test "a new server asks its engineer to describe the pass" {
   })
 }
 
+test "each link in the header leads to its screen" {
+  play(() => {
+    tab = start_job().engineer.open_tab("/account")
+    for name in ["Review", "Sheets", "Blockages", "Credit", "Statements", "People", "Pass"] {
+      tab.click(css("header nav a", text: name))
+      expect tab.address() == if name == "Pass" { "/" } else { "/{name.lower_ascii()}" }
+      expect tab.texts(css("header nav [aria-current]")) == [name]
+    }
+  })
+}
+
 test "the road is clear from each end up to the first blockage, by accepted sheets alone" {
   play(() => {
     job = start_job()

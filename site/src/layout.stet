@@ -79,7 +79,8 @@ view WaitingCount() {
 }
 
 view NavLink(section: Str, icon: icons.Drawing, children: view()) {
-  <a href="/{section}" aria-current={if (router.segments().first() else "") == section { "page" }}>
+  // A hole in an address can't be empty.
+  <a href={if section == "" { "/" } else { "/{section}" }} aria-current={if (router.segments().first() else "") == section { "page" }}>
     <Icon name={icon}/>
     children()
   </a>
