@@ -11,12 +11,12 @@ Crews are paid from *statements*. An engineer closes a period, which fixes its s
 ## An example
 You need Stet, and Node 22.15 or later. Start the server from the project's folder:
 
-    ADMIN_EMAIL=you@example.com ADMIN_PASSWORD=a-long-password stet run --watch
+    ADMIN_EMAIL=you@example.com ADMIN_PASSWORD=a-long-password stet run
 
-1. Open http://127.0.0.1:8081, and sign in with that address and password. You're the admin, an engineer who also gives out roles.
+1. Open http://127.0.0.1:8080, and sign in with that address and password. You're the admin, an engineer who also gives out roles.
 2. Choose **Describe the pass**. Name it Rohtang La, with 1 March 2026 as the first day of work. The near end is Gulaba, at marker 0 and height 2900, and the far end is Koksar, at marker 20 and height 3140. Choose **Save the pass**. All of that road starts under snow.
 3. Under **People**, add the crew Yak. Then choose **Invite someone**, and invite Ann, at ann@example.com. Open the menu on her row, and choose **Put in Yak**.
-4. `stet run` prints the mail that it would send. Open the link in that mail in a private window, set a password, and sign in there as Ann.
+4. The server prints the mail that it would send. Open the link in that mail in a private window, set a password, and sign in there as Ann.
 5. As Ann, choose **Hand in a sheet** on the Pass screen, and hand in km 0 to 5 for 2 March 2026. In the same way, hand in km 4 to 6 for 3 March, and km 1 to 3 for 5 March.
 6. As the engineer, choose **Record a blockage** under **Blockages**. Record a snowfall on km 2 to 4, which fell on 4 March 2026, before that day's work.
 7. Under **Review**, accept the three sheets.
